@@ -1,0 +1,45 @@
+import system { FakeDisk }
+
+with Fs, Disk, FileInfo, FileControl = FakeDisk.new()
+
+fn numbered(size: Size) -> List<u8> { List.filled_by(size, at => u8(at % 251)) }
+
+test "any span reads as the file's own bytes" (spans: List<(u16, u8)>) {
+  contents = numbered(4 * page_size + 255)
+  Fs.files["file"] = contents
+  file = io.open("file")
+  var source = Source(file)
+  for (start, size) in spans {
+    span = Span { start, end: Int(start) + size }
+    expect source.bytes(span) == contents[span.start..span.end]
+  }
+}
+
+test "a file that's larger than the cache reads correctly, twice over" {
+  page_count = (1 << slot_bits) + 9
+  var contents = List.filled(page_count * page_size, u8(0))
+  for number in 0..page_count { contents[number * page_size] = u8(number % 251) }
+  Fs.files["file"] = contents
+  file = io.open("file")
+  var source = Source(file)
+  for turn in 0..2 * page_count {
+    number = turn % page_count
+    expect source.piece(number * page_size, source.size)[0] == number % 251
+  }
+}
+
+test "a search crosses pages, and stops at the end of its span" {
+  Fs.files["file"] = List.filled(page_size + 5, u8(1)) + [0]
+  file = io.open("file")
+  var source = Source(file)
+  expect source.find(Span { start: 3, end: source.size }, byte => byte == 0) == page_size + 5
+  expect source.find(Span { start: 3, end: page_size + 5 }, byte => byte == 0) is none
+}
+
+test "a file that shrinks while it's read is an error" {
+  Fs.files["file"] = numbered(10)
+  file = io.open("file")
+  var source = Source(file)
+  io.open_to_write("file").resize(5)
+  expect source.bytes(Span { start: 0, end: 2 }) fails io.Error { reason: :changed, .. }
+}
