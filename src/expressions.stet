@@ -1,0 +1,98 @@
+// The arithmetic by which a description depends on earlier values. Numbers are exact: one that
+// goes beyond an i128 is a problem, and never wraps.
+pub type Value = number(i128) | bytes(List<u8>)
+
+// An index into a description's list of field names.
+pub type Name = distinct Int
+
+// One step down from a record or an array.
+pub type Selector = member(Name) | item(Expression)
+
+// The offsets that an expression can ask for: $start, $here and $end.
+pub type Landmark = start | here | end
+
+pub type Expression =
+  | literal(Value)
+  | parameter(Size)
+  | field(index: Size, selectors: List<Selector>)
+  | landmark(Landmark)
+  | binary(Operator, Expression, Expression)
+
+// An operator with a higher rank binds tighter. One whose symbol begins with another's comes first.
+pub table Operator | symbol: Str | rank: Int {
+  either           | "or"        | 1
+  both             | "and"       | 2
+  shift_left       | "<<"        | 7
+  shift_right      | ">>"        | 7
+  equal            | "=="        | 3
+  unequal          | "!="        | 3
+  at_most          | "<="        | 3
+  at_least         | ">="        | 3
+  less             | "<"         | 3
+  greater          | ">"         | 3
+  bit_or           | "|"         | 4
+  bit_xor          | "^"         | 5
+  bit_and          | "&"         | 6
+  plus             | "+"         | 8
+  minus            | "-"         | 8
+  times            | "*"         | 9
+  divided          | "/"         | 9
+  remainder        | "%"         | 9
+}
+
+// Whether the value is settled by the record's arguments alone, wherever the record lies.
+pub fn Expression.is_constant(self) -> Bool {
+  match self {
+    :literal(_) | :parameter(_) => true
+    :field(..) | :landmark(_) => false
+    :binary(_, left, right) => left.is_constant() and right.is_constant()
+  }
+}
+
+// Returns none if there's no answer, as for a division by zero. True is 1 and false is 0.
+pub fn Operator.apply(self, a: i128, b: i128) -> i128? {
+  match self {
+    :either => truth(a != 0 or b != 0)
+    :both => truth(a != 0 and b != 0)
+    :equal => truth(a == b)
+    :unequal => truth(a != b)
+    :at_most => truth(a <= b)
+    :at_least => truth(a >= b)
+    :less => truth(a < b)
+    :greater => truth(a > b)
+    :bit_or => a | b
+    :bit_xor => a ^ b
+    :bit_and => a & b
+    :shift_left => a.checked_mul(try power_of_two(b))
+    :shift_right => a.floor_div(try power_of_two(b))
+    :plus => a.checked_add(b)
+    :minus => a.checked_sub(b)
+    :times => a.checked_mul(b)
+    :divided => if can_divide(a, b) { a.floor_div(b) } else { none }
+    :remainder => if can_divide(a, b) { a.floor_mod(b) } else { none }
+  }
+}
+
+pub fn truth(is_true: Bool) -> i128 {
+  if is_true { 1 } else { 0 }
+}
+
+fn can_divide(a: i128, b: i128) -> Bool { b != 0 and (b != -1 or a > i128.min_value()) }
+
+fn power_of_two(exponent: i128) -> i128? {
+  if 0 <= exponent <= 126 { i128(1) << Int(exponent) } else { none }
+}
+
+test "division rounds down, so a remainder can pad to a boundary" {
+  expect Operator.divided.apply(-7, 2) == -4 and Operator.shift_right.apply(-7, 1) == -4
+  expect Operator.remainder.apply(-5, 4) == 3 and Operator.bit_and.apply(-5, 3) == 3
+}
+
+test "arithmetic with no answer gives none" {
+  expect each(Operator.divided, Operator.remainder).apply(1, 0) is none
+  expect Operator.divided.apply(i128.min_value(), -1) is none
+  expect Operator.shift_left.apply(2, each(-1, 126, 500)) is none
+  expect Operator.times.apply(i128.max_value(), 2) is none
+}
+
+test "no operator panics" (operator: Operator, a: i128, b: i128) { _ = operator.apply(a, b) }
