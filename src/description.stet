@@ -3,9 +3,6 @@
 import ./expressions { Expression, Name, Value }
 import ./values { Encoding }
 
-// How deep records and arrays may nest between one jump and the next. The stack sets this limit.
-pub const max_nesting = 500
-
 // An index into a description's records.
 pub type RecordId = Size
 

@@ -62,6 +62,12 @@ pub fn Source.bytes(edit self, span: Span) -> List<u8> {
   bytes
 }
 
+// Lends the span's bytes in one piece. They're only copied if they cross a page.
+pub fn Source.with_bytes<T: Owned>(edit self, span: Span, use: fn([u8]) -> T) -> T {
+  is_on_one_page = 0 < span.size() <= page_size - span.start % page_size
+  if is_on_one_page { use(@piece(span.start, span.end)) } else { use(@bytes(span)) }
+}
+
 // Returns the offset of the first byte in the span that `is_wanted` accepts.
 pub fn Source.find(edit self, span: Span, is_wanted: fn(u8) -> Bool) -> Size? {
   var at = span.start

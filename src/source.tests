@@ -12,6 +12,7 @@ test "any span reads as the file's own bytes" (spans: List<(u16, u8)>) {
   for (start, size) in spans {
     span = Span { start, end: Int(start) + size }
     expect source.bytes(span) == contents[span.start..span.end]
+    expect source.with_bytes(span, bytes => bytes == contents[span.start..span.end])
   }
 }
 

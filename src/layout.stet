@@ -1,0 +1,368 @@
+// Works out where fields lie, reading no more of the file than the question needs.
+import io
+import ./description { Description, Field, RecordId, Type, top_level }
+import ./expressions { Expression, Name, Operator, Selector, Value, truth }
+import ./numbers
+import ./problem { Problem }
+import ./source { Source, Span }
+import ./traits { Traits }
+import ./values { Encoding }
+
+// How deep records and arrays may nest between one jump and the next, and how long a chain of
+// fields may be in which each is placed by the one before. Together they have to fit the stack.
+const max_nesting = 200
+const max_references = 50
+
+// A type whose expressions have been worked out, and whose choice has been made.
+pub type Shape =
+  | value(Encoding, size: Size?)
+  | record(RecordId, arguments: List<i128>)
+  | array(item: Shape, count: Count)
+
+pub type Count = exactly(Size) | to_the_end | until(members: List<Name>, last: Value)
+
+// A field or an item whose start is known. Its end is only worked out if someone asks.
+pub data Place {
+  shape: Shape,
+  start: Size,
+  limit: Size,           // where its room ends: at the end of the file, or of a window
+  window: Size? = none,  // its own `within`, which in a damaged file may not fit before the limit
+  depth: Size = 0,
+}
+
+// A record that's being laid out. `starts` has the offset that it had reached before each field,
+// as far as that's known, and at last its end.
+pub data Frame {
+  record: RecordId,
+  arguments: List<i128>,
+  limit: Size,
+  depth: Size,
+  starts: List<Size>,
+}
+
+// A position in an array: item number `index` starts at `at`, unless the array has ended there.
+pub data Items {
+  item: Shape,
+  count: Count,
+  at: Size,
+  limit: Size,
+  depth: Size,
+  index: Size = 0,
+  has_met_last: Bool = false,
+}
+
+pub type Layout {
+  pub readonly description: read Description,
+  pub source: Source,
+  record_traits: List<Traits>,
+}
+
+pub fn Layout.new(description: Description, take source: Source) -> Layout {
+  Layout { description, source, record_traits: traits.of_records(description) }
+}
+
+pub fn Layout.whole_file(self) -> Place {
+  Place { shape: :record(top_level, []), start: 0, limit: @source.size }
+}
+
+pub fn Layout.traits(self, shape: Shape) -> Traits {
+  match shape {
+    :value(_, size) => Traits { varies: size is none }
+    :record(id, _) => @record_traits[id]
+    :array(item, :exactly(_)) => @traits(item)
+    :array(item, _) => @traits(item).join(traits.varying)
+  }
+}
+
+// Returns none unless this is a record.
+pub fn Place.frame(self) -> Frame? {
+  :record(record, arguments) = @shape else return none
+  Frame { record, arguments, limit: @limit, depth: @depth + 1, starts: [@start] }
+}
+
+// Returns none unless this is an array.
+pub fn Place.items(self) -> Items? {
+  :array(item, count) = @shape else return none
+  Items { item, count, at: @start, limit: @limit, depth: @depth + 1 }
+}
+
+fn end_after(start: Size, size: Size, limit: Size) -> Size {
+  if size > limit - start { fail Problem.overrun(start, size, limit) }
+  start + size
+}
+
+pub fn Layout.end_of(edit self, place: Place) -> Size fails Problem | io.Error {
+  if place.window is some(size) { return end_after(place.start, size, place.limit) }
+  if place.shape is :value(..) { return @span_of(place).end }
+  if place.frame() is some(found) {
+    var frame = found
+    return @start_of(edit frame, @description.records[frame.record].fields.size)
+  }
+
+  var items = place.items() else panic("what isn't a value or a record is an array")
+  @skip_items(edit items)
+  items.at
+}
+
+// Returns the bytes of a single value, which needn't fill its window.
+pub fn Layout.span_of(edit self, place: Place) -> Span {
+  :value(encoding, size) = place.shape else panic("only a value has bytes of its own")
+  start = place.start
+  if size is some(given) {
+    return Span { start, end: end_after(start, given, place.limit) }
+  }
+
+  room = Span { start, end: place.limit }
+  last = match encoding {
+    :cstring => @source.find(room, byte => byte == 0)
+    :varint => @source.find(
+      Span { start, end: min(room.end, start + numbers.max_varint_size) },
+      byte => byte < 0x80,
+    )
+    else => return room
+  }
+
+  Span { start, end: (last else fail Problem.unterminated(start)) + 1 }
+}
+
+// Records
+
+// Returns the offset that a record has reached before its field `index`.
+pub fn Layout.start_of(edit self, edit frame: Frame, index: Size) -> Size fails Problem | io.Error {
+  while frame.starts.size <= index {
+    end = @offset_after(edit frame, frame.starts.size - 1)
+    frame.starts.push(end)
+  }
+
+  frame.starts[index]
+}
+
+fn Layout.offset_after(edit self, edit frame: Frame, index: Size) -> Size {
+  description = @description
+  field = description.records[frame.record].fields[index]
+  start = frame.starts[index]
+  if field.jump is not none or not @is_present(edit frame, index, field) { return start }
+
+  // Nothing inside a window is looked at, so damage there doesn't hide what follows it.
+  if field.window is some(size) {
+    return end_after(start, @amount(edit frame, index, size), frame.limit)
+  }
+
+  if frame.depth > max_nesting { fail Problem.too_deep }
+  shape = @shape_of(edit frame, index, field.type)
+  @end_of(Place { shape, start, limit: frame.limit, depth: frame.depth })
+}
+
+fn Layout.is_present(edit self, edit frame: Frame, index: Size, field: Field) -> Bool {
+  condition = field.condition else return true
+  @number(edit frame, index, condition) != 0
+}
+
+// Returns where a record's field lies, or none if its `if` leaves it out.
+pub fn Layout.field(edit self, edit frame: Frame, index: Size) -> Place? fails Problem | io.Error {
+  description = @description
+  field = description.records[frame.record].fields[index]
+  if not @is_present(edit frame, index, field) { return none }
+
+  var start = 0, limit = frame.limit, depth = frame.depth
+  if field.jump is some(target) {
+    offset = @number(edit frame, index, target)
+    if not 0 <= offset <= @source.size { fail Problem.jump_outside(offset) }
+    (start, limit, depth) = (Int(offset), @source.size, 0)
+  } else {
+    start = @start_of(edit frame, index)
+  }
+
+  var window: Size? = none
+  if field.window is some(expression) {
+    size = @amount(edit frame, index, expression)
+    (window, limit) = (size, min(limit, start + size))
+  }
+
+  if depth > max_nesting { fail Problem.too_deep }
+  Place { shape: @shape_of(edit frame, index, field.type), start, limit, window, depth }
+}
+
+pub fn Layout.member(edit self, place: Place, name: Name) -> Place fails Problem | io.Error {
+  if place.frame() is some(found) and @description.records[found.record].find(name) is some(index) {
+    var frame = found
+    if @field(edit frame, index) is some(member) { return member }
+  }
+
+  fail Problem.no_member(@description.name_text(name))
+}
+
+// Arrays
+
+pub fn Items.has_item(self) -> Bool {
+  match @count {
+    :exactly(count) => @index < count
+    :to_the_end => @at < @limit
+    :until(..) => not @has_met_last
+  }
+}
+
+pub fn Items.place(self) -> Place {
+  Place { shape: @item, start: @at, limit: @limit, depth: @depth }
+}
+
+// Moves past the current item, which ends at `end`.
+pub fn Layout.pass_item(edit self, edit items: Items, end: Size) fails Problem | io.Error {
+  // Otherwise an array might never end, or a damaged count might ask for years of empty items.
+  if end == items.at { fail Problem.empty_item(end) }
+  if items.count is :until(members, last) {
+    var place = items.place()
+    for name in members { place = @member(place, name) }
+    items.has_met_last = @value_of(place) == last
+  }
+
+  items.at = end
+  items.index += 1
+}
+
+// Moves on until the array ends, item `to_index` is reached, or the next item would end after
+// `to_offset`. If an item is damaged, this fails and `items` is left at that one.
+pub fn Layout.skip_items(
+  edit self,
+  edit items: Items,
+  to_index: Int = Int.max_value(),
+  to_offset: Int = Int.max_value(),
+) fails Problem | io.Error {
+  is_evenly_spaced = not @traits(items.item).varies and items.count is not :until(..)
+  var place = items.place()
+  while items.has_item() and items.index < to_index {
+    place.start = items.at
+    end = @end_of(place)
+    if end > to_offset { return }
+    @pass_item(edit items, end)
+    if is_evenly_spaced {
+      stride = end - place.start
+      last_index = if items.count is :exactly(count) { min(count, to_index) } else { to_index }
+      skipped = min(last_index - items.index, (min(items.limit, to_offset) - end) / stride)
+      items.index += skipped
+      items.at += skipped * stride
+    }
+  }
+}
+
+pub fn Layout.item(edit self, place: Place, index: i128) -> Place fails Problem | io.Error {
+  var items = place.items() else fail Problem.no_item(index)
+  @skip_items(edit items, to_index: Size.of(index) else fail Problem.no_item(index))
+  if not items.has_item() { fail Problem.no_item(index) }
+  items.place()
+}
+
+// Expressions. Each is worked out for field `index` of a frame.
+
+fn Layout.shape_of(edit self, edit frame: Frame, index: Size, type: Type) -> Shape
+    fails Problem | io.Error {
+  match type {
+    :value(encoding, none) => :value(encoding, none)
+    :value(encoding, some(size)) => :value(encoding, @amount(edit frame, index, size))
+    :record(id, arguments) =>
+      :record(id, arguments.map(argument => @number(edit frame, index, argument)))
+    :array(item, length) => {
+      count: Count = match length {
+        :counted(count) => :exactly(@amount(edit frame, index, count))
+        :to_the_end => :to_the_end
+        :until(members, last) => :until(members, @evaluate(edit frame, index, last))
+      }
+
+      :array(@shape_of(edit frame, index, item), count)
+    }
+    :choice(selector, arms) => {
+      value = @evaluate(edit frame, index, selector)
+      arm = arms.first_where(arm => arm.labels.is_empty() or arm.labels.has(value))
+        else fail Problem.no_case(quote(value))
+      @shape_of(edit frame, index, arm.type)
+    }
+  }
+}
+
+fn quote(value: Value) -> Text {
+  match value {
+    :number(number) => number.text()
+    :bytes(bytes) => {
+      var text = "\""
+      values.escape(edit text, bytes)
+      text + "\""
+    }
+  }
+}
+
+fn Layout.amount(edit self, edit frame: Frame, index: Size, expression: Expression) -> Size {
+  number = @number(edit frame, index, expression)
+  Size.of(number) else fail Problem.impossible_amount(number)
+}
+
+fn Layout.number(edit self, edit frame: Frame, index: Size, expression: Expression) -> i128
+    fails Problem | io.Error {
+  if expression is :literal(:number(number)) { return number }
+  :number(number) = @evaluate(edit frame, index, expression) else fail Problem.not_a_number
+  number
+}
+
+fn Layout.evaluate(edit self, edit frame: Frame, index: Size, expression: Expression) -> Value
+    fails Problem | io.Error {
+  match expression {
+    :literal(value) => value
+    :parameter(position) => :number(frame.arguments[position])
+    :landmark(:start) => :number(frame.starts[0])
+    :landmark(:here) => :number(@start_of(edit frame, index))
+    :landmark(:end) => :number(frame.limit)
+    :field(earlier, selectors) => @read_reference(
+      edit frame,
+      index,
+      earlier,
+      selectors,
+    ) catch TooDeep(_) {
+      fail Problem.too_deep
+    }
+    :binary(operator, left, right) if operator is :equal | :unequal => {
+      a = @evaluate(edit frame, index, left)
+      b = @evaluate(edit frame, index, right)
+      :number(truth((a == b) == (operator is :equal)))
+    }
+    :binary(operator, left, right) => {
+      a = @number(edit frame, index, left)
+      if (operator is :both and a == 0) or (operator is :either and a != 0) {
+        return :number(truth(a != 0))
+      }
+
+      b = @number(edit frame, index, right)
+      :number(operator.apply(a, b) else fail Problem.no_answer(operator.symbol))
+    }
+  }
+}
+
+fn Layout.read_reference(
+  edit self,
+  edit frame: Frame,
+  index: Size,
+  earlier: Size,
+  selectors: [Selector],
+) -> Value {
+  max_depth max_references
+
+  var place = @field(edit frame, earlier) else {
+    name = @description.records[frame.record].fields[earlier].name
+    fail Problem.no_member(@description.name_text(name))
+  }
+
+  for selector in selectors {
+    place = match selector {
+      :member(name) => @member(place, name)
+      :item(position) => @item(place, @number(edit frame, index, position))
+    }
+  }
+
+  @value_of(place)
+}
+
+fn Layout.value_of(edit self, place: Place) -> Value {
+  :value(encoding, _) = place.shape else fail Problem.not_comparable
+  span = values.content(edit @source, encoding, @span_of(place))
+  if not encoding.is_number() { return :bytes(@source.bytes(span)) }
+  number = @source.with_bytes(span, bytes => values.whole_number(encoding, bytes))
+  :number(number else fail Problem.not_comparable)
+}

@@ -1,0 +1,80 @@
+import system { FakeDisk }
+import ./parser
+
+with Fs, Disk, FileInfo, FileControl = FakeDisk.new()
+
+// Returns the start and end of a field. Its steps are names or indexes, with spaces between.
+fn locate(text: Str, contents: [u8], steps: Str) -> (Int, Int) {
+  Fs.files["file"] = contents
+  description = parser.parse(text)
+  file = io.open("file")
+  var layout = Layout(description, Source(file))
+  var place = layout.whole_file()
+  for step in steps.words() {
+    place = if step.to_int() is some(index) {
+      layout.item(place, index)
+    } else {
+      layout.member(place, Name(description.names.find(step) else panic("the test names a field")))
+    }
+  }
+
+  (place.start, layout.end_of(place))
+}
+
+const zeros = [u8(0); 40]
+
+test "sizes, counts, choices and conditions follow earlier values" {
+  expect locate("n: u8 a: bytes(n) b: u16", [2, 0, 0, 0, 0], "b") == (3, 5)
+  expect locate("n: u8 a: u16[n][2]", [1, 0, 0, 0, 0], "a 1 0") == (3, 5)
+  expect locate("n: u8[2] a: u8[n[1]]", [0, 1, 9], "a") == (2, 3)
+  expect locate("k: text(2) a: choice k \{ \"a\" => u8 else => u16 }", "a\0..", "a") == (2, 3)
+  expect locate("n: u8 a: u32 if n b: u8", [0, 0], "b") == (1, 2)
+  expect locate("n: u8 a: u8 if n b: u8 if n == 0 or a", [0, 0], "b") == (1, 2)
+  expect locate("n: u8 a: R(n + 1) record R(m) \{ b: bytes(m) }", [1, 0, 0], "a") == (1, 3)
+  expect locate("a: u8 pad: bytes(-$here % 4) b: u8", zeros, "b") == (4, 5)
+}
+
+test "some values and arrays find their own end" {
+  expect locate("a: cstring b: varint c: bytes", [1, 0, 0x80, 1, 7, 7], "c") == (4, 6)
+  expect locate("a: cstring[]", "ab\0\0c\0", "a 2") == (4, 6)
+  expect locate("a: u8[until == 0]", [1, 2, 0, 0], "a") == (0, 3)
+  expect locate("a: R[until k == 2] record R \{ j: u8 k: u8 }", [2, 1, 0, 2, 0], "a") == (0, 4)
+}
+
+test "a jump takes no room, and a window takes just its size" {
+  expect locate("p: u8 a: u16 at p b: u8", [2, 0, 0, 0], "a") == (2, 4)
+  expect locate("p: u8 a: u16 at p b: u8", [99, 0], "b") == (1, 2)
+  expect locate("a: u8 within 5 b: u8", zeros, "b") == (5, 6)
+  expect locate("a: u16[] within 6", zeros, "a 2") == (4, 6)
+  expect locate("a: u16[] within 6", zeros, "a 3") fails :no_item(3)
+  expect locate("a: u8 r: R within 4 record R \{ b: u8 at $start + $end }", zeros, "r b") == (6, 7)
+}
+
+test "damage is a problem" {
+  expect locate("a: u32", [0], "a") fails :overrun(0, 4, 1)
+  expect locate("a: u32 within 2", zeros, "a") == (0, 2)
+  expect locate("a: u16[21] b: u8", zeros, "b") fails :overrun(40, 2, 40)
+  expect locate("a: cstring", "ab", "a") fails :unterminated(0)
+  expect locate("a: varint", List.filled(10, u8(0x80)) + [0], "a") fails :unterminated(0)
+  expect locate("p: i8 a: u8 at p", [0xff], "a") fails :jump_outside(-1)
+  expect locate("n: u64 a: bytes(n)", [0xff; 8], "a") fails :impossible_amount(_)
+  expect locate("k: u8 a: choice k \{ 1 => u8 }", zeros, "a") fails :no_case("0")
+  expect locate("n: u8 a: bytes(1 / n)", zeros, "a") fails :no_answer("/")
+  expect locate("n: f32 a: bytes(n)", zeros, "a") fails :not_comparable
+  expect locate("n: text(1) a: bytes(n)", zeros, "a") fails :not_a_number
+  expect locate("n: u8 if 0 a: bytes(n)", zeros, "a") fails :no_member("n")
+  expect locate("a: bytes(0)[]", zeros, "a") fails :empty_item(0)
+}
+
+test "endless recursion is a problem, and doesn't overflow the stack" {
+  expect locate("a: A record A \{ a: A }", zeros, "a") fails :too_deep
+  expect locate("a: A record A \{ a: A at 0 b: bytes(a.b) }", zeros, "a") fails :too_deep
+  deepest = "a: A(190) record A(n) \{ a: A(n - 1) if n b: A(190) at 0 c: bytes(b.c) }"
+  expect locate(deepest, zeros, "a") fails :too_deep
+}
+
+test "an item of a steady array is found without reading the file" {
+  text = "a: R(3)[] record R(n) \{ k: u8 b: choice k \{ 1 => u8 } within n }"
+  expect locate(text, List.filled(400_000, u8(0)), "a 99999 k") == (399_996, 399_997)
+  expect Disk.read_at.calls.size == 0
+}

@@ -1,0 +1,37 @@
+// The ways in which a file can fail to match its description.
+
+pub type Problem =
+  | overrun(start: Size, size: Size, limit: Size)
+  | unterminated(start: Size)
+  | jump_outside(offset: i128)
+  | impossible_amount(i128)
+  | no_case(selector: Text)
+  | no_answer(symbol: Text)
+  | not_a_number
+  | not_comparable
+  | no_member(Text)
+  | no_item(i128)
+  | empty_item(start: Size)
+  | loops(offset: Size)
+  | too_deep
+
+pub fn Problem.message(self) -> Text {
+  match self {
+    :overrun(start, size, limit) =>
+      "it needs {size.with_noun("byte")} at {hex(start)}, but the room ends at {hex(limit)}"
+    :unterminated(start) => "the value that starts at {hex(start)} doesn't end"
+    :jump_outside(offset) => "offset {offset} is outside the file"
+    :impossible_amount(amount) => "{amount} can't be a size or a count"
+    :no_case(selector) => "the choice has no case for {selector}"
+    :no_answer(symbol) => "a {symbol} has no answer"
+    :not_a_number => "an expression needs a whole number, and got something else"
+    :not_comparable => "an expression needs a whole number, bytes or text, and got something else"
+    :no_member(name) => "there's no field named {name}"
+    :no_item(index) => "there's no item {index}"
+    :empty_item(start) => "the item at {hex(start)} takes no bytes"
+    :loops(offset) => "the jump to {hex(offset)} leads back to itself"
+    :too_deep => "the fields nest, or depend on each other, too deeply"
+  }
+}
+
+fn hex(offset: Size) -> Text { "0x{offset.hex(1)}" }
