@@ -77,13 +77,13 @@ pub fn Layout.traits(self, shape: Shape) -> Traits {
 // Returns none unless this is a record.
 pub fn Place.frame(self) -> Frame? {
   :record(record, arguments) = @shape else return none
-  Frame { record, arguments, limit: @limit, depth: @depth + 1, starts: [@start] }
+  Frame { record, arguments: copy arguments, limit: @limit, depth: @depth + 1, starts: [@start] }
 }
 
 // Returns none unless this is an array.
 pub fn Place.items(self) -> Items? {
   :array(item, count) = @shape else return none
-  Items { item, count, at: @start, limit: @limit, depth: @depth + 1 }
+  Items { item: copy item, count: copy count, at: @start, limit: @limit, depth: @depth + 1 }
 }
 
 fn end_after(start: Size, size: Size, limit: Size) -> Size {

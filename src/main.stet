@@ -1,0 +1,88 @@
+// Reads the command line and the two files, runs a command, and turns its failure into an exit
+// code.
+import cli
+import io
+import scan
+import system
+import ./description { Description }
+import ./field_path { BadPath, Damage, FieldPath }
+import ./layout { Layout }
+import ./listing
+import ./output { Output }
+import ./parser
+import ./source { Source }
+
+// Lays a description over a binary file, to show and change its fields.
+type Command =
+  | get(description: cli.File, file: cli.File, path: Text)  // print a field's value
+
+Command is cli.Cli
+
+table Exit | code: u8 {
+  mismatch | 1
+  trouble  | 2
+}
+
+data Stop { exit: Exit, message: Text }
+
+fn read_description(file: cli.File) -> Description {
+  parser.parse(io.read_text(file.path())) catch scan.ParseError(e) {
+    fail Stop { exit: :trouble, message: "{file}:{e.line}:{e.column}: {e.message}" }
+  }
+}
+
+fn read_path(text: Str, description: Description) -> FieldPath {
+  field_path.parse(text, description) catch e {
+    fail match e {
+      :malformed => Stop { exit: :trouble, message: "a path looks like table.rows[2].size" }
+      :unknown_name(name) => Stop {
+        exit: :trouble,
+        message: "the description has no field named {name}",
+      }
+    }
+  }
+}
+
+// A pipe or a device claims to be empty, which would be reported as if it were true.
+fn check_is_plain(file: io.File) {
+  if file.stat().kind != :file { fail file.error(:not_file) }
+}
+
+fn inspect<E>(description_file: cli.File, binary_file: cli.File, command: fn(edit Layout) fails E) {
+  description = read_description(description_file)
+  file = io.open(binary_file.path())
+  check_is_plain(file)
+  var layout = Layout(description, Source(file))
+  command(edit layout)
+}
+
+fn run(command: Command, edit out: Output) {
+  match command {
+    :get(description, file, path) => inspect(
+      description,
+      file,
+      (edit layout) => listing.get(edit out, edit layout, read_path(path, layout.description)),
+    )
+  }
+
+  out.flush()
+}
+
+fn stop(exit: Exit, message: Str) -> u8 {
+  io.report(exit.code, "binfield: {system.unquoted_line(message)}")
+}
+
+fn main() -> u8 {
+  command = cli.read<Command>("binfield") catch e { return cli.report(e) }
+  var out = Output()
+  run(command, edit out) catch failure {
+    return match failure {
+      Stop(e) => stop(e.exit, e.message)
+      Damage(e) => stop(:mismatch, e.message())
+      io.Error(e) if e.reason is :closed => 141  // as a shell reports a closed pipe
+      io.Error(e) => stop(:trouble, e.unquoted())
+    }
+  }
+
+  if out.has_seen_damage { Exit.mismatch.code } else { 0 }
+}
