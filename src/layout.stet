@@ -153,6 +153,10 @@ fn Layout.offset_after(edit self, edit frame: Frame, index: Size) -> Size {
   @end_of(Place { shape, start, limit: frame.limit, depth: frame.depth })
 }
 
+fn Layout.field_name(self, frame: Frame, index: Size) -> Str {
+  @description.name_text(@description.records[frame.record].fields[index].name)
+}
+
 fn Layout.is_present(edit self, edit frame: Frame, index: Size, field: Field) -> Bool {
   condition = field.condition else return true
   @number(edit frame, index, condition) != 0
@@ -170,7 +174,9 @@ pub fn Layout.field(edit self, edit frame: Frame, index: Size) -> Place? fails P
     if not 0 <= offset <= @source.size { fail Problem.jump_outside(offset) }
     (start, limit, depth) = (Int(offset), @source.size, 0)
   } else {
-    start = @start_of(edit frame, index)
+    start = @start_of(edit frame, index) catch Problem(cause) {
+      fail cause.blame(@field_name(frame, frame.starts.size - 1))
+    }
   }
 
   var window: Size? = none
@@ -247,7 +253,8 @@ pub fn Layout.skip_items(
 
 pub fn Layout.item(edit self, place: Place, index: i128) -> Place fails Problem | io.Error {
   var items = place.items() else fail Problem.no_item(index)
-  @skip_items(edit items, to_index: Size.of(index) else fail Problem.no_item(index))
+  to_index = Size.of(index) else fail Problem.no_item(index)
+  @skip_items(edit items, to_index) catch Problem(cause) { fail cause.blame("item {items.index}") }
   if not items.has_item() { fail Problem.no_item(index) }
   items.place()
 }
@@ -310,13 +317,12 @@ fn Layout.evaluate(edit self, edit frame: Frame, index: Size, expression: Expres
     :landmark(:start) => :number(frame.starts[0])
     :landmark(:here) => :number(@start_of(edit frame, index))
     :landmark(:end) => :number(frame.limit)
-    :field(earlier, selectors) => @read_reference(
-      edit frame,
-      index,
-      earlier,
-      selectors,
-    ) catch TooDeep(_) {
-      fail Problem.too_deep
+    :field(earlier, selectors) => @read_reference(edit frame, index, earlier, selectors) catch e {
+      fail match e {
+        TooDeep(_) => Problem.too_deep
+        Problem(cause) => cause.blame(@field_name(frame, earlier))
+        io.Error(error) => fail error
+      }
     }
     :binary(operator, left, right) if operator is :equal | :unequal => {
       a = @evaluate(edit frame, index, left)
@@ -344,11 +350,7 @@ fn Layout.read_reference(
 ) -> Value {
   max_depth max_references
 
-  var place = @field(edit frame, earlier) else {
-    name = @description.records[frame.record].fields[earlier].name
-    fail Problem.no_member(@description.name_text(name))
-  }
-
+  var place = @field(edit frame, earlier) else fail Problem.no_member(@field_name(frame, earlier))
   for selector in selectors {
     place = match selector {
       :member(name) => @member(place, name)

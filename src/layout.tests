@@ -53,16 +53,17 @@ test "a jump takes no room, and a window takes just its size" {
 test "damage is a problem" {
   expect locate("a: u32", [0], "a") fails :overrun(0, 4, 1)
   expect locate("a: u32 within 2", zeros, "a") == (0, 2)
-  expect locate("a: u16[21] b: u8", zeros, "b") fails :overrun(40, 2, 40)
+  expect locate("a: u16[21] b: u8", zeros, "b") fails :because_of("a", :overrun(40, 2, 40))
+  expect locate("a: u32[99]", zeros, "a 50") fails :because_of("item 10", :overrun(40, 4, 40))
   expect locate("a: cstring", "ab", "a") fails :unterminated(0)
   expect locate("a: varint", List.filled(10, u8(0x80)) + [0], "a") fails :unterminated(0)
   expect locate("p: i8 a: u8 at p", [0xff], "a") fails :jump_outside(-1)
   expect locate("n: u64 a: bytes(n)", [0xff; 8], "a") fails :impossible_amount(_)
   expect locate("k: u8 a: choice k \{ 1 => u8 }", zeros, "a") fails :no_case("0")
   expect locate("n: u8 a: bytes(1 / n)", zeros, "a") fails :no_answer("/")
-  expect locate("n: f32 a: bytes(n)", zeros, "a") fails :not_comparable
+  expect locate("n: f32 a: bytes(n)", zeros, "a") fails :because_of("n", :not_comparable)
   expect locate("n: text(1) a: bytes(n)", zeros, "a") fails :not_a_number
-  expect locate("n: u8 if 0 a: bytes(n)", zeros, "a") fails :no_member("n")
+  expect locate("n: u8 if 0 a: bytes(n)", zeros, "a") fails :because_of("n", :no_member("n"))
   expect locate("a: bytes(0)[]", zeros, "a") fails :empty_item(0)
 }
 

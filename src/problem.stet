@@ -14,6 +14,16 @@ pub type Problem =
   | empty_item(start: Size)
   | loops(offset: Size)
   | too_deep
+  | because_of(culprit: Text, Problem)
+
+// Says that a field has this problem only because it follows another or depends on it.
+pub fn Problem.blame(self, culprit: Str) -> Problem {
+  match self {
+    :too_deep => self
+    :because_of(_, cause) => :because_of(culprit, cause)
+    else => :because_of(culprit, self)
+  }
+}
 
 pub fn Problem.message(self) -> Text {
   match self {
@@ -31,6 +41,7 @@ pub fn Problem.message(self) -> Text {
     :empty_item(start) => "the item at {hex(start)} takes no bytes"
     :loops(offset) => "the jump to {hex(offset)} leads back to itself"
     :too_deep => "the fields nest, or depend on each other, too deeply"
+    :because_of(culprit, cause) => "it can't be placed because of {culprit}: {cause.message()}"
   }
 }
 
