@@ -127,6 +127,11 @@ pub fn Layout.span_of(edit self, place: Place) -> Span {
 
 // Records
 
+// Notes that a field takes no room, if the record has been laid out up to it.
+pub fn Frame.pass_empty(edit self, index: Size) {
+  if @starts.size == index + 1 { @starts.push(@starts[index]) }
+}
+
 // Returns the offset that a record has reached before its field `index`.
 pub fn Layout.start_of(edit self, edit frame: Frame, index: Size) -> Size fails Problem | io.Error {
   while frame.starts.size <= index {

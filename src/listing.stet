@@ -1,10 +1,11 @@
 // The commands that list fields in the description's order.
-import ./field_path { Damage, FieldPath }
+import io
+import ./field_path { FieldPath }
 import ./layout { Layout }
 import ./output { Output }
-import ./problem { Problem }
 import ./source { Source, Span }
 import ./values { Encoding }
+import ./walker { Leaf, Walker }
 
 // Prints a whole value, however long it is.
 fn print_value(edit out: Output, edit source: Source, encoding: Encoding, span: Span) {
@@ -31,14 +32,38 @@ fn print_value(edit out: Output, edit source: Source, encoding: Encoding, span: 
   }
 }
 
-pub fn get(edit out: Output, edit layout: Layout, path: FieldPath) {
-  place = path.find(edit layout)
-  if place.shape is :value(encoding, _) {
-    span = layout.span_of(place) catch Problem(problem) {
-      fail Damage { path: path.text(layout.description), problem }
+// Calls `print` for each single value at or below the path, and reports any damage on the way.
+fn each_leaf(
+  edit out: Output,
+  edit layout: Layout,
+  path: FieldPath,
+  print: fn(edit Output, edit Layout, FieldPath, Leaf) fails io.Error,
+) {
+  var walker = Walker(path, path.find(edit layout))
+  while walker.next(edit layout) is some(event) {
+    match event {
+      :damage(problem) => out.report(walker.damage(layout, problem))
+      :field(visit) => if visit.leaf is some(leaf) {
+        print(edit out, edit layout, walker.path, leaf)
+      } else {
+        walker.enter(edit layout, visit)
+      }
+    }
+  }
+}
+
+// Prints a single value by itself, and each of those in a record or an array as `path = value`.
+pub fn get(edit output: Output, edit whole: Layout, wanted: FieldPath) {
+  each_leaf(edit output, edit whole, wanted, (edit out, edit layout, path, leaf) => {
+    is_named = path != wanted
+    if is_named {
+      path.write(edit out.text, layout.description)
+      out.text.add(" = ")
     }
 
-    print_value(edit out, edit layout.source, encoding, span)
+    if is_named and leaf.encoding.is_text() { out.text.push('"') }
+    print_value(edit out, edit layout.source, leaf.encoding, leaf.span)
+    if is_named and leaf.encoding.is_text() { out.text.push('"') }
     out.end_line()
-  }
+  })
 }

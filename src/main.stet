@@ -14,7 +14,8 @@ import ./source { Source }
 
 // Lays a description over a binary file, to show and change its fields.
 type Command =
-  | get(description: cli.File, file: cli.File, path: Text)  // print a field's value
+  // print a value, or all those below a path
+  | get(description: cli.File, file: cli.File, path: Text?)
 
 Command is cli.Cli
 
@@ -31,7 +32,9 @@ fn read_description(file: cli.File) -> Description {
   }
 }
 
-fn read_path(text: Str, description: Description) -> FieldPath {
+// With no path, a command is about the whole file.
+fn read_path(given: Text?, description: Description) -> FieldPath {
+  text = given else return FieldPath()
   field_path.parse(text, description) catch e {
     fail match e {
       :malformed => Stop { exit: :trouble, message: "a path looks like table.rows[2].size" }

@@ -54,6 +54,67 @@ test "get prints a value" with scenarios {
   })
 }
 
+test "get lists the values in a record, an array or the whole file" with scenarios {
+  with_archive(() => {
+    expect run_command("get d f entries[0]") == printed("""
+      entries[0].kind = 1
+      entries[0].name_at = 22
+      entries[0].name = "abc"
+      entries[0].value = -2
+      """)
+
+    expect run_command("get d f").stdout.lines().size == 12
+  })
+}
+
+test "damage is reported, and the fields that can still be placed are listed" with scenarios {
+  description = """
+    boxed: Pair within 2
+    far: u8 at 99
+    list: Pair[3]
+    lost: u8
+    near: u8 at 1
+    record Pair \{ kind: u8, value: choice kind \{ 1 => u8 } }
+    """
+
+  with_files(description, [7, 8, 1, 5, 9, 0, 0, 0, 0], () => {
+    result = run_command("get d f")
+    expect result.exit_code == 1
+    expect result.stdout.lines()
+      == ["boxed.kind = 7", "list[0].kind = 1", "list[0].value = 5", "list[1].kind = 9", "near = 8"]
+    expect result.stderr.lines() == [
+      "binfield: boxed.value: the choice has no case for 7",
+      "binfield: far: offset 99 is outside the file",
+      "binfield: list[1].value: the choice has no case for 9",
+    ]
+  })
+}
+
+test "what's left of a window that was cut short is listed" with scenarios {
+  with_files("size: u8 body: u8[] within size tail: u8", [9, 1, 2], () => {
+    expect run_command("get d f") == CommandResult {
+      exit_code: 1,
+      stdout: "size = 9\nbody[0] = 1\nbody[1] = 2\n",
+      stderr: "binfield: body: it needs 9 bytes at 0x1, but the room ends at 0x3\n",
+    }
+  })
+}
+
+test "a linked list is followed until it ends or loops" with scenarios {
+  description = "list: Node at 0 record Node \{ to: u8 next: Node at to if to != 99 }"
+  with_files(description, [1, 2, 3, 4, 99], () => {
+    expect run_command("get d f").stdout
+      .ends_with("list.next.next.next.to = 4\nlist.next*4.to = 99\n")
+    expect run_command("get d f list.next*4.to") == printed("99")
+    write_file("f", [1, 0])
+    expect run_command("get d f") == CommandResult {
+      exit_code: 1,
+      stdout: "list.to = 1\nlist.next.to = 0\n",
+      stderr: "binfield: list.next.next: the jump to 0x0 leads back to itself\n",
+    }
+  })
+}
+
 test "get prints a long value whole" with scenarios {
   long = "a" + "é".repeat(20_000)
   with_files("a: text", long, () => { expect run_command("get d f a") == printed(long) })

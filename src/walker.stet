@@ -1,0 +1,201 @@
+// Visits fields one at a time, in the description's order. The caller chooses which records and
+// arrays to enter, and what isn't entered is only measured if something later depends on it.
+// The walker keeps its own stack, so a linked list can be of any length.
+import io
+import ./description { RecordId }
+import ./field_path { Damage, FieldPath }
+import ./layout { Frame, Items, Layout, Place }
+import ./problem { Problem }
+import ./source { Span }
+import ./values { Encoding }
+
+// A single value, and the bytes that it takes.
+pub data Leaf { encoding: Encoding, span: Span }
+
+// `leaf` is none for a record or an array.
+pub data Visit { place: Place, leaf: Leaf?, jump: Jump? }
+
+pub type Event = field(Visit) | damage(Problem)
+
+// Where a jump leads. To meet the same one inside itself is a loop.
+pub type Jump = to_record(RecordId, start: Size) | from_field(RecordId, index: Size, start: Size)
+
+// Where the field that was last visited ends.
+type Ending = at(Size) | not_measured | lost
+
+type Contents = record(frame: Frame, next_index: Size) | array(Items)
+
+// A record or an array that has been entered. Once damage has hidden where its next field starts,
+// it's lost, and only its jumps can still be visited.
+data Level { contents: Contents, jump: Jump?, is_lost: Bool = false }
+
+pub type Walker {
+  pub readonly path: FieldPath,  // of the last event
+  first: Place?,
+  follows_jumps: Bool,
+  levels: List<Level> = [],
+  open_jumps: Set<Jump> = Set(),
+  ending: Ending? = none,  // none at the start of a level
+  queued: Event? = none,
+}
+
+// The first event is for `place` itself, whose path is given.
+pub fn Walker.new(take path: FieldPath, take place: Place, follows_jumps: Bool = true) -> Walker {
+  Walker { path, first: place, follows_jumps }
+}
+
+pub fn Walker.damage(self, layout: Layout, problem: Problem) -> Damage {
+  Damage { path: @path.text(layout.description), problem }
+}
+
+pub fn Walker.next(edit self, edit layout: Layout) -> Event? fails io.Error {
+  if @queued is not none { return @queued.take() }
+  @advance(edit layout) catch Problem(problem) {
+    @ending = :lost
+    Event.damage(problem)
+  }
+}
+
+fn Walker.advance(edit self, edit layout: Layout) -> Event? {
+  if @first is not none { return @visit(edit layout, try @first.take(), none) }
+  while not @levels.is_empty() {
+    if @ending is some(ending) {
+      @move_past(edit layout, ending)
+      @path.pop()
+      @ending = none
+    }
+
+    if @next_child(edit layout) is some((place, jump)) { return @visit(edit layout, place, jump) }
+    @leave()
+  }
+
+  none
+}
+
+fn Walker.move_past(edit self, edit layout: Layout, ending: Ending) {
+  edit level = @levels[@levels.size - 1]
+  match edit level.contents {
+    :array(items) => match ending {
+      :at(end) => layout.pass_item(edit items, end)
+      :not_measured => layout.pass_item(edit items, layout.end_of(items.place()))
+      :lost => level.is_lost = true
+    }
+    :record(frame, next_index) => {
+      field = layout.description.records[frame.record].fields[next_index - 1]
+      if field.jump is not none { return }
+      if field.window is not none {
+        // Any damage here was reported when the field was visited.
+        _ = layout.start_of(edit frame, next_index) catch Problem(_) { level.is_lost = true }
+      } else if ending is :at(end) {
+        frame.starts.push(end)
+      } else if ending is :lost {
+        level.is_lost = true
+      }
+    }
+  }
+}
+
+// Finds the next field or item of the innermost level, and adds it to the path.
+fn Walker.next_child(edit self, edit layout: Layout) -> (Place, Jump?)? {
+  description = layout.description
+  edit level = @levels[@levels.size - 1]
+  match edit level.contents {
+    :array(items) => if not level.is_lost and items.has_item() {
+      @path.push(:item(items.index))
+      return (items.place(), none)
+    }
+    :record(frame, next_index) => {
+      fields = description.records[frame.record].fields
+      while next_index < fields.size {
+        index = next_index
+        next_index += 1
+        is_jump = fields[index].jump is not none
+        if is_jump { frame.pass_empty(index) }
+        if (if is_jump { not @follows_jumps } else { level.is_lost }) { continue }
+
+        @path.push(:member(fields[index].name))
+        if layout.field(edit frame, index) is some(place) {
+          jump = if is_jump { jump_to(place, frame.record, index) } else { none }
+          return (place, jump)
+        }
+
+        frame.pass_empty(index)
+        @path.pop()
+      }
+    }
+  }
+
+  none
+}
+
+fn jump_to(place: Place, record: RecordId, index: Size) -> Jump {
+  if place.shape is :record(id, _) {
+    :to_record(id, place.start)
+  } else {
+    :from_field(record, index, place.start)
+  }
+}
+
+fn Walker.visit(edit self, edit layout: Layout, take place: Place, jump: Jump?) -> Event {
+  var leaf: Leaf? = none
+  @ending = :not_measured
+  if place.shape is :value(encoding, _) {
+    span = layout.span_of(place)
+    leaf = Leaf { encoding, span }
+    @ending = :at(span.end)
+  } else if jump is some(target) and @open_jumps.has(target) {
+    fail Problem.loops(place.start)
+  }
+
+  // A window that's cut short is damage, but what's left of it is still worth seeing.
+  if place.window is some(size) and size > place.limit - place.start {
+    cut = Problem.overrun(place.start, size, place.limit)
+    @queued = :field(Visit { place, leaf, jump })
+    return :damage(cut)
+  }
+
+  :field(Visit { place, leaf, jump })
+}
+
+// Goes into the record or array that was just visited. An array starts at its first item that
+// ends after `from_offset`, or that's damaged. Returns the offset that it starts at.
+pub fn Walker.enter(
+  edit self,
+  edit layout: Layout,
+  visit: Visit,
+  from_offset: Size = 0,
+) -> ignorable Size fails io.Error {
+  var start = visit.place.start
+  contents: Contents = if visit.place.frame() is some(frame) {
+    :record(frame, 0)
+  } else {
+    var items = visit.place.items() else panic("a single value can't be entered")
+
+    // The damaged item is visited next, and reported then.
+    if from_offset > start {
+      layout.skip_items(edit items, to_offset: from_offset) catch Problem(_) {}
+    }
+
+    start = items.at
+    :array(items)
+  }
+
+  if visit.jump is some(jump) { @open_jumps.add(jump) }
+  @levels.push(Level { contents, jump: visit.jump })
+  @ending = none
+  start
+}
+
+fn Walker.leave(edit self) {
+  level = @levels.pop() else panic("a level is only left once")
+  if level.jump is some(jump) { _ = @open_jumps.swap_remove(jump) }
+  @ending = match level.contents {
+    _ if level.is_lost => :lost
+    :array(items) => :at(items.at)
+    :record(frame, field_count) => if frame.starts.size > field_count {
+      :at(frame.starts[field_count])
+    } else {
+      :not_measured
+    }
+  }
+}
