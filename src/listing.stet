@@ -3,6 +3,7 @@ import io
 import ./field_path { FieldPath }
 import ./layout { Layout }
 import ./output { Output }
+import ./rows
 import ./source { Source, Span }
 import ./values { Encoding }
 import ./walker { Leaf, Walker }
@@ -65,5 +66,15 @@ pub fn get(edit output: Output, edit whole: Layout, wanted: FieldPath) {
     print_value(edit out, edit layout.source, leaf.encoding, leaf.span)
     if is_named and leaf.encoding.is_text() { out.text.push('"') }
     out.end_line()
+  })
+}
+
+// Prints the bytes of each value at or below the path.
+pub fn show(edit output: Output, edit whole: Layout, wanted: FieldPath) {
+  var label = ""
+  each_leaf(edit output, edit whole, wanted, (edit out, edit layout, path, leaf) => {
+    label.clear()
+    rows.write_label(edit label, edit layout, path, leaf)
+    rows.print(edit out, edit layout.source, leaf.span, label)
   })
 }

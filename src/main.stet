@@ -16,6 +16,8 @@ import ./source { Source }
 type Command =
   // print a value, or all those below a path
   | get(description: cli.File, file: cli.File, path: Text?)
+  // print the bytes of each value below a path
+  | show(description: cli.File, file: cli.File, path: Text?)
 
 Command is cli.Cli
 
@@ -61,11 +63,12 @@ fn inspect<E>(description_file: cli.File, binary_file: cli.File, command: fn(edi
 
 fn run(command: Command, edit out: Output) {
   match command {
-    :get(description, file, path) => inspect(
-      description,
-      file,
-      (edit layout) => listing.get(edit out, edit layout, read_path(path, layout.description)),
-    )
+    :get(description, file, path) => inspect(description, file, (edit layout) => {
+      listing.get(edit out, edit layout, read_path(path, layout.description))
+    })
+    :show(description, file, path) => inspect(description, file, (edit layout) => {
+      listing.show(edit out, edit layout, read_path(path, layout.description))
+    })
   }
 
   out.flush()

@@ -120,6 +120,30 @@ test "get prints a long value whole" with scenarios {
   with_files("a: text", long, () => { expect run_command("get d f a") == printed(long) })
 }
 
+test "show prints the bytes of each value" with scenarios {
+  with_archive(() => {
+    expect run_command("show d f entries[1]") == printed("""
+      00000009  03                       |.       |  entries[1].kind = 3
+      0000000a  17                       |.       |  entries[1].name_at = 23
+      00000017  62 63 00                 |bc.     |  entries[1].name = "bc"
+      0000000b  3f c0 00 00              |?...    |  entries[1].value = 1.5
+      """)
+  })
+}
+
+test "show gives an empty value one row, and a long one several" with scenarios {
+  with_files("a: bytes(0) b: text", "0123456789".repeat(4), () => {
+    expect run_command("show d f") == printed("""
+      00000000                           |        |  a =\u{20}
+      00000000  30 31 32 33 34 35 36 37  |01234567|  b = "01234567890123456789012345678901"...
+      00000008  38 39 30 31 32 33 34 35  |89012345|
+      00000010  36 37 38 39 30 31 32 33  |67890123|
+      00000018  34 35 36 37 38 39 30 31  |45678901|
+      00000020  32 33 34 35 36 37 38 39  |23456789|
+      """)
+  })
+}
+
 test "a field that isn't in this file exits with 1" with scenarios {
   with_archive(() => {
     expect run_command("get d f entries[2].kind") == stopped(1, "entries[2]: there's no item 2")
