@@ -11,6 +11,7 @@ import ./listing
 import ./output { Output }
 import ./parser
 import ./source { Source }
+import ./survey
 
 // Lays a description over a binary file, to show and change its fields.
 type Command =
@@ -18,6 +19,10 @@ type Command =
   | get(description: cli.File, file: cli.File, path: Text?)
   // print the bytes of each value below a path
   | show(description: cli.File, file: cli.File, path: Text?)
+  // list the stretches that no field explains
+  | gaps(description: cli.File, file: cli.File)
+  // list every stretch, as belonging to one field, to several or to none
+  | map(description: cli.File, file: cli.File)
 
 Command is cli.Cli
 
@@ -69,6 +74,10 @@ fn run(command: Command, edit out: Output) {
     :show(description, file, path) => inspect(description, file, (edit layout) => {
       listing.show(edit out, edit layout, read_path(path, layout.description))
     })
+    :gaps(description, file) =>
+      inspect(description, file, (edit layout) => { survey.gaps(edit out, edit layout) })
+    :map(description, file) =>
+      inspect(description, file, (edit layout) => { survey.map(edit out, edit layout) })
   }
 
   out.flush()

@@ -144,6 +144,34 @@ test "show gives an empty value one row, and a long one several" with scenarios 
   })
 }
 
+test "gaps and map account for the file in stretches" with scenarios {
+  with_archive(() => {
+    expect run_command("gaps d f") == printed("00000014..00000016  2 bytes")
+    expect run_command("map d f") == printed("""
+      one      00000000..00000014  20 bytes
+      none     00000014..00000016  2 bytes
+      one      00000016..00000017  1 byte
+      several  00000017..0000001a  3 bytes
+      26 bytes: 21 in one field, 3 in several, 2 in none
+      """)
+
+    write_file("d", "")
+    expect run_command("gaps d f") == printed("00000000..0000001a  26 bytes")
+    write_file("f", "")
+    expect run_command("map d f") == printed("0 bytes: 0 in one field, 0 in several, 0 in none")
+  })
+}
+
+test "the slack in a window and the stump of an array are unexplained" with scenarios {
+  with_files("a: u8 within 3 b: u16[9]", "........", () => {
+    expect run_command("gaps d f") == CommandResult {
+      exit_code: 1,
+      stdout: "00000001..00000003  2 bytes\n00000007..00000008  1 byte\n",
+      stderr: "binfield: b[2]: it needs 2 bytes at 0x7, but the room ends at 0x8\n",
+    }
+  })
+}
+
 test "a field that isn't in this file exits with 1" with scenarios {
   with_archive(() => {
     expect run_command("get d f entries[2].kind") == stopped(1, "entries[2]: there's no item 2")
