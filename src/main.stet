@@ -5,12 +5,14 @@ import io
 import scan
 import system
 import ./description { Description }
+import ./dump
 import ./field_path { BadPath, Damage, FieldPath }
 import ./layout { Layout }
 import ./listing
+import ./numbers
 import ./output { Output }
 import ./parser
-import ./source { Source }
+import ./source { Source, Span }
 import ./survey
 
 // Lays a description over a binary file, to show and change its fields.
@@ -19,12 +21,20 @@ type Command =
   | get(description: cli.File, file: cli.File, path: Text?)
   // print the bytes of each value below a path
   | show(description: cli.File, file: cli.File, path: Text?)
+  // print every byte in the file's order, with the fields that own it
+  | dump(description: cli.File, file: cli.File, Range)
   // list the stretches that no field explains
   | gaps(description: cli.File, file: cli.File)
   // list every stretch, as belonging to one field, to several or to none
   | map(description: cli.File, file: cli.File)
 
+data Range {
+  from: Text?,  // the first byte's offset, in decimal or as in 0x1f
+  size: Text?,  // print at most this many bytes
+}
+
 Command is cli.Cli
+Range is cli.Cli { from as "--from OFFSET", size as "--size BYTES" }
 
 table Exit | code: u8 {
   mismatch | 1
@@ -53,6 +63,24 @@ fn read_path(given: Text?, description: Description) -> FieldPath {
   }
 }
 
+fn read_range(range: Range, file_size: Size) -> Span {
+  start = if range.from is some(text) { read_size("--from", text) } else { 0 }
+  if start > file_size {
+    fail Stop {
+      exit: :trouble,
+      message: "--from is past the end of the file, which has {file_size.with_noun("byte")}",
+    }
+  }
+
+  size = if range.size is some(text) { read_size("--size", text) } else { file_size }
+  Span { start, end: min(start + size, file_size) }
+}
+
+fn read_size(option: Str, text: Str) -> Size {
+  if numbers.parse(text) is some(number) and Size.of(number) is some(size) { return size }
+  fail Stop { exit: :trouble, message: "{option} takes a number of bytes, such as 31 or 0x1f" }
+}
+
 // A pipe or a device claims to be empty, which would be reported as if it were true.
 fn check_is_plain(file: io.File) {
   if file.stat().kind != :file { fail file.error(:not_file) }
@@ -73,6 +101,10 @@ fn run(command: Command, edit out: Output) {
     })
     :show(description, file, path) => inspect(description, file, (edit layout) => {
       listing.show(edit out, edit layout, read_path(path, layout.description))
+    })
+    :dump(description, file, range) => inspect(description, file, (edit layout) => {
+      span = read_range(range, layout.source.size)
+      dump.print(edit out, edit layout, span)
     })
     :gaps(description, file) =>
       inspect(description, file, (edit layout) => { survey.gaps(edit out, edit layout) })

@@ -144,6 +144,51 @@ test "show gives an empty value one row, and a long one several" with scenarios 
   })
 }
 
+test "dump names the fields behind every byte" with scenarios {
+  with_archive(() => {
+    expect run_command("dump d f") == printed("""
+      00000000  41 52 43 00              |ARC.    |  magic = "ARC"
+      00000004  02                       |.       |  count = 2
+      00000005  01                       |.       |  entries[0].kind = 1
+      00000006  16                       |.       |  entries[0].name_at = 22
+      00000007  ff fe                    |..      |  entries[0].value = -2
+      00000009  03                       |.       |  entries[1].kind = 3
+      0000000a  17                       |.       |  entries[1].name_at = 23
+      0000000b  3f c0 00 00              |?...    |  entries[1].value = 1.5
+      0000000f  68 69 00                 |hi.     |  note = "hi"
+      00000012  01 02                    |..      |  check = 513
+      00000014  3f 3f                    |??      |  (no field)
+      00000016  61                       |a       |  entries[0].name = "abc"
+      00000017  62 63 00                 |bc.     |  (2 fields) entries[0].name = "abc"; entries[1].name = "bc"
+      """)
+  })
+}
+
+test "dump can keep to a range" with scenarios {
+  with_archive(() => {
+    expect run_command("dump d f --from 0xc --size 4") == printed("""
+      0000000c  c0 00 00                 |...     |  entries[1].value = 1.5
+      0000000f  68                       |h       |  note = "hi"
+      """)
+
+    expect run_command("dump d f --from 26") == CommandResult {}
+    expect run_command("dump d f --from 27")
+      == stopped(2, "--from is past the end of the file, which has 26 bytes")
+    expect run_command("dump d f --size x")
+      == stopped(2, "--size takes a number of bytes, such as 31 or 0x1f")
+  })
+}
+
+test "dump reports a record that's missing from the end of the file, once" with scenarios {
+  with_files("a: u8 b: R record R \{ c: u8 d: u8 at 0 }", "x", () => {
+    expect run_command("dump d f") == CommandResult {
+      exit_code: 1,
+      stdout: "00000000  78                       |x       |  (2 fields) a = 120; b.d = 120\n",
+      stderr: "binfield: b.c: it needs 1 byte at 0x1, but the room ends at 0x1\n",
+    }
+  })
+}
+
 test "gaps and map account for the file in stretches" with scenarios {
   with_archive(() => {
     expect run_command("gaps d f") == printed("00000014..00000016  2 bytes")

@@ -1,0 +1,143 @@
+// Prints bytes in the file's order, each with the fields that own it.
+//
+// Jumps aside, a record's values come in the file's order already. So the top level and each jump
+// make one strand, and the strands are merged. Memory grows with the jumps, and not with the
+// values.
+import ./field_path { Damage, FieldPath }
+import ./layout { Layout, Place }
+import ./output { Output }
+import ./rows
+import ./source { Span }
+import ./walker { Leaf, Walker }
+
+data Strand { path: FieldPath, place: Place }
+
+// A strand that has been begun, and its next value in the range.
+data Cursor { walker: Walker, leaf: Leaf }
+
+type Dump {
+  range: Span,
+  waiting: List<Strand> = [],  // once they're sorted, the last starts first
+  cursors: List<Cursor> = [],
+  reported: Set<Text> = Set(),
+}
+
+pub fn print(edit out: Output, edit layout: Layout, range: Span) {
+  var dump = Dump { range }
+  dump.find_strands(edit out, edit layout)
+  dump.waiting.reverse()  // Strands that start together stay in the description's order.
+  dump.waiting.sort_by_int(strand => -strand.place.start)
+
+  var at = range.start, label = ""
+  loop {
+    dump.move_to(edit out, edit layout, at)
+    if at == range.end { return }
+    span = Span { start: at, end: dump.next_change(at) }
+    label.clear()
+    dump.write_owners(edit label, edit layout, at)
+    rows.print(edit out, edit layout.source, span, label)
+    at = span.end
+  }
+}
+
+// Nothing is past a range that reaches the end of the file, since a field there may be cut off.
+fn Dump.is_past(self, layout: Layout, place: Place) -> Bool {
+  @range.end <= place.start and @range.end < layout.source.size
+}
+
+// Finding the jumps and walking the strands can both meet the same damage.
+fn Dump.report(edit self, edit out: Output, damage: Damage) {
+  message = damage.message()
+  if @reported.has(message) { return }
+  @reported.add(message)
+  out.report(damage)
+}
+
+fn Dump.find_strands(edit self, edit out: Output, edit layout: Layout) {
+  @begin(edit out, edit layout, Strand { path: FieldPath(), place: layout.whole_file() })
+  var walker = Walker(FieldPath(), layout.whole_file())
+  while walker.next(edit layout) is some(event) {
+    match event {
+      :damage(problem) => @report(edit out, walker.damage(layout, problem))
+      :field(visit) => {
+        if visit.jump is not none and not @is_past(layout, visit.place) {
+          strand = Strand { path: walker.path, place: visit.place }
+
+          // Most strands that start before the range also end before it, and needn't be kept.
+          if visit.place.start < @range.start {
+            @begin(edit out, edit layout, strand)
+          } else {
+            @waiting.push(strand)
+          }
+        }
+
+        if layout.traits(visit.place.shape).has_jumps { walker.enter(edit layout, visit) }
+      }
+    }
+  }
+}
+
+fn Dump.begin(edit self, edit out: Output, edit layout: Layout, take strand: Strand) {
+  Strand { path, place } = take strand
+  var walker = Walker(path, place, follows_jumps: false)
+  if @next_leaf(edit out, edit layout, edit walker) is some(leaf) {
+    @cursors.push(Cursor { walker, leaf })
+  }
+}
+
+// Returns a strand's next value that has bytes in the range.
+fn Dump.next_leaf(edit self, edit out: Output, edit layout: Layout, edit walker: Walker) -> Leaf? {
+  loop {
+    match try walker.next(edit layout) {
+      :damage(problem) => @report(edit out, walker.damage(layout, problem))
+      :field(visit) => {
+        if @is_past(layout, visit.place) { return none }
+        if visit.leaf is some(leaf) {
+          if leaf.span.end > max(leaf.span.start, @range.start) { return leaf }
+        } else {
+          walker.enter(edit layout, visit, from_offset: @range.start)
+        }
+      }
+    }
+  }
+}
+
+// Leaves behind the values that end at `at`, and begins the strands that start there.
+fn Dump.move_to(edit self, edit out: Output, edit layout: Layout, at: Size) {
+  var cursors = replace(edit @cursors, [])
+  for edit cursor in cursors {
+    if cursor.leaf.span.end <= at
+        and @next_leaf(edit out, edit layout, edit cursor.walker) is some(leaf) {
+      cursor.leaf = leaf
+    }
+  }
+
+  cursors.retain(cursor => cursor.leaf.span.end > at)
+  @cursors = cursors
+  while @waiting.last()?.place.start == at {
+    @begin(edit out, edit layout, @waiting.pop() else panic("a strand is waiting"))
+  }
+}
+
+// Returns the next offset at which the owners may differ from those at `at`.
+fn Dump.next_change(self, at: Size) -> Size {
+  var next = min(@range.end, @waiting.last()?.place.start else @range.end)
+  for cursor in @cursors {
+    span = cursor.leaf.span
+    next = min(next, if span.start > at { span.start } else { span.end })
+  }
+
+  next
+}
+
+fn Dump.write_owners(self, edit label: Text, edit layout: Layout, at: Size) {
+  count = @cursors.count(cursor => cursor.leaf.span.start <= at)
+  if count == 0 { label.add("(no field)") } else if count > 1 { label.add("({count} fields) ") }
+  var is_first = true
+  for cursor in @cursors {
+    if cursor.leaf.span.start > at { continue }
+    if not is_first { label.add("; ") }
+    rows.write_label(edit label, edit layout, cursor.walker.path, cursor.leaf)
+    is_first = false
+  }
+}
