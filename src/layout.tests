@@ -77,5 +77,5 @@ test "endless recursion is a problem, and doesn't overflow the stack" {
 test "an item of a steady array is found without reading the file" {
   text = "a: R(3)[] record R(n) \{ k: u8 b: choice k \{ 1 => u8 } within n }"
   expect locate(text, List.filled(400_000, u8(0)), "a 99999 k") == (399_996, 399_997)
-  expect Disk.read_at.calls.size == 0
+  expect Disk.read_at_yielding.calls.size == 0
 }

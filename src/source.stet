@@ -9,15 +9,30 @@ pub data Span { start: Size, end: Size } where start <= end
 
 pub fn Span.size(self) -> Size { @end - @start }
 
+// New bytes for a span. If there are more or fewer of them, all that follows the span shifts.
+pub data Patch { span: Span, bytes: List<u8> }
+
+pub fn Patch.keeps_size(self) -> Bool { @bytes.size == @span.size() }
+
 type Page { number: Int = -1, bytes: List<u8> = [] }
 
 pub type Source {
-  file: read io.File,
+  pub readonly file: read io.File,
   pub readonly size: Size,
+  patch: Patch? = none,
   pages: List<Page> = List.filled(1 << slot_bits, Page {}),
 }
 
 pub fn Source.new(file: io.File) -> Source { Source { file, size: file.size() } }
+
+// Returns the file as it would be after the patch, which isn't written anywhere.
+pub fn Source.patched(file: io.File, patch: Patch) -> Source {
+  from file
+
+  old_size = file.size()
+  if old_size < patch.span.end { fail file.error(:changed) }
+  Source { file, size: old_size - patch.span.size() + patch.bytes.size, patch }
+}
 
 // Page numbers are scrambled, so that two tables that are read side by side don't keep pushing
 // each other out of the cache.
@@ -32,8 +47,32 @@ fn Source.load(edit self, number: Size) {
   size = min(page_size, @size - start)
   page.bytes.truncate(size)
   page.bytes.grow_to(size, 0)
-  if @file.read_at(start, edit page.bytes) < size { fail @file.error(:changed) }
+  if @patch is some(patch) {
+    read_patched(@file, patch, start, edit page.bytes)
+  } else {
+    read_fully(@file, start, edit page.bytes)
+  }
+
   page.number = number
+}
+
+fn read_fully(file: io.File, start: Size, edit into: [u8]) {
+  if into.size > 0 and file.read_at(start, edit into) < into.size { fail file.error(:changed) }
+}
+
+fn read_patched(file: io.File, patch: Patch, start: Size, edit into: [u8]) {
+  // The patch's own bytes go in into[first..last].
+  new_end = patch.span.start + patch.bytes.size
+  first = (patch.span.start - start).clamp(0, into.size)
+  last = (new_end - start).clamp(0, into.size)
+  read_fully(file, start, edit into[..first])
+  if first < last {
+    into[first..last].copy_from(patch.bytes[start + first - patch.span.start..][..last - first])
+  }
+
+  if last < into.size {
+    read_fully(file, start + last - new_end + patch.span.end, edit into[last..])
+  }
 }
 
 // Returns the bytes from `start` up to `end` or the end of their page, whichever comes first.

@@ -44,3 +44,15 @@ test "a file that shrinks while it's read is an error" {
   io.open_to_write("file").resize(5)
   expect source.bytes(Span { start: 0, end: 2 }) fails io.Error { reason: :changed, .. }
 }
+
+test "a patched source has the new bytes between the old ones" {
+  contents = numbered(2 * page_size + 9)
+  Fs.files["file"] = contents
+  file = io.open("file")
+  start = each(0, page_size - 1, page_size, contents.size)
+  span = Span { start, end: min(start + each(0, 2, page_size + 3), contents.size) }
+  bytes = numbered(each(0, 2, page_size + 3)).reversed()
+  var source = Source.patched(file, Patch { span, bytes })
+  expect source.bytes(Span { start: 0, end: source.size })
+    == concat([contents[..span.start], bytes, contents[span.end..]])
+}

@@ -186,6 +186,21 @@ pub fn Walker.enter(
   start
 }
 
+// Returns the position in its array of the item that was just visited, or none if it isn't an item.
+pub fn Walker.items(self) -> read Items? {
+  :array(items) = (try @levels.last()).contents else return none
+  items
+}
+
+// Passes over the rest of the array whose item was just visited.
+pub fn Walker.leave_array(edit self) {
+  require @items() is not none
+
+  @path.pop()
+  @leave()
+  @ending = :not_measured
+}
+
 fn Walker.leave(edit self) {
   level = @levels.pop() else panic("a level is only left once")
   if level.jump is some(jump) { _ = @open_jumps.swap_remove(jump) }

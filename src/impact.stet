@@ -1,0 +1,122 @@
+// Finds out whether a patch would disturb other fields, by laying out the file with and without
+// it, side by side. It isn't enough to ask whether the description mentions the edited field,
+// since a jump can lay any other field over the same bytes.
+import io
+import ./field_path { FieldPath }
+import ./layout { Layout, Place }
+import ./problem { Problem }
+import ./source { Patch, Source }
+import ./walker { Event, Visit, Walker }
+
+pub type Change =
+  | moves(from: Size, to: Size)
+  | resizes
+  | appears
+  | disappears
+  | gives_way(to: Text)
+  | breaks(Problem)
+
+pub data Disturbance { path: Text, change: Change }
+
+pub fn Disturbance.message(self) -> Text {
+  match @change {
+    :moves(from, to) => "{@path} would move from 0x{from.hex(1)} to 0x{to.hex(1)}"
+    :resizes => "{@path} would be resized"
+    :appears => "{@path} would appear"
+    :disappears => "{@path} would disappear"
+    :gives_way(to) => "{to} would come in place of {@path}"
+    :breaks(problem) => "{@path} would be damaged ({problem.message()})"
+  }
+}
+
+// Returns the first field that the patch disturbs. Only the edited one may change its size.
+pub fn first_disturbance(edit before: Layout, edited: FieldPath, patch: Patch) -> Disturbance?
+    fails io.Error {
+  description = before.description
+  file = before.source.file
+  var after = Layout(description, Source.patched(file, patch))
+  var old_walker = Walker(FieldPath(), before.whole_file())
+  var new_walker = Walker(FieldPath(), after.whole_file())
+  loop {
+    old_next = old_walker.next(edit before)
+    new_next = new_walker.next(edit after)
+    old_event = old_next else {
+      if new_next is none { return none }
+      return Disturbance { path: new_walker.path.text(description), change: :appears }
+    }
+
+    change: Change? = match new_next {
+      none => :disappears
+      some(_) if new_walker.path != old_walker.path => :gives_way(new_walker.path.text(description))
+      some(new_event) => compare(old_event, new_event, may_resize: old_walker.path == edited)
+    }
+
+    if change is some(found) {
+      return Disturbance { path: old_walker.path.text(description), change: found }
+    }
+
+    (:field(old_visit), some(:field(new_visit))) = (old_event, new_next) else continue
+
+    if is_clear_of(patch, before, old_visit.place, new_visit.place) {
+      // The items after a clear one are clear too.
+      if old_walker.items() is not none and old_walker.items() == new_walker.items() {
+        old_walker.leave_array()
+        new_walker.leave_array()
+      }
+    } else if old_visit.leaf is none {
+      from_offset = if has_same_items(before, old_visit.place, new_visit.place) {
+        patch.span.start
+      } else {
+        0
+      }
+
+      old_walker.enter(edit before, old_visit, from_offset)
+      new_walker.enter(edit after, new_visit, from_offset)
+    }
+  }
+}
+
+// Compares what the two layouts have at one path. What's damaged in both hasn't been disturbed.
+fn compare(before: Event, after: Event, may_resize: Bool) -> Change? {
+  match (before, after) {
+    (:damage(_), :damage(_)) => none
+    (:damage(_), :field(_)) => :appears
+    (:field(_), :damage(problem)) => :breaks(problem)
+    (:field(a), :field(b)) => if a.place.start != b.place.start {
+      :moves(a.place.start, b.place.start)
+    } else if is_resized(a, b, may_resize) {
+      :resizes
+    } else {
+      none
+    }
+  }
+}
+
+// A record or an array that's resized in any other way has a part that's disturbed.
+fn is_resized(a: Visit, b: Visit, may_resize: Bool) -> Bool {
+  if a.place.window != b.place.window { return true }
+  if a.place.shape is :array(_, :exactly(m)) and b.place.shape is :array(_, :exactly(n)) {
+    return m != n
+  }
+
+  if a.leaf is some(x) and b.leaf is some(y) { return x.span != y.span and not may_resize }
+  a.leaf != b.leaf
+}
+
+// Whether the field is laid out from the same bytes in both files, since it reads none before its
+// start.
+fn is_clear_of(patch: Patch, layout: Layout, before: Place, after: Place) -> Bool {
+  patch.keeps_size()
+    and patch.span.end <= before.start
+    and before == after
+    and not layout.traits(before.shape).has_jumps
+}
+
+// Whether this is an array whose items are laid out alike in both files, up to the patch.
+fn has_same_items(layout: Layout, before: Place, after: Place) -> Bool {
+  :array(item, _) = before.shape else return false
+  traits = layout.traits(item)
+  before.shape == after.shape
+    and not traits.has_jumps
+    and (before.limit == after.limit or not traits.varies)
+}

@@ -1,0 +1,56 @@
+import system { FakeDisk }
+import ./field_path
+import ./parser
+import ./source { Source, Span }
+
+with Fs, Disk, FileInfo, FileControl = FakeDisk.new()
+
+// Says what would follow from setting the one-byte field at `path`.
+fn outcome(text: Str, contents: [u8], path: Str, byte: u8) -> Text {
+  Fs.files["file"] = contents
+  description = parser.parse(text)
+  file = io.open("file")
+  var layout = Layout(description, Source(file))
+  edited = field_path.parse(path, description)
+  start = edited.find(edit layout).start
+  patch = Patch { span: Span { start, end: start + 1 }, bytes: [byte] }
+  first_disturbance(edit layout, edited, patch).map(found => found.message()) else "nothing"
+}
+
+const ones = [u8(1); 8]
+
+test "each way of disturbing a field is found" {
+  expect outcome("n: u8 a: bytes(n)", ones, "n", 2) == "a would be resized"
+  expect outcome("n: u8 a: u8[n]", ones, "n", 2) == "a would be resized"
+  expect outcome("n: u8 a: u8 within n", ones, "n", 2) == "a would be resized"
+  expect outcome("n: u8 a: u8 at n", ones, "n", 2) == "a would move from 0x1 to 0x2"
+  expect outcome("n: u8 a: u8 if n", ones, "n", 0) == "a would disappear"
+  expect outcome("n: u8 a: u8 if n == 0", ones, "n", 0) == "a would appear"
+  expect outcome("n: u8 a: u8 if n b: u8", ones, "n", 0) == "b would come in place of a"
+  expect outcome("a: u8[until == 0]", [1, 1, 0], "a[1]", 0) == "a[2] would disappear"
+  expect outcome("n: u8 a: u8 at n", ones, "n", 9)
+    == "a would be damaged (offset 9 is outside the file)"
+}
+
+test "a field that's laid over the edited bytes counts too" {
+  expect outcome("n: u8 a: bytes(n) raw: u8 at 0", ones, "raw", 2) == "a would be resized"
+  expect outcome("a: u8[3] s: cstring at 0", [1, 1, 0], "a[1]", 0) == "s would be resized"
+  expect outcome("n: u8 a: u8 at n - 1", ones, "a", 2) == "a would move from 0x0 to 0x1"
+}
+
+test "a value that others depend on may change if they stay where they are" {
+  expect outcome("n: u8 a: choice n \{ 1 => u32, 2 => f32 } b: u8", ones, "n", 2) == "nothing"
+  expect outcome("n: u8 a: bytes(n & 1)", ones, "n", 3) == "nothing"
+  expect outcome("a: u8 b: u16 at 0", ones, "a", 3) == "nothing"
+}
+
+test "damage elsewhere doesn't stop an edit, but mending it counts" {
+  expect outcome("a: u8 b: u32[9] c: u8", ones, "a", 2) == "nothing"
+  expect outcome("n: u8 a: bytes(n)", [9, 0], "n", 1) == "a would appear"
+}
+
+test "an edit in a long, steady array reads only its own page" {
+  text = "a: R[] record R \{ k: u8 b: choice k \{ 0 => u8, 1 => i8 } within 1 }"
+  expect outcome(text, List.filled(400_000, u8(0)), "a[99999].k", 1) == "nothing"
+  expect 1 <= Disk.read_at_yielding.calls.size <= 3
+}
