@@ -6,14 +6,17 @@ import scan
 import system
 import ./description { Description }
 import ./dump
+import ./editor { Refusal }
 import ./field_path { BadPath, Damage, FieldPath }
 import ./layout { Layout }
 import ./listing
 import ./numbers
 import ./output { Output }
 import ./parser
+import ./rows
 import ./source { Source, Span }
 import ./survey
+import ./walker { Leaf }
 
 // Lays a description over a binary file, to show and change its fields.
 type Command =
@@ -27,18 +30,26 @@ type Command =
   | gaps(description: cli.File, file: cli.File)
   // list every stretch, as belonging to one field, to several or to none
   | map(description: cli.File, file: cli.File)
+  // change one value
+  | set(description: cli.File, file: cli.File, path: Text, value: Text, Insistence)
 
 data Range {
   from: Text?,  // the first byte's offset, in decimal or as in 0x1f
   size: Text?,  // print at most this many bytes
 }
 
+data Insistence {
+  force: Bool,  // go ahead even if other fields would move or be resized
+}
+
 Command is cli.Cli
+Insistence is cli.Cli
 Range is cli.Cli { from as "--from OFFSET", size as "--size BYTES" }
 
 table Exit | code: u8 {
   mismatch | 1
   trouble  | 2
+  refused  | 3
 }
 
 data Stop { exit: Exit, message: Text }
@@ -94,6 +105,57 @@ fn inspect<E>(description_file: cli.File, binary_file: cli.File, command: fn(edi
   command(edit layout)
 }
 
+fn set(
+  edit out: Output,
+  description: Description,
+  file_path: Path,
+  path_text: Str,
+  value: Str,
+  is_forced: Bool,
+) {
+  path = read_path(path_text, description)
+  file = editor.open(file_path)
+  check_is_plain(file)
+  var layout = Layout(description, Source(file))
+  change = editor.plan(
+    edit layout,
+    path,
+    system.raw_name_bytes(value),
+    is_forced,
+  ) catch Refusal(refusal) {
+    fail explain(refusal, path.text(description))
+  }
+
+  // The old value is printed, so that the edit can be undone.
+  rows.write_label(edit out.text, edit layout, path, change.field)
+  out.text.add(" -> ")
+  var patched = Source.patched(file, change.patch)
+  span = Span {
+    start: change.patch.span.start,
+    end: change.patch.span.start + change.patch.bytes.size,
+  }
+
+  rows.write_preview(edit out.text, edit patched, Leaf { encoding: change.field.encoding, span })
+
+  change.apply(file, file_path)
+  out.end_line()
+}
+
+fn explain(refusal: Refusal, path: Str) -> Stop {
+  (exit, reason): (Exit, Text) = match refusal {
+    :not_a_value => (:trouble, "it's a record or an array, and not a single value")
+    :misfit(misfit) => (:trouble, misfit.message())
+    :disturbs(disturbance) => (:refused, disturbance.message())
+    :shifts(old_size, new_size) => (
+      :refused,
+      "it would take {new_size.with_noun("byte")} in place of {old_size}, so all that follows would move",
+    )
+  }
+
+  advice = if exit == :refused { ". To insist, add --force" } else { "" }
+  Stop { exit, message: "{path} wasn't set: {reason}{advice}" }
+}
+
 fn run(command: Command, edit out: Output) {
   match command {
     :get(description, file, path) => inspect(description, file, (edit layout) => {
@@ -110,6 +172,8 @@ fn run(command: Command, edit out: Output) {
       inspect(description, file, (edit layout) => { survey.gaps(edit out, edit layout) })
     :map(description, file) =>
       inspect(description, file, (edit layout) => { survey.map(edit out, edit layout) })
+    :set(description, file, path, value, insistence) =>
+      set(edit out, read_description(description), file.path(), path, value, insistence.force)
   }
 
   out.flush()

@@ -1,5 +1,8 @@
 // These tests run the real main on a simulated machine.
-import server/scenarios { CommandResult, run_command, start_command, write_file }
+import server/scenarios {
+  CommandResult, check_all_or_nothing, check_concurrent, read_file_bytes, run_command,
+  start_command, write_file,
+}
 
 // A small archive, which has a table of entries that point to their names.
 const archive_format = """
@@ -244,4 +247,96 @@ test "a reader that goes away ends the tool with 141" with scenarios {
     process.close_output()
     expect process.wait_for_exit(1m) == 141
   })
+}
+
+// The archive, with `bytes` in place of those from `start` to `end`.
+fn archive_with(start: Size, end: Size, bytes: [u8]) -> List<u8> {
+  concat([archive()[..start], bytes, archive()[end..]])
+}
+
+fn refused(path: Str, reason: Str) -> CommandResult {
+  stopped(3, "{path} wasn't set: {reason}. To insist, add --force")
+}
+
+test "set changes a value where it lies" with scenarios {
+  with_archive(() => {
+    expect run_command("set d f entries[0].value -0x100")
+      == printed("entries[0].value = -2 -> -256")
+    expect read_file_bytes("f") == archive_with(7, 9, [0xff, 0])
+    write_file("f", archive())
+    expect run_command("set d f magic Z") == printed(`magic = "ARC" -> "Z"`)
+    expect read_file_bytes("f") == archive_with(0, 4, "Z\0\0\0")
+    write_file("f", archive())
+    expect run_command("set d f entries[0].kind 2") == printed("entries[0].kind = 1 -> 2")
+    expect read_file_bytes("f") == archive_with(5, 6, [2])
+  })
+}
+
+test "an edit that would disturb other fields is refused, unless it's forced" with scenarios {
+  with_archive(() => {
+    expect run_command("set d f count 1") == refused("count", "entries would be resized")
+    expect run_command("set d f entries[1].name_at 24")
+      == refused("entries[1].name_at", "entries[1].name would move from 0x17 to 0x18")
+    expect run_command("set d f note hello")
+      == refused("note", "it would take 6 bytes in place of 3, so all that follows would move")
+    expect run_command("set d f note h")
+      == refused("note", "it would take 2 bytes in place of 3, so all that follows would move")
+    expect run_command("set d f entries[1].name bcd")
+      == refused("entries[1].name", "entries[0].name would be resized")
+    expect read_file_bytes("f") == archive()
+
+    expect run_command("set d f count 1 --force") == printed("count = 2 -> 1")
+    expect read_file_bytes("f") == archive_with(4, 5, [1])
+    write_file("f", archive())
+    expect run_command("set d f note hello --force") == printed(`note = "hi" -> "hello"`)
+    expect read_file_bytes("f") == archive_with(15, 18, "hello\0")
+    write_file("f", archive())
+    expect run_command("set d f note h --force").exit_code == 0
+    expect read_file_bytes("f") == archive_with(15, 18, "h\0")
+  })
+}
+
+test "a value may change its length if nothing has to move" with scenarios {
+  with_files("a: cstring at 0 b: varint at 4", "abc\0\u{1}", () => {
+    expect run_command("set d f a x").exit_code == 0
+    expect run_command("set d f b 300") == printed("b = 1 -> 300")
+    expect read_file_bytes("f") == concat(["x\0c\0", [0xac, 2]])
+  })
+}
+
+test "force doesn't make a value fit, or create a file" with scenarios {
+  with_archive(() => {
+    expect run_command("set d f count 256 --force")
+      == stopped(2, "count wasn't set: it takes a whole number from 0 to 255")
+    expect run_command("set d f magic LARGE --force")
+      == stopped(2, "magic wasn't set: it has room for only 4 bytes")
+    expect run_command("set d f entries 1 --force")
+      == stopped(2, "entries wasn't set: it's a record or an array, and not a single value")
+    expect run_command("set d f entries[2].kind 1 --force")
+      == stopped(1, "entries[2]: there's no item 2")
+    expect read_file_bytes("f") == archive()
+    expect run_command("set d x count 1").exit_code == 2 and read_file_bytes("x") is none
+  })
+}
+
+table Concurrent | arguments: Str {
+  in_place       | "set d f check 7"
+  harmless_kind  | "set d f entries[0].kind 2"
+  only_if_signed | "set d f entries[0].value -1"
+  longer         | "set d f note hello --force"
+  shorter        | "set d f note h --force"
+}
+
+test "two edits at once act as if one ran after the other" with scenarios {
+  first = each(Concurrent.all)
+  second = each(Concurrent.all)
+  with_archive(() => check_concurrent(first.arguments, second.arguments))
+}
+
+test "whatever fails, an edit that shifts bytes is made wholly or not at all" with scenarios {
+  with_archive(() => check_all_or_nothing("set d f note hello --force"))
+}
+
+test "so is an edit in place" with scenarios {
+  with_archive(() => check_all_or_nothing("set d f check 0x0707"))
 }

@@ -18,14 +18,19 @@ pub fn write_offset(edit out: Text, offset: Size, file_size: Size) {
   }
 }
 
-// Appends `path = value`. A long value is cut short, since its bytes are beside it.
+// Appends `path = value`.
 pub fn write_label(edit out: Text, edit layout: Layout, path: FieldPath, leaf: Leaf) {
   path.write(edit out, layout.description)
   out.add(" = ")
-  content = values.content(edit layout.source, leaf.encoding, leaf.span)
+  write_preview(edit out, edit layout.source, leaf)
+}
+
+// Appends a value, or the start of a long one.
+pub fn write_preview(edit out: Text, edit source: Source, leaf: Leaf) {
+  content = values.content(edit source, leaf.encoding, leaf.span)
   preview = Span { start: content.start, end: min(content.end, content.start + preview_size) }
   if leaf.encoding.is_text() { out.push('"') }
-  layout.source.with_bytes(preview, bytes => values.show(edit out, leaf.encoding, bytes))
+  source.with_bytes(preview, bytes => values.show(edit out, leaf.encoding, bytes))
   if leaf.encoding.is_text() { out.push('"') }
   if preview != content { out.add("...") }
 }

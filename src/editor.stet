@@ -1,0 +1,95 @@
+// Changes one value in a file. An Edit can only come from `plan`, and nothing else here writes.
+import io
+import ./field_path { Damage, FieldPath }
+import ./impact { Disturbance }
+import ./layout { Layout }
+import ./problem { Problem }
+import ./source { Patch, Source, Span }
+import ./values { Misfit }
+import ./walker { Leaf }
+
+// `field` is the named field, as it is before the edit.
+pub type Edit { pub readonly field: Leaf, pub readonly patch: Patch }
+
+pub type Refusal =
+  | not_a_value
+  | misfit(Misfit)
+  | disturbs(Disturbance)
+  | shifts(old_size: Size, new_size: Size)
+
+pub fn plan(edit layout: Layout, path: FieldPath, typed: [u8], is_forced: Bool) -> Edit {
+  field = find_value(edit layout, path)
+  bytes = values.parse(field.encoding, field.span.size(), typed) catch misfit {
+    fail Refusal.misfit(misfit)
+  }
+
+  patch = Patch { span: field.span, bytes }
+  if patch.keeps_size() or field.span.end == layout.source.size {
+    if not is_forced and impact.first_disturbance(edit layout, path, patch) is some(disturbance) {
+      fail Refusal.disturbs(disturbance)
+    }
+
+    return Edit { field, patch }
+  }
+
+  // A shorter value can leave the rest of its bytes behind, as in a table of strings.
+  if bytes.size < field.span.size() {
+    in_place = Patch {
+      span: Span { start: field.span.start, end: field.span.start + bytes.size },
+      bytes,
+    }
+
+    if impact.first_disturbance(edit layout, path, in_place) is none {
+      return Edit { field, patch: in_place }
+    }
+  }
+
+  if not is_forced { fail Refusal.shifts(field.span.size(), bytes.size) }
+  Edit { field, patch }
+}
+
+fn find_value(edit layout: Layout, path: FieldPath) -> Leaf {
+  place = path.find(edit layout)
+  :value(encoding, _) = place.shape else fail Refusal.not_a_value
+  span = layout.span_of(place) catch Problem(problem) {
+    fail Damage { path: path.text(layout.description), problem }
+  }
+
+  Leaf { encoding, span }
+}
+
+// Opens a file for an edit, once no other edit has it.
+pub fn open(path: Path) -> io.File {
+  loop {
+    file = io.open_to_write(path, create: false)
+    file.lock()
+
+    // While this waited, an edit that changed the file's size may have put a new file at its name.
+    if io.stat(path) is some(named) and named.is_same_file(file.stat()) { return file }
+  }
+}
+
+// `file` is the one that `open` returned for `path`.
+pub fn Edit.apply(self, file: io.File, path: Path) {
+  if @patch.keeps_size() {
+    io.sync_parent(path)  // An interrupted edit may have replaced the file, but not yet for good.
+    overwrite(file, @patch)
+  } else {
+    // Shifting bytes in place could be interrupted halfway, so a new file replaces the old one.
+    var patched = Source.patched(file, @patch)
+    io.save_with(path, add => patched.each_piece(Span { start: 0, end: patched.size }, add))
+  }
+}
+
+fn overwrite(file: io.File, patch: Patch) {
+  old_bytes = file.read_exact(patch.span.start, patch.bytes.size) else fail file.error(:changed)
+  file.write_at(patch.span.start, patch.bytes) catch e {
+    // Half of a value is worse than either whole one. If this fails too, the first cause is
+    // reported.
+    file.write_at(patch.span.start, old_bytes) catch _ {}
+    file.sync() catch _ {}
+    fail e
+  }
+
+  file.sync()
+}
