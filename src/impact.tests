@@ -46,6 +46,8 @@ test "a value that others depend on may change if they stay where they are" {
 
 test "damage elsewhere doesn't stop an edit, but mending it counts" {
   expect outcome("a: u8 b: u32[9] c: u8", ones, "a", 2) == "nothing"
+  hidden = "r: R[2] record R \{ n: u8 a: u32[9] b: u8 if n }"
+  expect outcome(hidden, ones, "r[0].n", 0) == "nothing"
   expect outcome("n: u8 a: bytes(n)", [9, 0], "n", 1) == "a would appear"
 }
 

@@ -1,8 +1,11 @@
 // These tests run the real main on a simulated machine.
+import codec
+import random
 import server/scenarios {
   CommandResult, check_all_or_nothing, check_concurrent, read_file_bytes, run_command,
   start_command, write_file,
 }
+import ./model { Format, Model }
 
 // A small archive, which has a table of entries that point to their names.
 const archive_format = """
@@ -339,4 +342,114 @@ test "whatever fails, an edit that shifts bytes is made wholly or not at all" wi
 
 test "so is an edit in place" with scenarios {
   with_archive(() => check_all_or_nothing("set d f check 0x0707"))
+}
+
+// Runs a check on a few random formats and files, which it finds in `d` and `f`.
+fn with_random_files(seed: u64, check: fn(edit random.Rng, Format, Model)) {
+  var rng = random.new(seed)
+  with_files(
+    "",
+    [],
+    () => for _ in 0..5 {
+      format = model.random_format(edit rng)
+      contents = model.random_contents(edit rng)
+      write_file("d", format.written())
+      write_file("f", contents)
+      check(edit rng, format, format.lay_over(contents))
+    },
+  )
+}
+
+data Row { offset: Int, bytes: List<u8>, label: Text }
+
+fn read_row(line: Str) -> Row {
+  Row {
+    offset: line[..8].parse_digits(16) else panic("a row starts with an offset"),
+    bytes: codec.from_hex(line[8..35].replace(" ", "")) else panic("a row has bytes in hex"),
+    label: line[45..].trim(),
+  }
+}
+
+// Returns the paths in a label, sorted.
+fn paths_in(label: Str) -> List<Text> {
+  label.words().filter(word => word.starts_with("top")).map(word => copy word).sorted()
+}
+
+test "show agrees with the model, on the whole file and on each value" (seed: u64) with scenarios {
+  with_random_files(seed, (edit rng, _, expected) => {
+    result = run_command("show d f")
+    expect result.exit_code == Int(expected.is_damaged)
+    var shown = List<(Text, Int, Int)>()
+    for row in result.stdout.lines().map(line => read_row(line)) {
+      if not row.label.is_empty() { shown.push((paths_in(row.label)[0], row.offset, 0)) }
+      shown[shown.size - 1].2 = row.offset + row.bytes.size
+    }
+
+    expect shown == expected.values.map(value => (value.path, value.start, value.end))
+    value = expected.values[rng.below(expected.values.size)]
+    alone = run_command("show d f {value.path}").stdout
+    expect not alone.is_empty() and result.stdout.contains(alone)
+  })
+}
+
+test "dump gives each byte in its range the model's owners" (seed: u64) with scenarios {
+  with_random_files(seed, (edit rng, _, expected) => {
+    size = expected.contents.size
+    from = rng.below(size + 1)
+    for (start, end) in [(0, size), (from, from + rng.below(size - from + 1))] {
+      result = run_command("dump d f --from {start} --size {end - start}")
+      if end - start == size { expect result.exit_code == Int(expected.is_damaged) }
+      var at = start, owners = List<Text>()
+      for row in result.stdout.lines().map(line => read_row(line)) {
+        expect row.offset == at
+        if not row.label.is_empty() { owners = paths_in(row.label) }
+        for byte in row.bytes {
+          expect byte == expected.contents[at] and owners == expected.owners(at)
+          at += 1
+        }
+      }
+
+      expect at == end
+    }
+  })
+}
+
+test "map gives each byte the model's count of owners" (seed: u64) with scenarios {
+  with_random_files(seed, (edit _, _, expected) => {
+    result = run_command("map d f")
+    expect result.exit_code == Int(expected.is_damaged)
+    var words = List<Text>()
+    for line in result.stdout.lines().filter(line => line.contains("..")) {
+      expect line[9..17].parse_digits(16) == words.size
+      words.grow_to(
+        line[19..27].parse_digits(16) else panic("a stretch has an end"),
+        line[..9].trim(),
+      )
+    }
+
+    expect words == List<Text>.filled_by(expected.contents.size, at => {
+      ["none", "one", "several"][min(expected.owners(at).size, 2)]
+    })
+  })
+}
+
+test "set refuses just the edits that change the model's layout" (seed: u64) with scenarios {
+  with_random_files(seed, (edit rng, format, before) => {
+    targets = before.values.filter(value => value.is_byte)
+    for _ in 0..3 {
+      target = targets[rng.below(targets.size)]
+      var edited = before.contents
+      edited[target.start] = u8(rng.below(6))
+      command = "set d f {target.path} {edited[target.start]}"
+      if format.lay_over(edited).has_layout_of(before) {
+        expect run_command(command).exit_code == 0
+      } else {
+        expect run_command(command).exit_code == 3 and read_file_bytes("f") == before.contents
+        expect run_command("{command} --force").exit_code == 0
+      }
+
+      expect read_file_bytes("f") == edited
+      write_file("f", before.contents)
+    }
+  })
 }

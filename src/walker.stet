@@ -81,7 +81,8 @@ fn Walker.move_past(edit self, edit layout: Layout, ending: Ending) {
       :lost => level.is_lost = true
     }
     :record(frame, next_index) => {
-      field = layout.description.records[frame.record].fields[next_index - 1]
+      fields = layout.description.records[frame.record].fields
+      field = fields[next_index - 1]
       if field.jump is not none { return }
       if field.window is not none {
         // Any damage here was reported when the field was visited.
@@ -90,6 +91,9 @@ fn Walker.move_past(edit self, edit layout: Layout, ending: Ending) {
         frame.starts.push(end)
       } else if ending is :lost {
         level.is_lost = true
+      } else if fields[next_index..].any(later => later.jump is none) {
+        // It's measured now, so that any damage is reported at its own path.
+        _ = layout.start_of(edit frame, next_index)
       }
     }
   }

@@ -1,0 +1,290 @@
+// A plain version of the layout rules, written from README.md, for random formats. It lays out the
+// whole file at once, takes no shortcuts, and calls none of the program's code.
+import random
+
+// Every record has a parameter p, and starts with a byte n.
+type Amount = constant(Int) | n | p | here
+
+type Kind =
+  | byte
+  | word
+  | cstring
+  | rest
+  | blob(Amount)
+  | inner(Amount)
+  | counted(Kind, Amount)
+  | to_the_end(Kind)
+  | until_zero
+  | by_parity(even: Kind, odd: Kind)
+
+data Member { kind: Kind, jump: Amount?, window: Amount?, condition: Amount? }
+
+// Each record may contain the next one.
+pub type Format { records: List<List<Member>> }
+
+const record_count = 3
+
+fn random_amount(edit rng: random.Rng) -> Amount {
+  match rng.below(8) {
+    0..=2 => :constant(rng.below(7))
+    3..=5 => :n
+    6 => :p
+    else => :here
+  }
+}
+
+fn random_kind(edit rng: random.Rng, may_nest: Bool, depth: Int = 0) -> Kind {
+  match rng.below(if depth < 2 { 15 } else { 10 }) {
+    0 | 1 => :byte
+    2 => :word
+    3 => :cstring
+    4 => if rng.below(3) == 0 { :rest } else { :until_zero }
+    5 => :blob(random_amount(edit rng))
+    6..=9 => if may_nest { :inner(random_amount(edit rng)) } else { :byte }
+    10..=12 => :counted(random_kind(edit rng, may_nest, depth + 1), random_amount(edit rng))
+    13 => :to_the_end(random_kind(edit rng, may_nest, depth + 1))
+    else => :by_parity(
+      random_kind(edit rng, may_nest, depth + 1),
+      random_kind(edit rng, may_nest, depth + 1),
+    )
+  }
+}
+
+fn sometimes(edit rng: random.Rng) -> Amount? {
+  if rng.below(5) == 0 { random_amount(edit rng) } else { none }
+}
+
+pub fn random_format(edit rng: random.Rng) -> Format {
+  Format {
+    records: List.filled_by(record_count, level => List.filled_by(1 + rng.below(3), _ => Member {
+      kind: random_kind(edit rng, may_nest: level + 1 < record_count),
+      jump: sometimes(edit rng),
+      window: sometimes(edit rng),
+      condition: sometimes(edit rng),
+    })),
+  }
+}
+
+// Small bytes make sensible sizes and offsets.
+pub fn random_contents(edit rng: random.Rng) -> List<u8> {
+  List.filled_by(1 + rng.below(48), _ => u8(rng.below(5)))
+}
+
+fn Amount.written(self) -> Text {
+  match self {
+    :constant(number) => "{number}"
+    :n => "n"
+    :p => "p"
+    :here => "$here % 7"
+  }
+}
+
+fn Kind.written(self, level: Int) -> Text {
+  match self {
+    :byte => "u8"
+    :word => "u16"
+    :cstring => "cstring"
+    :rest => "bytes"
+    :blob(size) => "bytes({size.written()})"
+    :inner(argument) => "R{level + 1}({argument.written()})"
+    :counted(item, count) => "{item.written(level)}[{count.written()}]"
+    :to_the_end(item) => "{item.written(level)}[]"
+    :until_zero => "u8[until == 0]"
+    :by_parity(even, odd) =>
+      "choice n % 2 \{ 0 => {even.written(level)}, else => {odd.written(level)} }"
+  }
+}
+
+pub fn Format.written(self) -> Text {
+  var text = "top: R0(2)\n"
+  for level, members in @records {
+    text.add("record R{level}(p) \{ n: u8")
+    for index, member in members {
+      text.add(", f{index}: {member.kind.written(level)}")
+      if member.jump is some(offset) { text.add(" at {offset.written()}") }
+      if member.window is some(size) { text.add(" within {size.written()}") }
+      if member.condition is some(test) { text.add(" if {test.written()}") }
+    }
+
+    text.add(" }\n")
+  }
+
+  text
+}
+
+pub data Value { path: Text, start: Int, end: Int, is_byte: Bool }
+
+// `outline` has a line for each field of any kind, and for each piece of damage.
+pub data Model {
+  contents: List<u8>,
+  values: List<Value> = [],
+  outline: List<Text> = [],
+  counts: Map<Text, Int> = Map(),
+  is_damaged: Bool = false,
+}
+
+data Known { level: Int, n: Int?, p: Int, here: Int? }
+
+fn Known.value(self, amount: Amount) -> Int? {
+  match amount {
+    :constant(number) => number
+    :n => @n
+    :p => @p
+    :here => (try @here) % 7
+  }
+}
+
+// Whether all that the kind depends on could be read.
+fn Known.settles(self, kind: Kind) -> Bool {
+  match kind {
+    :byte | :word | :cstring | :rest | :until_zero => true
+    :blob(amount) | :inner(amount) => @value(amount) is not none
+    :counted(item, count) => @value(count) is not none and @settles(item)
+    :to_the_end(item) => @settles(item)
+    :by_parity(even, odd) => @n is some(n) and @settles(if n % 2 == 0 { even } else { odd })
+  }
+}
+
+pub fn Format.lay_over(self, contents: [u8]) -> Model {
+  var model = Model { contents }
+  _ = model.record(self, 0, 2, "top", 0, contents.size)
+  model
+}
+
+// These all return where the field ends, or none if damage hides that.
+
+fn Model.damage(edit self, path: Str) -> Int? {
+  @is_damaged = true
+  @outline.push("{path} is damaged")
+  none
+}
+
+fn Model.value(
+  edit self,
+  path: Str,
+  start: Int,
+  size: Int,
+  limit: Int,
+  is_byte: Bool = false,
+) -> Int? {
+  if start + size > limit { return @damage(path) }
+  @values.push(Value { path, start, end: start + size, is_byte })
+  @outline.push("{path} has {size} bytes at {start}")
+  start + size
+}
+
+fn Model.record(
+  edit self,
+  format: Format,
+  level: Int,
+  p: Int,
+  path: Str,
+  start: Int,
+  limit: Int,
+) -> Int? {
+  @outline.push("{path} starts at {start}")
+  var here = @value("{path}.n", start, 1, limit, is_byte: true)
+  n = here.map(_ => Int(@contents[start]))
+  for index, member in format.records[level] {
+    if member.jump is none and here is none { continue }
+    known = Known { level, n, p, here }
+    if member.condition is some(test) and known.value(test) == 0 { continue }
+    end = @member(format, known, member, "{path}.f{index}", limit)
+    if member.jump is none { here = end }
+  }
+
+  here
+}
+
+fn Model.member(
+  edit self,
+  format: Format,
+  known: Known,
+  member: Member,
+  path: Str,
+  outer_limit: Int,
+) -> Int? {
+  is_unknown = [member.jump, member.window, member.condition].any(
+    amount => amount is some(it) and known.value(it) is none
+  )
+  if is_unknown or not known.settles(member.kind) { return @damage(path) }
+  start = try (if member.jump is some(offset) { known.value(offset) } else { known.here })
+  if start > @contents.size { return @damage(path) }
+  limit = if member.jump is none { outer_limit } else { @contents.size }
+  window = member.window else return @kind(format, known, member.kind, path, start, limit)
+
+  end = start + (try known.value(window))
+  first_line = @outline.size
+  _ = @kind(format, known, member.kind, path, start, min(end, limit))
+  is_placed = @outline[first_line] != "{path} is damaged"
+  if is_placed { @outline.push("{path} has a window up to {end}") }
+  if end <= limit { end } else if is_placed { @damage(path) } else { none }
+}
+
+fn Model.kind(
+  edit self,
+  format: Format,
+  known: Known,
+  kind: Kind,
+  path: Str,
+  start: Int,
+  limit: Int,
+) -> Int? {
+  match kind {
+    :byte => @value(path, start, 1, limit, is_byte: true)
+    :word => @value(path, start, 2, limit)
+    :cstring => @value(path, start, @contents[start..].find_or_end(0) + 1, limit)
+    :rest => @value(path, start, limit - start, limit)
+    :blob(size) => @value(path, start, try known.value(size), limit)
+    :inner(argument) =>
+      @record(format, known.level + 1, try known.value(argument), path, start, limit)
+    :by_parity(even, odd) =>
+      @kind(format, known, if (try known.n) % 2 == 0 { even } else { odd }, path, start, limit)
+    :counted(item, amount) => {
+      count = try known.value(amount)
+      @outline.push("{path} starts at {start}")
+      @counts[path] = count
+      var at = start
+      for index in 0..count {
+        at = try @item(format, known, item, "{path}[{index}]", at, limit)
+      }
+
+      at
+    }
+    :to_the_end(_) | :until_zero => {
+      @outline.push("{path} starts at {start}")
+      item: Kind = if kind is :to_the_end(given) { given } else { :byte }
+      var at = start, index = 0
+      while (if kind is :until_zero { index == 0 or @contents[at - 1] != 0 } else { at < limit }) {
+        at = try @item(format, known, item, "{path}[{index}]", at, limit)
+        index += 1
+      }
+
+      at
+    }
+  }
+}
+
+fn Model.item(
+  edit self,
+  format: Format,
+  known: Known,
+  kind: Kind,
+  path: Str,
+  start: Int,
+  limit: Int,
+) -> Int? {
+  end = try @kind(format, known, kind, path, start, limit)
+  if end == start { @damage(path) } else { end }
+}
+
+// Returns the paths of the values that own a byte, sorted.
+pub fn Model.owners(self, offset: Int) -> List<Text> {
+  @values.filter(value => value.start <= offset < value.end).map(value => value.path).sorted()
+}
+
+// An array's count matters even if damage hides its last items.
+pub fn Model.has_layout_of(self, other: Model) -> Bool {
+  @outline == other.outline
+    and @counts.all((path, count) => not other.counts.has(path) or other.counts.get(path) == count)
+}
