@@ -10,6 +10,8 @@ import ./walker { Leaf }
 
 // `field` is the named field, as it is before the edit.
 pub type Edit { pub readonly field: Leaf, pub readonly patch: Patch }
+  // An edit replaces none but the named field's bytes.
+  claim @patch.span.start == @field.span.start and @patch.span.end <= @field.span.end
 
 pub type Refusal =
   | not_a_value
@@ -18,6 +20,24 @@ pub type Refusal =
   | shifts(old_size: Size, new_size: Size)
 
 pub fn plan(edit layout: Layout, path: FieldPath, typed: [u8], is_forced: Bool) -> Edit {
+  claim if succeeds {
+    last find_value(_, named) returned found and named == path and found == result.field
+  }
+
+  // Unless the user insists, this very patch was found to disturb nothing.
+  claim if succeeds and not is_forced {
+    last impact.first_disturbance(_, edited, tried) returned none
+      and edited == path
+      and tried == result.patch
+  }
+
+  // Nor does it shift any bytes, even those that no field explains.
+  claim if succeeds and not is_forced {
+    result.patch.keeps_size() or result.patch.span.end == layout.source.size
+  }
+
+  claim never uses files except [files.read]
+
   field = find_value(edit layout, path)
   bytes = values.parse(field.encoding, field.span.size(), typed) catch misfit {
     fail Refusal.misfit(misfit)
@@ -71,6 +91,19 @@ pub fn open(path: Path) -> io.File {
 
 // `file` is the one that `open` returned for `path`.
 pub fn Edit.apply(self, file: io.File, path: Path) {
+  claim before io.File.write_at(_, at, bytes) {
+    @field.span.start <= at and at + bytes.size <= @field.span.end
+  }
+
+  claim if @patch.keeps_size() { io.save_with never called }
+  claim never uses files except [
+    files.read,
+    io.File.write_at,
+    io.File.sync,
+    io.sync_parent,
+    io.save_with,
+  ]
+
   if @patch.keeps_size() {
     io.sync_parent(path)  // An interrupted edit may have replaced the file, but not yet for good.
     overwrite(file, @patch)

@@ -18,6 +18,9 @@ import ./source { Source, Span }
 import ./survey
 import ./walker { Leaf }
 
+// No file is changed but by an Edit.
+claim never uses files except [files.read, editor.open, editor.Edit.apply]
+
 // Lays a description over a binary file, to show and change its fields.
 type Command =
   // print a value, or all those below a path

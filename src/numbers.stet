@@ -53,6 +53,15 @@ pub fn encode(number: i128, width: Width, order: ByteOrder, is_signed: Bool) -> 
   }
 }
 
+// A number that's accepted reads back as itself.
+pub proof fn reads_back(number: i128, width: Width, order: ByteOrder, is_signed: Bool) {
+  claim if encode(number, width, order, is_signed) is some(bytes) {
+    bytes.size == width and decode(bytes, order, is_signed) == number
+  } by {
+    cases width
+  }
+}
+
 // A varint is an unsigned LEB128 number: seven bits to a byte, with the lowest first.
 pub fn decode_varint(bytes: [u8]) -> i128 {
   require bytes.size <= max_varint_size
