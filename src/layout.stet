@@ -296,8 +296,8 @@ fn quote(value: Value) -> Text {
     :number(number) => number.text()
     :bytes(bytes) => {
       var text = "\""
-      values.escape(edit text, bytes)
-      text + "\""
+      values.escape(edit text, bytes.first_items(values.preview_size))
+      text + if bytes.size > values.preview_size { "\"..." } else { "\"" }
     }
   }
 }

@@ -60,6 +60,9 @@ test "damage is a problem" {
   expect locate("p: i8 a: u8 at p", [0xff], "a") fails :jump_outside(-1)
   expect locate("n: u64 a: bytes(n)", [0xff; 8], "a") fails :impossible_amount(_)
   expect locate("k: u8 a: choice k \{ 1 => u8 }", zeros, "a") fails :no_case("0")
+  expect locate("k: text a: choice k \{ 1 => u8 }", "x".repeat(99), "a") fails :no_case(
+    "\"xxxxxxxxxxxxxxxxxxxxxxxxxxxxxxxx\"..."
+  )
   expect locate("n: u8 a: bytes(1 / n)", zeros, "a") fails :no_answer("/")
   expect locate("n: f32 a: bytes(n)", zeros, "a") fails :because_of("n", :not_comparable)
   expect locate("n: text(1) a: bytes(n)", zeros, "a") fails :not_a_number

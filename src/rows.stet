@@ -3,12 +3,11 @@ import ./field_path { FieldPath }
 import ./layout { Layout }
 import ./output { Output }
 import ./source { Source, Span }
-import ./values
+import ./values { preview_size }
 import ./walker { Leaf }
 
 const row_size = 8
 const text_column = 3 * row_size + 4
-const preview_size = 32
 const hex_digits: [u8] = "0123456789abcdef"
 
 // Offsets have as many digits as the file's size needs, and at least eight.

@@ -63,6 +63,8 @@ pub fn map(edit out: Output, edit layout: Layout) {
   out.end_line()
 }
 
-fn total(stretches: [Stretch], owners: Owners) -> Int {
-  stretches.sum(stretch => if stretch.owners == owners { stretch.span.size() } else { 0 })
+fn total(stretches: [Stretch], owners: Owners) -> Text {
+  stretches
+    .sum(stretch => if stretch.owners == owners { stretch.span.size() } else { 0 })
+    .with_commas()
 }

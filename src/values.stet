@@ -4,6 +4,9 @@ import codec
 import ./numbers { ByteOrder, Range }
 import ./source { Source, Span }
 
+// How many bytes of a long value a label or a message shows.
+pub const preview_size = 32
+
 pub type Encoding =
   | integer(order: ByteOrder, is_signed: Bool)
   | float(ByteOrder)
