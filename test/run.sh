@@ -2,8 +2,46 @@
 # Tries the built program, $PROGRAM, on real files. It runs in an empty folder.
 set -eu
 
+examples=$(dirname "$0")/../examples
+png=$examples/png.fields
+
 same() { [ "$1" = "$2" ] || { echo "expected '$2', but got '$1'"; exit 1; }; }
 
-printf 'size: u8\nname: text(size)\n' > format
-printf '\002hi' > file
-same "$("$PROGRAM" get format file name)" hi
+exit_code() {
+  code=0
+  "$PROGRAM" "$@" > out 2> err || code=$?
+  echo "$code"
+}
+
+cp "$examples/dot.png" dot.png
+same "$("$PROGRAM" get "$png" dot.png chunks.1.body.text)" "A dot"
+same "$("$PROGRAM" gaps "$png" dot.png)" "0000005a..0000005f  5 bytes"
+same "$(exit_code set "$png" dot.png chunks.0.size 12)" 3
+cmp "$examples/dot.png" dot.png
+
+# An edit in place changes the very same file, and only where it should.
+ln dot.png hard.png
+same "$(exit_code set "$png" dot.png chunks.0.body.width 640)" 0
+same "$(cmp -l "$examples/dot.png" hard.png | awk '{ printf "%s ", $1 }')" "19 20 "
+
+# An edit that shifts bytes keeps a symbolic link, and the file's permissions.
+chmod 640 dot.png
+ln -s dot.png link.png
+same "$(exit_code set "$png" link.png chunks.1.body.keyword Author --force)" 0
+same "$(exit_code set "$png" link.png chunks.1.size 12 --force)" 0
+same "$("$PROGRAM" get "$png" dot.png chunks.1.body.text)" "A dot"
+same "$(ls -l dot.png | cut -c1-10)" "-rw-r-----"
+
+same "$(cat dot.png | exit_code map "$png" /dev/stdin)" 2
+
+# The deepest recursion that the limits allow fits on the real stack.
+echo 'a: A(190) record A(n) { a: A(n - 1) if n b: A(190) at 0 c: bytes(b.c) }' > deep
+same "$(exit_code get deep dot.png a.c)" 1
+echo 'a: A(190) record A(n) { a: A(n - 1) if n b: A(190) at 0 if n == 0 c: bytes(b.z) if n == 0 z: u8 }' > deep
+same "$(exit_code get deep dot.png a.z)" 1
+
+# Where the program is itself an ELF file, it makes a real sample.
+if [ "$(head -c 4 "$PROGRAM" | tail -c 3)" = ELF ]; then
+  same "$("$PROGRAM" get "$examples/elf64.fields" "$PROGRAM" header.magic)" '\x7fELF'
+  same "$(exit_code map "$examples/elf64.fields" "$PROGRAM")" 0
+fi

@@ -1,0 +1,56 @@
+#!/usr/bin/env python3
+# Runs the built program, $PROGRAM, on large files. It runs in an empty folder.
+import os
+import struct
+import subprocess
+
+
+def run(command, description, *arguments):
+    with open("format", "w") as file:
+        file.write(description)
+    program = [os.environ["PROGRAM"], command, "format", "file", *arguments]
+    return subprocess.run(program, stdout=subprocess.PIPE, check=True, timeout=60, text=True).stdout
+
+
+def save(contents):
+    with open("file", "wb") as file:
+        file.write(contents)
+
+
+# A sparse file of 256 GiB. Reading it all would take longer than the time limit.
+save(b"")
+os.truncate("file", 1 << 38)
+steady = "rows: Row[] record Row { id: u32, size: u32 }"
+last = (1 << 35) - 1
+run("set", steady, f"rows.{last}.size", "0x41")
+assert run("get", steady, f"rows.{last}.size") == "65\n"
+assert run("gaps", steady) == ""
+assert run("dump", steady, "--from", "0x3ffffffffc") == (
+    f"3ffffffffc  41 00 00 00              |A...    |  rows[{last}].size = 65\n"
+)
+os.remove("file")
+
+# A million rows of different sizes.
+count = 1_000_000
+save(b"".join(struct.pack("<IB", row, row % 7) + b"x" * (row % 7) for row in range(count)) + b"?")
+varying = f"rows: Row[{count}] record Row {{ id: u32, size: u8, name: text(size) }}"
+run("set", varying, "rows.500000.id", "7")
+assert run("get", varying, f"rows.{count - 1}.id") == f"{count - 1}\n"
+assert run("get", varying).count("\n") == 3 * count
+assert run("gaps", varying).endswith("  1 byte\n")
+
+# A table of half a million offsets, which point backward through the file.
+count = 500_000
+save(b"".join(struct.pack("<I", 6 * count - 2 - 2 * row) for row in range(count)) + b"a\0" * count)
+pointing = f"rows: Row[{count}] record Row {{ to: u32, name: cstring at to }}"
+run("set", pointing, "rows.0.name", "z")
+rows = run("dump", pointing).splitlines()
+assert len(rows) == 2 * count and rows[-1].endswith('rows[0].name = "z"')
+assert run("map", pointing).endswith("3,000,000 in one field, 0 in several, 0 in none\n")
+
+# A linked list that's far deeper than the stack.
+count = 200_000
+save(b"".join(struct.pack("<I", 4 * (node + 1) % (4 * count)) for node in range(count)))
+linked = "list: Node at 0 record Node { to: u32, next: Node at to if to != 0 }"
+assert run("dump", linked).endswith(f"list.next*{count - 1}.to = 0\n")
+assert run("get", linked, f"list.next*{count - 2}.to") == f"{4 * (count - 1)}\n"
