@@ -19,3 +19,21 @@
    a full listing shows.
 6. A damaged file never crashes the command. I'm told what's wrong, and see the fields that can
    still be placed.
+
+## Other rules that a user would notice
+- Only single values own bytes. What a `within` leaves over belongs to no field.
+- These count as damage: an array item that takes no bytes, a jump to a record that it's already
+  inside by way of a jump, nesting more than 200 deep between jumps, and a chain of more than 50
+  fields that are each placed by the one before. The stack sets the last two.
+- After damage, the fields that follow it can't be placed, up to the end of the nearest `within` or
+  jump. Jumps that don't depend on it are still followed.
+- Damage that's the same before and after an edit doesn't stop it. Mending damage needs `--force`,
+  since fields appear.
+- A shorter `cstring` or `varint` is written in place if that disturbs no field, and the rest of its
+  old bytes stay. One at the very end of the file shrinks or grows the file.
+- An edit that changes the file's size replaces the file with a new one, so other hard links keep the
+  old bytes. Any other edit is one write in place, which a power cut can tear if it spans disk sectors.
+- Edits take turns by locking the file. The commands that only read take no lock.
+- A float is rounded to the nearest that its field can hold. Every NaN is shown as `NaN`.
+- A number never equals a text, in a comparison or a choice.
+- The binary file has to be a plain file, and not a pipe or a device.

@@ -1,3 +1,115 @@
 # binfield
 
-Lays a written description over a binary file, to show and change its fields.
+Lays a written description over a binary file, names the field behind every byte, and changes
+single values where they lie. Build it with `stet release -o out/binfield`.
+
+| Command | What it does |
+|-|-|
+| `get DESCRIPTION FILE [PATH]` | Prints a value, or all those below a path |
+| `show DESCRIPTION FILE [PATH]` | Prints those values beside their bytes, in the description's order |
+| `dump DESCRIPTION FILE [--from OFFSET] [--size BYTES]` | Prints every byte in the file's order, with the fields that own it |
+| `gaps DESCRIPTION FILE` | Lists the stretches that no field explains |
+| `map DESCRIPTION FILE` | Lists every stretch, as belonging to one field, to several or to none |
+| `set DESCRIPTION FILE PATH VALUE [--force]` | Changes one value |
+
+```console
+$ cp examples/dot.png /tmp/dot.png
+$ out/binfield get examples/png.fields /tmp/dot.png 'chunks[1].body'
+chunks[1].body.keyword = "Title"
+chunks[1].body.text = "A dot"
+$ out/binfield dump examples/png.fields /tmp/dot.png --from 0x52
+00000052  49 45 4e 44              |IEND    |  chunks[3].kind = "IEND"
+00000056  ae 42 60 82              |.B`.    |  chunks[3].crc = 2923585666
+0000005a  73 74 72 61 79           |stray   |  (no field)
+$ out/binfield gaps examples/png.fields /tmp/dot.png
+0000005a..0000005f  5 bytes
+$ out/binfield set examples/png.fields /tmp/dot.png chunks.0.body.width 640
+chunks[0].body.width = 1 -> 640
+$ out/binfield set examples/png.fields /tmp/dot.png chunks.0.size 12
+binfield: chunks[0].size wasn't set: chunks[0].body would be resized. To insist, add --force
+```
+
+In a path, `rows[2]` and `rows.2` are the same, and `next*4` is short for `next.next.next.next`.
+The exit code is 1 if the file doesn't match the description or lacks the field, 2 for a mistake in
+the command or the description or a failed read or write, and 3 for an edit that needs `--force`.
+Damage is reported on standard error, and the fields that can still be placed are listed.
+
+## Descriptions
+
+A description lists the file's fields in order, and defines records anywhere among them. It's little
+endian unless it begins with `endian big`. examples/ has descriptions of PNG and ELF.
+
+```
+count: u16  # A comment.
+entries: Entry(count)[count]
+
+record Entry(total) {
+  kind: u8
+  size: u8
+  name_at: u32
+  name: cstring at name_at if name_at != 0
+  body: choice kind { 1, 2 => f32, 3 => u8[total], else => bytes } within size
+  padding: bytes(-$here % 4)
+}
+```
+
+| Type | What it is |
+|-|-|
+| `u8`, `u16`, `u24` … `u64`, `i8` … `i64`, `f32`, `f64` | A number. Add `le` or `be` to choose its byte order, as in `u32be` |
+| `varint` | An unsigned LEB128 number |
+| `bytes(n)`, `text(n)` | n bytes. A text is padded with NULs. With no `(n)`, it takes the rest of the room |
+| `cstring` | Text that ends with a NUL |
+| `Name`, `Name(a, b)` | A record, whose arguments are whole numbers |
+| `T[n]`, `T[]` | n items, or as many as fill the room. `u8[width][height]` is `height` rows |
+| `T[until == v]`, `T[until a.b == v]` | Items up to and including the first that is `v`, or whose field is |
+| `choice e { 1, 2 => T, "x" => U, else => V }` | The type that `e` selects |
+
+| After a type | What it does |
+|-|-|
+| `at e` | Jumps: the field lies at this offset in the file, and takes no room in its record |
+| `within e` | The field takes exactly this many bytes, which are the room for what it holds. Otherwise the room ends with the file |
+| `if e` | The field is absent when this is 0 |
+
+An expression can use its record's parameters and earlier fields, as in `header.sizes[2]`, numbers
+(`12`, `0xc`, `0b1100`) and `"text"`. `$start` is the record's offset, `$here` is how far it has got,
+and `$end` is where its room ends. From the loosest, the operators are `or`, `and`, the comparisons,
+`|`, `^`, `&`, the shifts, `+ -` and `* / %`. Arithmetic is exact, and division rounds down.
+
+## Edits
+
+Type a value as `get` prints it: a number, hex digits for bytes, or text with escapes such as `\x1b`
+and `\\`. Put `--` before a value such as `-Infinity` that looks like an option.
+
+`set` lays the file out with and without the new value, and refuses if another field would move, be
+resized, appear or disappear. It also refuses a `cstring` or a `varint` whose new length would shift
+the bytes after it. `--force` goes ahead. Nothing else is corrected for you, such as an offset, a
+length or a checksum. A value that doesn't fit its field is refused even with `--force`.
+
+## Speed
+
+Only what a question needs is read. If an array's items have one size, any of them is found at once,
+even in a file of a terabyte. Items whose sizes vary are stepped over, at about ten million a second.
+Giving the part that varies a constant `within` makes them one size.
+
+A jump may land anywhere, so `dump`, `gaps`, `map` and an unforced `set` follow every jump in the file,
+at about two million a second, and `dump` keeps about 200 bytes for each jump in its range. What several
+jumps lead to is visited once for each way there, so describe back pointers as plain numbers.
+
+## What's proved, and what's tested
+
+Proved:
+- An edit in place writes nothing outside the field that was found for the path, and no other
+  command changes a file.
+- Without `--force`, an edit is only planned if the comparison of layouts found nothing against that
+  very edit, and if it shifts no later byte.
+- Given the spans of the fields, the stretches behind `gaps` and `map` cover each byte exactly once,
+  and say correctly whether it has one owner, several or none.
+- A fixed-size integer that's accepted is encoded in its own width, and decodes to the same number.
+
+Only tested:
+- Finding the fields, the comparison of layouts and `dump`. They're compared with a plain model, on
+  random descriptions and random files, including damaged ones.
+- That an edit which changes the file's size keeps all other bytes, and survives a kill, a power loss
+  or a failing disk whole or not at all, and that two edits at once take turns.
+- The parser, the other kinds of value, the printing, and that damage causes no crash. Indexes and
+  arithmetic that aren't proved safe are checked at run time.
