@@ -98,8 +98,8 @@ jumps lead to is visited once for each way there, so describe back pointers as p
 ## What's proved, and what's tested
 
 Proved:
-- An edit in place writes nothing outside the field that was found for the path, and no other
-  command changes a file.
+- Files are only written by applying a planned edit, and one that's made in place writes nothing
+  outside the field that was found for the path.
 - Without `--force`, an edit is only planned if the comparison of layouts found nothing against that
   very edit, and if it shifts no later byte.
 - Given the spans of the fields, the stretches behind `gaps` and `map` cover each byte exactly once,

@@ -33,7 +33,8 @@ pub fn plan(edit layout: Layout, path: FieldPath, typed: [u8], is_forced: Bool) 
 
   // Nor does it shift any bytes, even those that no field explains.
   claim if succeeds and not is_forced {
-    result.patch.keeps_size() or result.patch.span.end == layout.source.size
+    result.patch.bytes.size == result.patch.span.end - result.patch.span.start
+      or result.patch.span.end == layout.source.size
   }
 
   claim never uses files except [files.read]
@@ -80,6 +81,8 @@ fn find_value(edit layout: Layout, path: FieldPath) -> Leaf {
 
 // Opens a file for an edit, once no other edit has it.
 pub fn open(path: Path) -> io.File {
+  claim never uses files except [files.read, io.open_to_write, io.File.lock]
+
   loop {
     file = io.open_to_write(path, create: false)
     file.lock()
