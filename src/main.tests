@@ -322,6 +322,58 @@ test "force doesn't make a value fit, or create a file" with scenarios {
   })
 }
 
+const person_format = "name: cstring within 8 age: u16"
+const note_format = """
+  size: u8
+  body: Note within size
+  end: u8
+  record Note \{ keyword: cstring, text: text }
+  """
+
+// Expects that `f` is left as it is, with or without --force.
+fn expect_no_room(path: Str, value: Str, room: Str, size: Int) {
+  before = read_file_bytes("f")
+  for option in ["", " --force"] {
+    expect run_command("set d f {path} {value}{option}")
+      == stopped(2, "{path} wasn't set: it has room for only {room}, and would take {size}")
+    expect read_file_bytes("f") == before
+  }
+}
+
+test "a value that would end past its within is refused, even if it's forced" with scenarios {
+  with_files(person_format, "bob\0\0\0\0\0*\0", () => {
+    expect_no_room("name", "alexandr", "8 bytes", 9)
+    expect_no_room("name", "alexandrina", "8 bytes", 12)
+    write_file("d", "count: varint within 1")
+    expect_no_room("count", "128", "1 byte", 2)
+    write_file("d", note_format)
+    write_file("f", "\u{b}Title\0A dot\u{7}")
+    expect_no_room("body.keyword", "Description", "11 bytes", 12)
+  })
+}
+
+test "the nearest within counts, and a jump leaves those around it behind" with scenarios {
+  description = """
+    r: R within 12
+    record R \{ own: cstring within 3, items: cstring[2] within 5, far: cstring at 12 }
+    """
+
+  with_files(description, "a\0.b\0c\0.....d\0", () => {
+    expect_no_room("r.own", "abc", "3 bytes", 4)
+    expect_no_room("r.items[1]", "abc", "3 bytes", 4)
+    expect run_command("set d f r.far unconfined").exit_code == 0
+    expect read_file_bytes("f") == concat(["a\0.b\0c\0.....unconfined\0"])
+  })
+}
+
+test "a within that's cut short has only the room that's left of it" with scenarios {
+  with_files("name: cstring within 8", "bob\0.", () => {
+    expect_no_room("name", "alice", "5 bytes", 6)
+    write_file("d", "r: R within 4 record R \{ names: cstring[1] within 8 }")
+    expect_no_room("r.names[0]", "eric", "4 bytes", 5)
+  })
+}
+
 table Concurrent | arguments: Str {
   in_place       | "set d f check 7"
   harmless_kind  | "set d f entries[0].kind 2"
