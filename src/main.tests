@@ -5,7 +5,7 @@ import server/scenarios {
   CommandResult, check_all_or_nothing, check_concurrent, read_file_bytes, run_command,
   start_command, write_file,
 }
-import ./model { Format, Model }
+import ./model { Change, Format, Model }
 
 // A small archive, which has a table of entries that point to their names.
 const archive_format = """
@@ -487,7 +487,7 @@ test "map gives each byte the model's count of owners" (seed: u64) with scenario
 
 test "set refuses just the edits that change the model's layout" (seed: u64) with scenarios {
   with_random_files(seed, (edit rng, format, before) => {
-    targets = before.values.filter(value => value.is_byte)
+    targets = before.values.filter(value => value.kind is :byte)
     for _ in 0..3 {
       target = targets[rng.below(targets.size)]
       var edited = before.contents
@@ -504,4 +504,38 @@ test "set refuses just the edits that change the model's layout" (seed: u64) wit
       write_file("f", before.contents)
     }
   })
+}
+
+data Outcome { exit_code: Int, contents: List<u8> }
+
+// Runs a check on a few random changes. `check` is told how `set` ended, and what it left in the
+// file, both with and without --force.
+fn with_random_changes(seed: u64, is_wanted: fn(Change) -> Bool, check: fn(Change, Bool, Outcome)) {
+  var rng = random.new(seed)
+  with_files(
+    "",
+    [],
+    () => for _ in 0..10 {
+      change = model.random_change(edit rng, is_wanted)
+      write_file("d", change.format.written())
+      for is_forced in [false, true] {
+        write_file("f", change.before.contents)
+        option = if is_forced { " --force" } else { "" }
+        exit_code = run_command("set d f {change.target.path} '{change.typed}'{option}").exit_code
+        contents = read_file_bytes("f") else panic("an edit leaves the file there")
+        check(change, is_forced, Outcome { exit_code, contents })
+      }
+    },
+  )
+}
+
+test "just the values that would end past a within don't fit" (seed: u64) with scenarios {
+  with_random_changes(
+    seed,
+    change => not change.target.windows.is_empty(),
+    (change, _, outcome) => {
+      expect (outcome.exit_code == 2) == not change.fits()
+      if not change.fits() { expect outcome.contents == change.before.contents }
+    },
+  )
 }

@@ -5,10 +5,11 @@ import random
 // Every record has a parameter p, and starts with a byte n.
 type Amount = constant(Int) | n | p | here
 
-type Kind =
+pub type Kind =
   | byte
   | word
   | cstring
+  | varint
   | rest
   | blob(Amount)
   | inner(Amount)
@@ -37,7 +38,7 @@ fn random_kind(edit rng: random.Rng, may_nest: Bool, depth: Int = 0) -> Kind {
   match rng.below(if depth < 2 { 15 } else { 10 }) {
     0 | 1 => :byte
     2 => :word
-    3 => :cstring
+    3 => if rng.below(3) == 0 { :varint } else { :cstring }
     4 => if rng.below(3) == 0 { :rest } else { :until_zero }
     5 => :blob(random_amount(edit rng))
     6..=9 => if may_nest { :inner(random_amount(edit rng)) } else { :byte }
@@ -84,6 +85,7 @@ fn Kind.written(self, level: Int) -> Text {
     :byte => "u8"
     :word => "u16"
     :cstring => "cstring"
+    :varint => "varint"
     :rest => "bytes"
     :blob(size) => "bytes({size.written()})"
     :inner(argument) => "R{level + 1}({argument.written()})"
@@ -112,7 +114,11 @@ pub fn Format.written(self) -> Text {
   text
 }
 
-pub data Value { path: Text, start: Int, end: Int, is_byte: Bool }
+// The `within` of the field at `path`. In a damaged file, it may end past its room.
+pub data Window { path: Text, start: Int, end: Int }
+
+// `windows` are those that it lies in, and the nearest is last.
+pub data Value { path: Text, kind: Kind, start: Int, end: Int, windows: List<Window> }
 
 // `outline` has a line for each field of any kind, and for each piece of damage.
 pub data Model {
@@ -121,6 +127,7 @@ pub data Model {
   outline: List<Text> = [],
   counts: Map<Text, Int> = Map(),
   is_damaged: Bool = false,
+  open_windows: List<Window> = [],
 }
 
 data Known { level: Int, n: Int?, p: Int, here: Int? }
@@ -137,7 +144,7 @@ fn Known.value(self, amount: Amount) -> Int? {
 // Whether all that the kind depends on could be read.
 fn Known.settles(self, kind: Kind) -> Bool {
   match kind {
-    :byte | :word | :cstring | :rest | :until_zero => true
+    :byte | :word | :cstring | :varint | :rest | :until_zero => true
     :blob(amount) | :inner(amount) => @value(amount) is not none
     :counted(item, count) => @value(count) is not none and @settles(item)
     :to_the_end(item) => @settles(item)
@@ -159,16 +166,9 @@ fn Model.damage(edit self, path: Str) -> Int? {
   none
 }
 
-fn Model.value(
-  edit self,
-  path: Str,
-  start: Int,
-  size: Int,
-  limit: Int,
-  is_byte: Bool = false,
-) -> Int? {
+fn Model.value(edit self, path: Str, kind: Kind, start: Int, size: Int, limit: Int) -> Int? {
   if start + size > limit { return @damage(path) }
-  @values.push(Value { path, start, end: start + size, is_byte })
+  @values.push(Value { path, kind, start, end: start + size, windows: @open_windows })
   @outline.push("{path} has {size} bytes at {start}")
   start + size
 }
@@ -183,13 +183,16 @@ fn Model.record(
   limit: Int,
 ) -> Int? {
   @outline.push("{path} starts at {start}")
-  var here = @value("{path}.n", start, 1, limit, is_byte: true)
+  var here = @value("{path}.n", :byte, start, 1, limit)
   n = here.map(_ => Int(@contents[start]))
   for index, member in format.records[level] {
     if member.jump is none and here is none { continue }
     known = Known { level, n, p, here }
     if member.condition is some(test) and known.value(test) == 0 { continue }
+    around = @open_windows
+    if member.jump is not none { @open_windows.clear() }
     end = @member(format, known, member, "{path}.f{index}", limit)
+    @open_windows = around
     if member.jump is none { here = end }
   }
 
@@ -214,6 +217,7 @@ fn Model.member(
   window = member.window else return @kind(format, known, member.kind, path, start, limit)
 
   end = start + (try known.value(window))
+  @open_windows.push(Window { path, start, end })
   first_line = @outline.size
   _ = @kind(format, known, member.kind, path, start, min(end, limit))
   is_placed = @outline[first_line] != "{path} is damaged"
@@ -231,11 +235,15 @@ fn Model.kind(
   limit: Int,
 ) -> Int? {
   match kind {
-    :byte => @value(path, start, 1, limit, is_byte: true)
-    :word => @value(path, start, 2, limit)
-    :cstring => @value(path, start, @contents[start..].find_or_end(0) + 1, limit)
-    :rest => @value(path, start, limit - start, limit)
-    :blob(size) => @value(path, start, try known.value(size), limit)
+    :byte => @value(path, kind, start, 1, limit)
+    :word => @value(path, kind, start, 2, limit)
+    :cstring => @value(path, kind, start, @contents[start..].find_or_end(0) + 1, limit)
+    :varint => match @contents[start..].first_items(10).find_where(byte => byte < 0x80) {
+      some(last) => @value(path, kind, start, last + 1, limit)
+      none => @damage(path)
+    }
+    :rest => @value(path, kind, start, limit - start, limit)
+    :blob(size) => @value(path, kind, start, try known.value(size), limit)
     :inner(argument) =>
       @record(format, known.level + 1, try known.value(argument), path, start, limit)
     :by_parity(even, odd) =>
@@ -287,4 +295,45 @@ pub fn Model.owners(self, offset: Int) -> List<Text> {
 pub fn Model.has_layout_of(self, other: Model) -> Bool {
   @outline == other.outline
     and @counts.all((path, count) => not other.counts.has(path) or other.counts.get(path) == count)
+}
+
+// Edits of a cstring or a varint
+
+// A new value for `target`, as it's typed and as it's stored.
+pub data Change { format: Format, before: Model, target: Value, typed: Text, bytes: List<u8> }
+
+// Draws formats and files until one has a cstring or a varint whose change is wanted.
+pub fn random_change(edit rng: random.Rng, is_wanted: fn(Change) -> Bool) -> Change {
+  loop {
+    format = random_format(edit rng)
+
+    // A few high bytes make varints of several bytes.
+    contents = random_contents(edit rng).map(byte => if rng.below(8) == 0 { 0x80 } else { byte })
+    before = format.lay_over(contents)
+    targets = before.values.filter(value => value.kind is :cstring | :varint)
+    target = rng.choice(targets) else continue
+    (typed, bytes) = random_value(edit rng, target.kind)
+    change = Change { format, before, target, typed, bytes }
+    if is_wanted(change) { return change }
+  }
+}
+
+fn random_value(edit rng: random.Rng, kind: Kind) -> (Text, List<u8>) {
+  size = 1 + rng.below(5)
+  small = u8(1 + rng.below(4))
+  if kind is :cstring {
+    ("\\x0{small}".repeat(size - 1), List.filled(size - 1, small) + [0])
+  } else {
+    ("{Int(small) << (7 * (size - 1))}", List.filled(size - 1, u8(0x80)) + [small])
+  }
+}
+
+pub fn Change.end(self) -> Int { @target.start + @bytes.size }
+
+pub fn Change.has_own_window(self) -> Bool { @target.windows.last()?.path == @target.path }
+
+// A value with its own window can't make the file grow.
+pub fn Change.fits(self) -> Bool {
+  @target.windows.all(window => @end() <= window.end)
+    and not (@has_own_window() and @end() > @before.contents.size)
 }
