@@ -19,6 +19,7 @@
    a full listing shows.
 6. A damaged file never crashes the command. I'm told what's wrong, and see the fields that can
    still be placed.
+7. A value that would run past its `within` is never written, whether or not I insist.
 
 ## Other rules that a user would notice
 - Only single values own bytes. What a `within` leaves over belongs to no field.
@@ -31,6 +32,8 @@
   since fields appear.
 - A shorter `cstring` or `varint` is written in place if that disturbs no field, and the rest of its
   old bytes stay. One at the very end of the file shrinks or grows the file.
+- A `within` that's cut short by another one has only the room that's left of it. So does a value's
+  own `within` that's cut short by the end of the file.
 - An edit that changes the file's size replaces the file with a new one, so other hard links keep the
   old bytes. Any other edit is one write in place, which a power cut can tear if it spans disk sectors.
 - Edits take turns by locking the file. The commands that only read take no lock.

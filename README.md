@@ -85,6 +85,10 @@ resized, appear or disappear. It also refuses a `cstring` or a `varint` whose ne
 the bytes after it. `--force` goes ahead. Nothing else is corrected for you, such as an offset, a
 length or a checksum. A value that doesn't fit its field is refused even with `--force`.
 
+A `cstring` or a `varint` may lie in a `within`. The nearest one counts, whether it's the value's own
+or that of a record or an array around it, and a jump leaves those around it behind.
+- A new value that would end past the `within`, with its NUL, doesn't fit.
+
 ## Speed
 
 Only what a question needs is read. If an array's items have one size, any of them is found at once,

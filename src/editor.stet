@@ -8,20 +8,30 @@ import ./source { Patch, Source, Span }
 import ./values { Misfit }
 import ./walker { Leaf }
 
-// `field` is the named field, as it is before the edit.
-pub type Edit { pub readonly field: Leaf, pub readonly patch: Patch }
+// How far the `within` that a value lies in lets it reach.
+pub data Room { end: Int, is_own: Bool }
+
+// `field` is the named field, as it is before the edit. Only a cstring or a varint has a `room`,
+// since no other value can change its length.
+pub type Edit { pub readonly field: Leaf, room: Room?, pub readonly patch: Patch }
+  // A new value never ends past its `within`.
+  claim if @room is some(room) { @patch.span.start + @patch.bytes.size <= room.end }
+
   // An edit replaces none but the named field's bytes.
   claim @patch.span.start == @field.span.start and @patch.span.end <= @field.span.end
 
 pub type Refusal =
   | not_a_value
   | misfit(Misfit)
+  | outgrows(room: Int, new_size: Size)
   | disturbs(Disturbance)
   | shifts(old_size: Size, new_size: Size)
 
 pub fn plan(edit layout: Layout, path: FieldPath, typed: [u8], is_forced: Bool) -> Edit {
   claim if succeeds {
-    last find_value(_, named) returned found and named == path and found == result.field
+    last find_value(_, named) returned found
+      and named == path
+      and found == (result.field, result.room)
   }
 
   // Unless the user insists, this very patch was found to disturb nothing.
@@ -39,9 +49,13 @@ pub fn plan(edit layout: Layout, path: FieldPath, typed: [u8], is_forced: Bool) 
 
   claim never uses files except [files.read]
 
-  field = find_value(edit layout, path)
+  (field, room) = find_value(edit layout, path)
   bytes = values.parse(field.encoding, field.span.size(), typed) catch misfit {
     fail Refusal.misfit(misfit)
+  }
+
+  if room is some(given) and field.span.start + bytes.size > given.end {
+    fail Refusal.outgrows(given.end - field.span.start, bytes.size)
   }
 
   patch = Patch { span: field.span, bytes }
@@ -50,7 +64,7 @@ pub fn plan(edit layout: Layout, path: FieldPath, typed: [u8], is_forced: Bool) 
       fail Refusal.disturbs(disturbance)
     }
 
-    return Edit { field, patch }
+    return Edit { field, room, patch }
   }
 
   // A shorter value can leave the rest of its bytes behind, as in a table of strings.
@@ -61,22 +75,39 @@ pub fn plan(edit layout: Layout, path: FieldPath, typed: [u8], is_forced: Bool) 
     }
 
     if impact.first_disturbance(edit layout, path, in_place) is none {
-      return Edit { field, patch: in_place }
+      return Edit { field, room, patch: in_place }
     }
   }
 
   if not is_forced { fail Refusal.shifts(field.span.size(), bytes.size) }
-  Edit { field, patch }
+  Edit { field, room, patch }
 }
 
-fn find_value(edit layout: Layout, path: FieldPath) -> Leaf {
-  place = path.find(edit layout)
+fn find_value(edit layout: Layout, path: FieldPath) -> (Leaf, Room?) {
+  var window_end: Int? = none
+  place = path.follow(edit layout, reached => {
+    if reached.is_jumped_to() { window_end = none }
+    if reached.window is some(size) {
+      // In a damaged file, a window may be cut short by one that's around it.
+      end = reached.start + size
+      window_end = min(end, window_end else end)
+    }
+  })
+
   :value(encoding, _) = place.shape else fail Refusal.not_a_value
   span = layout.span_of(place) catch Problem(problem) {
     fail Damage { path: path.text(layout.description), problem }
   }
 
-  Leaf { encoding, span }
+  room: Room? = if not encoding.finds_its_end() {
+    none
+  } else if place.window is not none {
+    Room { end: place.limit, is_own: true }  // It ends with the file, since that can't grow.
+  } else {
+    window_end.map(end => Room { end, is_own: false })
+  }
+
+  (Leaf { encoding, span }, room)
 }
 
 // Opens a file for an edit, once no other edit has it.

@@ -97,6 +97,11 @@ pub fn Damage.message(self) -> Text { "{@path}: {@problem.message()}" }
 
 // Follows the path from the top of the file.
 pub fn FieldPath.find(self, edit layout: Layout) -> Place {
+  @follow(edit layout, _ => {})
+}
+
+// Like `find`, but also passes on each place that it reaches, including the last.
+pub fn FieldPath.follow(self, edit layout: Layout, reach: fn(Place)) -> Place {
   var place = layout.whole_file(), followed = FieldPath()
   for run in @runs {
     for _ in 0..run.times {
@@ -107,6 +112,8 @@ pub fn FieldPath.find(self, edit layout: Layout) -> Place {
       } catch Problem(problem) {
         fail Damage { path: followed.text(layout.description), problem }
       }
+
+      reach(place)
     }
   }
 

@@ -27,8 +27,10 @@ pub data Place {
   start: Size,
   limit: Size,           // where its room ends: at the end of the file, or of a window
   window: Size? = none,  // its own `within`, which in a damaged file may not fit before the limit
-  depth: Size = 0,
+  depth: Size = 0,       // how many records and arrays it's in, since the last jump
 }
+
+pub fn Place.is_jumped_to(self) -> Bool { @depth == 0 }
 
 // A record that's being laid out. `starts` has the offset that it had reached before each field,
 // as far as that's known, and at last its end.

@@ -148,6 +148,8 @@ fn explain(refusal: Refusal, path: Str) -> Stop {
   (exit, reason): (Exit, Text) = match refusal {
     :not_a_value => (:trouble, "it's a record or an array, and not a single value")
     :misfit(misfit) => (:trouble, misfit.message())
+    :outgrows(room, new_size) =>
+      (:trouble, "it has room for only {room.with_noun("byte")}, and would take {new_size}")
     :disturbs(disturbance) => (:refused, disturbance.message())
     :shifts(old_size, new_size) => (
       :refused,

@@ -17,6 +17,7 @@ pub type Encoding =
 
 pub fn Encoding.is_text(self) -> Bool { self is :text | :cstring }
 pub fn Encoding.is_number(self) -> Bool { self is :integer(..) | :float(_) | :varint }
+pub fn Encoding.finds_its_end(self) -> Bool { self is :cstring | :varint }
 
 // Returns the part of a field that holds its value, which leaves out the NULs after a text.
 pub fn content(edit source: Source, encoding: Encoding, span: Span) -> Span {
