@@ -374,6 +374,52 @@ test "a within that's cut short has only the room that's left of it" with scenar
   })
 }
 
+// Expects that `f` changes from `before` to `after`, with or without --force.
+fn expect_set(arguments: Str, before: [u8], after: [u8], line: Str) {
+  for option in ["", " --force"] {
+    write_file("f", before)
+    expect run_command("set d f {arguments}{option}") == printed(line)
+    expect read_file_bytes("f") == copy after
+  }
+}
+
+test "a value grows in place in its own within" with scenarios {
+  with_files(person_format, [], () => {
+    expect_set("name alice", "bob\0\0\0\0\0*\0", "alice\0\0\0*\0", `name = "bob" -> "alice"`)
+    expect_no_room("name", "alexandr", "8 bytes", 9)
+    expect run_command("dump d f") == printed("""
+      00000000  61 6c 69 63 65 00        |alice.  |  name = "alice"
+      00000006  00 00                    |..      |  (no field)
+      00000008  2a 00                    |*.      |  age = 42
+      """)
+
+    write_file("d", "count: varint within 2 next: u8")
+    expect_set("count 300", [5, 0, 42], [0xac, 2, 42], "count = 5 -> 300")
+  })
+}
+
+test "the file keeps its size if a value with its own within ends it" with scenarios {
+  with_files("id: u8 name: cstring within 8", [], () => {
+    expect_set("name al", "\u{1}charlie\0", "\u{1}al\0rlie\0", `name = "charlie" -> "al"`)
+    expect run_command("dump d f") == printed("""
+      00000000  01                       |.       |  id = 1
+      00000001  61 6c 00                 |al.     |  name = "al"
+      00000004  72 6c 69 65 00           |rlie.   |  (no field)
+      """)
+  })
+}
+
+test "a value may take shared bytes in its own within, and is forced in place" with scenarios {
+  with_files("name: cstring within 4 shared: u8 at 2", [], () => {
+    expect_set("name abc", "a\0..", "abc\0", `name = "a" -> "abc"`)
+    write_file("d", "name: cstring within 4 alias: cstring at 0")
+    expect run_command("set d f name x") == refused("name", "alias would be resized")
+    expect read_file_bytes("f") == concat(["abc\0"])
+    expect run_command("set d f name x --force").exit_code == 0
+    expect read_file_bytes("f") == concat(["x\0c\0"])
+  })
+}
+
 table Concurrent | arguments: Str {
   in_place       | "set d f check 7"
   harmless_kind  | "set d f entries[0].kind 2"
