@@ -585,3 +585,18 @@ test "just the values that would end past a within don't fit" (seed: u64) with s
     },
   )
 }
+
+test "a value with its own within is only ever written in place" (seed: u64) with scenarios {
+  with_random_changes(
+    seed,
+    change => change.has_own_window() and change.fits(),
+    (change, is_forced, outcome) => {
+      expect outcome
+        == if is_forced or change.keeps_layout(change.in_place()) {
+          Outcome { exit_code: 0, contents: change.in_place() }
+        } else {
+          Outcome { exit_code: 3, contents: change.before.contents }
+        }
+    },
+  )
+}

@@ -166,10 +166,12 @@ fn Model.damage(edit self, path: Str) -> Int? {
   none
 }
 
+fn extent(path: Str, start: Int, size: Int) -> Text { "{path} has {size} bytes at {start}" }
+
 fn Model.value(edit self, path: Str, kind: Kind, start: Int, size: Int, limit: Int) -> Int? {
   if start + size > limit { return @damage(path) }
   @values.push(Value { path, kind, start, end: start + size, windows: @open_windows })
-  @outline.push("{path} has {size} bytes at {start}")
+  @outline.push(extent(path, start, size))
   start + size
 }
 
@@ -336,4 +338,17 @@ pub fn Change.has_own_window(self) -> Bool { @target.windows.last()?.path == @ta
 pub fn Change.fits(self) -> Bool {
   @target.windows.all(window => @end() <= window.end)
     and not (@has_own_window() and @end() > @before.contents.size)
+}
+
+// Returns the file with the new value's bytes written over those that were there.
+pub fn Change.in_place(self) -> List<u8> {
+  concat([@before.contents[..@target.start], @bytes, @before.contents[@end()..]])
+}
+
+// Whether these contents are laid out as the old ones were, but for the value's own size.
+pub fn Change.keeps_layout(self, contents: [u8]) -> Bool {
+  old_line = extent(@target.path, @target.start, @target.end - @target.start)
+  new_line = extent(@target.path, @target.start, @bytes.size)
+  outline = @before.outline.map(line => if line == old_line { new_line } else { line })
+  @format.lay_over(contents).has_layout_of(Model { ..@before, outline })
 }
