@@ -20,6 +20,7 @@
 6. A damaged file never crashes the command. I'm told what's wrong, and see the fields that can
    still be placed.
 7. A value that would run past its `within` is never written, whether or not I insist.
+8. Setting a value that has its own `within` changes no byte outside it, and never the file's size.
 
 ## Other rules that a user would notice
 - Only single values own bytes. What a `within` leaves over belongs to no field.

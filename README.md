@@ -88,6 +88,11 @@ length or a checksum. A value that doesn't fit its field is refused even with `-
 A `cstring` or a `varint` may lie in a `within`. The nearest one counts, whether it's the value's own
 or that of a record or an array around it, and a jump leaves those around it behind.
 - A new value that would end past the `within`, with its NUL, doesn't fit.
+- If the `within` is the value's own, it's always written in place, even over bytes that another field
+  shares. It needs `--force` only if another field would be disturbed.
+
+Writing in place changes only the bytes of the new value. The rest of a longer old value stays, and
+the file keeps its size.
 
 ## Speed
 

@@ -17,8 +17,12 @@ pub type Edit { pub readonly field: Leaf, room: Room?, pub readonly patch: Patch
   // A new value never ends past its `within`.
   claim if @room is some(room) { @patch.span.start + @patch.bytes.size <= room.end }
 
-  // An edit replaces none but the named field's bytes.
-  claim @patch.span.start == @field.span.start and @patch.span.end <= @field.span.end
+  // An edit replaces none but the old value's bytes, unless it grows in place in its `within`.
+  claim @patch.span.start == @field.span.start
+  claim @patch.span.end <= @field.span.end or (@room?.is_own == true and @patch.keeps_size())
+
+  // If that's the value's own, the file keeps its size.
+  claim if @room?.is_own == true { @patch.span.size() == @patch.bytes.size }
 
 pub type Refusal =
   | not_a_value
@@ -58,7 +62,9 @@ pub fn plan(edit layout: Layout, path: FieldPath, typed: [u8], is_forced: Bool) 
     fail Refusal.outgrows(given.end - field.span.start, bytes.size)
   }
 
-  patch = Patch { span: field.span, bytes }
+  reach = Span { start: field.span.start, end: field.span.start + bytes.size }
+  in_place = Patch { span: reach, bytes }
+  patch = if room?.is_own == true { in_place } else { Patch { span: field.span, bytes } }
   if patch.keeps_size() or field.span.end == layout.source.size {
     if not is_forced and impact.first_disturbance(edit layout, path, patch) is some(disturbance) {
       fail Refusal.disturbs(disturbance)
@@ -68,15 +74,8 @@ pub fn plan(edit layout: Layout, path: FieldPath, typed: [u8], is_forced: Bool) 
   }
 
   // A shorter value can leave the rest of its bytes behind, as in a table of strings.
-  if bytes.size < field.span.size() {
-    in_place = Patch {
-      span: Span { start: field.span.start, end: field.span.start + bytes.size },
-      bytes,
-    }
-
-    if impact.first_disturbance(edit layout, path, in_place) is none {
-      return Edit { field, room, patch: in_place }
-    }
+  if reach.end < field.span.end and impact.first_disturbance(edit layout, path, in_place) is none {
+    return Edit { field, room, patch: in_place }
   }
 
   if not is_forced { fail Refusal.shifts(field.span.size(), bytes.size) }
@@ -126,7 +125,9 @@ pub fn open(path: Path) -> io.File {
 // `file` is the one that `open` returned for `path`.
 pub fn Edit.apply(self, file: io.File, path: Path) {
   claim before io.File.write_at(_, at, bytes) {
-    @field.span.start <= at and at + bytes.size <= @field.span.end
+    at == @field.span.start
+      and (at + bytes.size <= @field.span.end
+        or (@room is some(room) and at + bytes.size <= room.end))
   }
 
   claim if @patch.keeps_size() { io.save_with never called }
