@@ -420,6 +420,61 @@ test "a value may take shared bytes in its own within, and is forced in place" w
   })
 }
 
+test "a value changes its length in place in the within of a record or an array" with scenarios {
+  description = """
+    rows: Slot[]
+    record Slot \{ row: Row within 8 }
+    record Row \{ id: u8, name: cstring }
+    """
+
+  with_files(description, [], () => {
+    expect_set(
+      "rows.0.row.name alexis",
+      "\u{1}bob\0\0\0\0\u{2}eve\0\0\0\0",
+      "\u{1}alexis\0\u{2}eve\0\0\0\0",
+      `rows[0].row.name = "bob" -> "alexis"`,
+    )
+
+    expect run_command("get d f") == printed("""
+      rows[0].row.id = 1
+      rows[0].row.name = "alexis"
+      rows[1].row.id = 2
+      rows[1].row.name = "eve"
+      """)
+
+    write_file("d", "names: cstring[2] within 6")
+    expect_set("names.1 x", "a\0bcd\0", "a\0x\0d\0", `names[1] = "bcd" -> "x"`)
+  })
+}
+
+// Expects that the edit needs --force, which shifts the later bytes.
+fn expect_shift(arguments: Str, before: [u8], after: [u8]) {
+  write_file("f", before)
+  expect run_command("set d f {arguments}").exit_code == 3 and read_file_bytes("f") == copy before
+  expect run_command("set d f {arguments} --force").exit_code == 0
+  expect read_file_bytes("f") == copy after
+}
+
+test "a value that can't stay in place in a within around it has to be forced" with scenarios {
+  with_files(note_format, [], () => {
+    // A field would move.
+    expect_shift("body.keyword Ti", "\u{7}Title\0A.", "\u{7}Ti\0A.")
+
+    // One would appear.
+    write_file("d", "names: cstring[] within 4")
+    expect_shift("names.0 a", "abc\0", "a\0")
+
+    // One has a byte that the value would take.
+    write_file("d", "names: cstring[1] within 6 mark: u8 at 3")
+    expect_set("names.0 ab", "a\0.!..", "ab\0!..", `names[0] = "a" -> "ab"`)
+    expect_shift("names.0 abc", "a\0.!..", "abc\0.!..")
+
+    // The file ends too soon.
+    write_file("d", "names: cstring[1] within 6")
+    expect_shift("names.0 abc", "a\0", "abc\0")
+  })
+}
+
 table Concurrent | arguments: Str {
   in_place       | "set d f check 7"
   harmless_kind  | "set d f entries[0].kind 2"

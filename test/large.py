@@ -28,6 +28,13 @@ assert run("gaps", steady) == ""
 assert run("dump", steady, "--from", "0x3ffffffffc") == (
     f"3ffffffffc  41 00 00 00              |A...    |  rows[{last}].size = 65\n"
 )
+
+# So would looking at every row, to learn that a name can grow.
+slots = "slots: Slot[] record Slot { row: Row within 8 } record Row { id: u8, name: cstring }"
+for slot in (0, last // 2, last - 1):
+    run("set", slots, f"slots.{slot}.row.name", "alexis")
+    assert run("get", slots, f"slots.{slot}.row.name") == "alexis\n"
+assert os.path.getsize("file") == 1 << 38
 os.remove("file")
 
 # A million rows of different sizes.
