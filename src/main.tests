@@ -655,3 +655,60 @@ test "a value with its own within is only ever written in place" (seed: u64) wit
     },
   )
 }
+
+test "in a within around it, a value stays in place just if that's harmless" (seed: u64)
+    with scenarios {
+  with_random_changes(
+    seed,
+    change => not change.target.windows.is_empty()
+      and not change.has_own_window()
+      and change.fits(),
+    (change, is_forced, outcome) => {
+      expected = if change.takes_free_bytes() and change.keeps_layout(change.in_place()) {
+        Outcome { exit_code: 0, contents: change.in_place() }
+      } else if is_forced {
+        Outcome { exit_code: 0, contents: change.shifted() }
+      } else {
+        Outcome { exit_code: 3, contents: change.before.contents }
+      }
+
+      expect outcome == expected
+    },
+  )
+}
+
+// Few changes would take a field's bytes without disturbing it, so this draws only those.
+test "an unforced value takes no field's bytes outside its own within" (seed: u64) with scenarios {
+  with_random_changes(
+    seed,
+    change => not change.has_own_window()
+      and change.fits()
+      and change.end() <= change.before.contents.size
+      and not change.takes_free_bytes()
+      and change.keeps_layout(change.in_place()),
+    (change, is_forced, outcome) => if not is_forced {
+      expect outcome == Outcome { exit_code: 3, contents: change.before.contents }
+    },
+  )
+}
+
+test "outside any within, only a shorter value stays in place" (seed: u64) with scenarios {
+  with_random_changes(
+    seed,
+    change => change.target.windows.is_empty(),
+    (change, is_forced, outcome) => {
+      shifts = change.end() != change.target.end and change.target.end < change.before.contents.size
+      expected = if shifts
+          and change.end() < change.target.end
+          and change.keeps_layout(change.in_place()) {
+        Outcome { exit_code: 0, contents: change.in_place() }
+      } else if is_forced or (not shifts and change.keeps_layout(change.shifted())) {
+        Outcome { exit_code: 0, contents: change.shifted() }
+      } else {
+        Outcome { exit_code: 3, contents: change.before.contents }
+      }
+
+      expect outcome == expected
+    },
+  )
+}

@@ -345,6 +345,20 @@ pub fn Change.in_place(self) -> List<u8> {
   concat([@before.contents[..@target.start], @bytes, @before.contents[@end()..]])
 }
 
+// Returns the file with the new value's bytes in place of the old value's.
+pub fn Change.shifted(self) -> List<u8> {
+  concat([@before.contents[..@target.start], @bytes, @before.contents[@target.end..]])
+}
+
+// Whether any further bytes that the new value takes are in the file, and belong to no field.
+pub fn Change.takes_free_bytes(self) -> Bool {
+  for offset in @target.end..@end() {
+    if offset >= @before.contents.size or not @before.owners(offset).is_empty() { return false }
+  }
+
+  true
+}
+
 // Whether these contents are laid out as the old ones were, but for the value's own size.
 pub fn Change.keeps_layout(self, contents: [u8]) -> Bool {
   old_line = extent(@target.path, @target.start, @target.end - @target.start)
