@@ -21,6 +21,7 @@
    still be placed.
 7. A value that would run past its `within` is never written, whether or not I insist.
 8. Setting a value that has its own `within` changes no byte outside it, and never the file's size.
+9. A value that I set without `--force` never takes bytes from another field, outside its own `within`.
 
 ## Other rules that a user would notice
 - Only single values own bytes. What a `within` leaves over belongs to no field.
@@ -31,8 +32,8 @@
   jump. Jumps that don't depend on it are still followed.
 - Damage that's the same before and after an edit doesn't stop it. Mending damage needs `--force`,
   since fields appear.
-- A shorter `cstring` or `varint` is written in place if that disturbs no field, and the rest of its
-  old bytes stay. One at the very end of the file shrinks or grows the file.
+- Outside any `within`, a shorter `cstring` or `varint` is written in place if that disturbs no field,
+  and the rest of its old bytes stay. One at the very end of the file shrinks or grows the file.
 - A `within` that's cut short by another one has only the room that's left of it. So does a value's
   own `within` that's cut short by the end of the file.
 - An edit that changes the file's size replaces the file with a new one, so other hard links keep the

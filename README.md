@@ -90,6 +90,9 @@ or that of a record or an array around it, and a jump leaves those around it beh
 - A new value that would end past the `within`, with its NUL, doesn't fit.
 - If the `within` is the value's own, it's always written in place, even over bytes that another field
   shares. It needs `--force` only if another field would be disturbed.
+- If the `within` is around it, it's written in place when that disturbs no other field, and any
+  further bytes that it takes belong to no field. Otherwise it needs `--force`, which shifts the later
+  bytes.
 
 Writing in place changes only the bytes of the new value. The rest of a longer old value stays, and
 the file keeps its size.

@@ -19,7 +19,7 @@ pub type Edit { pub readonly field: Leaf, room: Room?, pub readonly patch: Patch
 
   // An edit replaces none but the old value's bytes, unless it grows in place in its `within`.
   claim @patch.span.start == @field.span.start
-  claim @patch.span.end <= @field.span.end or (@room?.is_own == true and @patch.keeps_size())
+  claim @patch.span.end <= @field.span.end or (@room is not none and @patch.keeps_size())
 
   // If that's the value's own, the file keeps its size.
   claim if @room?.is_own == true { @patch.span.size() == @patch.bytes.size }
@@ -45,10 +45,20 @@ pub fn plan(edit layout: Layout, path: FieldPath, typed: [u8], is_forced: Bool) 
       and tried == result.patch
   }
 
-  // Nor does it shift any bytes, even those that no field explains.
+  // Outside its own `within`, any further bytes that it takes were found to be free.
+  claim if succeeds
+      and result.room?.is_own != true
+      and result.patch.span.end > result.field.span.end {
+    last impact.is_free(_, taken) returned true
+      and taken.start == result.field.span.end
+      and taken.end == result.patch.span.end
+  }
+
+  // Unless the user insists, it shifts no bytes, even those that no field explains, and only a last
+  // value that's in no `within` changes the file's size.
   claim if succeeds and not is_forced {
     result.patch.bytes.size == result.patch.span.end - result.patch.span.start
-      or result.patch.span.end == layout.source.size
+      or (result.patch.span.end == layout.source.size and result.room is none)
   }
 
   claim never uses files except [files.read]
@@ -58,27 +68,36 @@ pub fn plan(edit layout: Layout, path: FieldPath, typed: [u8], is_forced: Bool) 
     fail Refusal.misfit(misfit)
   }
 
-  if room is some(given) and field.span.start + bytes.size > given.end {
-    fail Refusal.outgrows(given.end - field.span.start, bytes.size)
+  new_span = Span { start: field.span.start, end: field.span.start + bytes.size }
+  if room is some(given) and new_span.end > given.end {
+    fail Refusal.outgrows(given.end - new_span.start, bytes.size)
   }
 
-  reach = Span { start: field.span.start, end: field.span.start + bytes.size }
-  in_place = Patch { span: reach, bytes }
+  in_place = Patch { span: new_span, bytes }
   patch = if room?.is_own == true { in_place } else { Patch { span: field.span, bytes } }
-  if patch.keeps_size() or field.span.end == layout.source.size {
-    if not is_forced and impact.first_disturbance(edit layout, path, patch) is some(disturbance) {
+  ends_file = field.span.end == layout.source.size
+  shifts = not patch.keeps_size() and not (ends_file and room is none)
+
+  // A shorter value can leave the rest of its bytes behind, as in a table of strings, and a longer
+  // one can take what's left over in a `within`.
+  if shifts {
+    has_bytes = new_span.end < field.span.end
+      or (room is not none
+        and impact.is_free(edit layout, Span { start: field.span.end, end: new_span.end }))
+    if has_bytes and impact.first_disturbance(edit layout, path, in_place) is none {
+      return Edit { field, room, patch: in_place }
+    }
+  }
+
+  if not is_forced {
+    if (patch.keeps_size() or ends_file)
+        and impact.first_disturbance(edit layout, path, patch) is some(disturbance) {
       fail Refusal.disturbs(disturbance)
     }
 
-    return Edit { field, room, patch }
+    if shifts { fail Refusal.shifts(field.span.size(), bytes.size) }
   }
 
-  // A shorter value can leave the rest of its bytes behind, as in a table of strings.
-  if reach.end < field.span.end and impact.first_disturbance(edit layout, path, in_place) is none {
-    return Edit { field, room, patch: in_place }
-  }
-
-  if not is_forced { fail Refusal.shifts(field.span.size(), bytes.size) }
   Edit { field, room, patch }
 }
 

@@ -1,11 +1,12 @@
 // Finds out whether a patch would disturb other fields, by laying out the file with and without
 // it, side by side. It isn't enough to ask whether the description mentions the edited field,
-// since a jump can lay any other field over the same bytes.
+// since a jump can lay any other field over the same bytes. For that reason too, it takes a walk to
+// learn that some bytes are free.
 import io
 import ./field_path { FieldPath }
 import ./layout { Layout, Place }
 import ./problem { Problem }
-import ./source { Patch, Source }
+import ./source { Patch, Source, Span }
 import ./walker { Event, Visit, Walker }
 
 pub type Change =
@@ -119,4 +120,24 @@ fn has_same_items(layout: Layout, before: Place, after: Place) -> Bool {
   before.shape == after.shape
     and not traits.has_jumps
     and (before.limit == after.limit or not traits.varies)
+}
+
+// Whether all these bytes are in the file, and belong to no field.
+pub fn is_free(edit layout: Layout, span: Span) -> Bool fails io.Error {
+  if span.end > layout.source.size { return false }
+  var walker = Walker(FieldPath(), layout.whole_file())
+  while walker.next(edit layout) is some(event) {
+    :field(visit) = event else continue
+    has_jumps = layout.traits(visit.place.shape).has_jumps
+    if not has_jumps and visit.place.start >= span.end {
+      // The items after it are past the span too.
+      if walker.items() is not none { walker.leave_array() }
+    } else if visit.leaf is some(leaf) {
+      if max(leaf.span.start, span.start) < min(leaf.span.end, span.end) { return false }
+    } else {
+      walker.enter(edit layout, visit, from_offset: if has_jumps { 0 } else { span.start })
+    }
+  }
+
+  true
 }
