@@ -475,6 +475,24 @@ test "a value that can't stay in place in a within around it has to be forced" w
   })
 }
 
+test "force doesn't write a value whose within it would shrink too far" with scenarios {
+  description = "size: u8 at 5 r: R within size record R \{ id: u8, name: cstring, age: u8 }"
+  contents: List<u8> = [7, 'a', 0, 2, 0, 5]
+  with_files(description, contents, () => {
+    // The shift would put the age where the size is read, or else a 0, which leaves out the id too.
+    expect run_command("set d f r.name abc --force")
+      == stopped(2, "r.name wasn't set: it has room for only 1 byte, and would take 4")
+    expect run_command("set d f r.name ab --force")
+      == stopped(2, "r.name wasn't set: it has room for only 0 bytes, and would take 3")
+    expect read_file_bytes("f") == contents
+
+    write_file("d", "size: u8 at 0 count: varint within size")
+    expect run_command("set d f count 0 --force")
+      == stopped(2, "count wasn't set: it has room for only 0 bytes, and would take 1")
+    expect read_file_bytes("f") == contents
+  })
+}
+
 table Concurrent | arguments: Str {
   in_place       | "set d f check 7"
   harmless_kind  | "set d f entries[0].kind 2"
