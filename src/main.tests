@@ -627,6 +627,10 @@ test "set refuses just the edits that change the model's layout" (seed: u64) wit
 
 data Outcome { exit_code: Int, contents: List<u8> }
 
+fn refusal(change: Change, exit_code: Int) -> Outcome {
+  Outcome { exit_code, contents: change.before.contents }
+}
+
 // Runs a check on a few random changes. `check` is told how `set` ended, and what it left in the
 // file, both with and without --force.
 fn with_random_changes(seed: u64, is_wanted: fn(Change) -> Bool, check: fn(Change, Bool, Outcome)) {
@@ -652,9 +656,21 @@ test "just the values that would end past a within don't fit" (seed: u64) with s
   with_random_changes(
     seed,
     change => not change.target.windows.is_empty(),
-    (change, _, outcome) => {
-      expect (outcome.exit_code == 2) == not change.fits()
-      if not change.fits() { expect outcome.contents == change.before.contents }
+    (change, is_forced, outcome) => {
+      fits = change.fits() and not (is_forced and change.loses_room())
+      expect (outcome.exit_code == 2) == not fits
+      if not fits { expect outcome.contents == change.before.contents }
+    },
+  )
+}
+
+// Few changes would shrink their own room, so this draws only those.
+test "a value is never written past a within that it shrinks" (seed: u64) with scenarios {
+  with_random_changes(
+    seed,
+    change => not change.target.windows.is_empty() and change.fits() and change.loses_room(),
+    (change, is_forced, outcome) => {
+      expect outcome == refusal(change, if is_forced { 2 } else { 3 })
     },
   )
 }
@@ -664,12 +680,15 @@ test "a value with its own within is only ever written in place" (seed: u64) wit
     seed,
     change => change.has_own_window() and change.fits(),
     (change, is_forced, outcome) => {
-      expect outcome
-        == if is_forced or change.keeps_layout(change.in_place()) {
-          Outcome { exit_code: 0, contents: change.in_place() }
-        } else {
-          Outcome { exit_code: 3, contents: change.before.contents }
-        }
+      expected = if is_forced and change.loses_room() {
+        refusal(change, 2)
+      } else if is_forced or change.keeps_layout(change.in_place()) {
+        Outcome { exit_code: 0, contents: change.in_place() }
+      } else {
+        refusal(change, 3)
+      }
+
+      expect outcome == expected
     },
   )
 }
@@ -682,12 +701,14 @@ test "in a within around it, a value stays in place just if that's harmless" (se
       and not change.has_own_window()
       and change.fits(),
     (change, is_forced, outcome) => {
-      expected = if change.takes_free_bytes() and change.keeps_layout(change.in_place()) {
+      expected = if change.is_harmless_in_place() {
         Outcome { exit_code: 0, contents: change.in_place() }
+      } else if is_forced and change.loses_room() {
+        refusal(change, 2)
       } else if is_forced {
         Outcome { exit_code: 0, contents: change.shifted() }
       } else {
-        Outcome { exit_code: 3, contents: change.before.contents }
+        refusal(change, 3)
       }
 
       expect outcome == expected
@@ -704,9 +725,7 @@ test "an unforced value takes no field's bytes outside its own within" (seed: u6
       and change.end() <= change.before.contents.size
       and not change.takes_free_bytes()
       and change.keeps_layout(change.in_place()),
-    (change, is_forced, outcome) => if not is_forced {
-      expect outcome == Outcome { exit_code: 3, contents: change.before.contents }
-    },
+    (change, is_forced, outcome) => if not is_forced { expect outcome == refusal(change, 3) },
   )
 }
 
@@ -723,7 +742,7 @@ test "outside any within, only a shorter value stays in place" (seed: u64) with 
       } else if is_forced or (not shifts and change.keeps_layout(change.shifted())) {
         Outcome { exit_code: 0, contents: change.shifted() }
       } else {
-        Outcome { exit_code: 3, contents: change.before.contents }
+        refusal(change, 3)
       }
 
       expect outcome == expected

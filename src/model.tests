@@ -127,6 +127,7 @@ pub data Model {
   outline: List<Text> = [],
   counts: Map<Text, Int> = Map(),
   is_damaged: Bool = false,
+  windows: List<Window> = [],
   open_windows: List<Window> = [],
 }
 
@@ -219,6 +220,7 @@ fn Model.member(
   window = member.window else return @kind(format, known, member.kind, path, start, limit)
 
   end = start + (try known.value(window))
+  @windows.push(Window { path, start, end })
   @open_windows.push(Window { path, start, end })
   first_line = @outline.size
   _ = @kind(format, known, member.kind, path, start, min(end, limit))
@@ -365,4 +367,17 @@ pub fn Change.keeps_layout(self, contents: [u8]) -> Bool {
   new_line = extent(@target.path, @target.start, @bytes.size)
   outline = @before.outline.map(line => if line == old_line { new_line } else { line })
   @format.lay_over(contents).has_layout_of(Model { ..@before, outline })
+}
+
+pub fn Change.is_harmless_in_place(self) -> Bool {
+  @takes_free_bytes() and @keeps_layout(@in_place())
+}
+
+// Whether a value that fits, once it was forced, would make one of its windows end before it does.
+pub fn Change.loses_room(self) -> Bool {
+  contents = if @has_own_window() or @is_harmless_in_place() { @in_place() } else { @shifted() }
+  @format.lay_over(contents).windows.any(
+    after => after.end < @end()
+      and @target.windows.any(before => before.path == after.path and before.start == after.start)
+  )
 }
