@@ -8,8 +8,11 @@ import ./source { Patch, Source, Span }
 import ./values { Misfit }
 import ./walker { Leaf }
 
-// How far the `within` that a value lies in lets it reach.
-pub data Room { end: Int, is_own: Bool }
+// The `within` of the field that's this many steps along a path.
+data Window { steps: Int, start: Size, end: Int }
+
+// The `within`s that a value lies in, and how far they let it reach.
+data Room { windows: List<Window>, end: Int, is_own: Bool }
 
 // `field` is the named field, as it is before the edit. Only a cstring or a varint has a `room`,
 // since no other value can change its length.
@@ -69,9 +72,7 @@ pub fn plan(edit layout: Layout, path: FieldPath, typed: [u8], is_forced: Bool) 
   }
 
   new_span = Span { start: field.span.start, end: field.span.start + bytes.size }
-  if room is some(given) and new_span.end > given.end {
-    fail Refusal.outgrows(given.end - new_span.start, bytes.size)
-  }
+  if room is some(given) { check_fits(new_span, given.end) }
 
   in_place = Patch { span: new_span, bytes }
   patch = if room?.is_own == true { in_place } else { Patch { span: field.span, bytes } }
@@ -96,19 +97,39 @@ pub fn plan(edit layout: Layout, path: FieldPath, typed: [u8], is_forced: Bool) 
     }
 
     if shifts { fail Refusal.shifts(field.span.size(), bytes.size) }
+  } else if room is some(given) {
+    check_fits(new_span, end_after_patch(layout, path, given, patch))
   }
 
   Edit { field, room, patch }
 }
 
+fn check_fits(span: Span, room_end: Int) {
+  if span.end > room_end {
+    fail Refusal.outgrows(max(room_end - span.start, 0), span.size())
+  }
+}
+
+// Returns where the room would end, since the size of a `within` may be read from bytes that the
+// patch changes or shifts. One that would move or be lost is a disturbance like any other.
+fn end_after_patch(layout: Layout, path: FieldPath, room: Room, patch: Patch) -> Int {
+  var after = Layout(layout.description, Source.patched(layout.source.file, patch)), end = room.end
+  _ = path.follow(edit after, (steps, reached) => {
+    if reached.window is some(size)
+        and room.windows.any(window => window.steps == steps and window.start == reached.start) {
+      end = min(end, reached.start + size)
+    }
+  }) catch Damage(_) {}
+
+  end
+}
+
 fn find_value(edit layout: Layout, path: FieldPath) -> (Leaf, Room?) {
-  var window_end: Int? = none
-  place = path.follow(edit layout, reached => {
-    if reached.is_jumped_to() { window_end = none }
+  var windows = List<Window>()
+  place = path.follow(edit layout, (steps, reached) => {
+    if reached.is_jumped_to() { windows.clear() }
     if reached.window is some(size) {
-      // In a damaged file, a window may be cut short by one that's around it.
-      end = reached.start + size
-      window_end = min(end, window_end else end)
+      windows.push(Window { steps, start: reached.start, end: reached.start + size })
     }
   })
 
@@ -117,15 +138,14 @@ fn find_value(edit layout: Layout, path: FieldPath) -> (Leaf, Room?) {
     fail Damage { path: path.text(layout.description), problem }
   }
 
-  room: Room? = if not encoding.finds_its_end() {
-    none
-  } else if place.window is not none {
-    Room { end: place.limit, is_own: true }  // It ends with the file, since that can't grow.
-  } else {
-    window_end.map(end => Room { end, is_own: false })
-  }
+  field = Leaf { encoding, span }
+  if not encoding.finds_its_end() { return (field, none) }
 
-  (Leaf { encoding, span }, room)
+  // In a damaged file, the nearest window may be cut short by another, or by the end of the file.
+  // Only a value that has its own is held to the second, since it can't make the file grow.
+  end = windows.map(window => window.end).min() else return (field, none)
+  is_own = place.window is not none
+  (field, Room { windows, end: if is_own { place.limit } else { end }, is_own })
 }
 
 // Opens a file for an edit, once no other edit has it.

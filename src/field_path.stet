@@ -97,12 +97,12 @@ pub fn Damage.message(self) -> Text { "{@path}: {@problem.message()}" }
 
 // Follows the path from the top of the file.
 pub fn FieldPath.find(self, edit layout: Layout) -> Place {
-  @follow(edit layout, _ => {})
+  @follow(edit layout, (_, _) => {})
 }
 
-// Like `find`, but also passes on each place that it reaches, including the last.
-pub fn FieldPath.follow(self, edit layout: Layout, reach: fn(Place)) -> Place {
-  var place = layout.whole_file(), followed = FieldPath()
+// Like `find`, but also passes on each place that it reaches, and how many steps that took.
+pub fn FieldPath.follow(self, edit layout: Layout, reach: fn(Int, Place)) -> Place {
+  var place = layout.whole_file(), followed = FieldPath(), steps = 0
   for run in @runs {
     for _ in 0..run.times {
       followed.push(run.step)
@@ -113,7 +113,8 @@ pub fn FieldPath.follow(self, edit layout: Layout, reach: fn(Place)) -> Place {
         fail Damage { path: followed.text(layout.description), problem }
       }
 
-      reach(place)
+      steps += 1
+      reach(steps, place)
     }
   }
 

@@ -633,12 +633,17 @@ fn refusal(change: Change, exit_code: Int) -> Outcome {
 
 // Runs a check on a few random changes. `check` is told how `set` ended, and what it left in the
 // file, both with and without --force.
-fn with_random_changes(seed: u64, is_wanted: fn(Change) -> Bool, check: fn(Change, Bool, Outcome)) {
+fn with_random_changes(
+  seed: u64,
+  is_wanted: fn(Change) -> Bool,
+  check: fn(Change, Bool, Outcome),
+  count: Int = 10,
+) {
   var rng = random.new(seed)
   with_files(
     "",
     [],
-    () => for _ in 0..10 {
+    () => for _ in 0..count {
       change = model.random_change(edit rng, is_wanted)
       write_file("d", change.format.written())
       for is_forced in [false, true] {
@@ -664,7 +669,7 @@ test "just the values that would end past a within don't fit" (seed: u64) with s
   )
 }
 
-// Few changes would shrink their own room, so this draws only those.
+// Few changes would shrink their own room, so this draws only those, which takes many tries.
 test "a value is never written past a within that it shrinks" (seed: u64) with scenarios {
   with_random_changes(
     seed,
@@ -672,6 +677,7 @@ test "a value is never written past a within that it shrinks" (seed: u64) with s
     (change, is_forced, outcome) => {
       expect outcome == refusal(change, if is_forced { 2 } else { 3 })
     },
+    count: 1,
   )
 }
 
