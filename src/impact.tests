@@ -1,5 +1,7 @@
+import random
 import system { FakeDisk }
 import ./field_path
+import ./model
 import ./parser
 import ./source { Source, Span }
 
@@ -55,4 +57,40 @@ test "an edit in a long, steady array reads only its own page" {
   text = "a: R[] record R \{ k: u8 b: choice k \{ 0 => u8, 1 => i8 } within 1 }"
   expect outcome(text, List.filled(400_000, u8(0)), "a[99999].k", 1) == "nothing"
   expect 1 <= Disk.read_at_yielding.calls.size <= 3
+}
+
+// Lists the offsets at which this many bytes are free.
+fn free_offsets(text: Str, contents: [u8], size: Size) -> List<Int> {
+  Fs.files["file"] = contents
+  description = parser.parse(text)
+  file = io.open("file")
+  var layout = Layout(description, Source(file)), offsets = List<Int>()
+  for start in 0..=contents.size {
+    if is_free(edit layout, Span { start, end: start + size }) { offsets.push(start) }
+  }
+
+  offsets
+}
+
+test "a jump takes bytes, whether it's from before them or after them" {
+  text = "rows: R[2] at 2 record R \{ to: u8, mark: u8 at to }"
+  expect free_offsets(text, [9, 9, 5, 0, 9, 9, 9], 1) == [1, 4, 6]
+}
+
+test "an empty field takes no bytes, and those past the file's end aren't free" {
+  expect free_offsets("a: u8 b: bytes(0) at 2", [0, 0, 0, 0], 2) == [1, 2]
+}
+
+test "just the bytes that have no owner in the model are free" (seed: u64) {
+  var rng = random.new(seed)
+  for _ in 0..5 {
+    format = model.random_format(edit rng)
+    contents = model.random_contents(edit rng)
+    expected = format.lay_over(contents)
+    is_owned = List.filled_by(contents.size, at => not expected.owners(at).is_empty())
+    size = 1 + rng.below(3)
+    starts = List.filled_by(max(contents.size - size + 1, 0), start => start)
+    expect free_offsets(format.written(), contents, size)
+      == starts.filter(start => not is_owned[start..start + size].has(true))
+  }
 }
