@@ -493,6 +493,16 @@ test "force doesn't write a value whose within it would shrink too far" with sce
   })
 }
 
+test "a value that would give itself another size has to be forced" with scenarios {
+  description = "n: u8 v: choice n % 2 \{ 0 => cstring, 1 => varint } at 0 within 4"
+  with_files(description, [3, 3, 2, 0], () => {
+    expect run_command("set d f v 384") == refused("v", "v would be resized")
+    write_file("d", "n: u8 v: bytes(n) at 0")
+    expect run_command("set d f v 020000") == refused("v", "v would be resized")
+    expect read_file_bytes("f") == concat([[3, 3, 2, 0]])
+  })
+}
+
 table Concurrent | arguments: Str {
   in_place       | "set d f check 7"
   harmless_kind  | "set d f entries[0].kind 2"
