@@ -38,6 +38,8 @@
   own `within` that's cut short by the end of the file.
 - If a `within`'s size is read from bytes that a forced edit changes or shifts, the value has to fit
   both its old size and its new one.
+- An edit also needs `--force` if the value itself would move, disappear, resize its own `within`, or be
+  read with another size than it was written with.
 - An edit that changes the file's size replaces the file with a new one, so other hard links keep the
   old bytes. Any other edit is one write in place, which a power cut can tear if it spans disk sectors.
 - Edits take turns by locking the file. The commands that only read take no lock.

@@ -30,7 +30,8 @@ pub fn Disturbance.message(self) -> Text {
   }
 }
 
-// Returns the first field that the patch disturbs. Only the edited one may change its size.
+// Returns the first field that the patch disturbs. Only the edited one may change its size, and
+// only to that of its new value.
 pub fn first_disturbance(edit before: Layout, edited: FieldPath, patch: Patch) -> Disturbance?
     fails io.Error {
   description = before.description
@@ -49,7 +50,10 @@ pub fn first_disturbance(edit before: Layout, edited: FieldPath, patch: Patch) -
     change: Change? = match new_next {
       none => :disappears
       some(_) if new_walker.path != old_walker.path => :gives_way(new_walker.path.text(description))
-      some(new_event) => compare(old_event, new_event, may_resize: old_walker.path == edited)
+      some(new_event) => {
+        new_size: Size? = if old_walker.path == edited { patch.bytes.size } else { none }
+        compare(old_event, new_event, new_size)
+      }
     }
 
     if change is some(found) {
@@ -78,14 +82,14 @@ pub fn first_disturbance(edit before: Layout, edited: FieldPath, patch: Patch) -
 }
 
 // Compares what the two layouts have at one path. What's damaged in both hasn't been disturbed.
-fn compare(before: Event, after: Event, may_resize: Bool) -> Change? {
+fn compare(before: Event, after: Event, new_size: Size?) -> Change? {
   match (before, after) {
     (:damage(_), :damage(_)) => none
     (:damage(_), :field(_)) => :appears
     (:field(_), :damage(problem)) => :breaks(problem)
     (:field(a), :field(b)) => if a.place.start != b.place.start {
       :moves(a.place.start, b.place.start)
-    } else if is_resized(a, b, may_resize) {
+    } else if is_resized(a, b, new_size) {
       :resizes
     } else {
       none
@@ -94,13 +98,16 @@ fn compare(before: Event, after: Event, may_resize: Bool) -> Change? {
 }
 
 // A record or an array that's resized in any other way has a part that's disturbed.
-fn is_resized(a: Visit, b: Visit, may_resize: Bool) -> Bool {
+fn is_resized(a: Visit, b: Visit, new_size: Size?) -> Bool {
   if a.place.window != b.place.window { return true }
   if a.place.shape is :array(_, :exactly(m)) and b.place.shape is :array(_, :exactly(n)) {
     return m != n
   }
 
-  if a.leaf is some(x) and b.leaf is some(y) { return x.span != y.span and not may_resize }
+  if a.leaf is some(x) and b.leaf is some(y) {
+    return y.span.size() != (new_size else x.span.size())
+  }
+
   a.leaf != b.leaf
 }
 
