@@ -1,16 +1,16 @@
 # Notes
 
 ## Open questions about the spec
-- **What does an insisted edit do when the new value has another length?** Writing over the next
-  field would change bytes that aren't the named field's. So the field's bytes are replaced, and
-  all later bytes shift, unchanged. Stored offsets and lengths aren't corrected.
-- **May an edit change bytes that another field shares?** Yes, since they're the named field's
-  bytes. It's refused only if a field would move or be resized as a result.
-- **Does a field that appears or disappears count as moved or resized?** Yes. One that only changes
-  its type, and keeps its path, place and size, doesn't.
+- **What if a `within` around a value is cut short by the end of the file, and the new value would end
+  past the file, but inside the `within`?** It fits, but can't be written in place. So the exit code
+  is 3, and `--force` makes the file grow. With the value's own `within`, it doesn't fit.
+- **May an edit change the value's own type or place?** A jump can lay a value over the bytes that
+  decide those, and then it may not read back as it was set, despite rule 4. That's allowed with
+  `--force`, or without it if only the type changes.
 
 ## Rules that must always hold
-1. An edit changes only the bytes of the field that I named.
+1. An edit changes only the bytes of the field that I named, and any further ones that its new value
+   takes in a `within`.
 2. An edit that would move or resize another field is refused unless I insist, and a refused edit
    changes nothing.
 3. Every byte is reported exactly once, as belonging to one field, to several or to none.
@@ -24,6 +24,11 @@
 9. A value that I set without `--force` never takes bytes from another field, outside its own `within`.
 
 ## Other rules that a user would notice
+- A forced value of another length that can't be written in place replaces the old value's bytes, and
+  all later bytes shift, unchanged. Stored offsets and lengths aren't corrected.
+- An edit may change bytes that another field shares, since they're the named field's too.
+- A field that appears or disappears counts as moved. One that only changes its type, and keeps its
+  path, place and size, doesn't.
 - Only single values own bytes. What a `within` leaves over belongs to no field.
 - These count as damage: an array item that takes no bytes, a jump to a record that it's already
   inside by way of a jump, nesting more than 200 deep between jumps, and a chain of more than 50

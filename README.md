@@ -88,14 +88,14 @@ length or a checksum. A value that doesn't fit its field is refused even with `-
 A `cstring` or a `varint` may lie in a `within`. The nearest one counts, whether it's the value's own
 or that of a record or an array around it, and a jump leaves those around it behind.
 - A new value that would end past the `within`, with its NUL, doesn't fit.
-- If the `within` is the value's own, it's always written in place, even over bytes that another field
-  shares. It needs `--force` only if another field would be disturbed.
+- If the `within` is the value's own, the value is always written in place, even over bytes that
+  another field shares. It needs `--force` only if a field would be disturbed.
 - If the `within` is around it, it's written in place when that disturbs no other field, and any
   further bytes that it takes belong to no field. Otherwise it needs `--force`, which shifts the later
   bytes.
 
 Writing in place changes only the bytes of the new value. The rest of a longer old value stays, and
-the file keeps its size.
+the file keeps its size, even if the value ends the file.
 
 ## Speed
 
@@ -104,14 +104,19 @@ even in a file of a terabyte. Items whose sizes vary are stepped over, at about 
 Giving the part that varies a constant `within` makes them one size.
 
 A jump may land anywhere, so `dump`, `gaps`, `map` and an unforced `set` follow every jump in the file,
-at about two million a second, and `dump` keeps about 200 bytes for each jump in its range. What several
-jumps lead to is visited once for each way there, so describe back pointers as plain numbers.
+at about two million a second. So does any `set` that has to learn whether a value of another length can
+stay in place. `dump` keeps about 200 bytes for each jump in its range. What several jumps lead to is
+visited once for each way there, so describe back pointers as plain numbers.
 
 ## What's proved, and what's tested
 
 Proved:
-- Files are only written by applying a planned edit, and one that's made in place writes nothing
-  outside the field that was found for the path.
+- Files are only written by applying a planned edit, and one that's made in place writes only in the
+  field that was found for the path, or from there up to the end of the `within` that was found for it.
+- A new `cstring` or `varint` never ends past the `within` that was found for it, even with `--force`.
+  If that's its own, it's written in place, so the file keeps its size.
+- Outside its own `within`, a value only takes further bytes in place if the search for their owners
+  found none.
 - Without `--force`, an edit is only planned if the comparison of layouts found nothing against that
   very edit, and if it shifts no later byte.
 - Given the spans of the fields, the stretches behind `gaps` and `map` cover each byte exactly once,
@@ -119,8 +124,10 @@ Proved:
 - A fixed-size integer that's accepted is encoded in its own width, and decodes to the same number.
 
 Only tested:
-- Finding the fields, the comparison of layouts and `dump`. They're compared with a plain model, on
-  random descriptions and random files, including damaged ones.
+- Finding the fields and their `within`s, the comparison of layouts, the search for owners, which edits
+  are accepted, and `dump`. They're compared with a plain model, on random descriptions and random
+  files, including damaged ones.
+- That a forced value still fits a `within` whose size the edit itself changes.
 - That an edit which changes the file's size keeps all other bytes, and survives a kill, a power loss
   or a failing disk whole or not at all, and that two edits at once take turns.
 - The parser, the other kinds of value, the printing, and that damage causes no crash. Indexes and
