@@ -42,7 +42,8 @@
 - A `within` that's cut short by another one has only the room that's left of it. So does a value's
   own `within` that's cut short by the end of the file.
 - If a `within`'s size is read from bytes that a forced edit changes or shifts, the value has to fit
-  both its old size and its new one.
+  both its old size and its new one. If the edit gives the value another `within`, type or place, it
+  mustn't run past any `within` that it then lies in. That goes for every kind of value, and exits with 2.
 - An edit also needs `--force` if the value itself would move, disappear, resize its own `within`, or be
   read with another size than it was written with.
 - An edit that changes the file's size replaces the file with a new one, so other hard links keep the

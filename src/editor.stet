@@ -2,7 +2,7 @@
 import io
 import ./field_path { Damage, FieldPath }
 import ./impact { Disturbance }
-import ./layout { Layout }
+import ./layout { Layout, Place }
 import ./problem { Problem }
 import ./source { Patch, Source, Span }
 import ./values { Misfit }
@@ -14,8 +14,7 @@ data Window { steps: Int, start: Size, end: Int }
 // The `within`s that a value lies in, and how far they let it reach.
 data Room { windows: List<Window>, end: Int, is_own: Bool }
 
-// `field` is the named field, as it is before the edit. Only a cstring or a varint has a `room`,
-// since no other value can change its length.
+// `field` is the named field, as it is before the edit. It has a `room` if it lies in a `within`.
 pub type Edit { pub readonly field: Leaf, room: Room?, pub readonly patch: Patch }
   // A new value never ends past its `within`.
   claim if @room is some(room) { @patch.span.start + @patch.bytes.size <= room.end }
@@ -24,13 +23,17 @@ pub type Edit { pub readonly field: Leaf, room: Room?, pub readonly patch: Patch
   claim @patch.span.start == @field.span.start
   claim @patch.span.end <= @field.span.end or (@room is not none and @patch.keeps_size())
 
-  // If that's the value's own, the file keeps its size.
+  // Only a cstring or a varint changes its length.
+  claim @field.encoding.finds_its_end() or (@patch.span == @field.span and @patch.keeps_size())
+
+  // If the `within` is the value's own, the file keeps its size.
   claim if @room?.is_own == true { @patch.span.size() == @patch.bytes.size }
 
 pub type Refusal =
   | not_a_value
   | misfit(Misfit)
   | outgrows(room: Int, new_size: Size)
+  | overruns(Problem)
   | disturbs(Disturbance)
   | shifts(old_size: Size, new_size: Size)
 
@@ -62,6 +65,15 @@ pub fn plan(edit layout: Layout, path: FieldPath, typed: [u8], is_forced: Bool) 
   claim if succeeds and not is_forced {
     result.patch.bytes.size == result.patch.span.end - result.patch.span.start
       or (result.patch.span.end == layout.source.size and result.room is none)
+  }
+
+  // A patch that may change the value's room was tried out, whether or not the user insists.
+  claim if succeeds {
+    (last impact.first_disturbance(_, edited, compared) returned none
+        and edited == path
+        and compared == result.patch)
+      or may_change_room(_, result.patch) returned false
+      or check_fits_after(_, path, result.room, result.patch) returned _
   }
 
   claim never uses files except [files.read]
@@ -97,8 +109,8 @@ pub fn plan(edit layout: Layout, path: FieldPath, typed: [u8], is_forced: Bool) 
     }
 
     if shifts { fail Refusal.shifts(field.span.size(), bytes.size) }
-  } else if room is some(given) {
-    check_fits(new_span, end_after_patch(layout, path, given, patch))
+  } else if may_change_room(layout, patch) {
+    check_fits_after(layout, path, room, patch)
   }
 
   Edit { field, room, patch }
@@ -110,36 +122,52 @@ fn check_fits(span: Span, room_end: Int) {
   }
 }
 
-// Returns where the room would end, since the size of a `within` may be read from bytes that the
-// patch changes or shifts. One that would move or be lost is a disturbance like any other.
-fn end_after_patch(layout: Layout, path: FieldPath, room: Room, patch: Patch) -> Int {
-  var after = Layout(layout.description, Source.patched(layout.source.file, patch)), end = room.end
-  _ = path.follow(edit after, (steps, reached) => {
-    if reached.window is some(size)
-        and room.windows.any(window => window.steps == steps and window.start == reached.start) {
-      end = min(end, reached.start + size)
-    }
-  }) catch Damage(_) {}
-
-  end
+// Without a jump, a value is placed only by the bytes before it, and by the file's size.
+fn may_change_room(layout: Layout, patch: Patch) -> Bool {
+  traits = layout.traits(layout.whole_file().shape)
+  traits.has_windows and (traits.has_jumps or not patch.keeps_size())
 }
 
-fn find_value(edit layout: Layout, path: FieldPath) -> (Leaf, Room?) {
+// The patch may change or shift the bytes that decide the value's `within`s, its type or its place.
+// So this looks for the value again, in the file as it would be.
+fn check_fits_after(layout: Layout, path: FieldPath, room: Room?, patch: Patch) {
+  var after = Layout(layout.description, Source.patched(layout.source.file, patch))
   var windows = List<Window>()
-  place = path.follow(edit layout, (steps, reached) => {
+  place = some(follow(edit after, path, edit windows)) catch Damage(_) { none }
+  for window in windows {
+    is_unmoved = room is some(given)
+      and given.windows.any(was => was.steps == window.steps and was.start == window.start)
+    if is_unmoved or place?.start == patch.span.start { check_fits(patch.new_span(), window.end) }
+  }
+
+  // A value that would be lost in any other way is a disturbance, which the user has accepted.
+  if place is some(found) and found.shape is :value(_, size) {
+    _ = after.span_of(found) catch Problem(problem) {
+      least_end = if size is some(given) { found.start + given } else { found.limit + 1 }
+      if windows.any(window => window.end < least_end) { fail Refusal.overruns(problem) }
+    }
+  }
+}
+
+// Finds the path's field, and the `within`s that it lies in. After damage, it has those so far.
+fn follow(edit layout: Layout, path: FieldPath, edit windows: List<Window>) -> Place {
+  path.follow(edit layout, (steps, reached) => {
     if reached.is_jumped_to() { windows.clear() }
     if reached.window is some(size) {
       windows.push(Window { steps, start: reached.start, end: reached.start + size })
     }
   })
+}
 
+fn find_value(edit layout: Layout, path: FieldPath) -> (Leaf, Room?) {
+  var windows = List<Window>()
+  place = follow(edit layout, path, edit windows)
   :value(encoding, _) = place.shape else fail Refusal.not_a_value
   span = layout.span_of(place) catch Problem(problem) {
     fail Damage { path: path.text(layout.description), problem }
   }
 
   field = Leaf { encoding, span }
-  if not encoding.finds_its_end() { return (field, none) }
 
   // In a damaged file, the nearest window may be cut short by another, or by the end of the file.
   // Only a value that has its own is held to the second, since it can't make the file grow.

@@ -133,11 +133,7 @@ fn set(
   rows.write_label(edit out.text, edit layout, path, change.field)
   out.text.add(" -> ")
   var patched = Source.patched(file, change.patch)
-  span = Span {
-    start: change.patch.span.start,
-    end: change.patch.span.start + change.patch.bytes.size,
-  }
-
+  span = change.patch.new_span()
   rows.write_preview(edit out.text, edit patched, Leaf { encoding: change.field.encoding, span })
 
   change.apply(file, file_path)
@@ -150,6 +146,7 @@ fn explain(refusal: Refusal, path: Str) -> Stop {
     :misfit(misfit) => (:trouble, misfit.message())
     :outgrows(room, new_size) =>
       (:trouble, "it has room for only {room.with_noun("byte")}, and would take {new_size}")
+    :overruns(problem) => (:trouble, "it would then run past its within ({problem.message()})")
     :disturbs(disturbance) => (:refused, disturbance.message())
     :shifts(old_size, new_size) => (
       :refused,

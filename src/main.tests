@@ -493,6 +493,63 @@ test "force doesn't write a value whose within it would shrink too far" with sce
   })
 }
 
+// Expects that the edit is refused with and without --force, where the file's first byte is `n`.
+fn expect_lost_room(fields: Str, path: Str, value: Str, reason: Str) {
+  contents: List<u8> = [2, 0, 0, 0]
+  write_file("d", "n: u8 at 0 {fields}")
+  write_file("f", contents)
+  expect run_command("set d f {path} {value}").exit_code == 3
+  expect run_command("set d f {path} {value} --force") == stopped(2, "{path} wasn't set: {reason}")
+  expect read_file_bytes("f") == contents
+}
+
+const one_byte_short = "it has room for only 1 byte, and would take 2"
+
+test "nor does it write any other kind of value past a within that it shrinks" with scenarios {
+  with_files("", [], () => {
+    expect_lost_room("v: u16 within n", "v", "1", one_byte_short)
+    expect_lost_room("v: text(2) within n", "v", `'\x01'`, one_byte_short)
+    expect_lost_room("v: bytes within n", "v", "0100", one_byte_short)
+    expect_lost_room(
+      "v: f32 within 2 * n",
+      "v",
+      "0",
+      "it has room for only 0 bytes, and would take 4",
+    )
+    expect_lost_room("v: i16[1] within n", "v[0]", "1", one_byte_short)
+
+    // One that still fits is written.
+    expect run_command("set d f v[0] 3 --force") == printed("v[0] = 2 -> 3")
+  })
+}
+
+test "nor one that would get a new within, type or place, and not fit there" with scenarios {
+  with_files("", [], () => {
+    records = "record A \{ v: u16 } record B \{ v: bytes within 1 }"
+    expect_lost_room("r: choice n \{ 2 => A, 1 => B } {records}", "r.v", "1", one_byte_short)
+    expect_lost_room(
+      "v: choice n \{ 2 => u16, 1 => u32 } within 2",
+      "v",
+      "1",
+      "it would then run past its within (it needs 4 bytes at 0x0, but the room ends at 0x2)",
+    )
+
+    expect_lost_room(
+      "v: u16 at 2 - n within n",
+      "v",
+      "1",
+      "it would then run past its within (it needs 2 bytes at 0x1, but the room ends at 0x2)",
+    )
+  })
+}
+
+test "a within can shrink with the file, where there's no jump" with scenarios {
+  with_files("names: cstring[2] within $end * 2 - 7", "abcd\0\0.", () => {
+    expect run_command("set d f names.0 a --force")
+      == stopped(2, "names[0] wasn't set: it has room for only 1 byte, and would take 2")
+  })
+}
+
 test "a value that would give itself another size has to be forced" with scenarios {
   description = "n: u8 v: choice n % 2 \{ 0 => cstring, 1 => varint } at 0 within 4"
   with_files(description, [3, 3, 2, 0], () => {
@@ -626,7 +683,9 @@ test "set refuses just the edits that change the model's layout" (seed: u64) wit
         expect run_command(command).exit_code == 0
       } else {
         expect run_command(command).exit_code == 3 and read_file_bytes("f") == before.contents
-        expect run_command("{command} --force").exit_code == 0
+        change = Change { format, before, target, typed: "", bytes: [edited[target.start]] }
+        expect run_command("{command} --force").exit_code == if change.loses_room() { 2 } else { 0 }
+        if change.loses_room() { edited = before.contents }
       }
 
       expect read_file_bytes("f") == edited

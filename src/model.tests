@@ -120,7 +120,8 @@ pub data Window { path: Text, start: Int, end: Int }
 // `windows` are those that it lies in, and the nearest is last.
 pub data Value { path: Text, kind: Kind, start: Int, end: Int, windows: List<Window> }
 
-// `outline` has a line for each field of any kind, and for each piece of damage.
+// `outline` has a line for each field of any kind, and for each piece of damage. `overruns` has the
+// paths of the values that run past one of their windows.
 pub data Model {
   contents: List<u8>,
   values: List<Value> = [],
@@ -129,6 +130,7 @@ pub data Model {
   is_damaged: Bool = false,
   windows: List<Window> = [],
   open_windows: List<Window> = [],
+  overruns: List<Text> = [],
 }
 
 data Known { level: Int, n: Int?, p: Int, here: Int? }
@@ -167,10 +169,15 @@ fn Model.damage(edit self, path: Str) -> Int? {
   none
 }
 
+fn Model.overrun(edit self, path: Str, end: Int) -> Int? {
+  if @open_windows.any(window => window.end < end) { @overruns.push(path) }
+  @damage(path)
+}
+
 fn extent(path: Str, start: Int, size: Int) -> Text { "{path} has {size} bytes at {start}" }
 
 fn Model.value(edit self, path: Str, kind: Kind, start: Int, size: Int, limit: Int) -> Int? {
-  if start + size > limit { return @damage(path) }
+  if start + size > limit { return @overrun(path, start + size) }
   @values.push(Value { path, kind, start, end: start + size, windows: @open_windows })
   @outline.push(extent(path, start, size))
   start + size
@@ -244,7 +251,7 @@ fn Model.kind(
     :cstring => @value(path, kind, start, @contents[start..].find_or_end(0) + 1, limit)
     :varint => match @contents[start..].first_items(10).find_where(byte => byte < 0x80) {
       some(last) => @value(path, kind, start, last + 1, limit)
-      none => @damage(path)
+      none => @overrun(path, limit + 1)
     }
     :rest => @value(path, kind, start, limit - start, limit)
     :blob(size) => @value(path, kind, start, try known.value(size), limit)
@@ -373,11 +380,16 @@ pub fn Change.is_harmless_in_place(self) -> Bool {
   @takes_free_bytes() and @keeps_layout(@in_place())
 }
 
-// Whether a value that fits, once it was forced, would make one of its windows end before it does.
+// Whether a value that fits, once it was forced, would end past a window that it had or then has.
 pub fn Change.loses_room(self) -> Bool {
   contents = if @has_own_window() or @is_harmless_in_place() { @in_place() } else { @shifted() }
-  @format.lay_over(contents).windows.any(
-    after => after.end < @end()
-      and @target.windows.any(before => before.path == after.path and before.start == after.start)
+  after = @format.lay_over(contents)
+  var windows = after.windows.filter(
+    window => @target.windows.any(was => was.path == window.path and was.start == window.start)
   )
+  for value in after.values {
+    if value.path == @target.path and value.start == @target.start { windows += value.windows }
+  }
+
+  after.overruns.has(@target.path) or windows.any(window => window.end < @end())
 }

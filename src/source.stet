@@ -14,6 +14,9 @@ pub data Patch { span: Span, bytes: List<u8> }
 
 pub fn Patch.keeps_size(self) -> Bool { @bytes.size == @span.size() }
 
+// Where the new bytes lie afterward.
+pub fn Patch.new_span(self) -> Span { Span { start: @span.start, end: @span.start + @bytes.size } }
+
 type Page { number: Int = -1, bytes: List<u8> = [] }
 
 pub type Source {
