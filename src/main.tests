@@ -5,7 +5,8 @@ import server/scenarios {
   CommandResult, check_all_or_nothing, check_concurrent, read_file_bytes, run_command,
   start_command, write_file,
 }
-import ./model { Change, Format, Model }
+import ./model { Format, Model }
+import ./model_edits { Change, Outcome, Targets, refusal }
 
 // A small archive, which has a table of entries that point to their names.
 const archive_format = """
@@ -694,12 +695,6 @@ test "set refuses just the edits that change the model's layout" (seed: u64) wit
   })
 }
 
-data Outcome { exit_code: Int, contents: List<u8> }
-
-fn refusal(change: Change, exit_code: Int) -> Outcome {
-  Outcome { exit_code, contents: change.before.contents }
-}
-
 // Runs a check on a few random changes. `check` is told how `set` ended, and what it left in the
 // file, both with and without --force.
 fn with_random_changes(
@@ -707,13 +702,14 @@ fn with_random_changes(
   is_wanted: fn(Change) -> Bool,
   check: fn(Change, Bool, Outcome),
   count: Int = 10,
+  among: Targets = :varying_sizes,
 ) {
   var rng = random.new(seed)
   with_files(
     "",
     [],
     () => for _ in 0..count {
-      change = model.random_change(edit rng, is_wanted)
+      change = model_edits.random_change(edit rng, among, is_wanted)
       write_file("d", change.format.written())
       for is_forced in [false, true] {
         write_file("f", change.before.contents)
@@ -822,5 +818,18 @@ test "outside any within, only a shorter value stays in place" (seed: u64) with 
 
       expect outcome == expected
     },
+  )
+}
+
+test "any kind of value that's set reads back as it was typed" (seed: u64) with scenarios {
+  with_random_changes(
+    seed,
+    change => change.target.kind is not :byte,
+    (change, is_forced, outcome) => {
+      if outcome.exit_code == 0 and (not is_forced or change.is_same_field(outcome.contents)) {
+        expect run_command("get d f {change.target.path}").stdout == "{change.typed}\n"
+      }
+    },
+    among: each(Targets.all),
   )
 }

@@ -5,13 +5,18 @@ import random
 // Every record has a parameter p, and starts with a byte n.
 type Amount = constant(Int) | n | p | here
 
+pub type Letter = u | i | f
+
+// With no `is_big_endian`, a number has its format's byte order.
+pub data Number { letter: Letter, size: Int, is_big_endian: Bool? }
+
 pub type Kind =
   | byte
-  | word
+  | number(Number)
   | cstring
   | varint
-  | rest
-  | blob(Amount)
+  | rest(is_text: Bool)
+  | blob(Amount, is_text: Bool)
   | inner(Amount)
   | counted(Kind, Amount)
   | to_the_end(Kind)
@@ -21,7 +26,7 @@ pub type Kind =
 data Member { kind: Kind, jump: Amount?, window: Amount?, condition: Amount? }
 
 // Each record may contain the next one.
-pub type Format { records: List<List<Member>> }
+pub type Format { is_big_endian: Bool, records: List<List<Member>> }
 
 const record_count = 3
 
@@ -34,13 +39,22 @@ fn random_amount(edit rng: random.Rng) -> Amount {
   }
 }
 
+fn random_number(edit rng: random.Rng) -> Number {
+  letter = Letter.all[rng.below(3)]
+  Number {
+    letter,
+    size: if letter == :f { 4 << rng.below(2) } else { 1 + rng.below(2 + 6 * rng.below(2)) },
+    is_big_endian: if rng.below(2) == 0 { rng.below(2) == 0 } else { none },
+  }
+}
+
 fn random_kind(edit rng: random.Rng, may_nest: Bool, depth: Int = 0) -> Kind {
   match rng.below(if depth < 2 { 15 } else { 10 }) {
     0 | 1 => :byte
-    2 => :word
+    2 => :number(random_number(edit rng))
     3 => if rng.below(3) == 0 { :varint } else { :cstring }
-    4 => if rng.below(3) == 0 { :rest } else { :until_zero }
-    5 => :blob(random_amount(edit rng))
+    4 => if rng.below(3) == 0 { :rest(rng.below(2) == 0) } else { :until_zero }
+    5 => :blob(random_amount(edit rng), rng.below(2) == 0)
     6..=9 => if may_nest { :inner(random_amount(edit rng)) } else { :byte }
     10..=12 => :counted(random_kind(edit rng, may_nest, depth + 1), random_amount(edit rng))
     13 => :to_the_end(random_kind(edit rng, may_nest, depth + 1))
@@ -57,6 +71,7 @@ fn sometimes(edit rng: random.Rng) -> Amount? {
 
 pub fn random_format(edit rng: random.Rng) -> Format {
   Format {
+    is_big_endian: rng.below(2) == 0,
     records: List.filled_by(record_count, level => List.filled_by(1 + rng.below(3), _ => Member {
       kind: random_kind(edit rng, may_nest: level + 1 < record_count),
       jump: sometimes(edit rng),
@@ -83,11 +98,19 @@ fn Amount.written(self) -> Text {
 fn Kind.written(self, level: Int) -> Text {
   match self {
     :byte => "u8"
-    :word => "u16"
+    :number(number) => {
+      suffix = match number.is_big_endian {
+        none => ""
+        some(true) => "be"
+        some(false) => "le"
+      }
+
+      "{number.letter.name}{8 * number.size}{suffix}"
+    }
     :cstring => "cstring"
     :varint => "varint"
-    :rest => "bytes"
-    :blob(size) => "bytes({size.written()})"
+    :rest(is_text) => if is_text { "text" } else { "bytes" }
+    :blob(size, is_text) => "{if is_text { "text" } else { "bytes" }}({size.written()})"
     :inner(argument) => "R{level + 1}({argument.written()})"
     :counted(item, count) => "{item.written(level)}[{count.written()}]"
     :to_the_end(item) => "{item.written(level)}[]"
@@ -98,7 +121,7 @@ fn Kind.written(self, level: Int) -> Text {
 }
 
 pub fn Format.written(self) -> Text {
-  var text = "top: R0(2)\n"
+  var text = "{if @is_big_endian { "endian big\n" } else { "" }}top: R0(2)\n"
   for level, members in @records {
     text.add("record R{level}(p) \{ n: u8")
     for index, member in members {
@@ -147,8 +170,8 @@ fn Known.value(self, amount: Amount) -> Int? {
 // Whether all that the kind depends on could be read.
 fn Known.settles(self, kind: Kind) -> Bool {
   match kind {
-    :byte | :word | :cstring | :varint | :rest | :until_zero => true
-    :blob(amount) | :inner(amount) => @value(amount) is not none
+    :byte | :number(_) | :cstring | :varint | :rest(_) | :until_zero => true
+    :blob(amount, _) | :inner(amount) => @value(amount) is not none
     :counted(item, count) => @value(count) is not none and @settles(item)
     :to_the_end(item) => @settles(item)
     :by_parity(even, odd) => @n is some(n) and @settles(if n % 2 == 0 { even } else { odd })
@@ -174,7 +197,7 @@ fn Model.overrun(edit self, path: Str, end: Int) -> Int? {
   @damage(path)
 }
 
-fn extent(path: Str, start: Int, size: Int) -> Text { "{path} has {size} bytes at {start}" }
+pub fn extent(path: Str, start: Int, size: Int) -> Text { "{path} has {size} bytes at {start}" }
 
 fn Model.value(edit self, path: Str, kind: Kind, start: Int, size: Int, limit: Int) -> Int? {
   if start + size > limit { return @overrun(path, start + size) }
@@ -247,14 +270,14 @@ fn Model.kind(
 ) -> Int? {
   match kind {
     :byte => @value(path, kind, start, 1, limit)
-    :word => @value(path, kind, start, 2, limit)
+    :number(number) => @value(path, kind, start, number.size, limit)
     :cstring => @value(path, kind, start, @contents[start..].find_or_end(0) + 1, limit)
     :varint => match @contents[start..].first_items(10).find_where(byte => byte < 0x80) {
       some(last) => @value(path, kind, start, last + 1, limit)
       none => @overrun(path, limit + 1)
     }
-    :rest => @value(path, kind, start, limit - start, limit)
-    :blob(size) => @value(path, kind, start, try known.value(size), limit)
+    :rest(_) => @value(path, kind, start, limit - start, limit)
+    :blob(size, _) => @value(path, kind, start, try known.value(size), limit)
     :inner(argument) =>
       @record(format, known.level + 1, try known.value(argument), path, start, limit)
     :by_parity(even, odd) =>
@@ -308,88 +331,59 @@ pub fn Model.has_layout_of(self, other: Model) -> Bool {
     and @counts.all((path, count) => not other.counts.has(path) or other.counts.get(path) == count)
 }
 
-// Edits of a cstring or a varint
+// What the bytes of a value mean
 
-// A new value for `target`, as it's typed and as it's stored.
-pub data Change { format: Format, before: Model, target: Value, typed: Text, bytes: List<u8> }
+pub table Float | shown: Str | narrow_bits: u64 | wide_bits: u64 {
+  zero          | "0"        | 0                | 0
+  tenth         | "0.1"      | 0x3dcc_cccd      | 0x3fb9_9999_9999_999a
+  negative      | "-1.5"     | 0xbfc0_0000      | 0xbff8_0000_0000_0000
+  infinite      | "Infinity" | 0x7f80_0000      | 0x7ff0_0000_0000_0000
+}
 
-// Draws formats and files until one has a cstring or a varint whose change is wanted.
-pub fn random_change(edit rng: random.Rng, is_wanted: fn(Change) -> Bool) -> Change {
-  loop {
-    format = random_format(edit rng)
+pub fn Format.float_bytes(self, number: Number, float: Float) -> List<u8> {
+  bits = if number.size == 4 { float.narrow_bits } else { float.wide_bits }
+  @in_order(number, List.filled_by(number.size, place => u8.wrap(bits >> (8 * place))))
+}
 
-    // A few high bytes make varints of several bytes.
-    contents = random_contents(edit rng).map(byte => if rng.below(8) == 0 { 0x80 } else { byte })
-    before = format.lay_over(contents)
-    targets = before.values.filter(value => value.kind is :cstring | :varint)
-    target = rng.choice(targets) else continue
-    (typed, bytes) = random_value(edit rng, target.kind)
-    change = Change { format, before, target, typed, bytes }
-    if is_wanted(change) { return change }
+// Turns a number's stored bytes into ones that begin with the lowest, or back.
+fn Format.in_order(self, number: Number, bytes: [u8]) -> List<u8> {
+  if number.is_big_endian else @is_big_endian { bytes.reversed() } else { copy bytes }
+}
+
+fn Format.whole_number(self, kind: Kind, bytes: [u8]) -> i128? {
+  match kind {
+    :byte => i128(bytes[0])
+    :varint => from_digits(bytes, 128)
+    :number(number) if number.letter != :f => {
+      unsigned = from_digits(@in_order(number, bytes), 256)
+      count = i128(1) << (8 * number.size)
+      if number.letter == :i and 2 * unsigned >= count { unsigned - count } else { unsigned }
+    }
+    else => none
   }
 }
 
-fn random_value(edit rng: random.Rng, kind: Kind) -> (Text, List<u8>) {
-  size = 1 + rng.below(5)
-  small = u8(1 + rng.below(4))
-  if kind is :cstring {
-    ("\\x0{small}".repeat(size - 1), List.filled(size - 1, small) + [0])
-  } else {
-    ("{Int(small) << (7 * (size - 1))}", List.filled(size - 1, u8(0x80)) + [small])
-  }
+fn from_digits(digits: [u8], base: i128) -> i128 {
+  lowest = digits.first() else return 0
+  i128(lowest) % base + base * from_digits(digits[1..], base)
 }
 
-pub fn Change.end(self) -> Int { @target.start + @bytes.size }
-
-pub fn Change.has_own_window(self) -> Bool { @target.windows.last()?.path == @target.path }
-
-// A value with its own window can't make the file grow.
-pub fn Change.fits(self) -> Bool {
-  @target.windows.all(window => @end() <= window.end)
-    and not (@has_own_window() and @end() > @before.contents.size)
-}
-
-// Returns the file with the new value's bytes written over those that were there.
-pub fn Change.in_place(self) -> List<u8> {
-  concat([@before.contents[..@target.start], @bytes, @before.contents[@end()..]])
-}
-
-// Returns the file with the new value's bytes in place of the old value's.
-pub fn Change.shifted(self) -> List<u8> {
-  concat([@before.contents[..@target.start], @bytes, @before.contents[@target.end..]])
-}
-
-// Whether any further bytes that the new value takes are in the file, and belong to no field.
-pub fn Change.takes_free_bytes(self) -> Bool {
-  for offset in @target.end..@end() {
-    if offset >= @before.contents.size or not @before.owners(offset).is_empty() { return false }
+// Returns a value as `get` prints it, or none for a float that isn't in the table. The random files
+// have no printable bytes.
+pub fn Format.shown(self, kind: Kind, bytes: [u8]) -> Text? {
+  if @whole_number(kind, bytes) is some(whole) { return whole.text() }
+  if kind is :number(number) {
+    return (try Float.all.first_where(float => @float_bytes(number, float) == bytes)).shown
   }
 
-  true
+  prefix = if kind.is_text() { "\\x" } else { "" }
+  kind.content(bytes).map(byte => "{prefix}{Int(byte).hex(2)}").join("")
 }
 
-// Whether these contents are laid out as the old ones were, but for the value's own size.
-pub fn Change.keeps_layout(self, contents: [u8]) -> Bool {
-  old_line = extent(@target.path, @target.start, @target.end - @target.start)
-  new_line = extent(@target.path, @target.start, @bytes.size)
-  outline = @before.outline.map(line => if line == old_line { new_line } else { line })
-  @format.lay_over(contents).has_layout_of(Model { ..@before, outline })
-}
+fn Kind.is_text(self) -> Bool { self is :cstring | :rest(true) | :blob(_, true) }
 
-pub fn Change.is_harmless_in_place(self) -> Bool {
-  @takes_free_bytes() and @keeps_layout(@in_place())
-}
-
-// Whether a value that fits, once it was forced, would end past a window that it had or then has.
-pub fn Change.loses_room(self) -> Bool {
-  contents = if @has_own_window() or @is_harmless_in_place() { @in_place() } else { @shifted() }
-  after = @format.lay_over(contents)
-  var windows = after.windows.filter(
-    window => @target.windows.any(was => was.path == window.path and was.start == window.start)
-  )
-  for value in after.values {
-    if value.path == @target.path and value.start == @target.start { windows += value.windows }
-  }
-
-  after.overruns.has(@target.path) or windows.any(window => window.end < @end())
+fn Kind.content(self, bytes: [u8]) -> List<u8> {
+  var kept = copy bytes
+  while @is_text() and kept.last() == 0 { _ = kept.pop() }
+  kept
 }

@@ -1,0 +1,48 @@
+// These tests call the editor directly, so they can try far more edits than those that run main.
+import random
+import system { FakeDisk }
+import ./model_edits { Change, Outcome, Targets }
+import ./parser
+
+with Fs, Disk, FileInfo, FileControl = FakeDisk.new()
+
+fn outcome_of(change: Change, is_forced: Bool) -> Outcome {
+  Fs.files["file"] = change.before.contents
+  description = parser.parse(change.format.written())
+  file = open("file")
+  var layout = Layout(description, Source(file)), exit_code = 0
+  path = field_path.parse(change.target.path, description)
+  plan(edit layout, path, change.typed, is_forced).apply(file, "file") catch Refusal(refusal) {
+    exit_code = if refusal is :disturbs(_) | :shifts(..) { 3 } else { 2 }
+  }
+
+  Outcome { exit_code, contents: io.read("file") }
+}
+
+fn expect_agreement(seed: u64, count: Int, among: Targets, is_wanted: fn(Change) -> Bool) {
+  var rng = random.new(seed)
+  for _ in 0..count {
+    change = model_edits.random_change(edit rng, among, is_wanted)
+    Log.line("{change.target.path} = {change.typed} in {change.format.written()}")
+    for is_forced in [false, true] {
+      expect outcome_of(change, is_forced) == change.outcome(is_forced)
+    }
+  }
+}
+
+test "an edit of any kind of value ends as the model's does" (seed: u64) {
+  expect_agreement(seed, 10, each(Targets.all), change => change.target.kind is not :byte)
+}
+
+test "so does one that changes a layout" (seed: u64) {
+  expect_agreement(seed, 10, :fixed_sizes, change => not change.keeps_layout(change.in_place()))
+}
+
+test "no value of a fixed size is written past a within that it changes" (seed: u64) {
+  expect_agreement(
+    seed,
+    1,
+    :fixed_sizes,
+    change => not change.target.windows.is_empty() and change.loses_room(),
+  )
+}
