@@ -5,8 +5,8 @@
   past the file, but inside the `within`?** It fits, but can't be written in place. So the exit code
   is 3, and `--force` makes the file grow. With the value's own `within`, it doesn't fit.
 - **May an edit change the value's own type or place?** A jump can lay a value over the bytes that
-  decide those, and then it may not read back as it was set, despite rule 4. That's allowed with
-  `--force`, or without it if only the type changes.
+  decide those, and then it may not read back as it was set, despite rule 4. That's only allowed with
+  `--force`.
 
 ## Rules that must always hold
 1. An edit changes only the bytes of the field that I named, and any further ones that its new value
@@ -45,7 +45,7 @@
   both its old size and its new one. If the edit gives the value another `within`, type or place, it
   mustn't run past any `within` that it then lies in. That goes for every kind of value, and exits with 2.
 - An edit also needs `--force` if the value itself would move, disappear, resize its own `within`, or be
-  read with another size than it was written with.
+  read with another size than it was written with, or as another value.
 - An edit that changes the file's size replaces the file with a new one, so other hard links keep the
   old bytes. Any other edit is one write in place, which a power cut can tear if it spans disk sectors.
 - Edits take turns by locking the file. The commands that only read take no lock.

@@ -7,6 +7,7 @@ import ./field_path { FieldPath }
 import ./layout { Layout, Place }
 import ./problem { Problem }
 import ./source { Patch, Source, Span }
+import ./values
 import ./walker { Event, Visit, Walker }
 
 pub type Change =
@@ -16,6 +17,7 @@ pub type Change =
   | disappears
   | gives_way(to: Text)
   | breaks(Problem)
+  | is_misread
 
 pub data Disturbance { path: Text, change: Change }
 
@@ -27,11 +29,12 @@ pub fn Disturbance.message(self) -> Text {
     :disappears => "{@path} would disappear"
     :gives_way(to) => "{to} would come in place of {@path}"
     :breaks(problem) => "{@path} would be damaged ({problem.message()})"
+    :is_misread => "{@path} would change its own type, and read back as another value"
   }
 }
 
 // Returns the first field that the patch disturbs. Only the edited one may change its size, and
-// only to that of its new value.
+// only to that of its new value, which it has to read back as.
 pub fn first_disturbance(edit before: Layout, edited: FieldPath, patch: Patch) -> Disturbance?
     fails io.Error {
   description = before.description
@@ -51,8 +54,8 @@ pub fn first_disturbance(edit before: Layout, edited: FieldPath, patch: Patch) -
       none => :disappears
       some(_) if new_walker.path != old_walker.path => :gives_way(new_walker.path.text(description))
       some(new_event) => {
-        new_size: Size? = if old_walker.path == edited { patch.bytes.size } else { none }
-        compare(old_event, new_event, new_size)
+        new_bytes: [u8]? = if old_walker.path == edited { patch.bytes } else { none }
+        compare(old_event, new_event, new_bytes)
       }
     }
 
@@ -82,15 +85,18 @@ pub fn first_disturbance(edit before: Layout, edited: FieldPath, patch: Patch) -
 }
 
 // Compares what the two layouts have at one path. What's damaged in both hasn't been disturbed.
-fn compare(before: Event, after: Event, new_size: Size?) -> Change? {
+fn compare(before: Event, after: Event, new_bytes: [u8]?) -> Change? {
   match (before, after) {
     (:damage(_), :damage(_)) => none
     (:damage(_), :field(_)) => :appears
     (:field(_), :damage(problem)) => :breaks(problem)
     (:field(a), :field(b)) => if a.place.start != b.place.start {
       :moves(a.place.start, b.place.start)
-    } else if is_resized(a, b, new_size) {
+    } else if is_resized(a, b, new_bytes?.size) {
       :resizes
+    } else if (a.leaf, b.leaf, new_bytes) is (some(x), some(y), some(bytes))
+        and not values.reads_alike(x.encoding, y.encoding, bytes) {
+      :is_misread
     } else {
       none
     }

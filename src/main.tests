@@ -561,6 +561,16 @@ test "a value that would give itself another size has to be forced" with scenari
   })
 }
 
+test "so has one that would give itself another type, and not read back" with scenarios {
+  with_files("n: u8 at 0 v: choice n \{ 0 => u8, else => i8 }", [0], () => {
+    expect run_command("set d f v 200")
+      == refused("v", "v would change its own type, and read back as another value")
+    expect read_file_bytes("f") == concat([[0]])
+    expect run_command("set d f v 200 --force").exit_code == 0
+    expect_set("v 100", [0], [100], "v = 0 -> 100")
+  })
+}
+
 table Concurrent | arguments: Str {
   in_place       | "set d f check 7"
   harmless_kind  | "set d f entries[0].kind 2"
@@ -679,12 +689,13 @@ test "set refuses just the edits that change the model's layout" (seed: u64) wit
       target = targets[rng.below(targets.size)]
       var edited = before.contents
       edited[target.start] = u8(rng.below(6))
-      command = "set d f {target.path} {edited[target.start]}"
-      if format.lay_over(edited).has_layout_of(before) {
+      typed = "{edited[target.start]}"
+      command = "set d f {target.path} {typed}"
+      change = Change { format, before, target, typed, bytes: [edited[target.start]] }
+      if change.keeps_layout(edited) {
         expect run_command(command).exit_code == 0
       } else {
         expect run_command(command).exit_code == 3 and read_file_bytes("f") == before.contents
-        change = Change { format, before, target, typed: "", bytes: [edited[target.start]] }
         expect run_command("{command} --force").exit_code == if change.loses_room() { 2 } else { 0 }
         if change.loses_room() { edited = before.contents }
       }

@@ -73,12 +73,17 @@ pub fn Change.takes_free_bytes(self) -> Bool {
   true
 }
 
-// Whether these contents are laid out as the old ones were, but for the value's own size.
+// Whether these contents are laid out as the old ones were, but for the value's own size, and
+// the value reads back.
 pub fn Change.keeps_layout(self, contents: [u8]) -> Bool {
   old_line = extent(@target.path, @target.start, @target.end - @target.start)
   new_line = extent(@target.path, @target.start, @bytes.size)
   outline = @before.outline.map(line => if line == old_line { new_line } else { line })
-  @format.lay_over(contents).has_layout_of(Model { ..@before, outline })
+  after = @format.lay_over(contents)
+  after.has_layout_of(Model { ..@before, outline })
+    and after.values.all(
+      value => value.path != @target.path or @format.shown(value.kind, @bytes) == @typed
+    )
 }
 
 pub fn Change.is_harmless_in_place(self) -> Bool {

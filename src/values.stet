@@ -56,6 +56,17 @@ pub fn show(edit out: Text, encoding: Encoding, bytes: [u8]) {
   }
 }
 
+// Whether these bytes are shown as the same value in both encodings.
+pub fn reads_alike(a: Encoding, b: Encoding, bytes: [u8]) -> Bool {
+  a == b or shown(a, bytes) == shown(b, bytes)
+}
+
+fn shown(encoding: Encoding, bytes: [u8]) -> Text {
+  var out = ""
+  show(edit out, encoding, bytes)
+  out
+}
+
 fn show_whole(edit out: Text, number: i128) {
   if Int.of(number) is some(small) { out.add_int(small) } else { out.add(number.text()) }
 }

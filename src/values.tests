@@ -1,9 +1,3 @@
-fn shown(encoding: Encoding, bytes: [u8]) -> Text {
-  var out = ""
-  show(edit out, encoding, bytes)
-  out
-}
-
 expect shown(:integer(:big, false), [0xff; 8]) == "18446744073709551615"
 expect shown(:float(:big), [0x3d, 0xcc, 0xcc, 0xcd]) == "0.1"
 expect shown(:float(:little), [0, 0, 0, 0, 0, 0, 0xf0, 0xff]) == "-Infinity"
