@@ -2,7 +2,7 @@
 import scan
 import ./description { Description }
 import ./expressions { Name }
-import ./layout { Layout, Place }
+import ./layout { Layout, Place, Site }
 import ./numbers
 import ./parser { name_bytes }
 import ./problem { Problem }
@@ -100,21 +100,19 @@ pub fn FieldPath.find(self, edit layout: Layout) -> Place {
   @follow(edit layout, (_, _) => {})
 }
 
-// Like `find`, but also passes on each place that it reaches, and how many steps that took.
-pub fn FieldPath.follow(self, edit layout: Layout, reach: fn(Int, Place)) -> Place {
+// Like `find`, but also passes on each member's site, and how many steps that took.
+pub fn FieldPath.follow(self, edit layout: Layout, reach: fn(Int, Site)) -> Place {
   var place = layout.whole_file(), followed = FieldPath(), steps = 0
   for run in @runs {
     for _ in 0..run.times {
       followed.push(run.step)
+      steps += 1
       place = match run.step {
-        :member(name) => layout.member(place, name)
+        :member(name) => layout.follow_member(place, name, site => reach(steps, site))
         :item(index) => layout.item(place, index)
       } catch Problem(problem) {
         fail Damage { path: followed.text(layout.description), problem }
       }
-
-      steps += 1
-      reach(steps, place)
     }
   }
 

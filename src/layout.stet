@@ -30,7 +30,10 @@ pub data Place {
   depth: Size = 0,       // how many records and arrays it's in, since the last jump
 }
 
-pub fn Place.is_jumped_to(self) -> Bool { @depth == 0 }
+// A field's place without its shape, so it may be known even where damage hides the field's type.
+pub data Site { start: Size, limit: Size, window: Size?, depth: Size }
+
+pub fn Site.is_jumped_to(self) -> Bool { @depth == 0 }
 
 // A record that's being laid out. `starts` has the offset that it had reached before each field,
 // as far as that's known, and at last its end.
@@ -171,6 +174,11 @@ fn Layout.is_present(edit self, edit frame: Frame, index: Size, field: Field) ->
 
 // Returns where a record's field lies, or none if its `if` leaves it out.
 pub fn Layout.field(edit self, edit frame: Frame, index: Size) -> Place? fails Problem | io.Error {
+  site = try @site_of(edit frame, index)
+  @place_at(edit frame, index, site)
+}
+
+fn Layout.site_of(edit self, edit frame: Frame, index: Size) -> Site? {
   description = @description
   field = description.records[frame.record].fields[index]
   if not @is_present(edit frame, index, field) { return none }
@@ -193,13 +201,28 @@ pub fn Layout.field(edit self, edit frame: Frame, index: Size) -> Place? fails P
   }
 
   if depth > max_nesting { fail Problem.too_deep }
-  Place { shape: @shape_of(edit frame, index, field.type), start, limit, window, depth }
+  Site { start, limit, window, depth }
+}
+
+fn Layout.place_at(edit self, edit frame: Frame, index: Size, site: Site) -> Place {
+  description = @description
+  shape = @shape_of(edit frame, index, description.records[frame.record].fields[index].type)
+  Place { shape, start: site.start, limit: site.limit, window: site.window, depth: site.depth }
 }
 
 pub fn Layout.member(edit self, place: Place, name: Name) -> Place fails Problem | io.Error {
+  @follow_member(place, name, _ => {})
+}
+
+// Like `member`, but first passes on the member's site.
+pub fn Layout.follow_member(edit self, place: Place, name: Name, reach: fn(Site)) -> Place
+    fails Problem | io.Error {
   if place.frame() is some(found) and @description.records[found.record].find(name) is some(index) {
     var frame = found
-    if @field(edit frame, index) is some(member) { return member }
+    if @site_of(edit frame, index) is some(site) {
+      reach(site)
+      return @place_at(edit frame, index, site)
+    }
   }
 
   fail Problem.no_member(@description.name_text(name))

@@ -517,6 +517,7 @@ test "nor does it write any other kind of value past a within that it shrinks" w
       "0",
       "it has room for only 0 bytes, and would take 4",
     )
+    expect_lost_room("v: choice n \{ 2 => u16 } within n", "v", "1", one_byte_short)
     expect_lost_room("v: i16[1] within n", "v[0]", "1", one_byte_short)
 
     // One that still fits is written.
