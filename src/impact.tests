@@ -1,6 +1,7 @@
 import random
 import system { FakeDisk }
 import ./field_path
+import ./formats
 import ./model
 import ./parser
 import ./source { Source, Span }
@@ -84,9 +85,9 @@ test "an empty field takes no bytes, and those past the file's end aren't free" 
 test "just the bytes that have no owner in the model are free" (seed: u64) {
   var rng = random.new(seed)
   for _ in 0..5 {
-    format = model.random_format(edit rng)
-    contents = model.random_contents(edit rng)
-    expected = format.lay_over(contents)
+    format = formats.random_format(edit rng)
+    contents = formats.random_contents(edit rng)
+    expected = model.lay_over(format, contents)
     is_owned = List.filled_by(contents.size, at => not expected.owners(at).is_empty())
     size = 1 + rng.below(3)
     starts = List.filled_by(max(contents.size - size + 1, 0), start => start)

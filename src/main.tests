@@ -5,7 +5,8 @@ import server/scenarios {
   CommandResult, check_all_or_nothing, check_concurrent, read_file_bytes, run_command,
   start_command, write_file,
 }
-import ./model { Format, Model }
+import ./formats { Format }
+import ./model { Model }
 import ./model_edits { Change, Outcome, Targets, refusal }
 
 // A small archive, which has a table of entries that point to their names.
@@ -601,11 +602,11 @@ fn with_random_files(seed: u64, check: fn(edit random.Rng, Format, Model)) {
     "",
     [],
     () => for _ in 0..5 {
-      format = model.random_format(edit rng)
-      contents = model.random_contents(edit rng)
+      format = formats.random_format(edit rng)
+      contents = formats.random_contents(edit rng)
       write_file("d", format.written())
       write_file("f", contents)
-      check(edit rng, format, format.lay_over(contents))
+      check(edit rng, format, model.lay_over(format, contents))
     },
   )
 }

@@ -1,6 +1,7 @@
 // A plain version of the rules for edits, written from README.md and NOTES.md.
 import random
-import ./model { Float, Format, Model, Value, extent, random_contents, random_format }
+import ./formats { Format, random_contents, random_format }
+import ./model { Float, Model, Value, extent }
 
 // A new value for `target`, as it's typed and as it's stored.
 pub data Change { format: Format, before: Model, target: Value, typed: Text, bytes: List<u8> }
@@ -18,12 +19,12 @@ pub fn random_change(
 
     // A few high bytes make varints of several bytes.
     contents = random_contents(edit rng).map(byte => if rng.below(8) == 0 { 0x80 } else { byte })
-    before = format.lay_over(contents)
+    before = model.lay_over(format, contents)
     targets =
       before.values.filter(value => (value.kind is :cstring | :varint) == (among == :varying_sizes))
     target = rng.choice(targets) else continue
     bytes = random_bytes(edit rng, format, target)
-    typed = format.shown(target.kind, bytes) else panic("a new float comes from the table")
+    typed = model.shown(format, target.kind, bytes) else panic("a new float comes from the table")
     change = Change { format, before, target, typed, bytes }
     if is_wanted(change) { return change }
   }
@@ -38,7 +39,7 @@ fn random_bytes(edit rng: random.Rng, format: Format, target: Value) -> List<u8>
     :cstring => List.filled(size - 1, small) + [0]
     :varint => List.filled(size - 1, u8(0x80)) + [small]
     :number(number) if number.letter == :f =>
-      format.float_bytes(number, Float.all[rng.below(Float.all.size)])
+      model.float_bytes(format, number, Float.all[rng.below(Float.all.size)])
     else =>
       List.filled_by(target.end - target.start, _ => telling_bytes[rng.below(telling_bytes.size)])
   }
@@ -79,10 +80,10 @@ pub fn Change.keeps_layout(self, contents: [u8]) -> Bool {
   old_line = extent(@target.path, @target.start, @target.end - @target.start)
   new_line = extent(@target.path, @target.start, @bytes.size)
   outline = @before.outline.map(line => if line == old_line { new_line } else { line })
-  after = @format.lay_over(contents)
+  after = model.lay_over(@format, contents)
   after.has_layout_of(Model { ..@before, outline })
     and after.values.all(
-      value => value.path != @target.path or @format.shown(value.kind, @bytes) == @typed
+      value => value.path != @target.path or model.shown(@format, value.kind, @bytes) == @typed
     )
 }
 
@@ -92,7 +93,7 @@ pub fn Change.is_harmless_in_place(self) -> Bool {
 
 // Whether a value that fits, once it was forced, would end past a window that it had or then has.
 pub fn Change.loses_room(self) -> Bool {
-  after = @format.lay_over(@forced())
+  after = model.lay_over(@format, @forced())
   var windows = after.windows.filter(
     window => @target.windows.any(was => was.path == window.path and was.start == window.start)
   )
@@ -105,7 +106,7 @@ pub fn Change.loses_room(self) -> Bool {
 
 // Whether these contents have the value where it was written, with the type that it had.
 pub fn Change.is_same_field(self, contents: [u8]) -> Bool {
-  @format.lay_over(contents).values
+  model.lay_over(@format, contents).values
     .any(value => value == Value { ..@target, end: @end(), windows: value.windows })
 }
 
