@@ -49,6 +49,15 @@ pub fn Expression.is_constant(self) -> Bool {
   }
 }
 
+pub fn Expression.uses_end(self) -> Bool {
+  match self {
+    :literal(_) | :parameter(_) => false
+    :landmark(landmark) => landmark == :end
+    :field(_, selectors) => selectors.any(selector => selector is :item(index) and index.uses_end())
+    :binary(_, left, right) => left.uses_end() or right.uses_end()
+  }
+}
+
 // Returns none if there's no answer, as for a division by zero. True is 1 and false is 0.
 pub fn Operator.apply(self, a: i128, b: i128) -> i128? {
   match self {

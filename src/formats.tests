@@ -1,4 +1,4 @@
-// Random formats and files for the model, and each format's description.
+// Formats and files for the model, and each format's description.
 import random
 
 // Every record has a parameter p, and starts with a byte n. Its other fields are f0, f1 and so on.
@@ -183,6 +183,37 @@ fn descend(
 pub fn random_contents(edit rng: random.Rng) -> List<u8> {
   List.filled_by(1 + rng.below(48), _ => u8(rng.below(5)))
 }
+
+// The program's shortcuts are all over arrays, and each depends on what the items read. Random
+// formats seldom isolate one such dependence, so these have each in turn, one and two records down.
+pub fn small_arrays() -> List<Format> {
+  var members = List<Member>(), found = List<Format>()
+  for amount in [Amount.n, :p, :start, :here, :end] {
+    members.push(Member { kind: :byte, window: amount })
+    for window in [none, some(Amount.constant(4))] {
+      members.push(Member { kind: :byte, window, jump: amount })
+      members.push(Member { kind: :byte, window, condition: amount })
+      members.push(Member { kind: :blob(amount, false), window })
+      members.push(Member { kind: :counted(:byte, amount), window })
+      members.push(Member { kind: :until(:byte, [], :amount(amount)), window })
+      members.push(Member { kind: :by_parity(amount, :byte, :cstring), window })
+    }
+  }
+
+  array = Member { kind: :counted(:inner(:p), :constant(2)) }
+  for member in members {
+    found.push(Format { records: [[array], [member]] })
+    for window in [none, some(Amount.constant(5))] {
+      found.push(Format { records: [[array], [Member { kind: :inner(:p), window }], [member]] })
+    }
+  }
+
+  by_argument = Member { kind: :inner(:end), window: :constant(5) }
+  found + [Format { records: [[array], [by_argument], [Member { kind: :blob(:p, false) }]] }]
+}
+
+// There's room here for both items of most of those arrays.
+pub const small_file: [u8] = [1, 1, 2, 1, 0, 2, 1, 2, 1, 0, 1, 2, 0, 1, 0]
 
 fn Amount.written(self) -> Text {
   match self {

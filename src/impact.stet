@@ -132,7 +132,7 @@ fn has_same_items(layout: Layout, before: Place, after: Place) -> Bool {
   traits = layout.traits(item)
   before.shape == after.shape
     and not traits.has_jumps
-    and (before.limit == after.limit or not traits.varies)
+    and (before.limit == after.limit or not (traits.varies or traits.uses_end))
 }
 
 // Whether all these bytes are in the file, and belong to no field.

@@ -1,7 +1,7 @@
 import random
 import system { FakeDisk }
 import ./field_path
-import ./formats
+import ./formats { Format }
 import ./model
 import ./parser
 import ./source { Source, Span }
@@ -94,4 +94,41 @@ test "just the bytes that have no owner in the model are free" (seed: u64) {
     expect free_offsets(format.written(), contents, size)
       == starts.filter(start => not is_owned[start..start + size].has(true))
   }
+}
+
+// Tries another value for each byte, and a few new endings for the file.
+fn expect_same_disturbances(format: Format, contents: [u8]) {
+  var patches = List.filled_by(contents.size, at => Patch {
+    span: Span { start: at, end: at + 1 },
+    bytes: [(contents[at] + 1) % 3],
+  })
+
+  last_byte = Span { start: contents.size - 1, end: contents.size }
+  for size in [0, 2, 3] {
+    patches.push(Patch { span: last_byte, bytes: List.filled(size, u8(0)) })
+  }
+
+  Fs.files["file"] = contents
+  Log.line("{format.written()}")
+  description = parser.parse(format.written())
+  file = io.open("file")
+  var layout = Layout(description, Source(file))
+  before = model.lay_over(format, contents)
+  for patch in patches {
+    patched = concat([contents[..patch.span.start], patch.bytes, contents[patch.span.end..]])
+    expect (first_disturbance(edit layout, FieldPath(), patch) is none)
+      == model.lay_over(format, patched).has_layout_of(before)
+  }
+}
+
+test "just the patches that change the model's layout disturb a field" (seed: u64) {
+  var rng = random.new(seed)
+  for _ in 0..3 {
+    format = formats.random_format(edit rng)
+    expect_same_disturbances(format, formats.random_contents(edit rng))
+  }
+}
+
+test "no shortcut over an array hides a disturbance" {
+  for format in formats.small_arrays() { expect_same_disturbances(format, formats.small_file) }
 }

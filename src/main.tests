@@ -309,6 +309,14 @@ test "a value may change its length if nothing has to move" with scenarios {
   })
 }
 
+test "a last value can't change the file's size if a field depends on that" with scenarios {
+  description = "rows: R[1] name: cstring record R \{ x: bytes($end % 4) within 4 }"
+  with_files(description, "abcda\0", () => {
+    expect run_command("set d f name ab") == refused("name", "rows[0].x would be resized")
+    expect read_file_bytes("f") == concat(["abcda\0"])
+  })
+}
+
 test "force doesn't make a value fit, or create a file" with scenarios {
   with_archive(() => {
     expect run_command("set d f count 256 --force")

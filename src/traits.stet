@@ -9,6 +9,8 @@ pub data Traits {
   has_jumps: Bool = false,
   // It may have a `within`, whose bytes needn't all belong to a value.
   has_windows: Bool = false,
+  // What's inside it may depend on where its room ends, by `$end`, even if its size doesn't.
+  uses_end: Bool = false,
 }
 
 pub const varying = Traits { varies: true }
@@ -18,6 +20,7 @@ pub fn Traits.join(self, other: Traits) -> Traits {
     varies: @varies or other.varies,
     has_jumps: @has_jumps or other.has_jumps,
     has_windows: @has_windows or other.has_windows,
+    uses_end: @uses_end or other.uses_end,
   }
 }
 
@@ -45,7 +48,12 @@ fn of_field(field: Field, records: [Traits]) -> Traits {
   if field.window is some(size) {
     traits.has_windows = true
     traits.varies = not size.is_constant()
+    traits.uses_end = false  // To the records inside it, `$end` is the window's.
   }
+
+  traits.uses_end = traits.uses_end
+    or uses_end(field.type)
+    or [field.condition, field.jump, field.window].any(given => given?.uses_end() == true)
 
   if field.condition is some(condition) and not condition.is_constant() { traits.varies = true }
   if field.jump is not none {
@@ -54,6 +62,17 @@ fn of_field(field: Field, records: [Traits]) -> Traits {
   }
 
   traits
+}
+
+// Whether the type's own expressions use `$end`, apart from those in the records that it names.
+fn uses_end(type: Type) -> Bool {
+  match type {
+    :value(_, size) => size?.uses_end() == true
+    :record(_, arguments) => arguments.any(argument => argument.uses_end())
+    :array(item, :counted(given) | :until(_, given)) => given.uses_end() or uses_end(item)
+    :array(item, :to_the_end) => uses_end(item)
+    :choice(selector, arms) => selector.uses_end() or arms.any(arm => uses_end(arm.type))
+  }
 }
 
 fn of_type(type: Type, records: [Traits]) -> Traits {

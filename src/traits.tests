@@ -2,7 +2,8 @@ import ./parser
 
 // Returns the traits of a record R(n) with these fields.
 fn traits_of(fields: Str) -> Traits {
-  of_records(parser.parse("r: R(1) record R(n) \{ {fields} } record Named \{ name: cstring }"))[1]
+  others = "record Named \{ name: cstring } record Tail \{ rest: bytes($end - $here) }"
+  of_records(parser.parse("r: R(1) record R(n) \{ {fields} } {others}"))[1]
 }
 
 test "a size that only depends on arguments doesn't vary" {
@@ -36,4 +37,18 @@ test "a size that depends on the file or on a position varies" {
 test "jumps and windows are found through records that contain each other" {
   all = of_records(parser.parse("a: A record A \{ b: B[1] } record B \{ a: A at 1 within 2 }"))
   expect all.all(traits => traits.has_jumps and traits.has_windows)
+}
+
+test "$end is found in any expression, unless a window gives it another meaning" {
+  fields = each(
+    "a: u8[2] b: bytes(a[1 - $end]) within 2",
+    "a: bytes($end)[] within 2",
+    "a: choice n \{ 1 => bytes($end)[2] } within 2",
+    "a: R($end) within 2",
+    "a: u8 if $end",
+    "a: Tail",
+  )
+
+  expect traits_of(fields).uses_end
+  expect not traits_of("a: Tail within 2 b: bytes($start + $here)").uses_end
 }
