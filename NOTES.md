@@ -48,6 +48,7 @@
   read with another size than it was written with, or as another value.
 - An edit that changes the file's size replaces the file with a new one, so other hard links keep the
   old bytes. Any other edit is one write in place, which a power cut can tear if it spans disk sectors.
+  A write that stops partway is undone, unless the command is stopped first or that fails too.
 - Edits take turns by locking the file. The commands that only read take no lock.
 - A float is rounded to the nearest that its field can hold. Every NaN is shown as `NaN`.
 - A number never equals a text, in a comparison or a choice.

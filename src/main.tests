@@ -600,7 +600,14 @@ test "whatever fails, an edit that shifts bytes is made wholly or not at all" wi
 }
 
 test "so is an edit in place" with scenarios {
-  with_archive(() => check_all_or_nothing("set d f check 0x0707"))
+  with_archive(() => check_all_or_nothing("set d f check 0x0707", except: [:cut_short]))
+}
+
+// This fault is tried alone, since a second one could stop the undoing (see NOTES.md).
+test "a write in place that stops partway is undone" with scenarios {
+  with_archive(
+    () => check_all_or_nothing("set d f check 0x0707", replay: "cut_short(file_write, 1)")
+  )
 }
 
 // Runs a check on a few random formats and files, which it finds in `d` and `f`.
