@@ -641,62 +641,83 @@ fn paths_in(label: Str) -> List<Text> {
   label.words().filter(word => word.starts_with("top")).map(word => copy word).sorted()
 }
 
+fn check_show(edit rng: random.Rng, expected: Model) {
+  result = run_command("show d f")
+  expect result.exit_code == Int(expected.is_damaged)
+  var shown = List<(Text, Int, Int)>()
+  for row in result.stdout.lines().map(line => read_row(line)) {
+    if not row.label.is_empty() { shown.push((paths_in(row.label)[0], row.offset, 0)) }
+    shown[shown.size - 1].2 = row.offset + row.bytes.size
+  }
+
+  expect shown == expected.values.map(value => (value.path, value.start, value.end))
+  value = expected.values[rng.below(expected.values.size)]
+  alone = run_command("show d f {value.path}").stdout
+  expect not alone.is_empty() and result.stdout.contains(alone)
+}
+
 test "show agrees with the model, on the whole file and on each value" (seed: u64) with scenarios {
-  with_random_files(seed, (edit rng, _, expected) => {
-    result = run_command("show d f")
-    expect result.exit_code == Int(expected.is_damaged)
-    var shown = List<(Text, Int, Int)>()
+  with_random_files(seed, (edit rng, _, expected) => check_show(edit rng, expected))
+}
+
+fn check_dump(edit rng: random.Rng, expected: Model) {
+  size = expected.contents.size
+  from = rng.below(size + 1)
+  for (start, end) in [(0, size), (from, from + rng.below(size - from + 1))] {
+    result = run_command("dump d f --from {start} --size {end - start}")
+    if end - start == size { expect result.exit_code == Int(expected.is_damaged) }
+    var at = start, owners = List<Text>()
     for row in result.stdout.lines().map(line => read_row(line)) {
-      if not row.label.is_empty() { shown.push((paths_in(row.label)[0], row.offset, 0)) }
-      shown[shown.size - 1].2 = row.offset + row.bytes.size
+      expect row.offset == at
+      if not row.label.is_empty() { owners = paths_in(row.label) }
+      for byte in row.bytes {
+        expect byte == expected.contents[at] and owners == expected.owners(at)
+        at += 1
+      }
     }
 
-    expect shown == expected.values.map(value => (value.path, value.start, value.end))
-    value = expected.values[rng.below(expected.values.size)]
-    alone = run_command("show d f {value.path}").stdout
-    expect not alone.is_empty() and result.stdout.contains(alone)
-  })
+    expect at == end
+  }
 }
 
 test "dump gives each byte in its range the model's owners" (seed: u64) with scenarios {
-  with_random_files(seed, (edit rng, _, expected) => {
-    size = expected.contents.size
-    from = rng.below(size + 1)
-    for (start, end) in [(0, size), (from, from + rng.below(size - from + 1))] {
-      result = run_command("dump d f --from {start} --size {end - start}")
-      if end - start == size { expect result.exit_code == Int(expected.is_damaged) }
-      var at = start, owners = List<Text>()
-      for row in result.stdout.lines().map(line => read_row(line)) {
-        expect row.offset == at
-        if not row.label.is_empty() { owners = paths_in(row.label) }
-        for byte in row.bytes {
-          expect byte == expected.contents[at] and owners == expected.owners(at)
-          at += 1
-        }
-      }
+  with_random_files(seed, (edit rng, _, expected) => check_dump(edit rng, expected))
+}
 
-      expect at == end
-    }
+fn check_map(expected: Model) {
+  result = run_command("map d f")
+  expect result.exit_code == Int(expected.is_damaged)
+  var words = List<Text>()
+  for line in result.stdout.lines().filter(line => line.contains("..")) {
+    expect line[9..17].parse_digits(16) == words.size
+    words.grow_to(
+      line[19..27].parse_digits(16) else panic("a stretch has an end"),
+      line[..9].trim(),
+    )
+  }
+
+  expect words == List<Text>.filled_by(expected.contents.size, at => {
+    ["none", "one", "several"][min(expected.owners(at).size, 2)]
   })
 }
 
 test "map gives each byte the model's count of owners" (seed: u64) with scenarios {
-  with_random_files(seed, (edit _, _, expected) => {
-    result = run_command("map d f")
-    expect result.exit_code == Int(expected.is_damaged)
-    var words = List<Text>()
-    for line in result.stdout.lines().filter(line => line.contains("..")) {
-      expect line[9..17].parse_digits(16) == words.size
-      words.grow_to(
-        line[19..27].parse_digits(16) else panic("a stretch has an end"),
-        line[..9].trim(),
-      )
-    }
+  with_random_files(seed, (edit _, _, expected) => check_map(expected))
+}
 
-    expect words == List<Text>.filled_by(expected.contents.size, at => {
-      ["none", "one", "several"][min(expected.owners(at).size, 2)]
-    })
-  })
+test "all three agree with the model on each small array" with scenarios {
+  var rng = random.new(1)
+  with_files(
+    "",
+    formats.small_file,
+    () => for format in formats.small_arrays() {
+      write_file("d", format.written())
+      expected = model.lay_over(format, formats.small_file)
+      check_show(edit rng, expected)
+      check_dump(edit rng, expected)
+      check_map(expected)
+    },
+  )
 }
 
 test "set refuses just the edits that change the model's layout" (seed: u64) with scenarios {

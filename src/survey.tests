@@ -1,0 +1,43 @@
+import io
+import random
+import system { FakeDisk }
+import ./field_path
+import ./formats { Format }
+import ./model
+import ./parser
+import ./source { Source }
+
+with Fs, Disk, FileInfo, FileControl = FakeDisk.new()
+
+// `map` only tells one owner from several, so it could hide a span that's missed or added twice.
+fn expect_same_spans(format: Format, contents: [u8]) {
+  Fs.files["file"] = contents
+  Log.line("{format.written()}")
+  description = parser.parse(format.written())
+  file = io.open("file")
+  var layout = Layout(description, Source(file)), out = Output()
+  expected = model.lay_over(format, contents)
+  spans = owned_spans(edit out, edit layout)
+  expect out.has_seen_damage == expected.is_damaged
+  for at in 0..contents.size {
+    expect spans.count(span => span.start <= at < span.end) == expected.owners(at).size
+  }
+
+  // Each value that's counted is also found by its path alone, in the same place.
+  for value in expected.values {
+    place = field_path.parse(value.path, description).find(edit layout)
+    expect layout.span_of(place) == Span { start: value.start, end: value.end }
+  }
+}
+
+test "the spans are those of the model's values" (seed: u64) {
+  var rng = random.new(seed)
+  for _ in 0..20 {
+    format = formats.random_format(edit rng)
+    expect_same_spans(format, formats.random_contents(edit rng))
+  }
+}
+
+test "no shortcut over an array changes them" {
+  for format in formats.small_arrays() { expect_same_spans(format, formats.small_file) }
+}
