@@ -1,4 +1,5 @@
 // Changes one value in a file. An Edit can only come from `plan`, and nothing else here writes.
+import file_changes
 import io
 import ./field_path { Damage, FieldPath }
 import ./impact { Disturbance }
@@ -42,6 +43,10 @@ pub fn plan(edit layout: Layout, path: FieldPath, typed: [u8], is_forced: Bool) 
     last find_value(_, named) returned found
       and named == path
       and found == (result.field, result.room)
+  }
+
+  claim if succeeds {
+    values.stores(result.patch.bytes, result.field.encoding, typed)
   }
 
   // Unless the user insists, this very patch was found to disturb nothing.
@@ -197,13 +202,33 @@ pub fn Edit.apply(self, file: io.File, path: Path) {
         or (@room is some(room) and at + bytes.size <= room.end))
   }
 
-  claim if @patch.keeps_size() { io.save_with never called }
+  // If it succeeds in place, it has written the patch's bytes to this file, and no others.
+  claim if succeeds and @patch.keeps_size() {
+    io.File.write_at.calls.size == 1 and any io.File.write_at(written, at, bytes) returned _ {
+      written.name == file.name and at == @patch.span.start and bytes == @patch.bytes
+    }
+  }
+
+  claim if @patch.keeps_size() { file_changes.save_by_writer never called }
+
+  // Otherwise the new file gets one copy of the old one, with this patch, and nothing else.
+  claim before file_changes.save_by_writer(saved, _, _) { saved == path }
+  claim if not @patch.keeps_size() { io.File.write_at never called }
+  claim if succeeds and not @patch.keeps_size() {
+    file_changes.save_by_writer.calls.size == 1
+      and source.copy_patched.calls.size == 1
+      and any source.copy_patched(copied, patch, _) returned _ {
+        copied.name == file.name and patch == @patch
+      }
+  }
+
   claim never uses files except [
     files.read,
     io.File.write_at,
     io.File.sync,
     io.sync_parent,
-    io.save_with,
+    file_changes.save_by_writer,
+    source.copy_patched,
   ]
 
   if @patch.keeps_size() {
@@ -211,8 +236,7 @@ pub fn Edit.apply(self, file: io.File, path: Path) {
     overwrite(file, @patch)
   } else {
     // Shifting bytes in place could be interrupted halfway, so a new file replaces the old one.
-    var patched = Source.patched(file, @patch)
-    io.save_with(path, add => patched.each_piece(Span { start: 0, end: patched.size }, add))
+    file_changes.save_by_writer(path, (edit out) => source.copy_patched(file, @patch, edit out))
   }
 }
 

@@ -116,6 +116,18 @@ fn set(
   value: Str,
   is_forced: Bool,
 ) {
+  // The only edit that's applied is the one that was planned for what the user asked.
+  claim before editor.Edit.apply(applied, _, saved_path) {
+    saved_path == file_path
+      and last read_path(path_text, _) returned named
+      and last editor.plan(_, edited, typed, is_forced) returned planned
+      and edited == named
+      and typed == system.raw_name_bytes(value)
+      and applied == planned
+  }
+
+  claim if succeeds { editor.Edit.apply returned _ }
+
   path = read_path(path_text, description)
   file = editor.open(file_path)
   check_is_plain(file)

@@ -42,8 +42,15 @@ pub fn decode(bytes: [u8], order: ByteOrder, is_signed: Bool) -> i128 {
   if is_signed and i128(bits) >= count / 2 { i128(bits) - count } else { i128(bits) }
 }
 
+pub spec fn fits(number: i128, width: Width, is_signed: Bool) -> Bool {
+  half = 1 << (8 * width - 1)
+  if is_signed { -half <= number < half } else { 0 <= number < 2 * half }
+}
+
 // Returns none if the number doesn't fit.
 pub fn encode(number: i128, width: Width, order: ByteOrder, is_signed: Bool) -> List<u8>? {
+  claim (result is not none) == fits(number, width, is_signed) by { cases width }
+
   range = range_of(width, is_signed)
   if not range.lowest <= number <= range.highest { return none }
   bits = u64(if number < 0 { number + capacity(width) } else { number })
@@ -63,22 +70,52 @@ pub proof fn reads_back(number: i128, width: Width, order: ByteOrder, is_signed:
 }
 
 // A varint is an unsigned LEB128 number: seven bits to a byte, with the lowest first.
+pub spec fn varint_value(bytes: [u8]) -> Int {
+  lowest = bytes.first() else return 0
+  Int(lowest) % 128 + 128 * varint_value(bytes[1..])
+}
+
+// A varint ends at its first byte that's below 0x80.
+pub spec fn is_one_varint(bytes: [u8]) -> Bool {
+  1 <= bytes.size <= max_varint_size
+    and every at, byte in bytes { (byte < 0x80) == (at == bytes.size - 1) }
+}
+
 pub fn decode_varint(bytes: [u8]) -> i128 {
   require bytes.size <= max_varint_size
+  claim result == varint_value(bytes)
 
   var number: i128 = 0
-  for byte in reverse bytes { number = number * 128 + i128(byte & 0x7f) }
+  for at, byte in reverse bytes {
+    invariant number == varint_value(bytes[at..])
+
+    number = number * 128 + i128(byte & 0x7f)
+  }
+
   number
 }
 
 pub fn encode_varint(number: u64) -> List<u8> {
+  claim is_one_varint(result) and varint_value(result) == number
+
   var bytes = List<u8>(), rest = number
   while rest >= 0x80 {
+    invariant bytes + varint_bytes(rest) == varint_bytes(number)
+
     bytes.push(u8(rest & 0x7f) | 0x80)
     rest >>= 7
   }
 
+  prove varint_bytes(number).size <= max_varint_size by { unfold varint_bytes(number) 10 }
+  prove bytes + [u8(rest)] == varint_bytes(number)
   bytes + [u8(rest)]
+}
+
+spec fn varint_bytes(number: u64) -> [u8] {
+  claim result.size >= 1 and varint_value(result) == number
+  claim every at, byte in result { (byte < 0x80) == (at == result.size - 1) }
+
+  if number < 128 { [u8(number)] } else { [u8(number % 128 + 128)] + varint_bytes(number / 128) }
 }
 
 // Reads a number such as 42, -7, 0xff or 0b101. Returns none if it's malformed or beyond an i128.

@@ -31,6 +31,12 @@ test "any bytes survive being decoded and encoded" (
 
 test "a varint reads back" (number: u64) { expect decode_varint(encode_varint(number)) == number }
 
+test "a typed number is read exactly, in each radix" (number: u64) {
+  for text in [number.text(), "0x{number.to_radix(16, 1)}", "0b{number.to_radix(2, 1)}"] {
+    expect parse(text) == i128(number) and parse("-{text}") == -i128(number)
+  }
+}
+
 test "numbers are typed in decimal, hex or binary" {
   expect parse("42") == 42 and parse("-0xfF") == -255 and parse("0b101") == 5
   expect parse(each("", "-", "0x", "1.5", " 1", "--1", "0b2", "12a")) is none

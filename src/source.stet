@@ -1,4 +1,5 @@
 // The bytes of a file, which are read a page at a time, and only when they're asked for.
+import file_changes { Writer }
 import io
 
 const page_size = 1 << 14
@@ -17,6 +18,13 @@ pub fn Patch.keeps_size(self) -> Bool { @bytes.size == @span.size() }
 // Where the new bytes lie afterward.
 pub fn Patch.new_span(self) -> Span { Span { start: @span.start, end: @span.start + @bytes.size } }
 
+// What a file holds after the patch: every byte outside the span is kept, in its order.
+pub spec fn patched(contents: [u8], patch: Patch) -> [u8] {
+  require patch.span.end <= contents.size
+
+  contents[..patch.span.start] + patch.bytes + contents[patch.span.end..]
+}
+
 type Page { number: Int = -1, bytes: List<u8> = [] }
 
 pub type Source {
@@ -32,9 +40,55 @@ pub fn Source.new(file: io.File) -> Source { Source { file, size: file.size() } 
 pub fn Source.patched(file: io.File, patch: Patch) -> Source {
   from file
 
+  Source { file, size: patched_size(file, patch), patch }
+}
+
+fn patched_size(file: io.File, patch: Patch) -> Size {
   old_size = file.size()
   if old_size < patch.span.end { fail file.error(:changed) }
-  Source { file, size: old_size - patch.span.size() + patch.bytes.size, patch }
+  old_size - patch.span.size() + patch.bytes.size
+}
+
+// Adds the whole file to `out`, as it would be after the patch.
+pub fn copy_patched(file: io.File, patch: Patch, edit out: Writer) {
+  claim never uses files except [files.read, Writer.add]
+
+  // Unless another program changes the file meanwhile, each piece is the next page of the patched
+  // file, and none is left out.
+  claim before Writer.add(_, piece) {
+    start = Writer.add.calls.size * page_size
+    every contents: List<u8> {
+      if io.holds(file.name, contents) {
+        patch.span.end <= contents.size
+          and appears_at(patched(contents, patch), piece, start)
+          and piece.size == min(page_size, patched(contents, patch).size - start)
+      }
+    }
+  }
+
+  claim every contents: List<u8> {
+    if succeeds and io.holds(file.name, contents) {
+      patch.span.end <= contents.size
+        and Writer.add.calls.size * page_size >= patched(contents, patch).size
+    }
+  }
+
+  size = patched_size(file, patch)
+  var piece = List.filled(page_size, u8(0)), at = 0
+  while at < size {
+    invariant at == Writer.add.calls.size * page_size
+    invariant at >= size or piece.size == page_size
+    invariant every contents: List<u8> {
+      if io.holds(file.name, contents) {
+        patch.span.end <= contents.size and size == patched(contents, patch).size
+      }
+    }
+
+    piece.truncate(size - at)
+    read_patched(file, patch, at, edit piece)
+    out.add(piece)
+    at += page_size
+  }
 }
 
 // Page numbers are scrambled, so that two tables that are read side by side don't keep pushing
@@ -60,10 +114,25 @@ fn Source.load(edit self, number: Size) {
 }
 
 fn read_fully(file: io.File, start: Size, edit into: [u8]) {
+  claim every contents: List<u8> {
+    if succeeds and into.size > 0 and io.holds(file.name, contents) {
+      appears_at(contents, into, start)
+    }
+  }
+
   if into.size > 0 and file.read_at(start, edit into) < into.size { fail file.error(:changed) }
 }
 
 fn read_patched(file: io.File, patch: Patch, start: Size, edit into: [u8]) {
+  claim every contents: List<u8> {
+    if succeeds
+        and into.size > 0
+        and io.holds(file.name, contents)
+        and patch.span.end <= contents.size {
+      appears_at(patched(contents, patch), into, start)
+    }
+  }
+
   // The patch's own bytes go in into[first..last].
   new_end = patch.span.start + patch.bytes.size
   first = (patch.span.start - start).clamp(0, into.size)

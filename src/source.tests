@@ -56,3 +56,12 @@ test "a patched source has the new bytes between the old ones" {
   expect source.bytes(Span { start: 0, end: source.size })
     == concat([contents[..span.start], bytes, contents[span.end..]])
 }
+
+test "so has a patched copy" {
+  contents = numbered(2 * page_size + each(0, 1))
+  Fs.files["file"] = contents
+  start = each(0, page_size - 1, contents.size - 2)
+  patch = Patch { span: Span { start, end: start + 2 }, bytes: List.filled(each(1, 3), u8(255)) }
+  file_changes.save_by_writer("copy", (edit out) => copy_patched(io.open("file"), patch, edit out))
+  expect io.read("copy") == concat([contents[..start], patch.bytes, contents[start + 2..]])
+}

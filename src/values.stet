@@ -140,12 +140,49 @@ pub fn Misfit.message(self) -> Text {
   }
 }
 
+// The bytes hold the typed value, whole, and nothing else. It rests on the readers of what's typed,
+// which are only tested.
+pub spec fn stores(bytes: [u8], encoding: Encoding, typed: [u8]) -> Bool {
+  match encoding {
+    :integer(order, is_signed) =>
+      1 <= bytes.size <= 8 and numbers.parse(typed) == numbers.decode(bytes, order, is_signed)
+    :float(order) =>
+      1 <= bytes.size <= 8 and float_bits(bytes.size, typed) == numbers.decode(bytes, order, false)
+    :varint => numbers.is_one_varint(bytes)
+      and numbers.parse(typed) is some(number)
+      and number == numbers.varint_value(bytes)
+    :bytes => from_hex(typed) is some(meant) and bytes == meant
+    :text => unescape(typed) is some(meant)
+      and meant.is_prefix_of(bytes)
+      and every byte in bytes[meant.size..] { byte == 0 }
+    :cstring => unescape(typed) is some(meant) and not meant.has(0) and bytes == meant + [0]
+  }
+}
+
+spec fn fits(encoding: Encoding, size: Size, typed: [u8]) -> Bool {
+  match encoding {
+    :integer(_, is_signed) => 1 <= size <= 8
+      and numbers.parse(typed) is some(number)
+      and numbers.fits(number, size, is_signed)
+    :float(_) => float_bits(size, typed) is not none
+    :varint => numbers.parse(typed) is some(number) and 0 <= number < 1 << 64
+    :bytes => from_hex(typed)?.size == size
+    :text => unescape(typed) is some(meant) and meant.size <= size
+    :cstring => unescape(typed) is some(meant) and not meant.has(0)
+  }
+}
+
 // Returns the bytes for a typed value, in a field that now takes `size` bytes.
 pub fn parse(encoding: Encoding, size: Size, typed: [u8]) -> List<u8> {
+  claim succeeds == fits(encoding, size, typed)
+  claim if succeeds { stores(result, encoding, typed) }
+  claim if succeeds and not encoding.finds_its_end() { result.size == size }
+
   match encoding {
     :integer(order, is_signed) => {
       misfit = Misfit.not_in_range(numbers.range_of(size, is_signed))
       number = numbers.parse(typed) else fail misfit
+      proof if 1 <= size <= 8 { numbers.reads_back(number, size, order, is_signed) }
       numbers.encode(number, size, order, is_signed) else fail misfit
     }
     :varint => {
@@ -155,10 +192,11 @@ pub fn parse(encoding: Encoding, size: Size, typed: [u8]) -> List<u8> {
     }
     :float(order) => {
       bits = float_bits(size, typed) else fail Misfit.not_a_float
+      proof if 1 <= size <= 8 { numbers.reads_back(bits, size, order, false) }
       numbers.encode(bits, size, order, false) else panic("a float's bits fit its size")
     }
     :bytes => {
-      bytes = codec.from_hex(typed.filter(byte => byte != ' ')) else fail Misfit.not_hex(size)
+      bytes = from_hex(typed) else fail Misfit.not_hex(size)
       if bytes.size != size { fail Misfit.not_hex(size) }
       bytes
     }
@@ -175,6 +213,8 @@ pub fn parse(encoding: Encoding, size: Size, typed: [u8]) -> List<u8> {
     }
   }
 }
+
+fn from_hex(typed: [u8]) -> List<u8>? { codec.from_hex(typed.filter(byte => byte != ' ')) }
 
 fn float_bits(size: Size, typed: [u8]) -> i128? {
   special: F64? = match typed.utf8() else "" {

@@ -5,13 +5,14 @@ expect shown(:float(:big), [0x7f, 0xc0, 0, 0]) == "NaN"
 expect shown(:bytes, [0, 0xab]) == "00ab"
 expect shown(:text, concat(["é\"\\\n", [0x1b, 0xff]])) == `é\"\\\x0a\x1b\xff`
 expect parse(:text, 6, `a\n\x41`) == ['a', '\n', 'A', 0, 0, 0]
+expect parse(:text, 3, `\r\0\t`) == ['\r', 0, '\t']
 expect parse(:bytes, 2, "0A ff") == [0x0a, 0xff]
 expect parse(:cstring, 1, "hi") == ['h', 'i', 0]
 
 test "a value that doesn't fit is refused" {
   expect parse(:integer(:big, false), 1, each("256", "-1", "1.0", "")) fails :not_in_range(_)
-  expect parse(:varint, 1, each("-1", "0x10000000000000000")) fails :not_in_range(_)
-  expect parse(:float(:big), 4, each("1e39", "x")) fails :not_a_float
+  expect parse(:varint, 1, each("-1", "0x10000000000000000", "x")) fails :not_in_range(_)
+  expect parse(:float(:big), 4, each("1e39", "x", "inf")) fails :not_a_float
   expect parse(:float(:big), 8, "1e309") fails :not_a_float
   expect parse(:bytes, 2, each("00", "000000", "000", "zzzz")) fails :not_hex(2)
   expect parse(:text, 2, "abc") fails :too_long(2)
