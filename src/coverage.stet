@@ -9,7 +9,7 @@ pub table Owners | word: Str {
 
 pub data Stretch { span: Span, owners: Owners }
 
-spec fn owner_count(spans: [Span], at: Int) -> Int {
+pub spec fn owner_count(spans: [Span], at: Int) -> Int {
   spans.count(span => span.start <= at < span.end)
 }
 
@@ -22,14 +22,14 @@ spec fn is_right_word(owners: Owners, count: Int) -> Bool {
 }
 
 // The stretches follow each other from 0 to `end`, so each byte before that is in exactly one.
-spec fn tiles(stretches: [Stretch], end: Int) -> Bool {
+pub spec fn tiles(stretches: [Stretch], end: Int) -> Bool {
   if stretches.size == 0 { return end == 0 }
   stretches[0].span.start == 0
     and stretches[stretches.size - 1].span.end == end
     and every i in 1..stretches.size { stretches[i - 1].span.end == stretches[i].span.start }
 }
 
-spec fn is_true_of(stretch: Stretch, spans: [Span]) -> Bool {
+pub spec fn is_true_of(stretch: Stretch, spans: [Span]) -> Bool {
   every at in stretch.span.start..stretch.span.end {
     is_right_word(stretch.owners, owner_count(spans, at))
   }

@@ -8,7 +8,7 @@ import ./layout { Layout, Place }
 import ./problem { Problem }
 import ./source { Patch, Source, Span }
 import ./values
-import ./walker { Event, Visit, Walker }
+import ./walker { Event, Visit, Walker, owns }
 
 pub type Change =
   | moves(from: Size, to: Size)
@@ -37,12 +37,23 @@ pub fn Disturbance.message(self) -> Text {
 // only to that of its new value, which it has to read back as.
 pub fn first_disturbance(edit before: Layout, edited: FieldPath, patch: Patch) -> Disturbance?
     fails io.Error {
+  // It only finds nothing if both walks ended together, and each step before that was compared.
+  // What the walks may skip is only tested.
+  claim if succeeds and result is none {
+    last Walker.next returned none
+      and Walker.next.calls.size == 2 * (compare.calls.size + 1)
+      and every compare returned change { change is none }
+  }
+
   description = before.description
   file = before.source.file
   var after = Layout(description, Source.patched(file, patch))
   var old_walker = Walker(FieldPath(), before.whole_file())
   var new_walker = Walker(FieldPath(), after.whole_file())
   loop {
+    invariant Walker.next.calls.size == 2 * compare.calls.size
+    invariant every compare returned earlier { earlier is none }
+
     old_next = old_walker.next(edit before)
     new_next = new_walker.next(edit after)
     old_event = old_next else {
@@ -84,8 +95,33 @@ pub fn first_disturbance(edit before: Layout, edited: FieldPath, patch: Patch) -
   }
 }
 
+// `new_bytes` are given for the edited field, which has to take just that many.
+spec fn stays_put(a: Visit, b: Visit, new_bytes: [u8]?) -> Bool {
+  keeps_count = if (a.place.shape, b.place.shape)
+      is (:array(_, :exactly(m)), :array(_, :exactly(n))) {
+    m == n
+  } else {
+    true
+  }
+
+  keeps_size = if a.leaf is some(leaf) {
+    b.leaf?.span.size() == (new_bytes?.size else leaf.span.size())
+  } else {
+    b.leaf is none
+  }
+
+  a.place.start == b.place.start and a.place.window == b.place.window and keeps_count and keeps_size
+}
+
 // Compares what the two layouts have at one path. What's damaged in both hasn't been disturbed.
 fn compare(before: Event, after: Event, new_bytes: [u8]?) -> Change? {
+  claim if result is none {
+    (before is :damage(_) and after is :damage(_))
+      or (before is :field(a) and after is :field(b) and stays_put(a, b, new_bytes))
+  }
+
+  claim if before == after and new_bytes is none { result is none }
+
   match (before, after) {
     (:damage(_), :damage(_)) => none
     (:damage(_), :field(_)) => :appears
@@ -106,8 +142,10 @@ fn compare(before: Event, after: Event, new_bytes: [u8]?) -> Change? {
 // A record or an array that's resized in any other way has a part that's disturbed.
 fn is_resized(a: Visit, b: Visit, new_size: Size?) -> Bool {
   if a.place.window != b.place.window { return true }
-  if a.place.shape is :array(_, :exactly(m)) and b.place.shape is :array(_, :exactly(n)) {
-    return m != n
+  if a.place.shape is :array(_, :exactly(m))
+      and b.place.shape is :array(_, :exactly(n))
+      and m != n {
+    return true
   }
 
   if a.leaf is some(x) and b.leaf is some(y) {
@@ -137,6 +175,22 @@ fn has_same_items(layout: Layout, before: Place, after: Place) -> Bool {
 
 // Whether all these bytes are in the file, and belong to no field.
 pub fn is_free(edit layout: Layout, span: Span) -> Bool fails io.Error {
+  // They're free just if the walk meets no value that has one of them. What it may skip is only
+  // tested.
+  claim if succeeds and result {
+    span.end <= old layout.source.size
+      and last Walker.next returned none
+      and every Walker.next returned event {
+        every at in span.start..span.end { not owns(event, at) }
+      }
+  }
+
+  claim if succeeds and not result and span.end <= old layout.source.size {
+    last Walker.next returned some(:field(visit))
+      and visit.leaf is some(leaf)
+      and max(leaf.span.start, span.start) < min(leaf.span.end, span.end)
+  }
+
   if span.end > layout.source.size { return false }
   var walker = Walker(FieldPath(), layout.whole_file())
   while walker.next(edit layout) is some(event) {

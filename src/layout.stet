@@ -111,6 +111,9 @@ pub fn Layout.end_of(edit self, place: Place) -> Size fails Problem | io.Error {
 
 // Returns the bytes of a single value, which needn't fill its window.
 pub fn Layout.span_of(edit self, place: Place) -> Span {
+  claim if succeeds { result.start == place.start and result.end <= place.limit }
+  claim if succeeds and place.shape is :value(_, some(given)) { result.size() == given }
+
   :value(encoding, size) = place.shape else panic("only a value has bytes of its own")
   start = place.start
   if size is some(given) {

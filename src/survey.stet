@@ -1,15 +1,28 @@
 // The commands that account for the whole file in stretches.
-import ./coverage { Owners, Stretch }
+import ./coverage { Owners, Stretch, owner_count }
 import ./field_path { FieldPath }
 import ./layout { Layout }
 import ./output { Output }
 import ./rows
 import ./source { Span }
-import ./walker { Walker }
+import ./walker { Walker, owns }
+
+spec fn covers_the_walk(spans: [Span]) -> Bool {
+  every Walker.next returned event {
+    every at: Int {
+      if owns(event, at) { owner_count(spans, at) >= 1 }
+    }
+  }
+}
 
 fn owned_spans(edit out: Output, edit layout: Layout) -> List<Span> {
+  // No byte of a value that the walk meets is left out. What it may skip is only tested.
+  claim if succeeds { last Walker.next returned none and covers_the_walk(result) }
+
   var spans = List<Span>(), walker = Walker(FieldPath(), layout.whole_file())
   while walker.next(edit layout) is some(event) {
+    invariant covers_the_walk(spans)
+
     match event {
       :damage(problem) => out.report(walker.damage(layout, problem))
       :field(visit) => if visit.leaf is some(leaf) {
@@ -28,6 +41,12 @@ fn owned_spans(edit out: Output, edit layout: Layout) -> List<Span> {
 }
 
 fn survey(edit out: Output, edit layout: Layout) -> List<Stretch> {
+  claim if succeeds {
+    coverage.tiles(result, layout.source.size)
+      and last owned_spans returned spans
+      and every stretch in result { coverage.is_true_of(stretch, spans) }
+  }
+
   coverage.stretches(owned_spans(edit out, edit layout), layout.source.size)
 }
 

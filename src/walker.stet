@@ -13,9 +13,20 @@ import ./values { Encoding }
 pub data Leaf { encoding: Encoding, span: Span }
 
 // `leaf` is none for a record or an array.
-pub data Visit { place: Place, leaf: Leaf?, jump: Jump? }
+pub type Visit { pub readonly place: Place, pub readonly leaf: Leaf?, pub readonly jump: Jump? }
+  // A value's bytes begin at its place, and lie in its room.
+  claim if @leaf is some(leaf) {
+    leaf.span.start == @place.start and leaf.span.end <= @place.limit
+  }
 
 pub type Event = field(Visit) | damage(Problem)
+
+// Whether this is a visit to a single value that has the byte at `offset`.
+pub spec fn owns(event: Event?, offset: Int) -> Bool {
+  event is some(:field(visit))
+    and visit.leaf is some(leaf)
+    and leaf.span.start <= offset < leaf.span.end
+}
 
 // Where a jump leads. To meet the same one inside itself is a loop.
 pub type Jump = to_record(RecordId, start: Size) | from_field(RecordId, index: Size, start: Size)
