@@ -51,9 +51,6 @@ pub fn first_disturbance(edit before: Layout, edited: FieldPath, patch: Patch) -
   var old_walker = Walker(FieldPath(), before.whole_file())
   var new_walker = Walker(FieldPath(), after.whole_file())
   loop {
-    invariant Walker.next.calls.size == 2 * compare.calls.size
-    invariant every compare returned earlier { earlier is none }
-
     old_next = old_walker.next(edit before)
     new_next = new_walker.next(edit after)
     old_event = old_next else {

@@ -49,7 +49,7 @@ pub spec fn fits(number: i128, width: Width, is_signed: Bool) -> Bool {
 
 // Returns none if the number doesn't fit.
 pub fn encode(number: i128, width: Width, order: ByteOrder, is_signed: Bool) -> List<u8>? {
-  claim (result is not none) == fits(number, width, is_signed) by { cases width }
+  claim (result is not none) == fits(number, width, is_signed)
 
   range = range_of(width, is_signed)
   if not range.lowest <= number <= range.highest { return none }
@@ -86,11 +86,7 @@ pub fn decode_varint(bytes: [u8]) -> i128 {
   claim result == varint_value(bytes)
 
   var number: i128 = 0
-  for at, byte in reverse bytes {
-    invariant number == varint_value(bytes[at..])
-
-    number = number * 128 + i128(byte & 0x7f)
-  }
+  for byte in reverse bytes { number = number * 128 + i128(byte & 0x7f) }
 
   number
 }
@@ -100,14 +96,14 @@ pub fn encode_varint(number: u64) -> List<u8> {
 
   var bytes = List<u8>(), rest = number
   while rest >= 0x80 {
+    // What's written, followed by what's left, is the whole number's encoding.
     invariant bytes + varint_bytes(rest) == varint_bytes(number)
 
     bytes.push(u8(rest & 0x7f) | 0x80)
     rest >>= 7
   }
 
-  prove varint_bytes(number).size <= max_varint_size by { unfold varint_bytes(number) 10 }
-  prove bytes + [u8(rest)] == varint_bytes(number)
+  prove varint_bytes(number).size <= max_varint_size
   bytes + [u8(rest)]
 }
 

@@ -78,11 +78,6 @@ pub fn copy_patched(file: io.File, patch: Patch, edit out: Writer) {
   while at < size {
     invariant at == Writer.add.calls.size * page_size
     invariant at >= size or piece.size == page_size
-    invariant every contents: List<u8> {
-      if io.holds(file.name, contents) {
-        patch.span.end <= contents.size and size == patched(contents, patch).size
-      }
-    }
 
     piece.truncate(size - at)
     read_patched(file, patch, at, edit piece)

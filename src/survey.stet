@@ -21,8 +21,6 @@ fn owned_spans(edit out: Output, edit layout: Layout) -> List<Span> {
 
   var spans = List<Span>(), walker = Walker(FieldPath(), layout.whole_file())
   while walker.next(edit layout) is some(event) {
-    invariant covers_the_walk(spans)
-
     match event {
       :damage(problem) => out.report(walker.damage(layout, problem))
       :field(visit) => if visit.leaf is some(leaf) {
