@@ -33,6 +33,8 @@
 - These count as damage: an array item that takes no bytes, a jump to a record that it's already
   inside by way of a jump, nesting more than 200 deep between jumps, and a chain of more than 50
   fields that are each placed by the one before. The stack sets the last two.
+- It's also damage if an expression or an `until` has to compare a field of more than 256 MiB, since
+  that's read into memory.
 - After damage, the fields that follow it can't be placed, up to the end of the nearest `within` or
   jump. Jumps that don't depend on it are still followed.
 - Damage that's the same before and after an edit doesn't stop it. Mending damage needs `--force`,

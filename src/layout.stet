@@ -13,6 +13,9 @@ import ./values { Encoding }
 const max_nesting = 200
 const max_references = 50
 
+// A value that's compared is read whole, so a damaged length could otherwise use up all memory.
+const max_compared_size = 1 << 28
+
 // A type whose expressions have been worked out, and whose choice has been made.
 pub type Shape =
   | value(Encoding, size: Size?)
@@ -396,7 +399,9 @@ fn Layout.read_reference(
 
 fn Layout.value_of(edit self, place: Place) -> Value {
   :value(encoding, _) = place.shape else fail Problem.not_comparable
-  span = values.content(edit @source, encoding, @span_of(place))
+  whole = @span_of(place)
+  if whole.size() > max_compared_size { fail Problem.too_long(whole.size()) }
+  span = values.content(edit @source, encoding, whole)
   if not encoding.is_number() { return :bytes(@source.bytes(span)) }
   number = @source.with_bytes(span, bytes => values.whole_number(encoding, bytes))
   :number(number else fail Problem.not_comparable)

@@ -9,6 +9,7 @@ pub type Problem =
   | no_answer(symbol: Text)
   | not_a_number
   | not_comparable
+  | too_long(size: Size)
   | no_member(Text)
   | no_item(i128)
   | empty_item(start: Size)
@@ -36,6 +37,7 @@ pub fn Problem.message(self) -> Text {
     :no_answer(symbol) => "a {symbol} has no answer"
     :not_a_number => "an expression needs a whole number, and got something else"
     :not_comparable => "an expression needs a whole number, bytes or text, and got something else"
+    :too_long(size) => "{size.with_noun("byte")} are too many to compare"
     :no_member(name) => "there's no field named {name}"
     :no_item(index) => "there's no item {index}"
     :empty_item(start) => "the item at {hex(start)} takes no bytes"

@@ -35,6 +35,14 @@ for slot in (0, last // 2, last - 1):
     run("set", slots, f"slots.{slot}.row.name", "alexis")
     assert run("get", slots, f"slots.{slot}.row.name") == "alexis\n"
 assert os.path.getsize("file") == 1 << 38
+
+# A damaged length is reported, where reading that many bytes would use up all memory.
+tagged = 'size: u64 tag: bytes(size) body: choice tag { "a" => u8, else => u16 }'
+run("set", tagged, "size", str(1 << 37), "--force")
+damaged = subprocess.run(
+    [os.environ["PROGRAM"], "get", "format", "file", "body"], capture_output=True, timeout=5, text=True
+)
+assert damaged.returncode == 1 and damaged.stderr.endswith("bytes are too many to compare\n")
 os.remove("file")
 
 # A million rows of different sizes.
