@@ -6,7 +6,7 @@
   is 3, and `--force` makes the file grow. With the value's own `within`, it doesn't fit.
 - **May an edit change the value's own type or place?** A jump can lay a value over the bytes that
   decide those, and then it may not read back as it was set, despite rule 4. That's only allowed with
-  `--force`.
+  `--force`, and not even then if it would run past a `within` (rule 7).
 
 ## Rules that must always hold
 1. An edit changes only the bytes of the field that I named, and any further ones that its new value
@@ -52,6 +52,7 @@
   old bytes. Any other edit is one write in place, which a power cut can tear if it spans disk sectors.
   A write that stops partway is undone, unless the command is stopped first or that fails too.
 - Edits take turns by locking the file. The commands that only read take no lock.
+- NULs at the end of a `text` are padding, so ones that were typed there aren't shown again.
 - A float is rounded to the nearest that its field can hold. Every NaN is shown as `NaN`.
 - A number never equals a text, in a comparison or a choice.
 - The binary file has to be a plain file, and not a pipe or a device.

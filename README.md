@@ -83,7 +83,8 @@ and `\\`. Put `--` before a value such as `-Infinity` that looks like an option.
 `set` lays the file out with and without the new value, and refuses if another field would move, be
 resized, appear or disappear. It also refuses a `cstring` or a `varint` whose new length would shift
 the bytes after it. `--force` goes ahead. Nothing else is corrected for you, such as an offset, a
-length or a checksum. A value that doesn't fit its field is refused even with `--force`.
+length or a checksum. A value that doesn't fit its field is refused even with `--force`. So is one of
+any kind that would then run past its `within`, as when it lies over the bytes that give that size.
 
 A `cstring` or a `varint` may lie in a `within`. The nearest one counts, whether it's the value's own
 or that of a record or an array around it, and a jump leaves those around it behind.
@@ -108,27 +109,52 @@ at about two million a second. So does any `set` that has to learn whether a val
 stay in place. `dump` keeps about 200 bytes for each jump in its range. What several jumps lead to is
 visited once for each way there, so describe back pointers as plain numbers.
 
+If the description has a `within`, a forced `set` may follow its path twice, to see that the value still
+fits. That takes a jump in the description, or a change in the file's size.
+
 ## What's proved, and what's tested
 
-Proved:
-- Files are only written by applying a planned edit, and one that's made in place writes only in the
-  field that was found for the path, or from there up to the end of the `within` that was found for it.
-- A new `cstring` or `varint` never ends past the `within` that was found for it, even with `--force`.
-  If that's its own, it's written in place, so the file keeps its size.
-- Outside its own `within`, a value only takes further bytes in place if the search for their owners
-  found none.
-- Without `--force`, an edit is only planned if the comparison of layouts found nothing against that
-  very edit, and if it shifts no later byte.
-- Given the spans of the fields, the stretches behind `gaps` and `map` cover each byte exactly once,
-  and say correctly whether it has one owner, several or none.
-- A fixed-size integer that's accepted is encoded in its own width, and decodes to the same number.
+The proofs begin once a field has been found, and end at the calls that read and write the file.
 
-Only tested:
-- Finding the fields and their `within`s, the comparison of layouts, the search for owners, which edits
-  are accepted, and `dump`. They're compared with a plain model, on random descriptions and random
-  files, including damaged ones.
-- That a forced value still fits a `within` whose size the edit itself changes.
-- That an edit which changes the file's size keeps all other bytes, and survives a kill, a power loss
-  or a failing disk whole or not at all, and that two edits at once take turns.
-- The parser, the other kinds of value, the printing, and that damage causes no crash. Indexes and
-  arithmetic that aren't proved safe are checked at run time.
+Proved of an edit:
+- Files are only written by applying a planned edit, and `set` applies the one that was planned for its
+  own path, value and `--force`.
+- The planned bytes hold the typed value, whole, in the type of the field that was found. An integer
+  or a `varint` decodes to that number, a float has its bits, a text is padded only with NULs, and a
+  `cstring` or a `varint` ends at its last byte. Turning a value into bytes fails just if it doesn't
+  fit that type and size.
+- An edit in place writes only in the field that was found for the path, or from there up to the end of
+  the `within` that was found for it. If it succeeds, it has made one write, of the planned bytes.
+- An edit that changes the file's size saves the old bytes before the value, the planned ones, and the
+  old ones after it, and nothing else. That supposes that no other program changes the file meanwhile.
+- Only a `cstring` or a `varint` changes its length. No new value ends past the `within` that was found
+  for it, even with `--force`. If that's its own, it's written in place, so the file keeps its size.
+- Outside its own `within`, a value only takes further bytes in place if the search for their owners
+  found none. The search only says so if they're in the file, and its walk met no value that has one.
+- Without `--force`, an edit is only planned if the comparison of layouts found nothing against that
+  very edit, and if it shifts no later byte. Each pair of fields that was compared then has the same
+  start, `within`, stated count and size, apart from the size of the one that it took for the edited value.
+
+Proved of `gaps` and `map`:
+- Their stretches cover each byte exactly once, and say correctly whether it lies in one of the spans
+  that were collected, in several or in none. Those spans cover every value that the walk met.
+
+Only tested, against a plain model:
+- Where the fields and their `within`s lie, and that a path leads to the field that a listing shows.
+- That a walk skips nothing that matters, that the comparison pairs the right fields and knows the edited
+  one, and that no span is collected twice or without a field.
+- Which edits are accepted, and that a value still fits and reads back if the edit changes its own
+  `within` or type. With `--force`, one that changes its own type or place needn't read back.
+- `dump`, and the printing of each kind of value.
+
+The model gets random descriptions and files, including damaged ones, and small arrays whose items
+depend on one thing at a time. It has every type, `at`, `within` and `if`. Its expressions read `$start`,
+`$here`, `$end`, a parameter, and the members and items of earlier fields.
+
+Only tested, without the model:
+- The parser, the operators, and records that contain themselves.
+- Reading what's typed: digits, escapes, and the rounding of a float.
+- The cache of pages, and that an element of a huge file is found without reading the rest.
+- That an edit which changes the file's size survives a kill, a power loss or a failing disk whole or
+  not at all, and that two edits at once take turns. NOTES.md says what can tear an edit in place.
+- That damage causes no crash. Indexes and arithmetic that aren't proved safe are checked at run time.
