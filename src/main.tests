@@ -581,6 +581,18 @@ test "so has one that would give itself another type, and not read back" with sc
   })
 }
 
+test "a damaged field isn't moved or resized without --force either" with scenarios {
+  contents = concat(["\u{7}alice\0DATA"])
+  with_files("kind: u8 name: cstring body: choice kind \{ 1 => u32 }", contents, () => {
+    expect run_command("set d f name al").exit_code == 3
+    write_file("d", "size: u8 body: u8 within 5 data: bytes(size)")
+    expect run_command("set d f size 200") == refused("size", "data would be resized")
+    write_file("d", "r: R within 11 record R \{ id: u8, name: cstring, data: bytes(100) }")
+    expect run_command("set d f r.name alexis").exit_code == 3
+    expect read_file_bytes("f") == contents
+  })
+}
+
 table Concurrent | arguments: Str {
   in_place       | "set d f check 7"
   harmless_kind  | "set d f entries[0].kind 2"
