@@ -123,12 +123,34 @@ fn Model.record(edit self, level: Int, p: Int, path: Str, start: Int, limit: Int
     if member.condition is some(test) and @amount(known, test) == 0 { continue }
     around = @open_windows
     if member.jump is not none { @open_windows.clear() }
+    first_line = @outline.size
     end = @member(known, member, "{path}.f{index}")
+    @note_if_unplaced(first_line, "{path}.f{index}", [
+      if member.jump is some(offset) { @amount(known, offset) } else { here },
+      if member.window is some(size) { @amount(known, size) } else { none },
+      @stated_size(known, member.kind),
+    ])
     @open_windows = around
     if member.jump is none { here = end }
   }
 
   here
+}
+
+// A field that can't be placed still has as much of a start, a window and a size as can be read.
+fn Model.note_if_unplaced(edit self, first_line: Size, path: Str, stated: [Int?]) {
+  if @outline[first_line] != "{path} is damaged" { return }
+  @outline.push("{path} should have {stated.map(part => part?.text() else "?")}")
+}
+
+fn Model.stated_size(self, known: Known, kind: Kind) -> Int? {
+  match kind {
+    :byte => 1
+    :number(number) => number.size
+    :blob(amount, _) | :counted(_, amount) => @amount(known, amount)
+    :by_parity(selector, even, odd) => @stated_size(known, try @arm(known, selector, even, odd))
+    :cstring | :varint | :rest(_) | :inner(_) | :to_the_end(_) | :until(..) => none
+  }
 }
 
 fn Model.member(edit self, known: Known, member: Member, path: Str) -> Int? {
@@ -193,7 +215,9 @@ fn Model.kind(edit self, known: Known, kind: Kind, path: Str, start: Int, limit:
 }
 
 fn Model.item(edit self, known: Known, kind: Kind, path: Str, start: Int, limit: Int) -> Int? {
-  end = try @kind(known, kind, path, start, limit)
+  first_line = @outline.size
+  end = @kind(known, kind, path, start, limit)
+  @note_if_unplaced(first_line, path, [start, @stated_size(known, kind)])
   if end == start { @damage(path) } else { end }
 }
 
