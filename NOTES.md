@@ -37,8 +37,8 @@
   that's read into memory.
 - After damage, the fields that follow it can't be placed, up to the end of the nearest `within` or
   jump. Jumps that don't depend on it are still followed.
-- Damage that's the same before and after an edit doesn't stop it. Mending damage needs `--force`,
-  since fields appear.
+- A field that's damaged both before and after an edit only stops it if its start, its `within`, or its
+  stated size or count would change. Mending damage needs `--force`, since fields appear.
 - Outside any `within`, a shorter `cstring` or `varint` is written in place if that disturbs no field,
   and the rest of its old bytes stay. One at the very end of the file shrinks or grows the file.
 - A `within` that's cut short by another one has only the room that's left of it. So does a value's

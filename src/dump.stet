@@ -58,7 +58,7 @@ fn Dump.find_strands(edit self, edit out: Output, edit layout: Layout) {
   var walker = Walker(FieldPath(), layout.whole_file())
   while walker.next(edit layout) is some(event) {
     match event {
-      :damage(problem) => @report(edit out, walker.damage(layout, problem))
+      :damage(problem, _) => @report(edit out, walker.damage(layout, problem))
       :field(visit) => {
         if visit.jump is not none and not @is_past(layout, visit.place) {
           strand = Strand { path: walker.path, place: visit.place }
@@ -89,7 +89,7 @@ fn Dump.begin(edit self, edit out: Output, edit layout: Layout, take strand: Str
 fn Dump.next_leaf(edit self, edit out: Output, edit layout: Layout, edit walker: Walker) -> Leaf? {
   loop {
     match try walker.next(edit layout) {
-      :damage(problem) => @report(edit out, walker.damage(layout, problem))
+      :damage(problem, _) => @report(edit out, walker.damage(layout, problem))
       :field(visit) => {
         if @is_past(layout, visit.place) { return none }
         if visit.leaf is some(leaf) {

@@ -4,7 +4,7 @@
 // learn that some bytes are free.
 import io
 import ./field_path { FieldPath }
-import ./layout { Layout, Place }
+import ./layout { Layout, Place, Stated }
 import ./problem { Problem }
 import ./source { Patch, Source, Span }
 import ./values
@@ -110,19 +110,19 @@ spec fn stays_put(a: Visit, b: Visit, new_bytes: [u8]?) -> Bool {
   a.place.start == b.place.start and a.place.window == b.place.window and keeps_count and keeps_size
 }
 
-// Compares what the two layouts have at one path. What's damaged in both hasn't been disturbed.
+// Compares what the two layouts have at one path. What's damaged in both can still be disturbed.
 fn compare(before: Event, after: Event, new_bytes: [u8]?) -> Change? {
   claim if result is none {
-    (before is :damage(_) and after is :damage(_))
+    (before is :damage(_, was) and after is :damage(_, now) and was == now)
       or (before is :field(a) and after is :field(b) and stays_put(a, b, new_bytes))
   }
 
   claim if before == after and new_bytes is none { result is none }
 
   match (before, after) {
-    (:damage(_), :damage(_)) => none
-    (:damage(_), :field(_)) => :appears
-    (:field(_), :damage(problem)) => :breaks(problem)
+    (:damage(_, a), :damage(problem, b)) => compare_damaged(a, b, problem)
+    (:damage(..), :field(_)) => :appears
+    (:field(_), :damage(problem, _)) => :breaks(problem)
     (:field(a), :field(b)) => if a.place.start != b.place.start {
       :moves(a.place.start, b.place.start)
     } else if is_resized(a, b, new_bytes?.size) {
@@ -134,6 +134,17 @@ fn compare(before: Event, after: Event, new_bytes: [u8]?) -> Change? {
       none
     }
   }
+}
+
+fn compare_damaged(a: Stated, b: Stated, new_problem: Problem) -> Change? {
+  if a == b { return none }
+  if a.start == b.start { return :resizes }
+  if (a.start, b.start) is (some(x), some(y))
+      and (Size.of(x), Size.of(y)) is (some(from), some(to)) {
+    return :moves(from, to)
+  }
+
+  :breaks(new_problem)
 }
 
 // A record or an array that's resized in any other way has a part that's disturbed.

@@ -54,6 +54,17 @@ test "damage elsewhere doesn't stop an edit, but mending it counts" {
   expect outcome("n: u8 a: bytes(n)", [9, 0], "n", 1) == "a would appear"
 }
 
+test "a field that's damaged either way is disturbed if its start, within or size changes" {
+  expect outcome("n: u8 a: bytes(99) at n", ones, "n", 2) == "a would move from 0x1 to 0x2"
+  expect outcome("n: u8 a: u8 at 99 * n", ones, "n", 2) == "a would move from 0x63 to 0xc6"
+  expect outcome("n: u8 a: u8 at -n", ones, "n", 2)
+    == "a would be damaged (offset -2 is outside the file)"
+  expect outcome("n: u8 a: bytes(-n)", ones, "n", 2) == "a would be resized"
+  expect outcome("n: u8 a: bytes(99 * n)[1]", ones, "n", 2) == "a[0] would be resized"
+  expect outcome("n: u8 a: choice 0 \{ 1 => u8 } within n", ones, "n", 2) == "a would be resized"
+  expect outcome("n: u8 a: choice n \{ 0 => u8 } within 2", ones, "n", 2) == "nothing"
+}
+
 test "an edit in a long, steady array reads only its own page" {
   text = "a: R[] record R \{ k: u8 b: choice k \{ 0 => u8, 1 => i8 } within 1 }"
   expect outcome(text, List.filled(400_000, u8(0)), "a[99999].k", 1) == "nothing"

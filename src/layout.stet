@@ -1,6 +1,6 @@
 // Works out where fields lie, reading no more of the file than the question needs.
 import io
-import ./description { Description, Field, RecordId, Type, top_level }
+import ./description { Arm, Description, Field, RecordId, Type, top_level }
 import ./expressions { Expression, Name, Operator, Selector, Value, truth }
 import ./numbers
 import ./problem { Problem }
@@ -37,6 +37,10 @@ pub data Place {
 pub data Site { start: Size, limit: Size, window: Size?, depth: Size }
 
 pub fn Site.is_jumped_to(self) -> Bool { @depth == 0 }
+
+// What's stated of a field that can't be placed, as far as that can be worked out. An array's
+// `size` is its count.
+pub data Stated { start: i128? = none, window: i128? = none, size: i128? = none }
 
 // A record that's being laid out. `starts` has the offset that it had reached before each field,
 // as far as that's known, and at last its end.
@@ -216,6 +220,32 @@ fn Layout.place_at(edit self, edit frame: Frame, index: Size, site: Site) -> Pla
   Place { shape, start: site.start, limit: site.limit, window: site.window, depth: site.depth }
 }
 
+pub fn Layout.stated(edit self, edit frame: Frame, index: Size) -> Stated fails io.Error {
+  description = @description
+  field = description.records[frame.record].fields[index]
+  var stated = Stated {}
+  start = field.jump else Expression.landmark(:here)
+  stated.start = some(@number(edit frame, index, start)) catch Problem(_) { none }
+  if field.window is some(size) {
+    stated.window = some(@number(edit frame, index, size)) catch Problem(_) { none }
+  }
+
+  stated.size = @stated_size(edit frame, index, field.type) catch Problem(_) { none }
+  stated
+}
+
+fn Layout.stated_size(edit self, edit frame: Frame, index: Size, type: Type) -> i128?
+    fails Problem | io.Error {
+  match type {
+    :value(_, some(size)) | :array(_, :counted(size)) => @number(edit frame, index, size)
+    :choice(selector, arms) => {
+      arm = choose(arms, @evaluate(edit frame, index, selector))
+      @stated_size(edit frame, index, arms[arm].type)
+    }
+    :value(_, none) | :array(..) | :record(..) => none
+  }
+}
+
 pub fn Layout.member(edit self, place: Place, name: Name) -> Place fails Problem | io.Error {
   @follow_member(place, name, _ => {})
 }
@@ -246,6 +276,11 @@ pub fn Items.has_item(self) -> Bool {
 
 pub fn Items.place(self) -> Place {
   Place { shape: @item, start: @at, limit: @limit, depth: @depth }
+}
+
+// An item that can't be placed is a single value, since an array or a record needs no bytes yet.
+pub fn Items.stated(self) -> Stated {
+  Stated { start: @at, size: if @item is :value(_, some(size)) { i128(size) } else { none } }
 }
 
 // Moves past the current item, which ends at `end`.
@@ -314,12 +349,15 @@ fn Layout.shape_of(edit self, edit frame: Frame, index: Size, type: Type) -> Sha
       :array(@shape_of(edit frame, index, item), count)
     }
     :choice(selector, arms) => {
-      value = @evaluate(edit frame, index, selector)
-      arm = arms.first_where(arm => arm.labels.is_empty() or arm.labels.has(value))
-        else fail Problem.no_case(quote(value))
-      @shape_of(edit frame, index, arm.type)
+      arm = choose(arms, @evaluate(edit frame, index, selector))
+      @shape_of(edit frame, index, arms[arm].type)
     }
   }
+}
+
+fn choose(arms: [Arm], value: Value) -> Size {
+  arms.find_where(arm => arm.labels.is_empty() or arm.labels.has(value))
+    else fail Problem.no_case(quote(value))
 }
 
 fn quote(value: Value) -> Text {

@@ -4,7 +4,7 @@
 import io
 import ./description { RecordId }
 import ./field_path { Damage, FieldPath }
-import ./layout { Frame, Items, Layout, Place }
+import ./layout { Frame, Items, Layout, Place, Stated }
 import ./problem { Problem }
 import ./source { Span }
 import ./values { Encoding }
@@ -19,7 +19,8 @@ pub type Visit { pub readonly place: Place, pub readonly leaf: Leaf?, pub readon
     leaf.span.start == @place.start and leaf.span.end <= @place.limit
   }
 
-pub type Event = field(Visit) | damage(Problem)
+// Nothing is stated with damage to a field that has a visit of its own.
+pub type Event = field(Visit) | damage(Problem, Stated)
 
 // Whether this is a visit to a single value that has the byte at `offset`.
 pub spec fn owns(event: Event?, offset: Int) -> Bool {
@@ -61,10 +62,12 @@ pub fn Walker.damage(self, layout: Layout, problem: Problem) -> Damage {
 
 pub fn Walker.next(edit self, edit layout: Layout) -> Event? fails io.Error {
   if @queued is not none { return @queued.take() }
-  @advance(edit layout) catch Problem(problem) {
-    @ending = :lost
-    Event.damage(problem)
-  }
+  @advance(edit layout) catch Problem(problem) { @lose(problem, Stated {}) }
+}
+
+fn Walker.lose(edit self, take problem: Problem, stated: Stated) -> Event {
+  @ending = :lost
+  :damage(problem, stated)
 }
 
 fn Walker.advance(edit self, edit layout: Layout) -> Event? {
@@ -76,11 +79,30 @@ fn Walker.advance(edit self, edit layout: Layout) -> Event? {
       @ending = none
     }
 
-    if @next_child(edit layout) is some((place, jump)) { return @visit(edit layout, place, jump) }
+    event = @visit_next_child(edit layout) catch Problem(problem) {
+      stated = @stated(edit layout)
+      return @lose(problem, stated)
+    }
+
+    if event is not none { return event }
     @leave()
   }
 
   none
+}
+
+fn Walker.visit_next_child(edit self, edit layout: Layout) -> Event? {
+  (place, jump) = try @next_child(edit layout)
+  @visit(edit layout, place, jump)
+}
+
+// Returns what's stated of the innermost level's latest field or item.
+fn Walker.stated(edit self, edit layout: Layout) -> Stated {
+  edit level = @levels[@levels.size - 1]
+  match edit level.contents {
+    :array(items) => items.stated()
+    :record(frame, next_index) => layout.stated(edit frame, next_index - 1)
+  }
 }
 
 fn Walker.move_past(edit self, edit layout: Layout, ending: Ending) {
@@ -166,7 +188,7 @@ fn Walker.visit(edit self, edit layout: Layout, take place: Place, jump: Jump?) 
   if place.window is some(size) and size > place.limit - place.start {
     cut = Problem.overrun(place.start, size, place.limit)
     @queued = :field(Visit { place, leaf, jump })
-    return :damage(cut)
+    return :damage(cut, Stated {})
   }
 
   :field(Visit { place, leaf, jump })
