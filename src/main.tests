@@ -123,6 +123,19 @@ test "a linked list is followed until it ends or loops" with scenarios {
   })
 }
 
+test "an until that jumps back to its own array is damage" with scenarios {
+  description = """
+    root: Folder
+    record Folder \{ entries: Entry[until folder.last == 1], last: u8 }
+    record Entry \{ to: u8, folder: Folder at to }
+    """
+
+  with_files(description, [0, 0], () => {
+    expect run_command("get d f root.last")
+      == stopped(1, "root.last: the fields nest, or depend on each other, too deeply")
+  })
+}
+
 test "get prints a long value whole" with scenarios {
   long = "a" + "é".repeat(20_000)
   with_files("a: text", long, () => { expect run_command("get d f a") == printed(long) })
