@@ -77,6 +77,40 @@ test "endless recursion is a problem, and doesn't overflow the stack" {
   expect locate(deepest, zeros, "a") fails :too_deep
 }
 
+// Each way in which the size of a field x can depend on a value, in a record that starts with n.
+fn dependents(value: Str) -> List<Text> {
+  [
+    "x: bytes({value})",
+    "x: u8[{value}]",
+    "x: u8[until == {value}]",
+    "x: u8 if {value}",
+    "x: bytes within {value}",
+    "x: Sized({value})",
+    "x: choice {value} \{ 0 => u8 }",
+    "w: u8 at {value} x: bytes(w)",
+    "w: u8[1] x: bytes(w[{value}])",
+  ]
+}
+
+const sized_record = "record Sized(size) \{ x: bytes(size) }"
+
+// Each way in which a record A can reach the last field of the A at offset 0.
+fn ways_back() -> List<Text> {
+  var found: List<Text> = ["x: Link[until a.z == 0]", "x: Link[until to_z == 0]"]
+  for (link, value) in [("A at 0", "c.z"), ("A[2] at 0", "c[1].n"), ("Link", "c.a.z")] {
+    found += dependents(value).map(field => "c: {link} {field}")
+  }
+
+  found
+}
+
+test "however a record's size depends on itself, that's a problem" {
+  fields = each(ways_back())
+  link = "record Link \{ n: u8 a: A at 0 to_z: u8 at a.z }"
+  text = "a: A record A \{ n: u8 {fields} z: u8 } {link} {sized_record}"
+  expect locate(text, zeros, "a") fails :too_deep
+}
+
 test "an item of a steady array is found without reading the file" {
   text = "a: R(3)[] record R(n) \{ k: u8 b: choice k \{ 1 => u8 } within n }"
   expect locate(text, List.filled(400_000, u8(0)), "a 99999 k") == (399_996, 399_997)

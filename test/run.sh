@@ -40,6 +40,9 @@ echo 'a: A(190) record A(n) { a: A(n - 1) if n b: A(190) at 0 c: bytes(b.c) }' >
 same "$(exit_code get deep dot.png a.c)" 1
 echo 'a: A(190) record A(n) { a: A(n - 1) if n b: A(190) at 0 if n == 0 c: bytes(b.z) if n == 0 z: u8 }' > deep
 same "$(exit_code get deep dot.png a.z)" 1
+echo 'a: A(190) record A(n) { a: A(n - 1) if n c: B[until b.z == 0] if n == 0 z: u8 }
+  record B { y: u8 b: A(190) at 0 }' > deep
+same "$(exit_code get deep dot.png a.z)" 1
 
 # Where the program is itself an ELF file, it makes a real sample.
 if [ "$(head -c 4 "$PROGRAM" | tail -c 3)" = ELF ]; then
