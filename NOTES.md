@@ -32,7 +32,8 @@
 - Only single values own bytes. What a `within` leaves over belongs to no field.
 - These count as damage: an array item that takes no bytes, a jump to a record that it's already
   inside by way of a jump, nesting more than 200 deep between jumps, and a chain of more than 50
-  fields that are each placed by the one before. The stack sets the last two.
+  fields that are each placed by the one before, through an expression or an `until`. The stack sets
+  the last two.
 - It's also damage if an expression or an `until` has to compare a field of more than 256 MiB, since
   that's read into memory.
 - After damage, the fields that follow it can't be placed, up to the end of the nearest `within` or

@@ -253,16 +253,14 @@ pub fn Layout.member(edit self, place: Place, name: Name) -> Place fails Problem
 // Like `member`, but first passes on the member's site.
 pub fn Layout.follow_member(edit self, place: Place, name: Name, reach: fn(Site)) -> Place
     fails Problem | io.Error {
-  if place.frame() is some(found) and @description.records[found.record].find(name) is some(index) {
-    var frame = found
-    if @site_of(edit frame, index) is some(site) {
-      reach(site)
-      return @place_at(edit frame, index, site)
-    }
-  }
-
-  fail Problem.no_member(@description.name_text(name))
+  var frame = place.frame() else fail @no_member(name)
+  index = @description.records[frame.record].find(name) else fail @no_member(name)
+  site = @site_of(edit frame, index) else fail @no_member(name)
+  reach(site)
+  @place_at(edit frame, index, site)
 }
+
+fn Layout.no_member(self, name: Name) -> Problem { :no_member(@description.name_text(name)) }
 
 // Arrays
 
@@ -288,9 +286,7 @@ pub fn Layout.pass_item(edit self, edit items: Items, end: Size) fails Problem |
   // Otherwise an array might never end, or a damaged count might ask for years of empty items.
   if end == items.at { fail Problem.empty_item(end) }
   if items.count is :until(members, last) {
-    var place = items.place()
-    for name in members { place = @member(place, name) }
-    items.has_met_last = @value_of(place) == last
+    items.has_met_last = @read_members(items.place(), members) == last
   }
 
   items.at = end
@@ -391,12 +387,13 @@ fn Layout.evaluate(edit self, edit frame: Frame, index: Size, expression: Expres
     :landmark(:start) => :number(frame.starts[0])
     :landmark(:here) => :number(@start_of(edit frame, index))
     :landmark(:end) => :number(frame.limit)
-    :field(earlier, selectors) => @read_reference(edit frame, index, earlier, selectors) catch e {
-      fail match e {
-        TooDeep(_) => Problem.too_deep
-        Problem(cause) => cause.blame(@field_name(frame, earlier))
-        io.Error(error) => fail error
-      }
+    :field(earlier, selectors) => @read_reference(
+      edit frame,
+      index,
+      earlier,
+      selectors,
+    ) catch Problem(cause) {
+      fail cause.blame(@field_name(frame, earlier))
     }
     :binary(operator, left, right) if operator is :equal | :unequal => {
       a = @evaluate(edit frame, index, left)
@@ -415,6 +412,14 @@ fn Layout.evaluate(edit self, edit frame: Frame, index: Size, expression: Expres
   }
 }
 
+// Returns the value that an `until` compares. Its members may be jumps, so this is a reference too.
+fn Layout.read_members(edit self, item: Place, members: [Name]) -> Value {
+  [name, ..] = members else return @value_of(item)
+  var frame = item.frame() else fail @no_member(name)
+  index = @description.records[frame.record].find(name) else fail @no_member(name)
+  @read_reference(edit frame, index, index, members[1..].map(below => Selector.member(below)))
+}
+
 fn Layout.read_reference(
   edit self,
   edit frame: Frame,
@@ -422,6 +427,21 @@ fn Layout.read_reference(
   earlier: Size,
   selectors: [Selector],
 ) -> Value {
+  place = @find_referenced(edit frame, index, earlier, selectors) catch TooDeep(_) {
+    fail Problem.too_deep
+  }
+
+  @value_of(place)
+}
+
+// A jump starts the count of nesting afresh, so a layout may only follow one by way of this.
+fn Layout.find_referenced(
+  edit self,
+  edit frame: Frame,
+  index: Size,
+  earlier: Size,
+  selectors: [Selector],
+) -> Place {
   max_depth max_references
 
   var place = @field(edit frame, earlier) else fail Problem.no_member(@field_name(frame, earlier))
@@ -432,7 +452,7 @@ fn Layout.read_reference(
     }
   }
 
-  @value_of(place)
+  place
 }
 
 fn Layout.value_of(edit self, place: Place) -> Value {
