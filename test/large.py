@@ -5,11 +5,17 @@ import struct
 import subprocess
 
 
-def run(command, description, *arguments):
+def attempt(command, description, *arguments, timeout=5):
     with open("format", "w") as file:
         file.write(description)
     program = [os.environ["PROGRAM"], command, "format", "file", *arguments]
-    return subprocess.run(program, stdout=subprocess.PIPE, check=True, timeout=60, text=True).stdout
+    return subprocess.run(program, capture_output=True, timeout=timeout, text=True)
+
+
+def run(command, description, *arguments):
+    result = attempt(command, description, *arguments, timeout=60)
+    assert result.returncode == 0, result.stderr
+    return result.stdout
 
 
 def save(contents):
@@ -39,10 +45,16 @@ assert os.path.getsize("file") == 1 << 38
 # A damaged length is reported, where reading that many bytes would use up all memory.
 tagged = 'size: u64 tag: bytes(size) body: choice tag { "a" => u8, else => u16 }'
 run("set", tagged, "size", str(1 << 37), "--force")
-damaged = subprocess.run(
-    [os.environ["PROGRAM"], "get", "format", "file", "body"], capture_output=True, timeout=5, text=True
-)
+damaged = attempt("get", tagged, "body")
 assert damaged.returncode == 1 and damaged.stderr.endswith("bytes are too many to compare\n")
+
+# Nor is a text of that length built in memory, or searched to its end for a label.
+save(struct.pack("<Q", 1 << 37))
+os.truncate("file", 1 << 38)
+named = "size: u64 name: text(size)"
+refused = attempt("set", named, "name", "x")
+assert refused.returncode == 2 and refused.stderr.endswith("bytes, which are too many to write\n")
+assert attempt("dump", named, "--size", "16").stdout.endswith('name = ""...\n')
 os.remove("file")
 
 # A million rows of different sizes.
