@@ -55,6 +55,32 @@ named = "size: u64 name: text(size)"
 refused = attempt("set", named, "name", "x")
 assert refused.returncode == 2 and refused.stderr.endswith("bytes, which are too many to write\n")
 assert attempt("dump", named, "--size", "16").stdout.endswith('name = ""...\n')
+
+# Whatever has that length, each command that prints little ends at once, and doesn't crash.
+for field, path, value, exit_code in [
+    ("text(size)", "x", "0", 2),
+    ("text within size", "x", "0", 2),
+    ("text(size)[1]", "x.0", "0", 2),
+    ("bytes(size)", "x", "00", 2),
+    ("bytes within size", "x", "00", 2),
+    ("cstring within size", "x", "", 0),
+    ("varint within size", "x", "0", 0),
+    ("u64 within size", "x", "0", 0),
+    ("u8[size]", "x.0", "0", 0),
+    ("text(1)[size]", "x.0", "", 0),
+]:
+    description = f"size: u64 x: {field} after: u8"
+    for command, *arguments in [
+        ("get", "after"),
+        ("set", "after", "0"),
+        ("gaps",),
+        ("map",),
+        ("dump", "--size", "16"),
+        ("dump", "--from", str(1 << 37), "--size", "16"),
+    ]:
+        assert attempt(command, description, *arguments).returncode == 0, (field, command)
+    for option in [(), ("--force",)]:
+        assert attempt("set", description, path, value, *option).returncode == exit_code, field
 os.remove("file")
 
 # A million rows of different sizes.
