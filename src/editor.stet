@@ -32,6 +32,7 @@ pub type Edit { pub readonly field: Leaf, room: Room?, pub readonly patch: Patch
 
 pub type Refusal =
   | not_a_value
+  | too_long(size: Size)
   | misfit(Misfit)
   | outgrows(room: Int, new_size: Size)
   | overruns(Problem)
@@ -84,6 +85,10 @@ pub fn plan(edit layout: Layout, path: FieldPath, typed: [u8], is_forced: Bool) 
   claim never uses files except [files.read]
 
   (field, room) = find_value(edit layout, path)
+  if field.encoding is :text and field.span.size() > values.max_held_size {
+    fail Refusal.too_long(field.span.size())
+  }
+
   bytes = values.parse(field.encoding, field.span.size(), typed) catch misfit {
     fail Refusal.misfit(misfit)
   }

@@ -13,9 +13,6 @@ import ./values { Encoding }
 const max_nesting = 200
 const max_references = 50
 
-// A value that's compared is read whole, so a damaged length could otherwise use up all memory.
-const max_compared_size = 1 << 28
-
 // A type whose expressions have been worked out, and whose choice has been made.
 pub type Shape =
   | value(Encoding, size: Size?)
@@ -458,7 +455,7 @@ fn Layout.find_referenced(
 fn Layout.value_of(edit self, place: Place) -> Value {
   :value(encoding, _) = place.shape else fail Problem.not_comparable
   whole = @span_of(place)
-  if whole.size() > max_compared_size { fail Problem.too_long(whole.size()) }
+  if whole.size() > values.max_held_size { fail Problem.too_long(whole.size()) }
   span = values.content(edit @source, encoding, whole)
   if not encoding.is_number() { return :bytes(@source.bytes(span)) }
   number = @source.with_bytes(span, bytes => values.whole_number(encoding, bytes))

@@ -155,6 +155,7 @@ fn set(
 fn explain(refusal: Refusal, path: Str) -> Stop {
   (exit, reason): (Exit, Text) = match refusal {
     :not_a_value => (:trouble, "it's a record or an array, and not a single value")
+    :too_long(size) => (:trouble, "it has {size.with_noun("byte")}, which are too many to write")
     :misfit(misfit) => (:trouble, misfit.message())
     :outgrows(room, new_size) =>
       (:trouble, "it has room for only {room.with_noun("byte")}, and would take {new_size}")

@@ -10,6 +10,9 @@ const row_size = 8
 const text_column = 3 * row_size + 4
 const hex_digits: [u8] = "0123456789abcdef"
 
+// How far a label looks for the end of a text, whose length may be damaged.
+const max_searched_size = 1 << 20
+
 // Offsets have as many digits as the file's size needs, and at least eight.
 pub fn write_offset(edit out: Text, offset: Size, file_size: Size) {
   for place in reverse 0..max(8, file_size.bit_width().ceil_div(4)) {
@@ -26,12 +29,13 @@ pub fn write_label(edit out: Text, edit layout: Layout, path: FieldPath, leaf: L
 
 // Appends a value, or the start of a long one.
 pub fn write_preview(edit out: Text, edit source: Source, leaf: Leaf) {
-  content = values.content(edit source, leaf.encoding, leaf.span)
-  preview = Span { start: content.start, end: min(content.end, content.start + preview_size) }
+  searched = leaf.span.first(max_searched_size)
+  content = values.content(edit source, leaf.encoding, searched)
+  preview = content.first(preview_size)
   if leaf.encoding.is_text() { out.push('"') }
   source.with_bytes(preview, bytes => values.show(edit out, leaf.encoding, bytes))
   if leaf.encoding.is_text() { out.push('"') }
-  if preview != content { out.add("...") }
+  if preview != content or searched != leaf.span { out.add("...") }
 }
 
 // Prints the span's bytes, with the label on the first row. An empty span still gets a row.

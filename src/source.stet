@@ -10,6 +10,11 @@ pub data Span { start: Size, end: Size } where start <= end
 
 pub fn Span.size(self) -> Size { @end - @start }
 
+// Returns at most this many bytes from the span's start.
+pub fn Span.first(self, size: Size) -> Span {
+  Span { start: @start, end: min(@end, @start + size) }
+}
+
 // New bytes for a span. If there are more or fewer of them, all that follows the span shifts.
 pub data Patch { span: Span, bytes: List<u8> }
 

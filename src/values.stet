@@ -7,6 +7,10 @@ import ./source { Source, Span }
 // How many bytes of a long value a label or a message shows.
 pub const preview_size = 32
 
+// A value that's compared or written is held whole, so a damaged length could otherwise use up all
+// memory.
+pub const max_held_size = 1 << 28
+
 pub type Encoding =
   | integer(order: ByteOrder, is_signed: Bool)
   | float(ByteOrder)
