@@ -136,6 +136,17 @@ test "an until that jumps back to its own array is damage" with scenarios {
   })
 }
 
+test "what follows 40 nested blocks is found at once" with scenarios {
+  description = """
+    block: Block
+    check: u8
+    record Block \{ is_parent: u8, children: Block[until is_last == 1] if is_parent, is_last: u8 }
+    """
+
+  contents = concat([List.filled(40, u8(1)), [0], List.filled(41, u8(1)), [7]])
+  with_files(description, contents, () => { expect run_command("get d f check") == printed("7") })
+}
+
 test "get prints a long value whole" with scenarios {
   long = "a" + "é".repeat(20_000)
   with_files("a: text", long, () => { expect run_command("get d f a") == printed(long) })
