@@ -111,6 +111,40 @@ test "however a record's size depends on itself, that's a problem" {
   expect locate(text, zeros, "a") fails :too_deep
 }
 
+// Each way in which a record A can hold another, unless its n is 0, and then depend on that one.
+fn ways_down() -> List<Text> {
+  var found: List<Text> = ["c: A[until z == 0] if n"]
+  for (inner, value) in [
+    ("A if n", "n and c.z"),
+    ("A[n]", "n and c[0].z"),
+    ("A[2 * n]", "n and c[1].n"),
+  ] {
+    found += dependents(value).map(field => "c: {inner} {field}")
+  }
+
+  found
+}
+
+fn nested_size(fields: Str, depth: Size) -> Int {
+  text = "a: A record A \{ n: u8 {fields} z: u8 } {sized_record}"
+  locate(text, List.filled(depth, u8(1)) + List.filled(1000, u8(0)), "a").1
+}
+
+// These two would never end if each level did the work of the one below it twice.
+test "however a record depends on the one inside it, a deep one is measured" {
+  fields = each(ways_down())
+  shallow = nested_size(fields, 1)
+  expect nested_size(fields, 45) == shallow + 44 * (nested_size(fields, 2) - shallow)
+}
+
+test "a long chain is followed, though each field names the one before it twice" {
+  counting = List.filled_by(50, at => u8(at + 1))
+  chain = List.filled_by(45, at => "p{at + 1}: u8 at p{at} if p{at}").join(" ")
+  expect locate("p0: u8 {chain}", counting, "p45") == (45, 46)
+  linked = "a: A record A \{ n: u8 c: A at n if n < 45 p: u8 at (n == 45 or c.p + c.p) + n }"
+  expect locate(linked, counting, "a p") == (2, 3)
+}
+
 test "an item of a steady array is found without reading the file" {
   text = "a: R(3)[] record R(n) \{ k: u8 b: choice k \{ 1 => u8 } within n }"
   expect locate(text, List.filled(400_000, u8(0)), "a 99999 k") == (399_996, 399_997)
