@@ -2,6 +2,7 @@
 import io
 import ./description { Arm, Description, Field, RecordId, Type, top_level }
 import ./expressions { Expression, Name, Operator, Selector, Value, truth }
+import ./memo { Memo }
 import ./numbers
 import ./problem { Problem }
 import ./source { Source, Span }
@@ -60,10 +61,27 @@ pub data Items {
   has_met_last: Bool = false,
 }
 
+// All that decides which field an expression names: its record, the field that it's worked out for,
+// and its steps.
+data Reference {
+  record: RecordId,
+  arguments: List<i128>,
+  start: Size,
+  limit: Size,
+  depth: Size,
+  index: Size,
+  earlier: Size,
+  selectors: List<Selector>,
+}
+
 pub type Layout {
   pub readonly description: read Description,
   pub source: Source,
   record_traits: List<Traits>,
+
+  // Finding a field may take other references, so without this each level of nesting could double
+  // the work.
+  referenced: Memo<Reference, Place> = Memo(),
 }
 
 pub fn Layout.new(description: Description, take source: Source) -> Layout {
@@ -424,11 +442,40 @@ fn Layout.read_reference(
   earlier: Size,
   selectors: [Selector],
 ) -> Value {
-  place = @find_referenced(edit frame, index, earlier, selectors) catch TooDeep(_) {
-    fail Problem.too_deep
+  if not @referenced.is_empty()
+      and @referenced.get(frame.reference(index, earlier, selectors)) is some(known) {
+    return @value_of(known)
   }
 
+  mark = @referenced.begin()
+  place = @find_referenced(edit frame, index, earlier, selectors) catch e {
+    @referenced.end()
+    fail match e {
+      TooDeep(_) => Problem.too_deep
+      Problem(problem) => problem
+      io.Error(error) => fail error
+    }
+  }
+
+  if @referenced.is_costly(mark) {
+    @referenced.add(mark, frame.reference(index, earlier, selectors), place)
+  }
+
+  @referenced.end()
   @value_of(place)
+}
+
+fn Frame.reference(self, index: Size, earlier: Size, selectors: [Selector]) -> Reference {
+  Reference {
+    record: @record,
+    arguments: @arguments,
+    start: @starts[0],
+    limit: @limit,
+    depth: @depth,
+    index,
+    earlier,
+    selectors,
+  }
 }
 
 // A jump starts the count of nesting afresh, so a layout may only follow one by way of this.

@@ -145,6 +145,28 @@ test "a long chain is followed, though each field names the one before it twice"
   expect locate(linked, counting, "a p") == (2, 3)
 }
 
+test "a costly reference that's remembered isn't taken for one that differs in any way" {
+  other = each(
+    "R(21) at 0 within 50",
+    "R(20) at 1 within 49",
+    "R(20) at 0 within 51",
+    "S(20) at 0 within 50",
+  )
+
+  text = """
+    both: Both
+    sum: u8 at both.v
+    record Both \{ a: R(20) at 0 within 50, b: {other}, v: u8 at a.v + b.v }
+    record R(k) \{ t: T(k), v: u8 at 0 * t.z + t.v }
+    record S(k) \{ t: T(k + 1), v: u8 at 0 * t.z + t.v }
+    record T(k) \{ rows: Row[k], z: u8, v: u8 at z + $end }
+    record Row \{ n: u8, x: bytes(0 * n) }
+    """
+
+  // Each byte holds its own offset, so a.v is 70 and b.v is 71.
+  expect locate(text, List.filled_by(200, at => u8(at)), "sum") == (141, 142)
+}
+
 test "an item of a steady array is found without reading the file" {
   text = "a: R(3)[] record R(n) \{ k: u8 b: choice k \{ 1 => u8 } within n }"
   expect locate(text, List.filled(400_000, u8(0)), "a 99999 k") == (399_996, 399_997)
