@@ -107,3 +107,7 @@ save(b"".join(struct.pack("<I", 4 * (node + 1) % (4 * count)) for node in range(
 linked = "list: Node at 0 record Node { to: u32, next: Node at to if to != 0 }"
 assert run("dump", linked).endswith(f"list.next*{count - 1}.to = 0\n")
 assert run("get", linked, f"list.next*{count - 2}.to") == f"{4 * (count - 1)}\n"
+
+# The same list, where the link is a record of its own, so that its paths can't be shortened.
+wrapped = "list: Node at 0 record Node { link: Link } record Link { to: u32, next: Node at to if to }"
+assert attempt("set", wrapped, "list.link.to", "4", timeout=20).returncode == 0
