@@ -111,3 +111,24 @@ assert run("get", linked, f"list.next*{count - 2}.to") == f"{4 * (count - 1)}\n"
 # The same list, where the link is a record of its own, so that its paths can't be shortened.
 wrapped = "list: Node at 0 record Node { link: Link } record Link { to: u32, next: Node at to if to }"
 assert attempt("set", wrapped, "list.link.to", "4", timeout=20).returncode == 0
+
+# However a list is linked, a command that prints little doesn't pay for each node's long path.
+for description, first in [
+    (linked, "list.to"),
+    (wrapped, "list.link.to"),
+    ("list: Node at 0 record Node { to: u32, next: Node[1] at to if to }", "list.to"),
+    (
+        "list: A at 0 record A { to: u32, b: B at to if to } record B { to: u32, a: A at to if to }",
+        "list.to",
+    ),
+]:
+    for command, *arguments in [
+        ("get", first),
+        ("set", first, "4"),
+        ("gaps",),
+        ("map",),
+        ("dump", "--size", "4"),
+        ("dump", "--from", str(4 * count - 4)),
+    ]:
+        result = attempt(command, description, *arguments, timeout=20)
+        assert result.returncode == 0, (description, command)
