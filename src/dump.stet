@@ -8,7 +8,7 @@ import ./layout { Layout, Place }
 import ./output { Output }
 import ./rows
 import ./source { Span }
-import ./walker { Leaf, Walker }
+import ./walker { Event, Leaf, Walker }
 
 data Strand { path: FieldPath, place: Place }
 
@@ -54,20 +54,18 @@ fn Dump.report(edit self, edit out: Output, damage: Damage) {
 }
 
 fn Dump.find_strands(edit self, edit out: Output, edit layout: Layout) {
-  @begin(edit out, edit layout, Strand { path: FieldPath(), place: layout.whole_file() })
+  @begin(edit out, edit layout, FieldPath(), layout.whole_file())
   var walker = Walker(FieldPath(), layout.whole_file())
   while walker.next(edit layout) is some(event) {
     match event {
       :damage(problem, _) => @report(edit out, walker.damage(layout, problem))
       :field(visit) => {
         if visit.jump is not none and not @is_past(layout, visit.place) {
-          strand = Strand { path: walker.path, place: visit.place }
-
           // Most strands that start before the range also end before it, and needn't be kept.
           if visit.place.start < @range.start {
-            @begin(edit out, edit layout, strand)
+            @begin(edit out, edit layout, walker.path, visit.place)
           } else {
-            @waiting.push(strand)
+            @waiting.push(Strand { path: walker.path, place: visit.place })
           }
         }
 
@@ -77,28 +75,46 @@ fn Dump.find_strands(edit self, edit out: Output, edit layout: Layout) {
   }
 }
 
-fn Dump.begin(edit self, edit out: Output, edit layout: Layout, take strand: Strand) {
-  Strand { path, place } = take strand
-  var walker = Walker(path, place, follows_jumps: false)
-  if @next_leaf(edit out, edit layout, edit walker) is some(leaf) {
+fn Dump.begin(edit self, edit out: Output, edit layout: Layout, path: FieldPath, place: Place) {
+  // A path may be as long as a linked list, so it's only copied if it will be printed.
+  var walker = Walker(FieldPath(), place, follows_jumps: false)
+  first = @next_event(edit layout, edit walker) else return
+  walker.put_below(path)
+  if @leaf_from(edit out, edit layout, edit walker, first) is some(leaf) {
     @cursors.push(Cursor { walker, leaf })
   }
 }
 
-// Returns a strand's next value that has bytes in the range.
-fn Dump.next_leaf(edit self, edit out: Output, edit layout: Layout, edit walker: Walker) -> Leaf? {
+// Returns a strand's next damage, or its next value that has bytes in the range.
+fn Dump.next_event(self, edit layout: Layout, edit walker: Walker) -> Event? {
   loop {
-    match try walker.next(edit layout) {
-      :damage(problem, _) => @report(edit out, walker.damage(layout, problem))
-      :field(visit) => {
-        if @is_past(layout, visit.place) { return none }
-        if visit.leaf is some(leaf) {
-          if leaf.span.end > max(leaf.span.start, @range.start) { return leaf }
-        } else {
-          walker.enter(edit layout, visit, from_offset: @range.start)
-        }
-      }
+    event = try walker.next(edit layout)
+    :field(visit) = event else return event
+    if @is_past(layout, visit.place) { return none }
+    if visit.leaf is some(leaf) {
+      if leaf.span.end > max(leaf.span.start, @range.start) { return event }
+    } else {
+      walker.enter(edit layout, visit, from_offset: @range.start)
     }
+  }
+}
+
+// Returns a strand's first value in the range from this event on, and reports any damage before it.
+fn Dump.leaf_from(
+  edit self,
+  edit out: Output,
+  edit layout: Layout,
+  edit walker: Walker,
+  take first: Event,
+) -> Leaf? {
+  var event = first
+  loop {
+    match event {
+      :field(visit) => return visit.leaf
+      :damage(problem, _) => @report(edit out, walker.damage(layout, problem))
+    }
+
+    event = try @next_event(edit layout, edit walker)
   }
 }
 
@@ -107,7 +123,8 @@ fn Dump.move_to(edit self, edit out: Output, edit layout: Layout, at: Size) {
   var cursors = replace(edit @cursors, [])
   for edit cursor in cursors {
     if cursor.leaf.span.end <= at
-        and @next_leaf(edit out, edit layout, edit cursor.walker) is some(leaf) {
+        and @next_event(edit layout, edit cursor.walker) is some(event)
+        and @leaf_from(edit out, edit layout, edit cursor.walker, event) is some(leaf) {
       cursor.leaf = leaf
     }
   }
@@ -115,7 +132,8 @@ fn Dump.move_to(edit self, edit out: Output, edit layout: Layout, at: Size) {
   cursors.retain(cursor => cursor.leaf.span.end > at)
   @cursors = cursors
   while @waiting.last()?.place.start == at {
-    @begin(edit out, edit layout, @waiting.pop() else panic("a strand is waiting"))
+    strand = @waiting.pop() else panic("a strand is waiting")
+    @begin(edit out, edit layout, strand.path, strand.place)
   }
 }
 

@@ -32,6 +32,12 @@ pub fn FieldPath.pop(edit self) {
   if run.times > 1 { run.times -= 1 } else { _ = @runs.pop() }
 }
 
+pub fn FieldPath.last(self) -> Step? { @runs.last()?.step }
+
+pub fn FieldPath.append(edit self, rest: FieldPath) {
+  for run in rest.runs { @push(run.step, run.times) }
+}
+
 pub fn FieldPath.write(self, edit out: Text, description: Description) {
   for index, run in @runs {
     match run.step {

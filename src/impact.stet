@@ -60,7 +60,8 @@ pub fn first_disturbance(edit before: Layout, edited: FieldPath, patch: Patch) -
 
     change: Change? = match new_next {
       none => :disappears
-      some(_) if new_walker.path != old_walker.path => :gives_way(new_walker.path.text(description))
+      some(_) if not new_walker.is_still_beside(old_walker) =>
+        :gives_way(new_walker.path.text(description))
       some(new_event) => {
         new_bytes: [u8]? = if old_walker.path == edited { patch.bytes } else { none }
         compare(old_event, new_event, new_bytes)

@@ -30,6 +30,8 @@ test "each way of disturbing a field is found" {
   expect outcome("n: u8 a: u8 if n", ones, "n", 0) == "a would disappear"
   expect outcome("n: u8 a: u8 if n == 0", ones, "n", 0) == "a would appear"
   expect outcome("n: u8 a: u8 if n b: u8", ones, "n", 0) == "b would come in place of a"
+  expect outcome("r: R a: u8 at 0 record R \{ n: u8 a: u8 at 0 if n }", ones, "r.n", 0)
+    == "a would come in place of r.a"
   expect outcome("a: u8[until == 0]", [1, 1, 0], "a[1]", 0) == "a[2] would disappear"
   expect outcome("n: u8 a: u8 at n", ones, "n", 9)
     == "a would be damaged (offset 9 is outside the file)"

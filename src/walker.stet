@@ -56,6 +56,18 @@ pub fn Walker.new(take path: FieldPath, take place: Place, follows_jumps: Bool =
   Walker { path, first: place, follows_jumps }
 }
 
+// Gives a walker that began with an empty path the real one.
+pub fn Walker.put_below(edit self, take first_path: FieldPath) {
+  below = replace(edit @path, first_path)
+  @path.append(below)
+}
+
+// Whether two walkers have the same path, given that they had at the event before. Each event adds
+// at most one step, so there's no need to compare paths that may be as long as a linked list.
+pub fn Walker.is_still_beside(self, other: Walker) -> Bool {
+  @levels.size == other.levels.size and @path.last() == other.path.last()
+}
+
 pub fn Walker.damage(self, layout: Layout, problem: Problem) -> Damage {
   Damage { path: @path.text(layout.description), problem }
 }
