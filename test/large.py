@@ -132,3 +132,6 @@ for description, first in [
     ]:
         result = attempt(command, description, *arguments, timeout=20)
         assert result.returncode == 0, (description, command)
+
+# A description can't overflow the stack either.
+assert attempt("get", "a: u8 at " + "0 + " * 300_000 + "0").stderr.endswith("nests too deeply\n")
