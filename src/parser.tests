@@ -61,3 +61,22 @@ test "a mistake is reported where it is" {
   expect mistake("record R \{ a: u8") == "1:17: expected a field's name"
   expect mistake("a: u8 at " + "(".repeat(999)).ends_with("this nests too deeply")
 }
+
+test "however a field is made deep, that's a mistake" {
+  row = " + 1".repeat(50)
+  field = each(
+    "u8 at 0" + " + 1".repeat(2500),
+    "u8 at " + "-".repeat(2500) + "n",
+    "u8 at " + "(".repeat(50) + "0" + "{row})".repeat(50),
+    "u8 at " + "n[".repeat(50) + "0" + "]{row}".repeat(50),
+    "u8" + "[1]".repeat(2500),
+    "choice n \{ 0 => ".repeat(50) + "u8" + ("}" + "[1]".repeat(50)).repeat(50),
+  )
+
+  expect mistake("n: u8 a: {field}").ends_with("this nests too deeply")
+}
+
+test "each field may have a thousand operators" {
+  sum = "0" + " + 1".repeat(1000)
+  expect mistake("a: u8 at {sum} b: u8 at {sum}") == "none"
+}
