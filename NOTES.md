@@ -38,6 +38,7 @@
   that's read into memory. Nor can a `text` of more than that be set, which exits with 2.
 - A label shows a value's first 32 bytes, and `...` if there are more. So does the line that `set`
   prints. A `text` of more than 1 MiB always gets the `...`, even if the rest is padding.
+- A field may have at most 1,000 operators and arrays. More is a mistake in the description.
 - After damage, the fields that follow it can't be placed, up to the end of the nearest `within` or
   jump. Jumps that don't depend on it are still followed.
 - A field that's damaged both before and after an edit only stops it if its start, its `within`, or its

@@ -7,6 +7,9 @@ import ./values { Encoding }
 
 pub const name_bytes = ascii_set_where(c => c is 'a'..='z' | 'A'..='Z' | '0'..='9' | '_')
 
+// Each operator or array adds a level to a field, and its levels have to fit the stack.
+const max_levels = 1000
+
 // A record may be used before it's defined, so its uses are checked at the end.
 data RecordUse { record: RecordId, argument_count: Size, offset: Size }
 
@@ -16,6 +19,7 @@ type Parser {
   description: Description,
   defined: Set<RecordId> = Set(),
   record_uses: List<RecordUse> = [],
+  levels: Size = 0,  // in the field that's being read
 }
 
 // The record that's being read, as far as it has been read.
@@ -95,6 +99,7 @@ fn Parser.record(edit self) {
 fn Parser.field(edit self, edit scope: Scope) {
   name = @intern(@new_name(scope, "a field's name"))
   @input.expect_token(":")
+  @levels = 0
   var field = Field { name, type: @type(scope) }
   loop {
     if field.jump is none and @eat_keyword("at") {
@@ -116,8 +121,17 @@ fn Parser.type(edit self, scope: Scope) -> Type {
   max_depth 100
 
   var type = @named_type(scope)
-  while @input.eat_token("[") { type = :array(type, @length(scope)) }
+  while @input.eat_token("[") {
+    @add_level()
+    type = :array(type, @length(scope))
+  }
+
   type
+}
+
+fn Parser.add_level(edit self) {
+  if @levels == max_levels { fail TooDeep {} }
+  @levels += 1
 }
 
 fn Parser.named_type(edit self, scope: Scope) -> Type {
@@ -232,6 +246,7 @@ fn Parser.expression(edit self, scope: Scope, above: Int = 0) -> Expression {
 
   var left = @operand(scope)
   while @eat_operator(above) is some(operator) {
+    @add_level()
     left = :binary(operator, left, @expression(scope, operator.rank))
   }
 
