@@ -1,6 +1,23 @@
 # Notes
 
 ## Open questions about the spec
+- **Should an edit need `--force` if damage hides fields that it might disturb?** It doesn't. Fields
+  after the damage can't be placed, so they aren't compared, even if the edit changes their count. And a
+  damaged field owns no bytes, so a value may grow in its `within` over those that a jump gave that
+  field. The alternative is to ask for `--force` for any edit of a damaged file.
+- **Should what several jumps lead to be visited only once?** It's visited once for each way there. So
+  if 40 nodes each point twice to the next, as damage can make them, a file of 82 bytes keeps every
+  command that walks it busy for days, and `gaps` and `map` use ever more memory, despite rule 6. The
+  alternatives are to show a later way as a link to the first, or to stop at a limit.
+- **Should a `text` equal a quoted text that ends with NULs?** They're dropped from the field and not
+  from the quoted text. So a `text(4)` never equals `"PE\0\0"`, and nothing warns of that. It equals
+  `"PE"`. The alternative is to drop them from both.
+- **Should a shorter `varint` be padded to its old length?** It's always written in its shortest form.
+  So a padded one, as in WebAssembly, needs `--force` even to be set to the value that it has. With
+  padding, no shorter one would shift other bytes, or leave old ones behind.
+- **Should an edit at the very end of the file grow or shrink it in place?** It replaces the file, even
+  without `--force`, so that it's made wholly or not at all. But that copies every byte, fills the holes
+  of a sparse file, and parts it from its other hard links.
 - **What if a `within` around a value is cut short by the end of the file, and the new value would end
   past the file, but inside the `within`?** It fits, but can't be written in place. So the exit code
   is 3, and `--force` makes the file grow. With the value's own `within`, it doesn't fit.
@@ -59,4 +76,8 @@
 - NULs at the end of a `text` are padding, so ones that were typed there aren't shown again.
 - A float is rounded to the nearest that its field can hold. Every NaN is shown as `NaN`.
 - A number never equals a text, in a comparison or a choice.
-- The binary file has to be a plain file, and not a pipe or a device.
+- A `varint` of ten bytes may hold more than 64 bits. That's shown, but can't be set.
+- `set` prints its line once the edit is made. If that can't be printed, the edit stays, though the exit
+  code isn't 0.
+- The binary file has to be a plain file, and not a pipe or a device. One that gives its size as 0, as
+  those in /proc do, counts as empty.

@@ -107,7 +107,8 @@ Giving the part that varies a constant `within` makes them one size.
 A jump may land anywhere, so `dump`, `gaps`, `map` and an unforced `set` follow every jump in the file,
 at about two million a second. So does any `set` that has to learn whether a value of another length can
 stay in place. `dump` keeps about 200 bytes for each jump in its range. What several jumps lead to is
-visited once for each way there, so describe back pointers as plain numbers.
+visited once for each way there, which can double the work at each level. So describe back pointers as
+plain numbers.
 
 If the description has a `within`, a forced `set` may follow its path twice, to see that the value still
 fits. That takes a jump in the description, or a change in the file's size.
@@ -134,6 +135,8 @@ Proved of an edit:
 - Without `--force`, an edit is only planned if the comparison of layouts found nothing against that
   very edit, and if it shifts no later byte. Each pair of fields that was compared then has the same
   start, `within`, stated count and size, apart from the size of the one that it took for the edited value.
+  For a field that's damaged in both layouts, that goes for as much of those as the walk worked out.
+  Fields that damage hides aren't compared.
 
 Proved of `gaps` and `map`:
 - Their stretches cover each byte exactly once, and say correctly whether it lies in one of the spans
@@ -154,7 +157,9 @@ depend on one thing at a time. It has every type, `at`, `within` and `if`. Its e
 Only tested, without the model:
 - The parser, the operators, and records that contain themselves.
 - Reading what's typed: digits, escapes, and the rounding of a float.
-- The cache of pages, and that an element of a huge file is found without reading the rest.
+- The caches of pages and of references, and that an element of a huge file is found without reading
+  the rest.
+- That deep records, long linked lists and damaged lengths take no undue time or memory.
 - That an edit which changes the file's size survives a kill, a power loss or a failing disk whole or
   not at all, and that two edits at once take turns. NOTES.md says what can tear an edit in place.
 - That damage causes no crash. Indexes and arithmetic that aren't proved safe are checked at run time.
