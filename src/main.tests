@@ -147,6 +147,22 @@ test "what follows 40 nested blocks is found at once" with scenarios {
   with_files(description, contents, () => { expect run_command("get d f check") == printed("7") })
 }
 
+test "a text equals a quoted text that ends with NULs" with scenarios {
+  description = """
+    magic: text(4)
+    body: choice magic \{ "PE\\0\\0" => u8, else => bytes }
+    first: u8 at 0 if magic == "PE\\0"
+    """
+
+  with_files(description, "PE\0\0\u{7}", () => {
+    expect run_command("get d f") == printed("""
+      magic = "PE"
+      body = 7
+      first = 80
+      """)
+  })
+}
+
 test "get prints a long value whole" with scenarios {
   long = "a" + "é".repeat(20_000)
   with_files("a: text", long, () => { expect run_command("get d f a") == printed(long) })
