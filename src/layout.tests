@@ -41,6 +41,52 @@ test "some values and arrays find their own end" {
   expect locate("a: R[until k == 2] record R \{ j: u8 k: u8 }", [2, 1, 0, 2, 0], "a") == (0, 4)
 }
 
+// Every string of up to three bytes, each of which is a letter or a NUL.
+fn short_strings() -> List<Text> {
+  var found: List<Text> = [""]
+  for index in 0..7 { found += [found[index] + "a", found[index] + "\0"] }
+  found
+}
+
+// Whether a field of this type that begins the file equals `other`, in each way of asking.
+fn verdicts(type: Str, contents: Str, other: Str, earlier: Str = "") -> List<Bool> {
+  conditions = ["x: u8 if k == {other}", "x: u8 if {other} == k", "x: u8 if (k != {other}) == 0"]
+  var found = conditions.map(field => size_of_x("{earlier} k: {type} {field}", contents) == 1)
+  if other.starts_with("\"") {
+    choice = "k: {type} x: choice k \{ {other} => u8, else => u16 }"
+    found.push(size_of_x(choice, contents) == 1)
+  }
+
+  for array in ["{type}[until == {other}]", "R[until k == {other}] record R \{ k: {type} }"] {
+    found.push(size_of_x("{earlier} x: {array}", contents) == contents.size)
+  }
+
+  found
+}
+
+fn size_of_x(text: Str, contents: Str) -> Int? {
+  (start, end) = locate(text, contents + "..", "x") catch Problem(_) { return none }
+  end - start
+}
+
+test "NULs at the end count in every comparison but that of a text with a quoted text" {
+  stored = each(short_strings().filter(it => not it.is_empty()))
+  for meant in short_strings() {
+    quoted = "\"{meant.replace("\0", `\0`)}\""
+    is_same_text = (stored + "\0\0\0").first_bytes(3) == (meant + "\0\0\0").first_bytes(3)
+    expect verdicts("text({stored.size})", stored, quoted).all(it => it == is_same_text)
+    expect verdicts("bytes({stored.size})", stored, quoted).all(it => it == (stored == meant))
+    if not stored.has(0) {
+      expect verdicts("cstring", stored + "\0", quoted).all(it => it == (stored == meant))
+    }
+  }
+
+  // The NULs that end a field of bytes count against a text too.
+  size = stored.size
+  expect verdicts("text({size})", stored, "raw", earlier: "raw: bytes({size}) at 0")
+    .all(it => it == not stored.ends_with("\0"))
+}
+
 test "a jump takes no room, and a window takes just its size" {
   expect locate("p: u8 a: u16 at p b: u8", [2, 0, 0, 0], "a") == (2, 4)
   expect locate("p: u8 a: u16 at p b: u8", [99, 0], "b") == (1, 2)

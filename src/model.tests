@@ -40,11 +40,17 @@ fn Model.amount(self, known: Known, amount: Amount) -> Int? {
       Int(number.floor_mod(modulus))
     }
     :matches(steps, operand) =>
-      Int((try @meaning(known, known.path, steps)) == (try @operand(known, operand)))
+      Int(is_equal(try @meaning(known, known.path, steps), try @operand(known, operand)))
   }
 }
 
-type Meaning = number(i128) | text(List<u8>)
+// What's `padded` is a `text`, without the NULs that end it.
+type Meaning = number(i128) | text(List<u8>) | padded(List<u8>)
+
+fn is_equal(field: Meaning, operand: Meaning) -> Bool {
+  (:padded(held), :text(quoted)) = (field, operand) else return field == operand
+  quoted.starts_with(held) and quoted[held.size..].all(byte => byte == 0)
+}
 
 fn Model.operand(self, known: Known, operand: Operand) -> Meaning? {
   match operand {
@@ -65,6 +71,7 @@ fn Model.meaning(self, known: Known, from: Str, steps: [Step]) -> Meaning? {
 
   found = try @values.last_where(value => value.path == path)
   bytes = @contents[found.start..found.end]
+  if found.kind is :rest(true) | :blob(_, true) { return :padded(content(found.kind, bytes)) }
   if not found.kind.is_number() { return :text(content(found.kind, bytes)) }
   :number(try whole_number(@format, found.kind, bytes))
 }
@@ -205,7 +212,7 @@ fn Model.kind(edit self, known: Known, kind: Kind, path: Str, start: Int, limit:
         index += 1
         if kind is :until(_, members, last) {
           meaning = @meaning(known, item_path, members) else return @damage(item_path)
-          if meaning == @operand(known, last) { break }
+          if is_equal(meaning, try @operand(known, last)) { break }
         }
       }
 
