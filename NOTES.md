@@ -9,9 +9,6 @@
   if 40 nodes each point twice to the next, as damage can make them, a file of 82 bytes keeps every
   command that walks it busy for days, and `gaps` and `map` use ever more memory, despite rule 6. The
   alternatives are to show a later way as a link to the first, or to stop at a limit.
-- **Should a `text` equal a quoted text that ends with NULs?** They're dropped from the field and not
-  from the quoted text. So a `text(4)` never equals `"PE\0\0"`, and nothing warns of that. It equals
-  `"PE"`. The alternative is to drop them from both.
 - **Should a shorter `varint` be padded to its old length?** It's always written in its shortest form.
   So a padded one, as in WebAssembly, needs `--force` even to be set to the value that it has. With
   padding, no shorter one would shift other bytes, or leave old ones behind.

@@ -75,6 +75,9 @@ An expression can use its record's parameters and earlier fields, as in `header.
 and `$end` is where its room ends. From the loosest, the operators are `or`, `and`, the comparisons,
 `|`, `^`, `&`, the shifts, `+ -` and `* / %`. Arithmetic is exact, and division rounds down.
 
+When a `text` is compared with a quoted text, in a comparison, a choice or an `until`, NULs at the end
+of either don't count. A `bytes` or a `cstring` has to match exactly.
+
 ## Edits
 
 Type a value as `get` prints it: a number, hex digits for bytes, or text with escapes such as `\x1b`

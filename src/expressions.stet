@@ -1,6 +1,28 @@
 // The arithmetic by which a description depends on earlier values. Numbers are exact: one that
 // goes beyond an i128 is a problem, and never wraps.
-pub type Value = number(i128) | bytes(List<u8>)
+pub type Value =
+  | number(i128)
+  | bytes(List<u8>)   // what a `bytes` or a `cstring` holds
+  | text(List<u8>)    // what a `text` holds, without its padding
+  | quoted(List<u8>)  // a text that's written in the description
+
+// Returns none for a number.
+fn Value.string(self) -> [u8]? {
+  match self {
+    :number(_) => none
+    :bytes(bytes) | :text(bytes) | :quoted(bytes) => bytes
+  }
+}
+
+// Whether two values are equal in a comparison, a choice or an `until`.
+pub fn Value.matches(self, other: Value) -> Bool {
+  match (self, other) {
+    (:number(a), :number(b)) => a == b
+    (:text(held), :quoted(written)) | (:quoted(written), :text(held)) =>
+      written.strip_prefix(held) is some(padding) and padding.all(byte => byte == 0)
+    else => @string() == other.string()
+  }
+}
 
 // An index into a description's list of field names.
 pub type Name = distinct Int

@@ -301,7 +301,7 @@ pub fn Layout.pass_item(edit self, edit items: Items, end: Size) fails Problem |
   // Otherwise an array might never end, or a damaged count might ask for years of empty items.
   if end == items.at { fail Problem.empty_item(end) }
   if items.count is :until(members, last) {
-    items.has_met_last = @read_members(items.place(), members) == last
+    items.has_met_last = @read_members(items.place(), members).matches(last)
   }
 
   items.at = end
@@ -367,14 +367,14 @@ fn Layout.shape_of(edit self, edit frame: Frame, index: Size, type: Type) -> Sha
 }
 
 fn choose(arms: [Arm], value: Value) -> Size {
-  arms.find_where(arm => arm.labels.is_empty() or arm.labels.has(value))
+  arms.find_where(arm => arm.labels.is_empty() or arm.labels.any(label => label.matches(value)))
     else fail Problem.no_case(quote(value))
 }
 
 fn quote(value: Value) -> Text {
   match value {
     :number(number) => number.text()
-    :bytes(bytes) => {
+    :bytes(bytes) | :text(bytes) | :quoted(bytes) => {
       var text = "\""
       values.escape(edit text, bytes.first_items(values.preview_size))
       text + if bytes.size > values.preview_size { "\"..." } else { "\"" }
@@ -413,7 +413,7 @@ fn Layout.evaluate(edit self, edit frame: Frame, index: Size, expression: Expres
     :binary(operator, left, right) if operator is :equal | :unequal => {
       a = @evaluate(edit frame, index, left)
       b = @evaluate(edit frame, index, right)
-      :number(truth((a == b) == (operator is :equal)))
+      :number(truth(a.matches(b) == (operator is :equal)))
     }
     :binary(operator, left, right) => {
       a = @number(edit frame, index, left)
@@ -504,6 +504,7 @@ fn Layout.value_of(edit self, place: Place) -> Value {
   whole = @span_of(place)
   if whole.size() > values.max_held_size { fail Problem.too_long(whole.size()) }
   span = values.content(edit @source, encoding, whole)
+  if encoding is :text { return :text(@source.bytes(span)) }
   if not encoding.is_number() { return :bytes(@source.bytes(span)) }
   number = @source.with_bytes(span, bytes => values.whole_number(encoding, bytes))
   :number(number else fail Problem.not_comparable)

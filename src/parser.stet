@@ -319,7 +319,7 @@ fn Parser.literal(edit self) -> Value? {
     }
 
     quoted = @input.text_since(start).bytes
-    return :bytes(
+    return :quoted(
       values.unescape(quoted[1..quoted.size - 1])
         else fail @input.error_at(start, values.Misfit.bad_escape.message())
     )
