@@ -448,6 +448,18 @@ test "a value grows in place in its own within" with scenarios {
   })
 }
 
+test "a padded varint keeps its length if the new value fits in it" with scenarios {
+  padded: [u8] = [0xc2, 0x80, 0, 7]
+  with_files("n: varint end: u8", [], () => {
+    expect_set("n 66", padded, padded, "n = 66 -> 66")
+    expect_set("n 300", padded, [0xac, 0x82, 0, 7], "n = 66 -> 300")
+    expect_set("n 0", padded, [0x80, 0x80, 0, 7], "n = 66 -> 0")
+    expect_set("n 0x1fffff", padded, [0xff, 0xff, 0x7f, 7], "n = 66 -> 2097151")
+    expect_shift("n 0x200000", padded, [0x80, 0x80, 0x80, 1, 7])
+    expect_shift("n 66", [0xac, 2, 7], [66, 7])
+  })
+}
+
 test "the file keeps its size if a value with its own within ends it" with scenarios {
   with_files("id: u8 name: cstring within 8", [], () => {
     expect_set("name al", "\u{1}charlie\0", "\u{1}al\0rlie\0", `name = "charlie" -> "al"`)
