@@ -46,3 +46,34 @@ test "no value of a fixed size is written past a within that it changes" (seed: 
     change => not change.target.windows.is_empty() and change.loses_room(),
   )
 }
+
+test "a padded varint is set as the model's is, wherever it lies" (seed: u64) {
+  expect_agreement(
+    seed,
+    1,
+    :varying_sizes,
+    change => model_edits.is_padded(change.before, change.target),
+  )
+}
+
+// Returns a number as a varint of this many bytes.
+fn varint(number: u64, size: Int) -> List<u8> {
+  List.filled_by(size, at => u8((number >> (7 * at)) % 128) + if at < size - 1 { 128 } else { 0 })
+}
+
+fn size_needed(number: u64) -> Int { max(number.to_radix(2, 1).size.ceil_div(7), 1) }
+
+test "a varint of any length only shrinks if it had no padding" (a: u64, b: u64, seed: u64) {
+  var rng = random.new(seed)
+  (was, wanted) = (a >> rng.below(64), b >> rng.below(64))
+  description = parser.parse("n: varint")
+  for size in size_needed(was)..=10 {
+    Fs.files["file"] = varint(was, size)
+    file = open("file")
+    var layout = Layout(description, Source(file))
+    path = field_path.parse("n", description)
+    plan(edit layout, path, wanted.text(), rng.below(2) == 0).apply(file, "file")
+    kept = if size > size_needed(was) { size } else { 0 }
+    expect io.read("file") == varint(wanted, max(size_needed(wanted), kept))
+  }
+}

@@ -23,11 +23,23 @@ pub fn random_change(
     targets =
       before.values.filter(value => (value.kind is :cstring | :varint) == (among == :varying_sizes))
     target = rng.choice(targets) else continue
-    bytes = random_bytes(edit rng, format, target)
+    var bytes = random_bytes(edit rng, format, target)
+    while is_padded(before, target) and bytes.size < target.end - target.start {
+      bytes[bytes.size - 1] += 0x80
+      bytes.push(0)
+    }
+
     typed = model.shown(format, target.kind, bytes) else panic("a new float comes from the table")
     change = Change { format, before, target, typed, bytes }
     if is_wanted(change) { return change }
   }
+}
+
+// Whether this is a varint that's stored in more bytes than its value needs.
+pub fn is_padded(model: Model, value: Value) -> Bool {
+  if value.kind is not :varint { return false }
+  stored = model.contents[value.start..value.end]
+  stored.size > 1 and stored.last() == 0
 }
 
 const telling_bytes: [u8] = [0, 0, 1, 2, 3, 4, 0x7f, 0x80, 0xff]
