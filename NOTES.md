@@ -9,9 +9,6 @@
   if 40 nodes each point twice to the next, as damage can make them, a file of 82 bytes keeps every
   command that walks it busy for days, and `gaps` and `map` use ever more memory, despite rule 6. The
   alternatives are to show a later way as a link to the first, or to stop at a limit.
-- **Should a shorter `varint` be padded to its old length?** It's always written in its shortest form.
-  So a padded one, as in WebAssembly, needs `--force` even to be set to the value that it has. With
-  padding, no shorter one would shift other bytes, or leave old ones behind.
 - **Should an edit at the very end of the file grow or shrink it in place?** It replaces the file, even
   without `--force`, so that it's made wholly or not at all. But that copies every byte, fills the holes
   of a sparse file, and parts it from its other hard links.

@@ -89,6 +89,9 @@ the bytes after it. `--force` goes ahead. Nothing else is corrected for you, suc
 length or a checksum. A value that doesn't fit its field is refused even with `--force`. So is one of
 any kind that would then run past its `within`, as when it lies over the bytes that give that size.
 
+A `varint` that's stored in more bytes than its value needs keeps that length, if the new value fits in
+it. Any other is written in its shortest form.
+
 A `cstring` or a `varint` may lie in a `within`. The nearest one counts, whether it's the value's own
 or that of a record or an array around it, and a jump leaves those around it behind.
 - A new value that would end past the `within`, with its NUL, doesn't fit.

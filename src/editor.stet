@@ -89,7 +89,8 @@ pub fn plan(edit layout: Layout, path: FieldPath, typed: [u8], is_forced: Bool) 
     fail Refusal.too_long(field.span.size())
   }
 
-  bytes = values.parse(field.encoding, field.span.size(), typed) catch misfit {
+  is_padded = values.is_padded_varint(edit layout.source, field.encoding, field.span)
+  bytes = values.parse(field.encoding, field.span.size(), typed, is_padded) catch misfit {
     fail Refusal.misfit(misfit)
   }
 

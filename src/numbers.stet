@@ -114,6 +114,18 @@ spec fn varint_bytes(number: u64) -> [u8] {
   if number < 128 { [u8(number)] } else { [u8(number % 128 + 128)] + varint_bytes(number / 128) }
 }
 
+// Returns the same number as a varint of at least this many bytes.
+pub fn pad_varint(bytes: [u8], size: Size) -> List<u8> {
+  proved require is_one_varint(bytes) and size <= max_varint_size
+  claim is_one_varint(result) and varint_value(result) == varint_value(bytes)
+  claim result.size == max(bytes.size, size)
+  decreases size
+
+  if bytes.size >= size { return copy bytes }
+  higher: [u8] = if bytes.size > 1 { bytes[1..] } else { [0] }
+  [bytes[0] % 128 + 128] + pad_varint(higher, size - 1)
+}
+
 // Reads a number such as 42, -7, 0xff or 0b101. Returns none if it's malformed or beyond an i128.
 pub fn parse(text: [u8]) -> i128? {
   magnitude = text.strip_prefix("-") else text

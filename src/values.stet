@@ -176,8 +176,14 @@ spec fn fits(encoding: Encoding, size: Size, typed: [u8]) -> Bool {
   }
 }
 
+// Whether this is a varint that's stored in more bytes than its value needs.
+pub fn is_padded_varint(edit source: Source, encoding: Encoding, span: Span) -> Bool {
+  encoding is :varint and span.size() > 1 and source.piece(span.end - 1, span.end)[0] == 0
+}
+
 // Returns the bytes for a typed value, in a field that now takes `size` bytes.
-pub fn parse(encoding: Encoding, size: Size, typed: [u8]) -> List<u8> {
+pub fn parse(encoding: Encoding, size: Size, typed: [u8], is_padded: Bool = false) -> List<u8> {
+  require not is_padded or size <= numbers.max_varint_size
   claim succeeds == fits(encoding, size, typed)
   claim if succeeds { stores(result, encoding, typed) }
   claim if succeeds and not encoding.finds_its_end() { result.size == size }
@@ -192,7 +198,8 @@ pub fn parse(encoding: Encoding, size: Size, typed: [u8]) -> List<u8> {
     :varint => {
       misfit = Misfit.not_in_range(numbers.range_of(8, false))
       number = numbers.parse(typed) else fail misfit
-      numbers.encode_varint(u64.of(number) else fail misfit)
+      shortest = numbers.encode_varint(u64.of(number) else fail misfit)
+      if is_padded { numbers.pad_varint(shortest, size) } else { shortest }
     }
     :float(order) => {
       bits = float_bits(size, typed) else fail Misfit.not_a_float
