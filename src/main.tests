@@ -645,6 +645,17 @@ test "a damaged field isn't moved or resized without --force either" with scenar
   })
 }
 
+test "a value doesn't grow over a damaged field without --force" with scenarios {
+  description = "row: Row within 8 blob: bytes(20) at 4 record Row \{ name: cstring }"
+  with_files(description, [], () => {
+    expect_shift("row.name alice", "bob\0DATA", "alice\0DATA")
+
+    // It may grow up to that field, which still explains no bytes.
+    expect_set("row.name bob", "b\0..DATA", "bob\0DATA", `row.name = "b" -> "bob"`)
+    expect run_command("gaps d f").stdout == "00000004..00000008  4 bytes\n"
+  })
+}
+
 table Concurrent | arguments: Str {
   in_place       | "set d f check 7"
   harmless_kind  | "set d f entries[0].kind 2"
