@@ -47,6 +47,21 @@ test "no value of a fixed size is written past a within that it changes" (seed: 
   )
 }
 
+// Few changes have only a damaged field in their way, so this draws only those.
+test "a value doesn't grow in place over any kind of damaged field" (seed: u64) {
+  expect_agreement(
+    seed,
+    1,
+    :varying_sizes,
+    change => not change.target.windows.is_empty()
+      and not change.has_own_window()
+      and change.fits()
+      and change.takes_damaged_bytes()
+      and change.takes_unowned_bytes()
+      and change.keeps_layout(change.in_place()),
+  )
+}
+
 test "a padded varint is set as the model's is, wherever it lies" (seed: u64) {
   expect_agreement(
     seed,

@@ -8,6 +8,9 @@ pub data Window { path: Text, start: Int, end: Int }
 // `windows` are those that it lies in, and the nearest is last.
 pub data Value { path: Text, kind: Kind, start: Int, end: Int, windows: List<Window> }
 
+// A damaged field whose start is known, and the end of its room.
+pub data Stump { path: Text, start: Int, end: Int }
+
 // `outline` has a line for each field of any kind, and for each piece of damage. `overruns` has the
 // paths of the values that run past one of their windows.
 pub data Model {
@@ -20,6 +23,7 @@ pub data Model {
   windows: List<Window> = [],
   open_windows: List<Window> = [],
   overruns: List<Text> = [],
+  stumps: List<Stump> = [],
 }
 
 // The record that's being laid out. `here` is none once damage has hidden it.
@@ -132,11 +136,19 @@ fn Model.record(edit self, level: Int, p: Int, path: Str, start: Int, limit: Int
     if member.jump is not none { @open_windows.clear() }
     first_line = @outline.size
     end = @member(known, member, "{path}.f{index}")
+    begins = if member.jump is some(offset) { @amount(known, offset) } else { here }
+    window = if member.window is some(size) { @amount(known, size) } else { none }
     @note_if_unplaced(first_line, "{path}.f{index}", [
-      if member.jump is some(offset) { @amount(known, offset) } else { here },
-      if member.window is some(size) { @amount(known, size) } else { none },
+      begins,
+      window,
       @stated_size(known, member.kind),
     ])
+
+    if begins is some(at) {
+      room_end = if member.jump is none { limit } else { @contents.size }
+      @note_if_damaged("{path}.f{index}", at, min(room_end, at + (window else room_end)))
+    }
+
     @open_windows = around
     if member.jump is none { here = end }
   }
@@ -148,6 +160,10 @@ fn Model.record(edit self, level: Int, p: Int, path: Str, start: Int, limit: Int
 fn Model.note_if_unplaced(edit self, first_line: Size, path: Str, stated: [Int?]) {
   if @outline[first_line] != "{path} is damaged" { return }
   @outline.push("{path} should have {stated.map(part => part?.text() else "?")}")
+}
+
+fn Model.note_if_damaged(edit self, path: Str, start: Int, end: Int) {
+  if @outline.has("{path} is damaged") { @stumps.push(Stump { path, start, end }) }
 }
 
 fn Model.stated_size(self, known: Known, kind: Kind) -> Int? {
@@ -208,10 +224,15 @@ fn Model.kind(edit self, known: Known, kind: Kind, path: Str, start: Int, limit:
       var at = start, index = 0
       while kind is :until(..) or at < limit {
         item_path = "{path}[{index}]"
+        item_start = at
         at = try @item(known, item, item_path, at, limit)
         index += 1
         if kind is :until(_, members, last) {
-          meaning = @meaning(known, item_path, members) else return @damage(item_path)
+          meaning = @meaning(known, item_path, members) else {
+            @stumps.push(Stump { path: item_path, start: item_start, end: limit })
+            return @damage(item_path)
+          }
+
           if is_equal(meaning, try @operand(known, last)) { break }
         }
       }
@@ -225,12 +246,22 @@ fn Model.item(edit self, known: Known, kind: Kind, path: Str, start: Int, limit:
   first_line = @outline.size
   end = @kind(known, kind, path, start, limit)
   @note_if_unplaced(first_line, path, [start, @stated_size(known, kind)])
-  if end == start { @damage(path) } else { end }
+  if end == start { _ = @damage(path) }
+  @note_if_damaged(path, start, limit)
+  if end == start { none } else { end }
 }
 
 // Returns the paths of the values that own a byte, sorted.
 pub fn Model.owners(self, offset: Int) -> List<Text> {
   @values.filter(value => value.start <= offset < value.end).map(value => value.path).sorted()
+}
+
+// Whether the value at `path` has to leave this byte to a damaged field.
+pub fn Model.is_reserved(self, offset: Int, path: Str) -> Bool {
+  @stumps.any(stump => {
+    has_value = ["{stump.path}.", "{stump.path}["].any(above => "{path}.".starts_with(above))
+    stump.start <= offset < stump.end and not has_value
+  })
 }
 
 // An array's count matters even if damage hides its last items.

@@ -77,13 +77,25 @@ pub fn Change.shifted(self) -> List<u8> {
   concat([@before.contents[..@target.start], @bytes, @before.contents[@target.end..]])
 }
 
-// Whether any further bytes that the new value takes are in the file, and belong to no field.
 pub fn Change.takes_free_bytes(self) -> Bool {
+  @takes_unowned_bytes() and not @takes_damaged_bytes()
+}
+
+// Whether any further bytes that the new value takes are in the file, and belong to no value.
+pub fn Change.takes_unowned_bytes(self) -> Bool {
   for offset in @target.end..@end() {
     if offset >= @before.contents.size or not @before.owners(offset).is_empty() { return false }
   }
 
   true
+}
+
+pub fn Change.takes_damaged_bytes(self) -> Bool {
+  for offset in @target.end..@end() {
+    if @before.is_reserved(offset, @target.path) { return true }
+  }
+
+  false
 }
 
 // Whether these contents are laid out as the old ones were, but for the value's own size, and
