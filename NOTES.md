@@ -2,9 +2,8 @@
 
 ## Open questions about the spec
 - **Should an edit need `--force` if damage hides fields that it might disturb?** It doesn't. Fields
-  after the damage can't be placed, so they aren't compared, even if the edit changes their count. And a
-  damaged field owns no bytes, so a value may grow in its `within` over those that a jump gave that
-  field. The alternative is to ask for `--force` for any edit of a damaged file.
+  after the damage can't be placed, so they aren't compared, even if the edit changes their count. The
+  alternative is to ask for `--force` for any edit of a damaged file.
 - **Should what several jumps lead to be visited only once?** It's visited once for each way there. So
   if 40 nodes each point twice to the next, as damage can make them, a file of 82 bytes keeps every
   command that walks it busy for days, and `gaps` and `map` use ever more memory, despite rule 6. The

@@ -99,7 +99,8 @@ or that of a record or an array around it, and a jump leaves those around it beh
   another field shares. It needs `--force` only if a field would be disturbed.
 - If the `within` is around it, it's written in place when that disturbs no other field, and any
   further bytes that it takes belong to no field. Otherwise it needs `--force`, which shifts the later
-  bytes.
+  bytes. Here a damaged field that doesn't contain the value has every byte from its start, if that's
+  known, to the end of its room. `gaps`, `map` and `dump` don't count it so.
 
 Writing in place changes only the bytes of the new value. The rest of a longer old value stays, and
 the file keeps its size, even if the value ends the file.

@@ -58,7 +58,7 @@ fn Dump.find_strands(edit self, edit out: Output, edit layout: Layout) {
   var walker = Walker(FieldPath(), layout.whole_file())
   while walker.next(edit layout) is some(event) {
     match event {
-      :damage(problem, _) => @report(edit out, walker.damage(layout, problem))
+      :damage(problem, ..) => @report(edit out, walker.damage(layout, problem))
       :field(visit) => {
         if visit.jump is not none and not @is_past(layout, visit.place) {
           // Most strands that start before the range also end before it, and needn't be kept.
@@ -111,7 +111,7 @@ fn Dump.leaf_from(
   loop {
     match event {
       :field(visit) => return visit.leaf
-      :damage(problem, _) => @report(edit out, walker.damage(layout, problem))
+      :damage(problem, ..) => @report(edit out, walker.damage(layout, problem))
     }
 
     event = try @next_event(edit layout, edit walker)

@@ -61,7 +61,8 @@ pub fn plan(edit layout: Layout, path: FieldPath, typed: [u8], is_forced: Bool) 
   claim if succeeds
       and result.room?.is_own != true
       and result.patch.span.end > result.field.span.end {
-    last impact.is_free(_, taken) returned true
+    last impact.is_free(_, grown, taken) returned true
+      and grown == path
       and taken.start == result.field.span.end
       and taken.end == result.patch.span.end
   }
@@ -107,7 +108,7 @@ pub fn plan(edit layout: Layout, path: FieldPath, typed: [u8], is_forced: Bool) 
   if shifts {
     has_bytes = new_span.end < field.span.end
       or (room is not none
-        and impact.is_free(edit layout, Span { start: field.span.end, end: new_span.end }))
+        and impact.is_free(edit layout, path, Span { start: field.span.end, end: new_span.end }))
     if has_bytes and impact.first_disturbance(edit layout, path, in_place) is none {
       return Edit { field, room, patch: in_place }
     }

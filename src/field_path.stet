@@ -34,6 +34,14 @@ pub fn FieldPath.pop(edit self) {
 
 pub fn FieldPath.last(self) -> Step? { @runs.last()?.step }
 
+// Whether this is the other path, or one below it.
+pub fn FieldPath.starts_with(self, other: FieldPath) -> Bool {
+  last = other.runs.last() else return true
+  index = other.runs.size - 1
+  run = @runs.get(index) else return false
+  run.step == last.step and run.times >= last.times and @runs[..index] == other.runs[..index]
+}
+
 pub fn FieldPath.append(edit self, rest: FieldPath) {
   for run in rest.runs { @push(run.step, run.times) }
 }
@@ -136,4 +144,12 @@ test "a path is written in one way, however it was typed" {
     each("", "a.", ".a", "a[", "a[-1]", "a[1]a", "a*0", "a.1x", "a b"),
     description,
   ) fails :malformed
+}
+
+test "a path starts with itself, and with those above it" {
+  description = parser.parse("a: u8 b: u8")
+  path = parse("a.a[1].b", description)
+  expect path.starts_with(FieldPath())
+  expect path.starts_with(parse(each("a", "a.a", "a.a[1]", "a.a[1].b"), description))
+  expect not path.starts_with(parse(each("b", "a*3", "a[1]", "a.a[2]", "a.a[1].b.b"), description))
 }

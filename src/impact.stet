@@ -114,16 +114,16 @@ spec fn stays_put(a: Visit, b: Visit, new_bytes: [u8]?) -> Bool {
 // Compares what the two layouts have at one path. What's damaged in both can still be disturbed.
 fn compare(before: Event, after: Event, new_bytes: [u8]?) -> Change? {
   claim if result is none {
-    (before is :damage(_, was) and after is :damage(_, now) and was == now)
+    (before is :damage(_, was, _) and after is :damage(_, now, _) and was == now)
       or (before is :field(a) and after is :field(b) and stays_put(a, b, new_bytes))
   }
 
   claim if before == after and new_bytes is none { result is none }
 
   match (before, after) {
-    (:damage(_, a), :damage(problem, b)) => compare_damaged(a, b, problem)
+    (:damage(_, a, _), :damage(problem, b, _)) => compare_damaged(a, b, problem)
     (:damage(..), :field(_)) => :appears
-    (:field(_), :damage(problem, _)) => :breaks(problem)
+    (:field(_), :damage(problem, ..)) => :breaks(problem)
     (:field(a), :field(b)) => if a.place.start != b.place.start {
       :moves(a.place.start, b.place.start)
     } else if is_resized(a, b, new_bytes?.size) {
@@ -182,9 +182,10 @@ fn has_same_items(layout: Layout, before: Place, after: Place) -> Bool {
     and (before.limit == after.limit or not (traits.varies or traits.uses_end))
 }
 
-// Whether all these bytes are in the file, and belong to no field.
-pub fn is_free(edit layout: Layout, span: Span) -> Bool fails io.Error {
-  // They're free just if the walk meets no value that has one of them. What it may skip is only
+// Whether the value at `edited` may grow over these bytes, as they're in the file and belong to no
+// field. A damaged field has all its room, unless it contains that value.
+pub fn is_free(edit layout: Layout, edited: FieldPath, span: Span) -> Bool fails io.Error {
+  // They're only free if the walk meets no value that has one of them. What it may skip is only
   // tested.
   claim if succeeds and result {
     span.end <= old layout.source.size
@@ -195,21 +196,28 @@ pub fn is_free(edit layout: Layout, span: Span) -> Bool fails io.Error {
   }
 
   claim if succeeds and not result and span.end <= old layout.source.size {
-    last Walker.next returned some(:field(visit))
-      and visit.leaf is some(leaf)
-      and max(leaf.span.start, span.start) < min(leaf.span.end, span.end)
+    last Walker.next returned some(event) and match event {
+      :field(visit) => visit.leaf is some(leaf) and leaf.span.overlaps(span)
+      :damage(_, _, room) => room is some(had) and had.overlaps(span)
+    }
   }
 
   if span.end > layout.source.size { return false }
   var walker = Walker(FieldPath(), layout.whole_file())
   while walker.next(edit layout) is some(event) {
+    if event is :damage(_, _, some(room))
+        and room.overlaps(span)
+        and not edited.starts_with(walker.path) {
+      return false
+    }
+
     :field(visit) = event else continue
     has_jumps = layout.traits(visit.place.shape).has_jumps
     if not has_jumps and visit.place.start >= span.end {
       // The items after it are past the span too.
       if walker.items() is not none { walker.leave_array() }
     } else if visit.leaf is some(leaf) {
-      if max(leaf.span.start, span.start) < min(leaf.span.end, span.end) { return false }
+      if leaf.span.overlaps(span) { return false }
     } else {
       walker.enter(edit layout, visit, from_offset: if has_jumps { 0 } else { span.start })
     }

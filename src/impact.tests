@@ -73,14 +73,15 @@ test "an edit in a long, steady array reads only its own page" {
   expect 1 <= Disk.read_at_yielding.calls.size <= 3
 }
 
-// Lists the offsets at which this many bytes are free.
-fn free_offsets(text: Str, contents: [u8], size: Size) -> List<Int> {
+// Lists the offsets at which this many bytes are free, for the value at `path`.
+fn free_offsets(text: Str, contents: [u8], size: Size, path: Str) -> List<Int> {
   Fs.files["file"] = contents
   description = parser.parse(text)
   file = io.open("file")
   var layout = Layout(description, Source(file)), offsets = List<Int>()
+  edited = field_path.parse(path, description)
   for start in 0..=contents.size {
-    if is_free(edit layout, Span { start, end: start + size }) { offsets.push(start) }
+    if is_free(edit layout, edited, Span { start, end: start + size }) { offsets.push(start) }
   }
 
   offsets
@@ -88,11 +89,24 @@ fn free_offsets(text: Str, contents: [u8], size: Size) -> List<Int> {
 
 test "a jump takes bytes, whether it's from before them or after them" {
   text = "rows: R[2] at 2 record R \{ to: u8, mark: u8 at to }"
-  expect free_offsets(text, [9, 9, 5, 0, 9, 9, 9], 1) == [1, 4, 6]
+  expect free_offsets(text, [9, 9, 5, 0, 9, 9, 9], 1, "rows[0].to") == [1, 4, 6]
 }
 
 test "an empty field takes no bytes, and those past the file's end aren't free" {
-  expect free_offsets("a: u8 b: bytes(0) at 2", [0, 0, 0, 0], 2) == [1, 2]
+  expect free_offsets("a: u8 b: bytes(0) at 2", [0, 0, 0, 0], 2, "a") == [1, 2]
+}
+
+test "a damaged field has the rest of its room, unless it contains the value" {
+  expect free_offsets("a: u8 b: u32 at 2 within 3", ones, 1, "a") == [1, 5, 6, 7]
+  expect free_offsets("a: u8 b: bytes(0)[1] at 3", ones, 1, "a") == [1, 2]
+  expect free_offsets("a: u8 b: u8 at a - 2", ones, 7, "a") == [1]
+  cut = "a: u8 b: u8[1] at 5 within 9"
+  expect free_offsets(cut, ones, 1, "a") == [1, 2, 3, 4]
+  expect free_offsets(cut, ones, 1, "b[0]") == [1, 2, 3, 4, 6, 7]
+
+  // It's the last item that's damaged, and not the whole array.
+  rows = "rows: R[3] z: u8 record R \{ a: u8 within 3 }"
+  expect free_offsets(rows, ones, 1, "rows[0].a") == [1, 2, 4, 5]
 }
 
 test "just the bytes that have no owner in the model are free" (seed: u64) {
@@ -101,10 +115,14 @@ test "just the bytes that have no owner in the model are free" (seed: u64) {
     format = formats.random_format(edit rng)
     contents = formats.random_contents(edit rng)
     expected = model.lay_over(format, contents)
-    is_owned = List.filled_by(contents.size, at => not expected.owners(at).is_empty())
+    path = expected.values[rng.below(expected.values.size)].path
+    is_owned = List.filled_by(contents.size, at => {
+      not expected.owners(at).is_empty() or expected.is_reserved(at, path)
+    })
+
     size = 1 + rng.below(3)
     starts = List.filled_by(max(contents.size - size + 1, 0), start => start)
-    expect free_offsets(format.written(), contents, size)
+    expect free_offsets(format.written(), contents, size, path)
       == starts.filter(start => not is_owned[start..start + size].has(true))
   }
 }

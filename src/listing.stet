@@ -43,7 +43,7 @@ fn each_leaf(
   var walker = Walker(path, path.find(edit layout))
   while walker.next(edit layout) is some(event) {
     match event {
-      :damage(problem, _) => out.report(walker.damage(layout, problem))
+      :damage(problem, ..) => out.report(walker.damage(layout, problem))
       :field(visit) => if visit.leaf is some(leaf) {
         print(edit out, edit layout, walker.path, leaf)
       } else {

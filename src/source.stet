@@ -10,6 +10,8 @@ pub data Span { start: Size, end: Size } where start <= end
 
 pub fn Span.size(self) -> Size { @end - @start }
 
+pub fn Span.overlaps(self, other: Span) -> Bool { max(@start, other.start) < min(@end, other.end) }
+
 // Returns at most this many bytes from the span's start.
 pub fn Span.first(self, size: Size) -> Span {
   Span { start: @start, end: min(@end, @start + size) }

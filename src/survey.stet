@@ -22,7 +22,7 @@ fn owned_spans(edit out: Output, edit layout: Layout) -> List<Span> {
   var spans = List<Span>(), walker = Walker(FieldPath(), layout.whole_file())
   while walker.next(edit layout) is some(event) {
     match event {
-      :damage(problem, _) => out.report(walker.damage(layout, problem))
+      :damage(problem, ..) => out.report(walker.damage(layout, problem))
       :field(visit) => if visit.leaf is some(leaf) {
         coverage.add(edit spans, leaf.span)
       } else if visit.place.shape is :array(item, _) and layout.traits(item).is_solid() {

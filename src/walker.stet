@@ -19,8 +19,10 @@ pub type Visit { pub readonly place: Place, pub readonly leaf: Leaf?, pub readon
     leaf.span.start == @place.start and leaf.span.end <= @place.limit
   }
 
-// Nothing is stated with damage to a field that has a visit of its own.
-pub type Event = field(Visit) | damage(Problem, Stated)
+// Nothing is stated with damage to a field that has a visit of its own. `room` runs from the
+// damaged field's start, if that's known, to the end of its room. It's none for damage that's only
+// met by measuring a record or an array, since it's some part of that which is damaged.
+pub type Event = field(Visit) | damage(Problem, Stated, room: Span?)
 
 // Whether this is a visit to a single value that has the byte at `offset`.
 pub spec fn owns(event: Event?, offset: Int) -> Bool {
@@ -74,12 +76,21 @@ pub fn Walker.damage(self, layout: Layout, problem: Problem) -> Damage {
 
 pub fn Walker.next(edit self, edit layout: Layout) -> Event? fails io.Error {
   if @queued is not none { return @queued.take() }
-  @advance(edit layout) catch Problem(problem) { @lose(problem, Stated {}) }
+  @advance(edit layout) catch Problem(problem) {
+    // If its end is known, this is an item that can't be passed.
+    room = if @ending is some(:at(_)) {
+      @room(layout, Stated { start: @items()?.at })
+    } else {
+      none
+    }
+
+    @lose(problem, Stated {}, room)
+  }
 }
 
-fn Walker.lose(edit self, take problem: Problem, stated: Stated) -> Event {
+fn Walker.lose(edit self, take problem: Problem, stated: Stated, room: Span?) -> Event {
   @ending = :lost
-  :damage(problem, stated)
+  :damage(problem, stated, room)
 }
 
 fn Walker.advance(edit self, edit layout: Layout) -> Event? {
@@ -93,7 +104,7 @@ fn Walker.advance(edit self, edit layout: Layout) -> Event? {
 
     event = @visit_next_child(edit layout) catch Problem(problem) {
       stated = @stated(edit layout)
-      return @lose(problem, stated)
+      return @lose(problem, stated, @room(layout, stated))
     }
 
     if event is not none { return event }
@@ -115,6 +126,22 @@ fn Walker.stated(edit self, edit layout: Layout) -> Stated {
     :array(items) => items.stated()
     :record(frame, next_index) => layout.stated(edit frame, next_index - 1)
   }
+}
+
+// Returns the room of the innermost level's latest field or item, from its stated start.
+fn Walker.room(self, layout: Layout, stated: Stated) -> Span? {
+  limit = match (try @levels.last()).contents {
+    :array(items) => items.limit
+    :record(frame, next_index) => {
+      field = layout.description.records[frame.record].fields[next_index - 1]
+      if field.jump is none { frame.limit } else { layout.source.size }
+    }
+  }
+
+  start = try Size.of(try stated.start)
+  if start > limit { return none }
+  size = if stated.window is some(given) and 0 <= given < limit { Int(given) } else { limit }
+  Span { start, end: limit }.first(size)
 }
 
 fn Walker.move_past(edit self, edit layout: Layout, ending: Ending) {
@@ -200,7 +227,7 @@ fn Walker.visit(edit self, edit layout: Layout, take place: Place, jump: Jump?) 
   if place.window is some(size) and size > place.limit - place.start {
     cut = Problem.overrun(place.start, size, place.limit)
     @queued = :field(Visit { place, leaf, jump })
-    return :damage(cut, Stated {})
+    return :damage(cut, Stated {}, Span { start: place.start, end: place.limit })
   }
 
   :field(Visit { place, leaf, jump })
