@@ -633,6 +633,41 @@ test "so has one that would give itself another type, and not read back" with sc
   })
 }
 
+fn warned(line: Str, warning: Str) -> CommandResult {
+  CommandResult { stdout: "{line}\n", stderr: "binfield: warning: {warning}\n" }
+}
+
+test "a forced value that won't read back is set, with a warning" with scenarios {
+  with_files("n: u8 x: u8 at n", [0, 7, 7], () => {
+    expect run_command("set d f x 1 --force")
+      == warned("x = 0 -> 1", "x won't read back: its path then holds 7")
+    expect run_command("get d f x") == printed("7")
+    write_file("f", [0, 7, 7])
+    expect run_command("set d f x 9 --force") == warned(
+      "x = 0 -> 9",
+      "x won't read back: its path is then lost (x: offset 9 is outside the file)",
+    )
+
+    // It may move, so long as it finds the same value there.
+    write_file("f", [0, 7, 2])
+    expect run_command("set d f x 2 --force") == printed("x = 0 -> 2")
+
+    write_file("d", "n: u8 x: choice n \{ 2 => u8, else => u8[1] } at 0")
+    expect run_command("set d f x 3 --force")
+      == warned("x = 2 -> 3", "x won't read back: its path then holds a record or an array")
+  })
+}
+
+// A walk stops at a loop, but a path can go round one.
+test "a value beyond a loop that wouldn't read back has to be forced" with scenarios {
+  description = "a: R(0) at 0 record R(d) \{ n: u8, next: R(d + 1) at 0, x: u8 at d * n }"
+  with_files(description, [0, 7], () => {
+    expect run_command("set d f a.next.x 1")
+      == refused("a.next.x", "it wouldn't read back, as its path then holds 7")
+    expect read_file_bytes("f") == concat([[0, 7]])
+  })
+}
+
 test "a damaged field isn't moved or resized without --force either" with scenarios {
   contents = concat(["\u{7}alice\0DATA"])
   with_files("kind: u8 name: cstring body: choice kind \{ 1 => u32 }", contents, () => {
