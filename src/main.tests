@@ -992,3 +992,26 @@ test "any kind of value that's set reads back as it was typed" (seed: u64) with 
     among: each(Targets.all),
   )
 }
+
+// Few changes would move or retype their own field, so half of these are drawn from those.
+test "set warns just if get won't give the value back" (seed: u64) with scenarios {
+  var rng = random.new(seed)
+  with_files(
+    "",
+    [],
+    () => for turn in 0..6 {
+      change = model_edits.random_change(edit rng, Targets.all[rng.below(2)], drawn => {
+        turn % 2 == 0 or not drawn.is_same_field(drawn.shifted())
+      })
+
+      write_file("d", change.format.written())
+      write_file("f", change.before.contents)
+      result = run_command("set d f {change.target.path} '{change.typed}' --force")
+      if result.exit_code == 0 {
+        reads_back = run_command("get d f {change.target.path}").stdout == "{change.typed}\n"
+        expect result.stderr.contains("won't read back") == not reads_back
+        expect result.stderr.is_empty() == reads_back
+      }
+    },
+  )
+}
