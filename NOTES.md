@@ -14,9 +14,6 @@
 - **What if a `within` around a value is cut short by the end of the file, and the new value would end
   past the file, but inside the `within`?** It fits, but can't be written in place. So the exit code
   is 3, and `--force` makes the file grow. With the value's own `within`, it doesn't fit.
-- **May an edit change the value's own type or place?** A jump can lay a value over the bytes that
-  decide those, and then it may not read back as it was set, despite rule 4. That's only allowed with
-  `--force`, and not even then if it would run past a `within` (rule 7).
 
 ## Rules that must always hold
 1. An edit changes only the bytes of the field that I named, and any further ones that its new value
@@ -24,7 +21,8 @@
 2. An edit that would move or resize another field is refused unless I insist, and a refused edit
    changes nothing.
 3. Every byte is reported exactly once, as belonging to one field, to several or to none.
-4. A value that I set reads back as that value. One that doesn't fit is refused, and never cut.
+4. A value that I set reads back as that value, unless I insisted and was told that it won't. One that
+   doesn't fit is refused, and never cut.
 5. One element of a huge file appears without the rest being read, and it's the same element that
    a full listing shows.
 6. A damaged file never crashes the command. I'm told what's wrong, and see the fields that can
@@ -62,6 +60,8 @@
   mustn't run past any `within` that it then lies in. That goes for every kind of value, and exits with 2.
 - An edit also needs `--force` if the value itself would move, disappear, resize its own `within`, or be
   read with another size than it was written with, or as another value.
+- A value reads back if `get` then prints the same for its path, wherever that leads. If it leads to
+  another field of more than 256 MiB, that's taken to hold another value.
 - An edit that changes the file's size replaces the file with a new one, so other hard links keep the
   old bytes. Any other edit is one write in place, which a power cut can tear if it spans disk sectors.
   A write that stops partway is undone, unless the command is stopped first or that fails too.

@@ -89,6 +89,10 @@ the bytes after it. `--force` goes ahead. Nothing else is corrected for you, suc
 length or a checksum. A value that doesn't fit its field is refused even with `--force`. So is one of
 any kind that would then run past its `within`, as when it lies over the bytes that give that size.
 
+A jump can lay a value over the bytes that decide its own type or place. If its path will then hold
+another value or none, it needs `--force`, and `set` warns that it "won't read back", and says what the
+path holds or why it's lost. A warning goes to standard error, and the exit code is still 0.
+
 A `varint` that's stored in more bytes than its value needs keeps that length, if the new value fits in
 it. Any other is written in its shortest form.
 
@@ -117,8 +121,8 @@ stay in place. `dump` keeps about 200 bytes for each jump in its range. What sev
 visited once for each way there, which can double the work at each level. So describe back pointers as
 plain numbers.
 
-If the description has a `within`, a forced `set` may follow its path twice, to see that the value still
-fits. That takes a jump in the description, or a change in the file's size.
+If the description has a jump or the file's size changes, `set` follows its path a second time, to see
+that the value still fits and reads back.
 
 ## What's proved, and what's tested
 
@@ -154,7 +158,7 @@ Only tested, against a plain model:
 - That a walk skips nothing that matters, that the comparison pairs the right fields and knows the edited
   one, and that no span is collected twice or without a field.
 - Which edits are accepted, and that a value still fits and reads back if the edit changes its own
-  `within` or type. With `--force`, one that changes its own type or place needn't read back.
+  `within`, type or place, or else gets the warning.
 - `dump`, and the printing of each kind of value.
 
 The model gets random descriptions and files, including damaged ones, and small arrays whose items

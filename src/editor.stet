@@ -5,8 +5,9 @@ import ./field_path { Damage, FieldPath }
 import ./impact { Disturbance }
 import ./layout { Layout, Place }
 import ./problem { Problem }
+import ./rows
 import ./source { Patch, Source, Span }
-import ./values { Misfit }
+import ./values { Encoding, Misfit }
 import ./walker { Leaf }
 
 // The `within` of the field that's this many steps along a path.
@@ -15,8 +16,24 @@ data Window { steps: Int, start: Size, end: Int }
 // The `within`s that a value lies in, and how far they let it reach.
 data Room { windows: List<Window>, end: Int, is_own: Bool }
 
+// What a path leads to after an edit, if that isn't the value that was set.
+pub type Misreading = other_value(preview: Text) | not_a_value | lost(Damage)
+
+pub fn Misreading.message(self) -> Text {
+  match self {
+    :other_value(preview) => "its path then holds {preview}"
+    :not_a_value => "its path then holds a record or an array"
+    :lost(damage) => "its path is then lost ({damage.message()})"
+  }
+}
+
 // `field` is the named field, as it is before the edit. It has a `room` if it lies in a `within`.
-pub type Edit { pub readonly field: Leaf, room: Room?, pub readonly patch: Patch }
+pub type Edit {
+  pub readonly field: Leaf,
+  room: Room?,
+  pub readonly patch: Patch,
+  pub readonly misreading: Misreading?,
+}
   // A new value never ends past its `within`.
   claim if @room is some(room) { @patch.span.start + @patch.bytes.size <= room.end }
 
@@ -38,6 +55,7 @@ pub type Refusal =
   | overruns(Problem)
   | disturbs(Disturbance)
   | shifts(old_size: Size, new_size: Size)
+  | misreads(Misreading)
 
 pub fn plan(edit layout: Layout, path: FieldPath, typed: [u8], is_forced: Bool) -> Edit {
   claim if succeeds {
@@ -74,14 +92,19 @@ pub fn plan(edit layout: Layout, path: FieldPath, typed: [u8], is_forced: Bool) 
       or (result.patch.span.end == layout.source.size and result.room is none)
   }
 
-  // A patch that may change the value's room was tried out, whether or not the user insists.
+  // A patch that may change the value's room, type or place was tried out, whether or not the user
+  // insists, and what that found is kept.
   claim if succeeds {
-    (last impact.first_disturbance(_, edited, compared) returned none
-        and edited == path
-        and compared == result.patch)
-      or may_change_room(_, result.patch) returned false
-      or check_fits_after(_, path, result.room, result.patch) returned _
+    (may_change_value(_, result.patch) returned false and result.misreading is none)
+      or (last try_out(_, tried_path, _, tried_room, tried_patch) returned found
+        and tried_path == path
+        and tried_room == result.room
+        and tried_patch == result.patch
+        and found == result.misreading)
   }
+
+  // Unless the user insists, it reads back.
+  claim if succeeds and not is_forced { result.misreading is none }
 
   claim never uses files except [files.read]
 
@@ -99,33 +122,37 @@ pub fn plan(edit layout: Layout, path: FieldPath, typed: [u8], is_forced: Bool) 
   if room is some(given) { check_fits(new_span, given.end) }
 
   in_place = Patch { span: new_span, bytes }
-  patch = if room?.is_own == true { in_place } else { Patch { span: field.span, bytes } }
+  var patch = if room?.is_own == true { in_place } else { Patch { span: field.span, bytes } }
   ends_file = field.span.end == layout.source.size
   shifts = not patch.keeps_size() and not (ends_file and room is none)
 
   // A shorter value can leave the rest of its bytes behind, as in a table of strings, and a longer
   // one can take what's left over in a `within`.
-  if shifts {
-    has_bytes = new_span.end < field.span.end
+  may_stay = shifts
+    and (new_span.end < field.span.end
       or (room is not none
-        and impact.is_free(edit layout, path, Span { start: field.span.end, end: new_span.end }))
-    if has_bytes and impact.first_disturbance(edit layout, path, in_place) is none {
-      return Edit { field, room, patch: in_place }
-    }
-  }
+        and impact.is_free(edit layout, path, Span { start: field.span.end, end: new_span.end })))
 
-  if not is_forced {
+  if may_stay and impact.first_disturbance(edit layout, path, in_place) is none {
+    patch = in_place
+  } else if not is_forced {
     if (patch.keeps_size() or ends_file)
         and impact.first_disturbance(edit layout, path, patch) is some(disturbance) {
       fail Refusal.disturbs(disturbance)
     }
 
     if shifts { fail Refusal.shifts(field.span.size(), bytes.size) }
-  } else if may_change_room(layout, patch) {
-    check_fits_after(layout, path, room, patch)
   }
 
-  Edit { field, room, patch }
+  // The comparison stops at a loop, but a path may go round one. So this is needed even after it.
+  misreading = if may_change_value(layout, patch) {
+    try_out(layout, path, field.encoding, room, patch)
+  } else {
+    none
+  }
+
+  if not is_forced and misreading is some(found) { fail Refusal.misreads(found) }
+  Edit { field, room, patch, misreading }
 }
 
 fn check_fits(span: Span, room_end: Int) {
@@ -135,29 +162,49 @@ fn check_fits(span: Span, room_end: Int) {
 }
 
 // Without a jump, a value is placed only by the bytes before it, and by the file's size.
-fn may_change_room(layout: Layout, patch: Patch) -> Bool {
-  traits = layout.traits(layout.whole_file().shape)
-  traits.has_windows and (traits.has_jumps or not patch.keeps_size())
+fn may_change_value(layout: Layout, patch: Patch) -> Bool {
+  layout.traits(layout.whole_file().shape).has_jumps or not patch.keeps_size()
 }
 
 // The patch may change or shift the bytes that decide the value's `within`s, its type or its place.
-// So this looks for the value again, in the file as it would be.
-fn check_fits_after(layout: Layout, path: FieldPath, room: Room?, patch: Patch) {
+// So this looks for the value again, in the file as it would be, and fails if it no longer fits.
+fn try_out(
+  layout: Layout,
+  path: FieldPath,
+  written_as: Encoding,
+  room: Room?,
+  patch: Patch,
+) -> Misreading? {
   var after = Layout(layout.description, Source.patched(layout.source.file, patch))
   var windows = List<Window>()
-  place = some(follow(edit after, path, edit windows)) catch Damage(_) { none }
+  place = follow(edit after, path, edit windows) catch Damage(damage) {
+    check_still_fits(patch, room, windows, is_in_place: false)
+    return :lost(damage)
+  }
+
+  check_still_fits(patch, room, windows, is_in_place: place.start == patch.span.start)
+  :value(encoding, size) = place.shape else return :not_a_value
+  span = after.span_of(place) catch Problem(problem) {
+    least_end = if size is some(given) { place.start + given } else { place.limit + 1 }
+    if windows.any(window => window.end < least_end) { fail Refusal.overruns(problem) }
+    return :lost(Damage { path: path.text(layout.description), problem })
+  }
+
+  if values.holds_same(edit after.source, written_as, patch.new_span(), encoding, span) {
+    return none
+  }
+
+  var preview = ""
+  rows.write_preview(edit preview, edit after.source, Leaf { encoding, span })
+  :other_value(preview)
+}
+
+// `windows` are those on the value's path after the patch.
+fn check_still_fits(patch: Patch, room: Room?, windows: [Window], is_in_place: Bool) {
   for window in windows {
     is_unmoved = room is some(given)
       and given.windows.any(was => was.steps == window.steps and was.start == window.start)
-    if is_unmoved or place?.start == patch.span.start { check_fits(patch.new_span(), window.end) }
-  }
-
-  // A value that would be lost in any other way is a disturbance, which the user has accepted.
-  if place is some(found) and found.shape is :value(_, size) {
-    _ = after.span_of(found) catch Problem(problem) {
-      least_end = if size is some(given) { found.start + given } else { found.limit + 1 }
-      if windows.any(window => window.end < least_end) { fail Refusal.overruns(problem) }
-    }
+    if is_unmoved or is_in_place { check_fits(patch.new_span(), window.end) }
   }
 }
 

@@ -13,7 +13,7 @@ fn outcome_of(change: Change, is_forced: Bool) -> Outcome {
   var layout = Layout(description, Source(file)), exit_code = 0
   path = field_path.parse(change.target.path, description)
   plan(edit layout, path, change.typed, is_forced).apply(file, "file") catch Refusal(refusal) {
-    exit_code = if refusal is :disturbs(_) | :shifts(..) { 3 } else { 2 }
+    exit_code = if refusal is :disturbs(_) | :shifts(..) | :misreads(_) { 3 } else { 2 }
   }
 
   Outcome { exit_code, contents: io.read("file") }

@@ -128,6 +128,11 @@ fn set(
 
   claim if succeeds { editor.Edit.apply returned _ }
 
+  // If the value won't read back, the user is told.
+  claim if succeeds {
+    last editor.plan returned planned and (planned.misreading is none or warn called)
+  }
+
   path = read_path(path_text, description)
   file = editor.open(file_path)
   check_is_plain(file)
@@ -149,8 +154,14 @@ fn set(
   rows.write_preview(edit out.text, edit patched, Leaf { encoding: change.field.encoding, span })
 
   change.apply(file, file_path)
+  if change.misreading is some(misreading) {
+    warn("{path.text(description)} won't read back: {misreading.message()}")
+  }
+
   out.end_line()
 }
+
+fn warn(message: Str) { io.print_error("binfield: warning: {message}") }
 
 fn explain(refusal: Refusal, path: Str) -> Stop {
   (exit, reason): (Exit, Text) = match refusal {
@@ -161,6 +172,7 @@ fn explain(refusal: Refusal, path: Str) -> Stop {
       (:trouble, "it has room for only {room.with_noun("byte")}, and would take {new_size}")
     :overruns(problem) => (:trouble, "it would then run past its within ({problem.message()})")
     :disturbs(disturbance) => (:refused, disturbance.message())
+    :misreads(misreading) => (:refused, "it wouldn't read back, as {misreading.message()}")
     :shifts(old_size, new_size) => (
       :refused,
       "it would take {new_size.with_noun("byte")} in place of {old_size}, so all that follows would move",

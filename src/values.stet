@@ -65,6 +65,23 @@ pub fn reads_alike(a: Encoding, b: Encoding, bytes: [u8]) -> Bool {
   a == b or shown(a, bytes) == shown(b, bytes)
 }
 
+// Whether `get` prints the same for a field as for the one that was written. Another field that's
+// too long to hold is taken to differ.
+pub fn holds_same(
+  edit source: Source,
+  written_as: Encoding,
+  written: Span,
+  encoding: Encoding,
+  span: Span,
+) -> Bool {
+  if encoding == written_as and span == written { return true }
+  if span.size() > max_held_size { return false }
+  expected = shown(written_as, source.bytes(content(edit source, written_as, written)))
+  found = content(edit source, encoding, span)
+  (encoding.is_number() or found.size() <= expected.size)
+    and shown(encoding, source.bytes(found)) == expected
+}
+
 fn shown(encoding: Encoding, bytes: [u8]) -> Text {
   var out = ""
   show(edit out, encoding, bytes)
