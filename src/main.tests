@@ -680,6 +680,19 @@ test "a damaged field isn't moved or resized without --force either" with scenar
   })
 }
 
+test "set warns if damage hides fields that it might disturb" with scenarios {
+  description = "count: u8 kind: u8 body: choice kind \{ 1 => u8 } items: u8[count]"
+  with_files(description, [2, 7, 1, 2, 3], () => {
+    expect run_command("set d f count 9") == warned(
+      "count = 2 -> 9",
+      "fields that damage hides weren't checked (body: the choice has no case for 7)",
+    )
+
+    expect read_file_bytes("f") == concat([[9, 7, 1, 2, 3]])
+    expect run_command("set d f count 2 --force") == printed("count = 9 -> 2")
+  })
+}
+
 test "a value doesn't grow over a damaged field without --force" with scenarios {
   description = "row: Row within 8 blob: bytes(20) at 4 record Row \{ name: cstring }"
   with_files(description, [], () => {
