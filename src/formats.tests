@@ -179,6 +179,25 @@ fn descend(
   }
 }
 
+// Returns the format with this as the `else` of every choice. With none, an odd selector is damage.
+pub fn Format.with_else(self, odd: Kind?) -> Format {
+  records = @records.map(members => members.map(member => Member {
+    ..member,
+    kind: member.kind.with_else(odd),
+  }))
+
+  Format { ..self, records }
+}
+
+fn Kind.with_else(self, odd: Kind?) -> Kind {
+  match self {
+    :by_parity(selector, even, _) => :by_parity(selector, even.with_else(odd), odd)
+    :counted(item, count) => :counted(item.with_else(odd), count)
+    :to_the_end(item) => :to_the_end(item.with_else(odd))
+    else => self
+  }
+}
+
 // Small bytes make sensible sizes and offsets.
 pub fn random_contents(edit rng: random.Rng) -> List<u8> {
   List.filled_by(1 + rng.below(48), _ => u8(rng.below(5)))

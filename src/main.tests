@@ -1028,3 +1028,45 @@ test "set warns just if get won't give the value back" (seed: u64) with scenario
     },
   )
 }
+
+// Draws a change that only disturbs fields which a choice with no `else` hides.
+fn hidden_disturbance(edit rng: random.Rng) -> Change {
+  loop {
+    format = formats.random_format(edit rng).with_else(none)
+    mended = format.with_else(:byte)
+    if mended == format { continue }
+    contents = formats.random_contents(edit rng)
+    (before, unhidden) = (model.lay_over(format, contents), model.lay_over(mended, contents))
+    if before.has_layout_of(unhidden) { continue }
+    for target in before.values.filter(value => value.kind is :byte) {
+      byte = u8(rng.below(6))
+      change = Change { format, before, target, typed: "{byte}", bytes: [byte] }
+      if change.keeps_layout(change.in_place())
+          and not model.lay_over(mended, change.in_place()).has_layout_of(unhidden) {
+        return change
+      }
+    }
+  }
+}
+
+test "an edit that would disturb a field once damage is mended gets a warning" (seed: u64)
+    with scenarios {
+  var rng = random.new(seed)
+  change = hidden_disturbance(edit rng)
+  with_files(change.format.written(), change.before.contents, () => {
+    result = run_command("set d f {change.target.path} {change.typed}")
+    expect result.exit_code == 0 and result.stderr.contains("weren't checked")
+  })
+}
+
+test "an unforced edit of a sound file gets no warning" (seed: u64) with scenarios {
+  var rng = random.new(seed)
+  change = model_edits.random_change(edit rng, each(Targets.all), drawn => {
+    not drawn.before.is_damaged and drawn.outcome(false).exit_code == 0
+  })
+
+  with_files(change.format.written(), change.before.contents, () => {
+    result = run_command("set d f {change.target.path} '{change.typed}'")
+    expect result.exit_code == 0 and result.stderr.is_empty()
+  })
+}
