@@ -1,9 +1,6 @@
 # Notes
 
 ## Open questions about the spec
-- **Should an edit need `--force` if damage hides fields that it might disturb?** It doesn't. Fields
-  after the damage can't be placed, so they aren't compared, even if the edit changes their count. The
-  alternative is to ask for `--force` for any edit of a damaged file.
 - **Should what several jumps lead to be visited only once?** It's visited once for each way there. So
   if 40 nodes each point twice to the next, as damage can make them, a file of 82 bytes keeps every
   command that walks it busy for days, and `gaps` and `map` use ever more memory, despite rule 6. The
@@ -49,6 +46,8 @@
 - A field may have at most 1,000 operators and arrays. More is a mistake in the description.
 - After damage, the fields that follow it can't be placed, up to the end of the nearest `within` or
   jump. Jumps that don't depend on it are still followed.
+- The warning that fields "weren't checked" names only the first such damage. It's left out if the
+  damage hides no field, or only ones in a part that has no jumps and lies clear of the edit.
 - A field that's damaged both before and after an edit only stops it if its start, its `within`, or its
   stated size or count would change. Mending damage needs `--force`, since fields appear.
 - Outside any `within`, a shorter `cstring` or `varint` is written in place if that disturbs no field,

@@ -89,6 +89,9 @@ the bytes after it. `--force` goes ahead. Nothing else is corrected for you, suc
 length or a checksum. A value that doesn't fit its field is refused even with `--force`. So is one of
 any kind that would then run past its `within`, as when it lies over the bytes that give that size.
 
+Fields that damage hides can't be compared. If an unforced edit might disturb some, it's still made, and
+`set` names the damage and warns that they "weren't checked".
+
 A jump can lay a value over the bytes that decide its own type or place. If its path will then hold
 another value or none, it needs `--force`, and `set` warns that it "won't read back", and says what the
 path holds or why it's lost. A warning goes to standard error, and the exit code is still 0.

@@ -33,6 +33,7 @@ pub type Edit {
   room: Room?,
   pub readonly patch: Patch,
   pub readonly misreading: Misreading?,
+  pub readonly unchecked: Damage?,  // what hides fields that an unforced edit might disturb
 }
   // A new value never ends past its `within`.
   claim if @room is some(room) { @patch.span.start + @patch.bytes.size <= room.end }
@@ -68,9 +69,11 @@ pub fn plan(edit layout: Layout, path: FieldPath, typed: [u8], is_forced: Bool) 
     values.stores(result.patch.bytes, result.field.encoding, typed)
   }
 
-  // Unless the user insists, this very patch was found to disturb nothing.
+  // Unless the user insists, this very patch was found to disturb nothing, and any damage that got
+  // in the way of that is kept.
   claim if succeeds and not is_forced {
-    last impact.first_disturbance(_, edited, tried) returned none
+    last impact.assess(_, edited, tried) returned :harmless(hiding)
+      and hiding == result.unchecked
       and edited == path
       and tried == result.patch
   }
@@ -133,12 +136,16 @@ pub fn plan(edit layout: Layout, path: FieldPath, typed: [u8], is_forced: Bool) 
       or (room is not none
         and impact.is_free(edit layout, path, Span { start: field.span.end, end: new_span.end })))
 
-  if may_stay and impact.first_disturbance(edit layout, path, in_place) is none {
+  var unchecked: Damage? = none
+  if may_stay and impact.assess(edit layout, path, in_place) is :harmless(hiding) {
     patch = in_place
+    if not is_forced { unchecked = hiding }
   } else if not is_forced {
-    if (patch.keeps_size() or ends_file)
-        and impact.first_disturbance(edit layout, path, patch) is some(disturbance) {
-      fail Refusal.disturbs(disturbance)
+    if patch.keeps_size() or ends_file {
+      unchecked = match impact.assess(edit layout, path, patch) {
+        :disturbs(disturbance) => fail Refusal.disturbs(disturbance)
+        :harmless(damage) => damage
+      }
     }
 
     if shifts { fail Refusal.shifts(field.span.size(), bytes.size) }
@@ -152,7 +159,7 @@ pub fn plan(edit layout: Layout, path: FieldPath, typed: [u8], is_forced: Bool) 
   }
 
   if not is_forced and misreading is some(found) { fail Refusal.misreads(found) }
-  Edit { field, room, patch, misreading }
+  Edit { field, room, patch, misreading, unchecked }
 }
 
 fn check_fits(span: Span, room_end: Int) {

@@ -3,7 +3,7 @@
 // since a jump can lay any other field over the same bytes. For that reason too, it takes a walk to
 // learn that some bytes are free.
 import io
-import ./field_path { FieldPath }
+import ./field_path { Damage, FieldPath }
 import ./layout { Layout, Place, Stated }
 import ./problem { Problem }
 import ./source { Patch, Source, Span }
@@ -33,13 +33,15 @@ pub fn Disturbance.message(self) -> Text {
   }
 }
 
-// Returns the first field that the patch disturbs. Only the edited one may change its size, and
+// `unchecked` is the first damage that hides fields which the patch might disturb.
+pub type Verdict = disturbs(Disturbance) | harmless(unchecked: Damage?)
+
+// Looks for the first field that the patch disturbs. Only the edited one may change its size, and
 // only to that of its new value, which it has to read back as.
-pub fn first_disturbance(edit before: Layout, edited: FieldPath, patch: Patch) -> Disturbance?
-    fails io.Error {
+pub fn assess(edit before: Layout, edited: FieldPath, patch: Patch) -> Verdict fails io.Error {
   // It only finds nothing if both walks ended together, and each step before that was compared.
   // What the walks may skip is only tested.
-  claim if succeeds and result is none {
+  claim if succeeds and result is :harmless(_) {
     last Walker.next returned none
       and Walker.next.calls.size == 2 * (compare.calls.size + 1)
       and every compare returned change { change is none }
@@ -50,12 +52,13 @@ pub fn first_disturbance(edit before: Layout, edited: FieldPath, patch: Patch) -
   var after = Layout(description, Source.patched(file, patch))
   var old_walker = Walker(FieldPath(), before.whole_file())
   var new_walker = Walker(FieldPath(), after.whole_file())
+  var unchecked: Damage? = none
   loop {
     old_next = old_walker.next(edit before)
     new_next = new_walker.next(edit after)
     old_event = old_next else {
-      if new_next is none { return none }
-      return Disturbance { path: new_walker.path.text(description), change: :appears }
+      if new_next is none { return :harmless(unchecked) }
+      return :disturbs(Disturbance { path: new_walker.path.text(description), change: :appears })
     }
 
     change: Change? = match new_next {
@@ -69,7 +72,13 @@ pub fn first_disturbance(edit before: Layout, edited: FieldPath, patch: Patch) -
     }
 
     if change is some(found) {
-      return Disturbance { path: old_walker.path.text(description), change: found }
+      return :disturbs(Disturbance { path: old_walker.path.text(description), change: found })
+    }
+
+    if unchecked is none
+        and old_event is :damage(problem, ..)
+        and old_walker.hides_fields(edit before, problem) {
+      unchecked = old_walker.damage(before, problem)
     }
 
     (:field(old_visit), some(:field(new_visit))) = (old_event, new_next) else continue
@@ -164,11 +173,10 @@ fn is_resized(a: Visit, b: Visit, new_size: Size?) -> Bool {
   a.leaf != b.leaf
 }
 
-// Whether the field is laid out from the same bytes in both files, since it reads none before its
-// start.
+// Whether the field is laid out from the same bytes in both files, since it reads none outside
+// its room.
 fn is_clear_of(patch: Patch, layout: Layout, before: Place, after: Place) -> Bool {
-  patch.keeps_size()
-    and patch.span.end <= before.start
+  (before.limit <= patch.span.start or (patch.keeps_size() and patch.span.end <= before.start))
     and before == after
     and not layout.traits(before.shape).has_jumps
 }

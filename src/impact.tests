@@ -8,8 +8,8 @@ import ./source { Source, Span }
 
 with Fs, Disk, FileInfo, FileControl = FakeDisk.new()
 
-// Says what would follow from setting the one-byte field at `path`.
-fn outcome(text: Str, contents: [u8], path: Str, byte: u8) -> Text {
+// Assesses setting the one-byte field at `path`.
+fn verdict(text: Str, contents: [u8], path: Str, byte: u8) -> Verdict {
   Fs.files["file"] = contents
   description = parser.parse(text)
   file = io.open("file")
@@ -17,7 +17,11 @@ fn outcome(text: Str, contents: [u8], path: Str, byte: u8) -> Text {
   edited = field_path.parse(path, description)
   start = edited.find(edit layout).start
   patch = Patch { span: Span { start, end: start + 1 }, bytes: [byte] }
-  first_disturbance(edit layout, edited, patch).map(found => found.message()) else "nothing"
+  assess(edit layout, edited, patch)
+}
+
+fn outcome(text: Str, contents: [u8], path: Str, byte: u8) -> Text {
+  if verdict(text, contents, path, byte) is :disturbs(found) { found.message() } else { "nothing" }
 }
 
 const ones = [u8(1); 8]
@@ -65,6 +69,38 @@ test "a field that's damaged either way is disturbed if its start, within or siz
   expect outcome("n: u8 a: bytes(99 * n)[1]", ones, "n", 2) == "a[0] would be resized"
   expect outcome("n: u8 a: choice 0 \{ 1 => u8 } within n", ones, "n", 2) == "a would be resized"
   expect outcome("n: u8 a: choice n \{ 0 => u8 } within 2", ones, "n", 2) == "nothing"
+}
+
+// Returns the path of the damage that keeps an edit of the field n from being checked.
+fn hider(text: Str) -> Text? {
+  records = "record Bad \{ k: u8 v: choice k \{ 0 => u8 } } record R(p) \{ x: bytes(p) }"
+  :harmless(unchecked) =
+    verdict("{text} {records}", ones, "n", 2) else panic("nothing is disturbed")
+  unchecked?.path
+}
+
+test "each way in which damage hides fields is noticed" {
+  expect hider("n: u8 a: bytes(99) b: bytes(n)") == "a"
+  expect hider("n: u8 a: Bad far: u8 at 99 b: bytes(n)") == "a"
+  expect hider("n: u8 a: u8 within 99 b: bytes(n)") == "a"
+  expect hider("n: u8 a: Bad[2] at 0") == "a[0].v"
+  expect hider("n: u8 a: R(n) at 99") == "a"
+  expect hider("n: u8 a: Bad within 2 b: u8 at a.v + n") == "b"
+  expect hider("n: u8 a: L at 0 record L \{ next: L at 0 }") == "a.next"
+}
+
+test "damage that hides nothing from an edit isn't" {
+  expect hider(
+    each(
+      "n: u8 a: bytes(99)",
+      "n: u8 a: u32[9] at 0",
+      "n: u8 a: u8 at 99 b: u8",
+      "n: u8 a: choice n \{ 0 => u8 } within 2 b: u8",
+      "n: u8 a: Bad[1] at 0 b: u8",
+      "a: Bad[2] within 4 n: u8",
+      "n: u8 a: Bad[2] within 4 b: u8",
+    )
+  ) is none
 }
 
 test "an edit in a long, steady array reads only its own page" {
@@ -147,7 +183,7 @@ fn expect_same_disturbances(format: Format, contents: [u8]) {
   before = model.lay_over(format, contents)
   for patch in patches {
     patched = concat([contents[..patch.span.start], patch.bytes, contents[patch.span.end..]])
-    expect (first_disturbance(edit layout, FieldPath(), patch) is none)
+    expect (assess(edit layout, FieldPath(), patch) is :harmless(_))
       == model.lay_over(format, patched).has_layout_of(before)
   }
 }

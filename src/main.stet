@@ -128,9 +128,11 @@ fn set(
 
   claim if succeeds { editor.Edit.apply returned _ }
 
-  // If the value won't read back, the user is told.
+  // The user is told just if the value won't read back, or some fields weren't checked.
   claim if succeeds {
-    last editor.plan returned planned and (planned.misreading is none or warn called)
+    last editor.plan returned planned
+      and warn.calls.size
+        == Int(planned.misreading is not none) + Int(planned.unchecked is not none)
   }
 
   path = read_path(path_text, description)
@@ -156,6 +158,10 @@ fn set(
   change.apply(file, file_path)
   if change.misreading is some(misreading) {
     warn("{path.text(description)} won't read back: {misreading.message()}")
+  }
+
+  if change.unchecked is some(damage) {
+    warn("fields that damage hides weren't checked ({damage.message()})")
   }
 
   out.end_line()

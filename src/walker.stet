@@ -74,6 +74,40 @@ pub fn Walker.damage(self, layout: Layout, problem: Problem) -> Damage {
   Damage { path: @path.text(layout.description), problem }
 }
 
+// Whether the damage that was just met keeps the walk from any field, or from what's stated of one.
+pub fn Walker.hides_fields(edit self, edit layout: Layout, problem: Problem) -> Bool
+    fails io.Error {
+  if problem is not :overrun(..) | :unterminated(_) | :no_case(_) | :jump_outside(_) { return true }
+
+  // What follows it is lost, up to the end of the nearest jump or window.
+  description = layout.description
+  for edit level in reverse @levels {
+    match edit level.contents {
+      :array(items) => {
+        is_last = items.count is :exactly(count) and items.index + 1 == count
+        is_out_of_room = items.item is :value(..) and problem is :overrun(..)
+        if not is_last and not is_out_of_room { return true }
+      }
+      :record(frame, next_index) => {
+        fields = description.records[frame.record].fields
+        field = fields[next_index - 1]
+        if field.jump is not none {
+          return problem is :jump_outside(_) and field.type is not :value(..)
+        }
+
+        if field.window is not none {
+          end = some(layout.start_of(edit frame, next_index)) catch Problem(_) { none }
+          if end is not none { return false }
+        }
+
+        if fields[next_index..].any(later => later.jump is none) { return true }
+      }
+    }
+  }
+
+  false
+}
+
 pub fn Walker.next(edit self, edit layout: Layout) -> Event? fails io.Error {
   if @queued is not none { return @queued.take() }
   @advance(edit layout) catch Problem(problem) {
