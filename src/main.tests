@@ -704,6 +704,64 @@ test "a value doesn't grow over a damaged field without --force" with scenarios 
   })
 }
 
+const node_format = """
+  root: Node
+  record Node \{ tag: u8, a: u8, b: u8, left: Node at a if a != 0, right: Node at b if b != 0 }
+  """
+
+// Forty nodes that each point twice to the next, and two stray bytes.
+fn doubling_nodes() -> List<u8> {
+  var contents = List<u8>()
+  for node in 1..=40 {
+    contents.extend(['A', u8(3 * node % 120), u8(3 * node % 120)])
+  }
+
+  concat([contents, "xy"])
+}
+
+test "gaps and map don't take every way to a shared node" with scenarios {
+  with_files(node_format, doubling_nodes(), () => {
+    expect run_command("gaps d f") == printed("00000078..0000007a  2 bytes")
+    expect run_command("map d f") == printed("""
+      one      00000000..00000003  3 bytes
+      several  00000003..00000078  117 bytes
+      none     00000078..0000007a  2 bytes
+      122 bytes: 3 in one field, 117 in several, 2 in none
+      """)
+  })
+}
+
+test "nor does dump, which names only eight of them" with scenarios {
+  labels = [
+    "root.left*4.tag = 65",
+    "root.left.left.left.right.tag = 65",
+    "root.left.left.right.left.tag = 65",
+    "root.left.left.right.right.tag = 65",
+    "root.left.right.left.left.tag = 65",
+    "root.left.right.left.right.tag = 65",
+    "root.left.right.right.left.tag = 65",
+    "root.left.right.right.right.tag = 65",
+  ]
+
+  with_files(node_format, doubling_nodes(), () => {
+    expect run_command("dump d f --from 12 --size 1") == printed(
+      "0000000c  41                       |A       |  (more than 8 fields) {labels.join("; ")}"
+    )
+
+    expect run_command("dump d f --from 9 --size 1").stdout.contains("|  (8 fields) root.left.")
+    expect run_command("dump d f --size 3").stdout.lines().size == 3
+  })
+}
+
+test "nor does set, which still refuses to disturb a field" with scenarios {
+  with_files(node_format, doubling_nodes(), () => {
+    expect run_command("set d f root.right*4.tag 66") == printed("root.right*4.tag = 65 -> 66")
+    expect read_file_bytes("f") == concat([doubling_nodes()[..12], "B", doubling_nodes()[13..]])
+    expect run_command("set d f root.right*38.b 119")
+      == refused("root.right*38.b", "root.left*38.right would move from 0x75 to 0x77")
+  })
+}
+
 table Concurrent | arguments: Str {
   in_place       | "set d f check 7"
   harmless_kind  | "set d f entries[0].kind 2"
