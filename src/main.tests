@@ -2,10 +2,11 @@
 import codec
 import random
 import server/scenarios {
-  CommandResult, check_all_or_nothing, check_concurrent, read_file_bytes, run_command,
+  CommandResult, check_all_or_nothing, check_concurrent, read_file, read_file_bytes, run_command,
   start_command, write_file,
 }
 import ./formats { Format }
+import ./graphs { node_size }
 import ./model { Model }
 import ./model_edits { Change, Outcome, Targets, refusal }
 
@@ -868,18 +869,8 @@ test "dump gives each byte in its range the model's owners" (seed: u64) with sce
 fn check_map(expected: Model) {
   result = run_command("map d f")
   expect result.exit_code == Int(expected.is_damaged)
-  var words = List<Text>()
-  for line in result.stdout.lines().filter(line => line.contains("..")) {
-    expect line[9..17].parse_digits(16) == words.size
-    words.grow_to(
-      line[19..27].parse_digits(16) else panic("a stretch has an end"),
-      line[..9].trim(),
-    )
-  }
-
-  expect words == List<Text>.filled_by(expected.contents.size, at => {
-    ["none", "one", "several"][min(expected.owners(at).size, 2)]
-  })
+  expect mapped_words(result)
+    == List.filled_by(expected.contents.size, at => word_for(expected.owners(at)))
 }
 
 test "map gives each byte the model's count of owners" (seed: u64) with scenarios {
@@ -1126,5 +1117,138 @@ test "an unforced edit of a sound file gets no warning" (seed: u64) with scenari
   with_files(change.format.written(), change.before.contents, () => {
     result = run_command("set d f {change.target.path} '{change.typed}'")
     expect result.exit_code == 0 and result.stderr.is_empty()
+  })
+}
+
+// Runs a check on a random graph, which it finds in `d` and `f`.
+fn with_random_graph(seed: u64, has_loops: Bool, check: fn(edit random.Rng, [u8])) {
+  var rng = random.new(seed)
+  graph = graphs.random_graph(edit rng, has_loops)
+  with_files(graph.description, graph.contents, () => check(edit rng, graph.contents))
+}
+
+data Extent { path: Text, start: Int, end: Int }
+
+// Returns each value that `show` printed, once for each way there.
+fn extents(shown: CommandResult) -> List<Extent> {
+  var found = List<Extent>()
+  for row in shown.stdout.lines().map(line => read_row(line)) {
+    if not row.label.is_empty() {
+      found.push(Extent { path: paths_in(row.label)[0], start: row.offset, end: row.offset })
+    }
+
+    found[found.size - 1].end += row.bytes.size
+  }
+
+  found
+}
+
+// Returns a byte's owners in the order of a label: by where their jumps land, and then as listed.
+fn owners_of(listed: [Extent], at: Int) -> List<Text> {
+  listed
+    .filter(value => value.start <= at < value.end)
+    .sorted_by(value => {
+      if value.path.ends_with("name") { value.start } else { value.start / node_size * node_size }
+    })
+    .map(value => value.path)
+}
+
+// Returns what `dump` says of each byte: how many fields own it, and the paths that it names.
+fn dumped_owners(dumped: CommandResult) -> List<(Text, List<Text>)> {
+  var found = List<(Text, List<Text>)>(), label = ""
+  for row in dumped.stdout.lines().map(line => read_row(line)) {
+    if not row.label.is_empty() { label = row.label }
+    count = if label.starts_with("(") { label.cut(')').0 + ")" } else { "" }
+    paths = label.words().filter(word => word.starts_with("top")).map(word => copy word)
+    found.grow_by(row.bytes.size, (count, paths))
+  }
+
+  found
+}
+
+// Returns the word that `map` gives each byte.
+fn mapped_words(mapped: CommandResult) -> List<Text> {
+  var words = List<Text>()
+  for line in mapped.stdout.lines().filter(line => line.contains("..")) {
+    expect line[9..17].parse_digits(16) == words.size
+    words.grow_to(
+      line[19..27].parse_digits(16) else panic("a stretch has an end"),
+      line[..9].trim(),
+    )
+  }
+
+  words
+}
+
+fn word_for(owners: [Text]) -> Text { ["none", "one", "several"][min(owners.size, 2)] }
+
+fn problems(result: CommandResult) -> Set<Text> {
+  Set.of(result.stderr.lines().map(line => copy (line.cut_last(':').1 else "")))
+}
+
+test "map and dump give a shared byte the owners that show lists" (seed: u64) with scenarios {
+  with_random_graph(seed, has_loops: false, (edit _, contents) => {
+    (shown, mapped, dumped) =
+      (run_command("show d f"), run_command("map d f"), run_command("dump d f"))
+    listed = extents(shown)
+    owners = List.filled_by(contents.size, at => owners_of(listed, at))
+    expect mapped_words(mapped) == owners.map(paths => word_for(paths))
+    expect dumped_owners(dumped) == owners.map(paths => {
+      count: Text = match paths.size {
+        0 => "(no field)"
+        1 => ""
+        2..=8 => "({paths.size} fields)"
+        else => "(more than 8 fields)"
+      }
+
+      (count, copy paths.first_items(8))
+    })
+
+    for result in [mapped, dumped] {
+      expect result.exit_code == shown.exit_code and problems(result) == problems(shown)
+    }
+  })
+}
+
+test "where show meets a loop they report one, and agree with each other" (seed: u64)
+    with scenarios {
+  with_random_graph(seed, has_loops: true, (edit _, _) => {
+    (shown, mapped, dumped) =
+      (run_command("show d f"), run_command("map d f"), run_command("dump d f"))
+    expect mapped_words(mapped) == dumped_owners(dumped).map(((_, paths)) => word_for(paths))
+    for result in [mapped, dumped] {
+      expect result.exit_code == shown.exit_code
+      expect result.stderr.contains("leads back") == shown.stderr.contains("leads back")
+    }
+  })
+}
+
+test "no way to a field is disturbed without --force" (seed: u64, has_loops: Bool) with scenarios {
+  with_random_graph(seed, has_loops, (edit rng, contents) => {
+    before = run_command("show d f")
+    listed = extents(before)
+    has_strings = read_file("d")?.contains("cstring") == true
+    for _ in 0..3 {
+      // A name is emptied, and any other value gets another byte.
+      target = listed[rng.below(listed.size)]
+      is_name = target.path.ends_with("name")
+      if is_name and not has_strings { continue }
+      var edited = copy contents
+      edited[target.start] = if is_name { 0 } else { u8(rng.below(4) * (1 + 3 * rng.below(2))) }
+      write_file("f", edited)
+      after = run_command("show d f")
+      keeps_layout = extents(after) == listed.map(value => if value == target {
+        Extent { ..value, end: value.start + 1 }
+      } else {
+        value
+      })
+
+      write_file("f", contents)
+      typed = if is_name { "''" } else { "{edited[target.start]}" }
+      is_accepted = run_command("set d f {target.path} {typed}").exit_code == 0
+      if is_accepted { expect keeps_layout }
+      if keeps_layout and before.exit_code == 0 and after.exit_code == 0 { expect is_accepted }
+      write_file("f", contents)
+    }
   })
 }

@@ -1,6 +1,7 @@
 #!/usr/bin/env python3
 # Runs the built program, $PROGRAM, on large files. It runs in an empty folder.
 import os
+import random
 import struct
 import subprocess
 
@@ -132,6 +133,63 @@ for description, first in [
     ]:
         result = attempt(command, description, *arguments, timeout=20)
         assert result.returncode == 0, (description, command)
+
+
+def expect_quick(description, path, value, exit_code, last):
+    for command, *arguments in [("gaps",), ("map",), ("dump", "--size", "1"), ("dump", "--from", last)]:
+        result = attempt(command, description, *arguments, timeout=20)
+        assert result.returncode == exit_code, (description, command, result.stderr[:200])
+        assert ("leads back" in result.stderr) == (exit_code == 1), (description, command)
+    result = attempt("set", description, path, value, timeout=20)
+    assert result.returncode == 0, (description, result.stderr[:200])
+
+
+def save_nodes(count, links):
+    save(b"".join(struct.pack("<BII", 1, *(9 * to for to in links(node))) for node in range(count)))
+
+
+# However nodes share their targets, the time goes by the different things that jumps lead to.
+shuffled = random.Random(1)
+for count, link in [
+    (20_000, "Node(0) at {}"),
+    (20_000, "Node(0)[1] at {}"),
+    (20_000, "Node(tag) at {} within 9"),
+    (20_000, "Link({})"),
+    (100, "Node(p + 1) at {}"),
+]:
+    description = f"""
+        root: Node(0)
+        record Link(to) {{ next: Node(0) at to }}
+        record Node(p) {{
+          tag: u8, a: u32, b: u32, left: {link.format("a")} if a, right: {link.format("b")} if b
+        }}"""
+    for exit_code, links in [
+        (0, lambda node: [(node + 1) % count] * 2),
+        (0, lambda node: [to if to < count else 0 for to in (node + 1, node + 2)]),
+        (1, lambda node: [(node + 1) % count or 1] * 2),
+    ]:
+        save_nodes(count, links)
+        expect_quick(description, "root.tag", "1", exit_code, str(9 * count - 1))
+
+# So it does where they're full of loops.
+count = 20_000
+save_nodes(count, lambda node: [shuffled.randrange(1, count) for _ in "ab"])
+nodes = "root: Node record Node { tag: u8, a: u32, b: u32, left: Node at a, right: Node at b }"
+expect_quick(nodes, "root.left.right.tag", "2", 1, str(9 * count))
+
+# Nor is something long read again for each of many rows that point to it.
+count = 100_000
+save(struct.pack("<I", 4 * count) * count + b"\1" * 1_000_000 + b"\0?")
+for target in ["cstring", "u8[until == 0]", "Text", "varint[1000000]"]:
+    description = f"""
+        rows: Row[{count}] mark: u8 at $end - 1
+        record Row {{ to: u32, target: {target} at to }} record Text {{ text: cstring }}"""
+    expect_quick(description, "mark", "7", 0, str(4 * count + 1_000_000))
+
+# Nor does dump look at every owner of a byte for each row.
+save(b"".join(struct.pack("<I", 4 * row) for row in range(count)))
+overlaid = "rows: Row[] record Row { to: u32, rest: bytes at to }"
+assert attempt("dump", overlaid, timeout=20).stdout.count("(more than 8 fields)") == count - 7
 
 # A description can't overflow the stack either.
 assert attempt("get", "a: u8 at " + "0 + " * 300_000 + "0").stderr.endswith("nests too deeply\n")
