@@ -6,6 +6,7 @@ import ./output { Output }
 import ./rows
 import ./source { Span }
 import ./walker { Walker, owns }
+import ./ways { Ways, counted_ways }
 
 spec fn covers_the_walk(spans: [Span]) -> Bool {
   every Walker.next returned event {
@@ -20,11 +21,16 @@ fn owned_spans(edit out: Output, edit layout: Layout) -> List<Span> {
   claim if succeeds { last Walker.next returned none and covers_the_walk(result) }
 
   var spans = List<Span>(), walker = Walker(FieldPath(), layout.whole_file())
+  var ways = Ways(counted_ways)
   while walker.next(edit layout) is some(event) {
     match event {
-      :damage(problem, ..) => out.report(walker.damage(layout, problem))
+      :damage(problem, ..) => if ways.meet(walker, problem) {
+        out.report(walker.damage(layout, problem))
+      }
       :field(visit) => if visit.leaf is some(leaf) {
         coverage.add(edit spans, leaf.span)
+      } else if not ways.follow(layout, walker, visit) {
+        continue
       } else if visit.place.shape is :array(item, _) and layout.traits(item).is_solid() {
         // Solid items needn't be visited: all that can be skipped is one span.
         end = walker.enter(edit layout, visit, from_offset: layout.source.size)

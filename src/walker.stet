@@ -4,7 +4,7 @@
 import io
 import ./description { RecordId }
 import ./field_path { Damage, FieldPath }
-import ./layout { Frame, Items, Layout, Place, Stated }
+import ./layout { Frame, Items, Layout, Place, Shape, Stated }
 import ./problem { Problem }
 import ./source { Span }
 import ./values { Encoding }
@@ -34,6 +34,14 @@ pub spec fn owns(event: Event?, offset: Int) -> Bool {
 // Where a jump leads. To meet the same one inside itself is a loop.
 pub type Jump = to_record(RecordId, start: Size) | from_field(RecordId, index: Size, start: Size)
 
+// All that decides what lies at the end of a jump.
+pub data Thing { jump: Jump, shape: Shape, limit: Size }
+
+// Returns none unless a jump led here.
+pub fn Visit.thing(self) -> Thing? {
+  Thing { jump: try @jump, shape: @place.shape, limit: @place.limit }
+}
+
 // Where the field that was last visited ends.
 type Ending = at(Size) | not_measured | lost
 
@@ -51,6 +59,7 @@ pub type Walker {
   open_jumps: Set<Jump> = Set(),
   ending: Ending? = none,  // none at the start of a level
   queued: Event? = none,
+  loop_target: Thing? = none,  // of the latest loop
 }
 
 // The first event is for `place` itself, whose path is given.
@@ -68,6 +77,14 @@ pub fn Walker.put_below(edit self, take first_path: FieldPath) {
 // at most one step, so there's no need to compare paths that may be as long as a linked list.
 pub fn Walker.is_still_beside(self, other: Walker) -> Bool {
   @levels.size == other.levels.size and @path.last() == other.path.last()
+}
+
+// How many records and arrays the last event is in.
+pub fn Walker.depth(self) -> Size { @levels.size }
+
+// Returns where the jump would have led, if the damage that was just met is a loop.
+pub fn Walker.looped_to(self, problem: Problem) -> Thing? {
+  if problem is :loops(_) { @loop_target } else { none }
 }
 
 pub fn Walker.damage(self, layout: Layout, problem: Problem) -> Damage {
@@ -254,6 +271,7 @@ fn Walker.visit(edit self, edit layout: Layout, take place: Place, jump: Jump?) 
     leaf = Leaf { encoding, span }
     @ending = :at(span.end)
   } else if jump is some(target) and @open_jumps.has(target) {
+    @loop_target = Thing { jump: target, shape: place.shape, limit: place.limit }
     fail Problem.loops(place.start)
   }
 

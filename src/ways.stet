@@ -1,0 +1,98 @@
+// Keeps a walk from taking every way to the things that jumps lead to, since those ways can double
+// at each level.
+//
+// What's in a thing doesn't depend on the way there, so it's only walked on the first few. Those
+// pass through the first few ways to each thing before it, so none of them is missed.
+//
+// Loops are the exception. A jump also counts as one if it leads to a *twin* of a thing that it's
+// inside: the same record at the same offset, with other arguments or room. That does depend on the
+// way. So an *era* ends wherever twins may change what a walk would find, and a thing that was last
+// walked in an earlier era is walked again. No quick method is exact here, so that has a limit.
+import ./layout { Layout }
+import ./problem { Problem }
+import ./walker { Jump, Thing, Visit, Walker }
+
+// `dump` names this many of a byte's owners.
+pub const max_named = 8
+
+// One more way shows that there are more. `map` takes as many, so they agree even where jumps loop.
+pub const counted_ways = max_named + 1
+
+// How many more times a thing may be walked because of twins.
+const extra_walks = 7
+
+data Tally { era: Int = 0, walks: u32 = 0, is_open: Bool = false, has_met_loop: Bool = false }
+
+// A thing that the walk is inside, by its position among the tallies.
+data Open { position: Size, jump: Jump, depth: Size, loops_before: Int }
+
+pub type Ways {
+  wanted: u32,
+  tallies: Map<Thing, Tally> = Map(),
+  open: List<Open> = [],
+  era: Int = 0,
+  met_jumps: Set<Jump> = Set(),
+  cutters: Set<Jump> = Set(),  // open ones that have kept the walk from a twin
+  loops_met: Int = 0,
+  has_sharing: Bool = false,  // whether a thing that has jumps was reached twice
+
+  // Whether a way was left out that may lead to fields which a loop hid on the others.
+  pub readonly is_incomplete: Bool = false,
+}
+
+pub fn Ways.new(wanted: u32) -> Ways { Ways { wanted } }
+
+// Whether to walk the field that was just visited. This has to be asked before any is entered.
+pub fn Ways.follow(edit self, layout: Layout, walker: Walker, visit: Visit) -> Bool {
+  @catch_up(walker)
+  thing = visit.thing() else return true
+  (jump, has_jumps) = (thing.jump, layout.traits(thing.shape).has_jumps)
+  position = @tallies.position_or_insert(thing, Tally {})
+  edit tally = @tallies.value_at(position)
+  if has_jumps and tally.walks > 0 {
+    @has_sharing = true
+  } else if has_jumps and @loops_met == 0 {
+    // Below a twin, what was walked before may turn out to loop.
+    if @met_jumps.has(jump) { @era += 1 } else { @met_jumps.add(jump) }
+  }
+
+  is_stale = has_jumps and tally.era != @era
+  if tally.walks >= @wanted + if is_stale { extra_walks } else { 0 } {
+    if tally.has_met_loop { @loops_met += 1 }
+    if tally.has_met_loop and is_stale { @is_incomplete = true }
+    return false
+  }
+
+  tally.walks += 1
+  tally.is_open = true
+  @open.push(Open { position, jump, depth: walker.depth(), loops_before: @loops_met })
+  true
+}
+
+// Closes the things that the walker has left.
+fn Ways.catch_up(edit self, walker: Walker) {
+  while @open.last() is some(left) and left.depth >= walker.depth() {
+    if not @cutters.is_empty() and @cutters.swap_remove(left.jump) { @era += 1 }
+    edit tally = @tallies.value_at(left.position)
+    tally.era = @era
+    tally.is_open = false
+    if @loops_met > left.loops_before { tally.has_met_loop = true }
+    _ = @open.pop()
+  }
+}
+
+// Whether the walk is in a thing that it has been in before.
+pub fn Ways.is_repeating(self) -> Bool {
+  @open.last() is some(inner) and @tallies.value_at(inner.position).walks > 1
+}
+
+// Notes the damage that was just met, and returns whether to report it. Shared jumps can make as
+// many loops as there are jumps, each with a path as long as the file, so among those one is
+// enough.
+pub fn Ways.meet(edit self, walker: Walker, problem: Problem) -> Bool {
+  @catch_up(walker)
+  target = walker.looped_to(problem) else return not @is_repeating()
+  @loops_met += 1
+  if @tallies.get(target)?.is_open != true { @cutters.add(target.jump) }
+  @loops_met == 1 or not @has_sharing
+}
