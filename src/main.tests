@@ -754,6 +754,32 @@ test "nor does dump, which names only eight of them" with scenarios {
   })
 }
 
+test "damage that many ways lead to is reported once" with scenarios {
+  cut_byte = "it needs 1 byte at 0x77, but the room ends at 0x77"
+  with_files(node_format, doubling_nodes()[..119], () => {
+    expect run_command("{each("gaps", "map", "dump")} d f").stderr.lines() == [
+      "binfield: root.left*39.b: {cut_byte}",
+      "binfield: root.left*39.right: it can't be placed because of b: {cut_byte}",
+    ]
+  })
+}
+
+test "a loop is reported, though only the last of many ways makes one" with scenarios {
+  description = """
+    ways: Way[20]
+    last: Twin(1) at 1
+    record Way \{ byte: u8, shared: Shared at 0 }
+    record Shared \{ inner: Twin(0) at 1 }
+    record Twin(goes_on) \{ shared: Shared at 0 if goes_on }
+    """
+
+  with_files(description, [0; 20], () => {
+    result = run_command("{each("get", "gaps", "map", "dump")} d f")
+    expect result.exit_code == 1
+    expect result.stderr == "binfield: last.shared.inner: the jump to 0x1 leads back to itself\n"
+  })
+}
+
 test "nor does set, which still refuses to disturb a field" with scenarios {
   with_files(node_format, doubling_nodes(), () => {
     expect run_command("set d f root.right*4.tag 66") == printed("root.right*4.tag = 65 -> 66")
@@ -848,12 +874,17 @@ fn check_dump(edit rng: random.Rng, expected: Model) {
   for (start, end) in [(0, size), (from, from + rng.below(size - from + 1))] {
     result = run_command("dump d f --from {start} --size {end - start}")
     if end - start == size { expect result.exit_code == Int(expected.is_damaged) }
-    var at = start, owners = List<Text>()
+    var at = start, owners = List<Text>(), has_more = false
     for row in result.stdout.lines().map(line => read_row(line)) {
       expect row.offset == at
-      if not row.label.is_empty() { owners = paths_in(row.label) }
+      if not row.label.is_empty() {
+        (owners, has_more) = (paths_in(row.label), row.label.starts_with("(more than 8 fields) "))
+      }
+
       for byte in row.bytes {
-        expect byte == expected.contents[at] and owners == expected.owners(at)
+        all = expected.owners(at)
+        expect byte == expected.contents[at] and has_more == (all.size > 8)
+        expect owners.size == min(all.size, 8) and owners == all.filter(path => owners.has(path))
         at += 1
       }
     }
