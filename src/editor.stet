@@ -72,7 +72,8 @@ pub fn plan(edit layout: Layout, path: FieldPath, typed: [u8], is_forced: Bool) 
   // Unless the user insists, this very patch was found to disturb nothing, and any damage that got
   // in the way of that is kept.
   claim if succeeds and not is_forced {
-    last impact.assess(_, edited, tried) returned :harmless(hiding)
+    last impact.assess(_, edited, tried, is_resized) returned :harmless(hiding)
+      and is_resized == (result.patch.bytes.size != result.field.span.size())
       and hiding == result.unchecked
       and edited == path
       and tried == result.patch
@@ -126,6 +127,7 @@ pub fn plan(edit layout: Layout, path: FieldPath, typed: [u8], is_forced: Bool) 
 
   in_place = Patch { span: new_span, bytes }
   var patch = if room?.is_own == true { in_place } else { Patch { span: field.span, bytes } }
+  resizes = bytes.size != field.span.size()
   ends_file = field.span.end == layout.source.size
   shifts = not patch.keeps_size() and not (ends_file and room is none)
 
@@ -137,12 +139,12 @@ pub fn plan(edit layout: Layout, path: FieldPath, typed: [u8], is_forced: Bool) 
         and impact.is_free(edit layout, path, Span { start: field.span.end, end: new_span.end })))
 
   var unchecked: Damage? = none
-  if may_stay and impact.assess(edit layout, path, in_place) is :harmless(hiding) {
+  if may_stay and impact.assess(edit layout, path, in_place, resizes) is :harmless(hiding) {
     patch = in_place
     if not is_forced { unchecked = hiding }
   } else if not is_forced {
     if patch.keeps_size() or ends_file {
-      unchecked = match impact.assess(edit layout, path, patch) {
+      unchecked = match impact.assess(edit layout, path, patch, resizes) {
         :disturbs(disturbance) => fail Refusal.disturbs(disturbance)
         :harmless(damage) => damage
       }

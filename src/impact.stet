@@ -8,7 +8,8 @@ import ./layout { Layout, Place, Stated }
 import ./problem { Problem }
 import ./source { Patch, Source, Span }
 import ./values
-import ./walker { Event, Visit, Walker, owns }
+import ./walker { Event, Thing, Visit, Walker, owns }
+import ./ways { Ways }
 
 pub type Change =
   | moves(from: Size, to: Size)
@@ -18,6 +19,7 @@ pub type Change =
   | gives_way(to: Text)
   | breaks(Problem)
   | is_misread
+  | is_unknown
 
 pub data Disturbance { path: Text, change: Change }
 
@@ -30,6 +32,7 @@ pub fn Disturbance.message(self) -> Text {
     :gives_way(to) => "{to} would come in place of {@path}"
     :breaks(problem) => "{@path} would be damaged ({problem.message()})"
     :is_misread => "{@path} would change its own type, and read back as another value"
+    :is_unknown => "{@path} might be disturbed, and loops lead there in too many ways to check"
   }
 }
 
@@ -37,8 +40,13 @@ pub fn Disturbance.message(self) -> Text {
 pub type Verdict = disturbs(Disturbance) | harmless(unchecked: Damage?)
 
 // Looks for the first field that the patch disturbs. Only the edited one may change its size, and
-// only to that of its new value, which it has to read back as.
-pub fn assess(edit before: Layout, edited: FieldPath, patch: Patch) -> Verdict fails io.Error {
+// only to that of its new value, which it has to read back as. `resizes` says whether it does.
+pub fn assess(
+  edit before: Layout,
+  edited: FieldPath,
+  patch: Patch,
+  resizes: Bool = false,
+) -> Verdict fails io.Error {
   // It only finds nothing if both walks ended together, and each step before that was compared.
   // What the walks may skip is only tested.
   claim if succeeds and result is :harmless(_) {
@@ -52,7 +60,7 @@ pub fn assess(edit before: Layout, edited: FieldPath, patch: Patch) -> Verdict f
   var after = Layout(description, Source.patched(file, patch))
   var old_walker = Walker(FieldPath(), before.whole_file())
   var new_walker = Walker(FieldPath(), after.whole_file())
-  var unchecked: Damage? = none
+  var ways = Ways(1), variants = Variants {}, unchecked: Damage? = none
   loop {
     old_next = old_walker.next(edit before)
     new_next = new_walker.next(edit after)
@@ -75,10 +83,22 @@ pub fn assess(edit before: Layout, edited: FieldPath, patch: Patch) -> Verdict f
       return :disturbs(Disturbance { path: old_walker.path.text(description), change: found })
     }
 
-    if unchecked is none
-        and old_event is :damage(problem, ..)
-        and old_walker.hides_fields(edit before, problem) {
-      unchecked = old_walker.damage(before, problem)
+    if (old_event, new_next) is (:damage(problem, ..), some(:damage(new_problem, ..))) {
+      variant = variants.of(
+        old_walker.looped_to(problem),
+        new_walker.looped_to(new_problem),
+        holds_resized: false,
+      )
+
+      if problem is :loops(_) {
+        ways.meet(old_walker, problem, variant)
+      } else {
+        ways.meet(new_walker, new_problem, variant)
+      }
+
+      if unchecked is none and old_walker.hides_fields(edit before, problem) {
+        unchecked = old_walker.damage(before, problem)
+      }
     }
 
     (:field(old_visit), some(:field(new_visit))) = (old_event, new_next) else continue
@@ -90,6 +110,19 @@ pub fn assess(edit before: Layout, edited: FieldPath, patch: Patch) -> Verdict f
         new_walker.leave_array()
       }
     } else if old_visit.leaf is none {
+      holds_edited = old_visit.jump is not none and edited.starts_with(old_walker.path)
+      variant = variants.of(old_visit.thing(), new_visit.thing(), resizes and holds_edited)
+      if not ways.follow(before, old_walker, old_visit, variant, is_needed: holds_edited) {
+        if ways.is_complete() { continue }
+        return :disturbs(Disturbance {
+          path: old_walker.path.text(description),
+          change: :is_unknown,
+        })
+      }
+
+      // A record that changes its type also changes which jumps below it are loops.
+      if old_visit.jump is some(jump) and new_visit.jump != jump { ways.doubt(jump) }
+
       from_offset = if has_same_items(before, old_visit.place, new_visit.place) {
         patch.span.start
       } else {
@@ -100,6 +133,15 @@ pub fn assess(edit before: Layout, edited: FieldPath, patch: Patch) -> Verdict f
       new_walker.enter(edit after, new_visit, from_offset)
     }
   }
+}
+
+// Numbers the comparisons that one thing may need. Two ways to it can lead to different things
+// after the patch, and only the way to the edited field may resize that.
+type Variants { known: Map<(Thing?, Bool), ()> = Map() }
+
+fn Variants.of(edit self, before: Thing?, take after: Thing?, holds_resized: Bool) -> Size {
+  if before == after and not holds_resized { return 0 }
+  1 + @known.position_or_insert((after, holds_resized), ())
 }
 
 // `new_bytes` are given for the edited field, which has to take just that many.
@@ -204,15 +246,17 @@ pub fn is_free(edit layout: Layout, edited: FieldPath, span: Span) -> Bool fails
   }
 
   claim if succeeds and not result and span.end <= old layout.source.size {
-    last Walker.next returned some(event) and match event {
-      :field(visit) => visit.leaf is some(leaf) and leaf.span.overlaps(span)
-      :damage(_, _, room) => room is some(had) and had.overlaps(span)
+    last Walker.next returned event and match event {
+      some(:field(visit)) => visit.leaf is some(leaf) and leaf.span.overlaps(span)
+      some(:damage(_, _, room)) => room is some(had) and had.overlaps(span)
+      none => last Ways.is_complete returned false
     }
   }
 
   if span.end > layout.source.size { return false }
-  var walker = Walker(FieldPath(), layout.whole_file())
+  var walker = Walker(FieldPath(), layout.whole_file()), ways = Ways(1)
   while walker.next(edit layout) is some(event) {
+    if event is :damage(problem, ..) { ways.meet(walker, problem) }
     if event is :damage(_, _, some(room))
         and room.overlaps(span)
         and not edited.starts_with(walker.path) {
@@ -226,10 +270,10 @@ pub fn is_free(edit layout: Layout, edited: FieldPath, span: Span) -> Bool fails
       if walker.items() is not none { walker.leave_array() }
     } else if visit.leaf is some(leaf) {
       if leaf.span.overlaps(span) { return false }
-    } else {
+    } else if ways.follow(layout, walker, visit) {
       walker.enter(edit layout, visit, from_offset: if has_jumps { 0 } else { span.start })
     }
   }
 
-  true
+  ways.is_complete()
 }

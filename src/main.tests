@@ -789,6 +789,84 @@ test "nor does set, which still refuses to disturb a field" with scenarios {
   })
 }
 
+test "a value isn't resized if another way leads to it" with scenarios {
+  shared = "a: R at 0 b: R at 0 record R \{ name: cstring within 4 }"
+  with_files(shared, "ab\0.", () => {
+    expect run_command("set d f a.name x") == refused("a.name", "b.name would be resized")
+    expect run_command("set d f b.name x") == refused("b.name", "a.name would be resized")
+    expect run_command("set d f b.name xy") == printed(`b.name = "ab" -> "xy"`)
+
+    // Nor if that way is a loop when it's first met.
+    records = "record R \{ name: cstring within 4, up: S at 0 } record S \{ down: R at 0 }"
+    write_file("d", "a: R at 0 b: S at 0 {records}")
+    expect run_command("set d f a.name x") == refused("a.name", "b.down.name would be resized")
+  })
+}
+
+test "a field that a loop hides on the first ways is compared on a later one" with scenarios {
+  description = """
+    n: u8
+    first: Twin(1) at 1
+    last: Shared at 0
+    record Twin(goes_on) \{ ways: Way[20] if goes_on, rest: Sized at 0 if goes_on == 0 }
+    record Way \{ byte: u8, shared: Shared at 0 }
+    record Shared \{ inner: Twin(0) at 1 }
+    record Sized \{ n: u8, body: bytes(n) }
+    """
+
+  with_files(description, [0; 21], () => {
+    expect run_command("set d f n 1") == refused("n", "last.inner.rest.body would be resized")
+  })
+}
+
+test "so is one that only loops once the edit has changed a record's type" with scenarios {
+  description = """
+    n: u8
+    first: Shared at 0
+    last: choice n \{ 0 => A(1), else => B(1) } at 1
+    record Shared \{ inner: B(0) at 1 }
+    record A(goes_on) \{ shared: Shared at 0 if goes_on }
+    record B(goes_on) \{ shared: Shared at 0 if goes_on }
+    """
+
+  with_files(description, [0, 0], () => {
+    expect run_command("set d f n 1")
+      == refused("n", "last.shared.inner would be damaged (the jump to 0x1 leads back to itself)")
+  })
+}
+
+test "so is one that the edit would mend, though the first way there would loop" with scenarios {
+  description = """
+    first: Outer at 0
+    last: Shared at 0
+    record Outer \{ shared: Shared at 0 }
+    record Shared \{ n: u8, outer: choice n \{ 1 => Outer } at 0 }
+    """
+
+  with_files(description, [0], () => {
+    expect run_command("set d f first.shared.n 1")
+      == refused("first.shared.n", "last.outer would appear")
+  })
+}
+
+// Twelve nodes that each have a tag, and point to all twelve.
+test "among many loops, an edit only has to be forced if they change their arguments"
+    with scenarios {
+  links = List.filled_by(12, to => "to{to}: Node(ARGUMENT) at {to}").join(" ")
+  description = "root: Node(0) at 0 record Node(p) \{ tag: u8 {links} }"
+  with_files(description.replace("ARGUMENT", "p"), [0; 12], () => {
+    expect run_command("set d f root.to5.to3.tag 1") == warned(
+      "root.to5.to3.tag = 0 -> 1",
+      "fields that damage hides weren't checked (root.to0: the jump to 0x0 leads back to itself)",
+    )
+
+    write_file("d", description.replace("ARGUMENT", "p + 1"))
+    result = run_command("set d f root.tag 1")
+    expect result.exit_code == 3 and result.stderr.contains("too many ways to check")
+    expect run_command("set d f root.tag 1 --force") == printed("root.tag = 0 -> 1")
+  })
+}
+
 table Concurrent | arguments: Str {
   in_place       | "set d f check 7"
   harmless_kind  | "set d f entries[0].kind 2"

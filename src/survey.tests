@@ -20,7 +20,9 @@ fn expect_same_spans(format: Format, contents: [u8]) {
   spans = owned_spans(edit out, edit layout)
   expect out.has_seen_damage == expected.is_damaged
   for at in 0..contents.size {
-    expect spans.count(span => span.start <= at < span.end) == expected.owners(at).size
+    // Past the ninth way to a thing, its bytes get no more spans.
+    owners = expected.owners(at).size
+    expect min(owners, 9) <= spans.count(span => span.start <= at < span.end) <= owners
   }
 
   // Each value that's counted is also found by its path alone, in the same place.

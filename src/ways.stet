@@ -28,26 +28,34 @@ data Open { position: Size, jump: Jump, depth: Size, loops_before: Int }
 
 pub type Ways {
   wanted: u32,
-  tallies: Map<Thing, Tally> = Map(),
+  tallies: Map<(Thing, Size), Tally> = Map(),
   open: List<Open> = [],
   era: Int = 0,
   met_jumps: Set<Jump> = Set(),
-  cutters: Set<Jump> = Set(),  // open ones that have kept the walk from a twin
+  cutters: Set<Jump> = Set(),  // open ones that end an era as they close
   loops_met: Int = 0,
   has_sharing: Bool = false,  // whether a thing that has jumps was reached twice
-
-  // Whether a way was left out that may lead to fields which a loop hid on the others.
-  pub readonly is_incomplete: Bool = false,
+  has_given_up: Bool = false,
 }
 
 pub fn Ways.new(wanted: u32) -> Ways { Ways { wanted } }
 
-// Whether to walk the field that was just visited. This has to be asked before any is entered.
-pub fn Ways.follow(edit self, layout: Layout, walker: Walker, visit: Visit) -> Bool {
+// Whether to walk the field that was just visited. This has to be asked before any is entered. Each
+// `variant` of a thing counts as one of its own, and a way that's `is_needed` is always followed.
+pub fn Ways.follow(
+  edit self,
+  layout: Layout,
+  walker: Walker,
+  visit: Visit,
+  variant: Size = 0,
+  is_needed: Bool = false,
+) -> Bool {
+  claim if is_needed or visit.jump is none { result }
+
   @catch_up(walker)
   thing = visit.thing() else return true
   (jump, has_jumps) = (thing.jump, layout.traits(thing.shape).has_jumps)
-  position = @tallies.position_or_insert(thing, Tally {})
+  position = @tallies.position_or_insert((thing, variant), Tally {})
   edit tally = @tallies.value_at(position)
   if has_jumps and tally.walks > 0 {
     @has_sharing = true
@@ -57,9 +65,9 @@ pub fn Ways.follow(edit self, layout: Layout, walker: Walker, visit: Visit) -> B
   }
 
   is_stale = has_jumps and tally.era != @era
-  if tally.walks >= @wanted + if is_stale { extra_walks } else { 0 } {
+  if not is_needed and tally.walks >= @wanted + if is_stale { extra_walks } else { 0 } {
     if tally.has_met_loop { @loops_met += 1 }
-    if tally.has_met_loop and is_stale { @is_incomplete = true }
+    if tally.has_met_loop and is_stale { @has_given_up = true }
     return false
   }
 
@@ -67,6 +75,12 @@ pub fn Ways.follow(edit self, layout: Layout, walker: Walker, visit: Visit) -> B
   tally.is_open = true
   @open.push(Open { position, jump, depth: walker.depth(), loops_before: @loops_met })
   true
+}
+
+// Notes that below the jump that was just followed, any thing may loop where it otherwise doesn't.
+pub fn Ways.doubt(edit self, jump: Jump) {
+  @era += 1
+  @cutters.add(jump)
 }
 
 // Closes the things that the walker has left.
@@ -81,6 +95,9 @@ fn Ways.catch_up(edit self, walker: Walker) {
   }
 }
 
+// False once a way is left out that may lead to fields which a loop hid on the others.
+pub fn Ways.is_complete(self) -> Bool { not @has_given_up }
+
 // Whether the walk is in a thing that it has been in before.
 pub fn Ways.is_repeating(self) -> Bool {
   @open.last() is some(inner) and @tallies.value_at(inner.position).walks > 1
@@ -89,10 +106,13 @@ pub fn Ways.is_repeating(self) -> Bool {
 // Notes the damage that was just met, and returns whether to report it. Shared jumps can make as
 // many loops as there are jumps, each with a path as long as the file, so among those one is
 // enough.
-pub fn Ways.meet(edit self, walker: Walker, problem: Problem) -> Bool {
+pub fn Ways.meet(edit self, walker: Walker, problem: Problem, variant: Size = 0) -> ignorable Bool {
   @catch_up(walker)
   target = walker.looped_to(problem) else return not @is_repeating()
   @loops_met += 1
-  if @tallies.get(target)?.is_open != true { @cutters.add(target.jump) }
+
+  // Once the walk has left the twin that's in the way, another way may get to this one.
+  jump = copy target.jump
+  if @tallies.get((target, variant))?.is_open != true { @cutters.add(jump) }
   @loops_met == 1 or not @has_sharing
 }
