@@ -14,6 +14,9 @@ import ./values { Encoding }
 const max_nesting = 200
 const max_references = 50
 
+// A shorter cstring is quicker to read again than to remember.
+const long_string_size = 256
+
 // A type whose expressions have been worked out, and whose choice has been made.
 pub type Shape =
   | value(Encoding, size: Size?)
@@ -82,6 +85,7 @@ pub type Layout {
   // Finding a field may take other references, so without this each level of nesting could double
   // the work.
   referenced: Memo<Reference, Place> = Memo(),
+  string_ends: StringEnds = StringEnds {},
 }
 
 pub fn Layout.new(description: Description, take source: Source) -> Layout {
@@ -144,6 +148,7 @@ pub fn Layout.span_of(edit self, place: Place) -> Span {
 
   room = Span { start, end: place.limit }
   last = match encoding {
+    :cstring if place.depth == 0 => @string_ends.find(edit @source, room)
     :cstring => @source.find(room, byte => byte == 0)
     :varint => @source.find(
       Span { start, end: min(room.end, start + numbers.max_varint_size) },
@@ -153,6 +158,20 @@ pub fn Layout.span_of(edit self, place: Place) -> Span {
   }
 
   Span { start, end: (last else fail Problem.unterminated(start)) + 1 }
+}
+
+// The NUL in the room of each long cstring that a jump led to, since many more may lead there.
+type StringEnds { known: Map<Span, Size?> = Map() }
+  claim every room, end in @known {
+    if end is some(at) { room.start <= at < room.end }
+  }
+
+fn StringEnds.find(edit self, edit source: Source, room: Span) -> Size? {
+  if source.find(room.first(long_string_size), byte => byte == 0) is some(at) { return at }
+  if @known.get(room) is some(end) { return end }
+  found = source.find(room, byte => byte == 0)
+  @known[room] = found
+  found
 }
 
 // Records

@@ -213,6 +213,13 @@ test "a costly reference that's remembered isn't taken for one that differs in a
   expect locate(text, List.filled_by(200, at => u8(at)), "sum") == (141, 142)
 }
 
+test "a long cstring that's remembered isn't taken for one with another start or room" {
+  fields = "a: cstring at 0 b: cstring at 301 c: cstring at 0 within 299"
+  contents = "x".repeat(300) + "\0" + "y".repeat(400) + "\0"
+  expect locate("{fields} z: bytes(a == a) at b == a", contents, "z") == (0, 1)
+  expect locate("{fields} z: u8 if a == c", contents, "z") fails :because_of("c", :unterminated(0))
+}
+
 test "an item of a steady array is found without reading the file" {
   text = "a: R(3)[] record R(n) \{ k: u8 b: choice k \{ 1 => u8 } within n }"
   expect locate(text, List.filled(400_000, u8(0)), "a 99999 k") == (399_996, 399_997)

@@ -183,6 +183,8 @@ pub fn Source.with_bytes<T: Owned>(edit self, span: Span, use: fn([u8]) -> T) ->
 
 // Returns the offset of the first byte in the span that `is_wanted` accepts.
 pub fn Source.find(edit self, span: Span, is_wanted: fn(u8) -> Bool) -> Size? {
+  claim if succeeds and result is some(found) { span.start <= found < span.end }
+
   var at = span.start
   while at < span.end {
     piece = @piece(at, span.end)
