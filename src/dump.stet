@@ -3,6 +3,7 @@
 // Jumps aside, a record's values come in the file's order already. So the top level and each jump
 // make one strand, and the strands are merged. Memory grows with the things that jumps lead
 // to, and not with the values.
+import sorted { SortedSet }
 import ./field_path { Damage, FieldPath }
 import ./layout { Layout, Place }
 import ./output { Output }
@@ -17,10 +18,18 @@ data Strand { path: FieldPath, place: Place, is_repeat: Bool }
 // A strand that has been begun, and its next value in the range.
 data Cursor { walker: Walker, leaf: Leaf, is_repeat: Bool }
 
+// The next offset at which a cursor's value starts or ends.
+data Change { at: Size, cursor: Int }
+
+fn is_sooner(a: Change, b: Change) -> Bool { (a.at, a.cursor) < (b.at, b.cursor) }
+
 type Dump {
   range: Span,
-  waiting: List<Strand> = [],  // once they're sorted, the last starts first
-  cursors: List<Cursor> = [],
+  waiting: List<Strand> = [],         // once they're sorted, the last starts first
+  cursors: Map<Int, Cursor> = Map(),  // numbered in the order that they were begun
+  begun: Int = 0,
+  owners: SortedSet<Int> = SortedSet(),  // the cursors whose values have the current byte
+  changes: Heap<Change> = Heap(),        // one for each cursor
   reported: Set<Text> = Set(),
 }
 
@@ -34,9 +43,9 @@ pub fn print(edit out: Output, edit layout: Layout, range: Span) {
   loop {
     dump.move_to(edit out, edit layout, at)
     if at == range.end { return }
-    span = Span { start: at, end: dump.next_change(at) }
+    span = Span { start: at, end: dump.next_change() }
     label.clear()
-    dump.write_owners(edit label, edit layout, at)
+    dump.write_owners(edit label, edit layout)
     rows.print(edit out, edit layout.source, span, label)
     at = span.end
   }
@@ -98,7 +107,9 @@ fn Dump.begin(
   first = @next_event(edit layout, edit walker, is_repeat) else return
   walker.put_below(path)
   if @leaf_from(edit out, edit layout, edit walker, first) is some(leaf) {
-    @cursors.push(Cursor { walker, leaf, is_repeat })
+    @cursors[@begun] = Cursor { walker, leaf, is_repeat }
+    @changes.push(Change { at: leaf.span.start, cursor: @begun }, is_sooner)
+    @begun += 1
   }
 }
 
@@ -141,36 +152,50 @@ fn Dump.leaf_from(
 
 // Leaves behind the values that end at `at`, and begins the strands that start there.
 fn Dump.move_to(edit self, edit out: Output, edit layout: Layout, at: Size) {
-  var cursors = replace(edit @cursors, [])
-  for edit cursor in cursors {
-    if cursor.leaf.span.end <= at
-        and @next_event(edit layout, edit cursor.walker, cursor.is_repeat) is some(event)
-        and @leaf_from(edit out, edit layout, edit cursor.walker, event) is some(leaf) {
-      cursor.leaf = leaf
-    }
-  }
-
-  cursors.retain(cursor => cursor.leaf.span.end > at)
-  @cursors = cursors
+  @make_changes(edit out, edit layout, at)
   while @waiting.last()?.place.start == at {
     strand = @waiting.pop() else panic("a strand is waiting")
     @begin(edit out, edit layout, strand.path, strand.place, strand.is_repeat)
   }
+
+  @make_changes(edit out, edit layout, at)
 }
 
-// Returns the next offset at which the owners may differ from those at `at`.
-fn Dump.next_change(self, at: Size) -> Size {
-  var next = min(@range.end, @waiting.last()?.place.start else @range.end)
-  for cursor in @cursors {
-    span = cursor.leaf.span
-    next = min(next, if span.start > at { span.start } else { span.end })
+fn Dump.make_changes(edit self, edit out: Output, edit layout: Layout, at: Size) {
+  var cursors = replace(edit @cursors, Map())
+  while @changes.peek() is some(change) and change.at <= at {
+    number = change.cursor
+    edit cursor = cursors[number]
+    was_owner = cursor.leaf.span.end <= at
+    if was_owner
+        and @next_event(edit layout, edit cursor.walker, cursor.is_repeat) is some(event)
+        and @leaf_from(edit out, edit layout, edit cursor.walker, event) is some(leaf) {
+      cursor.leaf = leaf
+    }
+
+    span = copy cursor.leaf.span
+    is_owner = span.start <= at < span.end
+    if not was_owner { _ = @owners.add(number) } else if not is_owner { _ = @owners.remove(number) }
+    if span.end <= at {
+      @changes.pop(is_sooner)
+      cursors.swap_remove(number)
+    } else {
+      next = Change { at: if is_owner { span.end } else { span.start }, cursor: number }
+      @changes.replace_first(next, is_sooner)
+    }
   }
 
-  next
+  @cursors = cursors
 }
 
-fn Dump.write_owners(self, edit label: Text, edit layout: Layout, at: Size) {
-  count = @cursors.count(cursor => cursor.leaf.span.start <= at)
+// Returns the next offset at which the owners may change.
+fn Dump.next_change(self) -> Size {
+  next = min(@range.end, @waiting.last()?.place.start else @range.end)
+  min(next, @changes.peek()?.at else next)
+}
+
+fn Dump.write_owners(self, edit label: Text, edit layout: Layout) {
+  count = @owners.size()
   if count == 0 {
     label.add("(no field)")
   } else if count > max_named {
@@ -180,8 +205,8 @@ fn Dump.write_owners(self, edit label: Text, edit layout: Layout, at: Size) {
   }
 
   var named = 0
-  for cursor in @cursors {
-    if cursor.leaf.span.start > at { continue }
+  for number in @owners.iter() {
+    cursor = @cursors[number]
     if named == max_named { return }
     if named > 0 { label.add("; ") }
     rows.write_label(edit label, edit layout, cursor.walker.path, cursor.leaf)
