@@ -764,6 +764,21 @@ test "damage that many ways lead to is reported once" with scenarios {
   })
 }
 
+test "each loop is reported once, but of the deep ones only the first" with scenarios {
+  description = """
+    list: Node at 0
+    record Node \{ to: u8, next: Node at to if to, up: Node at 0 if to }
+    """
+
+  contents = List.filled_by(250, at => u8((at + 1) % 250))
+  with_files(description, contents, () => {
+    expect run_command("get d f").stderr.lines().size == 249
+    lines = run_command("{each("gaps", "map", "dump")} d f").stderr.lines()
+    expect lines.size == 200 and lines[0].contains("next*248.up:")
+    expect lines[1].contains("next*198.up:") and lines[199].contains("list.up:")
+  })
+}
+
 test "a loop is reported, though only the last of many ways makes one" with scenarios {
   description = """
     ways: Way[20]

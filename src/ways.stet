@@ -21,6 +21,10 @@ pub const counted_ways = max_named + 1
 // How many more times a thing may be walked because of twins.
 const extra_walks = 7
 
+// After the first, a deeper loop isn't reported. There may be one for each jump, and their paths
+// would take the square of the file's size.
+const max_loop_depth = 200
+
 data Tally { era: Int = 0, walks: u32 = 0, is_open: Bool = false, has_met_loop: Bool = false }
 
 // A thing that the walk is inside, by its position among the tallies.
@@ -34,7 +38,6 @@ pub type Ways {
   met_jumps: Set<Jump> = Set(),
   cutters: Set<Jump> = Set(),  // open ones that end an era as they close
   loops_met: Int = 0,
-  has_sharing: Bool = false,  // whether a thing that has jumps was reached twice
   has_given_up: Bool = false,
 }
 
@@ -57,9 +60,7 @@ pub fn Ways.follow(
   (jump, has_jumps) = (thing.jump, layout.traits(thing.shape).has_jumps)
   position = @tallies.position_or_insert((thing, variant), Tally {})
   edit tally = @tallies.value_at(position)
-  if has_jumps and tally.walks > 0 {
-    @has_sharing = true
-  } else if has_jumps and @loops_met == 0 {
+  if has_jumps and tally.walks == 0 and @loops_met == 0 {
     // Below a twin, what was walked before may turn out to loop.
     if @met_jumps.has(jump) { @era += 1 } else { @met_jumps.add(jump) }
   }
@@ -103,9 +104,7 @@ pub fn Ways.is_repeating(self) -> Bool {
   @open.last() is some(inner) and @tallies.value_at(inner.position).walks > 1
 }
 
-// Notes the damage that was just met, and returns whether to report it. Shared jumps can make as
-// many loops as there are jumps, each with a path as long as the file, so among those one is
-// enough.
+// Notes the damage that was just met, and returns whether to report it.
 pub fn Ways.meet(edit self, walker: Walker, problem: Problem, variant: Size = 0) -> ignorable Bool {
   @catch_up(walker)
   target = walker.looped_to(problem) else return not @is_repeating()
@@ -114,5 +113,5 @@ pub fn Ways.meet(edit self, walker: Walker, problem: Problem, variant: Size = 0)
   // Once the walk has left the twin that's in the way, another way may get to this one.
   jump = copy target.jump
   if @tallies.get((target, variant))?.is_open != true { @cutters.add(jump) }
-  @loops_met == 1 or not @has_sharing
+  @loops_met == 1 or (not @is_repeating() and walker.depth() <= max_loop_depth)
 }
