@@ -11,6 +11,10 @@ import ./values
 import ./walker { Event, Thing, Visit, Walker, owns }
 import ./ways { Ways }
 
+// How often a thing is walked again where loops may hide its fields. Past that, an edit isn't known
+// to be harmless.
+const retries = 100
+
 pub type Change =
   | moves(from: Size, to: Size)
   | resizes
@@ -60,7 +64,7 @@ pub fn assess(
   var after = Layout(description, Source.patched(file, patch))
   var old_walker = Walker(FieldPath(), before.whole_file())
   var new_walker = Walker(FieldPath(), after.whole_file())
-  var ways = Ways(1), variants = Variants {}, unchecked: Damage? = none
+  var ways = Ways(1, retries), variants = Variants {}, unchecked: Damage? = none
   loop {
     old_next = old_walker.next(edit before)
     new_next = new_walker.next(edit after)
@@ -246,15 +250,18 @@ pub fn is_free(edit layout: Layout, edited: FieldPath, span: Span) -> Bool fails
   }
 
   claim if succeeds and not result and span.end <= old layout.source.size {
-    last Walker.next returned event and match event {
-      some(:field(visit)) => visit.leaf is some(leaf) and leaf.span.overlaps(span)
-      some(:damage(_, _, room)) => room is some(had) and had.overlaps(span)
-      none => last Ways.is_complete returned false
+    last Walker.next returned some(event) and match event {
+      :field(visit) => if visit.leaf is some(leaf) {
+        leaf.span.overlaps(span)
+      } else {
+        last Ways.is_complete returned false
+      }
+      :damage(_, _, room) => room is some(had) and had.overlaps(span)
     }
   }
 
   if span.end > layout.source.size { return false }
-  var walker = Walker(FieldPath(), layout.whole_file()), ways = Ways(1)
+  var walker = Walker(FieldPath(), layout.whole_file()), ways = Ways(1, retries)
   while walker.next(edit layout) is some(event) {
     if event is :damage(problem, ..) { ways.meet(walker, problem) }
     if event is :damage(_, _, some(room))
@@ -272,8 +279,10 @@ pub fn is_free(edit layout: Layout, edited: FieldPath, span: Span) -> Bool fails
       if leaf.span.overlaps(span) { return false }
     } else if ways.follow(layout, walker, visit) {
       walker.enter(edit layout, visit, from_offset: if has_jumps { 0 } else { span.start })
+    } else if not ways.is_complete() {
+      return false
     }
   }
 
-  ways.is_complete()
+  true
 }

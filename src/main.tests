@@ -864,6 +864,13 @@ test "so is one that the edit would mend, though the first way there would loop"
   })
 }
 
+test "a few loops that change their arguments don't stop a harmless edit" with scenarios {
+  links = List.filled_by(6, to => "to{to}: Node(p + 1) at {to}").join(" ")
+  with_files("root: Node(0) at 0 record Node(p) \{ tag: u8 {links} }", [0; 6], () => {
+    expect run_command("set d f root.to5.tag 1").exit_code == 0
+  })
+}
+
 // Twelve nodes that each have a tag, and point to all twelve.
 test "among many loops, an edit only has to be forced if they change their arguments"
     with scenarios {

@@ -18,8 +18,8 @@ pub const max_named = 8
 // One more way shows that there are more. `map` takes as many, so they agree even where jumps loop.
 pub const counted_ways = max_named + 1
 
-// How many more times a thing may be walked because of twins.
-const extra_walks = 7
+// How many more times a thing that has no loop so far may be walked, to look for one.
+const loop_searches = 7
 
 // After the first, a deeper loop isn't reported. There may be one for each jump, and their paths
 // would take the square of the file's size.
@@ -32,6 +32,7 @@ data Open { position: Size, jump: Jump, depth: Size, loops_before: Int }
 
 pub type Ways {
   wanted: u32,
+  retries: u32,  // how many more times a thing may be walked, to look for what a loop hid
   tallies: Map<(Thing, Size), Tally> = Map(),
   open: List<Open> = [],
   era: Int = 0,
@@ -41,7 +42,7 @@ pub type Ways {
   has_given_up: Bool = false,
 }
 
-pub fn Ways.new(wanted: u32) -> Ways { Ways { wanted } }
+pub fn Ways.new(wanted: u32, retries: u32 = 0) -> Ways { Ways { wanted, retries } }
 
 // Whether to walk the field that was just visited. This has to be asked before any is entered. Each
 // `variant` of a thing counts as one of its own, and a way that's `is_needed` is always followed.
@@ -66,7 +67,8 @@ pub fn Ways.follow(
   }
 
   is_stale = has_jumps and tally.era != @era
-  if not is_needed and tally.walks >= @wanted + if is_stale { extra_walks } else { 0 } {
+  extra = if not is_stale { 0 } else if tally.has_met_loop { @retries } else { loop_searches }
+  if not is_needed and tally.walks >= @wanted + extra {
     if tally.has_met_loop { @loops_met += 1 }
     if tally.has_met_loop and is_stale { @has_given_up = true }
     return false
