@@ -1,16 +1,11 @@
 # Notes
 
 ## Open questions about the spec
-- **Should what several jumps lead to be visited only once?** It's visited once for each way there. So
-  if 40 nodes each point twice to the next, as damage can make them, a file of 82 bytes keeps every
-  command that walks it busy for days, and `gaps` and `map` use ever more memory, despite rule 6. The
-  alternatives are to show a later way as a link to the first, or to stop at a limit.
-- **Should an edit at the very end of the file grow or shrink it in place?** It replaces the file, even
-  without `--force`, so that it's made wholly or not at all. But that copies every byte, fills the holes
-  of a sparse file, and parts it from its other hard links.
-- **What if a `within` around a value is cut short by the end of the file, and the new value would end
-  past the file, but inside the `within`?** It fits, but can't be written in place. So the exit code
-  is 3, and `--force` makes the file grow. With the value's own `within`, it doesn't fit.
+- **Should a jump count as a loop if it has other arguments or room than the one that it's inside?** It
+  does, so what's a loop can depend on the way there, and no quick method is exact. To keep rule 10, an
+  edit that may be harmless needs `--force` if over 100 such ways would have to be tried to one thing.
+  And `gaps`, `map` and `dump` can miss a loop of that kind that only appears after 16 ways to one thing.
+  The alternative is to count only the very same thing as a loop, and to limit the depth of jumps.
 
 ## Rules that must always hold
 1. An edit changes only the bytes of the field that I named, and any further ones that its new value
@@ -27,6 +22,8 @@
 7. A value that would run past its `within` is never written, whether or not I insist.
 8. Setting a value that has its own `within` changes no byte outside it, and never the file's size.
 9. A value that I set without `--force` never takes bytes from another field, outside its own `within`.
+10. Many ways to the same bytes never keep `gaps`, `map`, `dump` or `set` busy, and never let an edit
+    through that would disturb a field.
 
 ## Other rules that a user would notice
 - A forced value of another length that can't be written in place replaces the old value's bytes, and
@@ -36,9 +33,9 @@
   path, place and size, doesn't.
 - Only single values own bytes. What a `within` leaves over belongs to no field.
 - These count as damage: an array item that takes no bytes, a jump to a record that it's already
-  inside by way of a jump, nesting more than 200 deep between jumps, and a chain of more than 50
-  fields that are each placed by the one before, through an expression or an `until`. The stack sets
-  the last two.
+  inside by way of a jump, whatever its arguments and room, nesting more than 200 deep between jumps,
+  and a chain of more than 50 fields that are each placed by the one before, through an expression or
+  an `until`. The stack sets the last two.
 - It's also damage if an expression or an `until` has to compare a field of more than 256 MiB, since
   that's read into memory. Nor can a `text` of more than that be set, which exits with 2.
 - A label shows a value's first 32 bytes, and `...` if there are more. So does the line that `set`
@@ -46,14 +43,20 @@
 - A field may have at most 1,000 operators and arrays. More is a mistake in the description.
 - After damage, the fields that follow it can't be placed, up to the end of the nearest `within` or
   jump. Jumps that don't depend on it are still followed.
-- The warning that fields "weren't checked" names only the first such damage. It's left out if the
-  damage hides no field, or only ones in a part that has no jumps and lies clear of the edit.
+- The warning that fields "weren't checked" names only the first such damage, which may be a loop. It's
+  left out if the damage hides no field, or only ones in a part that has no jumps and lies clear of the
+  edit.
 - A field that's damaged both before and after an edit only stops it if its start, its `within`, or its
   stated size or count would change. Mending damage needs `--force`, since fields appear.
+- A damaged field that only lies over a growing value's bytes doesn't contain it. Only the records and
+  arrays on the value's path do.
 - Outside any `within`, a shorter `cstring` or `varint` is written in place if that disturbs no field,
   and the rest of its old bytes stay. One at the very end of the file shrinks or grows the file.
 - A `within` that's cut short by another one has only the room that's left of it. So does a value's
   own `within` that's cut short by the end of the file.
+- If a `within` around a value is cut short by the end of the file, a new value that ends past the file
+  but inside the `within` fits, but can't be written in place. So it exits with 3, and `--force` makes the
+  file grow. With the value's own `within`, it doesn't fit.
 - If a `within`'s size is read from bytes that a forced edit changes or shifts, the value has to fit
   both its old size and its new one. If the edit gives the value another `within`, type or place, it
   mustn't run past any `within` that it then lies in. That goes for every kind of value, and exits with 2.
@@ -61,7 +64,8 @@
   read with another size than it was written with, or as another value.
 - A value reads back if `get` then prints the same for its path, wherever that leads. If it leads to
   another field of more than 256 MiB, that's taken to hold another value.
-- An edit that changes the file's size replaces the file with a new one, so other hard links keep the
+- An edit that changes the file's size replaces the file with a new one, even at its very end and without
+  `--force`. That copies every byte and fills the holes of a sparse file, and other hard links keep the
   old bytes. Any other edit is one write in place, which a power cut can tear if it spans disk sectors.
   A write that stops partway is undone, unless the command is stopped first or that fails too.
 - Edits take turns by locking the file. The commands that only read take no lock.

@@ -78,6 +78,18 @@ and `$end` is where its room ends. From the loosest, the operators are `or`, `an
 When a `text` is compared with a quoted text, in a comparison, a choice or an `until`, NULs at the end
 of either don't count. A `bytes` or a `cstring` has to match exactly.
 
+### Shared jumps and loops
+
+Bytes that are reached in two ways belong to several fields. `get` and `show` list every way. The other
+commands go by the different things that jumps lead to, where a thing differs if its type, offset,
+arguments or room does. They report the damage inside a thing once. Where more than eight fields own a
+byte, `dump` prints `(more than 8 fields) ` and the first eight labels.
+
+A way stops where it would loop, which is damage. Owners are counted over the first nine ways to each
+thing, in the description's order, and later ways are left out. Without loops that changes no answer.
+With them, a byte may get fewer owners than `show` lists, or even none. After the first loop, `gaps`,
+`map` and `dump` only report those that are at most 200 levels down.
+
 ## Edits
 
 Type a value as `get` prints it: a number, hex digits for bytes, or text with escapes such as `\x1b`
@@ -119,9 +131,12 @@ even in a file of a terabyte. Items whose sizes vary are stepped over, at about 
 Giving the part that varies a constant `within` makes them one size.
 
 A jump may land anywhere, so `dump`, `gaps`, `map` and an unforced `set` follow every jump in the file,
-at about two million a second. So does any `set` that has to learn whether a value of another length can
-stay in place. `dump` keeps about 200 bytes for each jump in its range. What several jumps lead to is
-visited once for each way there, which can double the work at each level. So describe back pointers as
+at one or two million a second. So does any `set` that has to learn whether a value of another length can
+stay in place. They keep about 200 bytes for each record or array that jumps lead to, and `dump` about 300
+for each jump in its range. What several jumps lead to is walked only a few times, however many ways lead
+there. But an expression that reads through a jump is worked out for each field that uses it.
+
+`get` and `show` take every way, which can double the work at each level. So describe back pointers as
 plain numbers.
 
 If the description has a jump or the file's size changes, `set` follows its path a second time, to see
@@ -151,6 +166,9 @@ Proved of an edit:
   start, `within`, stated count and size, apart from the size of the one that it took for the edited value.
   For a field that's damaged in both layouts, that goes for as much of those as the walk worked out.
   Fields that damage hides aren't compared.
+- If the description has a jump or the file's size changes, the value was looked for again in the file as
+  it would be. If that found it not to read back, the edit was forced. `set` gives one warning for that,
+  one if the comparison named damage that hides fields from an unforced edit, and no other.
 
 Proved of `gaps` and `map`:
 - Their stretches cover each byte exactly once, and say correctly whether it lies in one of the spans
@@ -160,6 +178,8 @@ Only tested, against a plain model:
 - Where the fields and their `within`s lie, and that a path leads to the field that a listing shows.
 - That a walk skips nothing that matters, that the comparison pairs the right fields and knows the edited
   one, and that no span is collected twice or without a field.
+- That a padded `varint` keeps its length, that a growing value keeps off a damaged field, and which
+  damage gets a warning.
 - Which edits are accepted, and that a value still fits and reads back if the edit changes its own
   `within`, type or place, or else gets the warning.
 - `dump`, and the printing of each kind of value.
@@ -170,10 +190,12 @@ depend on one thing at a time. It has every type, `at`, `within` and `if`. Its e
 
 Only tested, without the model:
 - The parser, the operators, and records that contain themselves.
+- That leaving out ways to a shared thing changes no answer, and hides no loop or disturbed field. Random
+  graphs of nodes are compared with `show`, which takes every way. NOTES.md says where this has a limit.
 - Reading what's typed: digits, escapes, and the rounding of a float.
-- The caches of pages and of references, and that an element of a huge file is found without reading
-  the rest.
-- That deep records, long linked lists and damaged lengths take no undue time or memory.
+- The caches of pages, of references and of long cstrings, and that an element of a huge file is found
+  without reading the rest.
+- That deep records, long linked lists, shared jumps and damaged lengths take no undue time or memory.
 - That an edit which changes the file's size survives a kill, a power loss or a failing disk whole or
   not at all, and that two edits at once take turns. NOTES.md says what can tear an edit in place.
 - That damage causes no crash. Indexes and arithmetic that aren't proved safe are checked at run time.
