@@ -100,7 +100,9 @@ pub fn assess(
         ways.meet(new_walker, new_problem, variant)
       }
 
-      if unchecked is none and old_walker.hides_fields(edit before, problem) {
+      if unchecked is none
+          and (old_walker.hides_fields(edit before, problem)
+            or new_walker.hides_fields(edit after, new_problem)) {
         unchecked = old_walker.damage(before, problem)
       }
     }
