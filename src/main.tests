@@ -1358,12 +1358,12 @@ test "no way to a field is disturbed without --force" (seed: u64, has_loops: Boo
   with_random_graph(seed, has_loops, (edit rng, contents) => {
     before = run_command("show d f")
     listed = extents(before)
-    has_strings = read_file("d")?.contains("cstring") == true
+    description = read_file("d") else panic("the graph has a description")
     for _ in 0..3 {
       // A name is emptied, and any other value gets another byte.
       target = listed[rng.below(listed.size)]
       is_name = target.path.ends_with("name")
-      if is_name and not has_strings { continue }
+      if is_name and not description.contains("cstring") { continue }
       var edited = copy contents
       edited[target.start] = if is_name { 0 } else { u8(rng.below(4) * (1 + 3 * rng.below(2))) }
       write_file("f", edited)
@@ -1378,7 +1378,11 @@ test "no way to a field is disturbed without --force" (seed: u64, has_loops: Boo
       typed = if is_name { "''" } else { "{edited[target.start]}" }
       is_accepted = run_command("set d f {target.path} {typed}").exit_code == 0
       if is_accepted { expect keeps_layout }
-      if keeps_layout and before.exit_code == 0 and after.exit_code == 0 { expect is_accepted }
+
+      // A tag may also give the size of a `within`, which `show` doesn't print.
+      sizes_window = description.contains("within") and target.start % node_size == 0
+      is_sound = before.exit_code == 0 and after.exit_code == 0
+      if keeps_layout and is_sound and not sizes_window { expect is_accepted }
       write_file("f", contents)
     }
   })
