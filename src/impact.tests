@@ -87,6 +87,7 @@ test "each way in which damage hides fields is noticed" {
   expect hider("n: u8 a: R(n) at 99") == "a"
   expect hider("n: u8 a: Bad within 2 b: u8 at a.v + n") == "b"
   expect hider("n: u8 a: u8[2] b: choice a[n] \{ 0 => u8 }") == "b"
+  expect hider("n: u8 a: bytes(99) b: R(n + $here) at 0") == "b"
   expect hider("n: u8 a: L at 0 record L \{ next: L at 0 }") == "a.next"
 }
 

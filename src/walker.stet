@@ -96,6 +96,13 @@ pub fn Walker.hides_fields(edit self, edit layout: Layout, problem: Problem) -> 
     fails io.Error {
   if problem is not :overrun(..) | :unterminated(_) | :no_case(_) | :jump_outside(_) { return true }
 
+  // A jump that uses `$here` may only have the problem of a field before it.
+  if @levels.last() is some(inner)
+      and inner.contents is :record(around, visited)
+      and around.starts.size < visited {
+    return true
+  }
+
   // What follows it is lost, up to the end of the nearest jump or window.
   description = layout.description
   for edit level in reverse @levels {
