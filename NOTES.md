@@ -44,8 +44,8 @@
 - After damage, the fields that follow it can't be placed, up to the end of the nearest `within` or
   jump. Jumps that don't depend on it are still followed.
 - The warning that fields "weren't checked" names only the first such damage, which may be a loop. It's
-  left out if the damage hides no field, or only ones in a part that has no jumps and lies clear of the
-  edit.
+  also given if the edit changes what's wrong with a damaged field. It's left out if the damage hides no
+  field, or only ones in a part that has no jumps and lies clear of the edit.
 - A field that's damaged both before and after an edit only stops it if its start, its `within`, or its
   stated size or count would change. Mending damage needs `--force`, since fields appear.
 - A damaged field that only lies over a growing value's bytes doesn't contain it. Only the records and

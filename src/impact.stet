@@ -100,9 +100,9 @@ pub fn assess(
         ways.meet(new_walker, new_problem, variant)
       }
 
+      // If the patch changes the problem, it has changed something that isn't stated.
       if unchecked is none
-          and (old_walker.hides_fields(edit before, problem)
-            or new_walker.hides_fields(edit after, new_problem)) {
+          and (problem != new_problem or old_walker.hides_fields(edit before, problem)) {
         unchecked = old_walker.damage(before, problem)
       }
     }

@@ -88,6 +88,8 @@ test "each way in which damage hides fields is noticed" {
   expect hider("n: u8 a: Bad within 2 b: u8 at a.v + n") == "b"
   expect hider("n: u8 a: u8[2] b: choice a[n] \{ 0 => u8 }") == "b"
   expect hider("n: u8 a: bytes(99) b: R(n + $here) at 0") == "b"
+  expect hider("n: u8 a: choice n \{ 0 => u8 } within 2 b: u8") == "a"
+  expect hider("n: u8 a: choice n \{ 2 => cstring }") == "a"
   expect hider("n: u8 a: L at 0 record L \{ next: L at 0 }") == "a.next"
 }
 
@@ -97,8 +99,8 @@ test "damage that hides nothing from an edit isn't" {
       "n: u8 a: bytes(99)",
       "n: u8 a: u32[9] at 0",
       "n: u8 a: u8 at 99 b: u8",
-      "n: u8 a: choice n \{ 0 => u8 } within 2 b: u8",
-      "n: u8 a: Bad[1] at 0 b: u8",
+      "n: u8 a: choice 1 \{ 0 => u8 } within 2 b: u8",
+      "n: u8 a: Bad[1] at 1 b: u8",
       "a: Bad[2] within 4 n: u8",
       "n: u8 a: Bad[2] within 4 b: u8",
     )
