@@ -146,7 +146,12 @@ fn Model.record(edit self, level: Int, p: Int, path: Str, start: Int, limit: Int
 
     if begins is some(at) {
       room_end = if member.jump is none { limit } else { @contents.size }
-      @note_if_damaged("{path}.f{index}", at, min(room_end, at + (window else room_end)))
+      @note_if_damaged(
+        first_line,
+        "{path}.f{index}",
+        at,
+        min(room_end, at + (window else room_end)),
+      )
     }
 
     @open_windows = around
@@ -162,8 +167,12 @@ fn Model.note_if_unplaced(edit self, first_line: Size, path: Str, stated: [Int?]
   @outline.push("{path} should have {stated.map(part => part?.text() else "?")}")
 }
 
-fn Model.note_if_damaged(edit self, path: Str, start: Int, end: Int) {
-  if @outline.has("{path} is damaged") { @stumps.push(Stump { path, start, end }) }
+// A field's own damage is in its first line or its last.
+fn Model.note_if_damaged(edit self, first_line: Size, path: Str, start: Int, end: Int) {
+  line = "{path} is damaged"
+  if @outline[first_line] == line or @outline.last() == line {
+    @stumps.push(Stump { path, start, end })
+  }
 }
 
 fn Model.stated_size(self, known: Known, kind: Kind) -> Int? {
@@ -247,7 +256,7 @@ fn Model.item(edit self, known: Known, kind: Kind, path: Str, start: Int, limit:
   end = @kind(known, kind, path, start, limit)
   @note_if_unplaced(first_line, path, [start, @stated_size(known, kind)])
   if end == start { _ = @damage(path) }
-  @note_if_damaged(path, start, limit)
+  @note_if_damaged(first_line, path, start, limit)
   if end == start { none } else { end }
 }
 
