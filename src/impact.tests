@@ -147,6 +147,10 @@ test "a damaged field has the rest of its room, unless it contains the value" {
   // It's the last item that's damaged, and not the whole array.
   rows = "rows: R[3] z: u8 record R \{ a: u8 within 3 }"
   expect free_offsets(rows, ones, 1, "rows[0].a") == [1, 2, 4, 5]
+
+  // An item that an `until` can't compare is damaged, even if the search doesn't go through it all.
+  endless = "a: u8 rows: R[until b == 0] record R \{ a: u8 within 3, b: u8[1] }"
+  expect free_offsets(endless, ones, 1, "a") == []
 }
 
 test "just the bytes that have no owner in the model are free" (seed: u64) {

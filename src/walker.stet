@@ -207,7 +207,11 @@ fn Walker.move_past(edit self, edit layout: Layout, ending: Ending) {
   match edit level.contents {
     :array(items) => match ending {
       :at(end) => layout.pass_item(edit items, end)
-      :not_measured => layout.pass_item(edit items, layout.end_of(items.place()))
+      :not_measured => {
+        end = layout.end_of(items.place())
+        @ending = :at(end)  // Any damage from here on is the item's own.
+        layout.pass_item(edit items, end)
+      }
       :lost => level.is_lost = true
     }
     :record(frame, next_index) => {
