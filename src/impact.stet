@@ -263,7 +263,9 @@ pub fn is_free(edit layout: Layout, edited: FieldPath, span: Span) -> Bool fails
   }
 
   if span.end > layout.source.size { return false }
-  var walker = Walker(FieldPath(), layout.whole_file()), ways = Ways(1, retries)
+
+  // Damage may contain the value on one way, but not on two.
+  var walker = Walker(FieldPath(), layout.whole_file()), ways = Ways(2, retries)
   while walker.next(edit layout) is some(event) {
     if event is :damage(problem, ..) { ways.meet(walker, problem) }
     if event is :damage(_, _, some(room))

@@ -144,6 +144,9 @@ test "a damaged field has the rest of its room, unless it contains the value" {
   expect free_offsets(cut, ones, 1, "a") == [1, 2, 3, 4]
   expect free_offsets(cut, ones, 1, "b[0]") == [1, 2, 3, 4, 6, 7]
 
+  shared = "a: R at 0 b: R at 0 record R \{ cut: u8[1] within 9 }"
+  expect free_offsets(shared, ones, 1, "a.cut[0]") == []
+
   // It's the last item that's damaged, and not the whole array.
   rows = "rows: R[3] z: u8 record R \{ a: u8 within 3 }"
   expect free_offsets(rows, ones, 1, "rows[0].a") == [1, 2, 4, 5]
