@@ -1,11 +1,7 @@
 # Notes
 
 ## Open questions about the spec
-- **Should a jump count as a loop if it has other arguments or room than the one that it's inside?** It
-  does, so what's a loop can depend on the way there, and no quick method is exact. To keep rule 10, an
-  edit that may be harmless needs `--force` if over 100 such ways would have to be tried to one thing.
-  And `gaps`, `map` and `dump` can miss a loop of that kind that only appears after 16 ways to one thing.
-  The alternative is to count only the very same thing as a loop, and to limit the depth of jumps.
+None.
 
 ## Rules that must always hold
 1. An edit changes only the bytes of the field that I named, and any further ones that its new value
@@ -24,6 +20,11 @@
 9. A value that I set without `--force` never takes bytes from another field, outside its own `within`.
 10. Many ways to the same bytes never keep `gaps`, `map`, `dump` or `set` busy, and never let an edit
     through that would disturb a field.
+11. After `mend` succeeds, `check` of the same path exits with 0.
+12. Every byte that `mend` changes belongs, in the mended file, to a field that it printed. A refused
+    `mend` changes nothing, and none changes the file's size.
+13. Expectations never affect the layout, or the answers and speed of `get`, `show`, `dump`, `gaps` and
+    `map`.
 
 ## Other rules that a user would notice
 - A forced value of another length that can't be written in place replaces the old value's bytes, and
@@ -36,6 +37,9 @@
   inside by way of a jump, whatever its arguments and room, nesting more than 200 deep between jumps,
   and a chain of more than 50 fields that are each placed by the one before, through an expression or
   an `until`. The stack sets the last two.
+- So what's a loop can depend on the way there. An edit that may be harmless needs `--force` if over 100
+  such ways would have to be tried to one thing. `gaps`, `map` and `dump` can miss a loop that only appears
+  after 16 ways to one thing, and `check` and `mend` one that only appears after 8.
 - It's also damage if an expression or an `until` has to compare a field of more than 256 MiB, since
   that's read into memory. Nor can a `text` of more than that be set, which exits with 2.
 - A label shows a value's first 32 bytes, and `...` if there are more. So does the line that `set`
@@ -77,3 +81,17 @@
   code isn't 0.
 - The binary file has to be a plain file, and not a pipe or a device. One that gives its size as 0, as
   those in /proc do, counts as empty.
+- `expect` comes after any `at`, `within` and `if`. A `bytes` or a `text` with no size may have one, but not
+  a choice. It may name its own field, and its `$here` is how far the record had got before that field.
+- `start` and `end` of a field that's absent, or that can't be placed, can't be worked out.
+- `check` reports all damage at or below its path, even where nothing is expected. It shows an expected
+  text in hex if the field is `bytes`, and otherwise in quotes. Its counts have no commas.
+- A record that's reached both in line and by a jump is checked once for each.
+- The warning that an expectation "no longer holds" goes by the field's path, even if the edit gives its
+  record another type.
+- An expected value doesn't fit unless the field could equal it. So a `bytes` needs just its own size, and
+  a number never fits a `text`.
+- Without `--force`, `mend` reports a disturbed field before any other cause, and warns as `set` does if
+  damage outside its path hides fields. A circle or a value that doesn't fit comes before damage.
+- If a forced `mend` moves a field, its original value is what the file held at its new place.
+- `mend` makes one write for each field, so a kill or a power cut can leave just some of them mended.
