@@ -1,5 +1,5 @@
 // A description of a file format, once it has been parsed. An expression only sees its record's
-// parameters and earlier fields, so a record can be laid out without knowing what encloses it.
+// parameters and fields, so a record can be laid out without knowing what encloses it.
 import ./expressions { Expression, Name, Value }
 import ./values { Encoding }
 
@@ -18,6 +18,7 @@ pub data Field {
   condition: Expression? = none,  // `if`: the field is absent when this is 0
   jump: Expression? = none,       // `at`: it lies at this offset, and takes no room in its record
   window: Expression? = none,     // `within`: it takes this many bytes, whatever it holds
+  expected: Expression? = none,   // `expect`: what it should equal, which the layout never asks
 }
 
 pub type Type =

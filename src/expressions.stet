@@ -7,7 +7,7 @@ pub type Value =
   | quoted(List<u8>)  // a text that's written in the description
 
 // Returns none for a number.
-fn Value.string(self) -> [u8]? {
+pub fn Value.string(self) -> [u8]? {
   match self {
     :number(_) => none
     :bytes(bytes) | :text(bytes) | :quoted(bytes) => bytes
@@ -22,6 +22,14 @@ pub fn Value.matches(self, other: Value) -> Bool {
       written.strip_prefix(held) is some(padding) and padding.all(byte => byte == 0)
     else => @string() == other.string()
   }
+}
+
+// Drops the NULs at the end of a quoted text, which don't count beside a `text`.
+pub fn Value.without_padding(self) -> Value {
+  :quoted(written) = self else return self
+  var kept = copy written
+  while kept.last() == 0 { _ = kept.pop() }
+  :quoted(kept)
 }
 
 // An index into a description's list of field names.

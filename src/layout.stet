@@ -181,6 +181,11 @@ pub fn Frame.pass_empty(edit self, index: Size) {
   if @starts.size == index + 1 { @starts.push(@starts[index]) }
 }
 
+// Notes where a field ends, unless an expectation has already looked past it.
+pub fn Frame.pass(edit self, index: Size, end: Size) {
+  if @starts.size == index + 1 { @starts.push(end) }
+}
+
 // Returns the offset that a record has reached before its field `index`.
 pub fn Layout.start_of(edit self, edit frame: Frame, index: Size) -> Size fails Problem | io.Error {
   while frame.starts.size <= index {
@@ -390,7 +395,8 @@ fn choose(arms: [Arm], value: Value) -> Size {
     else fail Problem.no_case(quote(value))
 }
 
-fn quote(value: Value) -> Text {
+// Returns a value as a message shows it.
+pub fn quote(value: Value) -> Text {
   match value {
     :number(number) => number.text()
     :bytes(bytes) | :text(bytes) | :quoted(bytes) => {
@@ -413,7 +419,7 @@ fn Layout.number(edit self, edit frame: Frame, index: Size, expression: Expressi
   number
 }
 
-fn Layout.evaluate(edit self, edit frame: Frame, index: Size, expression: Expression) -> Value
+pub fn Layout.evaluate(edit self, edit frame: Frame, index: Size, expression: Expression) -> Value
     fails Problem | io.Error {
   match expression {
     :literal(value) => value
@@ -520,7 +526,11 @@ fn Layout.find_referenced(
 
 fn Layout.value_of(edit self, place: Place) -> Value {
   :value(encoding, _) = place.shape else fail Problem.not_comparable
-  whole = @span_of(place)
+  @value_in(encoding, @span_of(place))
+}
+
+pub fn Layout.value_in(edit self, encoding: Encoding, whole: Span) -> Value
+    fails Problem | io.Error {
   if whole.size() > values.max_held_size { fail Problem.too_long(whole.size()) }
   span = values.content(edit @source, encoding, whole)
   if encoding is :text { return :text(@source.bytes(span)) }

@@ -4,6 +4,7 @@ import cli
 import io
 import scan
 import system
+import ./check
 import ./description { Description }
 import ./dump
 import ./editor { Refusal }
@@ -33,6 +34,8 @@ type Command =
   | gaps(description: cli.File, file: cli.File)
   // list every stretch, as belonging to one field, to several or to none
   | map(description: cli.File, file: cli.File)
+  // list the unmet expectations at or below a path
+  | check(description: cli.File, file: cli.File, path: Text?)
   // change one value
   | set(description: cli.File, file: cli.File, path: Text, value: Text, Insistence)
 
@@ -205,6 +208,9 @@ fn run(command: Command, edit out: Output) {
       inspect(description, file, (edit layout) => { survey.gaps(edit out, edit layout) })
     :map(description, file) =>
       inspect(description, file, (edit layout) => { survey.map(edit out, edit layout) })
+    :check(description, file, path) => inspect(description, file, (edit layout) => {
+      check.print(edit out, edit layout, read_path(path, layout.description))
+    })
     :set(description, file, path, value, insistence) =>
       set(edit out, read_description(description), file.path(), path, value, insistence.force)
   }
@@ -228,5 +234,5 @@ fn main() -> u8 {
     }
   }
 
-  if out.has_seen_damage { Exit.mismatch.code } else { 0 }
+  if out.has_seen_mismatch { Exit.mismatch.code } else { 0 }
 }

@@ -1387,3 +1387,92 @@ test "no way to a field is disturbed without --force" (seed: u64, has_loops: Boo
     }
   })
 }
+
+// Expectations
+
+fn unmet(lines: Str) -> CommandResult { CommandResult { ..printed(lines), exit_code: 1 } }
+
+test "check lists the unmet expectations at or below a path" with scenarios {
+  description = """
+    first: u8 expect rows[1].b
+    rows: Row(7)[2]
+    absent: u8 if 0 expect 1
+    record Row(p) \{ a: u8 expect b + $here, name: cstring, b: u8 expect p }
+    """
+
+  with_files(description, [1, 8, 0, 7, 0, 'x', 0, 5], () => {
+    in_row = "rows[1].a = 0, expected 9\nrows[1].b = 5, expected 7"
+    expect run_command("check d f") == unmet("first = 1, expected 5\n{in_row}\n5 checked, 3 unmet")
+    expect run_command("check d f rows") == unmet("{in_row}\n4 checked, 2 unmet")
+    expect run_command("check d f rows.0") == printed("2 checked, 0 unmet")
+    expect run_command("check d f rows.1.a")
+      == unmet("rows[1].a = 0, expected 9\n1 checked, 1 unmet")
+    expect run_command("check d f rows.1.name") == printed("0 checked, 0 unmet")
+    expect run_command("check d f absent") == stopped(1, "absent: there's no field named absent")
+  })
+}
+
+test "check compares as == does, and shows values as labels do" with scenarios {
+  description = """
+    a: text(3) at 0 expect "AB\\0\\0"
+    b: text(3) at 0 expect "A\\n\\0"
+    c: bytes(3) at 0 expect "AB"
+    d: u8 at 0 expect "A"
+    e: text at 0 expect c
+    f: bytes at 0 expect "{"x".repeat(33)}"
+    """
+
+  with_files(description, "AB\0", () => {
+    expect run_command("check d f") == unmet("""
+      b = "AB", expected "A\\x0a"
+      c = 414200, expected 4142
+      d = 65, expected "A"
+      e = "AB", expected "AB\\x00"
+      f = 414200, expected {"78".repeat(32)}...
+      6 checked, 5 unmet
+      """)
+  })
+}
+
+test "check reports damage and what can't be worked out, and goes on" with scenarios {
+  description = "a: u8 expect 1 / b b: u8 expect far far: u8 at 9 c: u8 expect 3 d: u16[2]"
+  with_files(description, [1, 0, 3, 0, 0, 0], () => {
+    result = run_command("check d f")
+    expect result.exit_code == 1 and result.stdout == "1 checked, 0 unmet\n"
+    expect result.stderr.lines() == [
+      "binfield: a: its expectation can't be worked out: a / has no answer",
+      "binfield: b: its expectation can't be worked out because of far: offset 9 is outside the file",
+      "binfield: far: offset 9 is outside the file",
+      "binfield: d[1]: it needs 2 bytes at 0x5, but the room ends at 0x6",
+    ]
+  })
+}
+
+const tagged_node_format = node_format.replace("tag: u8", "tag: u8 expect 65")
+
+test "what several jumps lead to is checked once, under its first path" with scenarios {
+  var contents = doubling_nodes()
+  contents[12] = 'B'
+  with_files(tagged_node_format, contents, () => {
+    expect run_command("check d f")
+      == unmet("root.left*4.tag = 66, expected 65\n40 checked, 1 unmet")
+
+    row = "record R(p) \{ x: u8 expect p }"
+    write_file("d", "a: R(1)[1] at 0 b: R(1)[1] at 0 c: R(65) at 0 d: R(65) at 0 within 1 {row}")
+    expect run_command("check d f") == unmet("a[0].x = 65, expected 1\n3 checked, 1 unmet")
+  })
+}
+
+test "so is a loop, even if the path ends in it" with scenarios {
+  description = "list: Node at 0 record Node \{ to: u8 expect 1 - $start, next: Node at to }"
+  with_files(
+    description,
+    [1, 0],
+    () => for path in ["", " list"] {
+      expect run_command("check d f{path}") == CommandResult {
+        ..stopped(1, "list.next.next: the jump to 0x0 leads back to itself"),
+        stdout: "2 checked, 0 unmet\n",
+      }
+    },
+  )
+}

@@ -4,7 +4,7 @@ import ./field_path { Damage }
 
 const flush_size = 1 << 16
 
-pub type Output { pub text: Text = "", pub readonly has_seen_damage: Bool = false }
+pub type Output { pub text: Text = "", pub has_seen_mismatch: Bool = false }
 
 pub fn Output.new() -> Output { Output {} }
 
@@ -25,6 +25,6 @@ pub fn Output.flush(edit self) {
 // The lines so far go first, so that on a terminal the damage appears where it was met.
 pub fn Output.report(edit self, damage: Damage) {
   @flush()
-  @has_seen_damage = true
+  @has_seen_mismatch = true
   io.print_error("binfield: {damage.message()}")
 }

@@ -23,7 +23,15 @@ type Parser {
 }
 
 // The record that's being read, as far as it has been read.
-data Scope { parameters: List<Text> = [], fields: List<Field> = [] }
+data Scope {
+  parameters: List<Text> = [],
+  fields: List<Field> = [],
+  reading: Reading = :layout,
+  expectations: List<(Size, Size)> = [],  // each one's field, and its offset in the text
+}
+
+// An expectation may name later fields. So it's skimmed, and read again once its record has ended.
+type Reading = layout | skimmed_expectation | expectation
 
 pub fn parse(text: Str) -> Description fails scan.ParseError {
   var parser = Parser {
@@ -43,6 +51,7 @@ fn Parser.whole_file(edit self) {
   }
 
   var scope = Scope {}
+  beginning = @input
   while @input.skip_to_token() is not none {
     start = @next_offset()
     if @eat_keyword("endian") {
@@ -52,6 +61,7 @@ fn Parser.whole_file(edit self) {
     if @eat_keyword("record") { @record() } else { @field(edit scope) }
   }
 
+  @read_expectations(edit scope, beginning)
   @description.records[top_level].fields = scope.fields
   for record_use in @record_uses { @check_use(record_use) }
 }
@@ -88,7 +98,9 @@ fn Parser.record(edit self) {
   }
 
   @input.expect_token("\{")
+  beginning = @input
   while not @input.eat_token("}") { @field(edit scope) }
+  @read_expectations(edit scope, beginning)
   @description.records[id] = Record {
     name,
     parameter_count: scope.parameters.size,
@@ -113,8 +125,40 @@ fn Parser.field(edit self, edit scope: Scope) {
     }
   }
 
+  @skim_expectation(edit scope, field.type)
   _ = @input.eat_token(",")
   scope.fields.push(field)
+}
+
+fn Parser.skim_expectation(edit self, edit scope: Scope, type: Type) {
+  start = @next_offset()
+  if not @eat_keyword("expect") { return }
+  if type is not :value(:integer(..) | :bytes | :text, _) {
+    fail @input.error_at(start, "only a fixed-size integer, bytes or text can have an expect")
+  }
+
+  scope.expectations.push((scope.fields.size, @input.offset()))
+  scope.reading = :skimmed_expectation
+  _ = @expression(scope)
+  scope.reading = :layout
+
+  end = @next_offset()
+  if ["at", "within", "if", "expect"].any(keyword => @eat_keyword(keyword)) {
+    fail @input.error_at(end, "expect has to come last, and only once")
+  }
+}
+
+// Goes over the record that has just been read, from its beginning.
+fn Parser.read_expectations(edit self, edit scope: Scope, take beginning: scan.Scanner) {
+  ending = replace(edit @input, beginning)
+  scope.reading = :expectation
+  for (index, offset) in copy scope.expectations {
+    while @input.offset() < offset { _ = @input.next() }
+    @levels = 0
+    scope.fields[index].expected = @expression(scope)
+  }
+
+  @input = ending
 }
 
 fn Parser.type(edit self, scope: Scope) -> Type {
@@ -288,8 +332,14 @@ fn Parser.operand(edit self, scope: Scope) -> Expression {
 
   name = @word("an expression")
   if scope.parameters.find(name) is some(index) { return :parameter(index) }
-  index = @find_field(scope, name)
-    else fail @input.error_at(start, "{name} isn't a parameter or an earlier field of this record")
+  index = @find_field(scope, name) else match scope.reading {
+    :layout =>
+      fail @input.error_at(start, "{name} isn't a parameter or an earlier field of this record")
+    :skimmed_expectation => scope.fields.size
+    :expectation =>
+      fail @input.error_at(start, "{name} isn't a parameter or a field of this record")
+  }
+
   :field(index, @selectors(scope))
 }
 

@@ -80,3 +80,28 @@ test "each field may have a thousand operators" {
   sum = "0" + " + 1".repeat(1000)
   expect mistake("a: u8 at {sum} b: u8 at {sum}") == "none"
 }
+
+test "an expectation may name any field of its record" {
+  description = parse("a: u8 expect c # é\n record R \{ x: u8 expect x } b: R c: text expect a")
+  expect description.records[top_level].fields.map(field => field.expected)
+    == [some(:field(2, [])), none, some(:field(0, []))]
+  expect description.records[1].fields[0].expected == :field(0, [])
+  expect mistake("a: u8 expect x record R \{ x: u8 }")
+    == "1:14: x isn't a parameter or a field of this record"
+  expect mistake("a: u8 expect c b: bytes(c) c: u8")
+    == "1:25: c isn't a parameter or an earlier field of this record"
+}
+
+test "only some types can have an expectation, and it comes last" {
+  type = each("f32", "varint", "cstring", "u8[1]", "R", "choice 1 \{ 1 => u8 }")
+  expect mistake("a: {type}\nexpect 1 record R \{}")
+    == "2:1: only a fixed-size integer, bytes or text can have an expect"
+  expect mistake("a: u8 expect 1 {each("at", "within", "if", "expect")} 1")
+    == "1:16: expect has to come last, and only once"
+}
+
+test "expect can still name a field or a record" {
+  description = parse("a: u8 expect: expect b: u8 at expect record expect \{}")
+  expect description.names == ["a", "expect", "b"]
+  expect last_field("expect: u8 expect expect").expected == :field(0, [])
+}

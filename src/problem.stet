@@ -16,6 +16,7 @@ pub type Problem =
   | loops(offset: Size)
   | too_deep
   | because_of(culprit: Text, Problem)
+  | unworkable(Problem)  // It's the field's expectation that has the problem.
 
 // Says that a field has this problem only because it follows another or depends on it.
 pub fn Problem.blame(self, culprit: Str) -> Problem {
@@ -44,6 +45,9 @@ pub fn Problem.message(self) -> Text {
     :loops(offset) => "the jump to {hex(offset)} leads back to itself"
     :too_deep => "the fields nest, or depend on each other, too deeply"
     :because_of(culprit, cause) => "it can't be placed because of {culprit}: {cause.message()}"
+    :unworkable(:because_of(culprit, cause)) =>
+      "its expectation can't be worked out because of {culprit}: {cause.message()}"
+    :unworkable(cause) => "its expectation can't be worked out: {cause.message()}"
   }
 }
 

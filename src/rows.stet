@@ -1,9 +1,10 @@
 // Annotated bytes: each row has an offset, up to eight bytes in hex and as text, and a label.
+import ./expressions { Value }
 import ./field_path { FieldPath }
-import ./layout { Layout }
+import ./layout { Layout, quote }
 import ./output { Output }
 import ./source { Source, Span }
-import ./values { preview_size }
+import ./values { Encoding, preview_size }
 import ./walker { Leaf }
 
 const row_size = 8
@@ -36,6 +37,15 @@ pub fn write_preview(edit out: Text, edit source: Source, leaf: Leaf) {
   source.with_bytes(preview, bytes => values.show(edit out, leaf.encoding, bytes))
   if leaf.encoding.is_text() { out.push('"') }
   if preview != content or searched != leaf.span { out.add("...") }
+}
+
+// Returns an expected value, as the label of a field with this encoding would show it.
+pub fn expected_preview(encoding: Encoding, expected: Value) -> Text {
+  if encoding is :text { return quote(expected.without_padding()) }
+  (:bytes, some(bytes)) = (encoding, expected.string()) else return quote(expected)
+  var text = ""
+  values.show(edit text, encoding, bytes.first_items(preview_size))
+  text + if bytes.size > preview_size { "..." } else { "" }
 }
 
 // Prints the span's bytes, with the label on the first row. An empty span still gets a row.

@@ -18,7 +18,7 @@ fn expect_same_spans(format: Format, contents: [u8]) {
   var layout = Layout(description, Source(file)), out = Output()
   expected = model.lay_over(format, contents)
   spans = owned_spans(edit out, edit layout)
-  expect out.has_seen_damage == expected.is_damaged
+  expect out.has_seen_mismatch == expected.is_damaged
   for at in 0..contents.size {
     // Past the ninth way to a thing, its bytes get no more spans.
     owners = expected.owners(at).size

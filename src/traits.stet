@@ -11,6 +11,8 @@ pub data Traits {
   has_windows: Bool = false,
   // What's inside it may depend on where its room ends, by `$end`, even if its size doesn't.
   uses_end: Bool = false,
+  // Some field in it, or behind its jumps, may have an `expect`.
+  has_expectations: Bool = false,
 }
 
 pub const varying = Traits { varies: true }
@@ -21,6 +23,7 @@ pub fn Traits.join(self, other: Traits) -> Traits {
     has_jumps: @has_jumps or other.has_jumps,
     has_windows: @has_windows or other.has_windows,
     uses_end: @uses_end or other.uses_end,
+    has_expectations: @has_expectations or other.has_expectations,
   }
 }
 
@@ -56,6 +59,7 @@ fn of_field(field: Field, records: [Traits]) -> Traits {
     or [field.condition, field.jump, field.window].any(given => given?.uses_end() == true)
 
   if field.condition is some(condition) and not condition.is_constant() { traits.varies = true }
+  if field.expected is not none { traits.has_expectations = true }
   if field.jump is not none {
     traits.has_jumps = true
     traits.varies = false  // It takes no room in its record.

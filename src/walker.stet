@@ -2,7 +2,8 @@
 // arrays to enter, and what isn't entered is only measured if something later depends on it.
 // The walker keeps its own stack, so a linked list can be of any length.
 import io
-import ./description { RecordId }
+import ./description { Description, RecordId }
+import ./expressions { Expression, Value }
 import ./field_path { Damage, FieldPath }
 import ./layout { Frame, Items, Layout, Place, Shape, Stated }
 import ./problem { Problem }
@@ -54,8 +55,10 @@ data Level { contents: Contents, jump: Jump?, is_lost: Bool = false }
 pub type Walker {
   pub readonly path: FieldPath,  // of the last event
   first: Place?,
+  first_jump: Jump? = none,
   follows_jumps: Bool,
   levels: List<Level> = [],
+  outer_levels: Size = 0,  // those around the first field, which aren't walked
   open_jumps: Set<Jump> = Set(),
   ending: Ending? = none,  // none at the start of a level
   queued: Event? = none,
@@ -65,6 +68,27 @@ pub type Walker {
 // The first event is for `place` itself, whose path is given.
 pub fn Walker.new(take path: FieldPath, take place: Place, follows_jumps: Bool = true) -> Walker {
   Walker { path, first: place, follows_jumps }
+}
+
+// Walks what's at or below a path. Unlike `new`, this knows the record that the path ends in, and
+// so the first field's expectation and jump.
+pub fn Walker.at(edit layout: Layout, path: FieldPath) -> Walker {
+  place = path.find(edit layout)
+  var walker = Walker(path, place)
+  some(:member(name)) = path.last() else return walker
+
+  var above = copy path
+  above.pop()
+  frame = above.find(edit layout).frame() else panic("a member is in a record")
+  record = layout.description.records[frame.record]
+  index = record.find(name) else panic("the member was found")
+  if record.fields[index].jump is not none {
+    walker.first_jump = jump_to(place, frame.record, index)
+  }
+
+  walker.levels.push(Level { contents: :record(frame, index + 1), jump: none })
+  walker.outer_levels = 1
+  walker
 }
 
 // Gives a walker that began with an empty path the real one.
@@ -152,8 +176,8 @@ fn Walker.lose(edit self, take problem: Problem, stated: Stated, room: Span?) ->
 }
 
 fn Walker.advance(edit self, edit layout: Layout) -> Event? {
-  if @first is not none { return @visit(edit layout, try @first.take(), none) }
-  while not @levels.is_empty() {
+  if @first is not none { return @visit(edit layout, try @first.take(), @first_jump) }
+  while @levels.size > @outer_levels {
     if @ending is some(ending) {
       @move_past(edit layout, ending)
       @path.pop()
@@ -222,7 +246,7 @@ fn Walker.move_past(edit self, edit layout: Layout, ending: Ending) {
         // Any damage here was reported when the field was visited.
         _ = layout.start_of(edit frame, next_index) catch Problem(_) { level.is_lost = true }
       } else if ending is :at(end) {
-        frame.starts.push(end)
+        frame.pass(next_index - 1, end)
       } else if ending is :lost {
         level.is_lost = true
       } else if fields[next_index..].any(later => later.jump is none) {
@@ -329,6 +353,24 @@ pub fn Walker.enter(
 pub fn Walker.items(self) -> read Items? {
   :array(items) = (try @levels.last()).contents else return none
   items
+}
+
+// Returns the expectation of the field that was just visited, if it has one.
+pub fn Walker.expectation(self, description: Description) -> read Expression? {
+  from description
+
+  :record(frame, next_index) = (try @levels.last()).contents else return none
+  try description.records[frame.record].fields[next_index - 1].expected
+}
+
+// Works out an expression for the field that was just visited.
+pub fn Walker.evaluate(edit self, edit layout: Layout, expression: Expression) -> Value
+    fails Problem | io.Error {
+  edit level = @levels[@levels.size - 1]
+  match edit level.contents {
+    :record(frame, next_index) => layout.evaluate(edit frame, next_index - 1, expression)
+    :array(_) => panic("an item has no expressions")
+  }
 }
 
 // Passes over the rest of the array whose item was just visited.

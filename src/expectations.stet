@@ -1,0 +1,83 @@
+// Finds the fields that have expectations, and judges them.
+import io
+import ./expressions { Value }
+import ./field_path { FieldPath }
+import ./layout { Layout, Shape }
+import ./problem { Problem }
+import ./walker { Leaf, Visit, Walker }
+import ./ways { Ways }
+
+pub type Finding = field(Leaf) | damage(Problem)
+
+// A thing that a jump has led the search into.
+data Entered { depth: Size, is_repeat: Bool }
+
+// Meets each field with an expectation, and all damage, in the description's order. What several
+// jumps lead to is only met on the first way there.
+pub type Search {
+  pub walker: Walker,
+  ways: Ways = Ways(1),
+  entered: List<Entered> = [],
+
+  // To `ways`, an array is another thing for each field that jumps to it, since its loops differ.
+  arrays: Set<(Shape, Size, Size)> = Set(),
+}
+
+pub fn Search.new(edit layout: Layout, path: FieldPath) -> Search {
+  Search { walker: Walker.at(edit layout, path) }
+}
+
+pub fn Search.next(edit self, edit layout: Layout) -> Finding? fails io.Error {
+  loop {
+    event = try @walker.next(edit layout)
+    while @entered.last() is some(left) and left.depth >= @walker.depth() { _ = @entered.pop() }
+    is_repeat = @entered.last()?.is_repeat == true
+    match event {
+      :damage(problem, ..) => if @ways.meet(@walker, problem)
+          and (not is_repeat or problem is :loops(_)) {
+        return :damage(problem)
+      }
+      :field(visit) => if visit.leaf is some(leaf) {
+        if not is_repeat and @walker.expectation(layout.description) is not none {
+          return :field(leaf)
+        }
+      } else if @ways.follow(layout, @walker, visit) {
+        @enter(edit layout, visit)
+      }
+    }
+  }
+}
+
+fn Search.enter(edit self, edit layout: Layout, visit: Visit) {
+  place = visit.place
+  if visit.jump is not none {
+    var is_repeat = @ways.is_repeating()
+    if place.shape is :array(..) {
+      array = (copy place.shape, place.start, place.limit)
+      is_repeat = @arrays.has(array)
+      @arrays.add(array)
+    }
+
+    @entered.push(Entered { depth: @walker.depth(), is_repeat })
+  }
+
+  // Measuring solid items is enough to find their damage.
+  traits = layout.traits(place.shape)
+  can_skip = traits.is_solid() and not traits.has_expectations
+  @walker.enter(edit layout, visit, from_offset: if can_skip { layout.source.size } else { 0 })
+}
+
+pub type Judgment = met | unmet(expected: Value) | unworkable(Problem)
+
+// Judges the field that was just visited, which has an expectation.
+pub fn judge(edit layout: Layout, edit walker: Walker, leaf: Leaf) -> Judgment fails io.Error {
+  description = layout.description
+  expression = walker.expectation(description) else panic("the field has an expectation")
+  {
+    held = layout.value_in(leaf.encoding, leaf.span)
+    expected = walker.evaluate(edit layout, expression)
+    if held.matches(expected) { Judgment.met } else { Judgment.unmet(expected) }
+  } catch Problem(problem) {
+    :unworkable(:unworkable(problem))
+  }
+}
