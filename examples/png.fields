@@ -1,7 +1,7 @@
 # A PNG picture: a signature, and then chunks up to the one named IEND.
 endian big
 
-signature: bytes(8)
+signature: bytes(8) expect "\x89PNG\r\n\x1a\n"
 chunks: Chunk[until kind == "IEND"]
 
 record Chunk {
@@ -12,7 +12,7 @@ record Chunk {
     "tEXt" => Note
     else => bytes
   } within size
-  crc: u32
+  crc: u32 expect crc32(start(kind), end(body))
 }
 
 record Header {

@@ -1,5 +1,7 @@
 // The arithmetic by which a description depends on earlier values. Numbers are exact: one that
 // goes beyond an i128 is a problem, and never wraps.
+import ./checksums { Checksum }
+
 pub type Value =
   | number(i128)
   | bytes(List<u8>)   // what a `bytes` or a `cstring` holds
@@ -41,12 +43,17 @@ pub type Selector = member(Name) | item(Expression)
 // The offsets that an expression can ask for: $start, $here and $end.
 pub type Landmark = start | here | end
 
+pub type Edge = start | end
+
+// Only an expectation may use an edge or a checksum.
 pub type Expression =
   | literal(Value)
   | parameter(Size)
   | field(index: Size, selectors: List<Selector>)
   | landmark(Landmark)
   | binary(Operator, Expression, Expression)
+  | edge(Edge, index: Size, selectors: List<Selector>)
+  | checksum(Checksum, start: Expression, end: Expression)
 
 // An operator with a higher rank binds tighter. One whose symbol begins with another's comes first.
 pub table Operator | symbol: Str | rank: Int {
@@ -74,19 +81,23 @@ pub table Operator | symbol: Str | rank: Int {
 pub fn Expression.is_constant(self) -> Bool {
   match self {
     :literal(_) | :parameter(_) => true
-    :field(..) | :landmark(_) => false
+    :field(..) | :landmark(_) | :edge(..) | :checksum(..) => false
     :binary(_, left, right) => left.is_constant() and right.is_constant()
   }
 }
 
-pub fn Expression.uses_end(self) -> Bool {
-  match self {
-    :literal(_) | :parameter(_) => false
-    :landmark(landmark) => landmark == :end
-    :field(_, selectors) => selectors.any(selector => selector is :item(index) and index.uses_end())
-    :binary(_, left, right) => left.uses_end() or right.uses_end()
+// Whether `is_wanted` accepts the expression, or any part of it.
+pub fn Expression.has(self, is_wanted: fn(Expression) -> Bool) -> Bool {
+  is_wanted(self) or match self {
+    :literal(_) | :parameter(_) | :landmark(_) => false
+    :field(_, selectors) | :edge(_, _, selectors) =>
+      selectors.any(selector => selector is :item(index) and index.has(is_wanted))
+    :binary(_, left, right) | :checksum(_, left, right) =>
+      left.has(is_wanted) or right.has(is_wanted)
   }
 }
+
+pub fn Expression.uses_end(self) -> Bool { @has(part => part is :landmark(:end)) }
 
 // Returns none if there's no answer, as for a division by zero. True is 1 and false is 0.
 pub fn Operator.apply(self, a: i128, b: i128) -> i128? {

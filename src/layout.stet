@@ -1,7 +1,8 @@
 // Works out where fields lie, reading no more of the file than the question needs.
 import io
+import ./checksums { Checksum }
 import ./description { Arm, Description, Field, RecordId, Type, top_level }
-import ./expressions { Expression, Name, Operator, Selector, Value, truth }
+import ./expressions { Edge, Expression, Name, Operator, Selector, Value, truth }
 import ./memo { Memo }
 import ./numbers
 import ./problem { Problem }
@@ -435,6 +436,8 @@ pub fn Layout.evaluate(edit self, edit frame: Frame, index: Size, expression: Ex
     ) catch Problem(cause) {
       fail cause.blame(@field_name(frame, earlier))
     }
+    :edge(edge, named, selectors) => :number(@edge_of(edit frame, index, edge, named, selectors))
+    :checksum(checksum, from, to) => :number(@checksum_of(edit frame, index, checksum, from, to))
     :binary(operator, left, right) if operator is :equal | :unequal => {
       a = @evaluate(edit frame, index, left)
       b = @evaluate(edit frame, index, right)
@@ -452,6 +455,38 @@ pub fn Layout.evaluate(edit self, edit frame: Frame, index: Size, expression: Ex
   }
 }
 
+fn Layout.edge_of(
+  edit self,
+  edit frame: Frame,
+  index: Size,
+  edge: Edge,
+  named: Size,
+  selectors: [Selector],
+) -> Size {
+  {
+    place = @referenced_place(edit frame, index, named, selectors)
+    if edge == :start { place.start } else { @end_of(place) }
+  } catch Problem(cause) {
+    fail cause.blame(@field_name(frame, named))
+  }
+}
+
+fn Layout.checksum_of(
+  edit self,
+  edit frame: Frame,
+  index: Size,
+  checksum: Checksum,
+  from: Expression,
+  to: Expression,
+) -> i128 {
+  start = @number(edit frame, index, from)
+  end = @number(edit frame, index, to)
+  range = @source.range(start, end) else fail Problem.bad_range(start, end)
+  own = @field(edit frame, index) else fail Problem.no_member(@field_name(frame, index))
+  blank = @span_of(own)
+  checksum.of_range(edit @source, range, blank)
+}
+
 // Returns the value that an `until` compares. Its members may be jumps, so this is a reference too.
 fn Layout.read_members(edit self, item: Place, members: [Name]) -> Value {
   [name, ..] = members else return @value_of(item)
@@ -467,9 +502,19 @@ fn Layout.read_reference(
   earlier: Size,
   selectors: [Selector],
 ) -> Value {
+  @value_of(@referenced_place(edit frame, index, earlier, selectors))
+}
+
+fn Layout.referenced_place(
+  edit self,
+  edit frame: Frame,
+  index: Size,
+  earlier: Size,
+  selectors: [Selector],
+) -> Place {
   if not @referenced.is_empty()
       and @referenced.get(frame.reference(index, earlier, selectors)) is some(known) {
-    return @value_of(known)
+    return known
   }
 
   mark = @referenced.begin()
@@ -487,7 +532,7 @@ fn Layout.read_reference(
   }
 
   @referenced.end()
-  @value_of(place)
+  place
 }
 
 fn Frame.reference(self, index: Size, earlier: Size, selectors: [Selector]) -> Reference {

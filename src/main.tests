@@ -1476,3 +1476,56 @@ test "so is a loop, even if the path ends in it" with scenarios {
     },
   )
 }
+
+const summed_format = """
+  endian big
+  magic: text(2) expect "BF"
+  size: u8
+  body: text within size
+  crc: u32 expect crc32(start(body), end(body))
+  end: u8 if size == 0 expect 7
+  """
+
+fn with_stale_crc(scene: fn()) {
+  with_files(summed_format, concat(["BF\t123456789", [0, 0, 0, 5]]), scene)
+}
+
+test "check finds a stale checksum" with scenarios {
+  with_stale_crc(() => {
+    expect run_command("check d f") == unmet("crc = 5, expected 3421780262\n2 checked, 1 unmet")
+  })
+}
+
+// Returns what check says of this expectation, for a first byte of 99.
+fn verdict_on(expression: Str) -> Text {
+  write_file(
+    "d",
+    """
+      x: u8 within 2 expect {expression}
+      rows: Row[2] gone: u8 if 0 far: cstring at 1
+      record Row \{ id: u8, name: cstring within 3 }
+      """,
+  )
+
+  result = run_command("check d f x")
+  (result.stderr + result.stdout).lines()[0]
+    .trim_prefix("x = 99, expected ")
+    .trim_prefix("binfield: x: its expectation can't be worked out")
+}
+
+test "edges include a within, and a checksum leaves out its own value" with scenarios {
+  with_files("", [99, 1, 2, 0, 0, 0, 3, 4, 0, 5], () => {
+    expect verdict_on("end(x)") == "2"
+    expect verdict_on("start(rows[1])") == "6"
+    expect verdict_on("end(rows[0].name)") == "6"
+    expect verdict_on("end(rows)") == "10"
+    expect verdict_on("10 * start(far) + end(far)") == "14"
+    expect verdict_on("sum(0, $end)") == "15"
+    expect verdict_on("adler32($end, $end)") == "1"
+    expect verdict_on("rows[sum(0, 2)].id") == "3"
+    expect verdict_on("start(gone)") == " because of gone: there's no field named gone"
+    expect verdict_on("sum(2, 1)") == ": the range from 2 to 1 runs backwards"
+    expect verdict_on("crc32(0, 11)") == ": the range from 0 to 11 leaves the file"
+    expect verdict_on("sum(-1, 0)") == ": the range from -1 to 0 leaves the file"
+  })
+}

@@ -1,7 +1,8 @@
 // Reads the text of a description. README.md has the syntax.
 import scan
+import ./checksums { Checksum }
 import ./description { Arm, Description, Field, Length, Record, RecordId, Type, top_level }
-import ./expressions { Expression, Landmark, Name, Operator, Selector, Value }
+import ./expressions { Edge, Expression, Landmark, Name, Operator, Selector, Value }
 import ./numbers { ByteOrder }
 import ./values { Encoding }
 
@@ -183,16 +184,7 @@ fn Parser.named_type(edit self, scope: Scope) -> Type {
   name = @word("a type")
   if name == "choice" { return @choice(scope) }
 
-  var arguments = List<Expression>()
-  if @input.eat_token("(") {
-    loop {
-      arguments.push(@expression(scope))
-      if not @input.eat_token(",") { break }
-    }
-
-    @input.expect_token(")")
-  }
-
+  arguments = @arguments(scope)
   if built_in(name, @order) is some((encoding, size)) {
     takes_size = encoding is :bytes | :text
     return match arguments {
@@ -331,6 +323,7 @@ fn Parser.operand(edit self, scope: Scope) -> Expression {
   }
 
   name = @word("an expression")
+  if @call(scope, name, start) is some(call) { return call }
   if scope.parameters.find(name) is some(index) { return :parameter(index) }
   index = @find_field(scope, name) else match scope.reading {
     :layout =>
@@ -341,6 +334,44 @@ fn Parser.operand(edit self, scope: Scope) -> Expression {
   }
 
   :field(index, @selectors(scope))
+}
+
+// Reads the rest of a call, if this name begins one. With no parenthesis, it may be a field's name.
+fn Parser.call(edit self, scope: Scope, name: Str, start: Size) -> Expression? {
+  if @input.skip_to_token() != '(' { return none }
+  if Checksum.from_name(name) is some(checksum) {
+    [from, to] = @call_arguments(scope, name, start)
+      else fail @input.error_at(start, "{name} takes two offsets")
+    return :checksum(checksum, from, to)
+  }
+
+  edge = try Edge.from_name(name)
+  [:field(index, selectors)] =
+    @call_arguments(scope, name, start) else fail @input.error_at(start, "{name} takes one field")
+  :edge(edge, index, selectors)
+}
+
+fn Parser.call_arguments(edit self, scope: Scope, name: Str, start: Size) -> List<Expression> {
+  if scope.reading == :layout {
+    fail @input.error_at(start, "{name}() is only allowed in an expect")
+  }
+
+  @add_level()
+  @arguments(scope)
+}
+
+fn Parser.arguments(edit self, scope: Scope) -> List<Expression> {
+  var arguments = List<Expression>()
+  if @input.eat_token("(") {
+    loop {
+      arguments.push(@expression(scope))
+      if not @input.eat_token(",") { break }
+    }
+
+    @input.expect_token(")")
+  }
+
+  arguments
 }
 
 fn Parser.selectors(edit self, scope: Scope) -> List<Selector> {

@@ -105,3 +105,17 @@ test "expect can still name a field or a record" {
   expect description.names == ["a", "expect", "b"]
   expect last_field("expect: u8 expect expect").expected == :field(0, [])
 }
+
+test "edges and checksums are only allowed in an expectation, and their names aren't reserved" {
+  name = each("start", "end", "crc32", "adler32", "sum")
+  expect mistake("a: u8 expect 1 b: bytes({name}(a))")
+    == "1:25: {name}() is only allowed in an expect"
+  expect mistake("{name}: u8 a: bytes({name}) expect {name} + end({name})") == "none"
+}
+
+test "an edge takes a field, and a checksum two offsets" {
+  argument = each("1", "p", "a + 1", "a, a", "end(a)")
+  expect mistake("record R(p) \{ a: u8 expect end({argument}) }") == "1:28: end takes one field"
+  expect mistake("a: u8 expect sum({each("1", "1, 2, 3")})") == "1:14: sum takes two offsets"
+  expect mistake("a: u8 expect " + "sum(0, ".repeat(999)).ends_with("this nests too deeply")
+}

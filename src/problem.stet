@@ -16,6 +16,7 @@ pub type Problem =
   | loops(offset: Size)
   | too_deep
   | because_of(culprit: Text, Problem)
+  | bad_range(start: i128, end: i128)
   | unworkable(Problem)  // It's the field's expectation that has the problem.
 
 // Says that a field has this problem only because it follows another or depends on it.
@@ -45,6 +46,7 @@ pub fn Problem.message(self) -> Text {
     :loops(offset) => "the jump to {hex(offset)} leads back to itself"
     :too_deep => "the fields nest, or depend on each other, too deeply"
     :because_of(culprit, cause) => "it can't be placed because of {culprit}: {cause.message()}"
+    :bad_range(start, end) => "the range from {start} to {end} {if start > end { "runs backwards" } else { "leaves the file" }}"
     :unworkable(:because_of(culprit, cause)) =>
       "its expectation can't be worked out because of {culprit}: {cause.message()}"
     :unworkable(cause) => "its expectation can't be worked out: {cause.message()}"

@@ -149,6 +149,11 @@ fn read_patched(file: io.File, patch: Patch, start: Size, edit into: [u8]) {
   }
 }
 
+// Returns none if the range runs backwards or leaves the file.
+pub fn Source.range(self, start: i128, end: i128) -> Span? {
+  if 0 <= start <= end <= @size { Span { start: Int(start), end: Int(end) } } else { none }
+}
+
 // Returns the bytes from `start` up to `end` or the end of their page, whichever comes first.
 pub fn Source.piece(edit self, start: Size, end: Size) -> edit [u8] fails io.Error {
   require start < end <= @size

@@ -16,6 +16,7 @@ exit_code() {
 cp "$examples/dot.png" dot.png
 same "$("$PROGRAM" get "$png" dot.png chunks.1.body.text)" "A dot"
 same "$("$PROGRAM" gaps "$png" dot.png)" "0000005a..0000005f  5 bytes"
+same "$("$PROGRAM" check "$png" dot.png)" "5 checked, 0 unmet"
 same "$(exit_code set "$png" dot.png chunks.0.size 12)" 3
 same "$(exit_code set "$png" dot.png chunks.1.body.keyword 'A very long keyword' --force)" 2
 cmp "$examples/dot.png" dot.png
