@@ -46,7 +46,15 @@ pub data Member {
   jump: Amount? = none,
   window: Amount? = none,
   condition: Amount? = none,
+  expected: Expected? = none,
 }
+
+// Its steps and amounts may name any field of the record, and not just an earlier one.
+pub type Expected =
+  | operand(Operand)
+  | value(List<Step>)
+  | edge(name: Text, List<Step>)
+  | checksum(name: Text, Expected, Expected)
 
 // Each record may contain the next one.
 pub data Format { is_big_endian: Bool = false, records: List<List<Member>> }
@@ -179,6 +187,47 @@ fn descend(
   }
 }
 
+// Returns a random format in which most fields that can have an expectation do.
+pub fn random_expecting_format(edit rng: random.Rng) -> Format {
+  var plain = random_format(edit rng)
+  for edit members in plain.records {
+    kind = Kind.number(Number { letter: :u, size: 1 << rng.below(3), is_big_endian: none })
+    members.push(Member { kind, jump: sometimes(edit rng, Scope {}) })
+  }
+
+  var format = plain
+  for level, members in plain.records {
+    scope = Scope { earlier: members, inner: plain.records[level + 1..] }
+    for index, member in members {
+      is_integer = member.kind is :byte or (member.kind is :number(number) and number.letter != :f)
+      edit expected = format.records[level][index].expected
+      if is_integer and rng.below(4) > 0 {
+        expected = random_expected(edit rng, scope)
+      } else if member.kind is :rest(_) | :blob(..) and rng.below(2) == 0 {
+        expected = :operand(random_operand(edit rng, scope, member.kind))
+      }
+    }
+  }
+
+  format
+}
+
+fn random_expected(edit rng: random.Rng, scope: Scope, depth: Int = 0) -> Expected {
+  index = rng.below(scope.earlier.size)
+  var steps: List<Step> = [:member("f{index}")]
+  _ = descend(edit rng, scope.earlier[index].kind, scope.inner, edit steps)
+  match rng.below([11, 8, 7][depth]) {
+    0..=2 => :operand(:amount(random_amount(edit rng, scope)))
+    3 => :value(steps)
+    4..=6 => :edge(["start", "end"][rng.below(2)], steps[..1 + rng.below(steps.size)])
+    else => :checksum(
+      ["sum", "sum", "crc32", "adler32"][rng.below(4)],
+      random_expected(edit rng, scope, depth + 1),
+      random_expected(edit rng, scope, depth + 1),
+    )
+  }
+}
+
 // Returns the format with this as the `else` of every choice. With none, an odd selector is damage.
 pub fn Format.with_else(self, odd: Kind?) -> Format {
   records = @records.map(members => members.map(member => Member {
@@ -263,6 +312,15 @@ fn Operand.written(self) -> Text {
   }
 }
 
+fn Expected.written(self) -> Text {
+  match self {
+    :operand(operand) => operand.written()
+    :value(steps) => written_steps(steps)
+    :edge(name, steps) => "{name}({written_steps(steps)})"
+    :checksum(name, from, to) => "{name}({from.written()}, {to.written()})"
+  }
+}
+
 fn Kind.written(self, level: Int) -> Text {
   match self {
     :byte => "u8"
@@ -300,6 +358,7 @@ pub fn Format.written(self) -> Text {
       if member.jump is some(offset) { text.add(" at {offset.written()}") }
       if member.window is some(size) { text.add(" within {size.written()}") }
       if member.condition is some(test) { text.add(" if {test.written()}") }
+      if member.expected is some(expected) { text.add(" expect {expected.written()}") }
     }
 
     text.add(" }\n")

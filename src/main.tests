@@ -9,6 +9,7 @@ import ./formats { Format }
 import ./graphs { node_size }
 import ./model { Model }
 import ./model_edits { Change, Outcome, Targets, refusal }
+import ./model_expectations { is_at_or_below, judge_all, random_model }
 
 // A small archive, which has a table of entries that point to their names.
 const archive_format = """
@@ -1528,4 +1529,63 @@ test "edges include a within, and a checksum leaves out its own value" with scen
     expect verdict_on("crc32(0, 11)") == ": the range from 0 to 11 leaves the file"
     expect verdict_on("sum(-1, 0)") == ": the range from -1 to 0 leaves the file"
   })
+}
+
+// Runs a check on a few wanted formats with expectations, and their files.
+fn with_random_models(seed: u64, is_wanted: fn(Model) -> Bool, check: fn(edit random.Rng, Model)) {
+  var rng = random.new(seed)
+  with_files(
+    "",
+    [],
+    () => for _ in 0..5 {
+      drawn = random_model(edit rng, is_wanted)
+      write_file("d", drawn.format.written())
+      write_file("f", drawn.contents)
+      Log.line("{drawn.format.written()} over {codec.hex(drawn.contents)}")
+      check(edit rng, drawn)
+    },
+  )
+}
+
+test "check judges each expectation as the model does" (seed: u64) with scenarios {
+  with_random_models(
+    seed,
+    drawn => judge_all(drawn).size > 1,
+    (edit _rng, drawn) => {
+      judged = judge_all(drawn)
+      checked = judged.filter(one => one.expected is not none)
+      failed = checked.filter(one => not one.is_met)
+      result = run_command("check d f")
+      lines = result.stdout.lines()
+      expect lines.size == failed.size + 1
+      expect lines.last() == "{checked.size} checked, {failed.size} unmet"
+      for index, one in failed {
+        expect lines[index].starts_with("{one.value.path} = ")
+        if one.expected is some(:number(number)) {
+          expect lines[index].ends_with("expected {number}")
+        }
+      }
+
+      expect result.stderr.count("can't be worked out") == judged.size - checked.size
+      expect result.exit_code == Int(drawn.is_damaged or judged.any(one => not one.is_met))
+    },
+  )
+}
+
+test "expectations change no other command's answer" (seed: u64) with scenarios {
+  with_random_models(
+    seed,
+    drawn => judge_all(drawn).size > 1,
+    (edit rng, drawn) => {
+      command = ["get", "show", "dump", "gaps", "map"][rng.below(5)] + " d f"
+      expecting = run_command(command)
+      var plain = copy drawn.format
+      for edit members in plain.records {
+        for edit member in members { member.expected = none }
+      }
+
+      write_file("d", plain.written())
+      expect run_command(command) == expecting
+    },
+  )
 }

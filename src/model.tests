@@ -1,6 +1,6 @@
 // A plain version of the layout rules, written from README.md, for random formats. It lays out the
 // whole file at once, takes no shortcuts, and calls none of the program's code.
-import ./formats { Amount, Format, Kind, Member, Number, Operand, Step, modulus }
+import ./formats { Amount, Expected, Format, Kind, Member, Number, Operand, Step, modulus }
 
 // The `within` of the field at `path`. In a damaged file, it may end past its room.
 pub data Window { path: Text, start: Int, end: Int }
@@ -24,10 +24,13 @@ pub data Model {
   open_windows: List<Window> = [],
   overruns: List<Text> = [],
   stumps: List<Stump> = [],
+  starts: Map<Text, Int> = Map(),
+  ends: Map<Text, Int> = Map(),
+  expectations: Map<Text, (Known, Expected)> = Map(),
 }
 
 // The record that's being laid out. `here` is none once damage has hidden it.
-data Known { level: Int, path: Text, p: Int, start: Int, here: Int?, limit: Int }
+pub data Known { level: Int, path: Text, p: Int, start: Int, here: Int?, limit: Int }
 
 // These all return none if something that they depend on can't be read.
 
@@ -49,22 +52,21 @@ fn Model.amount(self, known: Known, amount: Amount) -> Int? {
 }
 
 // What's `padded` is a `text`, without the NULs that end it.
-type Meaning = number(i128) | text(List<u8>) | padded(List<u8>)
+pub type Meaning = number(i128) | text(List<u8>) | padded(List<u8>)
 
 fn is_equal(field: Meaning, operand: Meaning) -> Bool {
   (:padded(held), :text(quoted)) = (field, operand) else return field == operand
   quoted.starts_with(held) and quoted[held.size..].all(byte => byte == 0)
 }
 
-fn Model.operand(self, known: Known, operand: Operand) -> Meaning? {
+pub fn Model.operand(self, known: Known, operand: Operand) -> Meaning? {
   match operand {
     :amount(amount) => :number(try @amount(known, amount))
     :text(bytes) => :text(bytes)
   }
 }
 
-// Looks a value up by its path, among those that have been laid out.
-fn Model.meaning(self, known: Known, from: Str, steps: [Step]) -> Meaning? {
+pub fn Model.path_after(self, known: Known, from: Str, steps: [Step]) -> Text? {
   var path = copy from
   for step in steps {
     match step {
@@ -73,6 +75,12 @@ fn Model.meaning(self, known: Known, from: Str, steps: [Step]) -> Meaning? {
     }
   }
 
+  path
+}
+
+// Looks a value up by its path, among those that have been laid out.
+pub fn Model.meaning(self, known: Known, from: Str, steps: [Step]) -> Meaning? {
+  path = try @path_after(known, from, steps)
   found = try @values.last_where(value => value.path == path)
   bytes = @contents[found.start..found.end]
   if found.kind is :rest(true) | :blob(_, true) { return :padded(content(found.kind, bytes)) }
@@ -128,6 +136,8 @@ fn Model.value(edit self, path: Str, kind: Kind, start: Int, size: Int, limit: I
 fn Model.record(edit self, level: Int, p: Int, path: Str, start: Int, limit: Int) -> Int? {
   @outline.push("{path} starts at {start}")
   var here = @value("{path}.n", :byte, start, 1, limit)
+  @starts["{path}.n"] = start
+  if here is some(at) { @ends["{path}.n"] = at }
   for index, member in copy @format.records[level] {
     if member.jump is none and here is none { continue }
     known = Known { level, path, p, start, here, limit }
@@ -136,6 +146,8 @@ fn Model.record(edit self, level: Int, p: Int, path: Str, start: Int, limit: Int
     if member.jump is not none { @open_windows.clear() }
     first_line = @outline.size
     end = @member(known, member, "{path}.f{index}")
+    if end is some(at) { @ends["{path}.f{index}"] = at }
+    if member.expected is some(expected) { @expectations["{path}.f{index}"] = (known, expected) }
     begins = if member.jump is some(offset) { @amount(known, offset) } else { here }
     window = if member.window is some(size) { @amount(known, size) } else { none }
     @note_if_unplaced(first_line, "{path}.f{index}", [
@@ -207,6 +219,7 @@ fn Model.member(edit self, known: Known, member: Member, path: Str) -> Int? {
 
 fn Model.kind(edit self, known: Known, kind: Kind, path: Str, start: Int, limit: Int) -> Int? {
   if not @settles(known, kind) { return @damage(path) }
+  @starts[path] = start
   match kind {
     :byte => @value(path, kind, start, 1, limit)
     :number(number) => @value(path, kind, start, number.size, limit)
@@ -254,6 +267,7 @@ fn Model.kind(edit self, known: Known, kind: Kind, path: Str, start: Int, limit:
 fn Model.item(edit self, known: Known, kind: Kind, path: Str, start: Int, limit: Int) -> Int? {
   first_line = @outline.size
   end = @kind(known, kind, path, start, limit)
+  if end is some(at) { @ends[path] = at }
   @note_if_unplaced(first_line, path, [start, @stated_size(known, kind)])
   if end == start { _ = @damage(path) }
   @note_if_damaged(first_line, path, start, limit)
