@@ -13,24 +13,14 @@ const zeros = [u8(0); 4096]
 
 // Returns the checksum of a range of the file, in which the bytes of `blank` count as zeros.
 pub fn Checksum.of_range(self, edit source: Source, range: Span, blank: Span) -> i128 {
-  hole = Span {
-    start: blank.start.clamp(range.start, range.end),
-    end: blank.end.clamp(range.start, range.end),
-  }
-
+  (head, hole, tail) = range.split(blank)
   var total = @of_nothing
-  source.each_piece(Span { start: range.start, end: hole.start }, piece => {
-    total = @extend(total, piece)
-  })
-
+  source.each_piece(head, piece => { total = @extend(total, piece) })
   for at in hole.start..hole.end by zeros.size {
     total = @extend(total, zeros.first_items(hole.end - at))
   }
 
-  source.each_piece(Span { start: hole.end, end: range.end }, piece => {
-    total = @extend(total, piece)
-  })
-
+  source.each_piece(tail, piece => { total = @extend(total, piece) })
   total
 }
 

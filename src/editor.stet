@@ -7,6 +7,7 @@ import ./layout { Layout, Place }
 import ./problem { Problem }
 import ./rows
 import ./source { Patch, Source, Span }
+import ./staleness
 import ./values { Encoding, Misfit }
 import ./walker { Leaf }
 
@@ -34,6 +35,7 @@ pub type Edit {
   pub readonly patch: Patch,
   pub readonly misreading: Misreading?,
   pub readonly unchecked: Damage?,  // what hides fields that an unforced edit might disturb
+  pub readonly broken: Text?,       // the first field whose expectation an unforced edit breaks
 }
   // A new value never ends past its `within`.
   claim if @room is some(room) { @patch.span.start + @patch.bytes.size <= room.end }
@@ -110,6 +112,17 @@ pub fn plan(edit layout: Layout, path: FieldPath, typed: [u8], is_forced: Bool) 
   // Unless the user insists, it reads back.
   claim if succeeds and not is_forced { result.misreading is none }
 
+  // Unless the user insists, the file was searched for an expectation that the edit breaks.
+  claim if succeeds {
+    if is_forced {
+      result.broken is none
+    } else {
+      last first_broken(_, tried) returned found
+        and tried == result.patch
+        and found == result.broken
+    }
+  }
+
   claim never uses files except [files.read]
 
   (field, room) = find_value(edit layout, path)
@@ -161,7 +174,15 @@ pub fn plan(edit layout: Layout, path: FieldPath, typed: [u8], is_forced: Bool) 
   }
 
   if not is_forced and misreading is some(found) { fail Refusal.misreads(found) }
-  Edit { field, room, patch, misreading, unchecked }
+  broken = if is_forced { none } else { first_broken(edit layout, patch) }
+  Edit { field, room, patch, misreading, unchecked, broken }
+}
+
+fn first_broken(edit layout: Layout, patch: Patch) -> Text? {
+  description = layout.description
+  file = layout.source.file
+  var after = Layout(description, Source.patched(file, patch))
+  staleness.first_broken(edit layout, edit after)
 }
 
 fn check_fits(span: Span, room_end: Int) {

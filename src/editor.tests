@@ -2,6 +2,8 @@
 import random
 import system { FakeDisk }
 import ./model_edits { Change, Outcome, Targets }
+import ./model
+import ./model_expectations
 import ./parser
 
 with Fs, Disk, FileInfo, FileControl = FakeDisk.new()
@@ -90,5 +92,30 @@ test "a varint of any length only shrinks if it had no padding" (a: u64, b: u64,
     plan(edit layout, path, wanted.text(), rng.below(2) == 0).apply(file, "file")
     kept = if size > size_needed(was) { size } else { 0 }
     expect io.read("file") == varint(wanted, max(size_needed(wanted), kept))
+  }
+}
+
+test "an edit names the first expectation that it breaks in the model" (seed: u64) {
+  var rng = random.new(seed)
+  for turn in 0..20 {
+    change = model_edits.random_change(
+      edit rng,
+      Targets.all[turn % 2],
+      drawn => drawn.outcome(false).exit_code == 0
+        and model_expectations.judge_all(drawn.before).any(one => one.is_met),
+      has_expectations: true,
+    )
+
+    Log.line("{change.target.path} = {change.typed} in {change.format.written()}")
+    Fs.files["file"] = change.before.contents
+    description = parser.parse(change.format.written())
+    file = open("file")
+    var layout = Layout(description, Source(file))
+    planned =
+      plan(edit layout, field_path.parse(change.target.path, description), change.typed, false)
+    planned.apply(file, "file")
+    after = model.lay_over(change.format, io.read("file"))
+    expect after.contents == change.outcome(false).contents
+    expect planned.broken == model_expectations.first_broken(change.before, after)
   }
 }

@@ -99,6 +99,16 @@ pub fn Expression.has(self, is_wanted: fn(Expression) -> Bool) -> Bool {
 
 pub fn Expression.uses_end(self) -> Bool { @has(part => part is :landmark(:end)) }
 
+pub fn Expression.has_checksum(self) -> Bool { @has(part => part is :checksum(..)) }
+
+// Whether it may depend on what's outside its record's bytes, even if that record has no jump.
+pub fn Expression.looks_outside(self) -> Bool {
+  @uses_end()
+    or @has(part => part is :checksum(_, from, to) and not (from.is_inside() and to.is_inside()))
+}
+
+fn Expression.is_inside(self) -> Bool { self is :edge(..) | :landmark(:start | :here) }
+
 // Returns none if there's no answer, as for a division by zero. True is 1 and false is 0.
 pub fn Operator.apply(self, a: i128, b: i128) -> i128? {
   match self {

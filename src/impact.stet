@@ -13,7 +13,7 @@ import ./ways { Ways }
 
 // How often a thing is walked again where loops may hide its fields. Past that, an edit isn't known
 // to be harmless.
-const retries = 100
+pub const retries = 100
 
 pub type Change =
   | moves(from: Size, to: Size)
@@ -88,17 +88,7 @@ pub fn assess(
     }
 
     if (old_event, new_next) is (:damage(problem, ..), some(:damage(new_problem, ..))) {
-      variant = variants.of(
-        old_walker.looped_to(problem),
-        new_walker.looped_to(new_problem),
-        holds_resized: false,
-      )
-
-      if problem is :loops(_) {
-        ways.meet(old_walker, problem, variant)
-      } else {
-        ways.meet(new_walker, new_problem, variant)
-      }
+      variants.meet(edit ways, old_walker, problem, new_walker, new_problem)
 
       // If the patch changes the problem, it has changed something that isn't stated.
       if unchecked is none
@@ -109,12 +99,8 @@ pub fn assess(
 
     (:field(old_visit), some(:field(new_visit))) = (old_event, new_next) else continue
 
-    if is_clear_of(patch, before, old_visit.place, new_visit.place) {
-      // The items after a clear one are clear too.
-      if old_walker.items() is not none and old_walker.items() == new_walker.items() {
-        old_walker.leave_array()
-        new_walker.leave_array()
-      }
+    if is_clear(after, old_visit.place, new_visit.place) {
+      leave_clear_items(edit old_walker, edit new_walker)
     } else if old_visit.leaf is none {
       holds_edited = old_visit.jump is not none and edited.starts_with(old_walker.path)
       variant = variants.of(old_visit.thing(), new_visit.thing(), resizes and holds_edited)
@@ -129,12 +115,7 @@ pub fn assess(
       // A record that changes its type also changes which jumps below it are loops.
       if old_visit.jump is some(jump) and new_visit.jump != jump { ways.doubt(jump) }
 
-      from_offset = if has_same_items(before, old_visit.place, new_visit.place) {
-        patch.span.start
-      } else {
-        0
-      }
-
+      from_offset = same_items_end(after, old_visit.place, new_visit.place)
       old_walker.enter(edit before, old_visit, from_offset)
       new_walker.enter(edit after, new_visit, from_offset)
     }
@@ -143,11 +124,29 @@ pub fn assess(
 
 // Numbers the comparisons that one thing may need. Two ways to it can lead to different things
 // after the patch, and only the way to the edited field may resize that.
-type Variants { known: Map<(Thing?, Bool), ()> = Map() }
+pub data Variants { known: Map<(Thing?, Bool), ()> = Map() }
 
-fn Variants.of(edit self, before: Thing?, take after: Thing?, holds_resized: Bool) -> Size {
+pub fn Variants.of(edit self, before: Thing?, take after: Thing?, holds_resized: Bool) -> Size {
   if before == after and not holds_resized { return 0 }
   1 + @known.position_or_insert((after, holds_resized), ())
+}
+
+// Notes damage that both layouts have at one path.
+pub fn Variants.meet(
+  edit self,
+  edit ways: Ways,
+  old_walker: Walker,
+  problem: Problem,
+  new_walker: Walker,
+  new_problem: Problem,
+) {
+  variant =
+    @of(old_walker.looped_to(problem), new_walker.looped_to(new_problem), holds_resized: false)
+  if problem is :loops(_) {
+    ways.meet(old_walker, problem, variant)
+  } else {
+    ways.meet(new_walker, new_problem, variant)
+  }
 }
 
 // `new_bytes` are given for the edited field, which has to take just that many.
@@ -223,19 +222,28 @@ fn is_resized(a: Visit, b: Visit, new_size: Size?) -> Bool {
 
 // Whether the field is laid out from the same bytes in both files, since it reads none outside
 // its room.
-fn is_clear_of(patch: Patch, layout: Layout, before: Place, after: Place) -> Bool {
-  (before.limit <= patch.span.start or (patch.keeps_size() and patch.span.end <= before.start))
+pub fn is_clear(patched: Layout, before: Place, after: Place) -> Bool {
+  before.limit <= (patched.source.next_change(before.start) else before.limit)
     and before == after
-    and not layout.traits(before.shape).has_jumps
+    and not patched.traits(before.shape).has_jumps
 }
 
-// Whether this is an array whose items are laid out alike in both files, up to the patch.
-fn has_same_items(layout: Layout, before: Place, after: Place) -> Bool {
-  :array(item, _) = before.shape else return false
-  traits = layout.traits(item)
-  before.shape == after.shape
+// The items after a clear one are clear too.
+pub fn leave_clear_items(edit old_walker: Walker, edit new_walker: Walker) {
+  if old_walker.items() is not none and old_walker.items() == new_walker.items() {
+    old_walker.leave_array()
+    new_walker.leave_array()
+  }
+}
+
+// Returns the offset up to which an array's items are laid out alike in both files, or else 0.
+pub fn same_items_end(patched: Layout, before: Place, after: Place) -> Size {
+  :array(item, _) = before.shape else return 0
+  traits = patched.traits(item)
+  is_alike = before.shape == after.shape
     and not traits.has_jumps
     and (before.limit == after.limit or not (traits.varies or traits.uses_end))
+  if is_alike { patched.source.next_change(before.start) else 0 } else { 0 }
 }
 
 // Whether the value at `edited` may grow over these bytes, as they're in the file and belong to no

@@ -131,11 +131,14 @@ fn set(
 
   claim if succeeds { editor.Edit.apply returned _ }
 
-  // The user is told just if the value won't read back, or some fields weren't checked.
+  // The user is told just if the value won't read back, some fields weren't checked, or an
+  // expectation no longer holds.
   claim if succeeds {
     last editor.plan returned planned
       and warn.calls.size
-        == Int(planned.misreading is not none) + Int(planned.unchecked is not none)
+        == Int(planned.misreading is not none)
+          + Int(planned.unchecked is not none)
+          + Int(planned.broken is not none)
   }
 
   path = read_path(path_text, description)
@@ -163,11 +166,17 @@ fn set(
     warn("{path.text(description)} won't read back: {misreading.message()}")
   }
 
-  if change.unchecked is some(damage) {
+  warn_of_others(change.unchecked, change.broken)
+  out.end_line()
+}
+
+// Warns of what an unforced edit may have done to other fields.
+fn warn_of_others(unchecked: Damage?, broken: Text?) {
+  if unchecked is some(damage) {
     warn("fields that damage hides weren't checked ({damage.message()})")
   }
 
-  out.end_line()
+  if broken is some(path) { warn("{path}'s expectation no longer holds") }
 }
 
 fn warn(message: Str) { io.print_error("binfield: warning: {message}") }

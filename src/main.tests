@@ -1589,3 +1589,49 @@ test "expectations change no other command's answer" (seed: u64) with scenarios 
     },
   )
 }
+
+fn stale(line: Str, path: Str) -> CommandResult {
+  warned(line, "{path}'s expectation no longer holds")
+}
+
+test "set warns of the first expectation that it breaks, unless it's forced" with scenarios {
+  description = "was_unmet: u8 expect x first: u8 expect sum(3, 4) second: u8 expect 6 / x x: u8"
+  with_files(
+    description,
+    [],
+    () => for (arguments, expected) in [
+      ("x 2", stale("x = 3 -> 2", "first")),
+      ("x 2 --force", printed("x = 3 -> 2")),
+      ("x 3", printed("x = 3 -> 3")),
+      ("second 1", stale("second = 2 -> 1", "second")),
+      ("was_unmet 1", printed("was_unmet = 0 -> 1")),
+    ] {
+      write_file("f", [0, 3, 2, 3])
+      expect run_command("set d f {arguments}") == expected
+    },
+  )
+}
+
+test "set notices each way of breaking an expectation" with scenarios {
+  records = "record R(p) \{ y: u8 expect p } record S \{ y: u8 expect sum(0, 1) }"
+  with_files("", [], () => {
+    for (fields, path) in [
+      ("y: u8 expect 1 / x", "y"),
+      ("y: u8 at 0 expect 1", "y"),
+      ("r: R(x)[2]", "r[0].y"),
+      ("r: S[2]", "r[0].y"),
+      ("r: choice x \{ 1 => R(1), else => S }", "r.y"),
+      ("a: R(1) at 1 b: R(x) at 1", "b.y"),
+    ] {
+      write_file("d", "x: u8 {fields} {records}")
+      write_file("f", [1, 1, 1])
+      expect run_command("set d f x 0") == stale("x = 1 -> 0", path)
+    }
+
+    for expected in ["$end", "end(x)", "sum(0, 3) - 94"] {
+      write_file("d", "size: u8 expect {expected} x: cstring")
+      write_file("f", [3, 'a', 0])
+      expect run_command("set d f x ''") == stale(`x = "a" -> ""`, "size")
+    }
+  })
+}

@@ -13,9 +13,14 @@ pub fn random_change(
   edit rng: random.Rng,
   among: Targets,
   is_wanted: fn(Change) -> Bool,
+  has_expectations: Bool = false,
 ) -> Change {
   loop {
-    format = random_format(edit rng)
+    format = if has_expectations {
+      formats.random_expecting_format(edit rng)
+    } else {
+      random_format(edit rng)
+    }
 
     // A few high bytes make varints of several bytes.
     contents = random_contents(edit rng).map(byte => if rng.below(8) == 0 { 0x80 } else { byte })

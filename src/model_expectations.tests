@@ -84,3 +84,9 @@ pub fn random_model(edit rng: random.Rng, is_wanted: fn(Model) -> Bool) -> Model
     if Set.of(records).size == records.size and is_wanted(drawn) { return drawn }
   }
 }
+
+// Returns the path of the first expectation that's met before an edit, and not after it.
+pub fn first_broken(before: Model, after: Model) -> Text? {
+  met = judge_all(before).filter(one => one.is_met).map(one => one.value.path)
+  judge_all(after).first_where(one => not one.is_met and met.has(one.value.path))?.value.path
+}

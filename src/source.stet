@@ -17,6 +17,12 @@ pub fn Span.first(self, size: Size) -> Span {
   Span { start: @start, end: min(@end, @start + size) }
 }
 
+// Returns the parts of the span that are before the other one, in it, and after it.
+pub fn Span.split(self, other: Span) -> (Span, Span, Span) {
+  (start, end) = (other.start.clamp(@start, @end), other.end.clamp(@start, @end))
+  (Span { start: @start, end: start }, Span { start, end }, Span { start: end, end: @end })
+}
+
 // New bytes for a span. If there are more or fewer of them, all that follows the span shifts.
 pub data Patch { span: Span, bytes: List<u8> }
 
@@ -147,6 +153,24 @@ fn read_patched(file: io.File, patch: Patch, start: Size, edit into: [u8]) {
   if last < into.size {
     read_fully(file, start + last - new_end + patch.span.end, edit into[last..])
   }
+}
+
+// Returns an offset up to which the bytes from `start` on are the file's own, or none if all are.
+pub fn Source.next_change(self, start: Size) -> Size? {
+  patch = try @patch
+  if patch.keeps_size() and patch.span.end <= start { none } else { patch.span.start }
+}
+
+// Whether the span has other bytes here than in the file itself, or is missing from just one.
+pub fn Source.differs(edit self, edit original: Source, span: Span) -> Bool {
+  if span.end > min(@size, original.size) { return true }
+  var at = span.start
+  while @next_change(at) is some(change) and max(change, at) < span.end {
+    at = max(change, at) + 1
+    if @piece(at - 1, at)[0] != original.piece(at - 1, at)[0] { return true }
+  }
+
+  false
 }
 
 // Returns none if the range runs backwards or leaves the file.

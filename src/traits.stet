@@ -13,6 +13,8 @@ pub data Traits {
   uses_end: Bool = false,
   // Some field in it, or behind its jumps, may have an `expect`.
   has_expectations: Bool = false,
+  // One of those may depend on what's outside its record's bytes, even without a jump.
+  looks_outside: Bool = false,
 }
 
 pub const varying = Traits { varies: true }
@@ -24,6 +26,7 @@ pub fn Traits.join(self, other: Traits) -> Traits {
     has_windows: @has_windows or other.has_windows,
     uses_end: @uses_end or other.uses_end,
     has_expectations: @has_expectations or other.has_expectations,
+    looks_outside: @looks_outside or other.looks_outside,
   }
 }
 
@@ -59,7 +62,10 @@ fn of_field(field: Field, records: [Traits]) -> Traits {
     or [field.condition, field.jump, field.window].any(given => given?.uses_end() == true)
 
   if field.condition is some(condition) and not condition.is_constant() { traits.varies = true }
-  if field.expected is not none { traits.has_expectations = true }
+  if field.expected is some(expected) {
+    traits = traits.join(Traits { has_expectations: true, looks_outside: expected.looks_outside() })
+  }
+
   if field.jump is not none {
     traits.has_jumps = true
     traits.varies = false  // It takes no room in its record.
