@@ -51,17 +51,40 @@ pub fn assess(
   patch: Patch,
   resizes: Bool = false,
 ) -> Verdict fails io.Error {
-  // It only finds nothing if both walks ended together, and each step before that was compared.
-  // What the walks may skip is only tested.
-  claim if succeeds and result is :harmless(_) {
-    last Walker.next returned none
-      and Walker.next.calls.size == 2 * (compare.calls.size + 1)
-      and every compare returned change { change is none }
-  }
+  claim if succeeds and result is :harmless(_) { has_compared_every_step() }
 
   description = before.description
   file = before.source.file
   var after = Layout(description, Source.patched(file, patch))
+  compare_layouts(edit before, edit after, edited, patch.bytes, resizes)
+}
+
+// Like `assess`, for a file in which any number of values have changed, and kept their sizes.
+pub fn assess_all(edit before: Layout, edit after: Layout) -> Verdict fails io.Error {
+  claim if succeeds and result is :harmless(_) { has_compared_every_step() }
+
+  // No value has the empty path.
+  compare_layouts(edit before, edit after, FieldPath(), [], resizes: false)
+}
+
+// Both walks ended together, and each step before that was compared. What the walks may skip is
+// only tested.
+spec fn has_compared_every_step() -> Bool {
+  last Walker.next returned none
+    and Walker.next.calls.size == 2 * (compare.calls.size + 1)
+    and every compare returned change { change is none }
+}
+
+fn compare_layouts(
+  edit before: Layout,
+  edit after: Layout,
+  edited: FieldPath,
+  edited_bytes: [u8],
+  resizes: Bool,
+) -> Verdict fails io.Error {
+  claim if succeeds and result is :harmless(_) { has_compared_every_step() }
+
+  description = before.description
   var old_walker = Walker(FieldPath(), before.whole_file())
   var new_walker = Walker(FieldPath(), after.whole_file())
   var ways = Ways(1, retries), variants = Variants {}, unchecked: Damage? = none
@@ -78,7 +101,7 @@ pub fn assess(
       some(_) if not new_walker.is_still_beside(old_walker) =>
         :gives_way(new_walker.path.text(description))
       some(new_event) => {
-        new_bytes: [u8]? = if old_walker.path == edited { patch.bytes } else { none }
+        new_bytes: [u8]? = if old_walker.path == edited { edited_bytes } else { none }
         compare(old_event, new_event, new_bytes)
       }
     }

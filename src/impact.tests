@@ -210,3 +210,25 @@ test "just the patches that change the model's layout disturb a field" (seed: u6
 test "no shortcut over an array hides a disturbance" {
   for format in formats.small_arrays() { expect_same_disturbances(format, formats.small_file) }
 }
+
+test "several patches together disturb a field just if the model's layout changes" (seed: u64) {
+  var rng = random.new(seed)
+  format = formats.random_format(edit rng)
+  contents = formats.random_contents(edit rng)
+  Fs.files["file"] = contents
+  description = parser.parse(format.written())
+  file = io.open("file")
+  var before = Layout(description, Source(file))
+  for _ in 0..20 {
+    var patches = List<Patch>(), patched = copy contents
+    for _ in 0..rng.below(4) {
+      (start, byte) = (rng.below(contents.size), u8(rng.below(5)))
+      patches.push(Patch { span: Span { start, end: start + 1 }, bytes: [byte] })
+      patched[start] = byte
+    }
+
+    var after = Layout.patched(description, file, patches)
+    expect (assess_all(edit before, edit after) is :harmless(_))
+      == model.lay_over(format, patched).has_layout_of(model.lay_over(format, contents))
+  }
+}

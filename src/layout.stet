@@ -6,7 +6,7 @@ import ./expressions { Edge, Expression, Name, Operator, Selector, Value, truth 
 import ./memo { Memo }
 import ./numbers
 import ./problem { Problem }
-import ./source { Source, Span }
+import ./source { Patch, Source, Span }
 import ./traits { Traits }
 import ./values { Encoding }
 
@@ -91,6 +91,19 @@ pub type Layout {
 
 pub fn Layout.new(description: Description, take source: Source) -> Layout {
   Layout { description, source, record_traits: traits.of_records(description) }
+}
+
+// Lays out the file as it would be after these patches, which keep their sizes.
+pub fn Layout.patched(description: Description, file: io.File, patches: [Patch]) -> Layout {
+  from description, file
+
+  var source = Source(file)
+  for patch in patches {
+    if patch.span.end > source.size { fail file.error(:changed) }
+    source.pretend(patch.span.start, patch.bytes)
+  }
+
+  Layout(description, source)
 }
 
 pub fn Layout.whole_file(self) -> Place {

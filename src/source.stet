@@ -1,6 +1,7 @@
 // The bytes of a file, which are read a page at a time, and only when they're asked for.
 import file_changes { Writer }
 import io
+import ./overlay { Overlay }
 
 const page_size = 1 << 14
 const slot_bits = 8
@@ -44,6 +45,7 @@ pub type Source {
   pub readonly file: read io.File,
   pub readonly size: Size,
   patch: Patch? = none,
+  overlay: Overlay = Overlay(),
   pages: List<Page> = List.filled(1 << slot_bits, Page {}),
 }
 
@@ -54,6 +56,19 @@ pub fn Source.patched(file: io.File, patch: Patch) -> Source {
   from file
 
   Source { file, size: patched_size(file, patch), patch }
+}
+
+// From now on the file reads as if it had these bytes, which aren't written anywhere.
+pub fn Source.pretend(edit self, start: Size, bytes: [u8]) {
+  require start + bytes.size <= @size
+
+  if @patch is not none { panic("a patched source takes no more changes") }
+  @overlay.put(start, bytes)
+  for index, byte in bytes {
+    number = (start + index) / page_size
+    edit page = @pages[slot_of(number)]
+    if page.number == number { page.bytes[(start + index) % page_size] = byte }
+  }
 }
 
 fn patched_size(file: io.File, patch: Patch) -> Size {
@@ -116,6 +131,7 @@ fn Source.load(edit self, number: Size) {
     read_patched(@file, patch, start, edit page.bytes)
   } else {
     read_fully(@file, start, edit page.bytes)
+    @overlay.cover(start, edit page.bytes)
   }
 
   page.number = number
@@ -157,7 +173,7 @@ fn read_patched(file: io.File, patch: Patch, start: Size, edit into: [u8]) {
 
 // Returns an offset up to which the bytes from `start` on are the file's own, or none if all are.
 pub fn Source.next_change(self, start: Size) -> Size? {
-  patch = try @patch
+  patch = @patch else return @overlay.next(start)
   if patch.keeps_size() and patch.span.end <= start { none } else { patch.span.start }
 }
 

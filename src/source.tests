@@ -65,3 +65,24 @@ test "so has a patched copy" {
   file_changes.save_by_writer("copy", (edit out) => copy_patched(io.open("file"), patch, edit out))
   expect io.read("copy") == concat([contents[..start], patch.bytes, contents[start + 2..]])
 }
+
+test "pretended bytes are read back, whether or not their page was" (steps: List<(u8, u8, Bool)>) {
+  contents = numbered(page_size + 200)
+  Fs.files["file"] = contents
+  file = io.open("file")
+  var source = Source(file), original = Source(file), expected = copy contents
+  around = Span { start: page_size - 128, end: contents.size }
+  for (offset, byte, is_read) in steps {
+    (start, bytes) = (around.start + offset, List.filled(byte % 70, byte))
+    source.pretend(start, bytes)
+    expected[start..start + bytes.size].copy_from(bytes)
+    if is_read { expect source.bytes(around) == expected[around.start..] }
+  }
+
+  for start in around.start..around.end - 2 {
+    expect source.differs(edit original, Span { start, end: start + 2 })
+      == (expected[start..start + 2] != contents[start..start + 2])
+  }
+
+  expect io.read("file") == contents
+}
