@@ -9,6 +9,7 @@ import ./problem { Problem }
 import ./source { Patch, Source, Span }
 import ./traits { Traits }
 import ./values { Encoding }
+import ./watch { Watch }
 
 // How deep records and arrays may nest between one jump and the next, and how long a chain of
 // fields may be in which each is placed by the one before. Together they have to fit the stack.
@@ -87,6 +88,9 @@ pub type Layout {
   // the work.
   referenced: Memo<Reference, Place> = Memo(),
   string_ends: StringEnds = StringEnds {},
+
+  // While `mend` looks for values, this is told what each expression reads.
+  pub watch: Watch? = none,
 }
 
 pub fn Layout.new(description: Description, take source: Source) -> Layout {
@@ -189,6 +193,17 @@ fn StringEnds.find(edit self, edit source: Source, room: Span) -> Size? {
 }
 
 // Records
+
+// Returns the same record, with none of it laid out.
+pub fn Frame.fresh(self) -> Frame {
+  Frame {
+    record: @record,
+    arguments: @arguments,
+    limit: @limit,
+    depth: @depth,
+    starts: [@starts[0]],
+  }
+}
 
 // Notes that a field takes no room, if the record has been laid out up to it.
 pub fn Frame.pass_empty(edit self, index: Size) {
@@ -497,6 +512,17 @@ fn Layout.checksum_of(
   range = @source.range(start, end) else fail Problem.bad_range(start, end)
   own = @field(edit frame, index) else fail Problem.no_member(@field_name(frame, index))
   blank = @span_of(own)
+  if edit @watch is some(watch) {
+    (head, _, tail) = range.split(blank)
+    if watch.reads.awaited.is_empty() {
+      watch.note(head)
+      watch.note(tail)
+    }
+
+    // This answer is thrown away, and the question asked again once those bytes are known.
+    if not watch.reads.awaited.is_empty() { return checksum.of_nothing }
+  }
+
   checksum.of_range(edit @source, range, blank)
 }
 
@@ -590,6 +616,7 @@ fn Layout.value_of(edit self, place: Place) -> Value {
 pub fn Layout.value_in(edit self, encoding: Encoding, whole: Span) -> Value
     fails Problem | io.Error {
   if whole.size() > values.max_held_size { fail Problem.too_long(whole.size()) }
+  if edit @watch is some(watch) { watch.note(whole) }
   span = values.content(edit @source, encoding, whole)
   if encoding is :text { return :text(@source.bytes(span)) }
   if not encoding.is_number() { return :bytes(@source.bytes(span)) }

@@ -1,6 +1,7 @@
 // The single values that a field can hold: how each is shown, and how a typed one becomes bytes.
 // What's shown can always be typed back.
 import codec
+import ./expressions { Value }
 import ./numbers { ByteOrder, Range }
 import ./source { Source, Span }
 
@@ -141,7 +142,7 @@ pub fn unescape(text: [u8]) -> List<u8>? {
   bytes
 }
 
-// Why a typed value can't go in a field.
+// Why a typed or an expected value can't go in a field.
 pub type Misfit =
   | not_in_range(Range)
   | not_a_float
@@ -149,6 +150,8 @@ pub type Misfit =
   | bad_escape
   | too_long(room: Size)
   | has_nul
+  | not_bytes(size: Size)
+  | not_text
 
 pub fn Misfit.message(self) -> Text {
   match self {
@@ -158,6 +161,8 @@ pub fn Misfit.message(self) -> Text {
     :bad_escape => `the only escapes are \xNN, \n, \r, \t, \0, \" and \\`
     :too_long(room) => "it has room for only {room.with_noun("byte")}"
     :has_nul => "a NUL would end it early"
+    :not_bytes(size) => "it takes exactly {size.with_noun("byte")}"
+    :not_text => "it takes a text that doesn't end with a NUL"
   }
 }
 
@@ -239,6 +244,33 @@ pub fn parse(encoding: Encoding, size: Size, typed: [u8], is_padded: Bool = fals
       if bytes.has(0) { fail Misfit.has_nul }
       bytes + [0]
     }
+  }
+}
+
+// Returns the bytes that make a field of this size equal to an expected value.
+pub fn encode(encoding: Encoding, size: Size, expected: Value) -> List<u8> {
+  claim if succeeds { result.size == size }
+
+  match encoding {
+    :integer(order, is_signed) => {
+      misfit = Misfit.not_in_range(numbers.range_of(size, is_signed))
+      :number(number) = expected else fail misfit
+      numbers.encode(number, size, order, is_signed) else fail misfit
+    }
+    :bytes => {
+      bytes = expected.string() else fail Misfit.not_bytes(size)
+      if bytes.size != size { fail Misfit.not_bytes(size) }
+      copy bytes
+    }
+    :text => {
+      content = expected.without_padding()
+      var bytes = copy (content.string() else fail Misfit.not_text)
+      if bytes.last() == 0 { fail Misfit.not_text }
+      if bytes.size > size { fail Misfit.too_long(size) }
+      bytes.grow_to(size, 0)
+      bytes
+    }
+    :float(_) | :varint | :cstring => panic("this type can't have an expectation")
   }
 }
 

@@ -363,6 +363,13 @@ pub fn Walker.expectation(self, description: Description) -> read Expression? {
   try description.records[frame.record].fields[next_index - 1].expected
 }
 
+// Returns the record of the field that was just visited, and that field's index.
+pub fn Walker.member(self) -> (Frame, Size) {
+  :record(frame, next_index) =
+    @levels[@levels.size - 1].contents else panic("an item isn't a member")
+  (frame.fresh(), next_index - 1)
+}
+
 // Works out an expression for the field that was just visited.
 pub fn Walker.evaluate(edit self, edit layout: Layout, expression: Expression) -> Value
     fails Problem | io.Error {
