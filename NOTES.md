@@ -95,3 +95,4 @@ None.
   damage outside its path hides fields. A circle or a value that doesn't fit comes before damage.
 - If a forced `mend` moves a field, its original value is what the file held at its new place.
 - `mend` makes one write for each field, so a kill or a power cut can leave just some of them mended.
+  If only the sync at the end fails, the writes stay and it exits with 2, as `set` does.

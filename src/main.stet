@@ -4,13 +4,16 @@ import cli
 import io
 import scan
 import system
+import ./audit { Fault }
 import ./check
 import ./description { Description }
 import ./dump
 import ./editor { Refusal }
 import ./field_path { BadPath, Damage, FieldPath }
+import ./impact { Disturbance }
 import ./layout { Layout }
 import ./listing
+import ./mender
 import ./numbers
 import ./output { Output }
 import ./parser
@@ -19,8 +22,8 @@ import ./source { Source, Span }
 import ./survey
 import ./walker { Leaf }
 
-// No file is changed but by an Edit.
-claim never uses files except [files.read, editor.open, editor.Edit.apply]
+// No file is changed but by an Edit or a Mend.
+claim never uses files except [files.read, editor.open, editor.Edit.apply, mender.Mend.apply]
 
 // Lays a description over a binary file, to show and change its fields.
 type Command =
@@ -38,6 +41,8 @@ type Command =
   | check(description: cli.File, file: cli.File, path: Text?)
   // change one value
   | set(description: cli.File, file: cli.File, path: Text, value: Text, Insistence)
+  // give the unmet fields at or below a path their expected values
+  | mend(description: cli.File, file: cli.File, path: Text?, Insistence)
 
 data Range {
   from: Text?,  // the first byte's offset, in decimal or as in 0x1f
@@ -170,6 +175,44 @@ fn set(
   out.end_line()
 }
 
+fn mend(
+  edit out: Output,
+  description: Description,
+  file_path: Path,
+  path: FieldPath,
+  is_forced: Bool,
+) {
+  // The only mend that's applied is the one that was planned for what the user asked.
+  claim before mender.Mend.apply(applied, _, saved_path) {
+    saved_path == file_path
+      and last mender.plan(_, mended, is_forced) returned planned
+      and mended == path
+      and applied == planned
+  }
+
+  claim if succeeds { mender.Mend.apply returned _ }
+
+  file = editor.open(file_path)
+  check_is_plain(file)
+  var layout = Layout(description, Source(file))
+  change = mender.plan(edit layout, path, is_forced) catch e {
+    (exit, reason): (Exit, Text) = match e {
+      Disturbance(found) => (:refused, "{found.message()}. To insist, add --force")
+      Fault(fault) => (if fault is :damage(_) { :mismatch } else { :trouble }, fault.message())
+      io.Error(error) => fail error
+    }
+
+    fail Stop { exit, message: "nothing was mended: {reason}" }
+  }
+
+  change.apply(file, file_path)
+  warn_of_others(change.unchecked, change.broken)
+  for line in change.audit.lines {
+    out.text.add(line)
+    out.end_line()
+  }
+}
+
 // Warns of what an unforced edit may have done to other fields.
 fn warn_of_others(unchecked: Damage?, broken: Text?) {
   if unchecked is some(damage) {
@@ -222,6 +265,10 @@ fn run(command: Command, edit out: Output) {
     })
     :set(description, file, path, value, insistence) =>
       set(edit out, read_description(description), file.path(), path, value, insistence.force)
+    :mend(description, file, path, insistence) => {
+      parsed = read_description(description)
+      mend(edit out, parsed, file.path(), read_path(path, parsed), insistence.force)
+    }
   }
 
   out.flush()

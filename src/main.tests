@@ -1635,3 +1635,113 @@ test "set notices each way of breaking an expectation" with scenarios {
     }
   })
 }
+
+// Runs mend on a new description and file, and checks what it prints and leaves.
+fn expect_mended(description: Str, arguments: Str, before: [u8], after: [u8], lines: Str) {
+  write_file("d", description)
+  write_file("f", before)
+  expect run_command("mend d f {arguments}") == printed(lines)
+  expect read_file_bytes("f") == after
+  expect run_command("check d f {arguments.replace("--force", "")}").exit_code == 0
+  expect run_command("mend d f {arguments}") == CommandResult {}
+}
+
+fn expect_unmended(description: Str, arguments: Str, contents: [u8], exit_code: Int, reason: Str) {
+  write_file("d", description)
+  write_file("f", contents)
+  advice = if exit_code == 3 { ". To insist, add --force" } else { "" }
+  expect run_command("mend d f {arguments}")
+    == stopped(exit_code, "nothing was mended: {reason}{advice}")
+  expect read_file_bytes("f") == contents
+}
+
+test "mend corrects a checksum, which set then makes stale" with scenarios {
+  with_stale_crc(() => {
+    expect run_command("mend d f") == printed("crc = 5 -> 3421780262")
+    expect run_command("set d f body 987654321")
+      == stale(`body = "123456789" -> "987654321"`, "crc")
+  })
+}
+
+const totaled_format = """
+  total: u16 expect sum(0, $end)
+  rows: Row[2]
+  record Row \{ data: bytes(2), sum: u32 expect adler32(start(data), end(data)) }
+  """
+
+const totaled: [u8] = [20, 0, 1, 2, 4, 0, 6, 0, 3, 4, 0, 0, 0, 0]
+
+test "what mending breaks is mended too, unless it's outside the path" with scenarios {
+  line = "rows[1].sum = 0 -> 786440"
+  rows = concat([totaled[2..10], [8, 0, 12, 0]])
+  with_files(totaled_format, totaled, () => {
+    expect run_command("mend d f rows.0") == CommandResult {}
+    expect run_command("mend d f rows") == stale(line, "total")
+    expect_mended(totaled_format, "rows.1.sum --force", totaled, concat([[20, 0], rows]), line)
+    expect_mended(totaled_format, "", totaled, concat([[40, 0], rows]), "total = 20 -> 40\n{line}")
+  })
+}
+
+test "only final values count" with scenarios {
+  with_files("", [], () => {
+    for first in ["a: u8 expect b * 2", "a: u8 expect 2 * sum(b + 1, 3)"] {
+      expect_mended("{first} b: u8 expect 1", "", [2, 200, 1], [2, 1, 1], "b = 200 -> 1")
+    }
+
+    twice = "size: u8 expect again body: bytes(size) again: u8 expect $here - 1"
+    expect_mended(twice, "", [1, 7, 9], [1, 7, 1], "again = 9 -> 1")
+  })
+}
+
+test "a shared record is mended once, but each field that shares bytes gets its line"
+    with scenarios {
+  var contents = doubling_nodes()
+  contents[12] = 'B'
+  with_files("", [], () => {
+    expect_mended(tagged_node_format, "", contents, doubling_nodes(), "root.left*4.tag = 66 -> 65")
+    both = `a: text(2) expect "A" b: bytes(1) at 0 expect "A"`
+    expect_mended(both, "", "xy", "A\0", "a = \"xy\" -> \"A\"\nb = 78 -> 41")
+  })
+}
+
+test "a refused mend says why, and changes nothing" with scenarios {
+  with_files(
+    "",
+    [],
+    () => for (fields, exit_code, reason) in [
+      ("b: u8 expect 128 * a", 2, "256 doesn't fit b: it takes a whole number from 0 to 255"),
+      (`b: bytes(1) expect "ab"`, 2, "6162 doesn't fit b: it takes exactly 1 byte"),
+      (`b: text(1) expect "ab"`, 2, `"ab" doesn't fit b: it has room for only 1 byte`),
+      ("b: text expect 1", 2, "1 doesn't fit b: it takes a text that doesn't end with a NUL"),
+      ("b: u8 at 0 expect 3", 2, "the expectations don't settle, and a is left unmet"),
+      ("b: bytes(a)", 3, "b would be resized"),
+      ("b: u8 if a == 1", 3, "b would disappear"),
+      ("b: u8 at 9", 1, "b: offset 9 is outside the file"),
+      ("b: u8 expect 1 / (2 - a)", 1, "b: its expectation can't be worked out: a / has no answer"),
+    ] {
+      expect_unmended("a: u8 expect 2 {fields}", "", [1, 1, 1], exit_code, reason)
+    },
+  )
+}
+
+test "damage outside the path only gets a warning" with scenarios {
+  with_files("a: u8 expect 2 b: bytes(9) c: u8[a]", [1], () => {
+    result = run_command("mend d f a")
+    expect result.exit_code == 0 and result.stderr.contains("weren't checked")
+  })
+}
+
+test "a mend takes turns with other edits" with scenarios {
+  (first, second) = each(
+    ("mend d f", "set d f rows.1.data 0506"),
+    ("set d f rows.1.data 0506", "mend d f"),
+    ("mend d f", "mend d f rows"),
+  )
+
+  with_files(totaled_format, totaled, () => check_concurrent(first, second))
+}
+
+test "if a write stops partway, mend undoes those that it made" with scenarios {
+  replay = "cut_short(file_write, {each(1, 2)})"
+  with_files(totaled_format, totaled, () => check_all_or_nothing("mend d f", replay: replay))
+}

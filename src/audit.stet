@@ -1,0 +1,93 @@
+// Decides whether some patches mend a file. Whatever found them, `mend` only writes those that
+// pass.
+import io
+import ./expectations { Search, judge }
+import ./expressions { Value }
+import ./field_path { Damage, FieldPath }
+import ./layout { Layout }
+import ./rows
+import ./source { Patch }
+import ./values { Misfit }
+import ./walker { Leaf }
+
+pub type Fault =
+  | misfit(path: Text, expected: Text, Misfit)
+  | unsettled(path: Text?)
+  | damage(Damage)
+
+pub fn Fault.message(self) -> Text {
+  match self {
+    :misfit(path, expected, misfit) => "{expected} doesn't fit {path}: {misfit.message()}"
+    :unsettled(some(path)) => "the expectations don't settle, and {path} is left unmet"
+    :unsettled(none) => "the expectations don't settle"
+    :damage(damage) => damage.message()
+  }
+}
+
+// `lines` has one for each changed field, in the description's order.
+pub type Audit {
+  pub readonly patches: List<Patch>,
+  pub readonly lines: List<Text> = [],
+  pub readonly fault: Fault?,
+}
+
+// `original` is the file as it is. In the patched one, each expectation at or below the path has to
+// be met, and the patches have to be just the changed fields that have those.
+pub fn run(edit original: Layout, path: FieldPath, take patches: List<Patch>) -> Audit
+    fails io.Error {
+  claim if succeeds { result.patches == old patches }
+
+  // It only passes if the search that `check` makes ran to its end, and found nothing wrong.
+  claim if succeeds and result.fault is none {
+    last Search.next returned none
+      and Search.next.calls.size == judge.calls.size + 1
+      and every judge returned judgment { judgment is :met }
+  }
+
+  claim if succeeds and result.fault is none { result.lines.size == result.patches.size }
+
+  description = original.description
+  file = original.source.file
+  var mended = Layout.patched(description, file, patches)
+  var search = Search(edit mended, path) catch Damage(damage) {
+    return Audit { patches, fault: :damage(damage) }
+  }
+
+  var lines = List<Text>(), fault: Fault? = none, are_fields = true
+  while search.next(edit mended) is some(finding) {
+    if finding is :damage(problem) and fault is none {
+      fault = :damage(search.walker.damage(mended, problem))
+    }
+
+    :field(leaf) = finding else continue
+    match judge(edit mended, edit search.walker, leaf) {
+      :met => {}
+      :unworkable(problem) => if fault is none {
+        fault = :damage(search.walker.damage(mended, problem))
+      }
+      :unmet(expected) => if fault is none | some(:damage(_)) {
+        fault = unmet_fault(search.walker.path.text(description), leaf, expected)
+      }
+    }
+
+    if mended.source.differs(edit original.source, leaf.span) {
+      if patches.get(lines.size)?.span != leaf.span { are_fields = false }
+      var line = ""
+      rows.write_label(edit line, edit original, search.walker.path, leaf)
+      line.add(" -> ")
+      rows.write_preview(edit line, edit mended.source, leaf)
+      lines.push(line)
+    }
+  }
+
+  if fault is none and not (are_fields and lines.size == patches.size) { fault = :unsettled(none) }
+  Audit { patches, lines, fault }
+}
+
+fn unmet_fault(take path: Text, leaf: Leaf, expected: Value) -> Fault {
+  _ = values.encode(leaf.encoding, leaf.span.size(), expected) catch misfit {
+    return :misfit(path, rows.expected_preview(leaf.encoding, expected), misfit)
+  }
+
+  :unsettled(path)
+}

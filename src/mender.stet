@@ -1,0 +1,99 @@
+// Gives fields their expected values. A Mend can only come from `plan`, and nothing else here
+// writes.
+import io
+import ./audit { Audit, Fault }
+import ./field_path { Damage, FieldPath }
+import ./impact { Disturbance }
+import ./layout { Layout }
+import ./rounds
+import ./source { Patch, Source }
+import ./staleness
+
+pub type Mend {
+  pub readonly audit: Audit,
+  pub readonly unchecked: Damage? = none,  // what hides fields that an unforced mend might disturb
+  pub readonly broken: Text? = none,  // the first field whose expectation an unforced mend breaks
+}
+  claim @audit.fault is none
+
+pub fn plan(edit layout: Layout, path: FieldPath, is_forced: Bool) -> Mend
+    fails Fault | Disturbance | io.Error {
+  claim if succeeds {
+    last audit.run(_, audited, _) returned passed and audited == path and passed == result.audit
+  }
+
+  // Unless the user insists, the layouts were compared, and no field was found to be disturbed.
+  claim if succeeds and not is_forced and not result.audit.patches.is_empty() {
+    last compare(_, tried) returned :harmless(hiding)
+      and tried == result.audit.patches
+      and hiding == result.unchecked
+  }
+
+  claim never uses files except [files.read]
+
+  settled = rounds.settle(edit layout, path)
+  is_careful = not is_forced and not settled.patches.is_empty()
+  var unchecked: Damage? = none, broken: Text? = none
+  if is_careful {
+    unchecked = match compare(edit layout, settled.patches) {
+      :disturbs(disturbance) => fail disturbance
+      :harmless(damage) => damage
+    }
+  }
+
+  if settled.fault is some(fault) { fail fault }
+
+  // Those at or below the path are met, so any that's broken lies outside it.
+  if is_careful and path != FieldPath() { broken = first_broken(edit layout, settled.patches) }
+  Mend { audit: settled, unchecked, broken }
+}
+
+fn compare(edit layout: Layout, patches: [Patch]) -> impact.Verdict {
+  claim if succeeds {
+    last impact.assess_all returned verdict and verdict == result
+  }
+
+  description = layout.description
+  file = layout.source.file
+  var after = Layout.patched(description, file, patches)
+  impact.assess_all(edit layout, edit after)
+}
+
+fn first_broken(edit layout: Layout, patches: [Patch]) -> Text? {
+  description = layout.description
+  file = layout.source.file
+  var after = Layout.patched(description, file, patches)
+  staleness.first_broken(edit layout, edit after)
+}
+
+// `file` is the one that `editor.open` returned for `path`.
+pub fn Mend.apply(self, file: io.File, path: Path) {
+  // Each write, even one that undoes another, is of just one audited field's bytes.
+  claim before io.File.write_at(_, at, bytes) {
+    any patch in @audit.patches { at == patch.span.start and bytes.size == patch.span.size() }
+  }
+
+  claim if succeeds { io.File.write_at.calls.size == @audit.patches.size }
+  claim never uses files except [files.read, io.File.write_at, io.File.sync, io.sync_parent]
+
+  patches = @audit.patches
+  if patches.is_empty() { return }
+  var source = Source(file)
+  if patches.any(patch => patch.span.end > source.size) { fail file.error(:changed) }
+  old_values = patches.map(patch => source.bytes(patch.span))
+
+  io.sync_parent(path)  // An interrupted edit may have replaced the file, but not yet for good.
+  for index, patch in patches {
+    file.write_at(patch.span.start, patch.bytes) catch e {
+      // The failed write may be partly made. If undoing fails too, the first cause is reported.
+      for made in 0..=index {
+        file.write_at(patches[made].span.start, old_values[made]) catch _ {}
+      }
+
+      file.sync() catch _ {}
+      fail e
+    }
+  }
+
+  file.sync()
+}
