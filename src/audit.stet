@@ -32,9 +32,14 @@ pub type Audit {
 }
 
 // `original` is the file as it is. In the patched one, each expectation at or below the path has to
-// be met, and the patches have to be just the changed fields that have those.
-pub fn run(edit original: Layout, path: FieldPath, take patches: List<Patch>) -> Audit
-    fails io.Error {
+// be met, and the patches have to be just the changed fields that have those. If the search for
+// them `has_given_up`, a value that doesn't fit isn't a final one.
+pub fn run(
+  edit original: Layout,
+  path: FieldPath,
+  take patches: List<Patch>,
+  has_given_up: Bool = false,
+) -> Audit fails io.Error {
   claim if succeeds { result.patches == old patches }
 
   // It only passes if the search that `check` makes ran to its end, and found nothing wrong.
@@ -81,6 +86,7 @@ pub fn run(edit original: Layout, path: FieldPath, take patches: List<Patch>) ->
   }
 
   if fault is none and not (are_fields and lines.size == patches.size) { fault = :unsettled(none) }
+  if has_given_up and fault is some(:misfit(..)) { fault = :unsettled(none) }
   Audit { patches, lines, fault }
 }
 

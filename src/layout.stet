@@ -79,6 +79,9 @@ data Reference {
   selectors: List<Selector>,
 }
 
+// A field is known by its name and its start. With none, its bytes count.
+pub type Assumptions = Map<(Name, Size), Value?>
+
 pub type Layout {
   pub readonly description: read Description,
   pub source: Source,
@@ -91,6 +94,9 @@ pub type Layout {
 
   // While `mend` looks for values, this is told what each expression reads.
   pub watch: Watch? = none,
+
+  // Values that expressions take these fields to have, whatever their bytes say.
+  pub assumed: Assumptions = Map(),
 }
 
 pub fn Layout.new(description: Description, take source: Source) -> Layout {
@@ -108,6 +114,12 @@ pub fn Layout.patched(description: Description, file: io.File, patches: [Patch])
   }
 
   Layout(description, source)
+}
+
+// From now on the file is laid out as if it had these bytes.
+pub fn Layout.pretend(edit self, start: Size, bytes: [u8]) {
+  @source.pretend(start, bytes)
+  @string_ends = StringEnds {}
 }
 
 pub fn Layout.whole_file(self) -> Place {
@@ -541,7 +553,28 @@ fn Layout.read_reference(
   earlier: Size,
   selectors: [Selector],
 ) -> Value {
-  @value_of(@referenced_place(edit frame, index, earlier, selectors))
+  place = @referenced_place(edit frame, index, earlier, selectors)
+  if not @assumed.is_empty() and @assumption(frame, earlier, selectors, place) is some(value) {
+    return value
+  }
+
+  @value_of(place)
+}
+
+fn Layout.assumption(
+  self,
+  frame: Frame,
+  named: Size,
+  selectors: [Selector],
+  place: Place,
+) -> Value? {
+  name = match selectors.last() {
+    none => @description.records[frame.record].fields[named].name
+    some(:member(last)) => last
+    some(:item(_)) => return none
+  }
+
+  copy try @assumed.get((name, place.start))
 }
 
 fn Layout.referenced_place(

@@ -1745,3 +1745,78 @@ test "if a write stops partway, mend undoes those that it made" with scenarios {
   replay = "cut_short(file_write, {each(1, 2)})"
   with_files(totaled_format, totaled, () => check_all_or_nothing("mend d f", replay: replay))
 }
+
+const tagged_format = `tag_at: u8 expect end(name) name: cstring tag: text(2) at tag_at expect "OK"`
+
+test "with --force, the new layout decides where the fields lie" with scenarios {
+  with_files("", [], () => {
+    before = concat([[5], "alice\0OK"])
+    after = concat([[7], "alice\0OK"])
+    expect_unmended(tagged_format, "", before, 3, "tag would move from 0x5 to 0x7")
+    expect_mended(tagged_format, "--force", before, after, "tag_at = 5 -> 7")
+    lines = "tag_at = 0 -> 7\ntag = \"no\" -> \"OK\""
+    expect_mended(tagged_format, "--force", "\0alice\0no", after, lines)
+  })
+}
+
+test "and which expectations there are" with scenarios {
+  description = "a: u8 expect 2 gone: u16 if a == 1 expect 1 << 20 new: u8 if a == 2 expect 7"
+  with_files("", [], () => {
+    expect_mended(description, "--force", [1, 1, 1], [2, 7, 1], "a = 1 -> 2\nnew = 1 -> 7")
+    expect_unmended(
+      "a: u8 expect 9 b: u8 at a",
+      "--force",
+      [0],
+      1,
+      "b: offset 9 is outside the file",
+    )
+
+    late = """
+      to: u8 expect 1 r: R at to
+      record R \{ size: u8 expect again body: bytes(size) again: u8 expect $here - 2 }
+      """
+    expect_mended(late, "--force", [9, 1, 7, 0], [1, 1, 7, 1], "to = 9 -> 1\nr.again = 0 -> 1")
+  })
+}
+
+test "an expectation may depend on another by way of an argument" with scenarios {
+  description = "n: u8 expect 1 r: R(n) record R(p) \{ size: u8 expect p, body: bytes(size) }"
+  with_files("", [], () => expect_mended(description, "", [0, 1, 7], [1, 1, 7], "n = 0 -> 1"))
+}
+
+test "a circle is mended if it settles" with scenarios {
+  with_files("", [], () => {
+    expect_mended("a: u8 expect b b: u8 expect a", "", [1, 2], [2, 2], "a = 1 -> 2")
+    expect_mended("a: u8 expect a / 2", "", [255], [0], "a = 255 -> 0")
+    sized = "total: u8 expect end(body) size: u8 expect total - 2 body: bytes(size)"
+    expect_mended(sized, "", [2, 1, 7], [3, 1, 7], "total = 2 -> 3")
+  })
+}
+
+test "one that doesn't is refused, however it's closed" with scenarios {
+  with_files(
+    "",
+    [1, 1, 1, 1],
+    () => for fields in [
+      "a: u8 expect (b + 1) % 256 b: u8 expect a",
+      "a: u32 expect a + 1",
+      "a: u16 expect sum(0, 4) + 1 b: u16 expect a",
+      "a: u16 expect r.x + 1 r: R(a) record R(p) \{ x: u16 expect p }",
+      "a: u8 expect sum(3, 4) b: u8 at 3 if a expect 0",
+      "a: u8 b: u8 at a - 1 expect 3",
+    ] {
+      write_file("d", fields)
+      result = run_command("mend d f {if fields.contains(" at ") { "--force" } else { "" }}")
+      expect result.exit_code == 2
+        and result.stdout == ""
+        and result.stderr.contains("don't settle")
+      expect read_file_bytes("f") == [1, 1, 1, 1]
+    },
+  )
+}
+
+test "a field that would move itself needs --force" with scenarios {
+  with_files("", [], () => {
+    expect_unmended("a: u8 b: u8 at a expect 1", "", [0, 0], 3, "b would move from 0x0 to 0x1")
+  })
+}

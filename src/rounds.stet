@@ -1,20 +1,121 @@
 // Looks for patches that mend a file.
+//
+// The solver's proposal is usually enough. But new values may move fields, or change the arguments
+// of records. Then a *sweep* goes through the file in the description's order, and mends each field
+// where those before it have put it. A proposal and a sweep make a round.
 import io
 import ./audit { Audit }
-import ./field_path { FieldPath }
+import ./description { Record }
+import ./expectations { Search }
+import ./field_path { Damage, FieldPath }
 import ./layout { Layout }
 import ./solver { Targets }
 import ./source { Patch, Source, Span }
 
+// How many rounds a circle gets to settle in.
+const patience = 8
+
 pub fn settle(edit original: Layout, path: FieldPath) -> Audit fails io.Error {
+  claim if succeeds {
+    last audit.run(_, audited, _) returned it and audited == path and it == result
+  }
+
   description = original.description
   file = original.source.file
-  var layout = Layout.patched(description, file, [])
-  targets = Targets(edit layout, path)
-  spans = targets.spans()
-  _ = solver.propose(edit layout, targets)
-  proposed = changes(edit original.source, edit layout.source, spans)
-  audit.run(edit original, path, proposed)
+  var patches = List<Patch>(), progress = Progress {}, last_spans = List<Span>()
+  loop {
+    var solved = Layout.patched(description, file, patches)
+    targets = Targets(edit solved, path)
+    spans = targets.spans()
+    proposal = solver.propose(edit solved, targets)
+    tried = audit.run(edit original, path, changes(edit original.source, edit solved.source, spans))
+    if tried.fault is none { return tried }
+
+    // A field that's about to move may have been proposed over another's bytes. So unless the last
+    // round moved none, the sweep only gets the proposed values, and not the bytes.
+    var swept = if spans == last_spans {
+      solved
+    } else {
+      Layout.patched(description, file, patches)
+    }
+
+    swept.assumed = proposal.values
+    new_spans = sweep(edit swept, path)
+
+    // What was changed where no field lies any more is dropped here.
+    next = changes(edit original.source, edit swept.source, new_spans)
+    if next == patches { return audit.run(edit original, path, next) }
+    if progress.gives_up(patches, next, proposal.circular, new_spans.size) {
+      return audit.run(edit original, path, progress.first, has_given_up: true)
+    }
+
+    (patches, last_spans) = (next, spans)
+  }
+}
+
+// Returns the spans of the fields that it met.
+fn sweep(edit layout: Layout, path: FieldPath) -> List<Span> fails io.Error {
+  description = layout.description
+  var search = Search(edit layout, path) catch Damage(_) { return [] }
+  var spans = List<Span>()
+  while search.next(edit layout) is some(finding) {
+    :field(leaf) = finding else continue
+    spans.push(leaf.span)
+    (fresh, index) = search.walker.member()
+    record = description.records[fresh.record]
+    is_new = layout.assumed.swap_remove((record.fields[index].name, leaf.span.start)) is none
+
+    // Nothing has been proposed for the later field either, so its value can't be trusted.
+    if is_new and needs_later_field(record, index) { continue }
+
+    var frame = fresh
+    if solver.expected_value(edit layout, edit frame, index) is some(value) {
+      solver.try_value(edit layout, leaf, value)
+    }
+  }
+
+  spans
+}
+
+// Whether a field's expectation names a later one that has its own.
+fn needs_later_field(record: Record, index: Size) -> Bool {
+  record.fields[index].expected is some(expected)
+    and expected.has(
+      part => part is :field(named, _)
+        and named > index
+        and record.fields[named].expected is not none
+    )
+}
+
+type Progress {
+  rounds: Int = 0,
+  most_fields: Size = 0,
+  first: List<Patch> = [],        // of the first round
+  landmark: List<Patch> = [],     // of the latest round whose number is a power of two
+  turns: Map<Span, Int> = Map(),  // how many rounds have changed each field in a circle
+}
+
+// Notes a round that changed something. Without a circle, each round settles at least one more
+// field for good, so none of these three reasons can arise.
+fn Progress.gives_up(
+  edit self,
+  before: [Patch],
+  after: [Patch],
+  circular: Set<Span>,
+  field_count: Size,
+) -> Bool {
+  @rounds += 1
+  @most_fields = max(@most_fields, field_count)
+  if @rounds == 1 { @first = after }
+  if after == @landmark or @rounds > @most_fields + patience { return true }
+  if (@rounds & (@rounds - 1)) == 0 { @landmark = after }
+
+  unchanged = Set.of(before.filter(patch => circular.has(patch.span)))
+  for patch in after {
+    if circular.has(patch.span) and not unchanged.has(patch) { @turns.increment(patch.span) }
+  }
+
+  @turns.any((_, count) => count > patience)
 }
 
 // Returns a patch for each of these spans that has changed.

@@ -4,7 +4,7 @@ import io
 import ./expectations { Search }
 import ./expressions { Value }
 import ./field_path { Damage, FieldPath }
-import ./layout { Frame, Layout }
+import ./layout { Assumptions, Frame, Layout }
 import ./problem { Problem }
 import ./source { Span }
 import ./values
@@ -44,12 +44,17 @@ pub fn expected_value(edit layout: Layout, edit frame: Frame, index: Size) -> Va
 pub fn try_value(edit layout: Layout, leaf: Leaf, value: Value) -> ignorable Bool {
   if leaf.span.size() > values.max_held_size { return false }
   bytes = values.encode(leaf.encoding, leaf.span.size(), value) catch _ { return false }
-  layout.source.pretend(leaf.span.start, bytes)
+  if layout.source.with_bytes(leaf.span, held => held != bytes) {
+    layout.pretend(leaf.span.start, bytes)
+  }
+
   true
 }
 
-// `circular` has a field from each circle of expectations that was met.
-pub data Proposal { circular: Set<Span> = Set() }
+pub data Proposal {
+  values: Assumptions = Map(),  // which has none for a target that was left as it is
+  circular: Set<Span> = Set(),  // a field from each circle of expectations
+}
 
 // A target, and the spans that it waits for. The last of those comes first.
 data Task { target: Size, awaited: List<Span> = [] }
@@ -82,9 +87,12 @@ pub fn propose(edit layout: Layout, take targets: Targets) -> Proposal fails io.
       if reads.has_own_bytes or reads.has_paused_field { proposal.circular.add(target.leaf.span) }
 
       // The field that closes a circle keeps its value, and the others go by that.
-      if expected is some(value) and not reads.has_paused_field {
-        try_value(edit layout, target.leaf, value)
-      }
+      is_set = not reads.has_paused_field
+        and expected is some(value)
+        and try_value(edit layout, target.leaf, value)
+      name =
+        layout.description.records[targets.frames[target.frame].record].fields[target.index].name
+      proposal.values[(name, target.leaf.span.start)] = if is_set { expected } else { none }
     }
   }
 
