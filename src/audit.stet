@@ -24,8 +24,10 @@ pub fn Fault.message(self) -> Text {
   }
 }
 
-// `lines` has one for each changed field, in the description's order.
+// An Audit can only come from `run`. `lines` has one for each changed field, in the description's
+// order.
 pub type Audit {
+  pub readonly path: FieldPath,
   pub readonly patches: List<Patch>,
   pub readonly lines: List<Text> = [],
   pub readonly fault: Fault?,
@@ -40,7 +42,7 @@ pub fn run(
   take patches: List<Patch>,
   has_given_up: Bool = false,
 ) -> Audit fails io.Error {
-  claim if succeeds { result.patches == old patches }
+  claim if succeeds { result.path == path and result.patches == old patches }
 
   // It only passes if the search that `check` makes ran to its end, and found nothing wrong.
   claim if succeeds and result.fault is none {
@@ -55,7 +57,7 @@ pub fn run(
   file = original.source.file
   var mended = Layout.patched(description, file, patches)
   var search = Search(edit mended, path) catch Damage(damage) {
-    return Audit { patches, fault: :damage(damage) }
+    return Audit { path, patches, fault: :damage(damage) }
   }
 
   var lines = List<Text>(), fault: Fault? = none, are_fields = true
@@ -87,7 +89,7 @@ pub fn run(
 
   if fault is none and not (are_fields and lines.size == patches.size) { fault = :unsettled(none) }
   if has_given_up and fault is some(:misfit(..)) { fault = :unsettled(none) }
-  Audit { patches, lines, fault }
+  Audit { path, patches, lines, fault }
 }
 
 fn unmet_fault(take path: Text, leaf: Leaf, expected: Value) -> Fault {

@@ -18,9 +18,7 @@ pub type Mend {
 
 pub fn plan(edit layout: Layout, path: FieldPath, is_forced: Bool) -> Mend
     fails Fault | Disturbance | io.Error {
-  claim if succeeds {
-    last audit.run(_, audited, _) returned passed and audited == path and passed == result.audit
-  }
+  claim if succeeds { result.audit.path == path }
 
   // Unless the user insists, the layouts were compared, and no field was found to be disturbed.
   claim if succeeds and not is_forced and not result.audit.patches.is_empty() {

@@ -1,7 +1,10 @@
 // These tests call the mender directly, so they can try far more files than those that run main.
+import random
 import system { FakeDisk }
 import ./editor
 import ./field_path
+import ./model { Model }
+import ./model_expectations { is_at_or_below, judge_all }
 import ./parser
 
 with Fs, Disk, FileInfo, FileControl = FakeDisk.new()
@@ -30,4 +33,127 @@ test "with nothing to mend, nothing is written" {
   Fs.files["file"] = [1]
   expect mend("a: u8 expect 1").audit.lines.is_empty()
   expect Fs.changes_tried == 0
+}
+
+fn is_sound(model: Model, path: Str) -> Bool {
+  judge_all(model).all(one => one.is_met or not is_at_or_below(one.value.path, path))
+    and not model.outline.any(
+      line => line.strip_suffix(" is damaged") is some(at) and is_at_or_below(at, path)
+    )
+}
+
+fn expect_fair_mend(before: Model, path: Str, is_forced: Bool) {
+  Log.line("{path} in {before.format.written()} over {before.contents.map(byte => Int(byte))}")
+  Fs.files["file"] = before.contents
+  made = mend(before.format.written(), path, is_forced) catch _ {
+    expect io.read("file") == before.contents and not is_sound(before, path)
+    return
+  }
+
+  after = model.lay_over(before.format, io.read("file"))
+  expect is_sound(after, path)
+  printed = made.audit.lines.map(line => copy line.cut(' ').0)
+  expect printed.all(field => after.expectations.has(field) and is_at_or_below(field, path))
+  expect after.contents.size == before.contents.size
+  for at, byte in after.contents {
+    expect byte == before.contents[at] or after.owners(at).any(owner => printed.has(owner))
+  }
+
+  expect is_forced or after.has_layout_of(before)
+  expect made.broken
+    == if is_forced { none } else { model_expectations.first_broken(before, after) }
+}
+
+test "in the model, a mend meets every expectation, and changes only printed fields" (seed: u64) {
+  var rng = random.new(seed)
+  for turn in 0..10 {
+    before = model_expectations.random_model(
+      edit rng,
+      drawn => (turn % 2 == 0 or not drawn.is_damaged)
+        and judge_all(drawn).count(one => not one.is_met) > 1,
+    )
+
+    judged = judge_all(before)
+    field = judged[rng.below(judged.size)].value.path
+    for path in ["top", field.cut_last('.').0, field[..]] {
+      for is_forced in [false, true] { expect_fair_mend(before, path, is_forced) }
+    }
+  }
+}
+
+// Each byte depends on some that come before it in a random order, so there's one right answer.
+test "expectations with no circle always settle, however they read each other" (seed: u64) {
+  var rng = random.new(seed)
+  count = 2 + rng.below(30)
+  var order = List.filled_by(count, at => at), helpers = ""
+  var wanted = List.filled(count, u8(0)), fields: List<Text> = List.filled(count, "")
+  rng.shuffle(edit order)
+  for rank, at in order {
+    var total = rng.below(256), terms = "{total}"
+    for back in 1..=min(rank, 2) {
+      other = order[rank - back]
+      total += wanted[other]
+      terms.add(
+        " + "
+          + ["f{other}", "raw[{other}]", "sum({other}, {other + 1})", "r{other}.x"][rng.below(4)]
+      )
+    }
+
+    wanted[at] = u8(total % 256)
+    fields[at] = "f{at}: u8 expect ({terms}) % 256"
+    helpers.add(" r{at}: R(f{at}) at {count + at}")
+  }
+
+  text = "{fields.join(" ")} raw: u8[] at 0 {helpers} record R(p) \{ x: u8 expect p }"
+  Log.line("{text}")
+  Fs.files["file"] = List.filled_by(2 * count, _ => u8(rng.below(256)))
+  _ = mend(text)
+  expect io.read("file") == wanted + wanted
+}
+
+// A table of offsets, and the tagged parts that they lead to. Each part follows the one before.
+test "stale offsets and lengths are mended, wherever they pointed" (seed: u64) {
+  var rng = random.new(seed)
+  count = 1 + rng.below(4)
+  var table = "", parts = "", wanted = List.filled(count, u8(0)), derived = List<Size>()
+  for part in 0..count {
+    table.add("to{part}: u8 expect end({if part == 0 { "to{count - 1}" } else { "p{part - 1}" }}) ")
+    wanted[part] = u8(wanted.size)
+    derived.extend([part, wanted.size])
+    size = u8(rng.below(3))
+    name = concat([List.filled(size, u8(1)), [0]])
+    (type, body) = match rng.below(3) {
+      0 => ("Named", name)
+      1 => ("Sized", concat([[size + 1], name]))
+      else => ("Counted", concat([[size + 1, size], name]))
+    }
+
+    if type == "Counted" { derived.push(wanted.size + 2) }
+    parts.add("p{part}: {type} at to{part} ")
+    wanted.extend(concat(["OK", body]))
+  }
+
+  text = """
+    {table}{parts}
+    record Named \{ tag: text(2) expect "OK", name: cstring }
+    record Sized \{ tag: text(2) expect "OK", size: u8, name: bytes(size) }
+    record Counted \{ tag: text(2) expect "OK", size: u8 expect n + 1, n: u8, name: bytes(size) }
+    """
+
+  var stale = copy wanted
+  for at in derived {
+    if rng.below(2) == 0 { stale[at] = u8(rng.below(wanted.size + 2)) }
+  }
+
+  Log.line("{table} {parts} over {stale.map(byte => Int(byte))}")
+  Fs.files["file"] = stale
+  _ = mend(text, is_forced: true)
+  expect io.read("file") == wanted
+}
+
+test "an offset is mended though its stale tag lies over what it's worked out from" {
+  Fs.files["file"] = concat([[1, 12, 1, 7, 7], "OK"])
+  fields = "to: u8 expect end(body) size: u8 expect n + 1 n: u8 body: bytes(size)"
+  planned = mend("{fields} tag: text(2) at to expect \"OK\"", is_forced: true)
+  expect planned.audit.lines == ["to = 1 -> 5", "size = 12 -> 2"]
 }

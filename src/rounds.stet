@@ -8,7 +8,7 @@ import ./audit { Audit }
 import ./description { Record }
 import ./expectations { Search }
 import ./field_path { Damage, FieldPath }
-import ./layout { Layout }
+import ./layout { Assumptions, Layout }
 import ./solver { Targets }
 import ./source { Patch, Source, Span }
 
@@ -16,13 +16,43 @@ import ./source { Patch, Source, Span }
 const patience = 8
 
 pub fn settle(edit original: Layout, path: FieldPath) -> Audit fails io.Error {
-  claim if succeeds {
-    last audit.run(_, audited, _) returned it and audited == path and it == result
+  claim if succeeds { result.path == path }
+
+  settled = settle_from(edit original, path, [])
+  has_jumps = original.traits(original.whole_file().shape).has_jumps
+  if settled.fault is none or not has_jumps { return settled }
+
+  // A stale jump can lay a field over the very bytes that its offset is worked out from. Mending it
+  // there can keep the offset from ever being put right, so there's a second way to start.
+  start = clean_start(edit original, path)
+  if start.is_empty() or start == settled.patches { return settled }
+  retried = settle_from(edit original, path, start)
+  if retried.fault is none { retried } else { settled }
+}
+
+// Sweeps the original bytes a few times, and only carries the values over. So no field sees what a
+// later one has put over other fields.
+fn clean_start(edit original: Layout, path: FieldPath) -> List<Patch> {
+  description = original.description
+  file = original.source.file
+  var assumed: Assumptions = Map(), patches = List<Patch>()
+  for _ in 0..patience {
+    var layout = Layout.patched(description, file, [])
+    swept = sweep(edit layout, path, assumed)
+    patches = changes(edit original.source, edit layout.source, swept.spans)
+    if swept.values == assumed { break }
+    assumed = swept.values
   }
+
+  patches
+}
+
+fn settle_from(edit original: Layout, path: FieldPath, take start: List<Patch>) -> Audit {
+  claim if succeeds { result.path == path }
 
   description = original.description
   file = original.source.file
-  var patches = List<Patch>(), progress = Progress {}, last_spans = List<Span>()
+  var patches = start, progress = Progress {}, last_spans = List<Span>()
   loop {
     var solved = Layout.patched(description, file, patches)
     targets = Targets(edit solved, path)
@@ -33,19 +63,18 @@ pub fn settle(edit original: Layout, path: FieldPath) -> Audit fails io.Error {
 
     // A field that's about to move may have been proposed over another's bytes. So unless the last
     // round moved none, the sweep only gets the proposed values, and not the bytes.
-    var swept = if spans == last_spans {
+    var layout = if spans == last_spans {
       solved
     } else {
       Layout.patched(description, file, patches)
     }
 
-    swept.assumed = proposal.values
-    new_spans = sweep(edit swept, path)
+    swept = sweep(edit layout, path, proposal.values)
 
     // What was changed where no field lies any more is dropped here.
-    next = changes(edit original.source, edit swept.source, new_spans)
+    next = changes(edit original.source, edit layout.source, swept.spans)
     if next == patches { return audit.run(edit original, path, next) }
-    if progress.gives_up(patches, next, proposal.circular, new_spans.size) {
+    if progress.gives_up(patches, next, proposal.circular, swept.spans.size) {
       return audit.run(edit original, path, progress.first, has_given_up: true)
     }
 
@@ -53,28 +82,35 @@ pub fn settle(edit original: Layout, path: FieldPath) -> Audit fails io.Error {
   }
 }
 
-// Returns the spans of the fields that it met.
-fn sweep(edit layout: Layout, path: FieldPath) -> List<Span> fails io.Error {
+// The fields that a sweep met, and what it gave them.
+data Swept { spans: List<Span> = [], values: Assumptions = Map() }
+
+// Until it gets to a field, it takes that to have its `assumed` value.
+fn sweep(edit layout: Layout, path: FieldPath, take assumed: Assumptions) -> Swept fails io.Error {
+  layout.assumed = assumed
   description = layout.description
-  var search = Search(edit layout, path) catch Damage(_) { return [] }
-  var spans = List<Span>()
+  var search = Search(edit layout, path) catch Damage(_) { return Swept {} }
+  var swept = Swept {}
   while search.next(edit layout) is some(finding) {
     :field(leaf) = finding else continue
-    spans.push(leaf.span)
+    swept.spans.push(leaf.span)
     (fresh, index) = search.walker.member()
     record = description.records[fresh.record]
-    is_new = layout.assumed.swap_remove((record.fields[index].name, leaf.span.start)) is none
+    key = (record.fields[index].name, leaf.span.start)
+    is_new = layout.assumed.swap_remove(key) is none
+    swept.values[key] = none
 
     // Nothing has been proposed for the later field either, so its value can't be trusted.
     if is_new and needs_later_field(record, index) { continue }
 
     var frame = fresh
-    if solver.expected_value(edit layout, edit frame, index) is some(value) {
-      solver.try_value(edit layout, leaf, value)
+    if solver.expected_value(edit layout, edit frame, index) is some(value)
+        and solver.try_value(edit layout, leaf, value) {
+      swept.values[key] = value
     }
   }
 
-  spans
+  swept
 }
 
 // Whether a field's expectation names a later one that has its own.

@@ -41,7 +41,7 @@ pub fn expected_value(edit layout: Layout, edit frame: Frame, index: Size) -> Va
 
 // Has the layout pretend that a field holds the value, and returns whether that fits. If not, it's
 // no fault yet, since the value may not be final.
-pub fn try_value(edit layout: Layout, leaf: Leaf, value: Value) -> ignorable Bool {
+pub fn try_value(edit layout: Layout, leaf: Leaf, value: Value) -> Bool {
   if leaf.span.size() > values.max_held_size { return false }
   bytes = values.encode(leaf.encoding, leaf.span.size(), value) catch _ { return false }
   if layout.source.with_bytes(leaf.span, held => held != bytes) {
