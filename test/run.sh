@@ -26,6 +26,13 @@ ln dot.png hard.png
 same "$(exit_code set "$png" dot.png chunks.0.body.width 640)" 0
 same "$(cmp -l "$examples/dot.png" hard.png | awk '{ printf "%s ", $1 }')" "19 20 "
 
+# So does the mending of the CRC that it left stale.
+same "$(cat err)" "binfield: warning: chunks[0].crc's expectation no longer holds"
+same "$(exit_code check "$png" dot.png)" 1
+same "$(exit_code mend "$png" dot.png)" 0
+same "$(exit_code check "$png" dot.png)" 0
+same "$(cmp -l "$examples/dot.png" hard.png | awk '{ printf "%s ", $1 }')" "19 20 30 31 32 33 "
+
 # An edit that shifts bytes keeps a symbolic link, and the file's permissions.
 chmod 640 dot.png
 ln -s dot.png link.png
