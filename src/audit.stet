@@ -6,7 +6,7 @@ import ./expressions { Value }
 import ./field_path { Damage, FieldPath }
 import ./layout { Layout }
 import ./rows
-import ./source { Patch }
+import ./source { Patch, Span }
 import ./values { Misfit }
 import ./walker { Leaf }
 
@@ -32,6 +32,13 @@ pub type Audit {
   pub readonly lines: List<Text> = [],
   pub readonly fault: Fault?,
 }
+  claim if @fault is none {
+    @lines.size == @patches.size and @patches.all(patch => patch.keeps_size())
+  }
+
+spec fn was_met(span: Span) -> Bool {
+  any Search.next returned some(:field(leaf)) { leaf.span == span }
+}
 
 // `original` is the file as it is. In the patched one, each expectation at or below the path has to
 // be met, and the patches have to be just the changed fields that have those. If the search for
@@ -42,6 +49,7 @@ pub fn run(
   take patches: List<Patch>,
   has_given_up: Bool = false,
 ) -> Audit fails io.Error {
+  require patches.all(patch => patch.keeps_size())
   claim if succeeds { result.path == path and result.patches == old patches }
 
   // It only passes if the search that `check` makes ran to its end, and found nothing wrong.
@@ -51,7 +59,10 @@ pub fn run(
       and every judge returned judgment { judgment is :met }
   }
 
-  claim if succeeds and result.fault is none { result.lines.size == result.patches.size }
+  // And each patch is of just the bytes of a field that it met.
+  claim if succeeds and result.fault is none {
+    every index in 0..result.patches.size { was_met(result.patches[index].span) }
+  }
 
   description = original.description
   file = original.source.file
@@ -62,6 +73,15 @@ pub fn run(
 
   var lines = List<Text>(), fault: Fault? = none, are_fields = true
   while search.next(edit mended) is some(finding) {
+    invariant if fault is none {
+      Search.next.calls.size == judge.calls.size
+        and every judge returned judgment { judgment is :met }
+    }
+
+    invariant if are_fields {
+      lines.size <= patches.size and every index in 0..lines.size { was_met(patches[index].span) }
+    }
+
     if finding is :damage(problem) and fault is none {
       fault = :damage(search.walker.damage(mended, problem))
     }

@@ -6,7 +6,7 @@ import ./field_path { Damage, FieldPath }
 import ./impact { Disturbance }
 import ./layout { Layout }
 import ./rounds
-import ./source { Patch, Source }
+import ./source { Patch }
 import ./staleness
 
 pub type Mend {
@@ -64,6 +64,12 @@ fn first_broken(edit layout: Layout, patches: [Patch]) -> Text? {
   staleness.first_broken(edit layout, edit after)
 }
 
+spec fn was_written(file: io.File, patch: Patch) -> Bool {
+  any io.File.write_at(written, at, bytes) returned _ {
+    written.name == file.name and at == patch.span.start and bytes == patch.bytes
+  }
+}
+
 // `file` is the one that `editor.open` returned for `path`.
 pub fn Mend.apply(self, file: io.File, path: Path) {
   // Each write, even one that undoes another, is of just one audited field's bytes.
@@ -71,17 +77,30 @@ pub fn Mend.apply(self, file: io.File, path: Path) {
     any patch in @audit.patches { at == patch.span.start and bytes.size == patch.span.size() }
   }
 
-  claim if succeeds { io.File.write_at.calls.size == @audit.patches.size }
+  // If it succeeds, it has written each patch to this file, and nothing else.
+  claim if succeeds {
+    io.File.write_at.calls.size == @audit.patches.size
+      and every index in 0..@audit.patches.size { was_written(file, @audit.patches[index]) }
+  }
+
   claim never uses files except [files.read, io.File.write_at, io.File.sync, io.sync_parent]
 
   patches = @audit.patches
   if patches.is_empty() { return }
-  var source = Source(file)
-  if patches.any(patch => patch.span.end > source.size) { fail file.error(:changed) }
-  old_values = patches.map(patch => source.bytes(patch.span))
+  var old_values = List<List<u8>>()
+  for index, patch in patches {
+    invariant old_values.size == index
+    invariant every earlier in 0..index { old_values[earlier].size == patches[earlier].bytes.size }
+
+    old_values.push(
+      file.read_exact(patch.span.start, patch.bytes.size) else fail file.error(:changed)
+    )
+  }
 
   io.sync_parent(path)  // An interrupted edit may have replaced the file, but not yet for good.
   for index, patch in patches {
+    invariant every earlier in 0..index { was_written(file, patches[earlier]) }
+
     file.write_at(patch.span.start, patch.bytes) catch e {
       // The failed write may be partly made. If undoing fails too, the first cause is reported.
       for made in 0..=index {

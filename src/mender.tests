@@ -6,6 +6,7 @@ import ./field_path
 import ./model { Model }
 import ./model_expectations { is_at_or_below, judge_all }
 import ./parser
+import ./source { Source }
 
 with Fs, Disk, FileInfo, FileControl = FakeDisk.new()
 
