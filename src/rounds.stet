@@ -11,6 +11,7 @@ import ./field_path { Damage, FieldPath }
 import ./layout { Assumptions, Layout }
 import ./solver { Targets }
 import ./source { Patch, Source, Span }
+import ./values
 
 // How many rounds a circle gets to settle in.
 const patience = 8
@@ -154,11 +155,12 @@ fn Progress.gives_up(
   @turns.any((_, count) => count > patience)
 }
 
-// Returns a patch for each of these spans that has changed.
+// Returns a patch for each of these spans that has changed. One that's too long to hold is left
+// out, since its expectation can't be worked out anyway.
 fn changes(edit original: Source, edit changed: Source, spans: [Span]) -> List<Patch> {
   var patches = List<Patch>()
   for span in spans {
-    if changed.differs(edit original, span) {
+    if span.size() <= values.max_held_size and changed.differs(edit original, span) {
       patches.push(Patch { span, bytes: changed.bytes(span) })
     }
   }

@@ -61,6 +61,10 @@ assert run("check", huge, last) == "1 checked, 0 unmet\n"
 assert run("gaps", huge) == ""
 assert run("mend", "magic: u64 expect 2 rows: u64[]") == "magic = 1 -> 2\n"
 
+# A huge field over a mended one is reported, and not read into memory.
+covered = attempt("mend", 'magic: u64 expect 3 all: bytes at 0 expect "x"', timeout=5)
+assert covered.returncode == 1 and covered.stderr.endswith("bytes are too many to compare\n")
+
 # Many stale checksums, under one that covers them all.
 count = 200_000
 rows = "all: u32 expect crc32(4, $end) rows: Row[] record Row { id: u32, crc: u32 expect crc32($start, $here) }"
