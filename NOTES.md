@@ -39,7 +39,8 @@ None.
   an `until`. The stack sets the last two.
 - So what's a loop can depend on the way there. An edit that may be harmless needs `--force` if over 100
   such ways would have to be tried to one thing. `gaps`, `map` and `dump` can miss a loop that only appears
-  after 16 ways to one thing, and `check` and `mend` one that only appears after 8.
+  after 16 ways to one thing, and `check` and `mend` one that only appears after 8. `check` can also miss a
+  record that loops hide on the first 100 ways, but it then reports a loop.
 - It's also damage if an expression or an `until` has to compare a field of more than 256 MiB, since
   that's read into memory. Nor can a `text` of more than that be set, which exits with 2.
 - A label shows a value's first 32 bytes, and `...` if there are more. So does the line that `set`

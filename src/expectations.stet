@@ -2,6 +2,7 @@
 import io
 import ./expressions { Value }
 import ./field_path { FieldPath }
+import ./impact
 import ./layout { Layout, Shape }
 import ./problem { Problem }
 import ./walker { Leaf, Visit, Walker }
@@ -16,7 +17,7 @@ data Entered { depth: Size, is_repeat: Bool }
 // jumps lead to is only met on the first way there.
 pub type Search {
   pub walker: Walker,
-  ways: Ways = Ways(1),
+  ways: Ways = Ways(1, impact.retries),
   entered: List<Entered> = [],
 
   // To `ways`, an array is another thing for each field that jumps to it, since its loops differ.

@@ -1820,3 +1820,52 @@ test "a field that would move itself needs --force" with scenarios {
     expect_unmended("a: u8 b: u8 at a expect 1", "", [0, 0], 3, "b would move from 0x0 to 0x1")
   })
 }
+
+// Lists every way to an unmet tag. In the description `marked`, an empty field follows each.
+fn unmet_tags() -> List<Text> {
+  run_command("get marked f").stdout
+    .lines()
+    .filter_map(line => line.strip_suffix(".mark = ").map(node => "{node}.tag"))
+}
+
+test "leaving out ways hides no expectation from check or set" (seed: u64, has_loops: Bool)
+    with scenarios {
+  with_random_graph(seed, has_loops, (edit rng, _) => {
+    plain = read_file("d") else panic("the graph has a description")
+    expected = "(c + p) % 2 + 1"
+    write_file("d", plain.replace("tag: u8,", "tag: u8 expect {expected},"))
+    write_file("marked", plain.replace("c: u8", "c: u8, mark: bytes(0) if tag != {expected}"))
+    before = unmet_tags()
+    listed = run_command("check d f").stdout
+      .lines()
+      .filter(line => line.contains(" = "))
+      .map(line => copy line.cut(' ').0)
+    expect listed.first() == before.first() and listed.all(path => before.has(path))
+
+    fields = extents(run_command("show d f"))
+    starts = Map.of(fields, field => (field.path, field.start))
+    expect Set.of(listed.map(path => starts[path])) == Set.of(before.map(path => starts[path]))
+
+    tags = fields.filter(field => field.path.ends_with(".tag"))
+    result = run_command("set d f '{tags[rng.below(tags.size)].path}' {1 + rng.below(3)}")
+    broken = unmet_tags().filter(path => not before.has(path))
+    expect result.stderr.lines()
+        .filter(line => line.contains("no longer holds"))
+        .map(line => copy line)
+      == broken.first_items(1)
+        .map(path => "binfield: warning: {path}'s expectation no longer holds")
+  })
+}
+
+test "a record that a loop hides on the first way is checked on a later one" with scenarios {
+  description = """
+    first: Node(0) at 0 second: Link at 0
+    record Node(p) \{ tag: u8 expect p, link: Link at 0 if p == 0 }
+    record Link \{ node: Node(1) at 0 }
+    """
+
+  with_files(description, [0], () => {
+    expect run_command("check d f").stdout
+      == "second.node.tag = 0, expected 1\n2 checked, 1 unmet\n"
+  })
+}

@@ -1,6 +1,7 @@
 #!/usr/bin/env python3
 # Runs check, set and mend of the built program, $PROGRAM, on large files. It runs in an empty folder.
 import os
+import random
 import resource
 import struct
 import subprocess
@@ -117,3 +118,10 @@ links = [[12 * (node + 1) % (12 * count)] * 2 for node in range(count)]
 expect_mended(nodes, *(b"".join(words([tag, *pair]) for pair in links) for tag in (0, 1)))
 assert run("check", nodes) == f"{count} checked, 0 unmet\n"
 assert f"root.left*{count - 1}.tag's" in attempt("set", nodes, f"root.right*{count - 1}.tag", "2").stderr
+
+# So it does where they're full of loops.
+shuffled = random.Random(1)
+save(b"".join(words([0, *(12 * shuffled.randrange(1, count) for _ in "ab")]) for _ in range(count)))
+for command in ("check", "mend"):
+    looped = attempt(command, nodes)
+    assert looped.returncode == 1 and "leads back" in looped.stderr, command
