@@ -1,7 +1,8 @@
 # binfield
 
 Lays a written description over a binary file, names the field behind every byte, and changes
-single values where they lie. Build it with `stet release -o out/binfield`.
+single values where they lie. It also checks and mends checksums, lengths and magic numbers.
+Build it with `stet release -o out/binfield`.
 
 | Command | What it does |
 |-|-|
@@ -11,6 +12,8 @@ single values where they lie. Build it with `stet release -o out/binfield`.
 | `gaps DESCRIPTION FILE` | Lists the stretches that no field explains |
 | `map DESCRIPTION FILE` | Lists every stretch, as belonging to one field, to several or to none |
 | `set DESCRIPTION FILE PATH VALUE [--force]` | Changes one value |
+| `check DESCRIPTION FILE [PATH]` | Lists the unmet expectations at or below a path |
+| `mend DESCRIPTION FILE [PATH] [--force]` | Gives those fields their expected values |
 
 ```console
 $ cp examples/dot.png /tmp/dot.png
@@ -24,7 +27,13 @@ $ out/binfield dump examples/png.fields /tmp/dot.png --from 0x52
 $ out/binfield gaps examples/png.fields /tmp/dot.png
 0000005a..0000005f  5 bytes
 $ out/binfield set examples/png.fields /tmp/dot.png chunks.0.body.width 640
+binfield: warning: chunks[0].crc's expectation no longer holds
 chunks[0].body.width = 1 -> 640
+$ out/binfield check examples/png.fields /tmp/dot.png
+chunks[0].crc = 981375829, expected 1809137835
+5 checked, 1 unmet
+$ out/binfield mend examples/png.fields /tmp/dot.png
+chunks[0].crc = 981375829 -> 1809137835
 $ out/binfield set examples/png.fields /tmp/dot.png chunks.0.size 12
 binfield: chunks[0].size wasn't set: chunks[0].body would be resized. To insist, add --force
 ```
@@ -69,6 +78,7 @@ record Entry(total) {
 | `at e` | Jumps: the field lies at this offset in the file, and takes no room in its record |
 | `within e` | The field takes exactly this many bytes, which are the room for what it holds. Otherwise the room ends with the file |
 | `if e` | The field is absent when this is 0 |
+| `expect e` | The field should equal this. It comes last, and never affects the layout |
 
 An expression can use its record's parameters and earlier fields, as in `header.sizes[2]`, numbers
 (`12`, `0xc`, `0b1100`) and `"text"`. `$start` is the record's offset, `$here` is how far it has got,
@@ -77,6 +87,20 @@ and `$end` is where its room ends. From the loosest, the operators are `or`, `an
 
 When a `text` is compared with a quoted text, in a comparison, a choice or an `until`, NULs at the end
 of either don't count. A `bytes` or a `cstring` has to match exactly.
+
+### Expectations
+
+A fixed-size integer, a `bytes` or a `text` may end with `expect e`, which is met when `field == e`. Here
+`e` may also use the later fields of its record, and these:
+
+| In an `expect` | What it gives |
+|-|-|
+| `start(f)`, `end(f)` | The offsets at which a field, member or item begins and ends, including its `within` |
+| `crc32(a, b)`, `adler32(a, b)`, `sum(a, b)` | A checksum, or the plain total, of the bytes from offset `a` up to, but without, `b`. The field's own bytes count as zeros |
+
+`check` exits with 1 if an expectation is unmet or can't be worked out, or if there's damage. The last two
+are reported on standard error, and aren't counted. A thing that several jumps lead to is checked once,
+under its first path.
 
 ### Shared jumps and loops
 
@@ -88,7 +112,7 @@ byte, `dump` prints `(more than 8 fields) ` and the first eight labels.
 A way stops where it would loop, which is damage. Owners are counted over the first nine ways to each
 thing, in the description's order, and later ways are left out. Without loops that changes no answer.
 With them, a byte may get fewer owners than `show` lists, or even none. After the first loop, `gaps`,
-`map` and `dump` only report those that are at most 200 levels down.
+`map`, `dump` and `check` only report those that are at most 200 levels down.
 
 ## Edits
 
@@ -97,9 +121,12 @@ and `\\`. Put `--` before a value such as `-Infinity` that looks like an option.
 
 `set` lays the file out with and without the new value, and refuses if another field would move, be
 resized, appear or disappear. It also refuses a `cstring` or a `varint` whose new length would shift
-the bytes after it. `--force` goes ahead. Nothing else is corrected for you, such as an offset, a
-length or a checksum. A value that doesn't fit its field is refused even with `--force`. So is one of
+the bytes after it. `--force` goes ahead. It leaves any stale offset, length or checksum for `mend` to
+correct. A value that doesn't fit its field is refused even with `--force`. So is one of
 any kind that would then run past its `within`, as when it lies over the bytes that give that size.
+
+If an unforced edit leaves an expectation unmet or unworkable that was met, it's still made, and `set` warns
+that the first such field's expectation "no longer holds".
 
 Fields that damage hides can't be compared. If an unforced edit might disturb some, it's still made, and
 `set` names the damage and warns that they "weren't checked".
@@ -124,6 +151,24 @@ or that of a record or an array around it, and a jump leaves those around it beh
 Writing in place changes only the bytes of the new value. The rest of a longer old value stays, and
 the file keeps its size, even if the value ends the file.
 
+## Mending
+
+`mend` prints a line for each field that it changes. Expectations may depend on each other's fields, in
+any order and through any number of steps, and only the final values count. Those that mending breaks are
+mended too if they're at or below the path. Any others get `set`'s warning, unless `--force` is given.
+
+It writes in place once everything is worked out, and undoes its writes if one fails. It changes nothing,
+and exits with:
+- 3 if a field would move, be resized, appear or disappear. `--force` goes ahead, and the new layout then
+  decides which expectations there are, and where their fields lie.
+- 2 if a final value doesn't fit, or if expectations depend on each other in a circle and "don't settle".
+  Two that want different values in one byte count as a circle, and so does one that moves its own field.
+- 1 if damage, or an expectation that can't be worked out, would remain at or below the path.
+
+It works in rounds, each of which goes over all the expectations. It gives up on a circle once a field in
+it has changed in more than 8 rounds, once it sees the rounds repeat, or after 8 more rounds than there are
+expectations.
+
 ## Speed
 
 Only what a question needs is read. If an array's items have one size, any of them is found at once,
@@ -142,13 +187,21 @@ plain numbers.
 If the description has a jump or the file's size changes, `set` follows its path a second time, to see
 that the value still fits and reads back.
 
+A checksum takes little memory, and one or two seconds a gigabyte. An unforced `set` only works out those
+of the expectations that it may affect. To find them it visits each one that uses `$end`, has a range that
+isn't given by plain `start`, `end`, `$start` or `$here`, or is in a record with jumps.
+
+`check` gets through about a million expectations a second. `mend` takes up to ten times as long, and keeps
+about 300 bytes for each. Even a long chain usually takes one or two rounds. But it takes a round a step if
+each step needs both a later field's mended value and a new layout or argument.
+
 ## What's proved, and what's tested
 
 The proofs begin once a field has been found, and end at the calls that read and write the file.
 
 Proved of an edit:
-- Files are only written by applying a planned edit, and `set` applies the one that was planned for its
-  own path, value and `--force`.
+- Files are only written by applying a planned edit or mend, and `set` applies the one that was planned for
+  its own path, value and `--force`.
 - The planned bytes hold the typed value, whole, in the type of the field that was found. An integer
   or a `varint` decodes to that number, a float has its bits, a text is padded only with NULs, and a
   `cstring` or a `varint` ends at its last byte. Turning a value into bytes fails just if it doesn't
@@ -168,7 +221,18 @@ Proved of an edit:
   Fields that damage hides aren't compared.
 - If the description has a jump or the file's size changes, the value was looked for again in the file as
   it would be. If that found it not to read back, the edit was forced. `set` gives one warning for that,
-  one if the comparison named damage that hides fields from an unforced edit, and no other.
+  one if the comparison named damage that hides fields from an unforced edit, one if the search for an
+  expectation that an unforced edit breaks found one, and no other.
+
+Checked on every `mend`, by an audit that it's proved to write nothing without:
+- The search that `check` uses went through the path in the file as it would be. It met no damage, and
+  judged every expectation to be met. Each patch is of just the bytes of a field that it met, and there are
+  as many lines to print as patches.
+
+Proved of `mend`:
+- It only writes where those patches lie, even to undo them. If it succeeds, it has written each of them,
+  and nothing else.
+- Without `--force`, it only writes if the comparison of layouts found nothing against those patches.
 
 Proved of `gaps` and `map`:
 - Their stretches cover each byte exactly once, and say correctly whether it lies in one of the spans
@@ -183,6 +247,8 @@ Only tested, against a plain model:
 - Which edits are accepted, and that a value still fits and reads back if the edit changes its own
   `within`, type or place, or else gets the warning.
 - `dump`, and the printing of each kind of value.
+- Which expectations there are, what they and their checksums come to, and which one an edit breaks.
+- That the file which `mend` audits is the one that its writes leave, and that its lines name the right fields.
 
 The model gets random descriptions and files, including damaged ones, and small arrays whose items
 depend on one thing at a time. It has every type, `at`, `within` and `if`. Its expressions read `$start`,
@@ -192,6 +258,8 @@ Only tested, without the model:
 - The parser, the operators, and records that contain themselves.
 - That leaving out ways to a shared thing changes no answer, and hides no loop or disturbed field. Random
   graphs of nodes are compared with `show`, which takes every way. NOTES.md says where this has a limit.
+- That `mend` finds the values when there's no circle, gives up on one, undoes a failed write, and takes
+  turns with other edits.
 - Reading what's typed: digits, escapes, and the rounding of a float.
 - The caches of pages, of references and of long cstrings, and that an element of a huge file is found
   without reading the rest.
