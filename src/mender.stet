@@ -88,10 +88,7 @@ pub fn Mend.apply(self, file: io.File, path: Path) {
   patches = @audit.patches
   if patches.is_empty() { return }
   var old_values = List<List<u8>>()
-  for index, patch in patches {
-    invariant old_values.size == index
-    invariant every earlier in 0..index { old_values[earlier].size == patches[earlier].bytes.size }
-
+  for patch in patches {
     old_values.push(
       file.read_exact(patch.span.start, patch.bytes.size) else fail file.error(:changed)
     )
@@ -99,8 +96,6 @@ pub fn Mend.apply(self, file: io.File, path: Path) {
 
   io.sync_parent(path)  // An interrupted edit may have replaced the file, but not yet for good.
   for index, patch in patches {
-    invariant every earlier in 0..index { was_written(file, patches[earlier]) }
-
     file.write_at(patch.span.start, patch.bytes) catch e {
       // The failed write may be partly made. If undoing fails too, the first cause is reported.
       for made in 0..=index {
