@@ -1,11 +1,13 @@
 # Notes
 
 ## Open questions about the spec
-None.
+- Should `set --mend` go ahead when mending would undo the value, as in `set d f crc 5 --mend`, or shrink
+  its `within` and cut it? `set` and then `mend` would. But the ticket doesn't name rules 4 and 7, so they
+  stand: the first needs `--force` and then warns, and the second is always refused.
 
 ## Rules that must always hold
 1. An edit changes only the bytes of the field that I named, and any further ones that its new value
-   takes in a `within`.
+   takes in a `within`. With `--mend`, it also changes those that rule 12 allows.
 2. An edit that would move or resize another field is refused unless I insist, and a refused edit
    changes nothing.
 3. Every byte is reported exactly once, as belonging to one field, to several or to none.
@@ -25,6 +27,8 @@ None.
     `mend` changes nothing, and none changes the file's size.
 13. Expectations never affect the layout, or the answers and speed of `get`, `show`, `dump`, `gaps` and
     `map`.
+14. After `set --mend` succeeds, `check` exits with 0, and the file has the same bytes as after `set` and
+    then `mend`, each with the same `--force`.
 
 ## Other rules that a user would notice
 - A forced value of another length that can't be written in place replaces the old value's bytes, and
@@ -97,3 +101,9 @@ None.
 - If a forced `mend` moves a field, its original value is what the file held at its new place.
 - `mend` makes one write for each field, so a kill or a power cut can leave just some of them mended.
   If only the sync at the end fails, the writes stay and it exits with 2, as `set` does.
+- If the mending is refused, `set --mend` doesn't set the value either, and says both before `mend`'s
+  reason. `set`'s refusals come first, then `mend`'s, and then those for what mending does to the value.
+- For `set --mend`, the mended file decides whether the value reads back. The value has to fit its `within`s
+  there too, as if the edit had changed them, except that mending may cut off a `text`'s padding.
+- `set --mend` holds the lock throughout. If the file's size changes, it's replaced once, already mended.
+  Otherwise the value is one more write before `mend`'s, and is undone with them.
