@@ -66,7 +66,7 @@ pub fn run(
 
   description = original.description
   file = original.source.file
-  var mended = Layout.patched(description, file, patches)
+  var mended = Layout.patched(description, file, original.source.patch, patches)
   var search = Search(edit mended, path) catch Damage(damage) {
     return Audit { path, patches, fault: :damage(damage) }
   }

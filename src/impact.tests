@@ -227,7 +227,7 @@ test "several patches together disturb a field just if the model's layout change
       patched[start] = byte
     }
 
-    var after = Layout.patched(description, file, patches)
+    var after = Layout.patched(description, file, none, patches)
     expect (assess_all(edit before, edit after) is :harmless(_))
       == model.lay_over(format, patched).has_layout_of(model.lay_over(format, contents))
   }

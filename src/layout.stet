@@ -103,11 +103,17 @@ pub fn Layout.new(description: Description, take source: Source) -> Layout {
   Layout { description, source, record_traits: traits.of_records(description) }
 }
 
-// Lays out the file as it would be after these patches, which keep their sizes.
-pub fn Layout.patched(description: Description, file: io.File, patches: [Patch]) -> Layout {
+// Lays out the file as it would be after these patches, which keep their sizes. They come on top of
+// `base`, which is the original source's own patch.
+pub fn Layout.patched(
+  description: Description,
+  file: io.File,
+  base: Frozen<Patch>?,
+  patches: [Patch],
+) -> Layout {
   from description, file
 
-  var source = Source(file)
+  var source = Source.draft(file, base)
   for patch in patches {
     if patch.span.end > source.size { fail file.error(:changed) }
     source.pretend(patch.span.start, patch.bytes)

@@ -53,14 +53,14 @@ fn compare(edit layout: Layout, patches: [Patch]) -> impact.Verdict {
 
   description = layout.description
   file = layout.source.file
-  var after = Layout.patched(description, file, patches)
+  var after = Layout.patched(description, file, layout.source.patch, patches)
   impact.assess_all(edit layout, edit after)
 }
 
 fn first_broken(edit layout: Layout, patches: [Patch]) -> Text? {
   description = layout.description
   file = layout.source.file
-  var after = Layout.patched(description, file, patches)
+  var after = Layout.patched(description, file, layout.source.patch, patches)
   staleness.first_broken(edit layout, edit after)
 }
 

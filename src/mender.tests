@@ -6,7 +6,7 @@ import ./field_path
 import ./model { Model }
 import ./model_expectations { is_at_or_below, judge_all }
 import ./parser
-import ./source { Source }
+import ./source { Source, Span }
 
 with Fs, Disk, FileInfo, FileControl = FakeDisk.new()
 
@@ -157,4 +157,14 @@ test "an offset is mended though its stale tag lies over what it's worked out fr
   fields = "to: u8 expect end(body) size: u8 expect n + 1 n: u8 body: bytes(size)"
   planned = mend("{fields} tag: text(2) at to expect \"OK\"", is_forced: true)
   expect planned.audit.lines == ["to = 1 -> 5", "size = 12 -> 2"]
+}
+
+test "a mend can be planned for a file with an unwritten edit" {
+  Fs.files["file"] = concat([[5], "bob\0no"])
+  description = parser.parse(`to: u8 expect end(name) name: cstring tag: text(2) expect "OK"`)
+  file = io.open("file")
+  longer = Patch { span: Span { start: 1, end: 4 }, bytes: concat(["alice"]) }
+  var layout = Layout(description, Source.patched(file, longer))
+  expect plan(edit layout, FieldPath(), is_forced: false).audit.lines
+    == ["to = 5 -> 7", `tag = "no" -> "OK"`]
 }

@@ -38,7 +38,7 @@ fn clean_start(edit original: Layout, path: FieldPath) -> List<Patch> {
   file = original.source.file
   var assumed: Assumptions = Map(), patches = List<Patch>()
   for _ in 0..patience {
-    var layout = Layout.patched(description, file, [])
+    var layout = Layout.patched(description, file, original.source.patch, [])
     swept = sweep(edit layout, path, assumed)
     patches = changes(edit original.source, edit layout.source, swept.spans)
     if swept.values == assumed { break }
@@ -55,7 +55,7 @@ fn settle_from(edit original: Layout, path: FieldPath, take start: List<Patch>) 
   file = original.source.file
   var patches = start, progress = Progress {}, last_spans = List<Span>()
   loop {
-    var solved = Layout.patched(description, file, patches)
+    var solved = Layout.patched(description, file, original.source.patch, patches)
     targets = Targets(edit solved, path)
     spans = targets.spans()
     proposal = solver.propose(edit solved, targets)
@@ -67,7 +67,7 @@ fn settle_from(edit original: Layout, path: FieldPath, take start: List<Patch>) 
     var layout = if spans == last_spans {
       solved
     } else {
-      Layout.patched(description, file, patches)
+      Layout.patched(description, file, original.source.patch, patches)
     }
 
     swept = sweep(edit layout, path, proposal.values)

@@ -44,7 +44,8 @@ type Page { number: Int = -1, bytes: List<u8> = [] }
 pub type Source {
   pub readonly file: read io.File,
   pub readonly size: Size,
-  patch: Patch? = none,
+  pub readonly patch: Frozen<Patch>? = none,
+  is_draft: Bool = false,
   overlay: Overlay = Overlay(),
   pages: List<Page> = List.filled(1 << slot_bits, Page {}),
 }
@@ -55,14 +56,22 @@ pub fn Source.new(file: io.File) -> Source { Source { file, size: file.size() } 
 pub fn Source.patched(file: io.File, patch: Patch) -> Source {
   from file
 
-  Source { file, size: patched_size(file, patch), patch }
+  Source { file, size: patched_size(file, patch), patch: Frozen.of(patch) }
+}
+
+// Returns a source to pretend changes in. They count from its original, which has this patch too.
+pub fn Source.draft(file: io.File, patch: Frozen<Patch>?) -> Source {
+  from file
+
+  size = if patch is some(made) { patched_size(file, made.value) } else { file.size() }
+  Source { file, size, patch, is_draft: true }
 }
 
 // From now on the file reads as if it had these bytes, which aren't written anywhere.
 pub fn Source.pretend(edit self, start: Size, bytes: [u8]) {
   require start + bytes.size <= @size
 
-  if @patch is not none { panic("a patched source takes no more changes") }
+  if @patch is not none and not @is_draft { panic("a patched source takes no more changes") }
   @overlay.put(start, bytes)
   for index, byte in bytes {
     number = (start + index) / page_size
@@ -128,12 +137,12 @@ fn Source.load(edit self, number: Size) {
   page.bytes.truncate(size)
   page.bytes.grow_to(size, 0)
   if @patch is some(patch) {
-    read_patched(@file, patch, start, edit page.bytes)
+    read_patched(@file, patch.value, start, edit page.bytes)
   } else {
     read_fully(@file, start, edit page.bytes)
-    @overlay.cover(start, edit page.bytes)
   }
 
+  @overlay.cover(start, edit page.bytes)
   page.number = number
 }
 
@@ -171,13 +180,15 @@ fn read_patched(file: io.File, patch: Patch, start: Size, edit into: [u8]) {
   }
 }
 
-// Returns an offset up to which the bytes from `start` on are the file's own, or none if all are.
+// Returns an offset up to which the bytes from `start` on are the original's, or none if all are.
+// Unless this is a draft, its original is the file itself.
 pub fn Source.next_change(self, start: Size) -> Size? {
+  if @is_draft { return @overlay.next(start) }
   patch = @patch else return @overlay.next(start)
   if patch.keeps_size() and patch.span.end <= start { none } else { patch.span.start }
 }
 
-// Whether the span has other bytes here than in the file itself, or is missing from just one.
+// Whether the span has other bytes here than in the original, or is missing from just one.
 pub fn Source.differs(edit self, edit original: Source, span: Span) -> Bool {
   if span.end > min(@size, original.size) { return true }
   var at = span.start

@@ -86,3 +86,21 @@ test "pretended bytes are read back, whether or not their page was" (steps: List
 
   expect io.read("file") == contents
 }
+
+test "a draft of a patched source differs from it in just the pretended bytes" {
+  contents = numbered(page_size + 9)
+  Fs.files["file"] = contents
+  file = io.open("file")
+  patch = Patch { span: Span { start: 1, end: 3 }, bytes: List.filled(each(1..4), u8(254)) }
+  var original = Source.patched(file, patch), draft = Source.draft(file, original.patch)
+  var expected = concat([contents[..1], patch.bytes, contents[3..]])
+  whole = Span { start: 0, end: expected.size }
+  if each(false, true) { expect draft.bytes(whole) == expected }
+
+  at = each(0, 1, 4, page_size, expected.size - 1)
+  draft.pretend(at, [255])
+  expected[at] = 255
+  expect draft.bytes(whole) == expected
+  expect draft.next_change(0) == at and draft.next_change(at + 1) is none
+  expect draft.differs(edit original, whole)
+}
