@@ -60,7 +60,13 @@ pub type Refusal =
   | shifts(old_size: Size, new_size: Size)
   | misreads(Misreading)
 
-pub fn plan(edit layout: Layout, path: FieldPath, typed: [u8], is_forced: Bool) -> Edit {
+pub fn plan(
+  edit layout: Layout,
+  path: FieldPath,
+  typed: [u8],
+  is_forced: Bool,
+  will_mend: Bool = false,
+) -> Edit {
   claim if succeeds {
     last find_value(_, named) returned found
       and named == path
@@ -112,9 +118,10 @@ pub fn plan(edit layout: Layout, path: FieldPath, typed: [u8], is_forced: Bool) 
   // Unless the user insists, it reads back.
   claim if succeeds and not is_forced { result.misreading is none }
 
-  // Unless the user insists, the file was searched for an expectation that the edit breaks.
+  // Unless the user insists or the file will be mended, it was searched for an expectation that the
+  // edit breaks.
   claim if succeeds {
-    if is_forced {
+    if is_forced or will_mend {
       result.broken is none
     } else {
       last first_broken(_, tried) returned found
@@ -174,7 +181,7 @@ pub fn plan(edit layout: Layout, path: FieldPath, typed: [u8], is_forced: Bool) 
   }
 
   if not is_forced and misreading is some(found) { fail Refusal.misreads(found) }
-  broken = if is_forced { none } else { first_broken(edit layout, patch) }
+  broken = if is_forced or will_mend { none } else { first_broken(edit layout, patch) }
   Edit { field, room, patch, misreading, unchecked, broken }
 }
 

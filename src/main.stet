@@ -13,6 +13,7 @@ import ./field_path { BadPath, Damage, FieldPath }
 import ./impact { Disturbance }
 import ./layout { Layout }
 import ./listing
+import ./mended_edit
 import ./mender
 import ./numbers
 import ./output { Output }
@@ -22,8 +23,14 @@ import ./source { Source, Span }
 import ./survey
 import ./walker { Leaf }
 
-// No file is changed but by an Edit or a Mend.
-claim never uses files except [files.read, editor.open, editor.Edit.apply, mender.Mend.apply]
+// No file is changed but by an Edit, a Mend or the two together.
+claim never uses files except [
+  files.read,
+  editor.open,
+  editor.Edit.apply,
+  mender.Mend.apply,
+  mended_edit.MendedEdit.apply,
+]
 
 // Lays a description over a binary file, to show and change its fields.
 type Command =
@@ -39,8 +46,8 @@ type Command =
   | map(description: cli.File, file: cli.File)
   // list the unmet expectations at or below a path
   | check(description: cli.File, file: cli.File, path: Text?)
-  // change one value
-  | set(description: cli.File, file: cli.File, path: Text, value: Text, Insistence)
+  // change one value, and with --mend, mend the whole file too
+  | set(description: cli.File, file: cli.File, path: Text, value: Text, SetOptions)
   // give the unmet fields at or below a path their expected values
   | mend(description: cli.File, file: cli.File, path: Text?, Insistence)
 
@@ -53,8 +60,14 @@ data Insistence {
   force: Bool,  // go ahead even if other fields would move or be resized
 }
 
+data SetOptions {
+  force: Bool,  // go ahead even if other fields would move or be resized
+  mend: Bool,   // then give every unmet field its expected value
+}
+
 Command is cli.Cli
 Insistence is cli.Cli
+SetOptions is cli.Cli
 Range is cli.Cli { from as "--from OFFSET", size as "--size BYTES" }
 
 table Exit | code: u8 {
@@ -128,7 +141,7 @@ fn set(
   claim before editor.Edit.apply(applied, _, saved_path) {
     saved_path == file_path
       and last read_path(path_text, _) returned named
-      and last editor.plan(_, edited, typed, is_forced) returned planned
+      and last editor.plan(_, edited, typed, is_forced, false) returned planned
       and edited == named
       and typed == system.raw_name_bytes(value)
       and applied == planned
@@ -159,13 +172,7 @@ fn set(
     fail explain(refusal, path.text(description))
   }
 
-  // The old value is printed, so that the edit can be undone.
-  rows.write_label(edit out.text, edit layout, path, change.field)
-  out.text.add(" -> ")
-  var patched = Source.patched(file, change.patch)
-  span = change.patch.new_span()
-  rows.write_preview(edit out.text, edit patched, Leaf { encoding: change.field.encoding, span })
-
+  write_change(edit out, edit layout, path, change)
   change.apply(file, file_path)
   if change.misreading is some(misreading) {
     warn("{path.text(description)} won't read back: {misreading.message()}")
@@ -173,6 +180,54 @@ fn set(
 
   warn_of_others(change.unchecked, change.broken)
   out.end_line()
+}
+
+fn set_and_mend(
+  edit out: Output,
+  description: Description,
+  file_path: Path,
+  path_text: Str,
+  value: Str,
+  is_forced: Bool,
+) {
+  path = read_path(path_text, description)
+  file = editor.open(file_path)
+  check_is_plain(file)
+  var layout = Layout(description, Source(file))
+  typed = system.raw_name_bytes(value)
+  change = editor.plan(
+    edit layout,
+    path,
+    typed,
+    is_forced,
+    will_mend: true,
+  ) catch Refusal(refusal) {
+    fail explain(refusal, path.text(description))
+  }
+
+  both = mended_edit.plan(layout, change, is_forced) catch e {
+    outcome = "{path.text(description)} wasn't set, and nothing was mended"
+    match e {
+      Disturbance(found) => fail explain_disturbance(found, outcome)
+      Fault(fault) => fail explain_fault(fault, outcome)
+      io.Error(error) => fail error
+    }
+  }
+
+  write_change(edit out, edit layout, path, change)
+  both.apply(file, file_path)
+  warn_of_others(change.unchecked else both.mend.unchecked, broken: none)
+  out.end_line()
+  print_lines(edit out, both.mend.audit.lines)
+}
+
+// The old value is printed, so that the edit can be undone.
+fn write_change(edit out: Output, edit layout: Layout, path: FieldPath, change: editor.Edit) {
+  rows.write_label(edit out.text, edit layout, path, change.field)
+  out.text.add(" -> ")
+  var patched = Source.patched(layout.source.file, change.patch)
+  span = change.patch.new_span()
+  rows.write_preview(edit out.text, edit patched, Leaf { encoding: change.field.encoding, span })
 }
 
 fn mend(
@@ -196,18 +251,20 @@ fn mend(
   check_is_plain(file)
   var layout = Layout(description, Source(file))
   change = mender.plan(edit layout, path, is_forced) catch e {
-    (exit, reason): (Exit, Text) = match e {
-      Disturbance(found) => (:refused, "{found.message()}. To insist, add --force")
-      Fault(fault) => (if fault is :damage(_) { :mismatch } else { :trouble }, fault.message())
+    match e {
+      Disturbance(found) => fail explain_disturbance(found, "nothing was mended")
+      Fault(fault) => fail explain_fault(fault, "nothing was mended")
       io.Error(error) => fail error
     }
-
-    fail Stop { exit, message: "nothing was mended: {reason}" }
   }
 
   change.apply(file, file_path)
   warn_of_others(change.unchecked, change.broken)
-  for line in change.audit.lines {
+  print_lines(edit out, change.audit.lines)
+}
+
+fn print_lines(edit out: Output, lines: [Text]) {
+  for line in lines {
     out.text.add(line)
     out.end_line()
   }
@@ -244,6 +301,15 @@ fn explain(refusal: Refusal, path: Str) -> Stop {
   Stop { exit, message: "{path} wasn't set: {reason}{advice}" }
 }
 
+fn explain_disturbance(found: Disturbance, outcome: Str) -> Stop {
+  Stop { exit: :refused, message: "{outcome}: {found.message()}. To insist, add --force" }
+}
+
+fn explain_fault(fault: Fault, outcome: Str) -> Stop {
+  exit: Exit = if fault is :damage(_) { :mismatch } else { :trouble }
+  Stop { exit, message: "{outcome}: {fault.message()}" }
+}
+
 fn run(command: Command, edit out: Output) {
   match command {
     :get(description, file, path) => inspect(description, file, (edit layout) => {
@@ -263,8 +329,14 @@ fn run(command: Command, edit out: Output) {
     :check(description, file, path) => inspect(description, file, (edit layout) => {
       check.print(edit out, edit layout, read_path(path, layout.description))
     })
-    :set(description, file, path, value, insistence) =>
-      set(edit out, read_description(description), file.path(), path, value, insistence.force)
+    :set(description, file, path, value, options) => {
+      parsed = read_description(description)
+      if options.mend {
+        set_and_mend(edit out, parsed, file.path(), path, value, options.force)
+      } else {
+        set(edit out, parsed, file.path(), path, value, options.force)
+      }
+    }
     :mend(description, file, path, insistence) => {
       parsed = read_description(description)
       mend(edit out, parsed, file.path(), read_path(path, parsed), insistence.force)

@@ -1869,3 +1869,106 @@ test "a record that a loop hides on the first way is checked on a later one" wit
       == "second.node.tag = 0, expected 1\n2 checked, 1 unmet\n"
   })
 }
+
+// Runs set --mend, and checks what it prints, and that check then passes.
+fn expect_set_and_mended(arguments: Str, expected: CommandResult) {
+  expect run_command("set d f {arguments} --mend") == expected
+  expect run_command("check d f").exit_code == 0
+}
+
+test "set --mend prints set's line, and then mend's" with scenarios {
+  with_stale_crc(() => {
+    expect run_command("set d f body 987654321 --mend")
+      == printed("body = \"123456789\" -> \"987654321\"\ncrc = 5 -> 23003649")
+    expect run_command("check d f") == printed("2 checked, 0 unmet")
+  })
+}
+
+test "set --mend mends what it breaks, with no warning, and what was unmet" with scenarios {
+  with_files(totaled_format, totaled, () => {
+    expect_set_and_mended("rows.0.data 0506", printed("""
+      rows[0].data = 0102 -> 0506
+      total = 20 -> 68
+      rows[0].sum = 393220 -> 1179660
+      rows[1].sum = 0 -> 786440
+      """))
+  })
+}
+
+test "with nothing to mend, set --mend prints only set's line" with scenarios {
+  with_files("note: u8 a: u8 copy: u8 expect a", [1, 2, 2], () => {
+    expect_set_and_mended("note 9", printed("note = 1 -> 9"))
+    expect read_file_bytes("f") == [9, 2, 2]
+  })
+}
+
+const tagged_bob = "\u{5}bob\0OK"
+
+test "--force counts for both parts of set --mend, in any order" with scenarios {
+  command = each(
+    "set d f name alice --force --mend",
+    "set d f name alice --mend --force",
+    "set --mend d f --force name alice",
+  )
+
+  with_files(tagged_format, tagged_bob, () => {
+    expect run_command(command) == printed("name = \"bob\" -> \"alice\"\ntag_at = 5 -> 7")
+    expect run_command("get d f") == printed("tag_at = 7\nname = \"alice\"\ntag = \"OK\"")
+  })
+}
+
+test "set --mend refuses what set does, even if mending would put it right" with scenarios {
+  (arguments, exit_code) = each(("name alice", 3), ("tag_at 4", 3), ("tag long", 2), ("x 1", 2))
+  with_files(tagged_format, tagged_bob, () => {
+    result = run_command("set d f {arguments} --mend")
+    expect result.exit_code == exit_code and result == run_command("set d f {arguments}")
+    expect result.stderr.contains("--force") == (exit_code == 3)
+    expect read_file("f") == tagged_bob
+  })
+}
+
+test "set --mend refuses what mend would, and leaves the value unset" with scenarios {
+  (fields, exit_code, reason) = each(
+    ("a: u8 expect 256", 2, "256 doesn't fit a: it takes a whole number from 0 to 255"),
+    ("a: u8 expect 2 b: u8 at 0 expect 3", 2, "the expectations don't settle, and a is left unmet"),
+    ("a: u8 expect 2 b: bytes(a) at 0", 3, "b would be resized. To insist, add --force"),
+    ("a: u8 b: u8 at 9", 1, "b: offset 9 is outside the file"),
+  )
+
+  value = each("y", "long")
+  with_files("{fields} name: cstring", [1, 'x', 0], () => {
+    expect run_command("set d f name {value} --mend")
+      == stopped(exit_code, "name wasn't set, and nothing was mended: {reason}")
+    expect read_file_bytes("f") == [1, 'x', 0]
+  })
+}
+
+test "only set takes --mend, as the help shows" with scenarios {
+  with_stale_crc(() => {
+    expect run_command("--help").stdout.contains("--mend")
+    expect run_command("set --help").stdout.contains("\n  --mend ")
+    for command in ["get", "show", "dump", "gaps", "map", "check", "mend"] {
+      result = run_command("{command} d f --mend")
+      expect result.exit_code == 2 and result.stderr.contains("--mend")
+    }
+  })
+}
+
+test "set --mend takes one turn among other edits" with scenarios {
+  first = each("set d f name eve --mend", "set d f name alice --mend --force")
+  second = each("set d f name al --mend --force", "set d f tag no --force", "mend d f --force")
+  with_files(tagged_format, "\u{5}bob\0??", () => check_concurrent(first, second))
+}
+
+test "whatever fails, a set --mend that shifts bytes is made wholly or not at all" with scenarios {
+  with_files(tagged_format, tagged_bob, () => {
+    check_all_or_nothing("set d f name alice --mend --force")
+  })
+}
+
+test "if a write in place stops partway, set --mend undoes the value too" with scenarios {
+  replay = "cut_short(file_write, {each(1..=4)})"
+  with_files(totaled_format, totaled, () => {
+    check_all_or_nothing("set d f rows.0.data 0506 --mend", replay: replay)
+  })
+}

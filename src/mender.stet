@@ -1,5 +1,4 @@
-// Gives fields their expected values. A Mend can only come from `plan`, and nothing else here
-// writes.
+// Gives fields their expected values. A Mend can only come from `plan`.
 import io
 import ./audit { Audit, Fault }
 import ./field_path { Damage, FieldPath }
@@ -85,7 +84,11 @@ pub fn Mend.apply(self, file: io.File, path: Path) {
 
   claim never uses files except [files.read, io.File.write_at, io.File.sync, io.sync_parent]
 
-  patches = @audit.patches
+  overwrite_all(file, path, @audit.patches)
+}
+
+// Writes the patches in place, in their order. If one fails, they're undone.
+pub fn overwrite_all(file: io.File, path: Path, patches: [Patch]) {
   if patches.is_empty() { return }
   var old_values = List<List<u8>>()
   for patch in patches {
