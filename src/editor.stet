@@ -213,21 +213,45 @@ fn try_out(
   patch: Patch,
 ) -> Misreading? {
   var after = Layout(layout.description, Source.patched(layout.source.file, patch))
+  read_back(edit after, path, written_as, room, patch, is_mended: false)
+}
+
+// Like `try_out`, for the file as it would be after this edit and then a mend.
+pub fn Edit.try_mended(self, edit mended: Layout, path: FieldPath) -> Misreading? {
+  read_back(edit mended, path, @field.encoding, @room, @patch, is_mended: true)
+}
+
+// A mend may have written over the value, and it's free to cut off a text's padding.
+fn read_back(
+  edit after: Layout,
+  path: FieldPath,
+  written_as: Encoding,
+  room: Room?,
+  patch: Patch,
+  is_mended: Bool,
+) -> Misreading? {
+  needed = if is_mended and written_as is :text {
+    patch.new_span().first(values.content_of(:text, patch.bytes).size)
+  } else {
+    patch.new_span()
+  }
+
   var windows = List<Window>()
   place = follow(edit after, path, edit windows) catch Damage(damage) {
-    check_still_fits(patch, room, windows, is_in_place: false)
+    check_still_fits(needed, room, windows, is_in_place: false)
     return :lost(damage)
   }
 
-  check_still_fits(patch, room, windows, is_in_place: place.start == patch.span.start)
+  check_still_fits(needed, room, windows, is_in_place: place.start == patch.span.start)
   :value(encoding, size) = place.shape else return :not_a_value
   span = after.span_of(place) catch Problem(problem) {
     least_end = if size is some(given) { place.start + given } else { place.limit + 1 }
     if windows.any(window => window.end < least_end) { fail Refusal.overruns(problem) }
-    return :lost(Damage { path: path.text(layout.description), problem })
+    return :lost(Damage { path: path.text(after.description), problem })
   }
 
-  if values.holds_same(edit after.source, written_as, patch.new_span(), encoding, span) {
+  is_untouched = not is_mended and encoding == written_as and span == patch.new_span()
+  if is_untouched or values.holds_same(edit after.source, written_as, patch.bytes, encoding, span) {
     return none
   }
 
@@ -237,11 +261,11 @@ fn try_out(
 }
 
 // `windows` are those on the value's path after the patch.
-fn check_still_fits(patch: Patch, room: Room?, windows: [Window], is_in_place: Bool) {
+fn check_still_fits(span: Span, room: Room?, windows: [Window], is_in_place: Bool) {
   for window in windows {
     is_unmoved = room is some(given)
       and given.windows.any(was => was.steps == window.steps and was.start == window.start)
-    if is_unmoved or is_in_place { check_fits(patch.new_span(), window.end) }
+    if is_unmoved or is_in_place { check_fits(span, window.end) }
   }
 }
 

@@ -174,10 +174,7 @@ fn set(
 
   write_change(edit out, edit layout, path, change)
   change.apply(file, file_path)
-  if change.misreading is some(misreading) {
-    warn("{path.text(description)} won't read back: {misreading.message()}")
-  }
-
+  warn_of_misreading(path.text(description), change.misreading)
   warn_of_others(change.unchecked, change.broken)
   out.end_line()
 }
@@ -205,17 +202,19 @@ fn set_and_mend(
     fail explain(refusal, path.text(description))
   }
 
-  both = mended_edit.plan(layout, change, is_forced) catch e {
+  both = mended_edit.plan(layout, path, change, is_forced) catch e {
     outcome = "{path.text(description)} wasn't set, and nothing was mended"
     match e {
       Disturbance(found) => fail explain_disturbance(found, outcome)
       Fault(fault) => fail explain_fault(fault, outcome)
+      Refusal(refusal) => fail explain(refusal, path.text(description), "after mending, ")
       io.Error(error) => fail error
     }
   }
 
   write_change(edit out, edit layout, path, change)
   both.apply(file, file_path)
+  warn_of_misreading(path.text(description), both.misreading)
   warn_of_others(change.unchecked else both.mend.unchecked, broken: none)
   out.end_line()
   print_lines(edit out, both.mend.audit.lines)
@@ -270,6 +269,10 @@ fn print_lines(edit out: Output, lines: [Text]) {
   }
 }
 
+fn warn_of_misreading(path: Str, misreading: editor.Misreading?) {
+  if misreading is some(found) { warn("{path} won't read back: {found.message()}") }
+}
+
 // Warns of what an unforced edit may have done to other fields.
 fn warn_of_others(unchecked: Damage?, broken: Text?) {
   if unchecked is some(damage) {
@@ -281,7 +284,7 @@ fn warn_of_others(unchecked: Damage?, broken: Text?) {
 
 fn warn(message: Str) { io.print_error("binfield: warning: {message}") }
 
-fn explain(refusal: Refusal, path: Str) -> Stop {
+fn explain(refusal: Refusal, path: Str, lead_in: Str = "") -> Stop {
   (exit, reason): (Exit, Text) = match refusal {
     :not_a_value => (:trouble, "it's a record or an array, and not a single value")
     :too_long(size) => (:trouble, "it has {size.with_noun("byte")}, which are too many to write")
@@ -298,7 +301,7 @@ fn explain(refusal: Refusal, path: Str) -> Stop {
   }
 
   advice = if exit == :refused { ". To insist, add --force" } else { "" }
-  Stop { exit, message: "{path} wasn't set: {reason}{advice}" }
+  Stop { exit, message: "{path} wasn't set: {lead_in}{reason}{advice}" }
 }
 
 fn explain_disturbance(found: Disturbance, outcome: Str) -> Stop {

@@ -1972,3 +1972,53 @@ test "if a write in place stops partway, set --mend undoes the value too" with s
     check_all_or_nothing("set d f rows.0.data 0506 --mend", replay: replay)
   })
 }
+
+test "a value that wouldn't read back after mending has to be forced" with scenarios {
+  (fields, line, reason) = each(
+    ("a: u8 x: u8 expect 2", "x = 200 -> 2", "holds 2"),
+    ("a: u8 x: u8 over: u8 at 1 expect 9", "over = 200 -> 9", "holds 9"),
+    ("a: u8 expect 0 x: choice a \{ 0 => i8, 1 => u8 }", "a = 1 -> 0", "holds -56"),
+  )
+
+  with_files(fields, [1, 2, 3], () => {
+    expect run_command("set d f x 200 --mend")
+      == refused("x", "after mending, it wouldn't read back, as its path then {reason}")
+    expect read_file_bytes("f") == [1, 2, 3]
+    expect_set_and_mended(
+      "x 200 --force",
+      warned("x = 2 -> 200\n{line}", "x won't read back: its path then {reason}"),
+    )
+  })
+}
+
+test "a field can be set to the value that it has after mending" with scenarios {
+  with_files("x: u8 expect a a: u8 expect 7", [1, 1], () => {
+    expect_set_and_mended("x 7", printed("x = 1 -> 7\na = 1 -> 7"))
+  })
+}
+
+test "the mended file decides whether a forced value reads back" with scenarios {
+  with_files("a: u8 expect 2 x: u8 at a", [1, 2, 3], () => {
+    expect_set_and_mended(
+      "x 9 --force",
+      warned("x = 2 -> 9\na = 1 -> 2", "x won't read back: its path then holds 3"),
+    )
+
+    write_file("d", "a: u8 expect 0 x: u8 if a")
+    expect run_command("set d f x 4 --force --mend").stderr.contains("its path is then lost")
+
+    // Here set alone would warn, since the longer name shifts another byte to where `to` is.
+    write_file("d", "to: u8 at 3 expect 0 name: cstring at to")
+    write_file("f", ['a', 0, 1, 0])
+    expect_set_and_mended("name bc --force", printed("name = \"a\" -> \"bc\"\nto = 1 -> 0"))
+  })
+}
+
+test "a value isn't set if mending its within would cut more than its padding" with scenarios {
+  with_files("size: u8 expect 2 x: text within size", "\u{4}abcd", () => {
+    expect run_command("set d f x xyz --mend --force")
+      == stopped(2, "x wasn't set: after mending, it has room for only 2 bytes, and would take 3")
+    expect read_file("f") == "\u{4}abcd"
+    expect_set_and_mended("x xy --force", printed("x = \"abcd\" -> \"xy\"\nsize = 4 -> 2"))
+  })
+}

@@ -2,20 +2,31 @@
 // of the mend leaves the value unset.
 import file_changes
 import io
-import ./editor { Edit }
+import ./editor { Edit, Misreading }
 import ./field_path { FieldPath }
 import ./layout { Layout }
 import ./mender { Mend }
 import ./source { Source }
 
 // The mend's offsets are those of the edited file.
-pub type MendedEdit { change: Edit, pub readonly mend: Mend }
+pub type MendedEdit {
+  change: Edit,
+  pub readonly mend: Mend,
+  pub readonly misreading: Misreading?,  // in the mended file
+}
 
 // `layout` is of the file as it is, without the change.
-pub fn plan(layout: Layout, take change: Edit, is_forced: Bool) -> MendedEdit {
-  var edited = Layout(layout.description, Source.patched(layout.source.file, change.patch))
+pub fn plan(layout: Layout, path: FieldPath, take change: Edit, is_forced: Bool) -> MendedEdit {
+  description = layout.description
+  file = layout.source.file
+  var edited = Layout(description, Source.patched(file, change.patch))
   mend = mender.plan(edit edited, FieldPath(), is_forced)
-  MendedEdit { change, mend }
+
+  // Mending may overwrite the value, or change its room, type or place.
+  var mended = Layout.patched(description, file, edited.source.patch, mend.audit.patches)
+  misreading = change.try_mended(edit mended, path)
+  if not is_forced and misreading is some(found) { fail editor.Refusal.misreads(found) }
+  MendedEdit { change, mend, misreading }
 }
 
 // `file` is the one that `editor.open` returned for `path`.

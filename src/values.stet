@@ -31,6 +31,13 @@ pub fn content(edit source: Source, encoding: Encoding, span: Span) -> Span {
   Span { start: span.start, end }
 }
 
+// Like `content`, for a field's bytes that are in memory.
+pub fn content_of(encoding: Encoding, bytes: [u8]) -> [u8] {
+  if not encoding.is_text() { return bytes }
+  last = bytes.find_last_where(byte => byte != 0) else return []
+  bytes[..last + 1]
+}
+
 // Returns none unless the encoding is that of a whole number.
 pub fn whole_number(encoding: Encoding, bytes: [u8]) -> i128? {
   match encoding {
@@ -66,18 +73,17 @@ pub fn reads_alike(a: Encoding, b: Encoding, bytes: [u8]) -> Bool {
   a == b or shown(a, bytes) == shown(b, bytes)
 }
 
-// Whether `get` prints the same for a field as for the one that was written. Another field that's
+// Whether `get` prints the same for a field as for the bytes that were written. A field that's
 // too long to hold is taken to differ.
 pub fn holds_same(
   edit source: Source,
   written_as: Encoding,
-  written: Span,
+  written: [u8],
   encoding: Encoding,
   span: Span,
 ) -> Bool {
-  if encoding == written_as and span == written { return true }
   if span.size() > max_held_size { return false }
-  expected = shown(written_as, source.bytes(content(edit source, written_as, written)))
+  expected = shown(written_as, content_of(written_as, written))
   found = content(edit source, encoding, span)
   (encoding.is_number() or found.size() <= expected.size)
     and shown(encoding, source.bytes(found)) == expected
