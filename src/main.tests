@@ -2022,3 +2022,57 @@ test "a value isn't set if mending its within would cut more than its padding" w
     expect_set_and_mended("x xy --force", printed("x = \"abcd\" -> \"xy\"\nsize = 4 -> 2"))
   })
 }
+
+// Runs set and then mend on the change's file, and then set --mend on a fresh one.
+fn expect_same_as_two_commands(change: Change, force: Str) {
+  path = change.target.path
+  command = "set d f {path} '{change.typed}' {force}"
+  Log.line("{command} in {change.format.written()} over {codec.hex(change.before.contents)}")
+  write_file("d", change.format.written())
+  write_file("f", change.before.contents)
+  first = run_command(command)
+  second = run_command("mend d f {force}")
+  mended = read_file_bytes("f") else panic("the file is still there")
+  reads_back = run_command("get d f {path}").stdout == "{change.typed}\n"
+
+  write_file("f", change.before.contents)
+  result = run_command("{command} --mend")
+  if first.exit_code != 0 {
+    expect result == first
+  } else if second.exit_code != 0 {
+    stderr = second.stderr.replace("binfield:", "binfield: {path} wasn't set, and")
+    expect result == CommandResult { ..second, stderr }
+  } else if change.is_cut_in(mended) {
+    expect result.exit_code == 2 and result.stderr.contains("after mending, it has room for only")
+  } else if not reads_back and force.is_empty() {
+    expect result.exit_code == 3 and result.stderr.contains("after mending, it wouldn't read back")
+  } else {
+    expect result.exit_code == 0 and result.stdout == first.stdout + second.stdout
+    expect result.stderr.lines().size == Int(not reads_back)
+    expect reads_back or result.stderr.contains("{path} won't read back")
+    expect run_command("check d f").exit_code == 0
+  }
+
+  expect read_file_bytes("f") == if result.exit_code == 0 { mended } else { change.before.contents }
+}
+
+test "set --mend ends as set and then mend do, unless that loses the value" (seed: u64)
+    with scenarios {
+  var rng = random.new(seed)
+  with_files(
+    "",
+    [],
+    () => for turn in 0..4 {
+      // Most random files are damaged, so all but one of these are drawn from the others.
+      change = model_edits.random_change(edit rng, Targets.all[turn % 2], drawn => {
+        edited = model.lay_over(drawn.format, drawn.outcome(true).contents)
+        turn == 0
+          or (not edited.is_damaged
+            and judge_all(edited).any(one => not one.is_met)
+            and judge_all(edited).all(one => one.expected is not none))
+      }, has_expectations: true)
+
+      for force in ["", "--force"] { expect_same_as_two_commands(change, force) }
+    },
+  )
+}

@@ -121,8 +121,18 @@ pub fn Change.is_harmless_in_place(self) -> Bool {
 }
 
 // Whether a value that fits, once it was forced, would end past a window that it had or then has.
-pub fn Change.loses_room(self) -> Bool {
-  after = model.lay_over(@format, @forced())
+pub fn Change.loses_room(self) -> Bool { @lacks_room(@forced(), @end()) }
+
+// Whether it would in these mended contents, where a text's padding doesn't count.
+pub fn Change.is_cut_in(self, mended: [u8]) -> Bool {
+  var end = @end()
+  has_padding = @target.kind.is_text() and @target.kind is not :cstring
+  while has_padding and end > @target.start and @bytes[end - 1 - @target.start] == 0 { end -= 1 }
+  @lacks_room(mended, end)
+}
+
+fn Change.lacks_room(self, contents: [u8], end: Int) -> Bool {
+  after = model.lay_over(@format, contents)
   var windows = after.windows.filter(
     window => @target.windows.any(was => was.path == window.path and was.start == window.start)
   )
@@ -130,7 +140,7 @@ pub fn Change.loses_room(self) -> Bool {
     if value.path == @target.path and value.start == @target.start { windows += value.windows }
   }
 
-  after.overruns.has(@target.path) or windows.any(window => window.end < @end())
+  after.overruns.has(@target.path) or windows.any(window => window.end < end)
 }
 
 // Whether these contents have the value where it was written, with the type that it had.
