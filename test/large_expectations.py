@@ -61,6 +61,8 @@ assert run("mend", huge, last) == f"{last}.total = 0 -> 7\n"
 assert run("check", huge, last) == "1 checked, 0 unmet\n"
 assert run("gaps", huge) == ""
 assert run("mend", "magic: u64 expect 2 rows: u64[]") == "magic = 1 -> 2\n"
+both = run("set", "copy: u64 expect note note: u64 rows: u64[]", "note", "4", "--mend")
+assert both == "note = 0 -> 4\ncopy = 2 -> 4\n"
 
 # A huge field over a mended one is reported, and not read into memory.
 covered = attempt("mend", 'magic: u64 expect 3 all: bytes at 0 expect "x"', timeout=5)
@@ -78,6 +80,13 @@ assert "all's expectation" in attempt("set", rows, "rows.7.id", "0").stderr
 # Among as many, a circle is given up after a few rounds.
 circle = attempt("mend", rows.replace("crc32(4, $end)", "all ^ 1 ^ all % 1000 * 2"))
 assert circle.returncode == 2 and "don't settle" in circle.stderr
+
+# As many are mended along with a value, whether it stays in place or shifts them all.
+for name in ("eve", "alice"):
+    save(b"bob\0" + words([0]) + stale)
+    run("set", "name: cstring " + rows.replace("(4,", "(end(all),"), "name", name, "--mend", "--force")
+    with open("file", "rb") as file:
+        assert file.read() == name.encode() + b"\0" + words([zlib.crc32(mended)]) + mended
 
 # Long chains, in which each step needs a later field, an argument, or the layout so far.
 count = 50_000

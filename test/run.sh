@@ -33,6 +33,13 @@ same "$(exit_code mend "$png" dot.png)" 0
 same "$(exit_code check "$png" dot.png)" 0
 same "$(cmp -l "$examples/dot.png" hard.png | awk '{ printf "%s ", $1 }')" "19 20 30 31 32 33 "
 
+# One command does the same as those two.
+cp "$examples/dot.png" once.png
+ln once.png hard_once.png
+same "$(exit_code set --mend "$png" once.png chunks.0.body.width 640)" 0
+same "$(cat err)" ""
+cmp dot.png hard_once.png
+
 # An edit that shifts bytes keeps a symbolic link, and the file's permissions.
 chmod 640 dot.png
 ln -s dot.png link.png
