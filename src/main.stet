@@ -187,6 +187,32 @@ fn set_and_mend(
   value: Str,
   is_forced: Bool,
 ) {
+  // The only edit that's applied is the one that was planned for what the user asked, with its
+  // mend.
+  claim before mended_edit.MendedEdit.apply(applied, _, saved_path) {
+    saved_path == file_path
+      and last read_path(path_text, _) returned named
+      and last editor.plan(_, edited, typed, is_forced) returned change
+      and edited == named
+      and typed == system.raw_name_bytes(value)
+      and last mended_edit.plan(_, reread, _, is_forced) returned planned
+      and reread == named
+      and planned.change == change
+      and applied == planned
+  }
+
+  claim if succeeds { mended_edit.MendedEdit.apply returned _ }
+
+  // So if either part is refused, nothing is written.
+  claim never uses files except [files.read, editor.open, mended_edit.MendedEdit.apply]
+
+  // The user is told if the value won't read back.
+  claim if succeeds {
+    last mended_edit.plan returned planned
+      and last warn_of_misreading(_, told) returned _
+      and told == planned.misreading
+  }
+
   path = read_path(path_text, description)
   file = editor.open(file_path)
   check_is_plain(file)

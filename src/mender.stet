@@ -63,7 +63,7 @@ fn first_broken(edit layout: Layout, patches: [Patch]) -> Text? {
   staleness.first_broken(edit layout, edit after)
 }
 
-spec fn was_written(file: io.File, patch: Patch) -> Bool {
+pub spec fn was_written(file: io.File, patch: Patch) -> Bool {
   any io.File.write_at(written, at, bytes) returned _ {
     written.name == file.name and at == patch.span.start and bytes == patch.bytes
   }
