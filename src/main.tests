@@ -2023,6 +2023,20 @@ test "a value isn't set if mending its within would cut more than its padding" w
   })
 }
 
+// Random files hardly ever get here.
+test "nor if mending would leave it past a within around it" with scenarios {
+  record = "record R \{ items: u8[] }"
+  with_files("size: u8 expect 2 r: R within size {record}", [3, 0, 0, 0], () => {
+    expect run_command("set d f r.items.2 9 --mend --force") == stopped(
+      2,
+      "r.items[2] wasn't set: after mending, it has room for only 0 bytes, and would take 1",
+    )
+
+    expect read_file_bytes("f") == [3, 0, 0, 0]
+    expect_set_and_mended("r.items.1 9 --force", printed("r.items[1] = 0 -> 9\nsize = 3 -> 2"))
+  })
+}
+
 // Runs set and then mend on the change's file, and then set --mend on a fresh one.
 fn expect_same_as_two_commands(change: Change, force: Str) {
   path = change.target.path
