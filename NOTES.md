@@ -19,6 +19,7 @@
    still be placed.
 7. A value that would run past its `within` is never written, whether or not I insist.
 8. Setting a value that has its own `within` changes no byte outside it, and never the file's size.
+   What `--mend` then mends goes by rule 12.
 9. A value that I set without `--force` never takes bytes from another field, outside its own `within`.
 10. Many ways to the same bytes never keep `gaps`, `map`, `dump` or `set` busy, and never let an edit
     through that would disturb a field.
@@ -32,7 +33,7 @@
 
 ## Other rules that a user would notice
 - A forced value of another length that can't be written in place replaces the old value's bytes, and
-  all later bytes shift, unchanged. Stored offsets and lengths aren't corrected.
+  all later bytes shift, unchanged. Stored offsets and lengths aren't corrected without `--mend`.
 - An edit may change bytes that another field shares, since they're the named field's too.
 - A field that appears or disappears counts as moved. One that only changes its type, and keeps its
   path, place and size, doesn't.

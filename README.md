@@ -11,7 +11,7 @@ Build it with `stet release -o out/binfield`.
 | `dump DESCRIPTION FILE [--from OFFSET] [--size BYTES]` | Prints every byte in the file's order, with the fields that own it |
 | `gaps DESCRIPTION FILE` | Lists the stretches that no field explains |
 | `map DESCRIPTION FILE` | Lists every stretch, as belonging to one field, to several or to none |
-| `set DESCRIPTION FILE PATH VALUE [--force]` | Changes one value |
+| `set DESCRIPTION FILE PATH VALUE [--mend] [--force]` | Changes one value, and with `--mend`, mends the whole file too |
 | `check DESCRIPTION FILE [PATH]` | Lists the unmet expectations at or below a path |
 | `mend DESCRIPTION FILE [PATH] [--force]` | Gives those fields their expected values |
 
@@ -34,6 +34,9 @@ chunks[0].crc = 981375829, expected 1809137835
 5 checked, 1 unmet
 $ out/binfield mend examples/png.fields /tmp/dot.png
 chunks[0].crc = 981375829 -> 1809137835
+$ out/binfield set examples/png.fields /tmp/dot.png chunks.0.body.width 1 --mend
+chunks[0].body.width = 640 -> 1
+chunks[0].crc = 1809137835 -> 981375829
 $ out/binfield set examples/png.fields /tmp/dot.png chunks.0.size 12
 binfield: chunks[0].size wasn't set: chunks[0].body would be resized. To insist, add --force
 ```
@@ -121,8 +124,8 @@ and `\\`. Put `--` before a value such as `-Infinity` that looks like an option.
 
 `set` lays the file out with and without the new value, and refuses if another field would move, be
 resized, appear or disappear. It also refuses a `cstring` or a `varint` whose new length would shift
-the bytes after it. `--force` goes ahead. It leaves any stale offset, length or checksum for `mend` to
-correct. A value that doesn't fit its field is refused even with `--force`. So is one of
+the bytes after it. `--force` goes ahead. It leaves any stale offset, length or checksum for `mend` or
+`--mend` to correct. A value that doesn't fit its field is refused even with `--force`. So is one of
 any kind that would then run past its `within`, as when it lies over the bytes that give that size.
 
 If an unforced edit leaves an expectation unmet or unworkable that was met, it's still made, and `set` warns
@@ -169,6 +172,16 @@ It works in rounds, each of which goes over all the expectations. It gives up on
 it has changed in more than 8 rounds, once it sees the rounds repeat, or after 8 more rounds than there are
 expectations.
 
+### Setting and mending at once
+
+`set --mend` leaves the same bytes as `set` and then `mend` with no path, and prints the lines of both.
+`--force` counts for both parts, and there's no warning that an expectation "no longer holds". If either part
+would be refused, so is the command, with that part's reason and exit code, and nothing is changed.
+
+Mending may affect the value itself, as when you set a checksum to a wrong number. A value that wouldn't read
+back from the mended file needs `--force`, and gets the warning. One that would run past a mended `within` is
+always refused, though a `text` may lose its padding.
+
 ## Speed
 
 Only what a question needs is read. If an array's items have one size, any of them is found at once,
@@ -193,15 +206,16 @@ isn't given by plain `start`, `end`, `$start` or `$here`, or is in a record with
 
 `check` gets through about a million expectations a second. `mend` takes up to ten times as long, and keeps
 about 300 bytes for each. Even a long chain usually takes one or two rounds. But it takes a round a step if
-each step needs both a later field's mended value and a new layout or argument.
+each step needs both a later field's mended value and a new layout or argument. `set --mend` does the
+work of both commands, and then reads the value back.
 
 ## What's proved, and what's tested
 
 The proofs begin once a field has been found, and end at the calls that read and write the file.
 
-Proved of an edit:
-- Files are only written by applying a planned edit or mend, and `set` applies the one that was planned for
-  its own path, value and `--force`.
+Proved of an edit (with `--mend`, see below for what's written and the warnings):
+- Files are only written by applying a planned edit, mend or both, and `set` applies the one that was planned
+  for its own path, value and `--force`.
 - The planned bytes hold the typed value, whole, in the type of the field that was found. An integer
   or a `varint` decodes to that number, a float has its bits, a text is padded only with NULs, and a
   `cstring` or a `varint` ends at its last byte. Turning a value into bytes fails just if it doesn't
@@ -234,6 +248,14 @@ Proved of `mend`:
   and nothing else.
 - Without `--force`, it only writes if the comparison of layouts found nothing against those patches.
 
+Proved of `set --mend`:
+- It writes nothing unless both parts were planned, each with its `--force`: the edit as above, and a mend of
+  the whole file with that edit in it, which passed the audit.
+- In place, it only writes where the value and the mend's patches lie. If it succeeds, it has written each of
+  them, and nothing else. If the file's size changes, it saves one copy with the edit, and writes each of
+  the mend's patches over that, and nothing else.
+- The value was looked for again. If that found it not to read back, the command was forced.
+
 Proved of `gaps` and `map`:
 - Their stretches cover each byte exactly once, and say correctly whether it lies in one of the spans
   that were collected, in several or in none. Those spans cover every value that the walk met.
@@ -260,6 +282,9 @@ Only tested, without the model:
   graphs of nodes are compared with `show`, which takes every way. NOTES.md says where this has a limit.
 - That `mend` finds the values when there's no circle, gives up on one, undoes a failed write, and takes
   turns with other edits.
+- That `set --mend` leaves the bytes and prints the lines of `set` and then `mend`, and that `check` then passes,
+  which are compared on random files. Also its warnings, the order and undoing of its writes, that it takes
+  one turn, and that it notices a value which mending loses or cuts.
 - Reading what's typed: digits, escapes, and the rounding of a float.
 - The caches of pages, of references and of long cstrings, and that an element of a huge file is found
   without reading the rest.
