@@ -211,66 +211,61 @@ work of both commands, and then reads the value back.
 
 ## What's proved, and what's tested
 
-The proofs begin once a field has been found, and end at the calls that read and write the file.
+The proofs are about what's written once a field has been found. They have these gaps in common, which only
+tests cover:
+- Reading the command line, finding a field and its `within`, and all that's printed, including warnings.
+- Before it writes, a command tries its change out in memory. It's proved to obey what that trial finds. It
+  isn't proved that the trial sees the file as it will be, or looks at every field that matters.
+- It isn't proved that a good edit or mend is accepted.
 
-Proved of an edit (with `--mend`, see below for what's written and the warnings):
-- Files are only written by applying a planned edit, mend or both, and `set` applies the one that was planned
-  for its own path, value and `--force`.
-- The planned bytes hold the typed value, whole, in the type of the field that was found. An integer
-  or a `varint` decodes to that number, a float has its bits, a text is padded only with NULs, and a
-  `cstring` or a `varint` ends at its last byte. Turning a value into bytes fails just if it doesn't
-  fit that type and size.
-- An edit in place writes only in the field that was found for the path, or from there up to the end of
-  the `within` that was found for it. If it succeeds, it has made one write, of the planned bytes.
-- An edit that changes the file's size saves the old bytes before the value, the planned ones, and the
-  old ones after it, and nothing else. That supposes that no other program changes the file meanwhile.
-- Only a `cstring` or a `varint` changes its length. No new value ends past the `within` that was found
-  for it, even with `--force`. If that's its own, it's written in place, so the file keeps its size.
-- Outside its own `within`, a value only takes further bytes in place if the search for their owners
-  found none. The search only says so if they're in the file, and its walk met no value that has one.
-- Without `--force`, an edit is only planned if the comparison of layouts found nothing against that
-  very edit, and if it shifts no later byte. Each pair of fields that was compared then has the same
-  start, `within`, stated count and size, apart from the size of the one that it took for the edited value.
-  For a field that's damaged in both layouts, that goes for as much of those as the walk worked out.
-  Fields that damage hides aren't compared.
-- If the description has a jump or the file's size changes, the value was looked for again in the file as
-  it would be. If that found it not to read back, the edit was forced. `set` gives one warning for that,
-  one if the comparison named damage that hides fields from an unforced edit, one if the search for an
-  expectation that an unforced edit breaks found one, and no other.
-
-Checked on every `mend`, by an audit that it's proved to write nothing without:
-- The search that `check` uses went through the path in the file as it would be. It met no damage, and
-  judged every expectation to be met. Each patch is of just the bytes of a field that it met, and there are
-  as many lines to print as patches.
+Proved of `set`, for the value that you name:
+- Only `set` and `mend` write files, and `set` writes the edit that it planned for its path and value.
+- The new bytes hold the whole value, in the field's type. A number reads back from them, a text is padded
+  only with NULs, and a `cstring` or a `varint` ends at its last byte. A value that doesn't fit the type and
+  size is refused. That the byte order is the one you described is only tested.
+- An edit in place writes only in the field, or from there up to the end of its `within`. Without `--mend`,
+  one that succeeds is a single write of the new bytes.
+- An edit that changes the file's size keeps every byte before and after the old value, and adds only the
+  new bytes, if no other program changes the file meanwhile. That a forced one leaves none of the old value
+  behind is only tested.
+- Only a `cstring` or a `varint` changes its length. No new value ends past the `within` that it had before
+  the edit, even with `--force`. If that `within` is its own, the file keeps its size.
+- Outside its own `within`, a value only grows in place over bytes that are in the file, and for which a
+  search found no owner.
+- Without `--force`, no later byte shifts. Each field that the trial compared also keeps its start, `within`,
+  stated count and size, apart from the edited value's size. For a damaged field, that goes for as much as
+  could be worked out. Fields that damage hides aren't compared.
+- A value that the trial finds not to read back needs `--force`. That plain `set` tries this whenever it
+  matters is only tested.
 
 Proved of `mend`:
-- It only writes where those patches lie, even to undo them. If it succeeds, it has written each of them,
-  and nothing else.
-- Without `--force`, it only writes if the comparison of layouts found nothing against those patches.
+- On every run, it checks its trial as `check` would, and writes nothing unless that passes.
+- It only writes over fields that were checked there, even to undo a write. If it succeeds, it has written
+  every value that it planned, and nothing else. It isn't proved to leave alone a field that was right.
+- Without `--force`, it only writes if its trial found no field that would move or be resized.
 
 Proved of `set --mend`:
-- It writes nothing unless both parts were planned, each with its `--force`: the edit as above, and a mend of
-  the whole file with that edit in it, which passed the audit.
-- In place, it only writes where the value and the mend's patches lie. If it succeeds, it has written each of
-  them, and nothing else. If the file's size changes, it saves one copy with the edit, and writes each of
-  the mend's patches over that, and nothing else.
-- The value was looked for again. If that found it not to read back, the command was forced.
+- It writes nothing unless both the edit and a mend of the whole file were accepted, by the rules above.
+- If it succeeds, it has written the value and the mended fields, and changed nothing else. If the file's
+  size changes, they all go into one new copy.
+- It always tries reading the value back, and needs `--force` if that fails.
 
 Proved of `gaps` and `map`:
-- Their stretches cover each byte exactly once, and say correctly whether it lies in one of the spans
-  that were collected, in several or in none. Those spans cover every value that the walk met.
+- The stretches cover each byte exactly once. Each says correctly whether its bytes have one owner, several
+  or none, among the owners that were collected. No value that the search met is left out of those.
 
 Only tested, against a plain model:
 - Where the fields and their `within`s lie, and that a path leads to the field that a listing shows.
-- That a walk skips nothing that matters, that the comparison pairs the right fields and knows the edited
-  one, and that no span is collected twice or without a field.
+- That a search skips nothing that matters, that the trial pairs the right fields and knows the edited
+  one, and that no owner is collected twice or without a field.
 - That a padded `varint` keeps its length, that a growing value keeps off a damaged field, and which
   damage gets a warning.
 - Which edits are accepted, and that a value still fits and reads back if the edit changes its own
   `within`, type or place, or else gets the warning.
 - `dump`, and the printing of each kind of value.
 - Which expectations there are, what they and their checksums come to, and which one an edit breaks.
-- That the file which `mend` audits is the one that its writes leave, and that its lines name the right fields.
+- That the file which `mend` tries out is the one that its writes leave, and that its lines name the right
+  fields.
 
 The model gets random descriptions and files, including damaged ones, and small arrays whose items
 depend on one thing at a time. It has every type, `at`, `within` and `if`. Its expressions read `$start`,
