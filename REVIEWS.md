@@ -104,3 +104,107 @@ README.md or NOTES.md names or allows each of these, but they could hurt a user.
   4,000, which is a file of 56 KB.
 - **An edit that changes the file's size replaces the file,** even without `--force`. Other hard links keep
   the old bytes. It also drops the set-user-ID and set-group-ID bits (6755 became 755), which no page says.
+
+## 2027-01-07, second review, at 946d0f5
+
+Four more bugs, all seen in the built program: one wrong answer, and three that are only slow. None of them
+loses data. The code hasn't changed since the review above, so its bugs still stand.
+
+### What I tried
+- About 73,000 random descriptions against a model of my own, written from README.md. Unlike the project's
+  model, it has records that contain themselves, every operator, and keywords as names. It judged `show`, `map`,
+  `check`, 230,000 `set`s and 17,000 `mend`s, all unforced. Only bug 5 came up.
+- Trees, string tables and long padded texts, and header edits in front of huge arrays. These found the four bugs.
+- Edge cases of floats, negative numbers, raw bytes as values, `#` in quoted text, CRLF, and arrays nested to
+  the limit. Closed and full standard streams, swapped arguments, a 255-byte file name, extended attributes,
+  and `dump` appended to its own file. These found nothing.
+
+### Bug 5: a sound tree is reported as a loop, so `check` fails and `mend` refuses
+```
+root: Node at $end - 4
+record Node { id: u8, n: u8, first: u8, kids: Node[n] at first, total: u8 expect id + n }
+```
+```bash
+printf '\2\0\0\2\3\0\0\3\1\2\0\3' > f   # two leaves, and then the root
+binfield check d f
+binfield set d f root.kids.0.id 9 --mend
+```
+**Right:** "3 checked, 0 unmet" with exit code 0, and then the edit, with `total` mended to 9. A leaf has no
+children, so its jump leads to no record. By NOTES.md, a loop is a jump "to a record that it's already inside".
+A writer that puts children before their parent can easily give a leaf the offset of the array that it's in.
+
+**Seen:** "root.kids[0].kids: the jump to 0x0 leads back to itself", and the same for `kids[1]`. `get`, `map`
+and `check` exit with 1. So do `mend` and `set --mend`, which change nothing, even with `--force`. Plain `set`
+warns that fields "weren't checked". With the leaves' unused `first` at 1 in place of 0, all of them work.
+
+It also happens when the array isn't empty. In `\2\0\1\2\3\1\0\4\1\2\0\3`, the second child shares the first as
+its own child. That's no loop either, but `get` reports one, and leaves out `root.kids[1].kids[0]`.
+
+### Bug 6: `dump` of a 1.2 MB file with a padded string table takes 82 s
+```
+count: u32
+entries: Entry[count]
+strings: text(0x100000)
+record Entry { name_at: u32, name: cstring at name_at }
+```
+```bash
+python3 -c "
+import struct, sys
+n = 40000
+names = b''.join(b'%05d\0' % i for i in range(n)).ljust(1 << 20, b'\0')
+sys.stdout.buffer.write(struct.pack(f'<{n + 1}I', n, *(4 + 4 * n + 6 * i for i in range(n))) + names)" > f
+binfield dump d f > /dev/null
+```
+**Right:** well under a second. With `bytes` in place of `text` it takes 0.08 s, and `show` takes 0.03 s as it is.
+
+**Seen:** it finishes after 82 s.
+
+### Bug 7: setting a header's version takes minutes, if a huge array has it as an argument
+```
+version: u32
+rows: Row(version)[]
+record Row(version) { id: u32, flags: u32 if version >= 1 }
+```
+```bash
+printf '\2' > f; truncate -s $((2**31 + 4)) f
+binfield set d f version 3
+```
+**Right:** an answer at once. There's no jump and no expectation, the rows have one size, and nothing moves.
+README.md says that "only what a question needs is read". `check`, `map` and `set --force` take under 0.01 s.
+
+**Seen:** the right line, after 125 s for these 2 GiB, and 20 s for 256 MiB. Setting `kind` to 1 in
+`kind: u32 samples: choice kind { 0 => i16[], 1 => u16[] }` is slow too, at 11 s for 256 MiB.
+
+### Bug 8: mending one byte of a long padding takes a minute and 1.2 GiB
+```
+id: u32
+reserved: text expect ""
+```
+```bash
+rm -f f; truncate -s 200M f; printf x >> f
+binfield mend d f
+```
+**Right:** a second or two. `check` takes 0.12 s, and README.md says that `mend` "takes up to ten times as long".
+Clearing a 200 MiB `text` with `set` takes 2 s.
+
+**Seen:** it finishes after 57 s, and uses 1.2 GiB of memory. With 64 MiB it takes 17 s.
+
+### For the owner to decide
+README.md or NOTES.md names or allows each of these, but they could hurt a user.
+- **An unforced `set` changes another field's value without a word,** if they share bytes. In an object file
+  from `gcc -c`, with examples/elf64.fields, setting the name `.rela.text` to `.rela.code` also renamed `.text`
+  to `.code`. It printed only the first, and exited with 0.
+- **A shorter value leaves its old tail in front of data that isn't described yet.** With just `n: varint` over
+  `\xac\x02REST`, an unforced `set d f n 5` leaves `\x05\x02REST`, with no warning. The format's real reader then
+  finds a stray byte.
+- **Forcing a value inside a fixed-size slot shifts every later slot,** though it fits its own. Take
+  `rows: Slot[] record Slot { row: Row within 8 } record Row { name: cstring, age: u8 }` over
+  `bob\0\x2a\0\0\0eve\0\x1e\0\0\0`. Forcing the first name to `al` turns "eve" into "ve" and cuts the last slot
+  short, with exit code 0 and no warning.
+- **Growing a last `cstring` by one byte fills a sparse file,** without `--force`. One of 2 GiB went from 4 KiB
+  on disk to 2 GiB, so a larger image could fill the disk.
+- **`mend` holds the lock while it prints a long list.** With 20,000 mended fields,
+  `binfield mend d f | { read line; binfield set d f …; cat; }` hung until I ended it.
+- **`mend` of one sector can visit them all.** With `c: u32 expect crc32($start, $start + 508)` in each sector
+  of 1 TiB, I ended `mend d f rows.1000000` after 20 s. With `$here` as the range's end, it's done at once.
+  README.md only gives this limit for `set`.
