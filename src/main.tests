@@ -165,6 +165,12 @@ test "a text equals a quoted text that ends with NULs" with scenarios {
   })
 }
 
+test "a long shift has its exact answer" with scenarios {
+  with_files("n: u8 v: bytes(1 >> n) w: text((-1 >> n) + (0 << 200) + 3)", "\u{7f}OK", () => {
+    expect run_command("get d f") == printed("n = 127\nv = \nw = \"OK\"")
+  })
+}
+
 test "get prints a long value whole" with scenarios {
   long = "a" + "é".repeat(20_000)
   with_files("a: text", long, () => { expect run_command("get d f a") == printed(long) })
