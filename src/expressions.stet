@@ -111,6 +111,11 @@ fn Expression.is_inside(self) -> Bool { self is :edge(..) | :landmark(:start | :
 
 // Returns none if there's no answer, as for a division by zero. True is 1 and false is 0.
 pub fn Operator.apply(self, a: i128, b: i128) -> i128? {
+  // Arithmetic has its exact answer, whenever there is one and it's in range.
+  claim if self is :plus | :minus | :times | :divided | :remainder | :shift_left | :shift_right {
+    is_exact(result, self, a, b)
+  }
+
   match self {
     :either => truth(a != 0 or b != 0)
     :both => truth(a != 0 and b != 0)
@@ -130,6 +135,27 @@ pub fn Operator.apply(self, a: i128, b: i128) -> i128? {
     :times => a.checked_mul(b)
     :divided => if can_divide(a, b) { a.floor_div(b) } else { none }
     :remainder => if can_divide(a, b) { a.floor_mod(b) } else { none }
+  }
+}
+
+spec fn is_exact(found: i128?, operator: Operator, a: Int, b: Int) -> Bool {
+  match operator {
+    :plus => is_kept(found, a + b)
+    :minus => is_kept(found, a - b)
+    :times => is_kept(found, a * b)
+    :divided if b != 0 => is_kept(found, a.floor_div(b))
+    :remainder if b != 0 => is_kept(found, a.floor_mod(b))
+    :shift_left if b >= 0 => is_kept(found, a * (1 << b))
+    :shift_right if b >= 0 => is_kept(found, a.floor_div(1 << b))
+    else => found is none
+  }
+}
+
+spec fn is_kept(found: i128?, answer: Int) -> Bool {
+  if found is some(number) {
+    number == answer
+  } else {
+    not i128.min_value() <= answer <= i128.max_value()
   }
 }
 
