@@ -86,7 +86,9 @@ record Entry(total) {
 An expression can use its record's parameters and earlier fields, as in `header.sizes[2]`, numbers
 (`12`, `0xc`, `0b1100`) and `"text"`. `$start` is the record's offset, `$here` is how far it has got,
 and `$end` is where its room ends. From the loosest, the operators are `or`, `and`, the comparisons,
-`|`, `^`, `&`, the shifts, `+ -` and `* / %`. Arithmetic is exact, and division rounds down.
+`|`, `^`, `&`, the shifts, `+ -` and `* / %`. Arithmetic is exact, and division and `>>` round down.
+A shift may have any count from 0 up. A negative count is damage, and so is a division by 0, or any result
+outside the range from -2^127 to 2^127 - 1.
 
 When a `text` is compared with a quoted text, in a comparison, a choice or an `until`, NULs at the end
 of either don't count. A `bytes` or a `cstring` has to match exactly.
@@ -254,6 +256,10 @@ Proved of `gaps` and `map`:
 - The stretches cover each byte exactly once. Each says correctly whether its bytes have one owner, several
   or none, among the owners that were collected. No value that the search met is left out of those.
 
+Proved of expressions:
+- `+ - * / %` and the shifts give their exact answer for any two numbers, whenever there is one and it's in
+  range, and otherwise give none.
+
 Only tested, against a plain model:
 - Where the fields and their `within`s lie, and that a path leads to the field that a listing shows.
 - That a search skips nothing that matters, that the trial pairs the right fields and knows the edited
@@ -272,7 +278,7 @@ depend on one thing at a time. It has every type, `at`, `within` and `if`. Its e
 `$here`, `$end`, a parameter, and the members and items of earlier fields.
 
 Only tested, without the model:
-- The parser, the operators, and records that contain themselves.
+- The parser, the other operators, which numbers an operator is given, and records that contain themselves.
 - That leaving out ways to a shared thing changes no answer, and hides no loop or disturbed field. Random
   graphs of nodes are compared with `show`, which takes every way. NOTES.md says where this has a limit.
 - That `mend` finds the values when there's no circle, gives up on one, undoes a failed write, and takes

@@ -128,13 +128,13 @@ pub fn Operator.apply(self, a: i128, b: i128) -> i128? {
     :bit_or => a | b
     :bit_xor => a ^ b
     :bit_and => a & b
-    :shift_left => a.checked_mul(try power_of_two(b))
-    :shift_right => a.floor_div(try power_of_two(b))
+    :shift_left => if b >= 0 { shifted_left(a, b) } else { none }
+    :shift_right => if b >= 0 { shifted_right(a, b) } else { none }
     :plus => a.checked_add(b)
     :minus => a.checked_sub(b)
     :times => a.checked_mul(b)
     :divided => if can_divide(a, b) { a.floor_div(b) } else { none }
-    :remainder => if can_divide(a, b) { a.floor_mod(b) } else { none }
+    :remainder => if b == 0 { none } else if b == -1 { 0 } else { a.floor_mod(b) }
   }
 }
 
@@ -165,8 +165,35 @@ pub fn truth(is_true: Bool) -> i128 {
 
 fn can_divide(a: i128, b: i128) -> Bool { b != 0 and (b != -1 or a > i128.min_value()) }
 
-fn power_of_two(exponent: i128) -> i128? {
-  if 0 <= exponent <= 126 { i128(1) << Int(exponent) } else { none }
+// 2 to any higher power is out of range itself, though a shift by it may not be.
+const max_exponent = 126
+
+proof fn is_huge(count: Int) {
+  require count > max_exponent
+  claim (1 << count) >= (1 << 127) and (count == 127 or (1 << count) >= (1 << 128))
+
+  shift_of_sum(127, count - 127)
+}
+
+fn shifted_left(a: i128, count: i128) -> i128? {
+  require count >= 0
+  claim is_kept(result, a * (1 << count))
+
+  if count <= max_exponent { return a.checked_mul(i128(1) << Int(count)) }
+  proof is_huge(count)
+  prove if a > 0 { a * (1 << count) >= (1 << count) }
+  prove if a < -1 { a * (1 << count) <= -2 * (1 << count) }
+  if a == -1 and count == max_exponent + 1 { return i128.min_value() }
+  if a == 0 { 0 } else { none }
+}
+
+fn shifted_right(a: i128, count: i128) -> i128 {
+  require count >= 0
+  claim is_exact(result, :shift_right, a, count)
+
+  if count <= max_exponent { return a.floor_div(i128(1) << Int(count)) }
+  proof is_huge(count)
+  if a < 0 { -1 } else { 0 }
 }
 
 test "division rounds down, so a remainder can pad to a boundary" {
@@ -174,10 +201,21 @@ test "division rounds down, so a remainder can pad to a boundary" {
   expect Operator.remainder.apply(-5, 4) == 3 and Operator.bit_and.apply(-5, 3) == 3
 }
 
+test "an answer that's in range is given, however large the operands" {
+  long = each<i128>(127, 128, i128.max_value())
+  expect Operator.shift_right.apply(i128.max_value(), long) == 0
+  expect Operator.shift_right.apply(i128.min_value(), long) == -1
+  expect Operator.shift_left.apply(0, long) == 0
+  expect Operator.shift_left.apply(-1, 127) == i128.min_value()
+  expect Operator.remainder.apply(i128.min_value(), -1) == 0
+}
+
 test "arithmetic with no answer gives none" {
   expect each(Operator.divided, Operator.remainder).apply(1, 0) is none
   expect Operator.divided.apply(i128.min_value(), -1) is none
   expect Operator.shift_left.apply(2, each(-1, 126, 500)) is none
+  expect Operator.shift_left.apply(1, 127) is none and Operator.shift_left.apply(-1, 128) is none
+  expect each(Operator.shift_left, Operator.shift_right).apply(0, -1) is none
   expect Operator.times.apply(i128.max_value(), 2) is none
 }
 
