@@ -235,6 +235,25 @@ test "dump can keep to a range" with scenarios {
   })
 }
 
+const packet_format = """
+  size: u8
+  packets: Packet[] within size
+  trailer: text(2)
+  record Packet \{ n: u8, data: bytes(n) }
+  """
+
+test "dump doesn't look into an earlier within, unless that has jumps" with scenarios {
+  row = `00000005  4f 4b                    |OK      |  trailer = "OK"`
+  with_files(packet_format, "\u{4}\u{1}A\u{5}BOK", () => {
+    expect run_command("dump d f --from 5") == printed(row)
+    expect run_command("dump d f --from 4").exit_code == 1
+
+    write_file("d", packet_format.replace("n: u8,", "n: u8, last: u8 at 6 if n == 1,"))
+    result = run_command("dump d f --from 6")
+    expect result.stdout.contains("packets[0].last = 75") and result.stderr.contains("[1].data:")
+  })
+}
+
 test "dump reports a record that's missing from the end of the file, once" with scenarios {
   with_files("a: u8 b: R record R \{ c: u8 d: u8 at 0 }", "x", () => {
     expect run_command("dump d f") == CommandResult {

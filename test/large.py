@@ -43,6 +43,15 @@ for slot in (0, last // 2, last - 1):
     assert run("get", slots, f"slots.{slot}.row.name") == "alexis\n"
 assert os.path.getsize("file") == 1 << 38
 
+# So would stepping through a within, to dump what follows it.
+save(struct.pack("<Q", (1 << 38) - 12))
+os.truncate("file", 1 << 38)
+for jump in ("", "first: u8 at 0"):
+    packets = f"""
+        size: u64 packets: Packet[] within size trailer: u32 {jump}
+        record Packet {{ n: u8, data: bytes(n) }}"""
+    assert attempt("dump", packets, "--from", "0x3ffffffffc").stdout.endswith("  trailer = 0\n")
+
 # A damaged length is reported, where reading that many bytes would use up all memory.
 tagged = 'size: u64 tag: bytes(size) body: choice tag { "a" => u8, else => u16 }'
 run("set", tagged, "size", str(1 << 37), "--force")
