@@ -247,6 +247,25 @@ fn Kind.with_else(self, odd: Kind?) -> Kind {
   }
 }
 
+// Whether there's a jump anywhere in the type of the field at a path, which ends with a member.
+pub fn Format.may_jump_in(self, path: Str) -> Bool {
+  index = path.cut_last('f').1?.to_int() else panic("the path ends with a member")
+  level = path.count(".") - 1
+  @has_jump(level, @records[level][index].kind)
+}
+
+fn Format.has_jump(self, level: Int, kind: Kind) -> Bool {
+  match kind {
+    :inner(_) => @records[level + 1].any(
+      member => member.jump is not none or @has_jump(level + 1, member.kind)
+    )
+    :counted(item, _) | :to_the_end(item) | :until(item, _, _) => @has_jump(level, item)
+    :by_parity(_, even, odd) =>
+      @has_jump(level, even) or (odd is some(other) and @has_jump(level, other))
+    else => false
+  }
+}
+
 // Small bytes make sensible sizes and offsets.
 pub fn random_contents(edit rng: random.Rng) -> List<u8> {
   List.filled_by(1 + rng.below(48), _ => u8(rng.below(5)))

@@ -1023,6 +1023,35 @@ test "dump gives each byte in its range the model's owners" (seed: u64) with sce
   with_random_files(seed, (edit rng, _, expected) => check_dump(edit rng, expected))
 }
 
+// Damage shows where dump has looked, since a random file has some nearly everywhere.
+test "dump reports no damage in an earlier within that has no jumps, and all from there on" (
+  seed: u64,
+) with scenarios {
+  with_random_files(seed, (edit rng, format, expected) => {
+    ends =
+      expected.windows.map(window => window.end).filter(end => 0 < end <= expected.contents.size)
+    if ends.is_empty() { return }
+    from = ends[rng.below(ends.size)]
+    reported = run_command("dump d f --from {from}").stderr
+      .lines()
+      .map(line => copy line.split(':').list()[1].trim())
+    earlier = expected.windows.filter(window => window.end <= from)
+    for window in earlier.filter(window => not format.may_jump_in(window.path)) {
+      // A within that's cut short is itself damage to what's around it.
+      is_whole = expected.ends.has(window.path)
+      expect not reported.any(
+        path => is_at_or_below(path, window.path) and (is_whole or path != window.path)
+      )
+    }
+
+    has_later_damage = expected.stumps.any(stump => {
+      stump.start >= from and not earlier.any(window => is_at_or_below(stump.path, window.path))
+    })
+
+    if has_later_damage { expect not reported.is_empty() }
+  })
+}
+
 fn check_map(expected: Model) {
   result = run_command("map d f")
   expect result.exit_code == Int(expected.is_damaged)
