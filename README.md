@@ -190,6 +190,9 @@ Only what a question needs is read. If an array's items have one size, any of th
 even in a file of a terabyte. Items whose sizes vary are stepped over, at about ten million a second.
 Giving the part that varies a constant `within` makes them one size.
 
+`dump --from` doesn't read a `within` that ends at or before that offset, unless its type has jumps. So it
+reports no damage in there, just as for earlier items of one size.
+
 A jump may land anywhere, so `dump`, `gaps`, `map` and an unforced `set` follow every jump in the file,
 at one or two million a second. So does any `set` that has to learn whether a value of another length can
 stay in place. They keep about 200 bytes for each record or array that jumps lead to, and `dump` about 300

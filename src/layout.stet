@@ -274,7 +274,7 @@ pub fn Layout.field(edit self, edit frame: Frame, index: Size) -> Place? fails P
   @place_at(edit frame, index, site)
 }
 
-fn Layout.site_of(edit self, edit frame: Frame, index: Size) -> Site? {
+pub fn Layout.site_of(edit self, edit frame: Frame, index: Size) -> Site? {
   description = @description
   field = description.records[frame.record].fields[index]
   if not @is_present(edit frame, index, field) { return none }
@@ -300,10 +300,32 @@ fn Layout.site_of(edit self, edit frame: Frame, index: Size) -> Site? {
   Site { start, limit, window, depth }
 }
 
-fn Layout.place_at(edit self, edit frame: Frame, index: Size, site: Site) -> Place {
+pub fn Layout.place_at(edit self, edit frame: Frame, index: Size, site: Site) -> Place {
   description = @description
   shape = @shape_of(edit frame, index, description.records[frame.record].fields[index].type)
   Place { shape, start: site.start, limit: site.limit, window: site.window, depth: site.depth }
+}
+
+// Whether all of a field lies before `offset`, as its `within` ends by then and it has no jumps.
+// This looks at nothing inside it, and fails if the `within` itself is cut short.
+pub fn Layout.is_wholly_before(
+  edit self,
+  edit frame: Frame,
+  index: Size,
+  site: Site,
+  offset: Size,
+) -> Bool fails Problem | io.Error {
+  size = site.window else return false
+  if site.start + size > offset { return false }
+  description = @description
+  type = description.records[frame.record].fields[index].type
+  inside = @traits(@shape_of(edit frame, index, type)) catch Problem(_) {
+    traits.of_type(type, @record_traits)
+  }
+
+  if inside.has_jumps { return false }
+  _ = end_after(site.start, size, site.limit)
+  true
 }
 
 pub fn Layout.stated(edit self, edit frame: Frame, index: Size) -> Stated fails io.Error {

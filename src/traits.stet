@@ -85,7 +85,7 @@ fn uses_end(type: Type) -> Bool {
   }
 }
 
-fn of_type(type: Type, records: [Traits]) -> Traits {
+pub fn of_type(type: Type, records: [Traits]) -> Traits {
   match type {
     :value(_, some(size)) => Traits { varies: not size.is_constant() }
     :value(_, none) => varying

@@ -57,6 +57,7 @@ pub type Walker {
   first: Place?,
   first_jump: Jump? = none,
   follows_jumps: Bool,
+  from_offset: Size,
   levels: List<Level> = [],
   outer_levels: Size = 0,  // those around the first field, which aren't walked
   open_jumps: Set<Jump> = Set(),
@@ -65,9 +66,15 @@ pub type Walker {
   loop_target: Thing? = none,  // of the latest loop
 }
 
-// The first event is for `place` itself, whose path is given.
-pub fn Walker.new(take path: FieldPath, take place: Place, follows_jumps: Bool = true) -> Walker {
-  Walker { path, first: place, follows_jumps }
+// The first event is for `place` itself, whose path is given. A `within` that lies wholly before
+// `from_offset` gets no event, and isn't read. From 0, nothing is left out.
+pub fn Walker.new(
+  take path: FieldPath,
+  take place: Place,
+  follows_jumps: Bool = true,
+  from_offset: Size = 0,
+) -> Walker {
+  Walker { path, first: place, follows_jumps, from_offset }
 }
 
 // Walks what's at or below a path. Unlike `new`, this knows the record that the path ends in, and
@@ -276,12 +283,16 @@ fn Walker.next_child(edit self, edit layout: Layout) -> (Place, Jump?)? {
         if (if is_jump { not @follows_jumps } else { level.is_lost }) { continue }
 
         @path.push(:member(fields[index].name))
-        if layout.field(edit frame, index) is some(place) {
-          jump = if is_jump { jump_to(place, frame.record, index) } else { none }
-          return (place, jump)
+        match layout.site_of(edit frame, index) {
+          none => frame.pass_empty(index)
+          some(site) => if @from_offset == 0
+              or not layout.is_wholly_before(edit frame, index, site, @from_offset) {
+            place = layout.place_at(edit frame, index, site)
+            jump = if is_jump { jump_to(place, frame.record, index) } else { none }
+            return (place, jump)
+          }
         }
 
-        frame.pass_empty(index)
         @path.pop()
       }
     }
