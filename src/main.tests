@@ -1,6 +1,7 @@
 // These tests run the real main on a simulated machine.
 import codec
 import random
+import sim
 import server/scenarios {
   CommandResult, check_all_or_nothing, check_concurrent, read_file, read_file_bytes, run_command,
   start_command, write_file,
@@ -942,6 +943,31 @@ test "a write in place that stops partway is undone" with scenarios {
   with_archive(
     () => check_all_or_nothing("set d f check 0x0707", replay: "cut_short(file_write, 1)")
   )
+}
+
+// Runs a command on a long file `f`. Just before one of its file operations, another program puts
+// a new file at that name, or with none, removes it. Returns none if there aren't that many.
+fn run_disturbed(command: Str, operation: Int, replacement: Text?) -> CommandResult? {
+  write_file("d", "name: cstring size: u8 expect end(name) rest: bytes")
+  write_file("f", concat(["bob\0", List.filled(100_000, u8(0))]))
+  (result, disturbed) = sim.pause_at_file_operation(
+    operation,
+    1m,
+    () => run_command(command),
+    _ => if replacement is some(text) { io.save("f", text) } else { io.remove("f") },
+  )
+
+  if disturbed is none { none } else { result }
+}
+
+const replaced = stopped(2, "f: it was replaced or removed meanwhile, so the edit wasn't made")
+
+test "a file that's replaced or removed while it's copied stays so" with scenarios {
+  replacement = each<Text?>("new", none)
+  with_files("", [], () => {
+    expect run_disturbed("set d f name alice --force", 18, replacement) == replaced
+    expect read_file("f") == replacement
+  })
 }
 
 // Runs a check on a few random formats and files, which it finds in `d` and `f`.
