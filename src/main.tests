@@ -970,6 +970,36 @@ test "a file that's replaced or removed while it's copied stays so" with scenari
   })
 }
 
+test "whenever a file is replaced or removed, no edit undoes that, but in its last instant"
+    with scenarios {
+  command = each(
+    "set d f name alice --force",
+    "set d f name alice --force --mend",
+    "set d f name eve",
+    "set d f name eve --mend",
+    "mend d f",
+  )
+
+  replacement = each<Text?>("new\0\0", none)
+  with_files("", [], () => {
+    others = io.list_names(".").filter(name => name != "f")
+    var operation = 1, undone = 0
+    while run_disturbed(command, operation, replacement) is some(result) {
+      // Early on, it's the new file that's edited.
+      if read_file_bytes("f") is some(left) and left.size > 100_000 { undone += 1 }
+      if result.exit_code != 0 {
+        expect result.exit_code == 2 and result.stdout == "" and read_file("f") == replacement
+      }
+
+      expect io.list_names(".").filter(name => name != "f") == others
+      operation += 1
+    }
+
+    // The library syncs the copy, which has nothing left to write, and then renames it.
+    expect undone <= 2
+  })
+}
+
 // Runs a check on a few random formats and files, which it finds in `d` and `f`.
 fn with_random_files(seed: u64, check: fn(edit random.Rng, Format, Model)) {
   var rng = random.new(seed)
