@@ -81,6 +81,7 @@
   `--force`. That copies every byte and fills the holes of a sparse file, and other hard links keep the
   old bytes. Any other edit is one write in place, which a power cut can tear if it spans disk sectors.
   A write that stops partway is undone, unless the command is stopped first or that fails too.
+- An edit in place goes to the file that was read, and never to one that has taken its name since.
 - Edits take turns by locking the file. The commands that only read take no lock.
 - NULs at the end of a `text` are padding, so ones that were typed there aren't shown again.
 - A float is rounded to the nearest that its field can hold. Every NaN is shown as `NaN`.

@@ -156,6 +156,11 @@ or that of a record or an array around it, and a jump leaves those around it beh
 Writing in place changes only the bytes of the new value. The rest of a longer old value stays, and
 the file keeps its size, even if the value ends the file.
 
+An edit that changes the file's size writes a copy, which then replaces the file. Just before that, with or
+without `--mend`, the name has to lead to the file that was read. Otherwise `set` says that the file was replaced
+or removed, leaves no copy behind, and exits with 2. A replacement in the last instant can still go unseen, and
+be lost. So can another program's write into the file itself, if it doesn't wait for the lock.
+
 ## Mending
 
 `mend` prints a line for each field that it changes. Expectations may depend on each other's fields, in
@@ -233,6 +238,8 @@ Proved of `set`, for the value that you name:
 - An edit that changes the file's size keeps every byte before and after the old value, and adds only the
   new bytes, if no other program changes the file meanwhile. That a forced one leaves none of the old value
   behind is only tested.
+- Such an edit, with or without `--mend`, only succeeds if it compared the name with the open file after
+  syncing the copy, and got a yes. That the comparison notices a replaced or removed file is only tested.
 - Only a `cstring` or a `varint` changes its length. No new value ends past the `within` that it had before
   the edit, even with `--force`. If that `within` is its own, the file keeps its size.
 - Outside its own `within`, a value only grows in place over bytes that are in the file, and for which a

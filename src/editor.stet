@@ -1,5 +1,5 @@
 // Changes one value in a file. An Edit can only come from `plan`, and nothing else here writes.
-import file_changes
+import file_changes { Writer }
 import io
 import ./field_path { Damage, FieldPath }
 import ./impact { Disturbance }
@@ -305,8 +305,37 @@ pub fn open(path: Path) -> io.File {
     file.lock()
 
     // While this waited, an edit that changed the file's size may have put a new file at its name.
-    if io.stat(path) is some(named) and named.is_same_file(file.stat()) { return file }
+    if leads_to(path, file) { return file }
   }
+}
+
+fn leads_to(path: Path, file: io.File) -> Bool {
+  opened = file.stat()
+  io.stat(path) is some(named) and named.is_same_file(opened)
+}
+
+// A program that doesn't wait for the lock has put another file at the name, or removed it.
+pub data Replaced { name: Text }
+
+// Between the copy's sync and the end of its save, the path still led to the file that was read.
+pub spec fn was_still_named(file: io.File, path: Path) -> Bool {
+  Writer.sync returned _
+    and (after Writer.sync(_) returned _ {
+      any leads_to(named, opened) returned true { named == path and opened.name == file.name }
+    })
+    and after file_changes.save_by_writer(_, _, _) returned _ { leads_to never called }
+}
+
+// Puts a new file in place of `file`, unless the path no longer leads to that.
+pub fn save_over(file: io.File, path: Path, fill: fn(edit Writer) fails io.Error) {
+  if not leads_to(path, file) { fail Replaced { name: file.name } }
+  file_changes.save_by_writer(path, (edit out) => {
+    fill(edit out)
+
+    // Syncing a large copy takes long, so it mustn't come between the last look and the rename.
+    out.sync()
+    if not leads_to(path, file) { fail Replaced { name: file.name } }
+  })
 }
 
 // `file` is the one that `open` returned for `path`.
@@ -337,6 +366,8 @@ pub fn Edit.apply(self, file: io.File, path: Path) {
       }
   }
 
+  claim if succeeds and not @patch.keeps_size() { was_still_named(file, path) }
+
   claim never uses files except [
     files.read,
     io.File.write_at,
@@ -344,6 +375,7 @@ pub fn Edit.apply(self, file: io.File, path: Path) {
     io.sync_parent,
     file_changes.save_by_writer,
     source.copy_patched,
+    Writer.sync,
   ]
 
   if @patch.keeps_size() {
@@ -351,7 +383,7 @@ pub fn Edit.apply(self, file: io.File, path: Path) {
     overwrite(file, @patch)
   } else {
     // Shifting bytes in place could be interrupted halfway, so a new file replaces the old one.
-    file_changes.save_by_writer(path, (edit out) => source.copy_patched(file, @patch, edit out))
+    save_over(file, path, (edit out) => source.copy_patched(file, @patch, edit out))
   }
 }
 

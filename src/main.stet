@@ -8,7 +8,7 @@ import ./audit { Fault }
 import ./check
 import ./description { Description }
 import ./dump
-import ./editor { Refusal }
+import ./editor { Refusal, Replaced }
 import ./field_path { BadPath, Damage, FieldPath }
 import ./impact { Disturbance }
 import ./layout { Layout }
@@ -386,6 +386,8 @@ fn main() -> u8 {
     return match failure {
       Stop(e) => stop(e.exit, e.message)
       Damage(e) => stop(:mismatch, e.message())
+      Replaced(e) =>
+        stop(:trouble, "{e.name}: it was replaced or removed meanwhile, so the edit wasn't made")
       io.Error(e) if e.reason is :closed => 141  // as a shell reports a closed pipe
       io.Error(e) => stop(:trouble, e.unquoted())
     }

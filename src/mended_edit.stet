@@ -89,6 +89,8 @@ pub fn MendedEdit.apply(self, file: io.File, path: Path) {
       and every index in 0..@mend.audit.patches.size { was_rewritten(@mend.audit.patches[index]) }
   }
 
+  claim if succeeds and not @change.patch.keeps_size() { editor.was_still_named(file, path) }
+
   claim never uses files except [
     files.read,
     io.File.write_at,
@@ -97,13 +99,14 @@ pub fn MendedEdit.apply(self, file: io.File, path: Path) {
     file_changes.save_by_writer,
     source.copy_patched,
     Writer.rewrite,
+    Writer.sync,
   ]
 
   if @change.patch.keeps_size() {
     mender.overwrite_all(file, path, [@change.patch] + @mend.audit.patches)
   } else {
     // The new file is mended before it replaces the old one.
-    file_changes.save_by_writer(path, (edit out) => {
+    editor.save_over(file, path, (edit out) => {
       source.copy_patched(file, @change.patch, edit out)
       for patch in @mend.audit.patches { out.rewrite(patch.span.start, patch.bytes) }
     })
