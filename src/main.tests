@@ -126,6 +126,47 @@ test "a linked list is followed until it ends or loops" with scenarios {
   })
 }
 
+const tree_format = """
+  root: Node at $end - 4
+  record Node \{ id: u8, n: u8, first: u8, kids: Node[n] at first, total: u8 expect id + n }
+  """
+
+test "a leaf's empty array may have the offset of the one that it's in" with scenarios {
+  with_files(tree_format, [2, 0, 0, 2, 3, 0, 0, 3, 1, 2, 0, 3], () => {
+    expect run_command("set d f root.kids.0.id 9 --mend")
+      == printed("root.kids[0].id = 2 -> 9\nroot.kids[0].total = 2 -> 9")
+    expect run_command("check d f") == printed("3 checked, 0 unmet")
+  })
+}
+
+test "a child may have its elder sibling as its own child, but not itself" with scenarios {
+  with_files(tree_format, [2, 0, 1, 2, 3, 1, 0, 4, 1, 2, 0, 3], () => {
+    expect run_command("get d f") == printed("""
+      root.id = 1
+      root.n = 2
+      root.first = 0
+      root.kids[0].id = 2
+      root.kids[0].n = 0
+      root.kids[0].first = 1
+      root.kids[0].total = 2
+      root.kids[1].id = 3
+      root.kids[1].n = 1
+      root.kids[1].first = 0
+      root.kids[1].kids[0].id = 2
+      root.kids[1].kids[0].n = 0
+      root.kids[1].kids[0].first = 1
+      root.kids[1].kids[0].total = 2
+      root.kids[1].total = 4
+      root.total = 3
+      """)
+
+    write_file("f", [2, 0, 1, 2, 3, 2, 0, 5, 1, 2, 0, 3])
+    result = run_command("{each("get", "check", "map", "dump")} d f")
+    expect result.exit_code == 1
+    expect result.stderr == "binfield: root.kids[1].kids: the jump to 0x0 leads back to itself\n"
+  })
+}
+
 test "an until that jumps back to its own array is damage" with scenarios {
   description = """
     root: Folder
