@@ -1403,11 +1403,20 @@ test "an unforced edit of a sound file gets no warning" (seed: u64) with scenari
   })
 }
 
-// Runs a check on a random graph, which it finds in `d` and `f`.
+// Runs a check on a random graph, which it finds in `d` and `f`. If that may have loops, it then
+// runs it on a random tree too.
 fn with_random_graph(seed: u64, has_loops: Bool, check: fn(edit random.Rng, [u8])) {
   var rng = random.new(seed)
   graph = graphs.random_graph(edit rng, has_loops)
-  with_files(graph.description, graph.contents, () => check(edit rng, graph.contents))
+  with_files(graph.description, graph.contents, () => {
+    check(edit rng, graph.contents)
+    if has_loops {
+      tree = graphs.random_tree(edit rng)
+      write_file("d", tree.description)
+      write_file("f", tree.contents)
+      check(edit rng, tree.contents)
+    }
+  })
 }
 
 data Extent { path: Text, start: Int, end: Int }
@@ -1502,6 +1511,27 @@ test "where show meets a loop they report one, and agree with each other" (seed:
     for result in [mapped, dumped] {
       expect result.exit_code == shown.exit_code
       expect result.stderr.contains("leads back") == shown.stderr.contains("leads back")
+    }
+  })
+}
+
+test "every command reports a loop just if a way reaches a node that it's inside" (seed: u64)
+    with scenarios {
+  var rng = random.new(seed)
+  tree = graphs.random_tree(edit rng)
+  ways = graphs.ways_in_tree(tree.contents, tree.contents.size - node_size)
+  with_files(tree.description, tree.contents, () => {
+    for command in ["get", "show", "dump", "gaps", "map", "check", "mend"] {
+      result = run_command("{command} d f")
+      expect result.exit_code == Int(ways is none)
+      expect result.stderr.contains("leads back") == (ways is none)
+    }
+
+    if ways is some(starts) {
+      tags = extents(run_command("show d f")).filter(value => value.path.ends_with(".tag"))
+      expect tags.map(tag => tag.start) == starts
+      set = run_command("set d f top.tag 9")
+      expect set.exit_code == 0 and set.stderr == ""
     }
   })
 }
