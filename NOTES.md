@@ -30,6 +30,7 @@
     `map`.
 14. After `set --mend` succeeds, `check` exits with 0, and the file has the same bytes as after `set` and
     then `mend`, each with the same `--force`.
+15. A file without a loop is never reported as having one.
 
 ## Other rules that a user would notice
 - A forced value of another length that can't be written in place replaces the old value's bytes, and
@@ -42,6 +43,8 @@
   inside by way of a jump, whatever its arguments and room, nesting more than 200 deep between jumps,
   and a chain of more than 50 fields that are each placed by the one before, through an expression or
   an `until`. The stack sets the last two.
+- A field's jump to an array is a loop if that field has already jumped to the same offset on the way, and
+  the new array holds the item that the way went into. It's reported at the array, which isn't entered.
 - So what's a loop can depend on the way there. An edit that may be harmless needs `--force` if over 100
   such ways would have to be tried to one thing. `gaps`, `map` and `dump` can miss a loop that only appears
   after 16 ways to one thing, and `check` and `mend` one that only appears after 8. `check` can also miss a

@@ -114,6 +114,7 @@ commands go by the different things that jumps lead to, where a thing differs if
 arguments or room does. They report the damage inside a thing once. Where more than eight fields own a
 byte, `dump` prints `(more than 8 fields) ` and the first eight labels.
 
+It's only a loop if a way reaches a record that it's already inside, so arrays may overlap or start together.
 A way stops where it would loop, which is damage. Owners are counted over the first nine ways to each
 thing, in the description's order, and later ways are left out. Without loops that changes no answer.
 With them, a byte may get fewer owners than `show` lists, or even none. After the first loop, `gaps`,
@@ -291,6 +292,7 @@ Only tested, without the model:
 - The parser, the other operators, which numbers an operator is given, and records that contain themselves.
 - That leaving out ways to a shared thing changes no answer, and hides no loop or disturbed field. Random
   graphs of nodes are compared with `show`, which takes every way. NOTES.md says where this has a limit.
+- That each command reports a loop just if there is one, which is compared with a plain search of random trees.
 - That `mend` finds the values when there's no circle, gives up on one, undoes a failed write, and takes
   turns with other edits.
 - That `set --mend` leaves the bytes and prints the lines of `set` and then `mend`, and that `check` then passes,

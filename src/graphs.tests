@@ -67,7 +67,7 @@ const broods: List<Text> = [
   "Node(tag)[c] at a",
   "Node(0)[] at a within 4 * c",
   "Node(0)[1][c] at a",
-  "choice c \{ 0 => u8[1], else => Node(0)[c] } at a",
+  "choice c \{ 0 => u8[0], else => Node(0)[c] } at a",
   "Brood(a, c)",
 ]
 
@@ -91,6 +91,7 @@ pub fn random_tree(edit rng: random.Rng) -> Graph {
     record Brood(to, count) \{ nodes: Node(0)[count] at to }
     record Node(p) \{
       tag: u8, a: u8, b: u8, c: u8
+      name: bytes(0) at a  # so that `show` gives the place of an empty array too
       kids: {broods[rng.below(broods.size)]}
       link: Node(0) at b if b
     }

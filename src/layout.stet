@@ -141,6 +141,15 @@ pub fn Layout.traits(self, shape: Shape) -> Traits {
   }
 }
 
+// Returns which record this is, or which its innermost items are.
+pub fn Shape.record_id(self) -> RecordId? {
+  match self {
+    :value(..) => none
+    :record(id, _) => id
+    :array(item, _) => item.record_id()
+  }
+}
+
 // Returns none unless this is a record.
 pub fn Place.frame(self) -> Frame? {
   :record(record, arguments) = @shape else return none
@@ -424,6 +433,15 @@ pub fn Layout.skip_items(
       items.at += skipped * stride
     }
   }
+}
+
+// Moves on as far as `start`, and returns whether one of the innermost items begins there.
+pub fn Layout.has_item_at(edit self, edit items: Items, start: Size) -> Bool fails io.Error {
+  // A damaged item is the last that can be placed.
+  @skip_items(edit items, to_offset: start) catch Problem(_) {}
+  if not items.has_item() { return false }
+  var inner = items.place().items() else return items.at == start
+  @has_item_at(edit inner, start)
 }
 
 pub fn Layout.item(edit self, place: Place, index: i128) -> Place fails Problem | io.Error {

@@ -32,8 +32,11 @@ pub spec fn owns(event: Event?, offset: Int) -> Bool {
     and leaf.span.start <= offset < leaf.span.end
 }
 
-// Where a jump leads. To meet the same one inside itself is a loop.
-pub type Jump = to_record(RecordId, start: Size) | from_field(RecordId, index: Size, start: Size)
+// Where a jump leads. Only one that's met again inside itself can be a loop. An array of records
+// `holds` those.
+pub type Jump =
+  | to_record(RecordId, start: Size)
+  | from_field(RecordId, index: Size, start: Size, holds: RecordId?)
 
 // All that decides what lies at the end of a jump.
 pub data Thing { jump: Jump, shape: Shape, limit: Size }
@@ -52,6 +55,11 @@ type Contents = record(frame: Frame, next_index: Size) | array(Items)
 // it's lost, and only its jumps can still be visited.
 data Level { contents: Contents, jump: Jump?, is_lost: Bool = false }
 
+// An array that a jump has led into, by its position among the levels. `rivals` are those that the
+// same jump has led to inside it, and how far each has been searched. So many ways to one of them
+// only go through it once.
+data OpenArray { level: Size, rivals: Map<Place, Items> = Map() }
+
 pub type Walker {
   pub readonly path: FieldPath,  // of the last event
   first: Place?,
@@ -60,7 +68,8 @@ pub type Walker {
   from_offset: Size,
   levels: List<Level> = [],
   outer_levels: Size = 0,  // those around the first field, which aren't walked
-  open_jumps: Set<Jump> = Set(),
+  open_records: Set<Jump> = Set(),
+  open_arrays: Map<Jump, List<OpenArray>> = Map(),
   ending: Ending? = none,  // none at the start of a level
   queued: Event? = none,
   loop_target: Thing? = none,  // of the latest loop
@@ -305,7 +314,7 @@ fn jump_to(place: Place, record: RecordId, index: Size) -> Jump {
   if place.shape is :record(id, _) {
     :to_record(id, place.start)
   } else {
-    :from_field(record, index, place.start)
+    :from_field(record, index, place.start, place.shape.record_id())
   }
 }
 
@@ -316,7 +325,7 @@ fn Walker.visit(edit self, edit layout: Layout, take place: Place, jump: Jump?) 
     span = layout.span_of(place)
     leaf = Leaf { encoding, span }
     @ending = :at(span.end)
-  } else if jump is some(target) and @open_jumps.has(target) {
+  } else if jump is some(target) and @is_loop(edit layout, target, place) {
     @loop_target = Thing { jump: target, shape: place.shape, limit: place.limit }
     fail Problem.loops(place.start)
   }
@@ -329,6 +338,29 @@ fn Walker.visit(edit self, edit layout: Layout, take place: Place, jump: Jump?) 
   }
 
   :field(Visit { place, leaf, jump })
+}
+
+// Whether the walk has already gone through this jump, to get where it is.
+pub fn Walker.is_inside(self, jump: Jump) -> Bool {
+  @open_records.has(jump) or @open_arrays.has(jump)
+}
+
+// Whether a jump leads to a record that the walk is inside, or to an array that holds one. It isn't
+// enough for two arrays to start together, since the inner one may end before that record.
+fn Walker.is_loop(edit self, edit layout: Layout, jump: Jump, place: Place) -> Bool {
+  if jump is :to_record(..) { return @open_records.has(jump) }
+  edit arrays = @open_arrays.get(jump) else return false
+  for edit array in arrays {
+    edit items = array.rivals.get_or_insert(place, place.items() else panic("it's an array too"))
+    if layout.has_item_at(edit items, record_start(@levels[array.level..])) { return true }
+  }
+
+  false
+}
+
+// Returns where the first record among these levels starts.
+fn record_start(levels: [Level]) -> Size {
+  if levels[0].contents is :record(frame, _) { frame.starts[0] } else { record_start(levels[1..]) }
 }
 
 // Goes into the record or array that was just visited. An array starts at its first item that
@@ -354,7 +386,14 @@ pub fn Walker.enter(
     :array(items)
   }
 
-  if visit.jump is some(jump) { @open_jumps.add(jump) }
+  if visit.jump is some(jump) {
+    match jump {
+      :to_record(..) => @open_records.add(jump)
+      :from_field(..) =>
+        @open_arrays.get_or_insert(jump, []).push(OpenArray { level: @levels.size })
+    }
+  }
+
   @levels.push(Level { contents, jump: visit.jump })
   @ending = none
   start
@@ -402,7 +441,16 @@ pub fn Walker.leave_array(edit self) {
 
 fn Walker.leave(edit self) {
   level = @levels.pop() else panic("a level is only left once")
-  if level.jump is some(jump) { _ = @open_jumps.swap_remove(jump) }
+  if level.jump is some(jump) {
+    match jump {
+      :to_record(..) => _ = @open_records.swap_remove(jump)
+      :from_field(..) => {
+        _ = @open_arrays[jump].pop()
+        if @open_arrays[jump].is_empty() { _ = @open_arrays.swap_remove(jump) }
+      }
+    }
+  }
+
   @ending = match level.contents {
     _ if level.is_lost => :lost
     :array(items) => :at(items.at)

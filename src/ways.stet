@@ -6,8 +6,10 @@
 //
 // Loops are the exception. A jump also counts as one if it leads to a *twin* of a thing that it's
 // inside: the same record at the same offset, with other arguments or room. That does depend on the
-// way. So an *era* ends wherever twins may change what a walk would find, and a thing that was last
-// walked in an earlier era is walked again. No quick method is exact here, so that has a limit.
+// way. So does a jump to the twin of an array, which is a loop from just those items that the twin
+// holds too. So an *era* ends wherever twins may change what a walk would find, and a thing that
+// was last walked in an earlier era is walked again. No quick method is exact here, so that has a
+// limit.
 import ./layout { Layout }
 import ./problem { Problem }
 import ./walker { Jump, Thing, Visit, Walker }
@@ -28,7 +30,7 @@ const max_loop_depth = 200
 data Tally { era: Int = 0, walks: u32 = 0, is_open: Bool = false, has_met_loop: Bool = false }
 
 // A thing that the walk is inside, by its position among the tallies.
-data Open { position: Size, jump: Jump, depth: Size, loops_before: Int }
+data Open { position: Size, jump: Jump, depth: Size, loops_before: Int, is_in_twin: Bool }
 
 pub type Ways {
   wanted: u32,
@@ -37,7 +39,7 @@ pub type Ways {
   open: List<Open> = [],
   era: Int = 0,
   met_jumps: Set<Jump> = Set(),
-  cutters: Set<Jump> = Set(),  // open ones that end an era as they close
+  cutters: Set<Jump> = Set(),  // open ones that end an era as they close, and at each item
   loops_met: Int = 0,
   has_given_up: Bool = false,
 }
@@ -57,15 +59,28 @@ pub fn Ways.follow(
   claim if is_needed or visit.jump is none { result }
 
   @catch_up(walker)
-  thing = visit.thing() else return true
-  (jump, has_jumps) = (thing.jump, layout.traits(thing.shape).has_jumps)
-  position = @tallies.position_or_insert((thing, variant), Tally {})
-  edit tally = @tallies.value_at(position)
-  if has_jumps and tally.walks == 0 and @loops_met == 0 {
-    // Below a twin, what was walked before may turn out to loop.
-    if @met_jumps.has(jump) { @era += 1 } else { @met_jumps.add(jump) }
+  thing = visit.thing() else {
+    if not @cutters.is_empty() and walker.items() is not none and @is_in_cutting_array() {
+      @era += 1
+    }
+
+    return true
   }
 
+  (jump, has_jumps) = (thing.jump, layout.traits(thing.shape).has_jumps)
+  position = @tallies.position_or_insert((thing, variant), Tally {})
+  if has_jumps and @tallies.value_at(position).walks == 0 and @loops_met == 0 {
+    // Below a twin, what was walked before may turn out to loop.
+    if not @met_jumps.has(jump) {
+      @met_jumps.add(jump)
+    } else if jump is :to_record(..) {
+      @era += 1
+    } else {
+      @doubt(jump)
+    }
+  }
+
+  edit tally = @tallies.value_at(position)
   is_stale = has_jumps and tally.era != @era
   extra = if not is_stale { 0 } else if tally.has_met_loop { @retries } else { loop_searches }
   if not is_needed and tally.walks >= @wanted + extra {
@@ -76,8 +91,19 @@ pub fn Ways.follow(
 
   tally.walks += 1
   tally.is_open = true
-  @open.push(Open { position, jump, depth: walker.depth(), loops_before: @loops_met })
+  @open.push(Open {
+    position,
+    jump,
+    depth: walker.depth(),
+    loops_before: @loops_met,
+    is_in_twin: walker.is_inside(jump),
+  })
+
   true
+}
+
+fn Ways.is_in_cutting_array(self) -> Bool {
+  @open.last() is some(inner) and inner.jump is :from_field(..) and @cutters.has(inner.jump)
 }
 
 // Notes that below the jump that was just followed, any thing may loop where it otherwise doesn't.
@@ -89,7 +115,11 @@ pub fn Ways.doubt(edit self, jump: Jump) {
 // Closes the things that the walker has left.
 fn Ways.catch_up(edit self, walker: Walker) {
   while @open.last() is some(left) and left.depth >= walker.depth() {
-    if not @cutters.is_empty() and @cutters.swap_remove(left.jump) { @era += 1 }
+    if not @cutters.is_empty() and @cutters.has(left.jump) {
+      @era += 1
+      if not left.is_in_twin { _ = @cutters.swap_remove(left.jump) }
+    }
+
     edit tally = @tallies.value_at(left.position)
     tally.era = @era
     tally.is_open = false

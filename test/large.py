@@ -186,6 +186,20 @@ save_nodes(count, lambda node: [shuffled.randrange(1, count) for _ in "ab"])
 nodes = "root: Node record Node { tag: u8, a: u32, b: u32, left: Node at a, right: Node at b }"
 expect_quick(nodes, "root.left.right.tag", "2", 1, str(9 * count))
 
+# Nor is an array searched again for each child that points back to its start, soundly or in a loop.
+count = 100_000
+for link in ["Node(0)", "Node(p + 1)"]:
+    tree = f"""
+        root: Node(0)
+        record Node(p) {{ tag: u8, n: u32, name: cstring, kids: {link}[n] at 6 }}"""
+    for exit_code, children in [
+        (0, lambda node: 0),
+        (0, lambda node: 0 if node < count // 2 else count // 2),
+        (1, lambda node: count),
+    ]:
+        save(b"".join(struct.pack("<BIx", 1, n) for n in [count, *map(children, range(count))]))
+        expect_quick(tree, "root.tag", "1", exit_code, str(6 * count))
+
 # Nor is something long read again for each of many rows that point to it.
 count = 100_000
 save(struct.pack("<I", 4 * count) * count + b"\1" * 1_000_000 + b"\0?")
