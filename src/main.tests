@@ -2271,3 +2271,41 @@ test "set --mend ends as set and then mend do, unless that loses the value" (see
     },
   )
 }
+
+const sized_list_format = """
+  head: Node
+  record Node \{
+    n: u8 expect end(data) - start(data)
+    data: text(n)
+    name: cstring
+    to: u16 expect $start + size
+    size: u16 expect end(size) - $start
+    next: Node at to if to < $end
+  }
+  """
+
+test "a forced mend leaves alone the lengths in nodes that have only shifted" with scenarios {
+  later = "\u{6}ABCDEFann\0\u{1e}\0\u{f}\0\u{5}ABCDEeve\0,\0\u{e}\0"
+  with_files(sized_list_format, "\u{6}ABCDEFbob\0\u{f}\0\u{f}\0{later}", () => {
+    expect_set_and_mended("head.name christop --force", printed("""
+      head.name = "bob" -> "christop"
+      head.to = 15 -> 20
+      head.size = 15 -> 20
+      head.next.to = 30 -> 35
+      head.next.next.to = 44 -> 49
+      """))
+
+    expect run_command("get d f head.next") == printed("""
+      head.next.n = 6
+      head.next.data = "ABCDEF"
+      head.next.name = "ann"
+      head.next.to = 35
+      head.next.size = 15
+      head.next.next.n = 5
+      head.next.next.data = "ABCDE"
+      head.next.next.name = "eve"
+      head.next.next.to = 49
+      head.next.next.size = 14
+      """)
+  })
+}
