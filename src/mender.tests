@@ -1,7 +1,9 @@
 // These tests call the mender directly, so they can try far more files than those that run main.
 import random
 import system { FakeDisk }
+import ./containers
 import ./editor
+import ./expectations { Search, judge }
 import ./field_path
 import ./model { Model }
 import ./model_expectations { is_at_or_below, judge_all }
@@ -58,6 +60,19 @@ fn expect_fair_mend(before: Model, path: Str, is_forced: Bool) {
   expect after.contents.size == before.contents.size
   for at, byte in after.contents {
     expect byte == before.contents[at] or after.owners(at).any(owner => printed.has(owner))
+  }
+
+  // No printed field would be met with its original bytes, in a record that's placed as before.
+  for one in judge_all(after).filter(one => printed.has(one.value.path)) {
+    (field, start, end) = (one.value.path, one.value.start, one.value.end)
+    undone = model.lay_over(before.format, concat([
+      after.contents[..start],
+      before.contents[start..end],
+      after.contents[end..],
+    ]))
+    if undone.expectations.get(field) == after.expectations.get(field) {
+      expect not judge_all(undone).any(other => other.value == one.value and other.is_met)
+    }
   }
 
   expect is_forced or after.has_layout_of(before)
@@ -150,6 +165,40 @@ test "stale offsets and lengths are mended, wherever they pointed" (seed: u64) {
   Fs.files["file"] = stale
   _ = mend(text, is_forced: true)
   expect io.read("file") == wanted
+}
+
+// Whether the field that has this span of the file meets its expectation.
+fn is_met(text: Str, contents: [u8], span: Span) -> Bool {
+  Fs.files["other"] = contents
+  description = parser.parse(text)
+  file = io.open("other")
+  var layout = Layout(description, Source(file))
+  var search = Search(edit layout, FieldPath())
+  while search.next(edit layout) is some(finding) {
+    if finding is :field(leaf) and leaf.span == span {
+      return judge(edit layout, edit search.walker, leaf) is :met
+    }
+  }
+
+  false
+}
+
+test "however far entries have shifted, no field is rewritten that was right" (seed: u64) {
+  var rng = random.new(seed)
+  container = containers.random_container(edit rng)
+  text = container.written()
+  for renamed in container.renamed(edit rng) {
+    Log.line("{text} over {renamed.stale.map(byte => Int(byte))}")
+    Fs.files["file"] = renamed.stale
+    made = mend(text, is_forced: true) catch Fault(_) { continue }
+    for patch in made.audit.patches {
+      var undone = io.read("file")
+      undone[patch.span.start..patch.span.end].copy_from(
+        renamed.stale[patch.span.start..patch.span.end]
+      )
+      expect not is_met(text, undone, patch.span)
+    }
+  }
 }
 
 test "an offset is mended though its stale tag lies over what it's worked out from" {
