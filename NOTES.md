@@ -1,9 +1,8 @@
 # Notes
 
 ## Open questions about the spec
-- Should `set --mend` go ahead when mending would undo the value, as in `set d f crc 5 --mend`, or shrink
-  its `within` and cut it? `set` and then `mend` would. But the ticket doesn't name rules 4 and 7, so they
-  stand: the first needs `--force` and then warns, and the second is always refused.
+- Should `mend` change a field that's right, if another that shares its bytes needs that? An example is
+  `a: u8 expect a & 7  b: u8 at 0 expect 2` over a 1. Rule 16 says never, so it's refused with exit code 2.
 
 ## Rules that must always hold
 1. An edit changes only the bytes of the field that I named, and any further ones that its new value
@@ -31,6 +30,7 @@
 14. After `set --mend` succeeds, `check` exits with 0, and the file has the same bytes as after `set` and
     then `mend`, each with the same `--force`.
 15. A file without a loop is never reported as having one.
+16. Mending never rewrites a field whose original value would meet its own expectation in the mended file.
 
 ## Other rules that a user would notice
 - A forced value of another length that can't be written in place replaces the old value's bytes, and
@@ -107,6 +107,8 @@
 - Without `--force`, `mend` reports a disturbed field before any other cause, and warns as `set` does if
   damage outside its path hides fields. A circle or a value that doesn't fit comes before damage.
 - If a forced `mend` moves a field, its original value is what the file held at its new place.
+- For rule 16, one field at a time gets its original bytes back, where it lies in the mended file. Its record
+  keeps its place and arguments.
 - `mend` makes one write for each field, so a kill or a power cut can leave just some of them mended.
   If only the sync at the end fails, the writes stay and it exits with 2, as `set` does.
 - If the mending is refused, `set --mend` doesn't set the value either, and says both before `mend`'s

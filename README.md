@@ -167,13 +167,15 @@ be lost. So can another program's write into the file itself, if it doesn't wait
 `mend` prints a line for each field that it changes. Expectations may depend on each other's fields, in
 any order and through any number of steps, and only the final values count. Those that mending breaks are
 mended too if they're at or below the path. Any others get `set`'s warning, unless `--force` is given.
+A field is never rewritten if its original value would meet its own expectation in the mended file.
 
 It writes in place once everything is worked out, and undoes its writes if one fails. It changes nothing,
 and exits with:
 - 3 if a field would move, be resized, appear or disappear. `--force` goes ahead, and the new layout then
   decides which expectations there are, and where their fields lie.
 - 2 if a final value doesn't fit, or if expectations depend on each other in a circle and "don't settle".
-  Two that want different values in one byte count as a circle, and so does one that moves its own field.
+  Two that want different values in one byte count as a circle, and so does one that moves its own field,
+  or that could only be met by rewriting a field that's right.
 - 1 if damage, or an expectation that can't be worked out, would remain at or below the path.
 
 It works in rounds, each of which goes over all the expectations. It gives up on a circle once a field in
@@ -254,7 +256,9 @@ Proved of `set`, for the value that you name:
 Proved of `mend`:
 - On every run, it checks its trial as `check` would, and writes nothing unless that passes.
 - It only writes over fields that were checked there, even to undo a write. If it succeeds, it has written
-  every value that it planned, and nothing else. It isn't proved to leave alone a field that was right.
+  every value that it planned, and nothing else.
+- On every run, it also asks of each changed field whether its original value would be met, and writes nothing
+  if one would. That it gets the right answer is only tested.
 - Without `--force`, it only writes if its trial found no field that would move or be resized.
 
 Proved of `set --mend`:

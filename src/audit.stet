@@ -1,7 +1,7 @@
 // Decides whether some patches mend a file. Whatever found them, `mend` only writes those that
 // pass.
 import io
-import ./expectations { Search, judge }
+import ./expectations { Search, judge, was_right }
 import ./expressions { Value }
 import ./field_path { Damage, FieldPath }
 import ./layout { Layout }
@@ -13,6 +13,7 @@ import ./walker { Leaf }
 pub type Fault =
   | misfit(path: Text, expected: Text, Misfit)
   | unsettled(path: Text?)
+  | spoils(path: Text)
   | damage(Damage)
 
 pub fn Fault.message(self) -> Text {
@@ -20,16 +21,19 @@ pub fn Fault.message(self) -> Text {
     :misfit(path, expected, misfit) => "{expected} doesn't fit {path}: {misfit.message()}"
     :unsettled(some(path)) => "the expectations don't settle, and {path} is left unmet"
     :unsettled(none) => "the expectations don't settle"
+    :spoils(path) =>
+      "the expectations don't settle without changing {path}, which is right as it is"
     :damage(damage) => damage.message()
   }
 }
 
 // An Audit can only come from `run`. `lines` has one for each changed field, in the description's
-// order.
+// order. `spoiled` has those whose original values would have been met too.
 pub type Audit {
   pub readonly path: FieldPath,
   pub readonly patches: List<Patch>,
   pub readonly lines: List<Text> = [],
+  pub readonly spoiled: List<Span> = [],
   pub readonly fault: Fault?,
 }
   claim if @fault is none {
@@ -40,9 +44,13 @@ spec fn was_met(span: Span) -> Bool {
   any Search.next returned some(:field(leaf)) { leaf.span == span }
 }
 
+spec fn were_all_wrong(count: Int) -> Bool {
+  was_right.calls.size == count and every was_right returned answer { not answer }
+}
+
 // `original` is the file as it is. In the patched one, each expectation at or below the path has to
-// be met, and the patches have to be just the changed fields that have those. If the search for
-// them `has_given_up`, a value that doesn't fit isn't a final one.
+// be met, and the patches have to be just the changed fields that have those, and that needed
+// changing. If the search for them `has_given_up`, a value that doesn't fit isn't a final one.
 pub fn run(
   edit original: Layout,
   path: FieldPath,
@@ -64,6 +72,9 @@ pub fn run(
     every index in 0..result.patches.size { was_met(result.patches[index].span) }
   }
 
+  // None of those was found to be right with its original value.
+  claim if succeeds and result.fault is none { were_all_wrong(result.patches.size) }
+
   description = original.description
   file = original.source.file
   var mended = Layout.patched(description, file, original.source.patch, patches)
@@ -71,12 +82,14 @@ pub fn run(
     return Audit { path, patches, fault: :damage(damage) }
   }
 
-  var lines = List<Text>(), fault: Fault? = none, are_fields = true
+  var lines = List<Text>(), spoiled = List<Span>(), fault: Fault? = none, are_fields = true
   while search.next(edit mended) is some(finding) {
     invariant if fault is none {
       Search.next.calls.size == judge.calls.size
         and every judge returned judgment { judgment is :met }
     }
+
+    invariant if fault is none { were_all_wrong(lines.size) }
 
     invariant if are_fields {
       lines.size <= patches.size and every index in 0..lines.size { was_met(patches[index].span) }
@@ -87,7 +100,8 @@ pub fn run(
     }
 
     :field(leaf) = finding else continue
-    match judge(edit mended, edit search.walker, leaf) {
+    judgment = judge(edit mended, edit search.walker, leaf)
+    match judgment {
       :met => {}
       :unworkable(problem) => if fault is none {
         fault = :damage(search.walker.damage(mended, problem))
@@ -99,6 +113,13 @@ pub fn run(
 
     if mended.source.differs(edit original.source, leaf.span) {
       if patches.get(lines.size)?.span != leaf.span { are_fields = false }
+      if judgment is :met and was_right(edit mended, edit original.source, search.walker, leaf) {
+        spoiled.push(leaf.span)
+        if fault is none | some(:damage(_)) {
+          fault = :spoils(search.walker.path.text(description))
+        }
+      }
+
       var line = ""
       rows.write_label(edit line, edit original, search.walker.path, leaf)
       line.add(" -> ")
@@ -109,7 +130,7 @@ pub fn run(
 
   if fault is none and not (are_fields and lines.size == patches.size) { fault = :unsettled(none) }
   if has_given_up and fault is some(:misfit(..)) { fault = :unsettled(none) }
-  Audit { path, patches, lines, fault }
+  Audit { path, patches, lines, spoiled, fault }
 }
 
 fn unmet_fault(take path: Text, leaf: Leaf, expected: Value) -> Fault {

@@ -1,10 +1,11 @@
 // Finds the fields that have expectations, and judges them.
 import io
-import ./expressions { Value }
+import ./expressions { Expression, Value }
 import ./field_path { FieldPath }
 import ./impact
-import ./layout { Layout, Shape }
+import ./layout { Frame, Layout, Shape }
 import ./problem { Problem }
+import ./source { Source }
 import ./walker { Leaf, Visit, Walker }
 import ./ways { Ways }
 
@@ -81,4 +82,56 @@ pub fn judge(edit layout: Layout, edit walker: Walker, leaf: Leaf) -> Judgment f
   } catch Problem(problem) {
     :unworkable(:unworkable(problem))
   }
+}
+
+// Whether the field that was just visited would meet its expectation with its original bytes back
+// in its place. It has to meet it with the bytes that it has now.
+pub fn was_right(edit mended: Layout, edit original: Source, walker: Walker, leaf: Leaf) -> Bool
+    fails io.Error {
+  description = mended.description
+  expression = walker.expectation(description) else panic("the field has an expectation")
+  if expression.is_constant() { return false }
+
+  // A checksum leaves out its own field, so it only needs redoing if that decides its range.
+  (frame, index) = walker.member()
+  var before = copy frame, after = frame
+  operands = if expression.has_checksum() {
+    some(operands_of(edit mended, edit before, index, expression))
+  } else {
+    none
+  }
+
+  held = mended.source.bytes(leaf.span)
+  mended.pretend(leaf.span.start, original.bytes(leaf.span))
+  is_met = (operands is none or operands != operands_of(edit mended, edit after, index, expression))
+    and work_out(edit mended, edit after, index, expression) is some(expected)
+    and (mended.value_in(leaf.encoding, leaf.span).matches(expected) catch Problem(_) { false })
+  mended.pretend(leaf.span.start, held)
+  is_met
+}
+
+// Works out the largest parts of an expression that have no checksum in them.
+fn operands_of(
+  edit layout: Layout,
+  edit frame: Frame,
+  index: Size,
+  expression: Expression,
+) -> List<Value?> fails io.Error {
+  if expression.has_checksum()
+      and expression is :binary(_, first, second) | :checksum(_, first, second) {
+    return operands_of(edit layout, edit frame, index, first)
+      + operands_of(edit layout, edit frame, index, second)
+  }
+
+  [work_out(edit layout, edit frame, index, expression)]
+}
+
+// Returns none if it can't be worked out.
+pub fn work_out(
+  edit layout: Layout,
+  edit frame: Frame,
+  index: Size,
+  expression: Expression,
+) -> Value? {
+  some(layout.evaluate(edit frame, index, expression)) catch Problem(_) { none }
 }

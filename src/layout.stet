@@ -221,14 +221,14 @@ fn StringEnds.find(edit self, edit source: Source, room: Span) -> Size? {
 
 // Records
 
-// Returns the same record, with none of it laid out.
-pub fn Frame.fresh(self) -> Frame {
+// Returns the same record, with none of it laid out from field `index` on.
+pub fn Frame.up_to(self, index: Size) -> Frame {
   Frame {
     record: @record,
     arguments: @arguments,
     limit: @limit,
     depth: @depth,
-    starts: [@starts[0]],
+    starts: copy @starts.first_items(index + 1),
   }
 }
 

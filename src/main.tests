@@ -1996,6 +1996,15 @@ test "one that doesn't is refused, however it's closed" with scenarios {
   )
 }
 
+test "a field that's right isn't rewritten, even for the sake of another" with scenarios {
+  reason = "the expectations don't settle without changing a, which is right as it is"
+  with_files("", [], () => {
+    for own in ["a & 7", "sum(a + 1, a + 2)"] {
+      expect_unmended("a: u8 expect {own} b: u8 at 0 expect 2", "", [1, 0, 1, 2], 2, reason)
+    }
+  })
+}
+
 test "a field that would move itself needs --force" with scenarios {
   with_files("", [], () => {
     expect_unmended("a: u8 b: u8 at a expect 1", "", [0, 0], 3, "b would move from 0x0 to 0x1")

@@ -70,6 +70,8 @@ fn settle_from(edit original: Layout, path: FieldPath, take start: List<Patch>) 
       Layout.patched(description, file, original.source.patch, patches)
     }
 
+    // Such a field may agree with any value, so the sweep would keep one that it got by accident.
+    for span in tried.spoiled { layout.pretend(span.start, original.source.bytes(span)) }
     swept = sweep(edit layout, path, proposal.values)
 
     // What was changed where no field lies any more is dropped here.

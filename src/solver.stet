@@ -1,11 +1,10 @@
 // Proposes a value for each field that has an expectation, supposing that they all stay where they
 // are. Each is worked out after those that it reads, so a chain of any length takes one pass.
 import io
-import ./expectations { Search }
+import ./expectations { Search, work_out }
 import ./expressions { Value }
 import ./field_path { Damage, FieldPath }
 import ./layout { Assumptions, Frame, Layout }
-import ./problem { Problem }
 import ./source { Span }
 import ./values
 import ./walker { Leaf }
@@ -23,7 +22,7 @@ pub fn Targets.new(edit layout: Layout, path: FieldPath) -> Targets fails io.Err
   while search.next(edit layout) is some(finding) {
     :field(leaf) = finding else continue
     (frame, index) = search.walker.member()
-    all.push(Target { frame: frames.position_or_insert(frame, ()), index, leaf })
+    all.push(Target { frame: frames.position_or_insert(frame.up_to(0), ()), index, leaf })
   }
 
   Targets { frames: frames.keys(), all }
@@ -36,7 +35,7 @@ pub fn expected_value(edit layout: Layout, edit frame: Frame, index: Size) -> Va
   description = layout.description
   expression = description.records[frame.record].fields[index].expected
     else panic("the field has an expectation")
-  some(layout.evaluate(edit frame, index, expression)) catch Problem(_) { none }
+  work_out(edit layout, edit frame, index, expression)
 }
 
 // Has the layout pretend that a field holds the value, and returns whether that fits. If not, it's

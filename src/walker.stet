@@ -413,11 +413,12 @@ pub fn Walker.expectation(self, description: Description) -> read Expression? {
   try description.records[frame.record].fields[next_index - 1].expected
 }
 
-// Returns the record of the field that was just visited, and that field's index.
+// Returns the record of the field that was just visited, laid out no further than that field, and
+// the field's index.
 pub fn Walker.member(self) -> (Frame, Size) {
   :record(frame, next_index) =
     @levels[@levels.size - 1].contents else panic("an item isn't a member")
-  (frame.fresh(), next_index - 1)
+  (frame.up_to(next_index - 1), next_index - 1)
 }
 
 // Works out an expression for the field that was just visited.
