@@ -2318,3 +2318,43 @@ test "a forced mend leaves alone the lengths in nodes that have only shifted" wi
       """)
   })
 }
+
+test "an offset is mended after the size that it needs, which isn't a circle" with scenarios {
+  description = """
+    a_at: u8 expect end(b_at)
+    b_at: u8 expect a_at + a.size
+    a: Entry at a_at
+    b: Entry at b_at
+    record Entry \{ name: cstring, size: u8 expect end(size) - $start }
+    """
+
+  with_files(description, "\u{2}\u{7}bob\0\u{5}ann\0\u{5}", () => {
+    expect_set_and_mended("a.name alice --force", printed("""
+      a.name = "bob" -> "alice"
+      b_at = 7 -> 9
+      a.size = 5 -> 7
+      """))
+  })
+}
+
+test "so is each link of a list" with scenarios {
+  description = """
+    head: Node
+    record Node \{
+      name: cstring
+      to: u8 expect $start + size
+      size: u8 expect end(size) - $start
+      next: Node at to if to < $end
+    }
+    """
+
+  with_files(description, "bob\0\u{6}\u{6}ann\0\u{c}\u{6}eve\0\u{12}\u{6}", () => {
+    expect_set_and_mended("head.name alexis --force", printed("""
+      head.name = "bob" -> "alexis"
+      head.to = 6 -> 9
+      head.size = 6 -> 9
+      head.next.to = 12 -> 15
+      head.next.next.to = 18 -> 21
+      """))
+  })
+}
