@@ -201,6 +201,17 @@ test "however far entries have shifted, no field is rewritten that was right" (s
   }
 }
 
+test "after a name gets any other length, a mend leaves just the file that it should" (seed: u64) {
+  var rng = random.new(seed)
+  container = containers.random_container(edit rng)
+  for renamed in container.renamed(edit rng) {
+    Log.line("{container.written()} over {renamed.stale.map(byte => Int(byte))}")
+    Fs.files["file"] = renamed.stale
+    _ = mend(container.written(), is_forced: true)
+    expect io.read("file") == renamed.mended
+  }
+}
+
 test "an offset is mended though its stale tag lies over what it's worked out from" {
   Fs.files["file"] = concat([[1, 12, 1, 7, 7], "OK"])
   fields = "to: u8 expect end(body) size: u8 expect n + 1 n: u8 body: bytes(size)"
