@@ -178,6 +178,10 @@ and exits with:
   or that could only be met by rewriting a field that's right.
 - 1 if damage, or an expectation that can't be worked out, would remain at or below the path.
 
+A field that's named in an expression is mended before it's read, wherever it lies. So stale offsets and lengths
+don't mislead a forced `mend`. They can if an offset only gets at a mended field by its bytes, through a checksum or
+a field that's laid over it. A file may then be refused though it has no circle.
+
 It works in rounds, each of which goes over all the expectations. It gives up on a circle once a field in
 it has changed in more than 8 rounds, once it sees the rounds repeat, or after 8 more rounds than there are
 expectations.
@@ -218,8 +222,8 @@ of the expectations that it may affect. To find them it visits each one that use
 isn't given by plain `start`, `end`, `$start` or `$here`, or is in a record with jumps.
 
 `check` gets through about a million expectations a second. `mend` takes up to ten times as long, and keeps
-about 300 bytes for each. Even a long chain usually takes one or two rounds. But it takes a round a step if
-each step needs both a later field's mended value and a new layout or argument. `set --mend` does the
+about 300 bytes for each. Even a long chain usually takes one or two rounds. But it can take a round a step if
+each step needs both a new layout or argument and a later field that it doesn't name. `set --mend` does the
 work of both commands, and then reads the value back.
 
 ## What's proved, and what's tested
@@ -297,7 +301,8 @@ Only tested, without the model:
 - That leaving out ways to a shared thing changes no answer, and hides no loop or disturbed field. Random
   graphs of nodes are compared with `show`, which takes every way. NOTES.md says where this has a limit.
 - That each command reports a loop just if there is one, which is compared with a plain search of random trees.
-- That `mend` finds the values when there's no circle, gives up on one, undoes a failed write, and takes
+- That `mend` finds the values when there's no circle, and leaves just the right file after a name in a list or a
+  table gets another length. Also that it gives up on a circle, undoes a failed write, and takes
   turns with other edits.
 - That `set --mend` leaves the bytes and prints the lines of `set` and then `mend`, and that `check` then passes,
   which are compared on random files. Also its warnings, the order and undoing of its writes, that it takes

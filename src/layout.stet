@@ -7,6 +7,7 @@ import ./memo { Memo }
 import ./numbers
 import ./problem { Problem }
 import ./source { Patch, Source, Span }
+import ./sweep { Sweep }
 import ./traits { Traits }
 import ./values { Encoding }
 import ./watch { Watch }
@@ -79,9 +80,6 @@ data Reference {
   selectors: List<Selector>,
 }
 
-// A field is known by its name and its start. With none, its bytes count.
-pub type Assumptions = Map<(Name, Size), Value?>
-
 pub type Layout {
   pub readonly description: read Description,
   pub source: Source,
@@ -95,8 +93,8 @@ pub type Layout {
   // While `mend` looks for values, this is told what each expression reads.
   pub watch: Watch? = none,
 
-  // Values that expressions take these fields to have, whatever their bytes say.
-  pub assumed: Assumptions = Map(),
+  // While `mend` sweeps the file, each field that an expression reads is mended first.
+  pub sweep: Sweep? = none,
 }
 
 pub fn Layout.new(description: Description, take source: Source) -> Layout {
@@ -600,27 +598,20 @@ fn Layout.read_reference(
   selectors: [Selector],
 ) -> Value {
   place = @referenced_place(edit frame, index, earlier, selectors)
-  if not @assumed.is_empty() and @assumption(frame, earlier, selectors, place) is some(value) {
-    return value
+  if @sweep is not none {
+    match selectors.last() {
+      none => sweep.prepare(edit self, frame, earlier, place)
+      some(:member(name)) => {
+        above = @referenced_place(edit frame, index, earlier, selectors[..selectors.size - 1])
+        record = above.frame() else panic("a member is in a record")
+        named = @description.records[record.record].find(name) else panic("the member was found")
+        sweep.prepare(edit self, record, named, place)
+      }
+      some(:item(_)) => {}
+    }
   }
 
   @value_of(place)
-}
-
-fn Layout.assumption(
-  self,
-  frame: Frame,
-  named: Size,
-  selectors: [Selector],
-  place: Place,
-) -> Value? {
-  name = match selectors.last() {
-    none => @description.records[frame.record].fields[named].name
-    some(:member(last)) => last
-    some(:item(_)) => return none
-  }
-
-  copy try @assumed.get((name, place.start))
 }
 
 fn Layout.referenced_place(

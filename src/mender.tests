@@ -219,6 +219,24 @@ test "an offset is mended though its stale tag lies over what it's worked out fr
   expect planned.audit.lines == ["to = 1 -> 5", "size = 12 -> 2"]
 }
 
+test "an offset may need a chain of later fields, of any length" {
+  count = each(1..=10)
+  chain = List.filled_by(count, at => "f{at}: u8 expect f{at + 1} + 1").join(" ")
+  Fs.files["file"] = List.filled(count + 4, u8(0))
+  _ = mend(
+    "to: u8 expect f0 + 2 tag: text(2) at to expect \"OK\" {chain} f{count}: u8",
+    is_forced: true,
+  )
+  expect io.read("file")
+    == concat([[u8(count + 2)], List.filled_by(count + 1, at => u8(count - at)), "OK"])
+}
+
+test "a field outside the path isn't taken to be mended, though one inside names it" {
+  Fs.files["file"] = [0, 8]
+  text = "n: u8 expect (n + later + 1) / 2 later: u8 expect 1"
+  expect mend(text, "n").audit.lines == ["n = 0 -> 8"]
+}
+
 test "a mend can be planned for a file with an unwritten edit" {
   Fs.files["file"] = concat([[5], "bob\0no"])
   description = parser.parse(`to: u8 expect end(name) name: cstring tag: text(2) expect "OK"`)

@@ -4,7 +4,7 @@ import io
 import ./expectations { Search, work_out }
 import ./expressions { Value }
 import ./field_path { Damage, FieldPath }
-import ./layout { Assumptions, Frame, Layout }
+import ./layout { Frame, Layout }
 import ./source { Span }
 import ./values
 import ./walker { Leaf }
@@ -38,29 +38,23 @@ pub fn expected_value(edit layout: Layout, edit frame: Frame, index: Size) -> Va
   work_out(edit layout, edit frame, index, expression)
 }
 
-// Has the layout pretend that a field holds the value, and returns whether that fits. If not, it's
+// Has the layout pretend that a field holds the value, if that fits. If not, it's
 // no fault yet, since the value may not be final.
-pub fn try_value(edit layout: Layout, leaf: Leaf, value: Value) -> Bool {
-  if leaf.span.size() > values.max_held_size { return false }
-  bytes = values.encode(leaf.encoding, leaf.span.size(), value) catch _ { return false }
+pub fn try_value(edit layout: Layout, leaf: Leaf, value: Value) {
+  if leaf.span.size() > values.max_held_size { return }
+  bytes = values.encode(leaf.encoding, leaf.span.size(), value) catch _ { return }
   if layout.source.with_bytes(leaf.span, held => held != bytes) {
     layout.pretend(leaf.span.start, bytes)
   }
-
-  true
-}
-
-pub data Proposal {
-  values: Assumptions = Map(),  // which has none for a target that was left as it is
-  circular: Set<Span> = Set(),  // a field from each circle of expectations
 }
 
 // A target, and the spans that it waits for. The last of those comes first.
 data Task { target: Size, awaited: List<Span> = [] }
 
-// Leaves the layout pretending that the file has the proposed values.
-pub fn propose(edit layout: Layout, take targets: Targets) -> Proposal fails io.Error {
-  var proposal = Proposal {}, is_done = List.filled(targets.all.size, false), tasks = List<Task>()
+// Leaves the layout pretending that the file has the proposed values. Returns a field from each
+// circle of expectations.
+pub fn propose(edit layout: Layout, take targets: Targets) -> Set<Span> fails io.Error {
+  var circular = Set<Span>(), is_done = List.filled(targets.all.size, false), tasks = List<Task>()
   layout.watch = Watch(targets.spans())
   for first in 0..targets.all.size {
     if not is_done[first] { tasks.push(Task { target: first }) }
@@ -83,20 +77,17 @@ pub fn propose(edit layout: Layout, take targets: Targets) -> Proposal fails io.
       }
 
       is_done[task.target] = true
-      if reads.has_own_bytes or reads.has_paused_field { proposal.circular.add(target.leaf.span) }
+      if reads.has_own_bytes or reads.has_paused_field { circular.add(target.leaf.span) }
 
       // The field that closes a circle keeps its value, and the others go by that.
-      is_set = not reads.has_paused_field
-        and expected is some(value)
-        and try_value(edit layout, target.leaf, value)
-      name =
-        layout.description.records[targets.frames[target.frame].record].fields[target.index].name
-      proposal.values[(name, target.leaf.span.start)] = if is_set { expected } else { none }
+      if not reads.has_paused_field and expected is some(value) {
+        try_value(edit layout, target.leaf, value)
+      }
     }
   }
 
   layout.watch = none
-  proposal
+  circular
 }
 
 fn watch_of(edit layout: Layout) -> edit Watch { layout.watch else panic("a proposal is watched") }

@@ -11,8 +11,8 @@ fn proposed(text: Str, contents: [u8]) -> (List<u8>, Int) {
   file = io.open("file")
   var layout = Layout(description, Source(file))
   targets = Targets(edit layout, FieldPath())
-  proposal = propose(edit layout, targets)
-  (layout.source.bytes(Span { start: 0, end: contents.size }), proposal.circular.size)
+  circular = propose(edit layout, targets)
+  (layout.source.bytes(Span { start: 0, end: contents.size }), circular.size)
 }
 
 test "one pass follows a chain of later fields, however they're read" {

@@ -114,6 +114,23 @@ expect_mended(
 sized = "rows: Row[] record Row { size: u8 expect 2 * n, n: u8, body: bytes(size) }"
 expect_mended(sized, b"\0\1ab" * count, b"\2\1ab" * count, "--force")
 
+# A longer name shifts a whole list, whose links need later sizes, and whose flags need later nodes.
+listed = """
+    head: Node
+    record Node {
+      name: cstring, more: u32 expect to < $end and next.more + 1
+      to: u32 expect $start + size, size: u32 expect end(size) - $start
+      next: Node at to if to < $end
+    }"""
+later = [b"bob\0" + words([0, 16 * (node + 1), 16]) for node in range(1, count)]
+shifted = [b"bob\0" + words([int(node < count - 1), 16 * (node + 1) + 3, 16]) for node in range(1, count)]
+expect_mended(
+    listed,
+    b"".join([b"alexis\0" + words([0, 16, 16]), *later]),
+    b"".join([b"alexis\0" + words([1, 19, 19]), *shifted]),
+    "--force",
+)
+
 count = 3000
 wide = " ".join(f"f{at}: u32 expect f{at + 1} + 1" for at in range(count)) + f" f{count}: u32"
 expect_mended(wide, bytes(4 * count + 4), words(range(count, -1, -1)))

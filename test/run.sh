@@ -59,6 +59,13 @@ echo 'a: A(190) record A(n) { a: A(n - 1) if n c: B[until b.z == 0] if n == 0 z:
   record B { y: u8 b: A(190) at 0 }' > deep
 same "$(exit_code get deep dot.png a.z)" 1
 
+# So does that, under as many fields as a mend works out inside each other.
+echo 'to: u8 expect 1 tag: u8 at to expect 5 a: A(190) at 2
+  record A(n) { a: A(n - 1) if n k: u8 if n == 0 expect end(b) b: A(190) at $start + 1 if n == 0 and $start < 9
+    far: B(190) at 0 if n == 0 c: bytes(0 * k + ($start >= 5 and far.z)) if n == 0 }
+  record B(n) { a: B(n - 1) if n b: B(190) at 0 if n == 0 c: bytes(b.z) if n == 0 z: u8 }' > deep
+same "$(exit_code mend deep dot.png --force)" 1
+
 # Where the program is itself an ELF file, it makes a real sample.
 if [ "$(head -c 4 "$PROGRAM" | tail -c 3)" = ELF ]; then
   same "$("$PROGRAM" get "$examples/elf64.fields" "$PROGRAM" header.magic)" '\x7fELF'
