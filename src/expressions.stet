@@ -181,7 +181,6 @@ fn shifted_left(a: i128, count: i128) -> i128? {
 
   if count <= max_exponent { return a.checked_mul(i128(1) << Int(count)) }
   proof is_huge(count)
-  prove if a > 0 { a * (1 << count) >= (1 << count) }
   prove if a < -1 { a * (1 << count) <= -2 * (1 << count) }
   if a == -1 and count == max_exponent + 1 { return i128.min_value() }
   if a == 0 { 0 } else { none }
