@@ -57,8 +57,8 @@
 - After damage, the fields that follow it can't be placed, up to the end of the nearest `within` or
   jump. Jumps that don't depend on it are still followed.
 - A `dump` from offset 0 reports all damage, even in an empty `within` that lies there. From a later one, it
-  still reports an earlier `within` that's cut short. A choice's type has jumps if the chosen one does, or
-  if it can't be made and any of them does.
+  still reports an earlier `within` that's cut short. It reads one that holds a choice if the chosen type has
+  jumps, or if no choice can be made and any of the types has.
 - The warning that fields "weren't checked" names only the first such damage, which may be a loop. It's
   also given if the edit changes what's wrong with a damaged field. It's left out if the damage hides no
   field, or only ones in a part that has no jumps and lies clear of the edit.

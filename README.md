@@ -178,9 +178,10 @@ and exits with:
   or that could only be met by rewriting a field that's right.
 - 1 if damage, or an expectation that can't be worked out, would remain at or below the path.
 
-A field that's named in an expression is mended before it's read, wherever it lies. So stale offsets and lengths
-don't mislead a forced `mend`. They can if an offset only gets at a mended field by its bytes, through a checksum or
-a field that's laid over it. A file may then be refused though it has no circle.
+A field that an expression names is mended before it's read, wherever it lies. So a forced `mend` doesn't
+go by stale offsets and lengths. It still can if an offset only gets at a mended field by its bytes, through a
+checksum or a field that's laid over it. Such a file may be refused though it has no circle, or have two
+lengths changed that agreed with each other. Name the field to avoid that.
 
 It works in rounds, each of which goes over all the expectations. It gives up on a circle once a field in
 it has changed in more than 8 rounds, once it sees the rounds repeat, or after 8 more rounds than there are
@@ -228,7 +229,7 @@ work of both commands, and then reads the value back.
 
 ## What's proved, and what's tested
 
-The proofs are about what's written once a field has been found. They have these gaps in common, which only
+Most proofs are about what's written once a field has been found. They have these gaps in common, which only
 tests cover:
 - Reading the command line, finding a field and its `within`, and all that's printed, including warnings.
 - Before it writes, a command tries its change out in memory. It's proved to obey what that trial finds. It

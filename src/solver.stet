@@ -38,8 +38,8 @@ pub fn expected_value(edit layout: Layout, edit frame: Frame, index: Size) -> Va
   work_out(edit layout, edit frame, index, expression)
 }
 
-// Has the layout pretend that a field holds the value, if that fits. If not, it's
-// no fault yet, since the value may not be final.
+// Has the layout pretend that a field holds the value, if that fits. If not, it's no fault yet,
+// since the value may not be final.
 pub fn try_value(edit layout: Layout, leaf: Leaf, value: Value) {
   if leaf.span.size() > values.max_held_size { return }
   bytes = values.encode(leaf.encoding, leaf.span.size(), value) catch _ { return }
