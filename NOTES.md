@@ -1,36 +1,25 @@
 # Notes
 
-## Open questions about the spec
-- Should `mend` change a field that's right, if another that shares its bytes needs that? An example is
-  `a: u8 expect a & 7  b: u8 at 0 expect 2` over a 1. Rule 16 says never, so it's refused with exit code 2.
-
 ## Rules that must always hold
-1. An edit changes only the bytes of the field that I named, and any further ones that its new value
-   takes in a `within`. With `--mend`, it also changes those that rule 12 allows.
-2. An edit that would move or resize another field is refused unless I insist, and a refused edit
-   changes nothing.
+1. An edit changes only the bytes of the field that I named, and any further ones that its new value takes in a
+   `within`. A value that has its own `within` changes no byte outside it, and never the file's size. Any other
+   value only takes bytes from another field if I insist. Mending never changes the file's size, and each byte
+   that it changes belongs, in the mended file, to a field that it printed.
+2. An edit that would move or resize another field is refused unless I insist. A refused edit or mend changes
+   nothing.
 3. Every byte is reported exactly once, as belonging to one field, to several or to none.
-4. A value that I set reads back as that value, unless I insisted and was told that it won't. One that
-   doesn't fit is refused, and never cut.
-5. One element of a huge file appears without the rest being read, and it's the same element that
-   a full listing shows.
-6. A damaged file never crashes the command. I'm told what's wrong, and see the fields that can
-   still be placed.
-7. A value that would run past its `within` is never written, whether or not I insist.
-8. Setting a value that has its own `within` changes no byte outside it, and never the file's size.
-   What `--mend` then mends goes by rule 12.
-9. A value that I set without `--force` never takes bytes from another field, outside its own `within`.
-10. Many ways to the same bytes never keep `gaps`, `map`, `dump` or `set` busy, and never let an edit
-    through that would disturb a field.
-11. After `mend` succeeds, `check` of the same path exits with 0.
-12. Every byte that `mend` changes belongs, in the mended file, to a field that it printed. A refused
-    `mend` changes nothing, and none changes the file's size.
-13. Expectations never affect the layout, or the answers and speed of `get`, `show`, `dump`, `gaps` and
-    `map`.
-14. After `set --mend` succeeds, `check` exits with 0, and the file has the same bytes as after `set` and
-    then `mend`, each with the same `--force`.
-15. A file without a loop is never reported as having one.
-16. Mending never rewrites a field whose original value would meet its own expectation in the mended file.
+4. A value that I set reads back as that value, unless I insisted and was told that it won't. One that doesn't
+   fit its field, or would run past its `within`, is refused even if I insist, and is never cut.
+5. One element of a huge file appears without the rest being read, and it's the same element that a full listing
+   shows.
+6. A damaged file never crashes the command. I'm told what's wrong, and see the fields that can still be placed.
+   A file without a loop is never reported as having one.
+7. Many ways to the same bytes never keep `gaps`, `map`, `dump` or `set` busy, and never let an edit through
+   that would disturb a field.
+8. After `mend` or `set --mend` succeeds, `check` of what was mended exits with 0. `set --mend` leaves the same
+   bytes as `set` and then `mend`, each with the same `--force`.
+9. Mending never rewrites a field whose original value would meet its own expectation in the mended file. That
+   holds even if another field that shares its bytes needs the change, so such a mend is refused.
 
 ## Other rules that a user would notice
 - A forced value of another length that can't be written in place replaces the old value's bytes, and
@@ -107,7 +96,7 @@
 - Without `--force`, `mend` reports a disturbed field before any other cause, and warns as `set` does if
   damage outside its path hides fields. A circle or a value that doesn't fit comes before damage.
 - If a forced `mend` moves a field, its original value is what the file held at its new place.
-- For rule 16, one field at a time gets its original bytes back, where it lies in the mended file. Its record
+- For rule 9, one field at a time gets its original bytes back, where it lies in the mended file. Its record
   keeps its place and arguments.
 - `mend` makes one write for each field, so a kill or a power cut can leave just some of them mended.
   If only the sync at the end fails, the writes stay and it exits with 2, as `set` does.
