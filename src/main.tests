@@ -1999,6 +1999,7 @@ test "one that doesn't is refused, however it's closed" with scenarios {
 test "a field that's right isn't rewritten, even for the sake of another" with scenarios {
   reason = "the expectations don't settle without changing a, which is right as it is"
   with_files("", [], () => {
+    expect_unmended("a: u8 expect a & 7 b: u8 at 0 expect 2", "", [1], 2, reason)
     for own in ["a & 7", "sum(a + 1, a + 2)"] {
       expect_unmended("a: u8 expect {own} b: u8 at 0 expect 2", "", [1, 0, 1, 2], 2, reason)
     }
@@ -2356,5 +2357,62 @@ test "so is each link of a list" with scenarios {
       head.next.to = 12 -> 15
       head.next.next.to = 18 -> 21
       """))
+  })
+}
+
+test "show prints signed numbers and floats, in the file's byte order or their own" with scenarios {
+  description = "endian big kind: i16 scale: f32 size: u16le ids: u8[until == 0]"
+  with_files(description, "é?@\0\0\u{5}\0\u{7}\0", () => {
+    expect run_command("show d f") == printed("""
+      00000000  c3 a9                    |..      |  kind = -15447
+      00000002  3f 40 00 00              |?@..    |  scale = 0.75
+      00000006  05 00                    |..      |  size = 5
+      00000008  07                       |.       |  ids[0] = 7
+      00000009  00                       |.       |  ids[1] = 0
+      """)
+  })
+}
+
+test "gaps lists what's unexplained on both sides of a jump's target" with scenarios {
+  with_files("to: u8 name: cstring within 4 tail: u8 at to", "\u{7}a\0..xyZw", () => {
+    expect run_command("gaps d f")
+      == printed("00000003..00000007  4 bytes\n00000008..00000009  1 byte")
+  })
+}
+
+test "get lists what follows a within whose choice has no case" with scenarios {
+  with_files("kind: u8 body: choice kind \{ 1 => u16 } within 2 last: u8", [2, 0, 0, 9], () => {
+    expect run_command("get d f") == CommandResult {
+      ..stopped(1, "body: the choice has no case for 2"),
+      stdout: "kind = 2\nlast = 9\n",
+    }
+  })
+}
+
+test "check counts the expectations in a tree that has a loop" with scenarios {
+  with_files(tree_format, [2, 0, 1, 2, 3, 2, 0, 5, 1, 2, 0, 3], () => {
+    expect run_command("check d f") == CommandResult {
+      ..stopped(1, "root.kids[1].kids: the jump to 0x0 leads back to itself"),
+      stdout: "3 checked, 0 unmet\n",
+    }
+  })
+}
+
+test "a total that's set to a wrong number is mended back, if that's forced" with scenarios {
+  with_files("a: u8 b: u8 total: u8 expect a + b", [1, 2, 3], () => {
+    expect run_command("set d f total 9 --mend")
+      == refused("total", "after mending, it wouldn't read back, as its path then holds 3")
+    expect_set_and_mended(
+      "total 9 --force",
+      warned("total = 3 -> 9\ntotal = 9 -> 3", "total won't read back: its path then holds 3"),
+    )
+  })
+}
+
+test "a mend of one record warns that it breaks a sum outside it" with scenarios {
+  description =
+    "total: u8 expect sum(1, $end) row: Row record Row \{ id: u8, twice: u8 expect 2 * id }"
+  with_files(description, [4, 4, 0], () => {
+    expect run_command("mend d f row") == stale("row.twice = 0 -> 8", "total")
   })
 }
