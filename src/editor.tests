@@ -36,7 +36,7 @@ test "an edit of any kind of value ends as the model's does" (seed: u64) {
   expect_agreement(seed, 10, each(Targets.all), change => change.target.kind is not :byte)
 }
 
-test "so does one that changes a layout" (seed: u64) {
+test "an edit that changes a layout ends as the model's does" (seed: u64) {
   expect_agreement(seed, 10, :fixed_sizes, change => not change.keeps_layout(change.in_place()))
 }
 

@@ -41,7 +41,7 @@ test "each way of disturbing a field is found" {
     == "a would be damaged (offset 9 is outside the file)"
 }
 
-test "a field that's laid over the edited bytes counts too" {
+test "a field that's laid over the edited bytes can be disturbed" {
   expect outcome("n: u8 a: bytes(n) raw: u8 at 0", ones, "raw", 2) == "a would be resized"
   expect outcome("a: u8[3] s: cstring at 0", [1, 1, 0], "a[1]", 0) == "s would be resized"
   expect outcome("n: u8 a: u8 at n - 1", ones, "a", 2) == "a would move from 0x0 to 0x1"
@@ -93,7 +93,7 @@ test "each way in which damage hides fields is noticed" {
   expect hider("n: u8 a: L at 0 record L \{ next: L at 0 }") == "a.next"
 }
 
-test "damage that hides nothing from an edit isn't" {
+test "damage that hides nothing from an edit isn't named" {
   expect hider(
     each(
       "n: u8 a: bytes(99)",

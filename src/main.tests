@@ -636,7 +636,7 @@ fn expect_lost_room(fields: Str, path: Str, value: Str, reason: Str) {
 
 const one_byte_short = "it has room for only 1 byte, and would take 2"
 
-test "nor does it write any other kind of value past a within that it shrinks" with scenarios {
+test "force doesn't write a value of a fixed size past a within that it shrinks" with scenarios {
   with_files("", [], () => {
     expect_lost_room("v: u16 within n", "v", "1", one_byte_short)
     expect_lost_room("v: text(2) within n", "v", `'\x01'`, one_byte_short)
@@ -655,7 +655,7 @@ test "nor does it write any other kind of value past a within that it shrinks" w
   })
 }
 
-test "nor one that would get a new within, type or place, and not fit there" with scenarios {
+test "force doesn't write a value that wouldn't fit its new within, type or place" with scenarios {
   with_files("", [], () => {
     records = "record A \{ v: u16 } record B \{ v: bytes within 1 }"
     expect_lost_room("r: choice n \{ 2 => A, 1 => B } {records}", "r.v", "1", one_byte_short)
@@ -692,7 +692,8 @@ test "a value that would give itself another size has to be forced" with scenari
   })
 }
 
-test "so has one that would give itself another type, and not read back" with scenarios {
+test "a value that would give itself another type, and not read back, has to be forced"
+    with scenarios {
   with_files("n: u8 at 0 v: choice n \{ 0 => u8, else => i8 }", [0], () => {
     expect run_command("set d f v 200")
       == refused("v", "v would change its own type, and read back as another value")
@@ -737,7 +738,7 @@ test "a value beyond a loop that wouldn't read back has to be forced" with scena
   })
 }
 
-test "a damaged field isn't moved or resized without --force either" with scenarios {
+test "a damaged field isn't moved or resized without --force" with scenarios {
   contents = concat(["\u{7}alice\0DATA"])
   with_files("kind: u8 name: cstring body: choice kind \{ 1 => u32 }", contents, () => {
     expect run_command("set d f name al").exit_code == 3
@@ -800,7 +801,7 @@ test "gaps and map don't take every way to a shared node" with scenarios {
   })
 }
 
-test "nor does dump, which names only eight of them" with scenarios {
+test "dump doesn't take every way to a shared node, and names only eight owners" with scenarios {
   labels = [
     "root.left*4.tag = 65",
     "root.left.left.left.right.tag = 65",
@@ -863,7 +864,7 @@ test "a loop is reported, though only the last of many ways makes one" with scen
   })
 }
 
-test "nor does set, which still refuses to disturb a field" with scenarios {
+test "set doesn't take every way to a shared node, but refuses to disturb a field" with scenarios {
   with_files(node_format, doubling_nodes(), () => {
     expect run_command("set d f root.right*4.tag 66") == printed("root.right*4.tag = 65 -> 66")
     expect read_file_bytes("f") == concat([doubling_nodes()[..12], "B", doubling_nodes()[13..]])
@@ -902,7 +903,8 @@ test "a field that a loop hides on the first ways is compared on a later one" wi
   })
 }
 
-test "so is one that only loops once the edit has changed a record's type" with scenarios {
+test "an edit is refused if it changes a record's type, so that a shared field loops"
+    with scenarios {
   description = """
     n: u8
     first: Shared at 0
@@ -918,7 +920,8 @@ test "so is one that only loops once the edit has changed a record's type" with 
   })
 }
 
-test "so is one that the edit would mend, though the first way there would loop" with scenarios {
+test "an edit is refused if a field would appear, though the first way there would loop"
+    with scenarios {
   description = """
     first: Outer at 0
     last: Shared at 0
@@ -975,7 +978,7 @@ test "whatever fails, an edit that shifts bytes is made wholly or not at all" wi
   with_archive(() => check_all_or_nothing("set d f note hello --force"))
 }
 
-test "so is an edit in place" with scenarios {
+test "whatever fails, an edit in place is made wholly or not at all" with scenarios {
   with_archive(() => check_all_or_nothing("set d f check 0x0707", except: [:cut_short]))
 }
 
@@ -1160,7 +1163,7 @@ test "map gives each byte the model's count of owners" (seed: u64) with scenario
   with_random_files(seed, (edit _, _, expected) => check_map(expected))
 }
 
-test "all three agree with the model on each small array" with scenarios {
+test "show, dump and map agree with the model on each small array" with scenarios {
   var rng = random.new(1)
   with_files(
     "",
@@ -1502,7 +1505,7 @@ test "map and dump give a shared byte the owners that show lists" (seed: u64) wi
   })
 }
 
-test "where show meets a loop they report one, and agree with each other" (seed: u64)
+test "where show meets a loop, map and dump report one, and agree with each other" (seed: u64)
     with scenarios {
   with_random_graph(seed, has_loops: true, (edit _, _) => {
     (shown, mapped, dumped) =
@@ -1645,7 +1648,7 @@ test "what several jumps lead to is checked once, under its first path" with sce
   })
 }
 
-test "so is a loop, even if the path ends in it" with scenarios {
+test "check goes round a loop once, even if the path ends in it" with scenarios {
   description = "list: Node at 0 record Node \{ to: u8 expect 1 - $start, next: Node at to }"
   with_files(
     description,
@@ -1863,7 +1866,7 @@ test "what mending breaks is mended too, unless it's outside the path" with scen
   })
 }
 
-test "only final values count" with scenarios {
+test "mend goes by the final values of the fields that an expectation reads" with scenarios {
   with_files("", [], () => {
     for first in ["a: u8 expect b * 2", "a: u8 expect 2 * sum(b + 1, 3)"] {
       expect_mended("{first} b: u8 expect 1", "", [2, 200, 1], [2, 1, 1], "b = 200 -> 1")
@@ -1905,7 +1908,7 @@ test "a refused mend says why, and changes nothing" with scenarios {
   )
 }
 
-test "damage outside the path only gets a warning" with scenarios {
+test "mend only warns of damage outside its path" with scenarios {
   with_files("a: u8 expect 2 b: bytes(9) c: u8[a]", [1], () => {
     result = run_command("mend d f a")
     expect result.exit_code == 0 and result.stderr.contains("weren't checked")
@@ -1929,7 +1932,7 @@ test "if a write stops partway, mend undoes those that it made" with scenarios {
 
 const tagged_format = `tag_at: u8 expect end(name) name: cstring tag: text(2) at tag_at expect "OK"`
 
-test "with --force, the new layout decides where the fields lie" with scenarios {
+test "in a forced mend, the new layout decides where the fields lie" with scenarios {
   with_files("", [], () => {
     before = concat([[5], "alice\0OK"])
     after = concat([[7], "alice\0OK"])
@@ -1940,7 +1943,7 @@ test "with --force, the new layout decides where the fields lie" with scenarios 
   })
 }
 
-test "and which expectations there are" with scenarios {
+test "in a forced mend, the new layout decides which expectations there are" with scenarios {
   description = "a: u8 expect 2 gone: u16 if a == 1 expect 1 << 20 new: u8 if a == 2 expect 7"
   with_files("", [], () => {
     expect_mended(description, "--force", [1, 1, 1], [2, 7, 1], "a = 1 -> 2\nnew = 1 -> 7")
@@ -1974,7 +1977,7 @@ test "a circle is mended if it settles" with scenarios {
   })
 }
 
-test "one that doesn't is refused, however it's closed" with scenarios {
+test "a circle that doesn't settle is refused, however it's closed" with scenarios {
   with_files(
     "",
     [1, 1, 1, 1],
@@ -2006,7 +2009,7 @@ test "a field that's right isn't rewritten, even for the sake of another" with s
   })
 }
 
-test "a field that would move itself needs --force" with scenarios {
+test "mending a field that would move itself needs --force" with scenarios {
   with_files("", [], () => {
     expect_unmended("a: u8 b: u8 at a expect 1", "", [0, 0], 3, "b would move from 0x0 to 0x1")
   })
@@ -2215,7 +2218,7 @@ test "a value isn't set if mending its within would cut more than its padding" w
 }
 
 // Random files hardly ever get here.
-test "nor if mending would leave it past a within around it" with scenarios {
+test "a value isn't set if mending would leave it past a within around it" with scenarios {
   record = "record R \{ items: u8[] }"
   with_files("size: u8 expect 2 r: R within size {record}", [3, 0, 0, 0], () => {
     expect run_command("set d f r.items.2 9 --mend --force") == stopped(
@@ -2338,7 +2341,7 @@ test "an offset is mended after the size that it needs, which isn't a circle" wi
   })
 }
 
-test "so is each link of a list" with scenarios {
+test "each link of a list is mended after the size that it needs" with scenarios {
   description = """
     head: Node
     record Node \{

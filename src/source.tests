@@ -57,7 +57,7 @@ test "a patched source has the new bytes between the old ones" {
     == concat([contents[..span.start], bytes, contents[span.end..]])
 }
 
-test "so has a patched copy" {
+test "a patched copy has the new bytes between the old ones" {
   contents = numbered(2 * page_size + each(0, 1))
   Fs.files["file"] = contents
   start = each(0, page_size - 1, contents.size - 2)

@@ -40,6 +40,6 @@ test "the spans are those of the model's values" (seed: u64) {
   }
 }
 
-test "no shortcut over an array changes them" {
+test "no shortcut over an array changes the spans" {
   for format in formats.small_arrays() { expect_same_spans(format, formats.small_file) }
 }

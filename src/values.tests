@@ -37,7 +37,7 @@ test "any float but a NaN can be typed back as it's shown" (
   if text != "NaN" { expect parse(:float(order), size, text) == bytes[..size] }
 }
 
-test "the odd floats can be typed back too" {
+test "the odd floats can be typed back as they're shown" {
   text = each("-0", "NaN", "Infinity", "-Infinity")
   expect shown(:float(:big), parse(:float(:big), each(4, 8), text)) == text
 }
