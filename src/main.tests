@@ -1070,21 +1070,15 @@ fn read_row(line: Str) -> Row {
   }
 }
 
-// Returns the paths in a label, sorted.
 fn paths_in(label: Str) -> List<Text> {
-  label.words().filter(word => word.starts_with("top")).map(word => copy word).sorted()
+  label.words().filter(word => word.starts_with("top")).map(word => copy word)
 }
 
 fn check_show(edit rng: random.Rng, expected: Model) {
   result = run_command("show d f")
   expect result.exit_code == Int(expected.is_damaged)
-  var shown = List<(Text, Int, Int)>()
-  for row in result.stdout.lines().map(line => read_row(line)) {
-    if not row.label.is_empty() { shown.push((paths_in(row.label)[0], row.offset, 0)) }
-    shown[shown.size - 1].2 = row.offset + row.bytes.size
-  }
-
-  expect shown == expected.values.map(value => (value.path, value.start, value.end))
+  expect extents(result)
+    == expected.values.map(value => Extent { path: value.path, start: value.start, end: value.end })
   value = expected.values[rng.below(expected.values.size)]
   alone = run_command("show d f {value.path}").stdout
   expect not alone.is_empty() and result.stdout.contains(alone)
@@ -1100,22 +1094,14 @@ fn check_dump(edit rng: random.Rng, expected: Model) {
   for (start, end) in [(0, size), (from, from + rng.below(size - from + 1))] {
     result = run_command("dump d f --from {start} --size {end - start}")
     if end - start == size { expect result.exit_code == Int(expected.is_damaged) }
-    var at = start, owners = List<Text>(), has_more = false
-    for row in result.stdout.lines().map(line => read_row(line)) {
-      expect row.offset == at
-      if not row.label.is_empty() {
-        (owners, has_more) = (paths_in(row.label), row.label.starts_with("(more than 8 fields) "))
-      }
-
-      for byte in row.bytes {
-        all = expected.owners(at)
-        expect byte == expected.contents[at] and has_more == (all.size > 8)
-        expect owners.size == min(all.size, 8) and owners == all.filter(path => owners.has(path))
-        at += 1
-      }
+    dumped = dumped_bytes(result)
+    expect dumped.size == end - start
+    for index, byte in dumped {
+      (at, all) = (start + index, expected.owners(start + index))
+      expect byte.offset == at and byte.value == expected.contents[at]
+      expect byte.count == count_for(all) and byte.paths.size == min(all.size, 8)
+      expect byte.paths.sorted() == all.filter(path => byte.paths.has(path))
     }
-
-    expect at == end
   }
 }
 
@@ -1432,7 +1418,7 @@ fn extents(shown: CommandResult) -> List<Extent> {
       found.push(Extent { path: paths_in(row.label)[0], start: row.offset, end: row.offset })
     }
 
-    found[found.size - 1].end += row.bytes.size
+    found[found.size - 1].end = row.offset + row.bytes.size
   }
 
   found
@@ -1448,17 +1434,31 @@ fn owners_of(listed: [Extent], at: Int) -> List<Text> {
     .map(value => value.path)
 }
 
-// Returns what `dump` says of each byte: how many fields own it, and the paths that it names.
-fn dumped_owners(dumped: CommandResult) -> List<(Text, List<Text>)> {
-  var found = List<(Text, List<Text>)>(), label = ""
+// What `dump` says of one byte: how many fields own it, and the paths that it names.
+data DumpedByte { offset: Int, value: u8, count: Text, paths: List<Text> }
+
+fn dumped_bytes(dumped: CommandResult) -> List<DumpedByte> {
+  var found = List<DumpedByte>(), label = ""
   for row in dumped.stdout.lines().map(line => read_row(line)) {
+    expect not row.bytes.is_empty()
     if not row.label.is_empty() { label = row.label }
     count = if label.starts_with("(") { label.cut(')').0 + ")" } else { "" }
-    paths = label.words().filter(word => word.starts_with("top")).map(word => copy word)
-    found.grow_by(row.bytes.size, (count, paths))
+    for index, value in row.bytes {
+      found.push(DumpedByte { offset: row.offset + index, value, count, paths: paths_in(label) })
+    }
   }
 
   found
+}
+
+// Returns the count that `dump` should give a byte with these owners.
+fn count_for(owners: [Text]) -> Text {
+  match owners.size {
+    0 => "(no field)"
+    1 => ""
+    2..=8 => "({owners.size} fields)"
+    else => "(more than 8 fields)"
+  }
 }
 
 // Returns the word that `map` gives each byte.
@@ -1488,16 +1488,8 @@ test "map and dump give a shared byte the owners that show lists" (seed: u64) wi
     listed = extents(shown)
     owners = List.filled_by(contents.size, at => owners_of(listed, at))
     expect mapped_words(mapped) == owners.map(paths => word_for(paths))
-    expect dumped_owners(dumped) == owners.map(paths => {
-      count: Text = match paths.size {
-        0 => "(no field)"
-        1 => ""
-        2..=8 => "({paths.size} fields)"
-        else => "(more than 8 fields)"
-      }
-
-      (count, copy paths.first_items(8))
-    })
+    expect dumped_bytes(dumped).map(byte => (byte.count, byte.paths))
+      == owners.map(paths => (count_for(paths), copy paths.first_items(8)))
 
     for result in [mapped, dumped] {
       expect result.exit_code == shown.exit_code and problems(result) == problems(shown)
@@ -1510,7 +1502,7 @@ test "where show meets a loop, map and dump report one, and agree with each othe
   with_random_graph(seed, has_loops: true, (edit _, _) => {
     (shown, mapped, dumped) =
       (run_command("show d f"), run_command("map d f"), run_command("dump d f"))
-    expect mapped_words(mapped) == dumped_owners(dumped).map(((_, paths)) => word_for(paths))
+    expect mapped_words(mapped) == dumped_bytes(dumped).map(byte => word_for(byte.paths))
     for result in [mapped, dumped] {
       expect result.exit_code == shown.exit_code
       expect result.stderr.contains("leads back") == shown.stderr.contains("leads back")
