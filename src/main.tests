@@ -494,44 +494,46 @@ test "a within that's cut short has only the room that's left of it" with scenar
 }
 
 // Expects that `f` changes from `before` to `after`, with or without --force.
-fn expect_set(arguments: Str, before: [u8], after: [u8], line: Str) {
+fn expect_set(description: Str, arguments: Str, before: [u8], after: [u8], line: Str) {
   for option in ["", " --force"] {
-    write_file("f", before)
-    expect run_command("set d f {arguments}{option}") == printed(line)
-    expect read_file_bytes("f") == copy after
+    with_files(description, before, () => {
+      expect run_command("set d f {arguments}{option}") == printed(line)
+      expect read_file_bytes("f") == copy after
+    })
   }
 }
 
 test "a value grows in place in its own within" with scenarios {
-  with_files(person_format, [], () => {
-    expect_set("name alice", "bob\0\0\0\0\0*\0", "alice\0\0\0*\0", `name = "bob" -> "alice"`)
+  (bob, alice) = ("bob\0\0\0\0\0*\0", "alice\0\0\0*\0")
+  expect_set(person_format, "name alice", bob, alice, `name = "bob" -> "alice"`)
+  with_files(person_format, alice, () => {
     expect_no_room("name", "alexandr", "8 bytes", 9)
     expect run_command("dump d f") == printed("""
       00000000  61 6c 69 63 65 00        |alice.  |  name = "alice"
       00000006  00 00                    |..      |  (no field)
       00000008  2a 00                    |*.      |  age = 42
       """)
-
-    write_file("d", "count: varint within 2 next: u8")
-    expect_set("count 300", [5, 0, 42], [0xac, 2, 42], "count = 5 -> 300")
   })
+
+  counted = "count: varint within 2 next: u8"
+  expect_set(counted, "count 300", [5, 0, 42], [0xac, 2, 42], "count = 5 -> 300")
 }
 
 test "a padded varint keeps its length if the new value fits in it" with scenarios {
+  description = "n: varint end: u8"
   padded: [u8] = [0xc2, 0x80, 0, 7]
-  with_files("n: varint end: u8", [], () => {
-    expect_set("n 66", padded, padded, "n = 66 -> 66")
-    expect_set("n 300", padded, [0xac, 0x82, 0, 7], "n = 66 -> 300")
-    expect_set("n 0", padded, [0x80, 0x80, 0, 7], "n = 66 -> 0")
-    expect_set("n 0x1fffff", padded, [0xff, 0xff, 0x7f, 7], "n = 66 -> 2097151")
-    expect_shift("n 0x200000", padded, [0x80, 0x80, 0x80, 1, 7])
-    expect_shift("n 66", [0xac, 2, 7], [66, 7])
-  })
+  expect_set(description, "n 66", padded, padded, "n = 66 -> 66")
+  expect_set(description, "n 300", padded, [0xac, 0x82, 0, 7], "n = 66 -> 300")
+  expect_set(description, "n 0", padded, [0x80, 0x80, 0, 7], "n = 66 -> 0")
+  expect_set(description, "n 0x1fffff", padded, [0xff, 0xff, 0x7f, 7], "n = 66 -> 2097151")
+  expect_shift(description, "n 0x200000", padded, [0x80, 0x80, 0x80, 1, 7])
+  expect_shift(description, "n 66", [0xac, 2, 7], [66, 7])
 }
 
 test "the file keeps its size if a value with its own within ends it" with scenarios {
-  with_files("id: u8 name: cstring within 8", [], () => {
-    expect_set("name al", "\u{1}charlie\0", "\u{1}al\0rlie\0", `name = "charlie" -> "al"`)
+  (description, after) = ("id: u8 name: cstring within 8", "\u{1}al\0rlie\0")
+  expect_set(description, "name al", "\u{1}charlie\0", after, `name = "charlie" -> "al"`)
+  with_files(description, after, () => {
     expect run_command("dump d f") == printed("""
       00000000  01                       |.       |  id = 1
       00000001  61 6c 00                 |al.     |  name = "al"
@@ -541,9 +543,9 @@ test "the file keeps its size if a value with its own within ends it" with scena
 }
 
 test "a value may take shared bytes in its own within, and is forced in place" with scenarios {
-  with_files("name: cstring within 4 shared: u8 at 2", [], () => {
-    expect_set("name abc", "a\0..", "abc\0", `name = "a" -> "abc"`)
-    write_file("d", "name: cstring within 4 alias: cstring at 0")
+  overlaid = "name: cstring within 4 shared: u8 at 2"
+  expect_set(overlaid, "name abc", "a\0..", "abc\0", `name = "a" -> "abc"`)
+  with_files("name: cstring within 4 alias: cstring at 0", "abc\0", () => {
     expect run_command("set d f name x") == refused("name", "alias would be resized")
     expect read_file_bytes("f") == concat(["abc\0"])
     expect run_command("set d f name x --force").exit_code == 0
@@ -558,52 +560,45 @@ test "a value changes its length in place in the within of a record or an array"
     record Row \{ id: u8, name: cstring }
     """
 
-  with_files(description, [], () => {
-    expect_set(
-      "rows.0.row.name alexis",
-      "\u{1}bob\0\0\0\0\u{2}eve\0\0\0\0",
-      "\u{1}alexis\0\u{2}eve\0\0\0\0",
-      `rows[0].row.name = "bob" -> "alexis"`,
-    )
-
+  (before, after) = ("\u{1}bob\0\0\0\0\u{2}eve\0\0\0\0", "\u{1}alexis\0\u{2}eve\0\0\0\0")
+  line = `rows[0].row.name = "bob" -> "alexis"`
+  expect_set(description, "rows.0.row.name alexis", before, after, line)
+  with_files(description, after, () => {
     expect run_command("get d f") == printed("""
       rows[0].row.id = 1
       rows[0].row.name = "alexis"
       rows[1].row.id = 2
       rows[1].row.name = "eve"
       """)
-
-    write_file("d", "names: cstring[2] within 6")
-    expect_set("names.1 x", "a\0bcd\0", "a\0x\0d\0", `names[1] = "bcd" -> "x"`)
   })
+
+  pair = "names: cstring[2] within 6"
+  expect_set(pair, "names.1 x", "a\0bcd\0", "a\0x\0d\0", `names[1] = "bcd" -> "x"`)
 }
 
 // Expects that the edit needs --force, which shifts the later bytes.
-fn expect_shift(arguments: Str, before: [u8], after: [u8]) {
-  write_file("f", before)
-  expect run_command("set d f {arguments}").exit_code == 3 and read_file_bytes("f") == copy before
-  expect run_command("set d f {arguments} --force").exit_code == 0
-  expect read_file_bytes("f") == copy after
+fn expect_shift(description: Str, arguments: Str, before: [u8], after: [u8]) {
+  with_files(description, before, () => {
+    expect run_command("set d f {arguments}").exit_code == 3 and read_file_bytes("f") == copy before
+    expect run_command("set d f {arguments} --force").exit_code == 0
+    expect read_file_bytes("f") == copy after
+  })
 }
 
 test "a value that can't stay in place in a within around it has to be forced" with scenarios {
-  with_files(note_format, [], () => {
-    // A field would move.
-    expect_shift("body.keyword Ti", "\u{7}Title\0A.", "\u{7}Ti\0A.")
+  // A field would move.
+  expect_shift(note_format, "body.keyword Ti", "\u{7}Title\0A.", "\u{7}Ti\0A.")
 
-    // One would appear.
-    write_file("d", "names: cstring[] within 4")
-    expect_shift("names.0 a", "abc\0", "a\0")
+  // One would appear.
+  expect_shift("names: cstring[] within 4", "names.0 a", "abc\0", "a\0")
 
-    // One has a byte that the value would take.
-    write_file("d", "names: cstring[1] within 6 mark: u8 at 3")
-    expect_set("names.0 ab", "a\0.!..", "ab\0!..", `names[0] = "a" -> "ab"`)
-    expect_shift("names.0 abc", "a\0.!..", "abc\0.!..")
+  // One has a byte that the value would take.
+  marked = "names: cstring[1] within 6 mark: u8 at 3"
+  expect_set(marked, "names.0 ab", "a\0.!..", "ab\0!..", `names[0] = "a" -> "ab"`)
+  expect_shift(marked, "names.0 abc", "a\0.!..", "abc\0.!..")
 
-    // The file ends too soon.
-    write_file("d", "names: cstring[1] within 6")
-    expect_shift("names.0 abc", "a\0", "abc\0")
-  })
+  // The file ends too soon.
+  expect_shift("names: cstring[1] within 6", "names.0 abc", "a\0", "abc\0")
 }
 
 test "force doesn't write a value whose within it would shrink too far" with scenarios {
@@ -627,52 +622,51 @@ test "force doesn't write a value whose within it would shrink too far" with sce
 // Expects that the edit is refused with and without --force, where the file's first byte is `n`.
 fn expect_lost_room(fields: Str, path: Str, value: Str, reason: Str) {
   contents: List<u8> = [2, 0, 0, 0]
-  write_file("d", "n: u8 at 0 {fields}")
-  write_file("f", contents)
-  expect run_command("set d f {path} {value}").exit_code == 3
-  expect run_command("set d f {path} {value} --force") == stopped(2, "{path} wasn't set: {reason}")
-  expect read_file_bytes("f") == contents
+  with_files("n: u8 at 0 {fields}", contents, () => {
+    expect run_command("set d f {path} {value}").exit_code == 3
+    expect run_command("set d f {path} {value} --force")
+      == stopped(2, "{path} wasn't set: {reason}")
+    expect read_file_bytes("f") == contents
+  })
 }
 
 const one_byte_short = "it has room for only 1 byte, and would take 2"
 
 test "force doesn't write a value of a fixed size past a within that it shrinks" with scenarios {
-  with_files("", [], () => {
-    expect_lost_room("v: u16 within n", "v", "1", one_byte_short)
-    expect_lost_room("v: text(2) within n", "v", `'\x01'`, one_byte_short)
-    expect_lost_room("v: bytes within n", "v", "0100", one_byte_short)
-    expect_lost_room(
-      "v: f32 within 2 * n",
-      "v",
-      "0",
-      "it has room for only 0 bytes, and would take 4",
-    )
-    expect_lost_room("v: choice n \{ 2 => u16 } within n", "v", "1", one_byte_short)
-    expect_lost_room("v: i16[1] within n", "v[0]", "1", one_byte_short)
+  expect_lost_room("v: u16 within n", "v", "1", one_byte_short)
+  expect_lost_room("v: text(2) within n", "v", `'\x01'`, one_byte_short)
+  expect_lost_room("v: bytes within n", "v", "0100", one_byte_short)
+  expect_lost_room(
+    "v: f32 within 2 * n",
+    "v",
+    "0",
+    "it has room for only 0 bytes, and would take 4",
+  )
+  expect_lost_room("v: choice n \{ 2 => u16 } within n", "v", "1", one_byte_short)
+  expect_lost_room("v: i16[1] within n", "v[0]", "1", one_byte_short)
 
-    // One that still fits is written.
+  // One that still fits is written.
+  with_files("n: u8 at 0 v: i16[1] within n", [2, 0, 0, 0], () => {
     expect run_command("set d f v[0] 3 --force") == printed("v[0] = 2 -> 3")
   })
 }
 
 test "force doesn't write a value that wouldn't fit its new within, type or place" with scenarios {
-  with_files("", [], () => {
-    records = "record A \{ v: u16 } record B \{ v: bytes within 1 }"
-    expect_lost_room("r: choice n \{ 2 => A, 1 => B } {records}", "r.v", "1", one_byte_short)
-    expect_lost_room(
-      "v: choice n \{ 2 => u16, 1 => u32 } within 2",
-      "v",
-      "1",
-      "it would then run past its within (it needs 4 bytes at 0x0, but the room ends at 0x2)",
-    )
+  records = "record A \{ v: u16 } record B \{ v: bytes within 1 }"
+  expect_lost_room("r: choice n \{ 2 => A, 1 => B } {records}", "r.v", "1", one_byte_short)
+  expect_lost_room(
+    "v: choice n \{ 2 => u16, 1 => u32 } within 2",
+    "v",
+    "1",
+    "it would then run past its within (it needs 4 bytes at 0x0, but the room ends at 0x2)",
+  )
 
-    expect_lost_room(
-      "v: u16 at 2 - n within n",
-      "v",
-      "1",
-      "it would then run past its within (it needs 2 bytes at 0x1, but the room ends at 0x2)",
-    )
-  })
+  expect_lost_room(
+    "v: u16 at 2 - n within n",
+    "v",
+    "1",
+    "it would then run past its within (it needs 2 bytes at 0x1, but the room ends at 0x2)",
+  )
 }
 
 test "a within can shrink with the file, where there's no jump" with scenarios {
@@ -694,13 +688,15 @@ test "a value that would give itself another size has to be forced" with scenari
 
 test "a value that would give itself another type, and not read back, has to be forced"
     with scenarios {
-  with_files("n: u8 at 0 v: choice n \{ 0 => u8, else => i8 }", [0], () => {
+  description = "n: u8 at 0 v: choice n \{ 0 => u8, else => i8 }"
+  with_files(description, [0], () => {
     expect run_command("set d f v 200")
       == refused("v", "v would change its own type, and read back as another value")
     expect read_file_bytes("f") == concat([[0]])
     expect run_command("set d f v 200 --force").exit_code == 0
-    expect_set("v 100", [0], [100], "v = 0 -> 100")
   })
+
+  expect_set(description, "v 100", [0], [100], "v = 0 -> 100")
 }
 
 fn warned(line: Str, warning: Str) -> CommandResult {
@@ -765,11 +761,11 @@ test "set warns if damage hides fields that it might disturb" with scenarios {
 
 test "a value doesn't grow over a damaged field without --force" with scenarios {
   description = "row: Row within 8 blob: bytes(20) at 4 record Row \{ name: cstring }"
-  with_files(description, [], () => {
-    expect_shift("row.name alice", "bob\0DATA", "alice\0DATA")
+  expect_shift(description, "row.name alice", "bob\0DATA", "alice\0DATA")
 
-    // It may grow up to that field, which still explains no bytes.
-    expect_set("row.name bob", "b\0..DATA", "bob\0DATA", `row.name = "b" -> "bob"`)
+  // It may grow up to that field, which still explains no bytes.
+  expect_set(description, "row.name bob", "b\0..DATA", "bob\0DATA", `row.name = "b" -> "bob"`)
+  with_files(description, "bob\0DATA", () => {
     expect run_command("gaps d f").stdout == "00000004..00000008  4 bytes\n"
   })
 }
@@ -989,11 +985,15 @@ test "a write in place that stops partway is undone" with scenarios {
   )
 }
 
-// Runs a command on a long file `f`. Just before one of its file operations, another program puts
-// a new file at that name, or with none, removes it. Returns none if there aren't that many.
+// The file is long, so that copying it takes many file operations.
+fn with_long_file(scene: fn()) {
+  description = "name: cstring size: u8 expect end(name) rest: bytes"
+  with_files(description, concat(["bob\0", List.filled(100_000, u8(0))]), scene)
+}
+
+// Runs a command. Just before one of its file operations, another program puts a new file in place
+// of `f`, or with none, removes it. Returns none if there aren't that many operations.
 fn run_disturbed(command: Str, operation: Int, replacement: Text?) -> CommandResult? {
-  write_file("d", "name: cstring size: u8 expect end(name) rest: bytes")
-  write_file("f", concat(["bob\0", List.filled(100_000, u8(0))]))
   (result, disturbed) = sim.pause_at_file_operation(
     operation,
     1m,
@@ -1008,7 +1008,7 @@ const replaced = stopped(2, "f: it was replaced or removed meanwhile, so the edi
 
 test "a file that's replaced or removed while it's copied stays so" with scenarios {
   replacement = each<Text?>("new", none)
-  with_files("", [], () => {
+  with_long_file(() => {
     expect run_disturbed("set d f name alice --force", 18, replacement) == replaced
     expect read_file("f") == replacement
   })
@@ -1025,10 +1025,16 @@ test "whenever a file is replaced or removed, no edit undoes that, but in its la
   )
 
   replacement = each<Text?>("new\0\0", none)
-  with_files("", [], () => {
-    others = io.list_names(".").filter(name => name != "f")
-    var operation = 1, undone = 0
-    while run_disturbed(command, operation, replacement) is some(result) {
+  var operation = 0, undone = 0, has_ended = false
+  while not has_ended {
+    operation += 1
+    with_long_file(() => {
+      others = io.list_names(".").filter(name => name != "f")
+      result = run_disturbed(command, operation, replacement) else {
+        has_ended = true
+        return
+      }
+
       // Early on, it's the new file that's edited.
       if read_file_bytes("f") is some(left) and left.size > 100_000 { undone += 1 }
       if result.exit_code != 0 {
@@ -1036,28 +1042,23 @@ test "whenever a file is replaced or removed, no edit undoes that, but in its la
       }
 
       expect io.list_names(".").filter(name => name != "f") == others
-      operation += 1
-    }
+    })
+  }
 
-    // The library syncs the copy, which has nothing left to write, and then renames it.
-    expect undone <= 2
-  })
+  // The library syncs the copy, which has nothing left to write, and then renames it.
+  expect undone <= 2
 }
 
 // Runs a check on a few random formats and files, which it finds in `d` and `f`.
 fn with_random_files(seed: u64, check: fn(edit random.Rng, Format, Model)) {
   var rng = random.new(seed)
-  with_files(
-    "",
-    [],
-    () => for _ in 0..5 {
-      format = formats.random_format(edit rng)
-      contents = formats.random_contents(edit rng)
-      write_file("d", format.written())
-      write_file("f", contents)
+  for _ in 0..5 {
+    format = formats.random_format(edit rng)
+    contents = formats.random_contents(edit rng)
+    with_files(format.written(), contents, () => {
       check(edit rng, format, model.lay_over(format, contents))
-    },
-  )
+    })
+  }
 }
 
 data Row { offset: Int, bytes: List<u8>, label: Text }
@@ -1151,17 +1152,14 @@ test "map gives each byte the model's count of owners" (seed: u64) with scenario
 
 test "show, dump and map agree with the model on each small array" with scenarios {
   var rng = random.new(1)
-  with_files(
-    "",
-    formats.small_file,
-    () => for format in formats.small_arrays() {
-      write_file("d", format.written())
-      expected = model.lay_over(format, formats.small_file)
+  for format in formats.small_arrays() {
+    expected = model.lay_over(format, formats.small_file)
+    with_files(format.written(), formats.small_file, () => {
       check_show(edit rng, expected)
       check_dump(edit rng, expected)
       check_map(expected)
-    },
-  )
+    })
+  }
 }
 
 test "set refuses just the edits that change the model's layout" (seed: u64) with scenarios {
@@ -1188,6 +1186,10 @@ test "set refuses just the edits that change the model's layout" (seed: u64) wit
   })
 }
 
+fn with_files_of(change: Change, scene: fn()) {
+  with_files(change.format.written(), change.before.contents, scene)
+}
+
 // Runs a check on a few random changes. `check` is told how `set` ended, and what it left in the
 // file, both with and without --force.
 fn with_random_changes(
@@ -1198,21 +1200,17 @@ fn with_random_changes(
   among: Targets = :varying_sizes,
 ) {
   var rng = random.new(seed)
-  with_files(
-    "",
-    [],
-    () => for _ in 0..count {
-      change = model_edits.random_change(edit rng, among, is_wanted)
-      write_file("d", change.format.written())
-      for is_forced in [false, true] {
-        write_file("f", change.before.contents)
+  for _ in 0..count {
+    change = model_edits.random_change(edit rng, among, is_wanted)
+    for is_forced in [false, true] {
+      with_files_of(change, () => {
         option = if is_forced { " --force" } else { "" }
         exit_code = run_command("set d f {change.target.path} '{change.typed}'{option}").exit_code
         contents = read_file_bytes("f") else panic("an edit leaves the file there")
         check(change, is_forced, Outcome { exit_code, contents })
-      }
-    },
-  )
+      })
+    }
+  }
 }
 
 test "just the values that would end past a within don't fit" (seed: u64) with scenarios {
@@ -1330,24 +1328,20 @@ test "any kind of value that's set reads back as it was typed" (seed: u64) with 
 // Few changes would move or retype their own field, so half of these are drawn from those.
 test "set warns just if get won't give the value back" (seed: u64) with scenarios {
   var rng = random.new(seed)
-  with_files(
-    "",
-    [],
-    () => for turn in 0..6 {
-      change = model_edits.random_change(edit rng, Targets.all[rng.below(2)], drawn => {
-        turn % 2 == 0 or not drawn.is_same_field(drawn.shifted())
-      })
+  for turn in 0..6 {
+    change = model_edits.random_change(edit rng, Targets.all[rng.below(2)], drawn => {
+      turn % 2 == 0 or not drawn.is_same_field(drawn.shifted())
+    })
 
-      write_file("d", change.format.written())
-      write_file("f", change.before.contents)
+    with_files_of(change, () => {
       result = run_command("set d f {change.target.path} '{change.typed}' --force")
       if result.exit_code == 0 {
         reads_back = run_command("get d f {change.target.path}").stdout == "{change.typed}\n"
         expect result.stderr.contains("won't read back") == not reads_back
         expect result.stderr.is_empty() == reads_back
       }
-    },
-  )
+    })
+  }
 }
 
 // Draws a change that only disturbs fields which a choice with no `else` hides.
@@ -1374,7 +1368,7 @@ test "an edit that would disturb a field once damage is mended gets a warning" (
     with scenarios {
   var rng = random.new(seed)
   change = hidden_disturbance(edit rng)
-  with_files(change.format.written(), change.before.contents, () => {
+  with_files_of(change, () => {
     result = run_command("set d f {change.target.path} {change.typed}")
     expect result.exit_code == 0 and result.stderr.contains("weren't checked")
   })
@@ -1386,7 +1380,7 @@ test "an unforced edit of a sound file gets no warning" (seed: u64) with scenari
     not drawn.before.is_damaged and drawn.outcome(false).exit_code == 0
   })
 
-  with_files(change.format.written(), change.before.contents, () => {
+  with_files_of(change, () => {
     result = run_command("set d f {change.target.path} '{change.typed}'")
     expect result.exit_code == 0 and result.stderr.is_empty()
   })
@@ -1397,15 +1391,11 @@ test "an unforced edit of a sound file gets no warning" (seed: u64) with scenari
 fn with_random_graph(seed: u64, has_loops: Bool, check: fn(edit random.Rng, [u8])) {
   var rng = random.new(seed)
   graph = graphs.random_graph(edit rng, has_loops)
-  with_files(graph.description, graph.contents, () => {
-    check(edit rng, graph.contents)
-    if has_loops {
-      tree = graphs.random_tree(edit rng)
-      write_file("d", tree.description)
-      write_file("f", tree.contents)
-      check(edit rng, tree.contents)
-    }
-  })
+  with_files(graph.description, graph.contents, () => check(edit rng, graph.contents))
+  if has_loops {
+    tree = graphs.random_tree(edit rng)
+    with_files(tree.description, tree.contents, () => check(edit rng, tree.contents))
+  }
 }
 
 data Extent { path: Text, start: Int, end: Int }
@@ -1673,54 +1663,45 @@ test "check finds a stale checksum" with scenarios {
   })
 }
 
-// Returns what check says of this expectation, for a first byte of 99.
-fn verdict_on(expression: Str) -> Text {
-  write_file(
-    "d",
-    """
-      x: u8 within 2 expect {expression}
-      rows: Row[2] gone: u8 if 0 far: cstring at 1
-      record Row \{ id: u8, name: cstring within 3 }
-      """,
+test "edges include a within, and a checksum leaves out its own value" with scenarios {
+  (expression, verdict) = each(
+    ("end(x)", "2"),
+    ("start(rows[1])", "6"),
+    ("end(rows[0].name)", "6"),
+    ("end(rows)", "10"),
+    ("10 * start(far) + end(far)", "14"),
+    ("sum(0, $end)", "15"),
+    ("adler32($end, $end)", "1"),
+    ("rows[sum(0, 2)].id", "3"),
+    ("start(gone)", " because of gone: there's no field named gone"),
+    ("sum(2, 1)", ": the range from 2 to 1 runs backwards"),
+    ("crc32(0, 11)", ": the range from 0 to 11 leaves the file"),
+    ("sum(-1, 0)", ": the range from -1 to 0 leaves the file"),
   )
 
-  result = run_command("check d f x")
-  (result.stderr + result.stdout).lines()[0]
-    .trim_prefix("x = 99, expected ")
-    .trim_prefix("binfield: x: its expectation can't be worked out")
-}
+  description = """
+    x: u8 within 2 expect {expression}
+    rows: Row[2] gone: u8 if 0 far: cstring at 1
+    record Row \{ id: u8, name: cstring within 3 }
+    """
 
-test "edges include a within, and a checksum leaves out its own value" with scenarios {
-  with_files("", [99, 1, 2, 0, 0, 0, 3, 4, 0, 5], () => {
-    expect verdict_on("end(x)") == "2"
-    expect verdict_on("start(rows[1])") == "6"
-    expect verdict_on("end(rows[0].name)") == "6"
-    expect verdict_on("end(rows)") == "10"
-    expect verdict_on("10 * start(far) + end(far)") == "14"
-    expect verdict_on("sum(0, $end)") == "15"
-    expect verdict_on("adler32($end, $end)") == "1"
-    expect verdict_on("rows[sum(0, 2)].id") == "3"
-    expect verdict_on("start(gone)") == " because of gone: there's no field named gone"
-    expect verdict_on("sum(2, 1)") == ": the range from 2 to 1 runs backwards"
-    expect verdict_on("crc32(0, 11)") == ": the range from 0 to 11 leaves the file"
-    expect verdict_on("sum(-1, 0)") == ": the range from -1 to 0 leaves the file"
+  with_files(description, [99, 1, 2, 0, 0, 0, 3, 4, 0, 5], () => {
+    result = run_command("check d f x")
+    said = (result.stderr + result.stdout).lines()[0]
+      .trim_prefix("x = 99, expected ")
+      .trim_prefix("binfield: x: its expectation can't be worked out")
+    expect said == verdict
   })
 }
 
 // Runs a check on a few wanted formats with expectations, and their files.
 fn with_random_models(seed: u64, is_wanted: fn(Model) -> Bool, check: fn(edit random.Rng, Model)) {
   var rng = random.new(seed)
-  with_files(
-    "",
-    [],
-    () => for _ in 0..5 {
-      drawn = random_model(edit rng, is_wanted)
-      write_file("d", drawn.format.written())
-      write_file("f", drawn.contents)
-      Log.line("{drawn.format.written()} over {codec.hex(drawn.contents)}")
-      check(edit rng, drawn)
-    },
-  )
+  for _ in 0..5 {
+    drawn = random_model(edit rng, is_wanted)
+    Log.line("{drawn.format.written()} over {codec.hex(drawn.contents)}")
+    with_files(drawn.format.written(), drawn.contents, () => check(edit rng, drawn))
+  }
 }
 
 test "check judges each expectation as the model does" (seed: u64) with scenarios {
@@ -1771,64 +1752,59 @@ fn stale(line: Str, path: Str) -> CommandResult {
 }
 
 test "set warns of the first expectation that it breaks, unless it's forced" with scenarios {
-  description = "was_unmet: u8 expect x first: u8 expect sum(3, 4) second: u8 expect 6 / x x: u8"
-  with_files(
-    description,
-    [],
-    () => for (arguments, expected) in [
-      ("x 2", stale("x = 3 -> 2", "first")),
-      ("x 2 --force", printed("x = 3 -> 2")),
-      ("x 3", printed("x = 3 -> 3")),
-      ("second 1", stale("second = 2 -> 1", "second")),
-      ("was_unmet 1", printed("was_unmet = 0 -> 1")),
-    ] {
-      write_file("f", [0, 3, 2, 3])
-      expect run_command("set d f {arguments}") == expected
-    },
+  (arguments, expected) = each(
+    ("x 2", stale("x = 3 -> 2", "first")),
+    ("x 2 --force", printed("x = 3 -> 2")),
+    ("x 3", printed("x = 3 -> 3")),
+    ("second 1", stale("second = 2 -> 1", "second")),
+    ("was_unmet 1", printed("was_unmet = 0 -> 1")),
   )
+
+  description = "was_unmet: u8 expect x first: u8 expect sum(3, 4) second: u8 expect 6 / x x: u8"
+  with_files(description, [0, 3, 2, 3], () => {
+    expect run_command("set d f {arguments}") == expected
+  })
 }
 
 test "set notices each way of breaking an expectation" with scenarios {
   records = "record R(p) \{ y: u8 expect p } record S \{ y: u8 expect sum(0, 1) }"
-  with_files("", [], () => {
-    for (fields, path) in [
-      ("y: u8 expect 1 / x", "y"),
-      ("y: u8 at 0 expect 1", "y"),
-      ("r: R(x)[2]", "r[0].y"),
-      ("r: S[2]", "r[0].y"),
-      ("r: choice x \{ 1 => R(1), else => S }", "r.y"),
-      ("a: R(1) at 1 b: R(x) at 1", "b.y"),
-    ] {
-      write_file("d", "x: u8 {fields} {records}")
-      write_file("f", [1, 1, 1])
+  for (fields, path) in [
+    ("y: u8 expect 1 / x", "y"),
+    ("y: u8 at 0 expect 1", "y"),
+    ("r: R(x)[2]", "r[0].y"),
+    ("r: S[2]", "r[0].y"),
+    ("r: choice x \{ 1 => R(1), else => S }", "r.y"),
+    ("a: R(1) at 1 b: R(x) at 1", "b.y"),
+  ] {
+    with_files("x: u8 {fields} {records}", [1, 1, 1], () => {
       expect run_command("set d f x 0") == stale("x = 1 -> 0", path)
-    }
+    })
+  }
 
-    for expected in ["$end", "end(x)", "sum(0, 3) - 94"] {
-      write_file("d", "size: u8 expect {expected} x: cstring")
-      write_file("f", [3, 'a', 0])
+  for expected in ["$end", "end(x)", "sum(0, 3) - 94"] {
+    with_files("size: u8 expect {expected} x: cstring", [3, 'a', 0], () => {
       expect run_command("set d f x ''") == stale(`x = "a" -> ""`, "size")
-    }
+    })
+  }
+}
+
+// Checks what mend prints and leaves, and that there's then nothing more to mend.
+fn expect_mended(description: Str, arguments: Str, before: [u8], after: [u8], lines: Str) {
+  with_files(description, before, () => {
+    expect run_command("mend d f {arguments}") == printed(lines)
+    expect read_file_bytes("f") == after
+    expect run_command("check d f {arguments.replace("--force", "")}").exit_code == 0
+    expect run_command("mend d f {arguments}") == CommandResult {}
   })
 }
 
-// Runs mend on a new description and file, and checks what it prints and leaves.
-fn expect_mended(description: Str, arguments: Str, before: [u8], after: [u8], lines: Str) {
-  write_file("d", description)
-  write_file("f", before)
-  expect run_command("mend d f {arguments}") == printed(lines)
-  expect read_file_bytes("f") == after
-  expect run_command("check d f {arguments.replace("--force", "")}").exit_code == 0
-  expect run_command("mend d f {arguments}") == CommandResult {}
-}
-
 fn expect_unmended(description: Str, arguments: Str, contents: [u8], exit_code: Int, reason: Str) {
-  write_file("d", description)
-  write_file("f", contents)
   advice = if exit_code == 3 { ". To insist, add --force" } else { "" }
-  expect run_command("mend d f {arguments}")
-    == stopped(exit_code, "nothing was mended: {reason}{advice}")
-  expect read_file_bytes("f") == contents
+  with_files(description, contents, () => {
+    expect run_command("mend d f {arguments}")
+      == stopped(exit_code, "nothing was mended: {reason}{advice}")
+    expect read_file_bytes("f") == contents
+  })
 }
 
 test "mend corrects a checksum, which set then makes stale" with scenarios {
@@ -1853,51 +1829,44 @@ test "what mending breaks is mended too, unless it's outside the path" with scen
   with_files(totaled_format, totaled, () => {
     expect run_command("mend d f rows.0") == CommandResult {}
     expect run_command("mend d f rows") == stale(line, "total")
-    expect_mended(totaled_format, "rows.1.sum --force", totaled, concat([[20, 0], rows]), line)
-    expect_mended(totaled_format, "", totaled, concat([[40, 0], rows]), "total = 20 -> 40\n{line}")
   })
+
+  expect_mended(totaled_format, "rows.1.sum --force", totaled, concat([[20, 0], rows]), line)
+  expect_mended(totaled_format, "", totaled, concat([[40, 0], rows]), "total = 20 -> 40\n{line}")
 }
 
 test "mend goes by the final values of the fields that an expectation reads" with scenarios {
-  with_files("", [], () => {
-    for first in ["a: u8 expect b * 2", "a: u8 expect 2 * sum(b + 1, 3)"] {
-      expect_mended("{first} b: u8 expect 1", "", [2, 200, 1], [2, 1, 1], "b = 200 -> 1")
-    }
+  for first in ["a: u8 expect b * 2", "a: u8 expect 2 * sum(b + 1, 3)"] {
+    expect_mended("{first} b: u8 expect 1", "", [2, 200, 1], [2, 1, 1], "b = 200 -> 1")
+  }
 
-    twice = "size: u8 expect again body: bytes(size) again: u8 expect $here - 1"
-    expect_mended(twice, "", [1, 7, 9], [1, 7, 1], "again = 9 -> 1")
-  })
+  twice = "size: u8 expect again body: bytes(size) again: u8 expect $here - 1"
+  expect_mended(twice, "", [1, 7, 9], [1, 7, 1], "again = 9 -> 1")
 }
 
 test "a shared record is mended once, but each field that shares bytes gets its line"
     with scenarios {
   var contents = doubling_nodes()
   contents[12] = 'B'
-  with_files("", [], () => {
-    expect_mended(tagged_node_format, "", contents, doubling_nodes(), "root.left*4.tag = 66 -> 65")
-    both = `a: text(2) expect "A" b: bytes(1) at 0 expect "A"`
-    expect_mended(both, "", "xy", "A\0", "a = \"xy\" -> \"A\"\nb = 78 -> 41")
-  })
+  expect_mended(tagged_node_format, "", contents, doubling_nodes(), "root.left*4.tag = 66 -> 65")
+  both = `a: text(2) expect "A" b: bytes(1) at 0 expect "A"`
+  expect_mended(both, "", "xy", "A\0", "a = \"xy\" -> \"A\"\nb = 78 -> 41")
 }
 
 test "a refused mend says why, and changes nothing" with scenarios {
-  with_files(
-    "",
-    [],
-    () => for (fields, exit_code, reason) in [
-      ("b: u8 expect 128 * a", 2, "256 doesn't fit b: it takes a whole number from 0 to 255"),
-      (`b: bytes(1) expect "ab"`, 2, "6162 doesn't fit b: it takes exactly 1 byte"),
-      (`b: text(1) expect "ab"`, 2, `"ab" doesn't fit b: it has room for only 1 byte`),
-      ("b: text expect 1", 2, "1 doesn't fit b: it takes a text that doesn't end with a NUL"),
-      ("b: u8 at 0 expect 3", 2, "the expectations don't settle, and a is left unmet"),
-      ("b: bytes(a)", 3, "b would be resized"),
-      ("b: u8 if a == 1", 3, "b would disappear"),
-      ("b: u8 at 9", 1, "b: offset 9 is outside the file"),
-      ("b: u8 expect 1 / (2 - a)", 1, "b: its expectation can't be worked out: a / has no answer"),
-    ] {
-      expect_unmended("a: u8 expect 2 {fields}", "", [1, 1, 1], exit_code, reason)
-    },
+  (fields, exit_code, reason) = each(
+    ("b: u8 expect 128 * a", 2, "256 doesn't fit b: it takes a whole number from 0 to 255"),
+    (`b: bytes(1) expect "ab"`, 2, "6162 doesn't fit b: it takes exactly 1 byte"),
+    (`b: text(1) expect "ab"`, 2, `"ab" doesn't fit b: it has room for only 1 byte`),
+    ("b: text expect 1", 2, "1 doesn't fit b: it takes a text that doesn't end with a NUL"),
+    ("b: u8 at 0 expect 3", 2, "the expectations don't settle, and a is left unmet"),
+    ("b: bytes(a)", 3, "b would be resized"),
+    ("b: u8 if a == 1", 3, "b would disappear"),
+    ("b: u8 at 9", 1, "b: offset 9 is outside the file"),
+    ("b: u8 expect 1 / (2 - a)", 1, "b: its expectation can't be worked out: a / has no answer"),
   )
+
+  expect_unmended("a: u8 expect 2 {fields}", "", [1, 1, 1], exit_code, reason)
 }
 
 test "mend only warns of damage outside its path" with scenarios {
@@ -1925,86 +1894,65 @@ test "if a write stops partway, mend undoes those that it made" with scenarios {
 const tagged_format = `tag_at: u8 expect end(name) name: cstring tag: text(2) at tag_at expect "OK"`
 
 test "in a forced mend, the new layout decides where the fields lie" with scenarios {
-  with_files("", [], () => {
-    before = concat([[5], "alice\0OK"])
-    after = concat([[7], "alice\0OK"])
-    expect_unmended(tagged_format, "", before, 3, "tag would move from 0x5 to 0x7")
-    expect_mended(tagged_format, "--force", before, after, "tag_at = 5 -> 7")
-    lines = "tag_at = 0 -> 7\ntag = \"no\" -> \"OK\""
-    expect_mended(tagged_format, "--force", "\0alice\0no", after, lines)
-  })
+  before = concat([[5], "alice\0OK"])
+  after = concat([[7], "alice\0OK"])
+  expect_unmended(tagged_format, "", before, 3, "tag would move from 0x5 to 0x7")
+  expect_mended(tagged_format, "--force", before, after, "tag_at = 5 -> 7")
+  lines = "tag_at = 0 -> 7\ntag = \"no\" -> \"OK\""
+  expect_mended(tagged_format, "--force", "\0alice\0no", after, lines)
 }
 
 test "in a forced mend, the new layout decides which expectations there are" with scenarios {
   description = "a: u8 expect 2 gone: u16 if a == 1 expect 1 << 20 new: u8 if a == 2 expect 7"
-  with_files("", [], () => {
-    expect_mended(description, "--force", [1, 1, 1], [2, 7, 1], "a = 1 -> 2\nnew = 1 -> 7")
-    expect_unmended(
-      "a: u8 expect 9 b: u8 at a",
-      "--force",
-      [0],
-      1,
-      "b: offset 9 is outside the file",
-    )
+  expect_mended(description, "--force", [1, 1, 1], [2, 7, 1], "a = 1 -> 2\nnew = 1 -> 7")
+  expect_unmended("a: u8 expect 9 b: u8 at a", "--force", [0], 1, "b: offset 9 is outside the file")
 
-    late = """
-      to: u8 expect 1 r: R at to
-      record R \{ size: u8 expect again body: bytes(size) again: u8 expect $here - 2 }
-      """
-    expect_mended(late, "--force", [9, 1, 7, 0], [1, 1, 7, 1], "to = 9 -> 1\nr.again = 0 -> 1")
-  })
+  late = """
+    to: u8 expect 1 r: R at to
+    record R \{ size: u8 expect again body: bytes(size) again: u8 expect $here - 2 }
+    """
+  expect_mended(late, "--force", [9, 1, 7, 0], [1, 1, 7, 1], "to = 9 -> 1\nr.again = 0 -> 1")
 }
 
 test "an expectation may depend on another by way of an argument" with scenarios {
   description = "n: u8 expect 1 r: R(n) record R(p) \{ size: u8 expect p, body: bytes(size) }"
-  with_files("", [], () => expect_mended(description, "", [0, 1, 7], [1, 1, 7], "n = 0 -> 1"))
+  expect_mended(description, "", [0, 1, 7], [1, 1, 7], "n = 0 -> 1")
 }
 
 test "a circle is mended if it settles" with scenarios {
-  with_files("", [], () => {
-    expect_mended("a: u8 expect b b: u8 expect a", "", [1, 2], [2, 2], "a = 1 -> 2")
-    expect_mended("a: u8 expect a / 2", "", [255], [0], "a = 255 -> 0")
-    sized = "total: u8 expect end(body) size: u8 expect total - 2 body: bytes(size)"
-    expect_mended(sized, "", [2, 1, 7], [3, 1, 7], "total = 2 -> 3")
-  })
+  expect_mended("a: u8 expect b b: u8 expect a", "", [1, 2], [2, 2], "a = 1 -> 2")
+  expect_mended("a: u8 expect a / 2", "", [255], [0], "a = 255 -> 0")
+  sized = "total: u8 expect end(body) size: u8 expect total - 2 body: bytes(size)"
+  expect_mended(sized, "", [2, 1, 7], [3, 1, 7], "total = 2 -> 3")
 }
 
 test "a circle that doesn't settle is refused, however it's closed" with scenarios {
-  with_files(
-    "",
-    [1, 1, 1, 1],
-    () => for fields in [
-      "a: u8 expect (b + 1) % 256 b: u8 expect a",
-      "a: u32 expect a + 1",
-      "a: u16 expect sum(0, 4) + 1 b: u16 expect a",
-      "a: u16 expect r.x + 1 r: R(a) record R(p) \{ x: u16 expect p }",
-      "a: u8 expect sum(3, 4) b: u8 at 3 if a expect 0",
-      "a: u8 b: u8 at a - 1 expect 3",
-    ] {
-      write_file("d", fields)
-      result = run_command("mend d f {if fields.contains(" at ") { "--force" } else { "" }}")
-      expect result.exit_code == 2
-        and result.stdout == ""
-        and result.stderr.contains("don't settle")
-      expect read_file_bytes("f") == [1, 1, 1, 1]
-    },
+  fields = each(
+    "a: u8 expect (b + 1) % 256 b: u8 expect a",
+    "a: u32 expect a + 1",
+    "a: u16 expect sum(0, 4) + 1 b: u16 expect a",
+    "a: u16 expect r.x + 1 r: R(a) record R(p) \{ x: u16 expect p }",
+    "a: u8 expect sum(3, 4) b: u8 at 3 if a expect 0",
+    "a: u8 b: u8 at a - 1 expect 3",
   )
+
+  with_files(fields, [1, 1, 1, 1], () => {
+    result = run_command("mend d f {if fields.contains(" at ") { "--force" } else { "" }}")
+    expect result.exit_code == 2 and result.stdout == "" and result.stderr.contains("don't settle")
+    expect read_file_bytes("f") == [1, 1, 1, 1]
+  })
 }
 
 test "a field that's right isn't rewritten, even for the sake of another" with scenarios {
   reason = "the expectations don't settle without changing a, which is right as it is"
-  with_files("", [], () => {
-    expect_unmended("a: u8 expect a & 7 b: u8 at 0 expect 2", "", [1], 2, reason)
-    for own in ["a & 7", "sum(a + 1, a + 2)"] {
-      expect_unmended("a: u8 expect {own} b: u8 at 0 expect 2", "", [1, 0, 1, 2], 2, reason)
-    }
-  })
+  expect_unmended("a: u8 expect a & 7 b: u8 at 0 expect 2", "", [1], 2, reason)
+  for own in ["a & 7", "sum(a + 1, a + 2)"] {
+    expect_unmended("a: u8 expect {own} b: u8 at 0 expect 2", "", [1, 0, 1, 2], 2, reason)
+  }
 }
 
 test "mending a field that would move itself needs --force" with scenarios {
-  with_files("", [], () => {
-    expect_unmended("a: u8 b: u8 at a expect 1", "", [0, 0], 3, "b would move from 0x0 to 0x1")
-  })
+  expect_unmended("a: u8 b: u8 at a expect 1", "", [0, 0], 3, "b would move from 0x0 to 0x1")
 }
 
 // Lists every way to an unmet tag. In the description `marked`, an empty field follows each.
@@ -2228,8 +2176,6 @@ fn expect_same_as_two_commands(change: Change, force: Str) {
   path = change.target.path
   command = "set d f {path} '{change.typed}' {force}"
   Log.line("{command} in {change.format.written()} over {codec.hex(change.before.contents)}")
-  write_file("d", change.format.written())
-  write_file("f", change.before.contents)
   first = run_command(command)
   second = run_command("mend d f {force}")
   mended = read_file_bytes("f") else panic("the file is still there")
@@ -2259,22 +2205,20 @@ fn expect_same_as_two_commands(change: Change, force: Str) {
 test "set --mend ends as set and then mend do, unless that loses the value" (seed: u64)
     with scenarios {
   var rng = random.new(seed)
-  with_files(
-    "",
-    [],
-    () => for turn in 0..4 {
-      // Most random files are damaged, so all but one of these are drawn from the others.
-      change = model_edits.random_change(edit rng, Targets.all[turn % 2], drawn => {
-        edited = model.lay_over(drawn.format, drawn.outcome(true).contents)
-        turn == 0
-          or (not edited.is_damaged
-            and judge_all(edited).any(one => not one.is_met)
-            and judge_all(edited).all(one => one.expected is not none))
-      }, has_expectations: true)
+  for turn in 0..4 {
+    // Most random files are damaged, so all but one of these are drawn from the others.
+    change = model_edits.random_change(edit rng, Targets.all[turn % 2], drawn => {
+      edited = model.lay_over(drawn.format, drawn.outcome(true).contents)
+      turn == 0
+        or (not edited.is_damaged
+          and judge_all(edited).any(one => not one.is_met)
+          and judge_all(edited).all(one => one.expected is not none))
+    }, has_expectations: true)
 
-      for force in ["", "--force"] { expect_same_as_two_commands(change, force) }
-    },
-  )
+    for force in ["", "--force"] {
+      with_files_of(change, () => expect_same_as_two_commands(change, force))
+    }
+  }
 }
 
 const sized_list_format = """
