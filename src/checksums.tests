@@ -1,12 +1,11 @@
-import io
 import system { FakeDisk }
 import ./model_expectations
+import ./stored { stored_file }
 
 with Fs, Disk, FileInfo, FileControl = FakeDisk.new()
 
 fn checksum_of(checksum: Checksum, contents: [u8], range: Span, blank: Span) -> i128 {
-  Fs.files["file"] = contents
-  file = io.open("file")
+  file = stored_file(contents)
   var source = Source(file)
   checksum.of_range(edit source, range, blank)
 }

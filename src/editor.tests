@@ -4,17 +4,26 @@ import system { FakeDisk }
 import ./model_edits { Change, Outcome, Targets }
 import ./model
 import ./model_expectations
-import ./parser
+import ./stored { with_layout }
 
 with Fs, Disk, FileInfo, FileControl = FakeDisk.new()
 
+// Plans an edit of the stored file, and makes it.
+fn set(text: Str, contents: [u8], path: Str, typed: Str, is_forced: Bool) -> Edit {
+  with_layout(text, contents, (edit layout) => {
+    planned = plan(edit layout, field_path.parse(path, layout.description), typed, is_forced)
+    planned.apply(layout.source.file, "file")
+    planned
+  })
+}
+
+fn make(change: Change, is_forced: Bool) -> Edit {
+  set(change.format.written(), change.before.contents, change.target.path, change.typed, is_forced)
+}
+
 fn outcome_of(change: Change, is_forced: Bool) -> Outcome {
-  Fs.files["file"] = change.before.contents
-  description = parser.parse(change.format.written())
-  file = open("file")
-  var layout = Layout(description, Source(file)), exit_code = 0
-  path = field_path.parse(change.target.path, description)
-  plan(edit layout, path, change.typed, is_forced).apply(file, "file") catch Refusal(refusal) {
+  var exit_code = 0
+  _ = make(change, is_forced) catch Refusal(refusal) {
     exit_code = if refusal is :disturbs(_) | :shifts(..) | :misreads(_) { 3 } else { 2 }
   }
 
@@ -83,13 +92,8 @@ fn size_needed(number: u64) -> Int { max(number.to_radix(2, 1).size.ceil_div(7),
 test "a varint of any length only shrinks if it had no padding" (a: u64, b: u64, seed: u64) {
   var rng = random.new(seed)
   (was, wanted) = (a >> rng.below(64), b >> rng.below(64))
-  description = parser.parse("n: varint")
   for size in size_needed(was)..=10 {
-    Fs.files["file"] = varint(was, size)
-    file = open("file")
-    var layout = Layout(description, Source(file))
-    path = field_path.parse("n", description)
-    plan(edit layout, path, wanted.text(), rng.below(2) == 0).apply(file, "file")
+    _ = set("n: varint", varint(was, size), "n", wanted.text(), rng.below(2) == 0)
     kept = if size > size_needed(was) { size } else { 0 }
     expect io.read("file") == varint(wanted, max(size_needed(wanted), kept))
   }
@@ -107,13 +111,7 @@ test "an edit names the first expectation that it breaks in the model" (seed: u6
     )
 
     Log.line("{change.target.path} = {change.typed} in {change.format.written()}")
-    Fs.files["file"] = change.before.contents
-    description = parser.parse(change.format.written())
-    file = open("file")
-    var layout = Layout(description, Source(file))
-    planned =
-      plan(edit layout, field_path.parse(change.target.path, description), change.typed, false)
-    planned.apply(file, "file")
+    planned = make(change, is_forced: false)
     after = model.lay_over(change.format, io.read("file"))
     expect after.contents == change.outcome(false).contents
     expect planned.broken == model_expectations.first_broken(change.before, after)

@@ -3,21 +3,17 @@ import system { FakeDisk }
 import ./field_path
 import ./formats { Format }
 import ./model
-import ./parser
-import ./source { Source, Span }
+import ./stored { with_layout }
 
 with Fs, Disk, FileInfo, FileControl = FakeDisk.new()
 
 // Assesses setting the one-byte field at `path`.
 fn verdict(text: Str, contents: [u8], path: Str, byte: u8) -> Verdict {
-  Fs.files["file"] = contents
-  description = parser.parse(text)
-  file = io.open("file")
-  var layout = Layout(description, Source(file))
-  edited = field_path.parse(path, description)
-  start = edited.find(edit layout).start
-  patch = Patch { span: Span { start, end: start + 1 }, bytes: [byte] }
-  assess(edit layout, edited, patch)
+  with_layout(text, contents, (edit layout) => {
+    edited = field_path.parse(path, layout.description)
+    start = edited.find(edit layout).start
+    assess(edit layout, edited, Patch { span: Span { start, end: start + 1 }, bytes: [byte] })
+  })
 }
 
 fn outcome(text: Str, contents: [u8], path: Str, byte: u8) -> Text {
@@ -115,16 +111,12 @@ test "an edit in a long, steady array reads only its own page" {
 
 // Lists the offsets at which this many bytes are free, for the value at `path`.
 fn free_offsets(text: Str, contents: [u8], size: Size, path: Str) -> List<Int> {
-  Fs.files["file"] = contents
-  description = parser.parse(text)
-  file = io.open("file")
-  var layout = Layout(description, Source(file)), offsets = List<Int>()
-  edited = field_path.parse(path, description)
-  for start in 0..=contents.size {
-    if is_free(edit layout, edited, Span { start, end: start + size }) { offsets.push(start) }
-  }
-
-  offsets
+  with_layout(text, contents, (edit layout) => {
+    edited = field_path.parse(path, layout.description)
+    List
+      .filled_by(contents.size + 1, start => start)
+      .filter(start => is_free(edit layout, edited, Span { start, end: start + size }))
+  })
 }
 
 test "a jump takes bytes, whether it's from before them or after them" {
@@ -186,17 +178,15 @@ fn expect_same_disturbances(format: Format, contents: [u8]) {
     patches.push(Patch { span: last_byte, bytes: List.filled(size, u8(0)) })
   }
 
-  Fs.files["file"] = contents
   Log.line("{format.written()}")
-  description = parser.parse(format.written())
-  file = io.open("file")
-  var layout = Layout(description, Source(file))
   before = model.lay_over(format, contents)
-  for patch in patches {
-    patched = concat([contents[..patch.span.start], patch.bytes, contents[patch.span.end..]])
-    expect (assess(edit layout, FieldPath(), patch) is :harmless(_))
-      == model.lay_over(format, patched).has_layout_of(before)
-  }
+  with_layout(format.written(), contents, (edit layout) => {
+    for patch in patches {
+      patched = concat([contents[..patch.span.start], patch.bytes, contents[patch.span.end..]])
+      expect (assess(edit layout, FieldPath(), patch) is :harmless(_))
+        == model.lay_over(format, patched).has_layout_of(before)
+    }
+  })
 }
 
 test "just the patches that change the model's layout disturb a field" (seed: u64) {
@@ -215,20 +205,20 @@ test "several patches together disturb a field just if the model's layout change
   var rng = random.new(seed)
   format = formats.random_format(edit rng)
   contents = formats.random_contents(edit rng)
-  Fs.files["file"] = contents
-  description = parser.parse(format.written())
-  file = io.open("file")
-  var before = Layout(description, Source(file))
-  for _ in 0..20 {
-    var patches = List<Patch>(), patched = copy contents
-    for _ in 0..rng.below(4) {
-      (start, byte) = (rng.below(contents.size), u8(rng.below(5)))
-      patches.push(Patch { span: Span { start, end: start + 1 }, bytes: [byte] })
-      patched[start] = byte
-    }
+  with_layout(format.written(), contents, (edit before) => {
+    for _ in 0..20 {
+      var patches = List<Patch>(), patched = copy contents
+      for _ in 0..rng.below(4) {
+        (start, byte) = (rng.below(contents.size), u8(rng.below(5)))
+        patches.push(Patch { span: Span { start, end: start + 1 }, bytes: [byte] })
+        patched[start] = byte
+      }
 
-    var after = Layout.patched(description, file, none, patches)
-    expect (assess_all(edit before, edit after) is :harmless(_))
-      == model.lay_over(format, patched).has_layout_of(model.lay_over(format, contents))
-  }
+      description = before.description
+      file = before.source.file
+      var after = Layout.patched(description, file, none, patches)
+      expect (assess_all(edit before, edit after) is :harmless(_))
+        == model.lay_over(format, patched).has_layout_of(model.lay_over(format, contents))
+    }
+  })
 }

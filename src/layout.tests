@@ -1,24 +1,23 @@
 import system { FakeDisk }
-import ./parser
+import ./stored { with_layout }
 
 with Fs, Disk, FileInfo, FileControl = FakeDisk.new()
 
 // Returns the start and end of a field. Its steps are names or indexes, with spaces between.
 fn locate(text: Str, contents: [u8], steps: Str) -> (Int, Int) {
-  Fs.files["file"] = contents
-  description = parser.parse(text)
-  file = io.open("file")
-  var layout = Layout(description, Source(file))
-  var place = layout.whole_file()
-  for step in steps.words() {
-    place = if step.to_int() is some(index) {
-      layout.item(place, index)
-    } else {
-      layout.member(place, Name(description.names.find(step) else panic("the test names a field")))
+  with_layout(text, contents, (edit layout) => {
+    var place = layout.whole_file()
+    for step in steps.words() {
+      place = if step.to_int() is some(index) {
+        layout.item(place, index)
+      } else {
+        name = layout.description.names.find(step) else panic("the test names a field")
+        layout.member(place, Name(name))
+      }
     }
-  }
 
-  (place.start, layout.end_of(place))
+    (place.start, layout.end_of(place))
+  })
 }
 
 const zeros = [u8(0); 40]

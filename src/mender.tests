@@ -2,39 +2,36 @@
 import random
 import system { FakeDisk }
 import ./containers
-import ./editor
 import ./expectations { Search, judge }
 import ./field_path
 import ./model { Model }
 import ./model_expectations { is_at_or_below, judge_all }
-import ./parser
 import ./source { Source, Span }
+import ./stored { with_layout }
 
 with Fs, Disk, FileInfo, FileControl = FakeDisk.new()
 
 // With an empty path, it mends the whole file.
-fn mend(text: Str, path: Str = "", is_forced: Bool = false) -> Mend {
-  description = parser.parse(text)
-  file = editor.open("file")
-  var layout = Layout(description, Source(file))
-  parsed = if path.is_empty() { FieldPath() } else { field_path.parse(path, description) }
-  planned = plan(edit layout, parsed, is_forced)
-  planned.apply(file, "file")
-  planned
+fn mend(text: Str, contents: [u8], path: Str = "", is_forced: Bool = false) -> Mend {
+  with_layout(text, contents, (edit layout) => {
+    parsed = if path.is_empty() { FieldPath() } else { field_path.parse(path, layout.description) }
+    planned = plan(edit layout, parsed, is_forced)
+    planned.apply(layout.source.file, "file")
+    planned
+  })
 }
 
 // The changes are the folder's sync, three writes, and the file's sync.
 test "a failed write is undone with those before it, and a failed sync leaves them all" {
-  Fs.files["file"] = [0, 0, 0, 0]
   failing = each(0..5)
   Fs.failing_changes = [failing]
-  expect mend("a: u16 expect 0x201 b: u8 at 1 expect 2 c: u16 expect 0x403") fails io.Error { .. }
+  text = "a: u16 expect 0x201 b: u8 at 1 expect 2 c: u16 expect 0x403"
+  expect mend(text, [0, 0, 0, 0]) fails io.Error { .. }
   expect io.read("file") == if failing < 4 { [0, 0, 0, 0] } else { [1, 2, 3, 4] }
 }
 
 test "with nothing to mend, nothing is written" {
-  Fs.files["file"] = [1]
-  expect mend("a: u8 expect 1").audit.lines.is_empty()
+  expect mend("a: u8 expect 1", [1]).audit.lines.is_empty()
   expect Fs.changes_tried == 0
 }
 
@@ -47,8 +44,7 @@ fn is_sound(model: Model, path: Str) -> Bool {
 
 fn expect_fair_mend(before: Model, path: Str, is_forced: Bool) {
   Log.line("{path} in {before.format.written()} over {before.contents.map(byte => Int(byte))}")
-  Fs.files["file"] = before.contents
-  made = mend(before.format.written(), path, is_forced) catch _ {
+  made = mend(before.format.written(), before.contents, path, is_forced) catch _ {
     expect io.read("file") == before.contents and not is_sound(before, path)
     return
   }
@@ -122,8 +118,7 @@ test "expectations with no circle always settle, however they read each other" (
 
   text = "{fields.join(" ")} raw: u8[] at 0 {helpers} record R(p) \{ x: u8 expect p }"
   Log.line("{text}")
-  Fs.files["file"] = List.filled_by(2 * count, _ => u8(rng.below(256)))
-  _ = mend(text)
+  _ = mend(text, List.filled_by(2 * count, _ => u8(rng.below(256))))
   expect io.read("file") == wanted + wanted
 }
 
@@ -162,25 +157,22 @@ test "stale offsets and lengths are mended, wherever they pointed" (seed: u64) {
   }
 
   Log.line("{table} {parts} over {stale.map(byte => Int(byte))}")
-  Fs.files["file"] = stale
-  _ = mend(text, is_forced: true)
+  _ = mend(text, stale, is_forced: true)
   expect io.read("file") == wanted
 }
 
 // Whether the field that has this span of the file meets its expectation.
 fn is_met(text: Str, contents: [u8], span: Span) -> Bool {
-  Fs.files["other"] = contents
-  description = parser.parse(text)
-  file = io.open("other")
-  var layout = Layout(description, Source(file))
-  var search = Search(edit layout, FieldPath())
-  while search.next(edit layout) is some(finding) {
-    if finding is :field(leaf) and leaf.span == span {
-      return judge(edit layout, edit search.walker, leaf) is :met
+  with_layout(text, contents, (edit layout) => {
+    var search = Search(edit layout, FieldPath())
+    while search.next(edit layout) is some(finding) {
+      if finding is :field(leaf) and leaf.span == span {
+        return judge(edit layout, edit search.walker, leaf) is :met
+      }
     }
-  }
 
-  false
+    false
+  })
 }
 
 test "however far entries have shifted, no field is rewritten that was right" (seed: u64) {
@@ -189,10 +181,10 @@ test "however far entries have shifted, no field is rewritten that was right" (s
   text = container.written()
   for renamed in container.renamed(edit rng) {
     Log.line("{text} over {renamed.stale.map(byte => Int(byte))}")
-    Fs.files["file"] = renamed.stale
-    made = mend(text, is_forced: true) catch Fault(_) { continue }
+    made = mend(text, renamed.stale, is_forced: true) catch Fault(_) { continue }
+    mended = io.read("file")
     for patch in made.audit.patches {
-      var undone = io.read("file")
+      var undone = copy mended
       undone[patch.span.start..patch.span.end].copy_from(
         renamed.stale[patch.span.start..patch.span.end]
       )
@@ -206,25 +198,24 @@ test "after a name gets any other length, a mend leaves just the file that it sh
   container = containers.random_container(edit rng)
   for renamed in container.renamed(edit rng) {
     Log.line("{container.written()} over {renamed.stale.map(byte => Int(byte))}")
-    Fs.files["file"] = renamed.stale
-    _ = mend(container.written(), is_forced: true)
+    _ = mend(container.written(), renamed.stale, is_forced: true)
     expect io.read("file") == renamed.mended
   }
 }
 
 test "an offset is mended though its stale tag lies over what it's worked out from" {
-  Fs.files["file"] = concat([[1, 12, 1, 7, 7], "OK"])
+  contents = concat([[1, 12, 1, 7, 7], "OK"])
   fields = "to: u8 expect end(body) size: u8 expect n + 1 n: u8 body: bytes(size)"
-  planned = mend("{fields} tag: text(2) at to expect \"OK\"", is_forced: true)
+  planned = mend("{fields} tag: text(2) at to expect \"OK\"", contents, is_forced: true)
   expect planned.audit.lines == ["to = 1 -> 5", "size = 12 -> 2"]
 }
 
 test "an offset may need a chain of later fields, of any length" {
   count = each(1..=10)
   chain = List.filled_by(count, at => "f{at}: u8 expect f{at + 1} + 1").join(" ")
-  Fs.files["file"] = List.filled(count + 4, u8(0))
   _ = mend(
     "to: u8 expect f0 + 2 tag: text(2) at to expect \"OK\" {chain} f{count}: u8",
+    List.filled(count + 4, u8(0)),
     is_forced: true,
   )
   expect io.read("file")
@@ -232,17 +223,16 @@ test "an offset may need a chain of later fields, of any length" {
 }
 
 test "a field outside the path isn't taken to be mended, though one inside names it" {
-  Fs.files["file"] = [0, 8]
   text = "n: u8 expect (n + later + 1) / 2 later: u8 expect 1"
-  expect mend(text, "n").audit.lines == ["n = 0 -> 8"]
+  expect mend(text, [0, 8], "n").audit.lines == ["n = 0 -> 8"]
 }
 
 test "a mend can be planned for a file with an unwritten edit" {
-  Fs.files["file"] = concat([[5], "bob\0no"])
-  description = parser.parse(`to: u8 expect end(name) name: cstring tag: text(2) expect "OK"`)
-  file = io.open("file")
+  text = `to: u8 expect end(name) name: cstring tag: text(2) expect "OK"`
   longer = Patch { span: Span { start: 1, end: 4 }, bytes: concat(["alice"]) }
-  var layout = Layout(description, Source.patched(file, longer))
-  expect plan(edit layout, FieldPath(), is_forced: false).audit.lines
-    == ["to = 5 -> 7", `tag = "no" -> "OK"`]
+  with_layout(text, concat([[5], "bob\0no"]), (edit layout) => {
+    var edited = Layout(layout.description, Source.patched(layout.source.file, longer))
+    expect plan(edit edited, FieldPath(), is_forced: false).audit.lines
+      == ["to = 5 -> 7", `tag = "no" -> "OK"`]
+  })
 }

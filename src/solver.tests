@@ -1,18 +1,15 @@
 import system { FakeDisk }
-import ./parser
-import ./source { Source }
+import ./stored { with_layout }
 
 with Fs, Disk, FileInfo, FileControl = FakeDisk.new()
 
 // Returns the proposed contents, and how many circles were met.
 fn proposed(text: Str, contents: [u8]) -> (List<u8>, Int) {
-  Fs.files["file"] = contents
-  description = parser.parse(text)
-  file = io.open("file")
-  var layout = Layout(description, Source(file))
-  targets = Targets(edit layout, FieldPath())
-  circular = propose(edit layout, targets)
-  (layout.source.bytes(Span { start: 0, end: contents.size }), circular.size)
+  with_layout(text, contents, (edit layout) => {
+    targets = Targets(edit layout, FieldPath())
+    circular = propose(edit layout, targets)
+    (layout.source.bytes(Span { start: 0, end: contents.size }), circular.size)
+  })
 }
 
 test "one pass follows a chain of later fields, however they're read" {

@@ -1,4 +1,5 @@
 import system { FakeDisk }
+import ./stored { stored_file }
 
 with Fs, Disk, FileInfo, FileControl = FakeDisk.new()
 
@@ -6,8 +7,7 @@ fn numbered(size: Size) -> List<u8> { List.filled_by(size, at => u8(at % 251)) }
 
 test "any span reads as the file's own bytes" (spans: List<(u16, u8)>) {
   contents = numbered(4 * page_size + 255)
-  Fs.files["file"] = contents
-  file = io.open("file")
+  file = stored_file(contents)
   var source = Source(file)
   for (start, size) in spans {
     span = Span { start, end: Int(start) + size }
@@ -20,8 +20,7 @@ test "a file that's larger than the cache reads correctly, twice over" {
   page_count = (1 << slot_bits) + 9
   var contents = List.filled(page_count * page_size, u8(0))
   for number in 0..page_count { contents[number * page_size] = u8(number % 251) }
-  Fs.files["file"] = contents
-  file = io.open("file")
+  file = stored_file(contents)
   var source = Source(file)
   for turn in 0..2 * page_count {
     number = turn % page_count
@@ -30,16 +29,14 @@ test "a file that's larger than the cache reads correctly, twice over" {
 }
 
 test "a search crosses pages, and stops at the end of its span" {
-  Fs.files["file"] = List.filled(page_size + 5, u8(1)) + [0]
-  file = io.open("file")
+  file = stored_file(List.filled(page_size + 5, u8(1)) + [0])
   var source = Source(file)
   expect source.find(Span { start: 3, end: source.size }, byte => byte == 0) == page_size + 5
   expect source.find(Span { start: 3, end: page_size + 5 }, byte => byte == 0) is none
 }
 
 test "a file that shrinks while it's read is an error" {
-  Fs.files["file"] = numbered(10)
-  file = io.open("file")
+  file = stored_file(numbered(10))
   var source = Source(file)
   io.open_to_write("file").resize(5)
   expect source.bytes(Span { start: 0, end: 2 }) fails io.Error { reason: :changed, .. }
@@ -47,8 +44,7 @@ test "a file that shrinks while it's read is an error" {
 
 test "a patched source has the new bytes between the old ones" {
   contents = numbered(2 * page_size + 9)
-  Fs.files["file"] = contents
-  file = io.open("file")
+  file = stored_file(contents)
   start = each(0, page_size - 1, page_size, contents.size)
   span = Span { start, end: min(start + each(0, 2, page_size + 3), contents.size) }
   bytes = numbered(each(0, 2, page_size + 3)).reversed()
@@ -59,17 +55,16 @@ test "a patched source has the new bytes between the old ones" {
 
 test "a patched copy has the new bytes between the old ones" {
   contents = numbered(2 * page_size + each(0, 1))
-  Fs.files["file"] = contents
+  file = stored_file(contents)
   start = each(0, page_size - 1, contents.size - 2)
   patch = Patch { span: Span { start, end: start + 2 }, bytes: List.filled(each(1, 3), u8(255)) }
-  file_changes.save_by_writer("copy", (edit out) => copy_patched(io.open("file"), patch, edit out))
+  file_changes.save_by_writer("copy", (edit out) => copy_patched(file, patch, edit out))
   expect io.read("copy") == concat([contents[..start], patch.bytes, contents[start + 2..]])
 }
 
 test "pretended bytes are read back, whether or not their page was" (steps: List<(u8, u8, Bool)>) {
   contents = numbered(page_size + 200)
-  Fs.files["file"] = contents
-  file = io.open("file")
+  file = stored_file(contents)
   var source = Source(file), original = Source(file), expected = copy contents
   around = Span { start: page_size - 128, end: contents.size }
   for (offset, byte, is_read) in steps {
@@ -89,8 +84,7 @@ test "pretended bytes are read back, whether or not their page was" (steps: List
 
 test "a draft of a patched source differs from it in just the pretended bytes" {
   contents = numbered(page_size + 9)
-  Fs.files["file"] = contents
-  file = io.open("file")
+  file = stored_file(contents)
   patch = Patch { span: Span { start: 1, end: 3 }, bytes: List.filled(each(1..4), u8(254)) }
   var original = Source.patched(file, patch), draft = Source.draft(file, original.patch)
   var expected = concat([contents[..1], patch.bytes, contents[3..]])
