@@ -3,30 +3,11 @@
 import os
 import random
 import struct
-import subprocess
 
-
-def attempt(command, description, *arguments, timeout=5):
-    with open("format", "w") as file:
-        file.write(description)
-    program = [os.environ["PROGRAM"], command, "format", "file", *arguments]
-    return subprocess.run(program, capture_output=True, timeout=timeout, text=True)
-
-
-def run(command, description, *arguments):
-    result = attempt(command, description, *arguments, timeout=60)
-    assert result.returncode == 0, result.stderr
-    return result.stdout
-
-
-def save(contents):
-    with open("file", "wb") as file:
-        file.write(contents)
-
+from program import attempt, run, save
 
 # A sparse file of 256 GiB. Reading it all would take longer than the time limit.
-save(b"")
-os.truncate("file", 1 << 38)
+save(b"", 1 << 38)
 steady = "rows: Row[] record Row { id: u32, size: u32 }"
 last = (1 << 35) - 1
 run("set", steady, f"rows.{last}.size", "0x41")
@@ -44,8 +25,7 @@ for slot in (0, last // 2, last - 1):
 assert os.path.getsize("file") == 1 << 38
 
 # So would stepping through a within, to dump what follows it.
-save(struct.pack("<Q", (1 << 38) - 12))
-os.truncate("file", 1 << 38)
+save(struct.pack("<Q", (1 << 38) - 12), 1 << 38)
 for jump in ("", "first: u8 at 0"):
     packets = f"""
         size: u64 packets: Packet[] within size trailer: u32 {jump}
@@ -59,8 +39,7 @@ damaged = attempt("get", tagged, "body")
 assert damaged.returncode == 1 and damaged.stderr.endswith("bytes are too many to compare\n")
 
 # Nor is a text of that length built in memory, or searched to its end for a label.
-save(struct.pack("<Q", 1 << 37))
-os.truncate("file", 1 << 38)
+save(struct.pack("<Q", 1 << 37), 1 << 38)
 named = "size: u64 name: text(size)"
 refused = attempt("set", named, "name", "x")
 assert refused.returncode == 2 and refused.stderr.endswith("bytes, which are too many to write\n")

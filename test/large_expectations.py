@@ -4,27 +4,9 @@ import os
 import random
 import resource
 import struct
-import subprocess
 import zlib
 
-
-def attempt(command, description, *arguments, timeout=60):
-    with open("format", "w") as file:
-        file.write(description)
-    program = [os.environ["PROGRAM"], command, "format", "file", *arguments]
-    return subprocess.run(program, capture_output=True, timeout=timeout, text=True)
-
-
-def run(command, description, *arguments):
-    result = attempt(command, description, *arguments)
-    assert (result.returncode, result.stderr) == (0, ""), (description, result.stderr[:200])
-    return result.stdout
-
-
-def save(contents, size=None):
-    with open("file", "wb") as file:
-        file.write(contents)
-        file.truncate(size)
+from program import attempt, run, save
 
 
 def expect_mended(description, before, after, *arguments):
@@ -55,8 +37,8 @@ huge = """
     note: u16 copy: u16 expect note crc: u32 expect crc32(8, $end - 8) ^ 1 rows: Row[]
     record Row { id: u32, total: u32 expect sum($start, start(total)) }"""
 last = f"rows[{(1 << 35) - 2}]"
-assert "copy's expectation no longer holds" in attempt("set", huge, "note", "1", timeout=5).stderr
-assert f"{last}.total's" in attempt("set", huge, f"{last}.id", "7", timeout=5).stderr
+assert "copy's expectation no longer holds" in attempt("set", huge, "note", "1").stderr
+assert f"{last}.total's" in attempt("set", huge, f"{last}.id", "7").stderr
 assert run("mend", huge, last) == f"{last}.total = 0 -> 7\n"
 assert run("check", huge, last) == "1 checked, 0 unmet\n"
 assert run("gaps", huge) == ""
@@ -65,7 +47,7 @@ both = run("set", "copy: u64 expect note note: u64 rows: u64[]", "note", "4", "-
 assert both == "note = 0 -> 4\ncopy = 2 -> 4\n"
 
 # A huge field over a mended one is reported, and not read into memory.
-covered = attempt("mend", 'magic: u64 expect 3 all: bytes at 0 expect "x"', timeout=5)
+covered = attempt("mend", 'magic: u64 expect 3 all: bytes at 0 expect "x"')
 assert covered.returncode == 1 and covered.stderr.endswith("bytes are too many to compare\n")
 
 # Many stale checksums, under one that covers them all.
@@ -75,10 +57,10 @@ mended = b"".join(words([row, zlib.crc32(words([row]))]) for row in range(count)
 stale = b"".join(words([row, 0]) for row in range(count))
 expect_mended(rows, words([0]) + stale, words([zlib.crc32(mended)]) + mended)
 assert run("check", rows) == f"{count + 1} checked, 0 unmet\n"
-assert "all's expectation" in attempt("set", rows, "rows.7.id", "0").stderr
+assert "all's expectation" in attempt("set", rows, "rows.7.id", "0", timeout=60).stderr
 
 # Among as many, a circle is given up after a few rounds.
-circle = attempt("mend", rows.replace("crc32(4, $end)", "all ^ 1 ^ all % 1000 * 2"))
+circle = attempt("mend", rows.replace("crc32(4, $end)", "all ^ 1 ^ all % 1000 * 2"), timeout=60)
 assert circle.returncode == 2 and "don't settle" in circle.stderr
 
 # As many are mended along with a value, whether it stays in place or shifts them all.
@@ -97,7 +79,7 @@ for row in [
     chain = f"rows: Row[{count}] record Row {{ {row} }}"
     expect_mended(chain, bytes(4 * count + 4), words(range(count, -1, -1)))
     save(bytes(4 * count + 4))
-    assert attempt("mend", chain + " cut: u64").returncode == 1
+    assert attempt("mend", chain + " cut: u64", timeout=60).returncode == 1
 
 links = [8 * (node + 1) % (8 * count) for node in range(count)]
 expect_mended(
@@ -143,11 +125,12 @@ nodes = """
 links = [[12 * (node + 1) % (12 * count)] * 2 for node in range(count)]
 expect_mended(nodes, *(b"".join(words([tag, *pair]) for pair in links) for tag in (0, 1)))
 assert run("check", nodes) == f"{count} checked, 0 unmet\n"
-assert f"root.left*{count - 1}.tag's" in attempt("set", nodes, f"root.right*{count - 1}.tag", "2").stderr
+broken = attempt("set", nodes, f"root.right*{count - 1}.tag", "2", timeout=60)
+assert f"root.left*{count - 1}.tag's" in broken.stderr
 
 # So it does where they're full of loops.
 shuffled = random.Random(1)
 save(b"".join(words([0, *(12 * shuffled.randrange(1, count) for _ in "ab")]) for _ in range(count)))
 for command in ("check", "mend"):
-    looped = attempt(command, nodes)
+    looped = attempt(command, nodes, timeout=60)
     assert looped.returncode == 1 and "leads back" in looped.stderr, command
