@@ -6,7 +6,7 @@ import ./expressions { Value }
 import ./field_path { Damage, FieldPath }
 import ./layout { Layout }
 import ./rows
-import ./source { Patch, Span }
+import ./source { Draft, Patch, Span }
 import ./values { Misfit }
 import ./walker { Leaf }
 
@@ -76,8 +76,7 @@ pub fn run(
   claim if succeeds and result.fault is none { were_all_wrong(result.patches.size) }
 
   description = original.description
-  file = original.source.file
-  var mended = Layout.patched(description, file, original.source.patch, patches)
+  var mended = original.after(Draft { mends: patches })
   var search = Search(edit mended, path) catch Damage(damage) {
     return Audit { path, patches, fault: :damage(damage) }
   }

@@ -6,7 +6,7 @@ import ./impact { Disturbance }
 import ./layout { Layout, Place }
 import ./problem { Problem }
 import ./rows
-import ./source { Patch, Source, Span }
+import ./source { Draft, Patch, Span }
 import ./staleness
 import ./values { Encoding, Misfit }
 import ./walker { Leaf }
@@ -124,8 +124,8 @@ pub fn plan(
     if is_forced or will_mend {
       result.broken is none
     } else {
-      last first_broken(_, tried) returned found
-        and tried == result.patch
+      last staleness.first_broken(_, tried) returned found
+        and tried == Draft { value: result.patch }
         and found == result.broken
     }
   }
@@ -175,21 +175,19 @@ pub fn plan(
 
   // The comparison stops at a loop, but a path may go round one. So this is needed even after it.
   misreading = if may_change_value(layout, patch) {
-    try_out(layout, path, field.encoding, room, patch)
+    try_out(edit layout, path, field.encoding, room, patch)
   } else {
     none
   }
 
   if not is_forced and misreading is some(found) { fail Refusal.misreads(found) }
-  broken = if is_forced or will_mend { none } else { first_broken(edit layout, patch) }
-  Edit { field, room, patch, misreading, unchecked, broken }
-}
+  broken = if is_forced or will_mend {
+    none
+  } else {
+    staleness.first_broken(edit layout, Draft { value: patch })
+  }
 
-fn first_broken(edit layout: Layout, patch: Patch) -> Text? {
-  description = layout.description
-  file = layout.source.file
-  var after = Layout(description, Source.patched(file, patch))
-  staleness.first_broken(edit layout, edit after)
+  Edit { field, room, patch, misreading, unchecked, broken }
 }
 
 fn check_fits(span: Span, room_end: Int) {
@@ -206,13 +204,13 @@ fn may_change_value(layout: Layout, patch: Patch) -> Bool {
 // The patch may change or shift the bytes that decide the value's `within`s, its type or its place.
 // So this looks for the value again, in the file as it would be, and fails if it no longer fits.
 fn try_out(
-  layout: Layout,
+  edit layout: Layout,
   path: FieldPath,
   written_as: Encoding,
   room: Room?,
   patch: Patch,
 ) -> Misreading? {
-  var after = Layout(layout.description, Source.patched(layout.source.file, patch))
+  var after = layout.after(Draft { value: patch })
   read_back(edit after, path, written_as, room, patch, is_mended: false)
 }
 

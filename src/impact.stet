@@ -6,7 +6,7 @@ import io
 import ./field_path { Damage, FieldPath }
 import ./layout { Layout, Place, Stated }
 import ./problem { Problem }
-import ./source { Patch, Source, Span }
+import ./source { Draft, Patch, Span }
 import ./values
 import ./walker { Event, Thing, Visit, Walker, owns }
 import ./ways { Ways }
@@ -53,15 +53,15 @@ pub fn assess(
 ) -> Verdict fails io.Error {
   claim if succeeds and result is :harmless(_) { has_compared_every_step() }
 
-  description = before.description
-  file = before.source.file
-  var after = Layout(description, Source.patched(file, patch))
+  var after = before.after(Draft { value: patch })
   compare_layouts(edit before, edit after, edited, patch.bytes, resizes)
 }
 
-// Like `assess`, for a file in which any number of values have changed, and kept their sizes.
-pub fn assess_all(edit before: Layout, edit after: Layout) -> Verdict fails io.Error {
+// Like `assess`, for any number of patches that keep their sizes.
+pub fn assess_all(edit before: Layout, mends: [Patch]) -> Verdict fails io.Error {
   claim if succeeds and result is :harmless(_) { has_compared_every_step() }
+
+  var after = before.after(Draft { mends })
 
   // No value has the empty path.
   compare_layouts(edit before, edit after, FieldPath(), [], resizes: false)
@@ -122,7 +122,7 @@ fn compare_layouts(
 
     (:field(old_visit), some(:field(new_visit))) = (old_event, new_next) else continue
 
-    if is_clear(after, old_visit.place, new_visit.place) {
+    if is_clear(before, after, old_visit.place, new_visit.place) {
       leave_clear_items(edit old_walker, edit new_walker)
     } else if old_visit.leaf is none {
       holds_edited = old_visit.jump is not none and edited.starts_with(old_walker.path)
@@ -138,7 +138,7 @@ fn compare_layouts(
       // A record that changes its type also changes which jumps below it are loops.
       if old_visit.jump is some(jump) and new_visit.jump != jump { ways.doubt(jump) }
 
-      from_offset = same_items_end(after, old_visit.place, new_visit.place)
+      from_offset = same_items_end(before, after, old_visit.place, new_visit.place)
       old_walker.enter(edit before, old_visit, from_offset)
       new_walker.enter(edit after, new_visit, from_offset)
     }
@@ -245,10 +245,10 @@ fn is_resized(a: Visit, b: Visit, new_size: Size?) -> Bool {
 
 // Whether the field is laid out from the same bytes in both files, since it reads none outside
 // its room.
-pub fn is_clear(patched: Layout, before: Place, after: Place) -> Bool {
-  before.limit <= (patched.source.next_change(before.start) else before.limit)
-    and before == after
-    and not patched.traits(before.shape).has_jumps
+pub fn is_clear(before: Layout, after: Layout, was: Place, now: Place) -> Bool {
+  was.limit <= (after.source.next_change(before.source, was.start) else was.limit)
+    and was == now
+    and not after.traits(was.shape).has_jumps
 }
 
 // The items after a clear one are clear too.
@@ -260,13 +260,13 @@ pub fn leave_clear_items(edit old_walker: Walker, edit new_walker: Walker) {
 }
 
 // Returns the offset up to which an array's items are laid out alike in both files, or else 0.
-pub fn same_items_end(patched: Layout, before: Place, after: Place) -> Size {
-  :array(item, _) = before.shape else return 0
-  traits = patched.traits(item)
-  is_alike = before.shape == after.shape
+pub fn same_items_end(before: Layout, after: Layout, was: Place, now: Place) -> Size {
+  :array(item, _) = was.shape else return 0
+  traits = after.traits(item)
+  is_alike = was.shape == now.shape
     and not traits.has_jumps
-    and (before.limit == after.limit or not (traits.varies or traits.uses_end))
-  if is_alike { patched.source.next_change(before.start) else 0 } else { 0 }
+    and (was.limit == now.limit or not (traits.varies or traits.uses_end))
+  if is_alike { after.source.next_change(before.source, was.start) else 0 } else { 0 }
 }
 
 // Whether the value at `edited` may grow over these bytes, as they're in the file and belong to no

@@ -214,10 +214,7 @@ test "several patches together disturb a field just if the model's layout change
         patched[start] = byte
       }
 
-      description = before.description
-      file = before.source.file
-      var after = Layout.patched(description, file, none, patches)
-      expect (assess_all(edit before, edit after) is :harmless(_))
+      expect (assess_all(edit before, patches) is :harmless(_))
         == model.lay_over(format, patched).has_layout_of(model.lay_over(format, contents))
     }
   })

@@ -6,7 +6,7 @@ import ./expressions { Edge, Expression, Name, Operator, Selector, Value, truth 
 import ./memo { Memo }
 import ./numbers
 import ./problem { Problem }
-import ./source { Patch, Source, Span }
+import ./source { Draft, Source, Span }
 import ./sweep { Sweep }
 import ./traits { Traits }
 import ./values { Encoding }
@@ -101,23 +101,11 @@ pub fn Layout.new(description: Description, take source: Source) -> Layout {
   Layout { description, source, record_traits: traits.of_records(description) }
 }
 
-// Lays out the file as it would be after these patches, which keep their sizes. They come on top of
-// `base`, which is the original source's own patch.
-pub fn Layout.patched(
-  description: Description,
-  file: io.File,
-  base: Frozen<Patch>?,
-  patches: [Patch],
-) -> Layout {
-  from description, file
+// Lays out this file as it would be after the draft, as `Source.after` reads it.
+pub fn Layout.after(edit self, draft: Draft) -> Layout {
+  from self
 
-  var source = Source.draft(file, base)
-  for patch in patches {
-    if patch.span.end > source.size { fail file.error(:changed) }
-    source.pretend(patch.span.start, patch.bytes)
-  }
-
-  Layout(description, source)
+  Layout { description: @description, source: @source.after(draft), record_traits: @record_traits }
 }
 
 // From now on the file is laid out as if it had these bytes.

@@ -19,7 +19,7 @@ import ./numbers
 import ./output { Output }
 import ./parser
 import ./rows
-import ./source { Source, Span }
+import ./source { Draft, Source, Span }
 import ./survey
 import ./walker { Leaf }
 
@@ -228,7 +228,7 @@ fn set_and_mend(
     fail explain(refusal, path.text(description))
   }
 
-  both = mended_edit.plan(layout, path, change, is_forced) catch e {
+  both = mended_edit.plan(edit layout, path, change, is_forced) catch e {
     outcome = "{path.text(description)} wasn't set, and nothing was mended"
     match e {
       Disturbance(found) => fail explain_disturbance(found, outcome)
@@ -250,7 +250,7 @@ fn set_and_mend(
 fn write_change(edit out: Output, edit layout: Layout, path: FieldPath, change: editor.Edit) {
   rows.write_label(edit out.text, edit layout, path, change.field)
   out.text.add(" -> ")
-  var patched = Source.patched(layout.source.file, change.patch)
+  var patched = layout.source.after(Draft { value: change.patch })
   span = change.patch.new_span()
   rows.write_preview(edit out.text, edit patched, Leaf { encoding: change.field.encoding, span })
 }

@@ -6,7 +6,7 @@ import ./editor { Edit, Misreading }
 import ./field_path { FieldPath }
 import ./layout { Layout }
 import ./mender { Mend }
-import ./source { Patch, Source }
+import ./source { Draft, Patch }
 
 // The mend's offsets are those of the edited file.
 pub type MendedEdit {
@@ -16,7 +16,12 @@ pub type MendedEdit {
 }
 
 // `layout` is of the file as it is, without the change.
-pub fn plan(layout: Layout, path: FieldPath, take change: Edit, is_forced: Bool) -> MendedEdit {
+pub fn plan(
+  edit layout: Layout,
+  path: FieldPath,
+  take change: Edit,
+  is_forced: Bool,
+) -> MendedEdit {
   claim if succeeds { result.change == old change }
 
   // The mend is of the whole file with this change in it, and it's forced just if the user insists.
@@ -38,13 +43,11 @@ pub fn plan(layout: Layout, path: FieldPath, take change: Edit, is_forced: Bool)
 
   claim never uses files except [files.read]
 
-  description = layout.description
-  file = layout.source.file
-  var edited = Layout(description, Source.patched(file, change.patch))
+  var edited = layout.after(Draft { value: change.patch })
   mend = mender.plan(edit edited, FieldPath(), is_forced)
 
   // Mending may overwrite the value, or change its room, type or place.
-  var mended = Layout.patched(description, file, edited.source.patch, mend.audit.patches)
+  var mended = edited.after(Draft { mends: mend.audit.patches })
   misreading = change.try_mended(edit mended, path)
   if not is_forced and misreading is some(found) { fail editor.Refusal.misreads(found) }
   MendedEdit { change, mend, misreading }

@@ -5,7 +5,7 @@ import ./field_path { Damage, FieldPath }
 import ./impact { Disturbance }
 import ./layout { Layout }
 import ./rounds
-import ./source { Patch }
+import ./source { Draft, Patch }
 import ./staleness
 
 pub type Mend {
@@ -21,7 +21,7 @@ pub fn plan(edit layout: Layout, path: FieldPath, is_forced: Bool) -> Mend
 
   // Unless the user insists, the layouts were compared, and no field was found to be disturbed.
   claim if succeeds and not is_forced and not result.audit.patches.is_empty() {
-    last compare(_, tried) returned :harmless(hiding)
+    last impact.assess_all(_, tried) returned :harmless(hiding)
       and tried == result.audit.patches
       and hiding == result.unchecked
   }
@@ -32,7 +32,7 @@ pub fn plan(edit layout: Layout, path: FieldPath, is_forced: Bool) -> Mend
   is_careful = not is_forced and not settled.patches.is_empty()
   var unchecked: Damage? = none, broken: Text? = none
   if is_careful {
-    unchecked = match compare(edit layout, settled.patches) {
+    unchecked = match impact.assess_all(edit layout, settled.patches) {
       :disturbs(disturbance) => fail disturbance
       :harmless(damage) => damage
     }
@@ -41,26 +41,11 @@ pub fn plan(edit layout: Layout, path: FieldPath, is_forced: Bool) -> Mend
   if settled.fault is some(fault) { fail fault }
 
   // Those at or below the path are met, so any that's broken lies outside it.
-  if is_careful and path != FieldPath() { broken = first_broken(edit layout, settled.patches) }
-  Mend { audit: settled, unchecked, broken }
-}
-
-fn compare(edit layout: Layout, patches: [Patch]) -> impact.Verdict {
-  claim if succeeds {
-    last impact.assess_all returned verdict and verdict == result
+  if is_careful and path != FieldPath() {
+    broken = staleness.first_broken(edit layout, Draft { mends: settled.patches })
   }
 
-  description = layout.description
-  file = layout.source.file
-  var after = Layout.patched(description, file, layout.source.patch, patches)
-  impact.assess_all(edit layout, edit after)
-}
-
-fn first_broken(edit layout: Layout, patches: [Patch]) -> Text? {
-  description = layout.description
-  file = layout.source.file
-  var after = Layout.patched(description, file, layout.source.patch, patches)
-  staleness.first_broken(edit layout, edit after)
+  Mend { audit: settled, unchecked, broken }
 }
 
 pub spec fn was_written(file: io.File, patch: Patch) -> Bool {

@@ -6,7 +6,7 @@ import ./expectations { Search, judge }
 import ./field_path
 import ./model { Model }
 import ./model_expectations { is_at_or_below, judge_all }
-import ./source { Source, Span }
+import ./source { Span }
 import ./stored { with_layout }
 
 with Fs, Disk, FileInfo, FileControl = FakeDisk.new()
@@ -231,7 +231,7 @@ test "a mend can be planned for a file with an unwritten edit" {
   text = `to: u8 expect end(name) name: cstring tag: text(2) expect "OK"`
   longer = Patch { span: Span { start: 1, end: 4 }, bytes: concat(["alice"]) }
   with_layout(text, concat([[5], "bob\0no"]), (edit layout) => {
-    var edited = Layout(layout.description, Source.patched(layout.source.file, longer))
+    var edited = layout.after(Draft { value: longer })
     expect plan(edit edited, FieldPath(), is_forced: false).audit.lines
       == ["to = 5 -> 7", `tag = "no" -> "OK"`]
   })

@@ -7,6 +7,8 @@ pub type Overlay { blocks: SortedMap<Int, [u8?; block_size]> = SortedMap() }
 
 pub fn Overlay.new() -> Overlay { Overlay {} }
 
+pub fn Overlay.is_empty(self) -> Bool { @blocks.is_empty() }
+
 pub fn Overlay.put(edit self, start: Size, bytes: [u8]) {
   var done = 0
   while done < bytes.size {
@@ -31,6 +33,7 @@ pub fn Overlay.cover(self, start: Size, edit page: [u8]) {
 
 // Returns the first offset from `start` on at which it has a byte.
 pub fn Overlay.next(self, start: Size) -> Size? {
+  if @is_empty() { return none }
   for block in @blocks.iter().at_least(start - start % block_size) {
     for index, held in block.value {
       if held is not none and block.key + index >= start { return block.key + index }

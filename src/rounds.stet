@@ -8,7 +8,7 @@ import ./audit { Audit }
 import ./field_path { FieldPath }
 import ./layout { Layout }
 import ./solver { Targets }
-import ./source { Patch, Source, Span }
+import ./source { Draft, Patch, Source, Span }
 import ./sweep
 import ./values
 
@@ -18,11 +18,9 @@ const patience = 8
 pub fn settle(edit original: Layout, path: FieldPath) -> Audit fails io.Error {
   claim if succeeds { result.path == path }
 
-  description = original.description
-  file = original.source.file
   var patches = List<Patch>(), progress = Progress {}, last_spans = List<Span>()
   loop {
-    var solved = Layout.patched(description, file, original.source.patch, patches)
+    var solved = original.after(Draft { mends: patches })
     targets = Targets(edit solved, path)
     spans = targets.spans()
     circular = solver.propose(edit solved, targets)
@@ -31,11 +29,7 @@ pub fn settle(edit original: Layout, path: FieldPath) -> Audit fails io.Error {
 
     // A field that's about to move may have been proposed over another's bytes. So unless the last
     // round moved none, the sweep starts without the proposal.
-    var layout = if spans == last_spans {
-      solved
-    } else {
-      Layout.patched(description, file, original.source.patch, patches)
-    }
+    var layout = if spans == last_spans { solved } else { original.after(Draft { mends: patches }) }
 
     // Such a field may agree with any value, so the sweep would keep one that it got by accident.
     for span in tried.spoiled { layout.pretend(span.start, original.source.bytes(span)) }

@@ -39,39 +39,44 @@ pub spec fn patched(contents: [u8], patch: Patch) -> [u8] {
   contents[..patch.span.start] + patch.bytes + contents[patch.span.end..]
 }
 
+// Changes that haven't been written. The `value` comes first, and may shift what follows it. The
+// `mends` keep their sizes, and their offsets are those of the file that has the value.
+pub data Draft { value: read Patch? = none, mends: [Patch] = [] }
+
 type Page { number: Int = -1, bytes: List<u8> = [] }
 
+// A file as it is, or as it would be: with at most one patch of any size, and then the overlay.
 pub type Source {
   pub readonly file: read io.File,
   pub readonly size: Size,
   pub readonly patch: Frozen<Patch>? = none,
-  is_draft: Bool = false,
   overlay: Overlay = Overlay(),
   pages: List<Page> = List.filled(1 << slot_bits, Page {}),
 }
 
 pub fn Source.new(file: io.File) -> Source { Source { file, size: file.size() } }
 
-// Returns the file as it would be after the patch, which isn't written anywhere.
-pub fn Source.patched(file: io.File, patch: Patch) -> Source {
-  from file
+// Returns this file as it would be after the draft, which isn't written anywhere. `self` doesn't
+// change, and is only `edit` so that the result doesn't keep it borrowed.
+pub fn Source.after(edit self, draft: Draft) -> Source {
+  from self
+  require draft.value is none or (@patch is none and @overlay.is_empty())
 
-  Source { file, size: patched_size(file, patch), patch: Frozen.of(patch) }
-}
+  patch = if draft.value is some(value) { some(Frozen.of(value)) } else { @patch }
+  size = if patch is some(made) { patched_size(@file, made.value) } else { @file.size() }
+  var after = Source { file: @file, size, patch, overlay: @overlay }
+  for mend in draft.mends {
+    if mend.span.end > size { fail @file.error(:changed) }
+    after.pretend(mend.span.start, mend.bytes)
+  }
 
-// Returns a source to pretend changes in. They count from its original, which has this patch too.
-pub fn Source.draft(file: io.File, patch: Frozen<Patch>?) -> Source {
-  from file
-
-  size = if patch is some(made) { patched_size(file, made.value) } else { file.size() }
-  Source { file, size, patch, is_draft: true }
+  after
 }
 
 // From now on the file reads as if it had these bytes, which aren't written anywhere.
 pub fn Source.pretend(edit self, start: Size, bytes: [u8]) {
   require start + bytes.size <= @size
 
-  if @patch is not none and not @is_draft { panic("a patched source takes no more changes") }
   @overlay.put(start, bytes)
   for index, byte in bytes {
     number = (start + index) / page_size
@@ -181,18 +186,19 @@ fn read_patched(file: io.File, patch: Patch, start: Size, edit into: [u8]) {
 }
 
 // Returns an offset up to which the bytes from `start` on are the original's, or none if all are.
-// Unless this is a draft, its original is the file itself.
-pub fn Source.next_change(self, start: Size) -> Size? {
-  if @is_draft { return @overlay.next(start) }
-  patch = @patch else return @overlay.next(start)
-  if patch.keeps_size() and patch.span.end <= start { none } else { patch.span.start }
+// This source has to come from the original, by way of `after`.
+pub fn Source.next_change(self, original: Source, start: Size) -> Size? {
+  pretended = @overlay.next(start)
+  (some(patch), none) = (@patch, original.patch) else return pretended
+  if patch.keeps_size() and patch.span.end <= start { return pretended }
+  min(patch.span.start, pretended else patch.span.start)
 }
 
 // Whether the span has other bytes here than in the original, or is missing from just one.
 pub fn Source.differs(edit self, edit original: Source, span: Span) -> Bool {
   if span.end > min(@size, original.size) { return true }
   var at = span.start
-  while @next_change(at) is some(change) and max(change, at) < span.end {
+  while @next_change(original, at) is some(change) and max(change, at) < span.end {
     at = max(change, at) + 1
     if @piece(at - 1, at)[0] != original.piece(at - 1, at)[0] { return true }
   }

@@ -48,7 +48,8 @@ test "a patched source has the new bytes between the old ones" {
   start = each(0, page_size - 1, page_size, contents.size)
   span = Span { start, end: min(start + each(0, 2, page_size + 3), contents.size) }
   bytes = numbered(each(0, 2, page_size + 3)).reversed()
-  var source = Source.patched(file, Patch { span, bytes })
+  var original = Source(file)
+  var source = original.after(Draft { value: Patch { span, bytes } })
   expect source.bytes(Span { start: 0, end: source.size })
     == concat([contents[..span.start], bytes, contents[span.end..]])
 }
@@ -86,7 +87,8 @@ test "a draft of a patched source differs from it in just the pretended bytes" {
   contents = numbered(page_size + 9)
   file = stored_file(contents)
   patch = Patch { span: Span { start: 1, end: 3 }, bytes: List.filled(each(1..4), u8(254)) }
-  var original = Source.patched(file, patch), draft = Source.draft(file, original.patch)
+  var plain = Source(file)
+  var original = plain.after(Draft { value: patch }), draft = original.after(Draft {})
   var expected = concat([contents[..1], patch.bytes, contents[3..]])
   whole = Span { start: 0, end: expected.size }
   if each(false, true) { expect draft.bytes(whole) == expected }
@@ -95,6 +97,15 @@ test "a draft of a patched source differs from it in just the pretended bytes" {
   draft.pretend(at, [255])
   expected[at] = 255
   expect draft.bytes(whole) == expected
-  expect draft.next_change(0) == at and draft.next_change(at + 1) is none
+  expect draft.next_change(original, 0) == at and draft.next_change(original, at + 1) is none
   expect draft.differs(edit original, whole)
+}
+
+test "a draft with a value and mends differs from the file in both" {
+  file = stored_file([0; 6])
+  value = Patch { span: Span { start: 2, end: 3 }, bytes: [7] }
+  mends = [0, 4].map(start => Patch { span: Span { start, end: start + 1 }, bytes: [9] })
+  var original = Source(file), draft = original.after(Draft { value, mends })
+  expect draft.bytes(Span { start: 0, end: 6 }) == [9, 0, 7, 0, 9, 0]
+  expect [0, 1, 3, 5].map(start => draft.next_change(original, start)) == [0, 2, 4, none]
 }

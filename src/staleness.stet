@@ -7,16 +7,17 @@ import ./field_path { FieldPath }
 import ./impact { Variants }
 import ./layout { Layout }
 import ./problem { Problem }
-import ./source { Span }
+import ./source { Draft, Span }
 import ./walker { Leaf, Walker }
 import ./ways { Ways }
 
 // One walk of the file as it is, and one of it as it would be.
 type Walks { before: Walker, after: Walker }
 
-// Returns the path of the first field whose expectation is met before an edit, and not after it.
-// The edit mustn't disturb any field, so that both walks meet the same ones.
-pub fn first_broken(edit before: Layout, edit after: Layout) -> Text? fails io.Error {
+// Returns the path of the first field whose expectation is met before a draft, and not after it.
+// The draft mustn't disturb any field, so that both walks meet the same ones.
+pub fn first_broken(edit before: Layout, draft: Draft) -> Text? fails io.Error {
+  var after = before.after(draft)
   var walks = Walks {
     before: Walker(FieldPath(), before.whole_file()),
     after: Walker(FieldPath(), after.whole_file()),
@@ -37,14 +38,14 @@ pub fn first_broken(edit before: Layout, edit after: Layout) -> Text? fails io.E
       }
     } else if not traits.has_expectations or not after.traits(now.place.shape).has_expectations {
       continue
-    } else if not traits.looks_outside and impact.is_clear(after, was.place, now.place) {
+    } else if not traits.looks_outside and impact.is_clear(before, after, was.place, now.place) {
       impact.leave_clear_items(edit walks.before, edit walks.after)
     } else if ways.follow(before, walks.before, was, variants.of(was.thing(), now.thing(), false)) {
       if was.jump is some(jump) and now.jump != jump { ways.doubt(jump) }
       from_offset = if traits.looks_outside {
         0
       } else {
-        impact.same_items_end(after, was.place, now.place)
+        impact.same_items_end(before, after, was.place, now.place)
       }
 
       walks.before.enter(edit before, was, from_offset)
