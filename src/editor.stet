@@ -1,11 +1,11 @@
-// Changes one value in a file. An Edit can only come from `plan`, and nothing else here writes.
-import file_changes { Writer }
+// Plans the change of one value. An Edit can only come from `plan`.
 import io
 import ./field_path { Damage, FieldPath }
 import ./impact { Disturbance }
 import ./layout { Layout, Place }
 import ./problem { Problem }
 import ./rows
+import ./saving
 import ./source { Draft, Patch, Span }
 import ./staleness
 import ./values { Encoding, Misfit }
@@ -294,49 +294,7 @@ fn find_value(edit layout: Layout, path: FieldPath) -> (Leaf, Room?) {
   (field, Room { windows, end: if is_own { place.limit } else { end }, is_own })
 }
 
-// Opens a file for an edit, once no other edit has it.
-pub fn open(path: Path) -> io.File {
-  claim never uses files except [files.read, io.open_to_write, io.File.lock]
-
-  loop {
-    file = io.open_to_write(path, create: false)
-    file.lock()
-
-    // While this waited, an edit that changed the file's size may have put a new file at its name.
-    if leads_to(path, file) { return file }
-  }
-}
-
-fn leads_to(path: Path, file: io.File) -> Bool {
-  opened = file.stat()
-  io.stat(path) is some(named) and named.is_same_file(opened)
-}
-
-// A program that doesn't wait for the lock has put another file at the name, or removed it.
-pub data Replaced { name: Text }
-
-// Between the copy's sync and the end of its save, the path still led to the file that was read.
-pub spec fn was_still_named(file: io.File, path: Path) -> Bool {
-  Writer.sync returned _
-    and (after Writer.sync(_) returned _ {
-      any leads_to(named, opened) returned true { named == path and opened.name == file.name }
-    })
-    and after file_changes.save_by_writer(_, _, _) returned _ { leads_to never called }
-}
-
-// Puts a new file in place of `file`, unless the path no longer leads to that.
-pub fn save_over(file: io.File, path: Path, fill: fn(edit Writer) fails io.Error) {
-  if not leads_to(path, file) { fail Replaced { name: file.name } }
-  file_changes.save_by_writer(path, (edit out) => {
-    fill(edit out)
-
-    // Syncing a large copy takes long, so it mustn't come between the last look and the rename.
-    out.sync()
-    if not leads_to(path, file) { fail Replaced { name: file.name } }
-  })
-}
-
-// `file` is the one that `open` returned for `path`.
+// `file` is the one that `saving.open` returned for `path`.
 pub fn Edit.apply(self, file: io.File, path: Path) {
   claim before io.File.write_at(_, at, bytes) {
     at == @field.span.start
@@ -344,56 +302,12 @@ pub fn Edit.apply(self, file: io.File, path: Path) {
         or (@room is some(room) and at + bytes.size <= room.end))
   }
 
-  // If it succeeds in place, it has written the patch's bytes to this file, and no others.
-  claim if succeeds and @patch.keeps_size() {
-    io.File.write_at.calls.size == 1 and any io.File.write_at(written, at, bytes) returned _ {
-      written.name == file.name and at == @patch.span.start and bytes == @patch.bytes
-    }
+  claim before saving.save(_, saved_path, saved) {
+    saved_path == path and saved == Draft { value: @patch }
   }
 
-  claim if @patch.keeps_size() { file_changes.save_by_writer never called }
+  claim if succeeds { saving.was_saved(file, path, Draft { value: @patch }) }
+  claim never uses files except [saving.save]
 
-  // Otherwise the new file gets one copy of the old one, with this patch, and nothing else.
-  claim before file_changes.save_by_writer(saved, _, _) { saved == path }
-  claim if not @patch.keeps_size() { io.File.write_at never called }
-  claim if succeeds and not @patch.keeps_size() {
-    file_changes.save_by_writer.calls.size == 1
-      and source.copy_patched.calls.size == 1
-      and any source.copy_patched(copied, patch, _) returned _ {
-        copied.name == file.name and patch == @patch
-      }
-  }
-
-  claim if succeeds and not @patch.keeps_size() { was_still_named(file, path) }
-
-  claim never uses files except [
-    files.read,
-    io.File.write_at,
-    io.File.sync,
-    io.sync_parent,
-    file_changes.save_by_writer,
-    source.copy_patched,
-    Writer.sync,
-  ]
-
-  if @patch.keeps_size() {
-    io.sync_parent(path)  // An interrupted edit may have replaced the file, but not yet for good.
-    overwrite(file, @patch)
-  } else {
-    // Shifting bytes in place could be interrupted halfway, so a new file replaces the old one.
-    save_over(file, path, (edit out) => source.copy_patched(file, @patch, edit out))
-  }
-}
-
-fn overwrite(file: io.File, patch: Patch) {
-  old_bytes = file.read_exact(patch.span.start, patch.bytes.size) else fail file.error(:changed)
-  file.write_at(patch.span.start, patch.bytes) catch e {
-    // Half of a value is worse than either whole one. If this fails too, the first cause is
-    // reported.
-    file.write_at(patch.span.start, old_bytes) catch _ {}
-    file.sync() catch _ {}
-    fail e
-  }
-
-  file.sync()
+  saving.save(file, path, Draft { value: @patch })
 }

@@ -8,7 +8,7 @@ import ./audit { Fault }
 import ./check
 import ./description { Description }
 import ./dump
-import ./editor { Refusal, Replaced }
+import ./editor { Refusal }
 import ./field_path { BadPath, Damage, FieldPath }
 import ./impact { Disturbance }
 import ./layout { Layout }
@@ -19,6 +19,7 @@ import ./numbers
 import ./output { Output }
 import ./parser
 import ./rows
+import ./saving { Replaced }
 import ./source { Draft, Source, Span }
 import ./survey
 import ./walker { Leaf }
@@ -26,7 +27,7 @@ import ./walker { Leaf }
 // No file is changed but by an Edit, a Mend or the two together.
 claim never uses files except [
   files.read,
-  editor.open,
+  saving.open,
   editor.Edit.apply,
   mender.Mend.apply,
   mended_edit.MendedEdit.apply,
@@ -160,7 +161,7 @@ fn set(
   }
 
   path = read_path(path_text, description)
-  file = editor.open(file_path)
+  file = saving.open(file_path)
   check_is_plain(file)
   var layout = Layout(description, Source(file))
   change = editor.plan(
@@ -204,7 +205,7 @@ fn set_and_mend(
   claim if succeeds { mended_edit.MendedEdit.apply returned _ }
 
   // So if either part is refused, nothing is written.
-  claim never uses files except [files.read, editor.open, mended_edit.MendedEdit.apply]
+  claim never uses files except [files.read, saving.open, mended_edit.MendedEdit.apply]
 
   // The user is told if the value won't read back.
   claim if succeeds {
@@ -214,7 +215,7 @@ fn set_and_mend(
   }
 
   path = read_path(path_text, description)
-  file = editor.open(file_path)
+  file = saving.open(file_path)
   check_is_plain(file)
   var layout = Layout(description, Source(file))
   typed = system.raw_name_bytes(value)
@@ -272,7 +273,7 @@ fn mend(
 
   claim if succeeds { mender.Mend.apply returned _ }
 
-  file = editor.open(file_path)
+  file = saving.open(file_path)
   check_is_plain(file)
   var layout = Layout(description, Source(file))
   change = mender.plan(edit layout, path, is_forced) catch e {

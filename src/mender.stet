@@ -1,11 +1,12 @@
-// Gives fields their expected values. A Mend can only come from `plan`.
+// Plans how to give fields their expected values. A Mend can only come from `plan`.
 import io
 import ./audit { Audit, Fault }
 import ./field_path { Damage, FieldPath }
 import ./impact { Disturbance }
 import ./layout { Layout }
 import ./rounds
-import ./source { Draft, Patch }
+import ./saving
+import ./source { Draft }
 import ./staleness
 
 pub type Mend {
@@ -48,52 +49,17 @@ pub fn plan(edit layout: Layout, path: FieldPath, is_forced: Bool) -> Mend
   Mend { audit: settled, unchecked, broken }
 }
 
-pub spec fn was_written(file: io.File, patch: Patch) -> Bool {
-  any io.File.write_at(written, at, bytes) returned _ {
-    written.name == file.name and at == patch.span.start and bytes == patch.bytes
-  }
-}
-
-// `file` is the one that `editor.open` returned for `path`.
+// `file` is the one that `saving.open` returned for `path`.
 pub fn Mend.apply(self, file: io.File, path: Path) {
-  // Each write, even one that undoes another, is of just one audited field's bytes.
-  claim before io.File.write_at(_, at, bytes) {
-    any patch in @audit.patches { at == patch.span.start and bytes.size == patch.span.size() }
+  claim before saving.save(_, saved_path, saved) {
+    saved_path == path and saved == Draft { mends: @audit.patches }
   }
 
-  // If it succeeds, it has written each patch to this file, and nothing else.
   claim if succeeds {
-    io.File.write_at.calls.size == @audit.patches.size
-      and every index in 0..@audit.patches.size { was_written(file, @audit.patches[index]) }
+    saving.was_saved(file, path, Draft { mends: @audit.patches })
   }
 
-  claim never uses files except [files.read, io.File.write_at, io.File.sync, io.sync_parent]
+  claim never uses files except [saving.save]
 
-  overwrite_all(file, path, @audit.patches)
-}
-
-// Writes the patches in place, in their order. If one fails, they're undone.
-pub fn overwrite_all(file: io.File, path: Path, patches: [Patch]) {
-  if patches.is_empty() { return }
-  var old_values = List<List<u8>>()
-  for patch in patches {
-    old_values.push(
-      file.read_exact(patch.span.start, patch.bytes.size) else fail file.error(:changed)
-    )
-  }
-
-  io.sync_parent(path)  // An interrupted edit may have replaced the file, but not yet for good.
-  for index, patch in patches {
-    file.write_at(patch.span.start, patch.bytes) catch e {
-      // The failed write may be partly made. If undoing fails too, the first cause is reported.
-      for made in 0..=index {
-        file.write_at(patches[made].span.start, old_values[made]) catch _ {}
-      }
-
-      file.sync() catch _ {}
-      fail e
-    }
-  }
-
-  file.sync()
+  saving.save(file, path, Draft { mends: @audit.patches })
 }

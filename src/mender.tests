@@ -6,7 +6,7 @@ import ./expectations { Search, judge }
 import ./field_path
 import ./model { Model }
 import ./model_expectations { is_at_or_below, judge_all }
-import ./source { Span }
+import ./source { Patch, Span }
 import ./stored { with_layout }
 
 with Fs, Disk, FileInfo, FileControl = FakeDisk.new()

@@ -43,6 +43,14 @@ pub spec fn patched(contents: [u8], patch: Patch) -> [u8] {
 // `mends` keep their sizes, and their offsets are those of the file that has the value.
 pub data Draft { value: read Patch? = none, mends: [Patch] = [] }
 
+pub fn Draft.patch_count(self) -> Size { Int(@value is not none) + @mends.size }
+
+// Returns one of its patches, in their order. A value may be too large to copy into a list.
+pub fn Draft.patch(self, index: Size) -> read Patch {
+  value = @value else return @mends[index]
+  if index == 0 { value } else { @mends[index - 1] }
+}
+
 type Page { number: Int = -1, bytes: List<u8> = [] }
 
 // A file as it is, or as it would be: with at most one patch of any size, and then the overlay.

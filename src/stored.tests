@@ -2,9 +2,9 @@
 // it tries is named "file".
 import io
 import system { FakeDisk }
-import ./editor
 import ./layout { Layout }
 import ./parser
+import ./saving
 import ./source { Source }
 
 with Fs, Disk, FileInfo, FileControl = FakeDisk.new()
@@ -12,7 +12,7 @@ with Fs, Disk, FileInfo, FileControl = FakeDisk.new()
 // Stores the file, and opens it as an edit would.
 pub fn stored_file(contents: [u8]) -> io.File {
   Fs.files["file"] = contents
-  editor.open("file")
+  saving.open("file")
 }
 
 // Stores the file, and lays a description over it.
