@@ -133,44 +133,19 @@ pub fn plan(
   claim never uses files except [files.read]
 
   (field, room) = find_value(edit layout, path)
-  if field.encoding is :text and field.span.size() > values.max_held_size {
-    fail Refusal.too_long(field.span.size())
+  in_place = encode(edit layout, field, typed)
+  if room is some(given) { check_fits(in_place.span, given.end) }
+
+  placement = choose_placement(edit layout, path, field, room, in_place)
+  patch = match placement {
+    :in_place | :in_place_after_trial(_) => in_place
+    :resizing_file | :shifting => Patch { span: field.span, bytes: in_place.bytes }
   }
 
-  is_padded = values.is_padded_varint(edit layout.source, field.encoding, field.span)
-  bytes = values.parse(field.encoding, field.span.size(), typed, is_padded) catch misfit {
-    fail Refusal.misfit(misfit)
-  }
-
-  new_span = Span { start: field.span.start, end: field.span.start + bytes.size }
-  if room is some(given) { check_fits(new_span, given.end) }
-
-  in_place = Patch { span: new_span, bytes }
-  var patch = if room?.is_own == true { in_place } else { Patch { span: field.span, bytes } }
-  resizes = bytes.size != field.span.size()
-  ends_file = field.span.end == layout.source.size
-  shifts = not patch.keeps_size() and not (ends_file and room is none)
-
-  // A shorter value can leave the rest of its bytes behind, as in a table of strings, and a longer
-  // one can take what's left over in a `within`.
-  may_stay = shifts
-    and (new_span.end < field.span.end
-      or (room is not none
-        and impact.is_free(edit layout, path, Span { start: field.span.end, end: new_span.end })))
-
-  var unchecked: Damage? = none
-  if may_stay and impact.assess(edit layout, path, in_place, resizes) is :harmless(hiding) {
-    patch = in_place
-    if not is_forced { unchecked = hiding }
-  } else if not is_forced {
-    if patch.keeps_size() or ends_file {
-      unchecked = match impact.assess(edit layout, path, patch, resizes) {
-        :disturbs(disturbance) => fail Refusal.disturbs(disturbance)
-        :harmless(damage) => damage
-      }
-    }
-
-    if shifts { fail Refusal.shifts(field.span.size(), bytes.size) }
+  unchecked = if is_forced {
+    none
+  } else {
+    check_others(edit layout, path, field, patch, placement)
   }
 
   // The comparison stops at a loop, but a path may go round one. So this is needed even after it.
@@ -188,6 +163,80 @@ pub fn plan(
   }
 
   Edit { field, room, patch, misreading, unchecked, broken }
+}
+
+// Returns the patch that would write a typed value in place, over as many bytes as it takes.
+fn encode(edit layout: Layout, field: Leaf, typed: [u8]) -> Patch {
+  if field.encoding is :text and field.span.size() > values.max_held_size {
+    fail Refusal.too_long(field.span.size())
+  }
+
+  is_padded = values.is_padded_varint(edit layout.source, field.encoding, field.span)
+  bytes = values.parse(field.encoding, field.span.size(), typed, is_padded) catch misfit {
+    fail Refusal.misfit(misfit)
+  }
+
+  Patch { span: Span { start: field.span.start, end: field.span.start + bytes.size }, bytes }
+}
+
+// Where a new value's bytes go, which doesn't depend on whether the user insists.
+type Placement =
+  | in_place                                  // It keeps its length, or has its own `within`.
+  | in_place_after_trial(unchecked: Damage?)  // It has another length, but that disturbs nothing.
+  | resizing_file                             // It ends the file, and lies in no `within`.
+  | shifting                                  // It replaces the old value, and what follows moves.
+
+fn choose_placement(
+  edit layout: Layout,
+  path: FieldPath,
+  field: Leaf,
+  room: Room?,
+  in_place: Patch,
+) -> Placement {
+  if in_place.span == field.span or room?.is_own == true { return :in_place }
+  if field.span.end == layout.source.size and room is none { return :resizing_file }
+
+  // A shorter value can leave the rest of its bytes behind, as in a table of strings, and a longer
+  // one can take what's left over in a `within`.
+  if in_place.span.end > field.span.end {
+    further = Span { start: field.span.end, end: in_place.span.end }
+    if room is none or not impact.is_free(edit layout, path, further) { return :shifting }
+  }
+
+  match impact.assess(edit layout, path, in_place, resizes: true) {
+    :harmless(unchecked) => :in_place_after_trial(unchecked)
+    :disturbs(_) => :shifting
+  }
+}
+
+// Refuses a patch that would disturb another field or shift bytes. Returns any damage that hides
+// fields which it might disturb.
+fn check_others(
+  edit layout: Layout,
+  path: FieldPath,
+  field: Leaf,
+  patch: Patch,
+  placement: Placement,
+) -> Damage? {
+  match placement {
+    :in_place | :resizing_file => check_is_harmless(edit layout, path, field, patch)
+    :in_place_after_trial(unchecked) => unchecked
+    :shifting => {
+      // If no bytes follow it, a disturbed field is the better reason to give.
+      if field.span.end == layout.source.size {
+        _ = check_is_harmless(edit layout, path, field, patch)
+      }
+
+      fail Refusal.shifts(field.span.size(), patch.bytes.size)
+    }
+  }
+}
+
+fn check_is_harmless(edit layout: Layout, path: FieldPath, field: Leaf, patch: Patch) -> Damage? {
+  match impact.assess(edit layout, path, patch, resizes: patch.bytes.size != field.span.size()) {
+    :harmless(unchecked) => unchecked
+    :disturbs(disturbance) => fail Refusal.disturbs(disturbance)
+  }
 }
 
 fn check_fits(span: Span, room_end: Int) {
