@@ -260,50 +260,58 @@ fn try_out(
   patch: Patch,
 ) -> Misreading? {
   var after = layout.after(Draft { value: patch })
-  read_back(edit after, path, written_as, room, patch, is_mended: false)
-}
-
-// Like `try_out`, for the file as it would be after this edit and then a mend.
-pub fn Edit.try_mended(self, edit mended: Layout, path: FieldPath) -> Misreading? {
-  read_back(edit mended, path, @field.encoding, @room, @patch, is_mended: true)
-}
-
-// A mend may have written over the value, and it's free to cut off a text's padding.
-fn read_back(
-  edit after: Layout,
-  path: FieldPath,
-  written_as: Encoding,
-  room: Room?,
-  patch: Patch,
-  is_mended: Bool,
-) -> Misreading? {
-  needed = if is_mended and written_as is :text {
-    patch.new_span().first(values.content_of(:text, patch.bytes).size)
-  } else {
-    patch.new_span()
+  found = find_again(edit after, path, room, patch.new_span()) catch Misreading(misreading) {
+    return misreading
   }
 
+  if found == (Leaf { encoding: written_as, span: patch.new_span() }) { return none }
+  read_back(edit after, found, written_as, patch.bytes)
+}
+
+// Like `try_out`, for the file as it would be after this edit and then a mend. That may have
+// written over the value, and it's free to cut off a text's padding.
+pub fn Edit.try_mended(self, edit mended: Layout, path: FieldPath) -> Misreading? {
+  kept = if @field.encoding is :text {
+    values.content_of(:text, @patch.bytes)
+  } else {
+    @patch.bytes
+  }
+
+  needed = @patch.new_span().first(kept.size)
+  found = find_again(edit mended, path, @room, needed) catch Misreading(misreading) {
+    return misreading
+  }
+
+  read_back(edit mended, found, @field.encoding, @patch.bytes)
+}
+
+// Returns the value that the path leads to after an edit, or fails with a Misreading if there's
+// none. It's a Refusal if the `needed` bytes of the new value no longer fit.
+fn find_again(edit after: Layout, path: FieldPath, room: Room?, needed: Span) -> Leaf {
   var windows = List<Window>()
   place = follow(edit after, path, edit windows) catch Damage(damage) {
     check_still_fits(needed, room, windows, is_in_place: false)
-    return :lost(damage)
+    fail Misreading.lost(damage)
   }
 
-  check_still_fits(needed, room, windows, is_in_place: place.start == patch.span.start)
-  :value(encoding, size) = place.shape else return :not_a_value
+  check_still_fits(needed, room, windows, is_in_place: place.start == needed.start)
+  :value(encoding, size) = place.shape else fail Misreading.not_a_value
   span = after.span_of(place) catch Problem(problem) {
     least_end = if size is some(given) { place.start + given } else { place.limit + 1 }
     if windows.any(window => window.end < least_end) { fail Refusal.overruns(problem) }
-    return :lost(Damage { path: path.text(after.description), problem })
+    fail Misreading.lost(Damage { path: path.text(after.description), problem })
   }
 
-  is_untouched = not is_mended and encoding == written_as and span == patch.new_span()
-  if is_untouched or values.holds_same(edit after.source, written_as, patch.bytes, encoding, span) {
+  Leaf { encoding, span }
+}
+
+fn read_back(edit after: Layout, found: Leaf, written_as: Encoding, written: [u8]) -> Misreading? {
+  if values.holds_same(edit after.source, written_as, written, found.encoding, found.span) {
     return none
   }
 
   var preview = ""
-  rows.write_preview(edit preview, edit after.source, Leaf { encoding, span })
+  rows.write_preview(edit preview, edit after.source, found)
   :other_value(preview)
 }
 
