@@ -7,7 +7,6 @@ import ./problem { Problem }
 import ./rows
 import ./saving
 import ./source { Draft, Patch, Span }
-import ./staleness
 import ./values { Encoding, Misfit }
 import ./walker { Leaf }
 
@@ -35,7 +34,6 @@ pub type Edit {
   pub readonly patch: Patch,
   pub readonly misreading: Misreading?,
   pub readonly unchecked: Damage?,  // what hides fields that an unforced edit might disturb
-  pub readonly broken: Text?,       // the first field whose expectation an unforced edit breaks
 }
   // A new value never ends past its `within`.
   claim if @room is some(room) { @patch.span.start + @patch.bytes.size <= room.end }
@@ -60,13 +58,7 @@ pub type Refusal =
   | shifts(old_size: Size, new_size: Size)
   | misreads(Misreading)
 
-pub fn plan(
-  edit layout: Layout,
-  path: FieldPath,
-  typed: [u8],
-  is_forced: Bool,
-  will_mend: Bool = false,
-) -> Edit {
+pub fn plan(edit layout: Layout, path: FieldPath, typed: [u8], is_forced: Bool) -> Edit {
   claim if succeeds {
     last find_value(_, named) returned found
       and named == path
@@ -118,18 +110,6 @@ pub fn plan(
   // Unless the user insists, it reads back.
   claim if succeeds and not is_forced { result.misreading is none }
 
-  // Unless the user insists or the file will be mended, it was searched for an expectation that the
-  // edit breaks.
-  claim if succeeds {
-    if is_forced or will_mend {
-      result.broken is none
-    } else {
-      last staleness.first_broken(_, tried) returned found
-        and tried == Draft { value: result.patch }
-        and found == result.broken
-    }
-  }
-
   claim never uses files except [files.read]
 
   (field, room) = find_value(edit layout, path)
@@ -156,13 +136,7 @@ pub fn plan(
   }
 
   if not is_forced and misreading is some(found) { fail Refusal.misreads(found) }
-  broken = if is_forced or will_mend {
-    none
-  } else {
-    staleness.first_broken(edit layout, Draft { value: patch })
-  }
-
-  Edit { field, room, patch, misreading, unchecked, broken }
+  Edit { field, room, patch, misreading, unchecked }
 }
 
 // Returns the patch that would write a typed value in place, over as many bytes as it takes.

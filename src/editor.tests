@@ -4,26 +4,24 @@ import system { FakeDisk }
 import ./model_edits { Change, Outcome, Targets }
 import ./model
 import ./model_expectations
+import ./staleness
 import ./stored { with_layout }
 
 with Fs, Disk, FileInfo, FileControl = FakeDisk.new()
 
-// Plans an edit of the stored file, and makes it.
-fn set(text: Str, contents: [u8], path: Str, typed: Str, is_forced: Bool) -> Edit {
+fn set(text: Str, contents: [u8], path: Str, typed: Str, is_forced: Bool) {
   with_layout(text, contents, (edit layout) => {
     planned = plan(edit layout, field_path.parse(path, layout.description), typed, is_forced)
     planned.apply(layout.source.file, "file")
-    planned
   })
-}
-
-fn make(change: Change, is_forced: Bool) -> Edit {
-  set(change.format.written(), change.before.contents, change.target.path, change.typed, is_forced)
 }
 
 fn outcome_of(change: Change, is_forced: Bool) -> Outcome {
   var exit_code = 0
-  _ = make(change, is_forced) catch Refusal(refusal) {
+  text = change.format.written()
+  set(
+    text, change.before.contents, change.target.path, change.typed, is_forced,
+  ) catch Refusal(refusal) {
     exit_code = if refusal is :disturbs(_) | :shifts(..) | :misreads(_) { 3 } else { 2 }
   }
 
@@ -93,7 +91,7 @@ test "a varint of any length only shrinks if it had no padding" (a: u64, b: u64,
   var rng = random.new(seed)
   (was, wanted) = (a >> rng.below(64), b >> rng.below(64))
   for size in size_needed(was)..=10 {
-    _ = set("n: varint", varint(was, size), "n", wanted.text(), rng.below(2) == 0)
+    set("n: varint", varint(was, size), "n", wanted.text(), rng.below(2) == 0)
     kept = if size > size_needed(was) { size } else { 0 }
     expect io.read("file") == varint(wanted, max(size_needed(wanted), kept))
   }
@@ -111,9 +109,16 @@ test "an edit names the first expectation that it breaks in the model" (seed: u6
     )
 
     Log.line("{change.target.path} = {change.typed} in {change.format.written()}")
-    planned = make(change, is_forced: false)
+    broken = with_layout(change.format.written(), change.before.contents, (edit layout) => {
+      path = field_path.parse(change.target.path, layout.description)
+      planned = plan(edit layout, path, change.typed, is_forced: false)
+      found = staleness.first_broken(edit layout, Draft { value: planned.patch })
+      planned.apply(layout.source.file, "file")
+      found
+    })
+
     after = model.lay_over(change.format, io.read("file"))
     expect after.contents == change.outcome(false).contents
-    expect planned.broken == model_expectations.first_broken(change.before, after)
+    expect broken == model_expectations.first_broken(change.before, after)
   }
 }

@@ -8,7 +8,7 @@ import ./audit { Fault }
 import ./check
 import ./description { Description }
 import ./dump
-import ./editor { Refusal }
+import ./editor { Edit, Refusal }
 import ./field_path { BadPath, Damage, FieldPath }
 import ./impact { Disturbance }
 import ./layout { Layout }
@@ -21,6 +21,7 @@ import ./parser
 import ./rows
 import ./saving { Replaced }
 import ./source { Draft, Source, Span }
+import ./staleness
 import ./survey
 import ./walker { Leaf }
 
@@ -130,125 +131,147 @@ fn inspect<E>(description_file: cli.File, binary_file: cli.File, command: fn(edi
   command(edit layout)
 }
 
+fn open_to_edit(path: Path) -> io.File {
+  file = saving.open(path)
+  check_is_plain(file)
+  file
+}
+
 fn set(
   edit out: Output,
   description: Description,
   file_path: Path,
   path_text: Str,
   value: Str,
-  is_forced: Bool,
-) {
-  // The only edit that's applied is the one that was planned for what the user asked.
-  claim before editor.Edit.apply(applied, _, saved_path) {
-    saved_path == file_path
-      and last read_path(path_text, _) returned named
-      and last editor.plan(_, edited, typed, is_forced, false) returned planned
-      and edited == named
-      and typed == system.raw_name_bytes(value)
-      and applied == planned
-  }
-
-  claim if succeeds { editor.Edit.apply returned _ }
-
-  // The user is told just if the value won't read back, some fields weren't checked, or an
-  // expectation no longer holds.
-  claim if succeeds {
-    last editor.plan returned planned
-      and warn.calls.size
-        == Int(planned.misreading is not none)
-          + Int(planned.unchecked is not none)
-          + Int(planned.broken is not none)
-  }
-
-  path = read_path(path_text, description)
-  file = saving.open(file_path)
-  check_is_plain(file)
-  var layout = Layout(description, Source(file))
-  change = editor.plan(
-    edit layout,
-    path,
-    system.raw_name_bytes(value),
-    is_forced,
-  ) catch Refusal(refusal) {
-    fail explain(refusal, path.text(description))
-  }
-
-  write_change(edit out, edit layout, path, change)
-  change.apply(file, file_path)
-  warn_of_misreading(path.text(description), change.misreading)
-  warn_of_others(change.unchecked, change.broken)
-  out.end_line()
-}
-
-fn set_and_mend(
-  edit out: Output,
-  description: Description,
-  file_path: Path,
-  path_text: Str,
-  value: Str,
-  is_forced: Bool,
+  options: SetOptions,
 ) {
   // The only edit that's applied is the one that was planned for what the user asked, with its
-  // mend.
+  // mend if one was asked for.
+  claim before editor.Edit.apply(applied, _, saved_path) {
+    not options.mend
+      and saved_path == file_path
+      and was_planned(applied, path_text, value, options.force)
+  }
+
   claim before mended_edit.MendedEdit.apply(applied, _, saved_path) {
-    saved_path == file_path
+    options.mend
+      and saved_path == file_path
+      and was_planned(applied.change, path_text, value, options.force)
       and last read_path(path_text, _) returned named
-      and last editor.plan(_, edited, typed, is_forced) returned change
-      and edited == named
-      and typed == system.raw_name_bytes(value)
-      and last mended_edit.plan(_, reread, _, is_forced) returned planned
+      and last mended_edit.plan(_, reread, _, options.force) returned planned
       and reread == named
-      and planned.change == change
       and applied == planned
   }
 
-  claim if succeeds { mended_edit.MendedEdit.apply returned _ }
-
-  // So if either part is refused, nothing is written.
-  claim never uses files except [files.read, saving.open, mended_edit.MendedEdit.apply]
-
-  // The user is told if the value won't read back.
   claim if succeeds {
+    if options.mend {
+      mended_edit.MendedEdit.apply returned _
+    } else {
+      editor.Edit.apply returned _
+    }
+  }
+
+  // Without a mend, the user is told just if the value won't read back, some fields weren't
+  // checked, or an expectation no longer holds. That's searched for unless the user insists.
+  claim if succeeds and not options.mend {
+    last editor.plan returned planned
+      and if options.force {
+        warn.calls.size == warning_count(planned)
+      } else {
+        last staleness.first_broken(_, tried) returned broken
+          and tried == Draft { value: planned.patch }
+          and warn.calls.size == warning_count(planned) + Int(broken is not none)
+      }
+  }
+
+  // With one, the user is told if the value won't read back from the mended file.
+  claim if succeeds and options.mend {
     last mended_edit.plan returned planned
       and last warn_of_misreading(_, told) returned _
       and told == planned.misreading
   }
 
+  // So if the edit or its mend is refused, nothing is written.
+  claim never uses files except [
+    files.read,
+    saving.open,
+    editor.Edit.apply,
+    mended_edit.MendedEdit.apply,
+  ]
+
   path = read_path(path_text, description)
-  file = saving.open(file_path)
-  check_is_plain(file)
+  file = open_to_edit(file_path)
   var layout = Layout(description, Source(file))
   typed = system.raw_name_bytes(value)
-  change = editor.plan(
-    edit layout,
-    path,
-    typed,
-    is_forced,
-    will_mend: true,
-  ) catch Refusal(refusal) {
+  change = editor.plan(edit layout, path, typed, options.force) catch Refusal(refusal) {
     fail explain(refusal, path.text(description))
   }
 
+  if options.mend {
+    finish_with_mend(edit out, edit layout, file_path, path, change, options.force)
+  } else {
+    finish_alone(edit out, edit layout, file_path, path, change, options.force)
+  }
+}
+
+spec fn was_planned(change: Edit, path_text: Str, value: Str, is_forced: Bool) -> Bool {
+  last read_path(path_text, _) returned named
+    and last editor.plan(_, edited, typed, is_forced) returned planned
+    and edited == named
+    and typed == system.raw_name_bytes(value)
+    and planned == change
+}
+
+spec fn warning_count(change: Edit) -> Int {
+  Int(change.misreading is not none) + Int(change.unchecked is not none)
+}
+
+fn finish_alone(
+  edit out: Output,
+  edit layout: Layout,
+  file_path: Path,
+  path: FieldPath,
+  change: Edit,
+  is_forced: Bool,
+) {
+  draft = Draft { value: change.patch }
+  broken = if is_forced { none } else { staleness.first_broken(edit layout, draft) }
+  write_change(edit out, edit layout, path, change)
+  change.apply(layout.source.file, file_path)
+  warn_of_misreading(path.text(layout.description), change.misreading)
+  warn_of_others(change.unchecked, broken)
+  out.end_line()
+}
+
+fn finish_with_mend(
+  edit out: Output,
+  edit layout: Layout,
+  file_path: Path,
+  path: FieldPath,
+  take change: Edit,
+  is_forced: Bool,
+) {
+  name = path.text(layout.description)
   both = mended_edit.plan(edit layout, path, change, is_forced) catch e {
-    outcome = "{path.text(description)} wasn't set, and nothing was mended"
+    outcome = "{name} wasn't set, and nothing was mended"
     match e {
       Disturbance(found) => fail explain_disturbance(found, outcome)
       Fault(fault) => fail explain_fault(fault, outcome)
-      Refusal(refusal) => fail explain(refusal, path.text(description), "after mending, ")
+      Refusal(refusal) => fail explain(refusal, name, "after mending, ")
       io.Error(error) => fail error
     }
   }
 
-  write_change(edit out, edit layout, path, change)
-  both.apply(file, file_path)
-  warn_of_misreading(path.text(description), both.misreading)
-  warn_of_others(change.unchecked else both.mend.unchecked, broken: none)
+  write_change(edit out, edit layout, path, both.change)
+  both.apply(layout.source.file, file_path)
+  warn_of_misreading(name, both.misreading)
+  warn_of_others(copy (both.change.unchecked else both.mend.unchecked), broken: none)
   out.end_line()
   print_lines(edit out, both.mend.audit.lines)
 }
 
 // The old value is printed, so that the edit can be undone.
-fn write_change(edit out: Output, edit layout: Layout, path: FieldPath, change: editor.Edit) {
+fn write_change(edit out: Output, edit layout: Layout, path: FieldPath, change: Edit) {
   rows.write_label(edit out.text, edit layout, path, change.field)
   out.text.add(" -> ")
   var patched = layout.source.after(Draft { value: change.patch })
@@ -273,8 +296,7 @@ fn mend(
 
   claim if succeeds { mender.Mend.apply returned _ }
 
-  file = saving.open(file_path)
-  check_is_plain(file)
+  file = open_to_edit(file_path)
   var layout = Layout(description, Source(file))
   change = mender.plan(edit layout, path, is_forced) catch e {
     match e {
@@ -359,14 +381,8 @@ fn run(command: Command, edit out: Output) {
     :check(description, file, path) => inspect(description, file, (edit layout) => {
       check.print(edit out, edit layout, read_path(path, layout.description))
     })
-    :set(description, file, path, value, options) => {
-      parsed = read_description(description)
-      if options.mend {
-        set_and_mend(edit out, parsed, file.path(), path, value, options.force)
-      } else {
-        set(edit out, parsed, file.path(), path, value, options.force)
-      }
-    }
+    :set(description, file, path, value, options) =>
+      set(edit out, read_description(description), file.path(), path, value, options)
     :mend(description, file, path, insistence) => {
       parsed = read_description(description)
       mend(edit out, parsed, file.path(), read_path(path, parsed), insistence.force)
