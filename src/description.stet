@@ -34,5 +34,9 @@ pub type Length = counted(Expression) | to_the_end | until(members: List<Name>, 
 
 pub fn Description.name_text(self, name: Name) -> Str { @names[Int(name)] }
 
+pub fn Description.expectation(self, record: RecordId, index: Size) -> read Expression? {
+  try @records[record].fields[index].expected
+}
+
 // A record's index for a field.
 pub fn Record.find(self, name: Name) -> Size? { @fields.find_where(field => field.name == name) }

@@ -69,15 +69,22 @@ fn Search.enter(edit self, edit layout: Layout, visit: Visit) {
   @walker.enter(edit layout, visit, from_offset: if can_skip { layout.source.size } else { 0 })
 }
 
+// Works out what a field should hold. It has to have an expectation.
+pub fn expected_value(edit layout: Layout, edit frame: Frame, index: Size) -> Value
+    fails Problem | io.Error {
+  description = layout.description
+  expression =
+    description.expectation(frame.record, index) else panic("the field has an expectation")
+  layout.evaluate(edit frame, index, expression)
+}
+
 pub type Judgment = met | unmet(expected: Value) | unworkable(Problem)
 
 // Judges the field that was just visited, which has an expectation.
 pub fn judge(edit layout: Layout, edit walker: Walker, leaf: Leaf) -> Judgment fails io.Error {
-  description = layout.description
-  expression = walker.expectation(description) else panic("the field has an expectation")
   {
     held = layout.value_in(leaf.encoding, leaf.span)
-    expected = walker.evaluate(edit layout, expression)
+    expected = expected_value(edit layout, edit walker.frame(), walker.index())
     if held.matches(expected) { Judgment.met } else { Judgment.unmet(expected) }
   } catch Problem(problem) {
     :unworkable(:unworkable(problem))

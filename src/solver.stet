@@ -1,10 +1,11 @@
 // Proposes a value for each field that has an expectation, supposing that they all stay where they
 // are. Each is worked out after those that it reads, so a chain of any length takes one pass.
 import io
-import ./expectations { Search, work_out }
+import ./expectations { Search, expected_value }
 import ./expressions { Value }
 import ./field_path { Damage, FieldPath }
 import ./layout { Frame, Layout }
+import ./problem { Problem }
 import ./source { Span }
 import ./values
 import ./walker { Leaf }
@@ -29,14 +30,6 @@ pub fn Targets.new(edit layout: Layout, path: FieldPath) -> Targets fails io.Err
 }
 
 pub fn Targets.spans(self) -> List<Span> { @all.map(target => target.leaf.span) }
-
-// Returns none if the expectation can't be worked out.
-pub fn expected_value(edit layout: Layout, edit frame: Frame, index: Size) -> Value? {
-  description = layout.description
-  expression = description.records[frame.record].fields[index].expected
-    else panic("the field has an expectation")
-  work_out(edit layout, edit frame, index, expression)
-}
 
 // Has the layout pretend that a field holds the value, if that fits. If not, it's no fault yet,
 // since the value may not be final.
@@ -68,7 +61,11 @@ pub fn propose(edit layout: Layout, take targets: Targets) -> Set<Span> fails io
 
       target = targets.all[task.target]
       watch_of(edit layout).begin(task.target)
-      expected = expected_value(edit layout, edit targets.frames[target.frame], target.index)
+      edit frame = targets.frames[target.frame]
+      expected = some(expected_value(edit layout, edit frame, target.index)) catch Problem(_) {
+        none
+      }
+
       reads = copy watch_of(edit layout).reads
       if not reads.awaited.is_empty() {
         watch_of(edit layout).pause()

@@ -1,12 +1,11 @@
 // Finds the expectations that an edit would break, without working out a checksum that it can't
 // affect.
 import io
-import ./expectations { judge }
-import ./expressions { Expression, Value }
+import ./expectations { judge, work_out }
+import ./expressions { Expression }
 import ./field_path { FieldPath }
 import ./impact { Variants }
 import ./layout { Layout }
-import ./problem { Problem }
 import ./source { Draft, Span }
 import ./walker { Leaf, Walker }
 import ./ways { Ways }
@@ -83,8 +82,8 @@ fn Walks.may_differ(
   own: Span,
 ) -> Bool fails io.Error {
   if not expression.has_checksum() {
-    return value(edit before, edit @before, expression)
-      != value(edit after, edit @after, expression)
+    return work_out(edit before, edit @before.frame(), @before.index(), expression)
+      != work_out(edit after, edit @after.frame(), @after.index(), expression)
   }
 
   // A checksum that picks an item has to be worked out, to learn which.
@@ -95,14 +94,11 @@ fn Walks.may_differ(
   }
 
   if expression is :binary(..) { return false }
-  some(:number(start)) = value(edit before, edit @before, first) else return false
-  some(:number(end)) = value(edit before, edit @before, second) else return false
+  index = @before.index()
+  edit frame = @before.frame()
+  some(:number(start)) = work_out(edit before, edit frame, index, first) else return false
+  some(:number(end)) = work_out(edit before, edit frame, index, second) else return false
   range = before.source.range(start, end) else return false
   (head, _, tail) = range.split(own)
   after.source.differs(edit before.source, head) or after.source.differs(edit before.source, tail)
-}
-
-// Returns none if it can't be worked out.
-fn value(edit layout: Layout, edit walker: Walker, expression: Expression) -> Value? {
-  some(walker.evaluate(edit layout, expression)) catch Problem(_) { none }
 }

@@ -4,7 +4,7 @@
 // No expression reads a field by name until that has been mended, even if it comes later. So a
 // stale offset or length isn't followed, and nothing is written where no field will be.
 import io
-import ./expectations { Search }
+import ./expectations { Search, expected_value }
 import ./field_path { Damage, FieldPath }
 import ./layout { Frame, Layout, Place }
 import ./problem { Problem }
@@ -50,7 +50,7 @@ pub fn run(edit layout: Layout, path: FieldPath) -> List<Span> fails io.Error {
 // Called before an expression reads field `index` of this record, which lies at `place`.
 pub fn prepare(edit layout: Layout, frame: Frame, index: Size, place: Place)
     fails Problem | io.Error {
-  if layout.description.records[frame.record].fields[index].expected is none { return }
+  if layout.description.expectation(frame.record, index) is none { return }
   :value(encoding, _) = place.shape else panic("only a single value has an expectation")
   leaf = Leaf { encoding, span: layout.span_of(place) }
   edit sweep = sweep_of(edit layout)
@@ -92,10 +92,7 @@ fn finish_last(edit layout: Layout) {
   max_depth max_nested
 
   var task = copy sweep_of(edit layout).tasks.last() else panic("a task was begun")
-  description = layout.description
-  expression = description.records[task.frame.record].fields[task.index].expected
-    else panic("the field has an expectation")
-  expected = some(layout.evaluate(edit task.frame, task.index, expression)) catch Problem(problem) {
+  expected = some(expected_value(edit layout, edit task.frame, task.index)) catch Problem(problem) {
     if problem is :too_deep { fail problem }
     none
   }

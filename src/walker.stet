@@ -3,7 +3,7 @@
 // The walker keeps its own stack, so a linked list can be of any length.
 import io
 import ./description { Description, RecordId }
-import ./expressions { Expression, Value }
+import ./expressions { Expression }
 import ./field_path { Damage, FieldPath }
 import ./layout { Frame, Items, Layout, Place, Shape, Stated }
 import ./problem { Problem }
@@ -410,25 +410,28 @@ pub fn Walker.expectation(self, description: Description) -> read Expression? {
   from description
 
   :record(frame, next_index) = (try @levels.last()).contents else return none
-  try description.records[frame.record].fields[next_index - 1].expected
+  description.expectation(frame.record, next_index - 1)
 }
 
-// Returns the record of the field that was just visited, laid out no further than that field, and
-// the field's index.
+// The record of the field that was just visited, which keeps whatever more of it is laid out.
+pub fn Walker.frame(edit self) -> edit Frame {
+  match edit @levels[@levels.size - 1].contents {
+    :record(frame, _) => frame
+    :array(_) => panic("an item isn't a member")
+  }
+}
+
+// Returns the index in its record of the field that was just visited.
+pub fn Walker.index(self) -> Size {
+  :record(_, next_index) = @levels[@levels.size - 1].contents else panic("an item isn't a member")
+  next_index - 1
+}
+
+// Returns a copy of `frame` that's laid out no further than the field, and the field's index.
 pub fn Walker.member(self) -> (Frame, Size) {
   :record(frame, next_index) =
     @levels[@levels.size - 1].contents else panic("an item isn't a member")
   (frame.up_to(next_index - 1), next_index - 1)
-}
-
-// Works out an expression for the field that was just visited.
-pub fn Walker.evaluate(edit self, edit layout: Layout, expression: Expression) -> Value
-    fails Problem | io.Error {
-  edit level = @levels[@levels.size - 1]
-  match edit level.contents {
-    :record(frame, next_index) => layout.evaluate(edit frame, next_index - 1, expression)
-    :array(_) => panic("an item has no expressions")
-  }
 }
 
 // Passes over the rest of the array whose item was just visited.
