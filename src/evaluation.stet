@@ -90,19 +90,7 @@ fn Layout.checksum_of(
   end = @number(edit frame, index, to)
   range = @source.range(start, end) else fail Problem.bad_range(start, end)
   own = @field(edit frame, index) else fail Problem.no_member(@field_name(frame, index))
-  blank = @span_of(own)
-  if edit @watch is some(watch) {
-    (head, _, tail) = range.split(blank)
-    if watch.reads.awaited.is_empty() {
-      watch.note(head)
-      watch.note(tail)
-    }
-
-    // This answer is thrown away, and the question asked again once those bytes are known.
-    if not watch.reads.awaited.is_empty() { return checksum.of_nothing }
-  }
-
-  checksum.of_range(edit @source, range, blank)
+  @observe_checksum(checksum, range, blank: @span_of(own))
 }
 
 // Returns the value that an `until` compares. Its members may be jumps, so this is a reference too.
@@ -121,19 +109,7 @@ fn Layout.read_reference(
   selectors: [Selector],
 ) -> Value {
   place = @referenced_place(edit frame, index, earlier, selectors)
-  if @sweep is not none {
-    match selectors.last() {
-      none => sweep.prepare(edit self, frame, earlier, place)
-      some(:member(name)) => {
-        above = @referenced_place(edit frame, index, earlier, selectors[..selectors.size - 1])
-        record = above.frame() else panic("a member is in a record")
-        named = @description.records[record.record].find(name) else panic("the member was found")
-        sweep.prepare(edit self, record, named, place)
-      }
-      some(:item(_)) => {}
-    }
-  }
-
+  @observe_field(edit frame, index, earlier, selectors, place)
   @value_of(place)
 }
 
@@ -209,7 +185,7 @@ fn Layout.value_of(edit self, place: Place) -> Value {
 pub fn Layout.value_in(edit self, encoding: Encoding, whole: Span) -> Value
     fails Problem | io.Error {
   if whole.size() > values.max_held_size { fail Problem.too_long(whole.size()) }
-  if edit @watch is some(watch) { watch.note(whole) }
+  @observe_value(whole)
   span = values.content(edit @source, encoding, whole)
   if encoding is :text { return :text(@source.bytes(span)) }
   if not encoding.is_number() { return :bytes(@source.bytes(span)) }

@@ -1,5 +1,5 @@
 // Works out where fields lie, reading no more of the file than the question needs.
-part evaluation
+part evaluation, observer
 
 import io
 import ./checksums { Checksum }
@@ -9,10 +9,8 @@ import ./memo { Memo }
 import ./numbers
 import ./problem { Problem }
 import ./source { Draft, Source, Span }
-import ./sweep { Sweep }
 import ./traits { Traits }
 import ./values { Encoding }
-import ./watch { Watch }
 
 // How deep records and arrays may nest between one jump and the next, and how long a chain of
 // fields may be in which each is placed by the one before. Together they have to fit the stack.
@@ -78,12 +76,7 @@ pub type Layout {
   // the work.
   referenced: Memo<Reference, Place> = Memo(),
   string_ends: StringEnds = StringEnds {},
-
-  // While `mend` looks for values, this is told what each expression reads.
-  pub watch: Watch? = none,
-
-  // While `mend` sweeps the file, each field that an expression reads is mended first.
-  pub sweep: Sweep? = none,
+  observer: Observer = :nobody,
 }
 
 pub fn Layout.new(description: Description, take source: Source) -> Layout {

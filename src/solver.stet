@@ -48,27 +48,27 @@ data Task { target: Size, awaited: List<Span> = [] }
 // circle of expectations.
 pub fn propose(edit layout: Layout, take targets: Targets) -> Set<Span> fails io.Error {
   var circular = Set<Span>(), is_done = List.filled(targets.all.size, false), tasks = List<Task>()
-  layout.watch = Watch(targets.spans())
+  layout.observe(:watch(Watch(targets.spans())))
   for first in 0..targets.all.size {
     if not is_done[first] { tasks.push(Task { target: first }) }
     while tasks.pop() is some(taken) {
       var task = taken
-      if next_awaited(watch_of(edit layout), edit task) is some(other) {
+      if next_awaited(layout.watch(), edit task) is some(other) {
         tasks.push(task)
         tasks.push(Task { target: other })
         continue
       }
 
       target = targets.all[task.target]
-      watch_of(edit layout).begin(task.target)
+      layout.watch().begin(task.target)
       edit frame = targets.frames[target.frame]
       expected = some(expected_value(edit layout, edit frame, target.index)) catch Problem(_) {
         none
       }
 
-      reads = copy watch_of(edit layout).reads
+      reads = copy layout.watch().reads
       if not reads.awaited.is_empty() {
-        watch_of(edit layout).pause()
+        layout.watch().pause()
         tasks.push(Task { target: task.target, awaited: reads.awaited.reversed() })
         continue
       }
@@ -83,11 +83,9 @@ pub fn propose(edit layout: Layout, take targets: Targets) -> Set<Span> fails io
     }
   }
 
-  layout.watch = none
+  layout.observe(:nobody)
   circular
 }
-
-fn watch_of(edit layout: Layout) -> edit Watch { layout.watch else panic("a proposal is watched") }
 
 fn next_awaited(watch: Watch, edit task: Task) -> Size? {
   loop {

@@ -34,16 +34,16 @@ pub type Sweep {
 pub fn run(edit layout: Layout, path: FieldPath) -> List<Span> fails io.Error {
   var search = Search(edit layout, path) catch Damage(_) { return [] }
   var spans = List<Span>()
-  layout.sweep = Sweep {}
+  layout.observe(:sweep(Sweep {}))
   while search.next(edit layout) is some(finding) {
     :field(leaf) = finding else continue
     spans.push(leaf.span)
-    sweep_of(edit layout).is_of_one_field = search.walker.path == path
+    layout.sweep().is_of_one_field = search.walker.path == path
     (frame, index) = search.walker.member()
     mend(edit layout, Task { frame, index, leaf })
   }
 
-  layout.sweep = none
+  layout.observe(:nobody)
   spans
 }
 
@@ -53,12 +53,12 @@ pub fn prepare(edit layout: Layout, frame: Frame, index: Size, place: Place)
   if layout.description.expectation(frame.record, index) is none { return }
   :value(encoding, _) = place.shape else panic("only a single value has an expectation")
   leaf = Leaf { encoding, span: layout.span_of(place) }
-  edit sweep = sweep_of(edit layout)
+  edit sweep = layout.sweep()
   if sweep.is_of_one_field { return }
   match sweep.stages.get(leaf.span) {
     none | some(:mended) if sweep.tasks.is_empty() => {
       mend(edit layout, Task { frame, index, leaf })
-      sweep_of(edit layout).stages[leaf.span] = :final
+      layout.sweep().stages[leaf.span] = :final
     }
     none => {
       sweep.begin(Task { frame, index, leaf })
@@ -75,14 +75,14 @@ pub fn prepare(edit layout: Layout, frame: Frame, index: Size, place: Place)
 
 // Mends a field, after all those that it turns out to need.
 fn mend(edit layout: Layout, take task: Task) fails io.Error {
-  sweep_of(edit layout).begin(task)
-  while not sweep_of(edit layout).tasks.is_empty() {
-    count = sweep_of(edit layout).tasks.size
+  layout.sweep().begin(task)
+  while not layout.sweep().tasks.is_empty() {
+    count = layout.sweep().tasks.size
     finish_last(edit layout) catch e {
       if e is io.Error(error) { fail error }
 
       // Unless it now waits for another, its expectation is too deep by itself.
-      if sweep_of(edit layout).tasks.size == count { _ = sweep_of(edit layout).end() }
+      if layout.sweep().tasks.size == count { _ = layout.sweep().end() }
     }
   }
 }
@@ -91,19 +91,17 @@ fn mend(edit layout: Layout, take task: Task) fails io.Error {
 fn finish_last(edit layout: Layout) {
   max_depth max_nested
 
-  var task = copy sweep_of(edit layout).tasks.last() else panic("a task was begun")
+  var task = copy layout.sweep().tasks.last() else panic("a task was begun")
   expected = some(expected_value(edit layout, edit task.frame, task.index)) catch Problem(problem) {
     if problem is :too_deep { fail problem }
     none
   }
 
   // As in a proposal, the field that closes a circle keeps its value, and the others go by that.
-  if not sweep_of(edit layout).end().closes_circle and expected is some(value) {
+  if not layout.sweep().end().closes_circle and expected is some(value) {
     solver.try_value(edit layout, task.leaf, value)
   }
 }
-
-fn sweep_of(edit layout: Layout) -> edit Sweep { layout.sweep else panic("a sweep is under way") }
 
 fn Sweep.begin(edit self, take task: Task) {
   @stages[task.leaf.span] = :begun

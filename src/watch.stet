@@ -1,7 +1,8 @@
 // Notices when an expression reads bytes whose mended value isn't known yet. That's how `mend`
 // learns which expectations depend on which, even through a checksum or a field that's laid over
 // another.
-import ./source { Span }
+import ./checksums { Checksum }
+import ./source { Source, Span }
 
 // Some of a fixed list of spans, which are sorted by their starts. It's a binary tree, in which
 // each node has the furthest end below it.
@@ -75,6 +76,25 @@ pub fn Watch.note(edit self, span: Span) {
   if @first_waiting(span) is not none { @reads.awaited.push(span) }
   if @first_in(@paused, span) is not none { @reads.has_paused_field = true }
   if span.overlaps(@spans[@current]) { @reads.has_own_bytes = true }
+}
+
+// Notes a checksum's bytes, and works it out. But once an expectation awaits another field, its
+// value is thrown away, and it's begun again later. Then any number will do, so nothing is read.
+pub fn Watch.checksum(
+  edit self,
+  edit source: Source,
+  checksum: Checksum,
+  range: Span,
+  blank: Span,
+) -> i128 {
+  if @reads.awaited.is_empty() {
+    (head, _, tail) = range.split(blank)
+    @note(head)
+    @note(tail)
+  }
+
+  if not @reads.awaited.is_empty() { return checksum.of_nothing }
+  checksum.of_range(edit source, range, blank)
 }
 
 // Returns the first field that has a byte of the span, and hasn't been begun.
