@@ -5,10 +5,11 @@ import ./expectations { Search, judge, was_right }
 import ./expressions { Value }
 import ./field_path { Damage, FieldPath }
 import ./layout { Layout }
+import ./problem { Problem }
 import ./rows
 import ./source { Draft, Patch, Span }
 import ./values { Misfit }
-import ./walker { Leaf }
+import ./walker { Leaf, Walker }
 
 pub type Fault =
   | misfit(path: Text, expected: Text, Misfit)
@@ -75,67 +76,85 @@ pub fn run(
   // None of those was found to be right with its original value.
   claim if succeeds and result.fault is none { were_all_wrong(result.patches.size) }
 
-  description = original.description
   var mended = original.after(Draft { mends: patches })
   var search = Search(edit mended, path) catch Damage(damage) {
     return Audit { path, patches, fault: :damage(damage) }
   }
 
-  var lines = List<Text>(), spoiled = List<Span>(), fault: Fault? = none, are_fields = true
+  var lines = List<Text>(), spoiled = List<Span>(), faults = Faults {}
   while search.next(edit mended) is some(finding) {
-    invariant if fault is none {
+    invariant if faults.is_empty() {
       Search.next.calls.size == judge.calls.size
         and every judge returned judgment { judgment is :met }
     }
 
-    invariant if fault is none { were_all_wrong(lines.size) }
+    invariant if faults.is_empty() { were_all_wrong(lines.size) }
 
-    invariant if are_fields {
+    invariant if not faults.has_stray_patch {
       lines.size <= patches.size and every index in 0..lines.size { was_met(patches[index].span) }
     }
 
-    if finding is :damage(problem) and fault is none {
-      fault = :damage(search.walker.damage(mended, problem))
-    }
-
+    if finding is :damage(problem) { faults.note_damage(mended, search.walker, problem) }
     :field(leaf) = finding else continue
     judgment = judge(edit mended, edit search.walker, leaf)
     match judgment {
       :met => {}
-      :unworkable(problem) => if fault is none {
-        fault = :damage(search.walker.damage(mended, problem))
-      }
-      :unmet(expected) => if fault is none | some(:damage(_)) {
-        fault = unmet_fault(search.walker.path.text(description), leaf, expected)
-      }
+      :unworkable(problem) => faults.note_damage(mended, search.walker, problem)
+      :unmet(expected) =>
+        faults.note_field(mended, search.walker, field => unmet_fault(field, leaf, expected))
     }
 
-    if mended.source.differs(edit original.source, leaf.span) {
-      if patches.get(lines.size)?.span != leaf.span { are_fields = false }
-      if judgment is :met and was_right(edit mended, edit original.source, search.walker, leaf) {
-        spoiled.push(leaf.span)
-        if fault is none | some(:damage(_)) {
-          fault = :spoils(search.walker.path.text(description))
-        }
-      }
-
-      var line = ""
-      rows.write_label(edit line, edit original, search.walker.path, leaf)
-      line.add(" -> ")
-      rows.write_preview(edit line, edit mended.source, leaf)
-      lines.push(line)
+    if not mended.source.differs(edit original.source, leaf.span) { continue }
+    if patches.get(lines.size)?.span != leaf.span { faults.has_stray_patch = true }
+    if judgment is :met and was_right(edit mended, edit original.source, search.walker, leaf) {
+      spoiled.push(leaf.span)
+      faults.note_field(mended, search.walker, field => :spoils(field))
     }
+
+    lines.push(line_for(edit original, edit mended, search.walker.path, leaf))
   }
 
-  if fault is none and not (are_fields and lines.size == patches.size) { fault = :unsettled(none) }
-  if has_given_up and fault is some(:misfit(..)) { fault = :unsettled(none) }
-  Audit { path, patches, lines, spoiled, fault }
+  if lines.size != patches.size { faults.has_stray_patch = true }
+  Audit { path, patches, lines, spoiled, fault: faults.worst(has_given_up) }
 }
 
-fn unmet_fault(take path: Text, leaf: Leaf, expected: Value) -> Fault {
+// The first fault of each kind. Later ones aren't even worded, since a path may be very long.
+type Faults {
+  of_field: Fault? = none,        // a field that's left unmet, or that was right as it was
+  damage: Damage? = none,         // damage, or an expectation that can't be worked out
+  has_stray_patch: Bool = false,  // the patches aren't just the changed fields
+}
+
+spec fn Faults.is_empty(self) -> Bool { @of_field is none and @damage is none }
+
+// Returns the one to report. A field's comes first, since the damage may be gone once that's right.
+fn Faults.worst(self, has_given_up: Bool) -> Fault? {
+  if has_given_up and @of_field is some(:misfit(..)) { return :unsettled(none) }
+  if @of_field is some(fault) { return fault }
+  if @damage is some(damage) { return :damage(damage) }
+  if @has_stray_patch { :unsettled(none) } else { none }
+}
+
+fn Faults.note_damage(edit self, layout: Layout, walker: Walker, problem: Problem) {
+  if @damage is none { @damage = walker.damage(layout, problem) }
+}
+
+fn Faults.note_field(edit self, layout: Layout, walker: Walker, fault_at: fn(Str) -> Fault) {
+  if @of_field is none { @of_field = fault_at(walker.path.text(layout.description)) }
+}
+
+fn unmet_fault(path: Str, leaf: Leaf, expected: Value) -> Fault {
   _ = values.encode(leaf.encoding, leaf.span.size(), expected) catch misfit {
     return :misfit(path, rows.expected_preview(leaf.encoding, expected), misfit)
   }
 
   :unsettled(path)
+}
+
+fn line_for(edit original: Layout, edit mended: Layout, path: FieldPath, leaf: Leaf) -> Text {
+  var line = ""
+  rows.write_label(edit line, edit original, path, leaf)
+  line.add(" -> ")
+  rows.write_preview(edit line, edit mended.source, leaf)
+  line
 }
