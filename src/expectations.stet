@@ -2,12 +2,11 @@
 import io
 import ./expressions { Expression, Value }
 import ./field_path { FieldPath }
-import ./impact
 import ./layout { Frame, Layout, Shape }
 import ./problem { Problem }
 import ./source { Source }
 import ./walker { Leaf, Visit, Walker }
-import ./ways { Ways }
+import ./ways { Ways, max_retries }
 
 pub type Finding = field(Leaf) | damage(Problem)
 
@@ -18,7 +17,7 @@ data Entered { depth: Size, is_repeat: Bool }
 // jumps lead to is only met on the first way there.
 pub type Search {
   pub walker: Walker,
-  ways: Ways = Ways(1, impact.retries),
+  ways: Ways = Ways(1, max_retries),
   entered: List<Entered> = [],
 
   // To `ways`, an array is another thing for each field that jumps to it, since its loops differ.

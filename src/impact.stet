@@ -3,17 +3,15 @@
 // since a jump can lay any other field over the same bytes. For that reason too, it takes a walk to
 // learn that some bytes are free.
 import io
+import ./description { Description }
 import ./field_path { Damage, FieldPath }
-import ./layout { Layout, Place, Stated }
+import ./layout { Layout, Stated }
 import ./problem { Problem }
+import ./side_by_side { Walks }
 import ./source { Draft, Patch, Span }
 import ./values
-import ./walker { Event, Thing, Visit, Walker, owns }
-import ./ways { Ways }
-
-// How often a thing is walked again where loops may hide its fields. Past that, an edit isn't known
-// to be harmless.
-pub const retries = 100
+import ./walker { Event, Visit, Walker, owns }
+import ./ways { Ways, max_retries }
 
 pub type Change =
   | moves(from: Size, to: Size)
@@ -85,91 +83,47 @@ fn compare_layouts(
   claim if succeeds and result is :harmless(_) { has_compared_every_step() }
 
   description = before.description
-  var old_walker = Walker(FieldPath(), before.whole_file())
-  var new_walker = Walker(FieldPath(), after.whole_file())
-  var ways = Ways(1, retries), variants = Variants {}, unchecked: Damage? = none
+  var walks = Walks(before, after), unchecked: Damage? = none
   loop {
-    old_next = old_walker.next(edit before)
-    new_next = new_walker.next(edit after)
+    (old_next, new_next) = walks.next(edit before, edit after)
     old_event = old_next else {
       if new_next is none { return :harmless(unchecked) }
-      return :disturbs(Disturbance { path: new_walker.path.text(description), change: :appears })
+      return disturbs(description, walks.after, :appears)
     }
 
-    change: Change? = match new_next {
-      none => :disappears
-      some(_) if not new_walker.is_still_beside(old_walker) =>
-        :gives_way(new_walker.path.text(description))
-      some(new_event) => {
-        new_bytes: [u8]? = if old_walker.path == edited { edited_bytes } else { none }
-        compare(old_event, new_event, new_bytes)
-      }
+    new_event = new_next else return disturbs(description, walks.before, :disappears)
+    if not walks.after.is_still_beside(walks.before) {
+      return disturbs(description, walks.before, :gives_way(walks.after.path.text(description)))
     }
 
-    if change is some(found) {
-      return :disturbs(Disturbance { path: old_walker.path.text(description), change: found })
+    new_bytes: [u8]? = if walks.before.path == edited { edited_bytes } else { none }
+    if compare(old_event, new_event, new_bytes) is some(change) {
+      return disturbs(description, walks.before, change)
     }
 
-    if (old_event, new_next) is (:damage(problem, ..), some(:damage(new_problem, ..))) {
-      variants.meet(edit ways, old_walker, problem, new_walker, new_problem)
-
-      // If the patch changes the problem, it has changed something that isn't stated.
-      if unchecked is none
-          and (problem != new_problem or old_walker.hides_fields(edit before, problem)) {
-        unchecked = old_walker.damage(before, problem)
-      }
+    // If the patch changes the problem, it has changed something that isn't stated.
+    if unchecked is none
+        and old_event is :damage(problem, ..)
+        and new_event is :damage(new_problem, ..)
+        and (problem != new_problem or walks.before.hides_fields(edit before, problem)) {
+      unchecked = walks.before.damage(before, problem)
     }
 
-    (:field(old_visit), some(:field(new_visit))) = (old_event, new_next) else continue
+    :field(was) = old_event else continue
+    :field(now) = new_event else continue
+    if walks.pass_clear(before, after, was.place, now.place) or was.leaf is not none { continue }
 
-    if is_clear(before, after, old_visit.place, new_visit.place) {
-      leave_clear_items(edit old_walker, edit new_walker)
-    } else if old_visit.leaf is none {
-      holds_edited = old_visit.jump is not none and edited.starts_with(old_walker.path)
-      variant = variants.of(old_visit.thing(), new_visit.thing(), resizes and holds_edited)
-      if not ways.follow(before, old_walker, old_visit, variant, is_needed: holds_edited) {
-        if ways.is_complete() { continue }
-        return :disturbs(Disturbance {
-          path: old_walker.path.text(description),
-          change: :is_unknown,
-        })
-      }
-
-      // A record that changes its type also changes which jumps below it are loops.
-      if old_visit.jump is some(jump) and new_visit.jump != jump { ways.doubt(jump) }
-
-      from_offset = same_items_end(before, after, old_visit.place, new_visit.place)
-      old_walker.enter(edit before, old_visit, from_offset)
-      new_walker.enter(edit after, new_visit, from_offset)
+    holds_edited = was.jump is not none and edited.starts_with(walks.before.path)
+    if walks.follow(before, was, now, holds_edited, resizes) {
+      walks.enter(edit before, edit after, was, now)
+    } else if not walks.is_complete() {
+      return disturbs(description, walks.before, :is_unknown)
     }
   }
 }
 
-// Numbers the comparisons that one thing may need. Two ways to it can lead to different things
-// after the patch, and only the way to the edited field may resize that.
-pub data Variants { known: Map<(Thing?, Bool), ()> = Map() }
-
-pub fn Variants.of(edit self, before: Thing?, take after: Thing?, holds_resized: Bool) -> Size {
-  if before == after and not holds_resized { return 0 }
-  1 + @known.position_or_insert((after, holds_resized), ())
-}
-
-// Notes damage that both layouts have at one path.
-pub fn Variants.meet(
-  edit self,
-  edit ways: Ways,
-  old_walker: Walker,
-  problem: Problem,
-  new_walker: Walker,
-  new_problem: Problem,
-) {
-  variant =
-    @of(old_walker.looped_to(problem), new_walker.looped_to(new_problem), holds_resized: false)
-  if problem is :loops(_) {
-    ways.meet(old_walker, problem, variant)
-  } else {
-    ways.meet(new_walker, new_problem, variant)
-  }
+fn disturbs(description: Description, walker: Walker, take change: Change) -> Verdict {
+  :disturbs(Disturbance { path: walker.path.text(description), change })
 }
 
 // `new_bytes` are given for the edited field, which has to take just that many.
@@ -243,32 +197,6 @@ fn is_resized(a: Visit, b: Visit, new_size: Size?) -> Bool {
   a.leaf != b.leaf
 }
 
-// Whether the field is laid out from the same bytes in both files, since it reads none outside
-// its room.
-pub fn is_clear(before: Layout, after: Layout, was: Place, now: Place) -> Bool {
-  was.limit <= (after.source.next_change(before.source, was.start) else was.limit)
-    and was == now
-    and not after.traits(was.shape).has_jumps
-}
-
-// The items after a clear one are clear too.
-pub fn leave_clear_items(edit old_walker: Walker, edit new_walker: Walker) {
-  if old_walker.items() is not none and old_walker.items() == new_walker.items() {
-    old_walker.leave_array()
-    new_walker.leave_array()
-  }
-}
-
-// Returns the offset up to which an array's items are laid out alike in both files, or else 0.
-pub fn same_items_end(before: Layout, after: Layout, was: Place, now: Place) -> Size {
-  :array(item, _) = was.shape else return 0
-  traits = after.traits(item)
-  is_alike = was.shape == now.shape
-    and not traits.has_jumps
-    and (was.limit == now.limit or not (traits.varies or traits.uses_end))
-  if is_alike { after.source.next_change(before.source, was.start) else 0 } else { 0 }
-}
-
 // Whether the value at `edited` may grow over these bytes, as they're in the file and belong to no
 // field. A damaged field has all its room, unless it contains that value.
 pub fn is_free(edit layout: Layout, edited: FieldPath, span: Span) -> Bool fails io.Error {
@@ -296,7 +224,7 @@ pub fn is_free(edit layout: Layout, edited: FieldPath, span: Span) -> Bool fails
   if span.end > layout.source.size { return false }
 
   // Damage may contain the value on one way, but not on two.
-  var walker = Walker(FieldPath(), layout.whole_file()), ways = Ways(2, retries)
+  var walker = Walker(FieldPath(), layout.whole_file()), ways = Ways(2, max_retries)
   while walker.next(edit layout) is some(event) {
     if event is :damage(problem, ..) { ways.meet(walker, problem) }
     if event is :damage(_, _, some(room))

@@ -20,6 +20,10 @@ pub const max_named = 8
 // One more way shows that there are more. `map` takes as many, so they agree even where jumps loop.
 pub const counted_ways = max_named + 1
 
+// How often a thing is walked again where loops may hide its fields. Past that, an edit isn't known
+// to be harmless.
+pub const max_retries = 100
+
 // How many more times a thing that has no loop so far may be walked, to look for one.
 const loop_searches = 7
 
