@@ -2,7 +2,7 @@
 import io
 import ./expressions { Expression, Value }
 import ./field_path { FieldPath }
-import ./layout { Frame, Layout, Shape }
+import ./layout { Frame, Layout }
 import ./problem { Problem }
 import ./source { Source }
 import ./walker { Leaf, Visit, Walker }
@@ -10,19 +10,9 @@ import ./ways { Ways, max_retries }
 
 pub type Finding = field(Leaf) | damage(Problem)
 
-// A thing that a jump has led the search into.
-data Entered { depth: Size, is_repeat: Bool }
-
 // Meets each field with an expectation, and all damage, in the description's order. What several
 // jumps lead to is only met on the first way there.
-pub type Search {
-  pub walker: Walker,
-  ways: Ways = Ways(1, max_retries),
-  entered: List<Entered> = [],
-
-  // To `ways`, an array is another thing for each field that jumps to it, since its loops differ.
-  arrays: Set<(Shape, Size, Size)> = Set(),
-}
+pub type Search { pub walker: Walker, ways: Ways = Ways(1, max_retries) }
 
 pub fn Search.new(edit layout: Layout, path: FieldPath) -> Search {
   Search { walker: Walker.at(edit layout, path) }
@@ -30,16 +20,10 @@ pub fn Search.new(edit layout: Layout, path: FieldPath) -> Search {
 
 pub fn Search.next(edit self, edit layout: Layout) -> Finding? fails io.Error {
   loop {
-    event = try @walker.next(edit layout)
-    while @entered.last() is some(left) and left.depth >= @walker.depth() { _ = @entered.pop() }
-    is_repeat = @entered.last()?.is_repeat == true
-    match event {
-      :damage(problem, ..) => if @ways.meet(@walker, problem)
-          and (not is_repeat or problem is :loops(_)) {
-        return :damage(problem)
-      }
+    match try @walker.next(edit layout) {
+      :damage(problem, ..) => if @ways.meet(@walker, problem) { return :damage(problem) }
       :field(visit) => if visit.leaf is some(leaf) {
-        if not is_repeat and @walker.expectation(layout.description) is not none {
+        if @walker.expectation(layout.description) is not none and not @ways.is_met_again(@walker) {
           return :field(leaf)
         }
       } else if @ways.follow(layout, @walker, visit) {
@@ -51,16 +35,7 @@ pub fn Search.next(edit self, edit layout: Layout) -> Finding? fails io.Error {
 
 fn Search.enter(edit self, edit layout: Layout, visit: Visit) {
   place = visit.place
-  if visit.jump is not none {
-    var is_repeat = @ways.is_repeating()
-    if place.shape is :array(..) {
-      array = (copy place.shape, place.start, place.limit)
-      is_repeat = @arrays.has(array)
-      @arrays.add(array)
-    }
-
-    @entered.push(Entered { depth: @walker.depth(), is_repeat })
-  }
+  if visit.jump is not none and place.shape is :array(..) { @ways.share_array(place) }
 
   // Measuring solid items is enough to find their damage.
   traits = layout.traits(place.shape)

@@ -10,7 +10,7 @@
 // holds too. So an *era* ends wherever twins may change what a walk would find, and a thing that
 // was last walked in an earlier era is walked again. No quick method is exact here, so that has a
 // limit.
-import ./layout { Layout }
+import ./layout { Layout, Place, Shape }
 import ./problem { Problem }
 import ./walker { Jump, Thing, Visit, Walker }
 
@@ -34,13 +34,21 @@ const max_loop_depth = 200
 data Tally { era: Int = 0, walks: u32 = 0, is_open: Bool = false, has_met_loop: Bool = false }
 
 // A thing that the walk is inside, by its position among the tallies.
-data Open { position: Size, jump: Jump, depth: Size, loops_before: Int, is_in_twin: Bool }
+data Open {
+  position: Size,
+  jump: Jump,
+  depth: Size,
+  loops_before: Int,
+  is_in_twin: Bool,
+  is_repeat: Bool,  // its fields have been met before
+}
 
 pub type Ways {
   wanted: u32,
   retries: u32,  // how many more times a thing may be walked, to look for what a loop hid
   tallies: Map<(Thing, Size), Tally> = Map(),
   open: List<Open> = [],
+  shared_arrays: Set<(Shape, Size, Size)> = Set(),
   era: Int = 0,
   met_jumps: Set<Jump> = Set(),
   cutters: Set<Jump> = Set(),  // open ones that end an era as they close, and at each item
@@ -101,9 +109,18 @@ pub fn Ways.follow(
     depth: walker.depth(),
     loops_before: @loops_met,
     is_in_twin: walker.is_inside(jump),
+    is_repeat: tally.walks > 1,
   })
 
   true
+}
+
+// An array is another thing for each field that jumps to it, since its loops differ. This says that
+// all else in the one that was just followed is a repeat, if any field has led there before.
+pub fn Ways.share_array(edit self, place: Place) {
+  array = (copy place.shape, place.start, place.limit)
+  if @shared_arrays.has(array) { @open[@open.size - 1].is_repeat = true }
+  @shared_arrays.add(array)
 }
 
 fn Ways.is_in_cutting_array(self) -> Bool {
@@ -135,19 +152,26 @@ fn Ways.catch_up(edit self, walker: Walker) {
 // False once a way is left out that may lead to fields which a loop hid on the others.
 pub fn Ways.is_complete(self) -> Bool { not @has_given_up }
 
-// Whether the walk is in a thing that it has been in before.
-pub fn Ways.is_repeating(self) -> Bool {
-  @open.last() is some(inner) and @tallies.value_at(inner.position).walks > 1
+// Whether the innermost thing that was followed has been walked before.
+pub fn Ways.is_repeating(self) -> Bool { @open.last()?.is_repeat == true }
+
+// Whether the value or the damage that was just met has been met on another way.
+pub fn Ways.is_met_again(edit self, walker: Walker) -> Bool {
+  @catch_up(walker)
+  @is_repeating()
 }
 
 // Notes the damage that was just met, and returns whether to report it.
 pub fn Ways.meet(edit self, walker: Walker, problem: Problem, variant: Size = 0) -> ignorable Bool {
+  target = walker.looped_to(problem) else return not @is_met_again(walker)
   @catch_up(walker)
-  target = walker.looped_to(problem) else return not @is_repeating()
   @loops_met += 1
 
   // Once the walk has left the twin that's in the way, another way may get to this one.
   jump = copy target.jump
   if @tallies.get((target, variant))?.is_open != true { @cutters.add(jump) }
-  @loops_met == 1 or (not @is_repeating() and walker.depth() <= max_loop_depth)
+
+  // A shared array's loops are new for each field, so this goes by the tally.
+  was_walked = @open.last() is some(inner) and @tallies.value_at(inner.position).walks > 1
+  @loops_met == 1 or (not was_walked and walker.depth() <= max_loop_depth)
 }
