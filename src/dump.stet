@@ -66,7 +66,7 @@ fn Dump.report(edit self, edit out: Output, damage: Damage) {
 
 fn Dump.find_strands(edit self, edit out: Output, edit layout: Layout) {
   @begin(edit out, edit layout, FieldPath(), layout.whole_file(), is_repeat: false)
-  var walker = Walker(FieldPath(), layout.whole_file(), from_offset: @range.start)
+  var walker = Walker(FieldPath(), layout.whole_file(), skip_windows_before: @range.start)
   var ways = Ways(counted_ways)
   while walker.next(edit layout) is some(event) {
     match event {
@@ -104,7 +104,7 @@ fn Dump.begin(
   is_repeat: Bool,
 ) {
   // A path may be as long as a linked list, so it's only copied if it will be printed.
-  var walker = Walker(FieldPath(), place, follows_jumps: false, from_offset: @range.start)
+  var walker = Walker(FieldPath(), place, follows_jumps: false, skip_windows_before: @range.start)
   first = @next_event(edit layout, edit walker, is_repeat) else return
   walker.put_below(path)
   if @leaf_from(edit out, edit layout, edit walker, first) is some(leaf) {
@@ -127,7 +127,7 @@ fn Dump.next_event(self, edit layout: Layout, edit walker: Walker, is_repeat: Bo
     if visit.leaf is some(leaf) {
       if leaf.span.end > max(leaf.span.start, @range.start) { return event }
     } else {
-      walker.enter(edit layout, visit, from_offset: @range.start)
+      walker.enter(edit layout, visit, skip_items_before: @range.start)
     }
   }
 }

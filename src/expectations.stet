@@ -40,7 +40,11 @@ fn Search.enter(edit self, edit layout: Layout, visit: Visit) {
   // Measuring solid items is enough to find their damage.
   traits = layout.traits(place.shape)
   can_skip = traits.is_solid() and not traits.has_expectations
-  @walker.enter(edit layout, visit, from_offset: if can_skip { layout.source.size } else { 0 })
+  @walker.enter(
+    edit layout,
+    visit,
+    skip_items_before: if can_skip { layout.source.size } else { 0 },
+  )
 }
 
 // Works out what a field should hold. It has to have an expectation.

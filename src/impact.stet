@@ -241,7 +241,7 @@ pub fn is_free(edit layout: Layout, edited: FieldPath, span: Span) -> Bool fails
     } else if visit.leaf is some(leaf) {
       if leaf.span.overlaps(span) { return false }
     } else if ways.follow(layout, walker, visit) {
-      walker.enter(edit layout, visit, from_offset: if has_jumps { 0 } else { span.start })
+      walker.enter(edit layout, visit, skip_items_before: if has_jumps { 0 } else { span.start })
     } else if not ways.is_complete() {
       return false
     }

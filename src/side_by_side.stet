@@ -96,9 +96,14 @@ pub fn Walks.enter(
   now: Visit,
   every_item: Bool = false,
 ) fails io.Error {
-  from_offset = if every_item { 0 } else { same_items_end(before, after, was.place, now.place) }
-  @before.enter(edit before, was, from_offset)
-  @after.enter(edit after, now, from_offset)
+  skip_items_before = if every_item {
+    0
+  } else {
+    same_items_end(before, after, was.place, now.place)
+  }
+
+  @before.enter(edit before, was, skip_items_before)
+  @after.enter(edit after, now, skip_items_before)
 }
 
 // Returns the offset up to which an array's items are laid out alike in both files, or else 0.

@@ -33,7 +33,7 @@ fn owned_spans(edit out: Output, edit layout: Layout) -> List<Span> {
         continue
       } else if visit.place.shape is :array(item, _) and layout.traits(item).is_solid() {
         // Solid items needn't be visited: all that can be skipped is one span.
-        end = walker.enter(edit layout, visit, from_offset: layout.source.size)
+        end = walker.enter(edit layout, visit, skip_items_before: layout.source.size)
         coverage.add(edit spans, Span { start: visit.place.start, end })
       } else {
         walker.enter(edit layout, visit)

@@ -65,7 +65,7 @@ pub type Walker {
   first: Place?,
   first_jump: Jump? = none,
   follows_jumps: Bool,
-  from_offset: Size,
+  skip_windows_before: Size,
   levels: List<Level> = [],
   outer_levels: Size = 0,  // those around the first field, which aren't walked
   open_records: Set<Jump> = Set(),
@@ -76,14 +76,14 @@ pub type Walker {
 }
 
 // The first event is for `place` itself, whose path is given. A `within` that lies wholly before
-// `from_offset` gets no event, and isn't read. From 0, nothing is left out.
+// `skip_windows_before` gets no event, and isn't read. With 0, nothing is left out.
 pub fn Walker.new(
   take path: FieldPath,
   take place: Place,
   follows_jumps: Bool = true,
-  from_offset: Size = 0,
+  skip_windows_before: Size = 0,
 ) -> Walker {
-  Walker { path, first: place, follows_jumps, from_offset }
+  Walker { path, first: place, follows_jumps, skip_windows_before }
 }
 
 // Walks what's at or below a path. Unlike `new`, this knows the record that the path ends in, and
@@ -294,8 +294,8 @@ fn Walker.next_child(edit self, edit layout: Layout) -> (Place, Jump?)? {
         @path.push(:member(fields[index].name))
         match layout.site_of(edit frame, index) {
           none => frame.pass_empty(index)
-          some(site) => if @from_offset == 0
-              or not layout.is_wholly_before(edit frame, index, site, @from_offset) {
+          some(site) => if @skip_windows_before == 0
+              or not layout.is_wholly_before(edit frame, index, site, @skip_windows_before) {
             place = layout.place_at(edit frame, index, site)
             jump = if is_jump { jump_to(place, frame.record, index) } else { none }
             return (place, jump)
@@ -364,12 +364,12 @@ fn record_start(levels: [Level]) -> Size {
 }
 
 // Goes into the record or array that was just visited. An array starts at its first item that
-// ends after `from_offset`, or that's damaged. Returns the offset that it starts at.
+// ends after `skip_items_before`, or that's damaged. Returns the offset that it starts at.
 pub fn Walker.enter(
   edit self,
   edit layout: Layout,
   visit: Visit,
-  from_offset: Size = 0,
+  skip_items_before: Size = 0,
 ) -> ignorable Size fails io.Error {
   var start = visit.place.start
   contents: Contents = if visit.place.frame() is some(frame) {
@@ -378,8 +378,8 @@ pub fn Walker.enter(
     var items = visit.place.items() else panic("a single value can't be entered")
 
     // The damaged item is visited next, and reported then.
-    if from_offset > start {
-      layout.skip_items(edit items, to_offset: from_offset) catch Problem(_) {}
+    if skip_items_before > start {
+      layout.skip_items(edit items, to_offset: skip_items_before) catch Problem(_) {}
     }
 
     start = items.at
