@@ -4,12 +4,9 @@
 // What's in a thing doesn't depend on the way there, so it's only walked on the first few. Those
 // pass through the first few ways to each thing before it, so none of them is missed.
 //
-// Loops are the exception. A jump also counts as one if it leads to a *twin* of a thing that it's
-// inside: the same record at the same offset, with other arguments or room. That does depend on the
-// way. So does a jump to the twin of an array, which is a loop from just those items that the twin
-// holds too. So an *era* ends wherever twins may change what a walk would find, and a thing that
-// was last walked in an earlier era is walked again. No quick method is exact here, so that has a
-// limit.
+// Loops are the exception, since they do depend on the way. So a thing that was last walked in an
+// earlier era (see eras.stet) is walked again. No quick method is exact here, so that has a limit.
+import ./eras { Eras }
 import ./layout { Layout, Place, Shape }
 import ./problem { Problem }
 import ./walker { Jump, Thing, Visit, Walker }
@@ -49,9 +46,7 @@ pub type Ways {
   tallies: Map<(Thing, Size), Tally> = Map(),
   open: List<Open> = [],
   shared_arrays: Set<(Shape, Size, Size)> = Set(),
-  era: Int = 0,
-  met_jumps: Set<Jump> = Set(),
-  cutters: Set<Jump> = Set(),  // open ones that end an era as they close, and at each item
+  eras: Eras = Eras(),
   loops_met: Int = 0,
   has_given_up: Bool = false,
 }
@@ -72,28 +67,19 @@ pub fn Ways.follow(
 
   @catch_up(walker)
   thing = visit.thing() else {
-    if not @cutters.is_empty() and walker.items() is not none and @is_in_cutting_array() {
-      @era += 1
-    }
-
+    if @open.last() is some(inner) and walker.items() is not none { @eras.enter_item(inner.jump) }
     return true
   }
 
+  // Twins are only looked for to find a first loop, and a thing without jumps can't have one.
   (jump, has_jumps) = (thing.jump, layout.traits(thing.shape).has_jumps)
   position = @tallies.position_or_insert((thing, variant), Tally {})
   if has_jumps and @tallies.value_at(position).walks == 0 and @loops_met == 0 {
-    // Below a twin, what was walked before may turn out to loop.
-    if not @met_jumps.has(jump) {
-      @met_jumps.add(jump)
-    } else if jump is :to_record(..) {
-      @era += 1
-    } else {
-      @doubt(jump)
-    }
+    @eras.enter_new(jump)
   }
 
   edit tally = @tallies.value_at(position)
-  is_stale = has_jumps and tally.era != @era
+  is_stale = has_jumps and tally.era != @eras.current
   extra = if not is_stale { 0 } else if tally.has_met_loop { @retries } else { loop_searches }
   if not is_needed and tally.walks >= @wanted + extra {
     if tally.has_met_loop { @loops_met += 1 }
@@ -123,26 +109,15 @@ pub fn Ways.share_array(edit self, place: Place) {
   @shared_arrays.add(array)
 }
 
-fn Ways.is_in_cutting_array(self) -> Bool {
-  @open.last() is some(inner) and inner.jump is :from_field(..) and @cutters.has(inner.jump)
-}
-
 // Notes that below the jump that was just followed, any thing may loop where it otherwise doesn't.
-pub fn Ways.doubt(edit self, jump: Jump) {
-  @era += 1
-  @cutters.add(jump)
-}
+pub fn Ways.doubt(edit self, jump: Jump) { @eras.doubt(jump) }
 
 // Closes the things that the walker has left.
 fn Ways.catch_up(edit self, walker: Walker) {
   while @open.last() is some(left) and left.depth >= walker.depth() {
-    if not @cutters.is_empty() and @cutters.has(left.jump) {
-      @era += 1
-      if not left.is_in_twin { _ = @cutters.swap_remove(left.jump) }
-    }
-
+    @eras.leave(left.jump, left.is_in_twin)
     edit tally = @tallies.value_at(left.position)
-    tally.era = @era
+    tally.era = @eras.current
     tally.is_open = false
     if @loops_met > left.loops_before { tally.has_met_loop = true }
     _ = @open.pop()
@@ -167,9 +142,9 @@ pub fn Ways.meet(edit self, walker: Walker, problem: Problem, variant: Size = 0)
   @catch_up(walker)
   @loops_met += 1
 
-  // Once the walk has left the twin that's in the way, another way may get to this one.
+  // Unless this very thing is open, it's a twin that's in the way.
   jump = copy target.jump
-  if @tallies.get((target, variant))?.is_open != true { @cutters.add(jump) }
+  if @tallies.get((target, variant))?.is_open != true { @eras.add_cutter(jump) }
 
   // A shared array's loops are new for each field, so this goes by the tally.
   was_walked = @open.last() is some(inner) and @tallies.value_at(inner.position).walks > 1
