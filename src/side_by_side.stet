@@ -22,7 +22,8 @@ pub fn Walks.new(before: Layout, after: Layout) -> Walks {
   }
 }
 
-pub fn Walks.next(edit self, edit before: Layout, edit after: Layout) -> (Event?, Event?)
+// This is inline, since copying both events out of a call slows an unforced `set` by about 4%.
+pub inline fn Walks.next(edit self, edit before: Layout, edit after: Layout) -> (Event?, Event?)
     fails io.Error {
   was = @before.next(edit before)
   now = @after.next(edit after)
